@@ -1,0 +1,16 @@
+# Notes
+
+## Open questions
+- **Can a pattern be larger than three by three?** SPEC.md audits "the three-by-three rules", which suggests that there are others. So a pattern may have any odd width and height. The audit leaves out a rule that looks further than the eight neighbors, and names it.
+- **Which of two rules with the same priority wins?** The one that's listed first.
+- **What lies beyond the map's edge?** The caller chooses. By default, the nearest cell of the map continues outward, so that the edge itself gets no border art.
+- **What does a cell get if no rule matches?** No tile, and not a default one, which would hide the gap.
+
+## Rules that must always hold
+1. Each cell gets the highest-priority rule that matches it, with the art turned the way that the pattern matched.
+2. Repainting a patch gives the same tiles as rebuilding the whole map.
+3. A stroke reports every cell whose tile choice changed, once, and no other cell.
+4. A cell's decorative variant stays the same unless its neighborhood changes.
+5. The audit misses no gap in the three-by-three rules, and reports none that they cover.
+6. The audit never calls a rule unreachable if some map can use it, and finds each three-by-three rule that the others hide.
+7. A stroke that's refused leaves the map as it was.
