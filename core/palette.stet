@@ -1,0 +1,70 @@
+// The terrains' names, and the notation for what one cell of a pattern accepts: `*`, `water`,
+// `water|cliff`, or `!water|cliff` for anything but those two.
+
+import ./terrain_set { Terrain, TerrainCount, TerrainSet }
+
+// These mean something in a pattern, so a name that had one could never be written there.
+const reserved = ascii_set("*!|/")
+
+pub type Palette { names: List<Text> } where 1 <= names.size <= 256
+
+pub type PaletteError = wrong_count(Int) | bad_name(Text) | repeated_name(Text)
+
+pub PaletteError is Shown {
+  fn text(self) -> Text {
+    match self {
+      :wrong_count(count) => "there are {count} terrains, and there have to be from 1 to 256"
+      :bad_name(name) => "the terrain name \"{name}\" is empty, or has a space or one of * ! | /"
+      :repeated_name(name) => "two terrains are named \"{name}\""
+    }
+  }
+}
+
+pub data UnknownName { name: Text }
+
+pub fn Palette.new(names: [Str]) -> Palette fails PaletteError {
+  if not 1 <= names.size <= 256 { fail :wrong_count(names.size) }
+  for i, name in names {
+    if name.is_empty() or name.bytes.any(byte => byte.is_space() or reserved.has(byte)) {
+      fail :bad_name(name)
+    }
+
+    if names[..i].has(name) { fail :repeated_name(name) }
+  }
+
+  Palette { names: names.map(name => copy name) }
+}
+
+pub fn Palette.count(self) -> TerrainCount { @names.size }
+
+pub fn Palette.all(self) -> TerrainSet { TerrainSet.all(@count()) }
+
+pub fn Palette.find(self, name: Str) -> Terrain? {
+  u8(try @names.find_where(known => known == name))
+}
+
+pub fn Palette.parse_set(self, word: Str) -> TerrainSet fails UnknownName {
+  if word == "*" { return @all() }
+
+  var named = TerrainSet.empty()
+  for name in word.trim_prefix("!").split('|') {
+    named.add(@find(name) else fail UnknownName { name })
+  }
+
+  if word.starts_with("!") { @all().without(named) } else { named }
+}
+
+// Writes a set in whichever of the two forms has fewer names.
+pub fn Palette.set_text(self, set: TerrainSet) -> Text {
+  others = @all().without(set)
+  if others.is_empty() { return "*" }
+  if set.is_empty() or others.size() < set.size() {
+    "!{@joined_names(others)}"
+  } else {
+    @joined_names(set)
+  }
+}
+
+fn Palette.joined_names(self, set: TerrainSet) -> Text {
+  set.list().map(terrain => @names[terrain]).join("|")
+}

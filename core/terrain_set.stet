@@ -1,0 +1,70 @@
+// Sets of terrains, as a bit for each.
+
+// A terrain's position in the list of names. A map's cell is one byte, so there can be 256.
+pub type Terrain = u8
+pub type TerrainCount = Int where 1 <= it <= 256
+
+pub type TerrainSet { words: [u64; 4] = [0; 4] }
+
+pub fn TerrainSet.empty() -> TerrainSet {
+  claim every terrain: Terrain { not result.has(terrain) }
+
+  TerrainSet {}
+}
+
+// Returns the set of all the terrains, when there are `count` of them.
+pub fn TerrainSet.all(count: TerrainCount) -> TerrainSet {
+  var set = TerrainSet {}
+  for terrain in 0..count { set.add(u8(terrain)) }
+  set
+}
+
+pub fn TerrainSet.only(terrain: Terrain) -> TerrainSet {
+  var set = TerrainSet {}
+  set.add(terrain)
+  set
+}
+
+pub fn TerrainSet.has(self, terrain: Terrain) -> Bool {
+  ((@words[terrain / 64] >> Int(terrain % 64)) & 1) == 1
+}
+
+pub fn TerrainSet.add(edit self, terrain: Terrain) {
+  @words[terrain / 64] |= u64(1) << Int(terrain % 64)
+}
+
+pub fn TerrainSet.is_empty(self) -> Bool { @words.all(word => word == 0) }
+
+pub fn TerrainSet.size(self) -> Int { @words.sum(word => word.count_ones()) }
+
+pub fn TerrainSet.union(self, other: TerrainSet) -> TerrainSet {
+  var set = self
+  for i in 0..4 { set.words[i] |= other.words[i] }
+  set
+}
+
+pub fn TerrainSet.intersection(self, other: TerrainSet) -> TerrainSet {
+  var set = self
+  for i in 0..4 { set.words[i] &= other.words[i] }
+  set
+}
+
+pub fn TerrainSet.without(self, other: TerrainSet) -> TerrainSet {
+  var set = self
+  for i in 0..4 { set.words[i] &= ~other.words[i] }
+  set
+}
+
+// Returns the terrains in increasing order.
+pub fn TerrainSet.list(self) -> List<Terrain> {
+  var terrains = List<Terrain>()
+  for i, word in @words {
+    var left = word
+    while left != 0 {
+      terrains.push(u8(i * 64 + left.trailing_zeros()))
+      left &= left - 1
+    }
+  }
+
+  terrains
+}
