@@ -1,0 +1,43 @@
+// The eight ways to turn and mirror a pattern, and so the art that goes with it.
+
+// Mirror left to right first, if at all, and then turn clockwise.
+pub table Orientation | is_mirrored: Bool | quarter_turns: Int {
+  upright             | false             | 0
+  turned_90           | false             | 1
+  turned_180          | false             | 2
+  turned_270          | false             | 3
+  mirrored            | true              | 0
+  mirrored_90         | true              | 1
+  mirrored_180        | true              | 2
+  mirrored_270        | true              | 3
+}
+
+// A cell's distance from the center of a pattern. As on a screen, x grows rightward and y downward.
+pub type Distance = Int where -(1 << 56) <= it <= 1 << 56
+pub data Offset { x: Distance, y: Distance }
+
+// Returns where a cell of the pattern ends up.
+pub fn Orientation.apply(self, offset: Offset) -> Offset {
+  x = if @is_mirrored { -offset.x } else { offset.x }
+  match @quarter_turns {
+    0 => Offset { x, y: offset.y }
+    1 => Offset { x: -offset.y, y: x }
+    2 => Offset { x: -x, y: -offset.y }
+    else => Offset { x: offset.y, y: -x }
+  }
+}
+
+// The ways in which a rule's art may be used.
+pub type Symmetry = fixed | rotate | mirror_x | mirror_y | mirror_xy | rotate_and_mirror
+
+// If a rule matches in several orientations, the first of these wins.
+pub fn Symmetry.orientations(self) -> List<Orientation> {
+  match self {
+    :fixed => [:upright]
+    :rotate => [:upright, :turned_90, :turned_180, :turned_270]
+    :mirror_x => [:upright, :mirrored]
+    :mirror_y => [:upright, :mirrored_180]
+    :mirror_xy => [:upright, :turned_180, :mirrored, :mirrored_180]
+    :rotate_and_mirror => copy Orientation.all[..]
+  }
+}
