@@ -13,11 +13,11 @@ pub table Orientation | is_mirrored: Bool | quarter_turns: Int {
 }
 
 // A cell's distance from the center of a pattern. As on a screen, x grows rightward and y downward.
-pub type Distance = Int where -(1 << 56) <= it <= 1 << 56
-pub data Offset { x: Distance, y: Distance }
+internal type Distance = Int where -(1 << 56) <= it <= 1 << 56
+internal data Offset { x: Distance, y: Distance }
 
 // Returns where a cell of the pattern ends up.
-pub fn Orientation.apply(self, offset: Offset) -> Offset {
+internal fn Orientation.apply(self, offset: Offset) -> Offset {
   x = if @is_mirrored { -offset.x } else { offset.x }
   match @quarter_turns {
     0 => Offset { x, y: offset.y }
@@ -31,7 +31,7 @@ pub fn Orientation.apply(self, offset: Offset) -> Offset {
 pub type Symmetry = fixed | rotate | mirror_x | mirror_y | mirror_xy | rotate_and_mirror
 
 // If a rule matches in several orientations, the first of these wins.
-pub fn Symmetry.orientations(self) -> List<Orientation> {
+internal fn Symmetry.orientations(self) -> List<Orientation> {
   match self {
     :fixed => [:upright]
     :rotate => [:upright, :turned_90, :turned_180, :turned_270]

@@ -1,7 +1,7 @@
 // An artist's rules, checked and put in the order in which they're tried.
 
 import ./orientation { Orientation, Symmetry }
-import ./palette { Palette }
+import ./palette { Palette, PaletteError }
 import ./pattern { Pattern, PatternError }
 import ./terrain_set { Terrain }
 
@@ -34,13 +34,13 @@ pub data Candidate { rule: Size, orientation: Orientation, pattern: Pattern }
 
 // A cell gets the first of the candidates that matches it.
 pub type RuleSet {
-  pub readonly palette: Palette,
-  pub readonly rules: List<Rule>,
-  pub readonly candidates: List<Candidate>,
+  internal readonly palette: Palette,
+  internal readonly rules: List<Rule>,
+  internal readonly candidates: List<Candidate>,
 }
 
 // Terrains are numbered from 0, in the order of their names.
-pub fn RuleSet.new(terrain_names: [Str], rules: [Rule]) -> RuleSet {
+pub fn RuleSet.new(terrain_names: [Str], rules: [Rule]) -> RuleSet fails PaletteError | BadRule {
   palette = Palette(terrain_names)
   var candidates = List<Candidate>()
   for index, rule in rules { candidates.append(candidates_of(index, rule, palette)) }
@@ -76,4 +76,6 @@ fn candidates_of(index: Size, rule: Rule, palette: Palette) -> List<Candidate> f
 pub fn RuleSet.terrain(self, name: Str) -> Terrain? { @palette.find(name) }
 
 // Returns how many cells away the rules look.
-pub fn RuleSet.reach(self) -> Size { @candidates.map(each => each.pattern.reach()).max() else 0 }
+internal fn RuleSet.reach(self) -> Size {
+  @candidates.map(each => each.pattern.reach()).max() else 0
+}

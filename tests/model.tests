@@ -1,0 +1,117 @@
+// A slow and plain version of the spec, which looks at one cell at a time. It shares only types
+// with the package, and turns a pattern by rewriting its grid.
+
+import random
+import terrain { Orientation, Outside, Rule, RuleSet, Symmetry, Terrain }
+
+// For each row and column of a pattern, the terrains that it accepts.
+pub type Grid = List<List<List<Terrain>>>
+
+pub data PlainRule { grid: Grid, priority: Int, symmetry: Symmetry, tiles: List<u32> }
+pub data PlainMap { width: Int, height: Int, cells: List<Terrain>, outside: Outside }
+
+pub fn terrain_at(map: PlainMap, x: Int, y: Int) -> Terrain {
+  is_on_map = 0 <= x < map.width and 0 <= y < map.height
+  if not is_on_map and map.outside is :terrain(beyond) { return beyond }
+  map.cells[y.clamp(0, map.height - 1) * map.width + x.clamp(0, map.width - 1)]
+}
+
+fn turned_clockwise(grid: Grid) -> Grid {
+  List.filled_by(grid[0].size, x => grid.reversed().map(row => row[x]))
+}
+
+// Returns each form of the pattern that the rule's symmetry allows.
+pub fn forms(rule: PlainRule) -> List<(Orientation, Grid)> {
+  a = rule.grid
+  b = turned_clockwise(a)
+  c = turned_clockwise(b)
+  d = turned_clockwise(c)
+  e = a.map(row => row.reversed())
+  f = turned_clockwise(e)
+  g = a.reversed()
+  h = turned_clockwise(g)
+  match rule.symmetry {
+    :fixed => [(:upright, a)]
+    :rotate => [(:upright, a), (:turned_90, b), (:turned_180, c), (:turned_270, d)]
+    :mirror_x => [(:upright, a), (:mirrored, e)]
+    :mirror_y => [(:upright, a), (:mirrored_180, g)]
+    :mirror_xy => [(:upright, a), (:turned_180, c), (:mirrored, e), (:mirrored_180, g)]
+    :rotate_and_mirror => List.filled_by(8, i => (Orientation.all[i], [a, b, c, d, e, f, g, h][i]))
+  }
+}
+
+pub fn matches(grid: Grid, map: PlainMap, x: Int, y: Int) -> Bool {
+  for down, row in grid {
+    for across, accepted in row {
+      if not accepted.has(terrain_at(map, x + across - row.size / 2, y + down - grid.size / 2)) {
+        return false
+      }
+    }
+  }
+
+  true
+}
+
+// Returns the rule and the orientation for each cell, row by row.
+pub fn winners(rules: [PlainRule], map: PlainMap) -> List<(Int, Orientation)?> {
+  var best = List<(Int, Orientation)?>.filled(map.cells.size, none)
+  for index, rule in rules {
+    for (orientation, grid) in forms(rule) {
+      for at in 0..best.size {
+        if best[at] is some((held, _)) and rules[held].priority >= rule.priority { continue }
+        if matches(grid, map, at % map.width, at / map.width) { best[at] = (index, orientation) }
+      }
+    }
+  }
+
+  best
+}
+
+// Writes the rules out as an artist would, with terrains named t0, t1 and so on.
+pub fn rule_set(rules: [PlainRule], terrain_count: Int) -> RuleSet {
+  names = List.filled_by(terrain_count, i => "t{i}")
+  written = rules.map(rule => Rule {
+    name: "a rule",
+    pattern: rule.grid.map(row => row.map(cell => cell_text(cell)).join(" ")).join(" / "),
+    tiles: rule.tiles,
+    priority: rule.priority,
+    symmetry: rule.symmetry,
+  })
+
+  RuleSet(names.map(name => name[..]), written) catch e { panic("the rules were refused: {e}") }
+}
+
+fn cell_text(accepted: [Terrain]) -> Text { accepted.map(each => "t{each}").join("|") }
+
+// Makes a rule that cares about only a few cells, so that it matches now and then.
+pub fn random_rule(edit rng: random.Rng, terrain_count: Int, reach: Int) -> PlainRule {
+  everything = List.filled_by(terrain_count, i => u8(i))
+  width = 2 * rng.between(0, reach) + 1
+  height = 2 * rng.between(0, reach) + 1
+  var grid = List.filled(height, List.filled(width, everything))
+  for i in 0..rng.between(1, 5) {
+    (x, y) = if i == 0 { (width / 2, height / 2) } else { (rng.below(width), rng.below(height)) }
+    grid[y][x] = rng.sample(everything, rng.between(1, max(terrain_count - 1, 1)))
+  }
+
+  PlainRule {
+    grid,
+    priority: rng.between(-1, 1),
+    symmetry: Symmetry.all[rng.below(Symmetry.all.size)],
+    tiles: List.filled_by(rng.between(1, 3), _ => u32(rng.below(1000))),
+  }
+}
+
+// Makes a map that's anything from noise to nearly solid, and often ends near the end of a word.
+pub fn random_map(edit rng: random.Rng, terrain_count: Int) -> PlainMap {
+  width = [1, 2, 7, 63, 64, 65, 128, 131][rng.below(8)]
+  height = rng.between(1, 5)
+  noise = [1.0, 0.3, 0.02][rng.below(3)]
+  ground = rng.below(terrain_count)
+  cells = List.filled_by(
+    width * height,
+    _ => u8(if rng.chance(noise) { rng.below(terrain_count) } else { ground }),
+  )
+  outside: Outside = if rng.chance(0.5) { :nearest } else { :terrain(u8(rng.below(terrain_count))) }
+  PlainMap { width, height, cells, outside }
+}

@@ -1,0 +1,74 @@
+import random
+import terrain { Choice, Rule, RuleSet, TileMap }
+import ./model { PlainMap, PlainRule }
+
+fn expect_agreement(rules: [PlainRule], terrain_count: Int, plain: PlainMap) {
+  set = model.rule_set(rules, terrain_count)
+  map = TileMap(set, plain.width, plain.height, plain.cells, plain.outside)
+  expected = model.winners(rules, plain)
+  for y in 0..plain.height {
+    for x, choice in map.row(y) {
+      expect map.terrain_at(x, y) == model.terrain_at(plain, x, y)
+      expect choice.map(c => (Int(c.rule), c.orientation)) == expected[y * plain.width + x]
+      if choice is some(c) { expect rules[c.rule].tiles.has(c.tile) }
+    }
+  }
+}
+
+test "each cell gets the highest-priority rule that matches it" (seed: u64) {
+  var rng = random.new(seed)
+  terrain_count = rng.between(1, 5)
+  rules = List.filled_by(rng.between(0, 8), _ => model.random_rule(edit rng, terrain_count, 2))
+  expect_agreement(rules, terrain_count, model.random_map(edit rng, terrain_count))
+}
+
+test "all 256 terrains can be used" {
+  var rng = random.new(each(0..4))
+  rules = List.filled_by(4, _ => model.random_rule(edit rng, 256, 1))
+  cells = List.filled_by(256, i => u8(i))
+  expect_agreement(rules, 256, PlainMap { width: 128, height: 2, cells, outside: :terrain(255) })
+}
+
+test "a pattern can look further than a word" {
+  reach = each(63, 64, 65, 128)
+  var row = List<List<u8>>.filled(2 * reach + 1, [0, 1]), rng = random.new(reach)
+  row[0] = [1]
+  rule = PlainRule { grid: [row], priority: 0, symmetry: :rotate, tiles: [0] }
+  cells = List.filled_by(140, _ => u8(rng.below(2)))
+  (width, height) = each((140, 1), (1, 140))
+  expect_agreement([rule], 2, PlainMap { width, height, cells, outside: :nearest })
+}
+
+fn shore() -> RuleSet {
+  RuleSet(
+    ["grass", "water"],
+    [
+      Rule { name: "meadow", pattern: "grass", tiles: [2] },
+      Rule {
+        name: "shore",
+        pattern: "water / grass / *",
+        symmetry: :rotate,
+        tiles: [1],
+        priority: 1,
+      },
+    ],
+  )
+}
+
+test "the shore faces the water, and a cell with no rule gets no tile" {
+  expect TileMap(shore(), 4, 1, [0, 0, 1, 0]).row(0) == [
+    Choice { tile: 2, orientation: :upright, rule: 0 },
+    Choice { tile: 1, orientation: :turned_90, rule: 1 },
+    none,
+    Choice { tile: 1, orientation: :turned_270, rule: 1 },
+  ]
+}
+
+test "a map can be empty" {
+  expect TileMap(shore(), 0, 3, []).row(2).is_empty()
+  expect TileMap(shore(), 3, 0, []).height() == 0
+}
+
+expect TileMap(shore(), 2, 2, [0, 0, 0]) fails :wrong_cell_count(3)
+expect TileMap(shore(), 2, 1, [0, 2]) fails :unknown_terrain(2)
+expect TileMap(shore(), 1, 1, [0], :terrain(2)) fails :unknown_terrain(2)
