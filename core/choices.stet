@@ -1,23 +1,53 @@
-// Turns a cell's winning candidate into a tile.
+// Turns a cell's winning candidate into a tile, by choosing one of its rule's decorative variants.
+//
+// The variant depends only on the seed, the cell's position and how many variants there are. So
+// nothing that's painted can change it without changing the winner.
 
 import ./matcher { Winner }
 import ./orientation { Orientation }
+import ./planes { Side }
 import ./rules { RuleSet }
 
 // What to draw in a cell, and why. `rule` is a position in the list of rules that was given.
 pub data Choice { tile: u32, orientation: Orientation, rule: u32 }
 
-pub type Choices { choices: List<Choice?> }
+// Where one winner's variants are in the list of all choices.
+data Variants { first: u32, count: u32 }
 
-pub fn Choices.new(rules: RuleSet) -> Choices {
-  var choices = List<Choice?>()
+pub type Choices { seed: u64, by_winner: List<Variants>, all: List<Choice?> }
+
+pub fn Choices.new(rules: RuleSet, seed: u64) -> Choices {
+  var by_winner = List<Variants>(), all = List<Choice?>()
   for candidate in rules.candidates {
-    tile = rules.rules[candidate.rule].tiles[0]
-    choices.push(Choice { tile, orientation: candidate.orientation, rule: u32(candidate.rule) })
+    tiles = rules.rules[candidate.rule].tiles
+    by_winner.push(Variants { first: u32(all.size), count: u32(tiles.size) })
+    for tile in tiles {
+      all.push(Choice { tile, orientation: candidate.orientation, rule: u32(candidate.rule) })
+    }
   }
 
-  choices.push(none)
-  Choices { choices }
+  // A cell that nothing matched has an entry too, so that `pick` needs no branch.
+  by_winner.push(Variants { first: u32(all.size), count: 1 })
+  all.push(none)
+  Choices { seed: mix(seed), by_winner, all }
 }
 
-pub fn Choices.pick(self, winner: Winner) -> Choice? { @choices[winner] }
+pub fn Choices.pick(self, winner: Winner, x: Side, y: Side) -> Choice? {
+  variants = @by_winner[winner]
+  roll = mix(@seed +% ((u64(y) << 32) | u64(x)))
+  @all[Int(variants.first) + variant(roll, variants.count)]
+}
+
+// Scales a random word down to one of `count` variants.
+fn variant(roll: u64, count: u32) -> u32 {
+  claim if count > 0 { result < count }
+
+  u32(((roll >> 32) * u64(count)) >> 32)
+}
+
+// SplitMix64's finalizer. Changing it would redecorate every map that anyone has saved.
+fn mix(word: u64) -> u64 {
+  a = (word ^ (word >> 30)) *% 0xbf58_476d_1ce4_e5b9
+  b = (a ^ (a >> 27)) *% 0x94d0_49bb_1331_11eb
+  b ^ (b >> 31)
+}

@@ -22,13 +22,15 @@ pub MapError is Shown {
   }
 }
 
-// `cells` has a terrain for each cell, row by row from the top.
+// `cells` has a terrain for each cell, row by row from the top. `seed` decides the decorative
+// variants.
 pub fn TileMap.new(
   rules: RuleSet,
   width: Side,
   height: Side,
   cells: [Terrain],
   outside: Outside = :nearest,
+  seed: u64 = 0,
 ) -> TileMap fails MapError {
   count = rules.palette.count()
   if cells.size != width * height { fail :wrong_cell_count(cells.size) }
@@ -36,7 +38,7 @@ pub fn TileMap.new(
   if outside is :terrain(terrain) and terrain >= count { fail :unknown_terrain(terrain) }
 
   planes = Planes(width, height, cells, count, outside, rules.reach())
-  TileMap { matcher: Matcher(rules, planes), choices: Choices(rules), planes }
+  TileMap { matcher: Matcher(rules, planes), choices: Choices(rules, seed), planes }
 }
 
 pub fn TileMap.width(self) -> Side { @planes.width }
@@ -66,6 +68,8 @@ pub fn TileMap.write_row(self, y: Int, edit tiles: [Choice?]) {
   for column in 0..@planes.columns() {
     @matcher.match_block(@planes, column, y, edit scratch, edit winners)
     left = column * 64
-    for k in 0..min(64, tiles.size - left) { tiles[left + k] = @choices.pick(winners[k]) }
+    for k in 0..min(64, tiles.size - left) {
+      tiles[left + k] = @choices.pick(winners[k], left + k, y)
+    }
   }
 }
