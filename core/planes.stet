@@ -14,6 +14,9 @@ pub type Side = Int where 0 <= it < 1 << 31
 // What patterns see beyond the map's edge: the nearest cell of the map, or one terrain.
 pub type Outside = nearest | terrain(Terrain)
 
+// Part of a row, from one position up to another.
+pub data Span { y: Side, from: Side, to: Side } where from < to
+
 pub type Planes {
   pub readonly width: Side,
   pub readonly height: Side,
@@ -114,6 +117,27 @@ pub fn Planes.terrain_at(self, x: Int, y: Int) -> Terrain {
   bit = u64(1) << x.floor_mod(64)
   plane = @words[at..at + @terrain_count].find_where(word => (word & bit) != 0)
   u8(plane else panic("every cell is in one plane"))
+}
+
+// Gives a span of the map's cells a terrain.
+pub fn Planes.fill(edit self, span: Span, terrain: Terrain) {
+  require span.y < @height, span.to <= @width, terrain < @terrain_count
+
+  // Where the margin repeats the map's edge, a span that touches the edge runs on through it.
+  repeats = @outside is :nearest
+  from = if repeats and span.from == 0 { -64 * @margin_blocks } else { span.from }
+  to = if repeats and span.to == @width { 64 * (@columns() + @margin_blocks) } else { span.to }
+  top = if repeats and span.y == 0 { -@margin_rows } else { span.y }
+  bottom = if repeats and span.y == @height - 1 { span.y + @margin_rows } else { span.y }
+
+  for y in top..=bottom {
+    for column in from.floor_div(64)..to.ceil_div(64) {
+      cells = span_mask(max(from - column * 64, 0), min(to - column * 64, 64))
+      at = @block_at(column, y)
+      for edit word in @words[at..at + @terrain_count] { word &= ~cells }
+      @words[at + terrain] |= cells
+    }
+  }
 }
 
 // Returns the 64 cells that start `shift` cells into `low`, and carry on into `high`.
