@@ -5,11 +5,13 @@
 //       Rule { name: "meadow", pattern: "grass", tiles: [2, 3] },
 //     ])
 //
-//     map = TileMap(rules, 3, 1, [0, 0, 1])
+//     var map = TileMap(rules, 3, 1, [0, 0, 1])
 //     tiles = map.row(0)
+//     changes = map.paint([Dab.cell(1, 0, 0)])
 
 pub module
 
+import ./core/brush
 import ./core/choices
 import ./core/orientation
 import ./core/palette
@@ -31,6 +33,11 @@ pub type Side = planes.Side
 pub type Outside = planes.Outside
 pub type Choice = choices.Choice
 pub type Orientation = orientation.Orientation
+
+// Strokes.
+pub type Dab = brush.Dab
+pub type Coordinate = brush.Coordinate
+pub type Change = tile_map.Change
 
 // Failures.
 pub type PaletteError = palette.PaletteError

@@ -3,13 +3,19 @@
 // Only the terrain is stored. Tiles are worked out whenever they're asked for, so there's no copy
 // of them here that could go stale.
 
+import masks
+import ./brush { Dab }
+import ./dirty
 import ./choices { Choice, Choices }
 import ./matcher { Matcher, Winner }
 import ./planes { Outside, Planes, Side }
 import ./rules { RuleSet }
 import ./terrain_set { Terrain }
 
-pub type TileMap { planes: Planes, matcher: Matcher, choices: Choices }
+pub type TileMap { planes: Planes, matcher: Matcher, choices: Choices, reach: Size }
+
+// A cell's new tile.
+pub data Change { x: Side, y: Side, choice: Choice? }
 
 pub type MapError = wrong_cell_count(Int) | unknown_terrain(Terrain)
 
@@ -37,8 +43,9 @@ pub fn TileMap.new(
   if cells.max() is some(highest) and highest >= count { fail :unknown_terrain(highest) }
   if outside is :terrain(terrain) and terrain >= count { fail :unknown_terrain(terrain) }
 
-  planes = Planes(width, height, cells, count, outside, rules.reach())
-  TileMap { matcher: Matcher(rules, planes), choices: Choices(rules, seed), planes }
+  reach = rules.reach()
+  planes = Planes(width, height, cells, count, outside, reach)
+  TileMap { matcher: Matcher(rules, planes), choices: Choices(rules, seed), planes, reach }
 }
 
 pub fn TileMap.width(self) -> Side { @planes.width }
@@ -72,4 +79,52 @@ pub fn TileMap.write_row(self, y: Int, edit tiles: [Choice?]) {
       tiles[left + k] = @choices.pick(winners[k], left + k, y)
     }
   }
+}
+
+// Paints the dabs in order, and returns the cells whose choice is now different, in reading order.
+// Whatever falls outside the map is left out.
+pub fn TileMap.paint(edit self, stroke: [Dab]) -> List<Change> fails MapError {
+  claim fails == stroke.any(dab => dab.terrain >= old @planes.terrain_count)
+  claim if fails { identical(self, old self) }
+
+  if stroke.first_where(dab => dab.terrain >= @planes.terrain_count) is some(bad) {
+    fail :unknown_terrain(bad.terrain)
+  }
+
+  spans = stroke.map(dab => dab.spans(@width(), @height()))
+  blocks = dirty.blocks_near(spans.flat_map(each => each), @reach, @width(), @height())
+  before = @winners_in(blocks)
+  for i, dab in stroke {
+    for span in spans[i] { @planes.fill(span, dab.terrain) }
+  }
+
+  @changes_since(before, blocks)
+}
+
+fn TileMap.winners_in(self, blocks: [dirty.Block]) -> List<[Winner; 64]> {
+  var scratch = @matcher.scratch(), winners = List.filled(blocks.size, [Winner(0); 64])
+  for i, block in blocks {
+    @matcher.match_block(@planes, block.column, block.y, edit scratch, edit winners[i])
+  }
+
+  winners
+}
+
+// Two winners differ in their rule or their orientation, and one winner always gives a cell the
+// same variant. So a cell's choice has changed exactly when its winner has.
+fn TileMap.changes_since(self, before: [[Winner; 64]], blocks: [dirty.Block]) -> List<Change> {
+  var scratch = @matcher.scratch(), now = [Winner(0); 64], changes = List<Change>()
+  for i, block in blocks {
+    @matcher.match_block(@planes, block.column, block.y, edit scratch, edit now)
+    var changed =
+      masks.bitmask_x64(k => now[k] != before[i][k]) & @planes.cells_on_map(block.column)
+    while changed != 0 {
+      k = masks.first_set_bit(changed)
+      x = block.column * 64 + k
+      changes.push(Change { x, y: block.y, choice: @choices.pick(now[k], x, block.y) })
+      changed = masks.clear_first_set_bit(changed)
+    }
+  }
+
+  changes
 }

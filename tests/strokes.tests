@@ -1,0 +1,131 @@
+import random
+import terrain { Change, Choice, Dab, Rule, RuleSet, TileMap }
+import ./model { PlainMap }
+
+fn all_tiles(map: TileMap) -> List<Choice?> {
+  List.filled_by(map.height(), y => map.row(y)).flat_map(row => row)
+}
+
+// Makes a dab that's on the map or near it, and paints it on the plain map a cell at a time.
+fn random_dab(edit rng: random.Rng, terrain_count: Int, edit plain: PlainMap) -> Dab {
+  terrain = u8(rng.below(terrain_count))
+  x = [0, 63, 64, plain.width - 1, rng.below(plain.width)][rng.below(5)] + rng.between(-2, 2)
+  y = rng.between(-1, plain.height)
+  width = [0, 1, 1, 2, 70][rng.below(5)]
+  height = rng.between(1, 3)
+  radius = rng.below(3)
+  is_disc = rng.chance(0.3)
+  for at in 0..plain.cells.size {
+    dx = at % plain.width - x
+    dy = at / plain.width - y
+    is_covered = if is_disc {
+      F64(dx * dx + dy * dy).sqrt() < F64(radius) + 0.5
+    } else {
+      0 <= dx < width and 0 <= dy < height
+    }
+
+    if is_covered { plain.cells[at] = terrain }
+  }
+
+  if is_disc {
+    Dab.disc(terrain, x, y, radius)
+  } else {
+    Dab.rectangle(terrain, x, y, width, height)
+  }
+}
+
+// Says whether a cell's surroundings are the same in two maps.
+fn looks_the_same(a: PlainMap, b: PlainMap, x: Int, y: Int, reach: Int) -> Bool {
+  for near_y in y - reach..=y + reach {
+    for near_x in x - reach..=x + reach {
+      if model.terrain_at(a, near_x, near_y) != model.terrain_at(b, near_x, near_y) { return false }
+    }
+  }
+
+  true
+}
+
+test "repainting gives the tiles that rebuilding would, and reports just what changed" (seed: u64) {
+  var rng = random.new(seed)
+  terrain_count = rng.between(2, 4)
+  reach = rng.between(1, 2)
+  plain_rules =
+    List.filled_by(rng.between(1, 8), _ => model.random_rule(edit rng, terrain_count, reach))
+  rules = model.rule_set(plain_rules, terrain_count)
+  var plain = model.random_map(edit rng, terrain_count)
+  var map = TileMap(rules, plain.width, plain.height, plain.cells, plain.outside, seed)
+
+  for _ in 0..4 {
+    plain_before = copy plain
+    before = all_tiles(map)
+    stroke = List.filled_by(rng.below(4), _ => random_dab(edit rng, terrain_count, edit plain))
+    changes = map.paint(stroke)
+
+    rebuilt = all_tiles(TileMap(rules, plain.width, plain.height, plain.cells, plain.outside, seed))
+    expect all_tiles(map) == rebuilt
+
+    var differences = List<Change>()
+    for at, choice in rebuilt {
+      (x, y) = (at % plain.width, at / plain.width)
+      expect map.terrain_at(x, y) == plain.cells[at]
+      if choice != before[at] {
+        differences.push(Change { x, y, choice })
+
+        // No variant changes unless its neighborhood does.
+        expect not looks_the_same(plain_before, plain, x, y, reach)
+      }
+    }
+
+    expect changes == differences
+  }
+}
+
+fn field(width: Int, height: Int) -> TileMap {
+  rules = RuleSet(
+    ["grass", "water"],
+    [
+      Rule { name: "shore", pattern: "water / grass / *", symmetry: :rotate, tiles: [1, 2] },
+      Rule { name: "meadow", pattern: "grass", tiles: [3, 4, 5] },
+      Rule { name: "lake", pattern: "water", tiles: [6, 7] },
+    ],
+  )
+
+  TileMap(rules, width, height, List.filled(width * height, u8(0)))
+}
+
+test "a puddle changes its cell and the four beside it, and filling it brings the old variants back" {
+  var map = field(70, 3)
+  before = all_tiles(map)
+  changes = map.paint([Dab.cell(1, 64, 1)])
+  expect changes.map(change => (change.x, change.y))
+    == [(64, 0), (63, 1), (64, 1), (65, 1), (64, 2)]
+  expect map.paint([Dab.cell(0, 64, 1)]).size == 5
+  expect all_tiles(map) == before
+}
+
+test "a stroke that ends where it began changes nothing" {
+  var map = field(9, 9)
+  expect map.paint([Dab.disc(1, 4, 4, 2), Dab.rectangle(0, 0, 0, 9, 9)]).is_empty()
+}
+
+test "a stroke with an unknown terrain paints none of its dabs" {
+  var map = field(3, 3)
+  expect map.paint([Dab.cell(1, 0, 0), Dab.cell(2, 1, 1)]) fails :unknown_terrain(2)
+  expect all_tiles(map) == all_tiles(field(3, 3))
+}
+
+test "an empty map can be painted" {
+  (width, height) = each((0, 0), (0, 3), (3, 0))
+  var map = field(width, height)
+  expect map.paint([Dab.disc(1, 0, 0, 5)]).is_empty()
+}
+
+test "a stroke changes cells that are more than a word away, if a rule looks that far" {
+  pattern = "water " + "* ".repeat(69) + "grass" + " *".repeat(70)
+  rules = RuleSet(["grass", "water"], [Rule { name: "view", pattern, tiles: [1] }])
+  var map = TileMap(rules, 200, 1, List.filled(200, u8(0)))
+  expect map.paint([Dab.cell(1, 60, 0)]).map(change => change.x) == [130]
+
+  // The first cell is also everything to its left.
+  expect map.paint([Dab.cell(1, 0, 0)]).size == 69
+}
