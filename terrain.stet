@@ -11,6 +11,7 @@
 
 pub module
 
+import ./core/audit as auditing
 import ./core/brush
 import ./core/choices
 import ./core/orientation
@@ -38,6 +39,14 @@ pub type Orientation = orientation.Orientation
 pub type Dab = brush.Dab
 pub type Coordinate = brush.Coordinate
 pub type Change = tile_map.Change
+
+// Audits.
+pub type Audit = auditing.Audit
+pub type Unreachable = auditing.Unreachable
+pub type RuleRef = auditing.RuleRef
+
+// Finds the neighborhoods that no three-by-three rule covers, and the rules that can never win.
+pub fn audit(rule_set: RuleSet) -> Audit { auditing.audit(rule_set) }
 
 // Failures.
 pub type PaletteError = palette.PaletteError

@@ -73,8 +73,6 @@ fn Diagram.subtract(
   needs: [TerrainSet],
   edit done: Map<Node, Node>,
 ) -> Node {
-  max_depth 9
-
   if needs.is_empty() { return nothing }
   if done.get(node) is some(answer) { return answer }
 

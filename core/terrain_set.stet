@@ -55,6 +55,8 @@ pub fn TerrainSet.without(self, other: TerrainSet) -> TerrainSet {
   set
 }
 
+pub fn TerrainSet.overlaps(self, other: TerrainSet) -> Bool { not @intersection(other).is_empty() }
+
 // Returns the terrains in increasing order.
 pub fn TerrainSet.list(self) -> List<Terrain> {
   var terrains = List<Terrain>()
