@@ -42,11 +42,16 @@ pub type Change = tile_map.Change
 
 // Audits.
 pub type Audit = auditing.Audit
+pub type Gap = auditing.Gap
 pub type Unreachable = auditing.Unreachable
 pub type RuleRef = auditing.RuleRef
 
 // Finds the neighborhoods that no three-by-three rule covers, and the rules that can never win.
-pub fn audit(rule_set: RuleSet) -> Audit { auditing.audit(rule_set) }
+// There can be millions of gaps, so their list has a limit. The rest of the audit is always
+// complete.
+pub fn audit(rule_set: RuleSet, max_gaps_per_terrain: Size = 100) -> Audit {
+  auditing.audit(rule_set, max_gaps_per_terrain)
+}
 
 // Failures.
 pub type PaletteError = palette.PaletteError

@@ -1,6 +1,6 @@
 import random
-import terrain { Rule, RuleSet, audit }
-import ./model { Grid, PlainMap, PlainRule }
+import terrain { Audit, Rule, RuleSet, audit }
+import ./model { Grid, PlainMap }
 
 // Returns every three-by-three map of these terrains.
 fn all_neighborhoods(terrain_count: Int) -> List<PlainMap> {
@@ -10,6 +10,35 @@ fn all_neighborhoods(terrain_count: Int) -> List<PlainMap> {
     cells: List.filled_by(9, i => u8(n / terrain_count.pow(i) % terrain_count)),
     outside: :nearest,
   })
+}
+
+// Reads a gap's pattern, whose terrains are named t0, t1 and so on.
+fn read_grid(pattern: Str, terrain_count: Int) -> Grid {
+  pattern.split('/').map(row => row.words().map(word => {
+    names = word.trim_prefix("!").split('|').list()
+    List
+      .filled_by(terrain_count, i => u8(i))
+      .filter(i => word == "*" or names.has("t{i}") != word.starts_with("!"))
+  }))
+}
+
+fn expect_exact_gaps(report: Audit, terrain_count: Int, uncovered: [PlainMap]) {
+  grids = report.gaps.map(gap => read_grid(gap.pattern, terrain_count))
+  for i, gap in report.gaps {
+    // Everything that the pattern matches is uncovered.
+    var size = 1
+    for row in grids[i] {
+      for accepted in row { size *= accepted.size }
+    }
+
+    expect uncovered.count(map => model.matches(grids[i], map, 1, 1)) == size
+
+    example = PlainMap { width: 3, height: 3, cells: copy gap.example[..], outside: :nearest }
+    expect model.matches(grids[i], example, 1, 1) and grids[i][1][1] == [gap.terrain]
+  }
+
+  expect report.unlisted
+    == uncovered.count(map => not grids.any(grid => model.matches(grid, map, 1, 1)))
 }
 
 fn expect_exact_audit(edit rng: random.Rng, terrain_count: Int) {
@@ -27,7 +56,10 @@ fn expect_exact_audit(edit rng: random.Rng, terrain_count: Int) {
     for place, i in matching { ahead[i].extend(matching[..place]) }
   }
 
-  report = audit(model.rule_set(rules, terrain_count))
+  limit = [0, 2, 20_000, 20_000][rng.below(4)]
+  report = audit(model.rule_set(rules, terrain_count), limit)
+  expect_exact_gaps(report, terrain_count, uncovered)
+  expect report.unlisted == 0 or report.gaps.size >= limit
   expect report.uncovered == uncovered.size and report.not_audited.is_empty()
   expect report.unreachable.map(each => each.rule.index)
     == order.sorted().filter(i => not winners.has(i))
@@ -79,4 +111,43 @@ test "a wider rule is named, and covers nothing, unless its extra cells accept a
 
 test "with no rules, all 2^72 neighborhoods of 256 terrains are uncovered" {
   expect audit(model.rule_set([], 256)).uncovered == (i128(u64.max_value()) + 1) * 256
+}
+
+test "a missing inner corner is reported as patterns that close the gap" {
+  var rules: List<Rule> = [
+    rule("lake", "water"),
+    Rule { ..rule("shore", "water / grass / *"), symmetry: :rotate },
+    rule("meadow", "grass grass grass / grass grass grass / grass grass grass"),
+  ]
+
+  report = audit(two_terrains(rules))
+  expect report.uncovered == 15
+  expect report.gaps.map(gap => gap.pattern).sorted() == [
+    "* grass * / grass grass grass / * grass water",
+    "* grass * / grass grass grass / water grass *",
+    "* grass water / grass grass grass / * grass *",
+    "water grass * / grass grass grass / * grass *",
+  ]
+
+  for gap in report.gaps { rules.push(rule("inner corner", gap.pattern)) }
+  expect "{audit(two_terrains(rules))}" == "uncovered neighborhoods: 0"
+}
+
+test "the report reads as text" {
+  rules = two_terrains([
+    rule("ends", "grass water water"),
+    rule("ends again", "grass water water"),
+    rule("never", "!grass|water"),
+    rule("view", "water * grass * *"),
+  ])
+
+  expect "{audit(rules, 1)}" == """
+    uncovered neighborhoods: 448
+    gap: * * * / * grass * / * * *
+    gap: * * * / * water grass / * * *
+    not listed, past max_gaps_per_terrain: 64
+    unreachable: "ends again" is hidden by "ends"
+    unreachable: "never" matches nothing
+    not audited: "view" is larger than three by three
+    """
 }
