@@ -1,0 +1,72 @@
+// Rules and maps of a realistic size, for timing and for the large test.
+
+import random
+import terrain { Rule, RuleSet, Terrain }
+
+// The 15 shapes that turn into the usual 47 "blob" tiles. `#` is the terrain, and `.` is any other.
+const blob_shapes: [Str] = [
+  "* . * / . # . / * . *",
+  "* # * / . # . / * . *",
+  "* # * / . # . / * # *",
+  "* # . / . # # / * . *",
+  "* # # / . # # / * . *",
+  "* # . / . # # / * # .",
+  "* # # / . # # / * # .",
+  "* # . / . # # / * # #",
+  "* # # / . # # / * # #",
+  ". # . / # # # / . # .",
+  ". # # / # # # / . # .",
+  ". # # / # # # / . # #",
+  ". # # / # # # / # # .",
+  ". # # / # # # / # # #",
+  "# # # / # # # / # # #",
+]
+
+fn rule_set(terrain_count: Size, rules: [Rule]) -> RuleSet {
+  names = List.filled_by(terrain_count, i => "t{i}")
+  RuleSet(names.map(name => name[..]), rules)
+}
+
+fn blob(inside: Str, other: Str, shapes: [Str]) -> List<Rule> {
+  shapes.map(shape => Rule {
+    name: "{inside} by {other}",
+    pattern: shape.replace("#", inside).replace(".", other),
+    tiles: [0, 1, 2],
+    symmetry: :rotate,
+  })
+}
+
+// Gives each terrain 47 tiles, whatever it borders on.
+pub fn blob_rules(terrain_count: Size) -> RuleSet {
+  rules = List.filled_by(terrain_count, i => blob("t{i}", "!t{i}", blob_shapes))
+  rule_set(terrain_count, rules.flat_map(each => each))
+}
+
+// Gives each terrain its own 46 borders with each other one. Places where three meet have no tile.
+pub fn pair_rules(terrain_count: Size) -> RuleSet {
+  var rules = List<Rule>()
+  for inside in 0..terrain_count {
+    for other in 0..terrain_count {
+      shapes = if other == inside { blob_shapes[14..] } else { blob_shapes[..14] }
+      rules.append(blob("t{inside}", "t{other}", shapes))
+    }
+  }
+
+  rule_set(terrain_count, rules)
+}
+
+// The worst case, where every cell is on a border.
+pub fn noise(side: Size, terrain_count: Size) -> List<Terrain> {
+  var rng = random.new(1)
+  List.filled_by(side * side, _ => u8(rng.below(terrain_count)))
+}
+
+// Winding bands of each terrain, which are some 20 cells across.
+pub fn landscape(side: Size, terrain_count: Size) -> List<Terrain> {
+  waves = List.filled_by(2 * side, i => (F64(i) / 31.0).sin() + (F64(i) / 71.0).cos() + 2.0)
+  List.filled_by(side * side, at => {
+    (x, y) = (at % side, at / side)
+    height = waves[x] + waves[y] + waves[x + y]
+    u8((height.to_int() else panic("a wave is finite")) % terrain_count)
+  })
+}
