@@ -38,6 +38,19 @@ pub fn Choices.pick(self, winner: Winner, x: Side, y: Side) -> Choice? {
   @all[Int(variants.first) + variant(roll, variants.count)]
 }
 
+// Picks for the first cells of a block, which starts at `left`.
+pub simd fn Choices.pick_block(
+  self,
+  winners: [Winner; 64],
+  left: Side,
+  y: Side,
+  edit tiles: [Choice?],
+) {
+  require tiles.size <= 64, left + tiles.size < 1 << 31
+
+  for k, edit tile in tiles { tile = @pick(winners[k], left + k, y) }
+}
+
 // Scales a random word down to one of `count` variants.
 fn variant(roll: u64, count: u32) -> u32 {
   claim if count > 0 { result < count }

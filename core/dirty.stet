@@ -1,9 +1,6 @@
 // Finds the blocks whose tiles a stroke might change.
 
-import ./planes { Side, Span }
-
-// Column 0 has the first 64 cells of a row.
-pub data Block { y: Side, column: Side }
+import ./planes { Block, Side, Span }
 
 // Returns each block that has a cell within `reach` of a painted one, once, in reading order. The
 // work follows the stroke itself, so a long diagonal one doesn't cost its whole bounding box.

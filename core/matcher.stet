@@ -6,9 +6,16 @@
 
 import masks { Lane64 }
 import ./orientation { Offset }
-import ./planes { Planes, window }
+import ./planes { Block, Planes, window }
 import ./rules { RuleSet }
 import ./terrain_set { Terrain, TerrainSet }
+
+// A program runs on this many blocks at once, in vector registers.
+const lanes = 8
+type Words = [u64; lanes]
+
+// Every program visits these few blocks before any goes on to the next few.
+const blocks_in_cache = 64
 
 // A position in the rule set's candidates. The position after the last one means that none matched.
 pub type Winner = u32
@@ -23,16 +30,17 @@ data Step { winner: Winner, tests: List<u32> }
 // a real map is such interior, where all of them are true and the winner is known in advance.
 data Program { probes: List<Probe>, steps: List<Step>, interior: Winner }
 
-pub type Matcher { programs: List<Program>, unmatched: Winner, test_count: Size }
+pub type Matcher { programs: List<Program>, test_count: Size }
 
-// Room to work in, which a caller keeps from one block to the next.
-pub type Scratch { tests: List<u64> }
+// Blocks that have some of one terrain, side by side. `blocks` says where their winners go, and
+// `starts` where they are in the planes.
+data Batch { blocks: [Int; lanes], starts: [Int; lanes], cells: Words }
 
 // The result only works on planes that are laid out as these are.
 pub fn Matcher.new(rules: RuleSet, planes: Planes) -> Matcher {
   programs = List.filled_by(planes.terrain_count, terrain => compile(rules, u8(terrain), planes))
   test_count = 2 * (programs.map(program => program.probes.size).max() else 0)
-  Matcher { programs, unmatched: u32(rules.candidates.size), test_count }
+  Matcher { programs, test_count }
 }
 
 fn compile(rules: RuleSet, center: Terrain, planes: Planes) -> Program {
@@ -53,8 +61,11 @@ fn compile(rules: RuleSet, center: Terrain, planes: Planes) -> Program {
     steps.push(Step { winner: u32(index), tests })
   }
 
-  interior = steps.first_where(step => step.tests.all(test => test % 2 == 0))?.winner
-  Program { probes, steps, interior: interior else u32(rules.candidates.size) }
+  // The last step takes whatever is left.
+  steps.push(Step { winner: u32(rules.candidates.size), tests: [] })
+  interior = steps.first_where(step => step.tests.all(test => test % 2 == 0))
+    else panic("the last step has no tests")
+  Program { probes, interior: interior.winner, steps }
 }
 
 fn Probe.new(at: Offset, asked: TerrainSet, anything: TerrainSet, planes: Planes) -> Probe {
@@ -69,68 +80,126 @@ fn Probe.new(at: Offset, asked: TerrainSet, anything: TerrainSet, planes: Planes
   }
 }
 
-pub fn Matcher.scratch(self) -> Scratch { Scratch { tests: List.filled(@test_count, u64(0)) } }
+// Finds the winner for each cell of the blocks, apart from cells that are past the map's edge.
+pub fn Matcher.match_blocks(self, planes: Planes, blocks: [Block], edit winners: [[Winner; 64]]) {
+  require winners.size == blocks.size
 
-// Finds the winner for each cell of a block that's on the map.
-pub fn Matcher.match_block(
+  var tests = List.filled(@test_count, [u64(0); lanes])
+  for first in 0..blocks.size by blocks_in_cache {
+    end = min(first + blocks_in_cache, blocks.size)
+    @match_nearby(planes, blocks[first..end], edit tests, edit winners[first..end])
+  }
+}
+
+fn Matcher.match_nearby(
   self,
   planes: Planes,
-  column: Size,
-  y: Size,
-  edit scratch: Scratch,
-  edit winners: [Winner; 64],
+  blocks: [Block],
+  edit tests: [Words],
+  edit winners: [[Winner; 64]],
 ) {
-  at = planes.block_at(column, y)
-  on_map = planes.cells_on_map(column)
-  for terrain, program in @programs {
-    cells = planes.words[at + terrain] & on_map
-    if cells == 0 { continue }
+  require blocks.size <= blocks_in_cache
 
-    interior = cells & program.run_probes(planes, at, edit scratch.tests)
-    award(interior, program.interior, edit winners)
-    left = program.run_steps(cells & ~interior, scratch.tests, edit winners)
-    award(left, @unmatched, edit winners)
+  var starts = [0; blocks_in_cache], on_map = [u64(0); blocks_in_cache]
+  for i, block in blocks {
+    starts[i] = planes.block_at(block.column, block.y)
+    on_map[i] = planes.cells_on_map(block.column)
   }
-}
 
-// Fills in the tests, and returns the cells for which every probe is true.
-fn Program.run_probes(self, planes: Planes, at: Size, edit tests: [u64]) -> u64 {
-  var all_true = u64.max_value()
-  for number, probe in @probes {
-    var low: u64 = 0, high: u64 = 0
-    for terrain in probe.planes {
-      low |= planes.words[at + probe.distance + terrain]
-      high |= planes.words[at + probe.distance + terrain + planes.terrain_count]
+  for terrain, program in @programs {
+    // Lanes that stay unused have no cells, but still need somewhere to read.
+    var batch = Batch { blocks: [0; lanes], starts: [starts[0]; lanes], cells: [0; lanes] }
+    var used = 0
+    for i in 0..blocks.size {
+      cells = planes.words[starts[i] + terrain] & on_map[i]
+      if cells == 0 { continue }
+      batch.blocks[used] = i
+      batch.starts[used] = starts[i]
+      batch.cells[used] = cells
+      used += 1
+      if used == lanes {
+        program.run(batch, planes, edit tests, edit winners)
+        batch.cells.fill(0)
+        used = 0
+      }
     }
 
-    answer = window(low, high, probe.shift) ^ probe.flip
-    tests[2 * number] = answer
-    tests[2 * number + 1] = ~answer
-    all_true &= answer
+    if used > 0 { program.run(batch, planes, edit tests, edit winners) }
   }
-
-  all_true
 }
 
-// Gives each of the cells to the first step that matches it, and returns those that are left.
-fn Program.run_steps(self, cells: u64, tests: [u64], edit winners: [Winner; 64]) -> u64 {
-  var open = cells
+simd fn Program.run(
+  self,
+  batch: Batch,
+  planes: Planes,
+  edit tests: [Words],
+  edit winners: [[Winner; 64]],
+) {
+  var interior = batch.cells, open = batch.cells
+  for number, probe in @probes {
+    answers = probe.read(planes, batch)
+    tests[2 * number] = answers
+    for lane in 0..lanes { tests[2 * number + 1][lane] = ~answers[lane] }
+    for lane in 0..lanes { interior[lane] &= answers[lane] }
+  }
+
+  for lane in 0..lanes {
+    edit block = winners[batch.blocks[lane]]
+    for k in 0..64 {
+      block[k] = if ((batch.cells[lane] >> k) & 1) == 1 { @interior } else { block[k] }
+    }
+  }
+
+  for lane in 0..lanes { open[lane] &= ~interior[lane] }
   for step in @steps {
-    if open == 0 { break }
+    if occupied(open) == 0 { return }
 
-    var matched = open
-    for test in step.tests { matched &= tests[test] }
-    award(matched, step.winner, edit winners)
-    open &= ~matched
+    var matched = copy open
+    for test in step.tests {
+      for lane in 0..lanes { matched[lane] &= tests[test][lane] }
+    }
+
+    for lane in 0..lanes { open[lane] &= ~matched[lane] }
+    award(matched, step.winner, batch, edit winners)
   }
-
-  open
 }
 
-fn award(cells: u64, winner: Winner, edit winners: [Winner; 64]) {
-  var left = cells
-  while left != 0 {
-    winners[masks.first_set_bit(left)] = winner
-    left = masks.clear_first_set_bit(left)
+inline fn Probe.read(self, planes: Planes, batch: Batch) -> Words {
+  var low = [u64(0); lanes], high = [u64(0); lanes]
+  for terrain in @planes {
+    at = @distance + terrain
+    for lane in 0..lanes { low[lane] |= planes.words[batch.starts[lane] + at] }
+    if @shift == 0 { continue }
+    for lane in 0..lanes {
+      high[lane] |= planes.words[batch.starts[lane] + at + planes.terrain_count]
+    }
+  }
+
+  for lane in 0..lanes { low[lane] = window(low[lane], high[lane], @shift) ^ @flip }
+  low
+}
+
+// Returns a bit for each lane that has any cells.
+inline fn occupied(cells: Words) -> u64 {
+  var found: u64 = 0
+  for lane in 0..lanes {
+    found |= if cells[lane] != 0 { u64(1) << lane } else { 0 }
+  }
+
+  found
+}
+
+inline fn award(cells: Words, winner: Winner, batch: Batch, edit winners: [[Winner; 64]]) {
+  var lanes_left = occupied(cells)
+  while lanes_left != 0 {
+    lane = masks.first_set_bit(lanes_left)
+    edit block = winners[batch.blocks[lane]]
+    var left = cells[lane]
+    while left != 0 {
+      block[masks.first_set_bit(left)] = winner
+      left = masks.clear_first_set_bit(left)
+    }
+
+    lanes_left = masks.clear_first_set_bit(lanes_left)
   }
 }

@@ -17,6 +17,9 @@ pub type Outside = nearest | terrain(Terrain)
 // Part of a row, from one position up to another.
 pub data Span { y: Side, from: Side, to: Side } where from < to
 
+// Column 0 has the first 64 cells of a row.
+pub data Block { y: Side, column: Side }
+
 pub type Planes {
   pub readonly width: Side,
   pub readonly height: Side,
@@ -102,7 +105,7 @@ pub fn Planes.distance(self, columns: Int, rows: Int) -> Int {
   (rows * @blocks_per_row + columns) * @terrain_count
 }
 
-// Returns where in `words` a block starts. Column 0 has a row's first 64 cells.
+// Returns where in `words` a block starts.
 pub fn Planes.block_at(self, column: Int, y: Int) -> Size {
   @distance(column + @margin_blocks, y + @margin_rows)
 }

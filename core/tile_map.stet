@@ -8,7 +8,7 @@ import ./brush { Dab }
 import ./dirty
 import ./choices { Choice, Choices }
 import ./matcher { Matcher, Winner }
-import ./planes { Outside, Planes, Side }
+import ./planes { Block, Outside, Planes, Side }
 import ./rules { RuleSet }
 import ./terrain_set { Terrain }
 
@@ -71,13 +71,10 @@ pub fn TileMap.row(self, y: Int) -> List<Choice?> {
 pub fn TileMap.write_row(self, y: Int, edit tiles: [Choice?]) {
   require 0 <= y < @height(), tiles.size == @width()
 
-  var scratch = @matcher.scratch(), winners = [Winner(0); 64]
-  for column in 0..@planes.columns() {
-    @matcher.match_block(@planes, column, y, edit scratch, edit winners)
+  winners = @winners_in(List.filled_by(@planes.columns(), column => Block { y, column }))
+  for column, block in winners {
     left = column * 64
-    for k in 0..min(64, tiles.size - left) {
-      tiles[left + k] = @choices.pick(winners[k], left + k, y)
-    }
+    @choices.pick_block(block, left, y, edit tiles[left..min(left + 64, tiles.size)])
   }
 }
 
@@ -101,21 +98,19 @@ pub fn TileMap.paint(edit self, stroke: [Dab]) -> List<Change> fails MapError {
   @changes_since(before, blocks)
 }
 
-fn TileMap.winners_in(self, blocks: [dirty.Block]) -> List<[Winner; 64]> {
-  var scratch = @matcher.scratch(), winners = List.filled(blocks.size, [Winner(0); 64])
-  for i, block in blocks {
-    @matcher.match_block(@planes, block.column, block.y, edit scratch, edit winners[i])
-  }
-
+fn TileMap.winners_in(self, blocks: [Block]) -> List<[Winner; 64]> {
+  var winners = List.filled(blocks.size, [Winner(0); 64])
+  @matcher.match_blocks(@planes, blocks, edit winners)
   winners
 }
 
 // Two winners differ in their rule or their orientation, and one winner always gives a cell the
 // same variant. So a cell's choice has changed exactly when its winner has.
-fn TileMap.changes_since(self, before: [[Winner; 64]], blocks: [dirty.Block]) -> List<Change> {
-  var scratch = @matcher.scratch(), now = [Winner(0); 64], changes = List<Change>()
+fn TileMap.changes_since(self, before: [[Winner; 64]], blocks: [Block]) -> List<Change> {
+  after = @winners_in(blocks)
+  var changes = List<Change>()
   for i, block in blocks {
-    @matcher.match_block(@planes, block.column, block.y, edit scratch, edit now)
+    now = after[i]
     var changed =
       masks.bitmask_x64(k => now[k] != before[i][k]) & @planes.cells_on_map(block.column)
     while changed != 0 {
