@@ -58,6 +58,8 @@ fn compile(rules: RuleSet, center: Terrain, planes: Planes) -> Program {
       tests.push(2 * number + u32(Int(is_opposite)))
     }
 
+    // A test for some other terrain is the likeliest to fail, so those go first.
+    tests.sort_by(test => test % 2 == 0)
     steps.push(Step { winner: u32(index), tests })
   }
 
@@ -135,33 +137,35 @@ simd fn Program.run(
   edit tests: [Words],
   edit winners: [[Winner; 64]],
 ) {
-  var interior = batch.cells, open = batch.cells
+  // It's quickest to call every cell interior, and then correct those that aren't.
+  for lane in 0..lanes {
+    award_many(batch.cells[lane], @interior, edit winners[batch.blocks[lane]])
+  }
+
+  var open = @run_probes(batch, planes, edit tests)
+  if occupied(open) == 0 { return }
+
+  for step in @steps {
+    if step.tests.first() is some(first) and occupied(both(open, tests[first])) == 0 { continue }
+
+    var matched = open
+    for test in step.tests { matched = both(matched, tests[test]) }
+    for lane in 0..lanes { open[lane] &= ~matched[lane] }
+    award_few(matched, step.winner, batch, edit winners)
+  }
+}
+
+// Fills in the tests, and returns the batch's cells that aren't interior.
+inline fn Program.run_probes(self, batch: Batch, planes: Planes, edit tests: [Words]) -> Words {
+  var some_false = [u64(0); lanes]
   for number, probe in @probes {
     answers = probe.read(planes, batch)
     tests[2 * number] = answers
     for lane in 0..lanes { tests[2 * number + 1][lane] = ~answers[lane] }
-    for lane in 0..lanes { interior[lane] &= answers[lane] }
+    for lane in 0..lanes { some_false[lane] |= ~answers[lane] }
   }
 
-  for lane in 0..lanes {
-    edit block = winners[batch.blocks[lane]]
-    for k in 0..64 {
-      block[k] = if ((batch.cells[lane] >> k) & 1) == 1 { @interior } else { block[k] }
-    }
-  }
-
-  for lane in 0..lanes { open[lane] &= ~interior[lane] }
-  for step in @steps {
-    if occupied(open) == 0 { return }
-
-    var matched = copy open
-    for test in step.tests {
-      for lane in 0..lanes { matched[lane] &= tests[test][lane] }
-    }
-
-    for lane in 0..lanes { open[lane] &= ~matched[lane] }
-    award(matched, step.winner, batch, edit winners)
-  }
+  both(batch.cells, some_false)
 }
 
 inline fn Probe.read(self, planes: Planes, batch: Batch) -> Words {
@@ -179,6 +183,12 @@ inline fn Probe.read(self, planes: Planes, batch: Batch) -> Words {
   low
 }
 
+inline fn both(a: Words, b: Words) -> Words {
+  var cells = [u64(0); lanes]
+  for lane in 0..lanes { cells[lane] = a[lane] & b[lane] }
+  cells
+}
+
 // Returns a bit for each lane that has any cells.
 inline fn occupied(cells: Words) -> u64 {
   var found: u64 = 0
@@ -189,7 +199,8 @@ inline fn occupied(cells: Words) -> u64 {
   found
 }
 
-inline fn award(cells: Words, winner: Winner, batch: Batch, edit winners: [[Winner; 64]]) {
+// Takes time for each cell that's set.
+inline fn award_few(cells: Words, winner: Winner, batch: Batch, edit winners: [[Winner; 64]]) {
   var lanes_left = occupied(cells)
   while lanes_left != 0 {
     lane = masks.first_set_bit(lanes_left)
@@ -201,5 +212,15 @@ inline fn award(cells: Words, winner: Winner, batch: Batch, edit winners: [[Winn
     }
 
     lanes_left = masks.clear_first_set_bit(lanes_left)
+  }
+}
+
+// Takes the same time however many are set.
+inline fn award_many(cells: u64, winner: Winner, edit block: [Winner; 64]) {
+  for first in 0..64 by 32 {
+    half = u32.wrap(cells >> first)
+    for k in 0..32 {
+      block[first + k] = if (half & (u32(1) << k)) != 0 { winner } else { block[first + k] }
+    }
   }
 }

@@ -42,8 +42,7 @@ pub fn Planes.new(
 ) -> Planes {
   require cells.size == width * height
 
-  // A shifted read takes two blocks, even if the second adds nothing.
-  margin_blocks = reach / 64 + 1
+  margin_blocks = reach.ceil_div(64)
   blocks_per_row = width.ceil_div(64) + 2 * margin_blocks
 
   var words = List<u64>(), line = List.filled(blocks_per_row * 64, u8(0))

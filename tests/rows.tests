@@ -22,6 +22,15 @@ test "each cell gets the highest-priority rule that matches it" (seed: u64) {
   expect_agreement(rules, terrain_count, model.random_map(edit rng, terrain_count))
 }
 
+// The matcher takes blocks eight at a time, from groups of 64.
+test "a row can have more blocks than are matched at once" {
+  var rng = random.new(each(0..4))
+  rules = List.filled_by(8, _ => model.random_rule(edit rng, 3, 1))
+  width = 75 * 64 + 5
+  cells = List.filled_by(2 * width, _ => u8(if rng.chance(0.02) { rng.below(3) } else { 0 }))
+  expect_agreement(rules, 3, PlainMap { width, height: 2, cells, outside: :nearest })
+}
+
 test "all 256 terrains can be used" {
   var rng = random.new(each(0..4))
   rules = List.filled_by(4, _ => model.random_rule(edit rng, 256, 1))
