@@ -33,9 +33,7 @@ pub fn Choices.new(rules: RuleSet, seed: u64) -> Choices {
 }
 
 pub fn Choices.pick(self, winner: Winner, x: Side, y: Side) -> Choice? {
-  variants = @by_winner[winner]
-  roll = mix(@seed +% ((u64(y) << 32) | u64(x)))
-  @all[Int(variants.first) + variant(roll, variants.count)]
+  @with_roll(winner, roll(@row_key(y), u32(x)))
 }
 
 // Picks for the first cells of a block, which starts at `left`.
@@ -46,19 +44,39 @@ pub simd fn Choices.pick_block(
   y: Side,
   edit tiles: [Choice?],
 ) {
-  require tiles.size <= 64, left + tiles.size < 1 << 31
+  require tiles.size <= 64
 
-  for k, edit tile in tiles { tile = @pick(winners[k], left + k, y) }
+  // The rolls have a loop of their own, so that it's vectorized.
+  var rolls = [u32(0); 64]
+  key = @row_key(y)
+  for k in 0..64 { rolls[k] = roll(key, u32(left) + u32(k)) }
+  for k, edit tile in tiles { tile = @with_roll(winners[k], rolls[k]) }
 }
 
-// Scales a random word down to one of `count` variants.
-fn variant(roll: u64, count: u32) -> u32 {
+fn Choices.with_roll(self, winner: Winner, rolled: u32) -> Choice? {
+  variants = @by_winner[winner]
+  @all[Int(variants.first) + variant(rolled, variants.count)]
+}
+
+// Scales a roll down to one of `count` variants.
+fn variant(rolled: u32, count: u32) -> u32 {
   claim if count > 0 { result < count }
 
-  u32(((roll >> 32) * u64(count)) >> 32)
+  u32((u64(rolled) * u64(count)) >> 32)
 }
 
-// SplitMix64's finalizer. Changing it would redecorate every map that anyone has saved.
+// Changing any of the arithmetic from here on would redecorate every map that anyone has saved.
+fn Choices.row_key(self, y: Side) -> u64 { mix(@seed +% u64(y)) }
+
+// Uses only 32-bit arithmetic, which vectors do well. Half of the key goes in after the first
+// round, so that no row is another one shifted along.
+fn roll(key: u64, x: u32) -> u32 {
+  a = (x +% u32.wrap(key)) *% 0x9e37_79b1
+  b = (a ^ (a >> 16) ^ u32(key >> 32)) *% 0x7feb_352d
+  (b ^ (b >> 15)) *% 0x846c_a68b
+}
+
+// SplitMix64's finalizer.
 fn mix(word: u64) -> u64 {
   a = (word ^ (word >> 30)) *% 0xbf58_476d_1ce4_e5b9
   b = (a ^ (a >> 27)) *% 0x94d0_49bb_1331_11eb

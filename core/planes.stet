@@ -8,7 +8,7 @@
 import masks { Lane64 }
 import ./terrain_set { Terrain, TerrainCount }
 
-// A variant is chosen from a position of two 32-bit halves.
+// Variants are chosen with 32-bit arithmetic on a cell's position.
 pub type Side = Int where 0 <= it < 1 << 31
 
 // What patterns see beyond the map's edge: the nearest cell of the map, or one terrain.
