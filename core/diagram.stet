@@ -73,6 +73,8 @@ fn Diagram.subtract(
   needs: [TerrainSet],
   edit done: Map<Node, Node>,
 ) -> Node {
+  claim terminates
+
   if needs.is_empty() { return nothing }
   if done.get(node) is some(answer) { return answer }
 
@@ -81,6 +83,7 @@ fn Diagram.subtract(
     matched = edge.terrains.intersection(needs[0])
     edges.push(Edge { terrains: edge.terrains.without(matched), child: edge.child })
     if not matched.is_empty() {
+      // allow(deep-input): it goes one level down for each of the eight neighbors.
       edges.push(Edge { terrains: matched, child: @subtract(edge.child, needs[1..], edit done) })
     }
   }

@@ -18,6 +18,9 @@ internal data Offset { x: Distance, y: Distance }
 
 // Returns where a cell of the pattern ends up.
 internal fn Orientation.apply(self, offset: Offset) -> Offset {
+  // A turned pattern looks no further than the upright one did.
+  claim max(result.x.abs(), result.y.abs()) == max(offset.x.abs(), offset.y.abs())
+
   x = if @is_mirrored { -offset.x } else { offset.x }
   match @quarter_turns {
     0 => Offset { x, y: offset.y }

@@ -30,6 +30,8 @@ pub fn TerrainSet.has(self, terrain: Terrain) -> Bool {
 }
 
 pub fn TerrainSet.add(edit self, terrain: Terrain) {
+  claim every t: Terrain { @has(t) == (t == terrain or (old self).has(t)) }
+
   @words[terrain / 64] |= u64(1) << Int(terrain % 64)
 }
 
@@ -38,18 +40,24 @@ pub fn TerrainSet.is_empty(self) -> Bool { @words.all(word => word == 0) }
 pub fn TerrainSet.size(self) -> Int { @words.sum(word => word.count_ones()) }
 
 pub fn TerrainSet.union(self, other: TerrainSet) -> TerrainSet {
+  claim every t: Terrain { result.has(t) == (@has(t) or other.has(t)) }
+
   var set = self
   for i in 0..4 { set.words[i] |= other.words[i] }
   set
 }
 
 pub fn TerrainSet.intersection(self, other: TerrainSet) -> TerrainSet {
+  claim every t: Terrain { result.has(t) == (@has(t) and other.has(t)) }
+
   var set = self
   for i in 0..4 { set.words[i] &= other.words[i] }
   set
 }
 
 pub fn TerrainSet.without(self, other: TerrainSet) -> TerrainSet {
+  claim every t: Terrain { result.has(t) == (@has(t) and not other.has(t)) }
+
   var set = self
   for i in 0..4 { set.words[i] &= ~other.words[i] }
   set
