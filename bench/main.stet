@@ -43,7 +43,7 @@ fn time_map(title: Str, rules: RuleSet, cells: [Terrain]) {
 fn time_audit(title: Str, rules: RuleSet) {
   start = Clock.monotonic()
   report = terrain.audit(rules)
-  Console.print("audit of {title}: {report.uncovered} uncovered, in {Clock.monotonic() - start}")
+  Console.print("audit of {title}: {report.gaps.size} gaps, in {Clock.monotonic() - start}")
 }
 
 fn main() {

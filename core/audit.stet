@@ -1,19 +1,17 @@
 // Finds the neighborhoods that no three-by-three rule covers, and the rules that can never win.
 //
-// For each terrain, it starts with every way to surround a cell of that terrain, and takes away
-// each candidate in turn. One that takes nothing away never wins there, and what's left is
-// uncovered.
+// Both are the same search, for each terrain in the middle. A candidate can win if it matches
+// something that those before it don't, and a gap is something that none of them match.
 
 import arrays
-import ./diagram { Diagram, Node, Ring, nothing }
+import ./cover { Ring, find_uncovered, overlap }
 import ./orientation { Offset }
 import ./palette { Palette }
 import ./pattern { Pattern }
 import ./rules { RuleSet }
 import ./terrain_set { Terrain, TerrainSet }
 
-// The order of a Ring. Rules mostly relate neighbors that touch, so going around the cell keeps the
-// diagram small.
+// The order of a Ring, which is clockwise from the top.
 const around = [
   Offset { x: 0, y: -1 },
   Offset { x: 1, y: -1 },
@@ -37,21 +35,17 @@ pub data Unreachable { rule: RuleRef, hidden_by: List<RuleRef> }
 pub data Gap { terrain: Terrain, pattern: Text, example: [Terrain; 9] }
 
 pub data Audit {
-  uncovered: i128,  // How many three-by-three neighborhoods no audited rule matches.
   gaps: List<Gap>,
-  unlisted: i128,  // How many of those are in none of the gaps, because the list reached its limit.
+  has_more_gaps: Bool,  // Whether some terrain's gaps went past the limit.
   unreachable: List<Unreachable>,
   not_audited: List<RuleRef>,  // These look further than the eight neighbors.
 }
 
 pub Audit is Shown {
   fn text(self) -> Text {
-    var lines: List<Text> = ["uncovered neighborhoods: {@uncovered}"]
-    for gap in @gaps { lines.push("gap: {gap.pattern}") }
-    if @unlisted > 0 {
-      lines.push("not listed, past max_gaps_per_terrain: {@unlisted}")
-    }
-
+    var lines = @gaps.map(gap => "gap: {gap.pattern}")
+    if @has_more_gaps { lines.push("there are more gaps, past max_gaps_per_terrain") }
+    if lines.is_empty() { lines.push("no gaps") }
     for hidden in @unreachable {
       others = hidden.hidden_by.map(other => "\"{other.name}\"").join(", ")
       reason = if others.is_empty() { "matches nothing" } else { "is hidden by {others}" }
@@ -78,23 +72,17 @@ pub fn audit(rules: RuleSet, max_gaps_per_terrain: Size) -> Audit {
     is_audited[candidate.rule] = true
   }
 
-  var report = Audit { uncovered: 0, gaps: [], unlisted: 0, unreachable: [], not_audited: [] }
+  var report = Audit { gaps: [], has_more_gaps: false, unreachable: [], not_audited: [] }
   var can_win = List.filled(rules.rules.size, false)
   for terrain in rules.palette.all().list() {
-    own = entries.filter(entry => entry.center.has(terrain))
-    var diagram = Diagram(rules.palette.count())
-    var left = take_away(own, edit diagram, edit can_win)
-    report.uncovered += diagram.size(left)
-
-    for _ in 0..max_gaps_per_terrain {
-      if left == nothing { break }
-      example = diagram.example(left)
-      ring = widest_gap(example, own, rules.palette.all())
-      report.gaps.push(Gap(terrain, ring, example, rules.palette))
-      left = diagram.without(left, ring)
+    var rings = List<Ring>()
+    for entry in entries {
+      if not entry.center.has(terrain) { continue }
+      can_win[entry.rule] = can_win[entry.rule] or find_uncovered(entry.ring, rings) is not none
+      rings.push(entry.ring)
     }
 
-    report.unlisted += diagram.size(left)
+    report.add_gaps(terrain, rings, rules.palette, max_gaps_per_terrain)
   }
 
   for index in 0..rules.rules.size {
@@ -122,26 +110,32 @@ fn ring_of(pattern: Pattern, anything: TerrainSet) -> Ring {
   ring
 }
 
-// Returns the surroundings that none of the entries match, and marks the rules that win some.
-fn take_away(entries: [Entry], edit diagram: Diagram, edit can_win: [Bool]) -> Node {
-  var left = diagram.everything()
-  for entry in entries {
-    after = diagram.without(left, entry.ring)
-    if after != left { can_win[entry.rule] = true }
-    left = after
-  }
+// Lists what the rings leave uncovered around one terrain.
+fn Audit.add_gaps(edit self, terrain: Terrain, rings: [Ring], palette: Palette, limit: Size) {
+  anything = palette.all()
 
-  left
+  // A gap that's listed counts as covered, so that each search finds a new one.
+  var covers = copy rings
+  while find_uncovered([anything; 8], covers) is some(example) {
+    if covers.size - rings.size == limit {
+      @has_more_gaps = true
+      return
+    }
+
+    gap = widest_gap(example, rings, anything)
+    @gaps.push(Gap(terrain, gap, example, palette))
+    covers.push(gap)
+  }
 }
 
 // Grows one uncovered example until no neighbor can accept another terrain without meeting a rule.
 // Corners go first, since they're what an artist most often doesn't care about.
-fn widest_gap(example: [Terrain; 8], entries: [Entry], anything: TerrainSet) -> Ring {
+fn widest_gap(example: [Terrain; 8], covers: [Ring], anything: TerrainSet) -> Ring {
   var ring = arrays.map(example, terrain => TerrainSet.only(terrain))
   for i in [1, 3, 5, 7, 0, 2, 4, 6] {
     ring[i] = anything
-    for entry in entries {
-      if rings_overlap(ring, entry.ring) { ring[i] = ring[i].without(entry.ring[i]) }
+    for covered in covers {
+      if overlap(ring, covered) { ring[i] = ring[i].without(covered[i]) }
     }
   }
 
@@ -174,9 +168,5 @@ fn earlier_overlaps(entries: [Entry], rule: Size) -> List<Size> {
 }
 
 fn Entry.overlaps(self, other: Entry) -> Bool {
-  @center.overlaps(other.center) and rings_overlap(@ring, other.ring)
-}
-
-fn rings_overlap(a: Ring, b: Ring) -> Bool {
-  every i in 0..8 { a[i].overlaps(b[i]) }
+  @center.overlaps(other.center) and overlap(@ring, other.ring)
 }

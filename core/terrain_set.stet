@@ -35,7 +35,7 @@ pub fn TerrainSet.add(edit self, terrain: Terrain) {
   @words[terrain / 64] |= u64(1) << Int(terrain % 64)
 }
 
-pub fn TerrainSet.is_empty(self) -> Bool { @words.all(word => word == 0) }
+pub fn TerrainSet.is_empty(self) -> Bool { (@words[0] | @words[1] | @words[2] | @words[3]) == 0 }
 
 pub fn TerrainSet.size(self) -> Int { @words.sum(word => word.count_ones()) }
 

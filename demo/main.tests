@@ -6,7 +6,7 @@ test "the demo finds the draft's faults, and then draws a map with no missing ti
   printed = stdout.out.utf8_lossy()
   expect printed.count("gap: ") == 4
   expect printed.contains("unreachable: \"outer corner\" is hidden by \"shore\"")
-  expect printed.contains("The mended rules:\nuncovered neighborhoods: 0\n\n")
+  expect printed.contains("The mended rules:\nno gaps\n\n")
   expect printed.contains("A bay and a pond change 105 of 840 tiles:")
   expect not printed.contains("?")
 }

@@ -37,8 +37,8 @@ fn expect_exact_gaps(report: Audit, terrain_count: Int, uncovered: [PlainMap]) {
     expect model.matches(grids[i], example, 1, 1) and grids[i][1][1] == [gap.terrain]
   }
 
-  expect report.unlisted
-    == uncovered.count(map => not grids.any(grid => model.matches(grid, map, 1, 1)))
+  expect report.has_more_gaps
+    == uncovered.any(map => not grids.any(grid => model.matches(grid, map, 1, 1)))
 }
 
 fn expect_exact_audit(edit rng: random.Rng, terrain_count: Int) {
@@ -59,8 +59,9 @@ fn expect_exact_audit(edit rng: random.Rng, terrain_count: Int) {
   limit = [0, 2, 20_000, 20_000][rng.below(4)]
   report = audit(model.rule_set(rules, terrain_count), limit)
   expect_exact_gaps(report, terrain_count, uncovered)
-  expect report.unlisted == 0 or report.gaps.size >= limit
-  expect report.uncovered == uncovered.size and report.not_audited.is_empty()
+  counts = List.filled_by(terrain_count, i => report.gaps.count(gap => gap.terrain == i))
+  expect counts.all(count => count <= limit) and (counts.has(limit) or not report.has_more_gaps)
+  expect report.not_audited.is_empty()
   expect report.unreachable.map(each => each.rule.index)
     == order.sorted().filter(i => not winners.has(i))
   for hidden in report.unreachable {
@@ -93,7 +94,7 @@ test "a rule can be hidden by several that each cover part of it" {
     rule("meadow", "grass"),
   ]))
 
-  expect report.uncovered == 0 and report.unreachable.size == 1
+  expect report.gaps.is_empty() and report.unreachable.size == 1
   expect report.unreachable[0].rule.name == "meadow"
   expect report.unreachable[0].hidden_by.map(each => each.name) == ["shore", "inland"]
 }
@@ -106,11 +107,13 @@ test "a rule that can't match is unreachable, with nothing to blame" {
 test "a wider rule is named, and covers nothing, unless its extra cells accept anything" {
   report = audit(two_terrains([rule("view", "water * grass * *"), rule("lake", "* * water * *")]))
   expect report.not_audited.map(each => each.name) == ["view"]
-  expect report.uncovered == 256 and report.unreachable.is_empty()
+  expect report.gaps.map(gap => gap.pattern) == ["* * * / * grass * / * * *"]
+  expect report.unreachable.is_empty()
 }
 
-test "with no rules, all 2^72 neighborhoods of 256 terrains are uncovered" {
-  expect audit(model.rule_set([], 256)).uncovered == (i128(u64.max_value()) + 1) * 256
+test "with no rules, each of 256 terrains is one gap" {
+  report = audit(model.rule_set([], 256))
+  expect report.gaps.map(gap => gap.pattern) == List.filled_by(256, i => "* * * / * t{i} * / * * *")
 }
 
 test "a missing inner corner is reported as patterns that close the gap" {
@@ -121,7 +124,6 @@ test "a missing inner corner is reported as patterns that close the gap" {
   ]
 
   report = audit(two_terrains(rules))
-  expect report.uncovered == 15
   expect report.gaps.map(gap => gap.pattern).sorted() == [
     "* grass * / grass grass grass / * grass water",
     "* grass * / grass grass grass / water grass *",
@@ -130,7 +132,7 @@ test "a missing inner corner is reported as patterns that close the gap" {
   ]
 
   for gap in report.gaps { rules.push(rule("inner corner", gap.pattern)) }
-  expect "{audit(two_terrains(rules))}" == "uncovered neighborhoods: 0"
+  expect "{audit(two_terrains(rules))}" == "no gaps"
 }
 
 test "the report reads as text" {
@@ -142,10 +144,9 @@ test "the report reads as text" {
   ])
 
   expect "{audit(rules, 1)}" == """
-    uncovered neighborhoods: 448
     gap: * * * / * grass * / * * *
     gap: * * * / * water grass / * * *
-    not listed, past max_gaps_per_terrain: 64
+    there are more gaps, past max_gaps_per_terrain
     unreachable: "ends again" is hidden by "ends"
     unreachable: "never" matches nothing
     not audited: "view" is larger than three by three
