@@ -3,7 +3,6 @@
 // Both are the same search, for each terrain in the middle. A candidate can win if it matches
 // something that those before it don't, and a gap is something that none of them match.
 
-import arrays
 import ./cover { Ring, find_uncovered, overlap }
 import ./orientation { Offset }
 import ./palette { Palette }
@@ -131,7 +130,9 @@ fn Audit.add_gaps(edit self, terrain: Terrain, rings: [Ring], palette: Palette, 
 // Grows one uncovered example until no neighbor can accept another terrain without meeting a rule.
 // Corners go first, since they're what an artist most often doesn't care about.
 fn widest_gap(example: [Terrain; 8], covers: [Ring], anything: TerrainSet) -> Ring {
-  var ring = arrays.map(example, terrain => TerrainSet.only(terrain))
+  var ring = [anything; 8]
+  for i, terrain in example { ring[i] = TerrainSet.only(terrain) }
+
   for i in [1, 3, 5, 7, 0, 2, 4, 6] {
     ring[i] = anything
     for covered in covers {

@@ -4,7 +4,6 @@
 // search works on whole sets of terrains, and only splits one where a pattern tells its members
 // apart.
 
-import arrays
 import ./terrain_set { Terrain, TerrainSet }
 
 // What each of the eight neighbors may be. It stands for all their combinations.
@@ -25,8 +24,7 @@ fn search(ring: Ring, covers: [Ring], nearby: [Int]) -> [Terrain; 8]? {
   overlapping = nearby.filter(i => overlap(ring, covers[i]))
 
   // Cutting away the cover that leaves the fewest pieces keeps the search narrow.
-  best = overlapping.min_by(i => pieces_outside(ring, covers[i]))
-    else return arrays.map(ring, set => set.list()[0])
+  best = overlapping.min_by(i => pieces_outside(ring, covers[i])) else return first_in(ring)
 
   // What's outside the cover is a piece for each neighbor that could be the first not to match.
   var rest = copy ring
@@ -48,4 +46,10 @@ fn pieces_outside(ring: Ring, cover: Ring) -> Int {
   var count = 0
   for i in 0..8 { count += Int(not ring[i].without(cover[i]).is_empty()) }
   count
+}
+
+fn first_in(ring: Ring) -> [Terrain; 8] {
+  var neighbors = [u8(0); 8]
+  for i, set in ring { neighbors[i] = set.list()[0] }
+  neighbors
 }
