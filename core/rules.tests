@@ -34,3 +34,8 @@ test "a bad rule is named" {
 
   expect false
 }
+
+test "terrains are numbered in the order of their names" {
+  set = RuleSet(["water", "grass"], [])
+  expect set.terrain("water") == 0 and set.terrain("grass") == 1 and set.terrain("lava") is none
+}

@@ -1,0 +1,23 @@
+import terrain { Rule, RuleSet, TileMap }
+
+fn refusal(names: [Str], pattern: Str, tiles: [u32], cells: [u8]) -> Text {
+  rules = RuleSet(names, [Rule { name: "shore", pattern, tiles: copy tiles }]) catch e {
+    return "{e}"
+  }
+
+  _ = TileMap(rules, 1, 1, cells) catch e { return "{e}" }
+  "accepted"
+}
+
+test "a refusal says what's wrong" {
+  expect refusal(["a"], "a", [1], [0]) == "accepted"
+  expect refusal([], "a", [1], [0]) == "there are 0 terrains, and there have to be from 1 to 256"
+  expect refusal(["a", "a"], "a", [1], [0]) == "two terrains are named \"a\""
+  expect refusal(["a b"], "a", [1], [0])
+    .starts_with("the terrain name \"a b\" is empty, or has a space")
+  expect refusal(["a"], "a", [], [0]) == "rule \"shore\": it has no tiles"
+  expect refusal(["a"], "a / a a", [1], [0]).ends_with("rows have different lengths")
+  expect refusal(["a"], "a a", [1], [0]).ends_with("so that it has a middle")
+  expect refusal(["a"], "a", [1], [0, 0]) == "2 cells isn't the map's width times its height"
+  expect refusal(["a"], "a", [1], [4]) == "the rules have no terrain number 4"
+}
