@@ -14,3 +14,14 @@
 5. The audit misses no gap in the three-by-three rules, and reports none that they cover.
 6. The audit never calls a rule unreachable if some map can use it, and finds each three-by-three rule that the others hide.
 7. A stroke that's refused leaves the map as it was.
+
+## Other rules that a user would notice
+- If a rule matches a cell in several orientations, the first wins, in the order upright, turned by 90, 180 and 270 degrees, and then the same four mirrored.
+- A stroke is judged by where it ends. A cell that's painted and then painted back isn't reported, and nor is one whose terrain changed but whose choice didn't.
+- A cell is reported if another rule or orientation now wins it, even if its tile number is the same.
+- A variant depends only on the seed, the cell's position and the length of the rule's list of tiles. So undoing a stroke brings the old variants back, and growing the map rightward or downward doesn't reshuffle them. Later versions have to keep the same hash.
+- A disc covers the cells that are less than its radius and a half from its center.
+- A larger pattern whose outer cells all accept anything counts as three by three, and is audited.
+- Each gap has one terrain in its middle. Gaps may overlap, and a missing corner is listed once for each way that it can face.
+- A terrain's name can't be empty, or have a space or any of `* ! | /`. A rule needs at least one tile.
+- A map's sides are less than 2^31 cells, and may be 0.
