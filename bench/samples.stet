@@ -22,16 +22,17 @@ const blob_shapes: [Str] = [
   "# # # / # # # / # # #",
 ]
 
-fn rule_set(terrain_count: Size, rules: [Rule]) -> RuleSet {
+pub fn rule_set(terrain_count: Size, rules: [Rule]) -> RuleSet {
   names = List.filled_by(terrain_count, i => "t{i}")
   RuleSet(names.map(name => name[..]), rules)
 }
 
-fn blob(inside: Str, other: Str, shapes: [Str]) -> List<Rule> {
+fn blob(inside: Str, other: Str, shapes: [Str], priority: Int = 0) -> List<Rule> {
   shapes.map(shape => Rule {
     name: "{inside} by {other}",
     pattern: shape.replace("#", inside).replace(".", other),
     tiles: [0, 1, 2],
+    priority,
     symmetry: :rotate,
   })
 }
@@ -53,6 +54,26 @@ pub fn pair_rules(terrain_count: Size) -> RuleSet {
   }
 
   rule_set(terrain_count, rules)
+}
+
+// Five by five, for a cell that's one step in from a straight border.
+const inland_shape = "* . . . * / * # # # * / * # # # * / * # # # * / * * * * *"
+
+// Gives each terrain its 47 tiles, its own borders with four of the others, and a five-by-five
+// rule.
+pub fn editor_rules(terrain_count: Size) -> List<Rule> {
+  var rules = List<Rule>()
+  for i in 0..terrain_count {
+    rules.append(blob("t{i}", "!t{i}", blob_shapes))
+    for step in [1, 2, -1, -2] {
+      other = (i + step).floor_mod(terrain_count)
+      rules.append(blob("t{i}", "t{other}", blob_shapes[..14], priority: 1))
+    }
+
+    rules.append(blob("t{i}", "!t{i}", [inland_shape], priority: 2))
+  }
+
+  rules
 }
 
 // The worst case, where every cell is on a border.
