@@ -2,7 +2,7 @@
 // with the package, and turns a pattern by rewriting its grid.
 
 import random
-import terrain { Orientation, Outside, Rule, RuleSet, Symmetry, Terrain }
+import terrain { Choice, Orientation, Outside, Rule, RuleSet, Symmetry, Terrain }
 
 // For each row and column of a pattern, the terrains that it accepts.
 pub type Grid = List<List<List<Terrain>>>
@@ -67,6 +67,30 @@ pub fn winners(rules: [PlainRule], map: PlainMap) -> List<(Int, Orientation)?> {
   best
 }
 
+// Returns what to draw in each cell, row by row.
+pub fn choices(rules: [PlainRule], map: PlainMap, seed: u64) -> List<Choice?> {
+  won = winners(rules, map)
+  List.filled_by(won.size, at => won[at].map(((rule, orientation)) => {
+    tiles = rules[rule].tiles
+    tile = tiles[variant(seed, at % map.width, at / map.width, tiles.size)]
+    Choice { tile, orientation, rule: u32(rule) }
+  }))
+}
+
+// This is the hash that maps were decorated with in the first version.
+fn variant(seed: u64, x: Int, y: Int, count: Int) -> Int {
+  key = scrambled(scrambled(seed) +% u64(y))
+  a = (u32(x) +% u32.wrap(key)) *% 0x9e37_79b1
+  b = (a ^ (a >> 16) ^ u32(key >> 32)) *% 0x7feb_352d
+  (Int((b ^ (b >> 15)) *% 0x846c_a68b) * count) >> 32
+}
+
+fn scrambled(word: u64) -> u64 {
+  a = (word ^ (word >> 30)) *% 0xbf58_476d_1ce4_e5b9
+  b = (a ^ (a >> 27)) *% 0x94d0_49bb_1331_11eb
+  b ^ (b >> 31)
+}
+
 // Writes the rules out as an artist would, with terrains named t0, t1 and so on.
 pub fn rule_set(rules: [PlainRule], terrain_count: Int) -> RuleSet {
   names = List.filled_by(terrain_count, i => "t{i}")
@@ -112,6 +136,39 @@ pub fn random_map(edit rng: random.Rng, terrain_count: Int) -> PlainMap {
     width * height,
     _ => u8(if rng.chance(noise) { rng.below(terrain_count) } else { ground }),
   )
+  outside: Outside = if rng.chance(0.5) { :nearest } else { :terrain(u8(rng.below(terrain_count))) }
+  PlainMap { width, height, cells, outside }
+}
+
+// Makes a rule like one of a real tile set's, where most neighbors either are or aren't the
+// middle's terrain.
+pub fn random_border_rule(edit rng: random.Rng, terrain_count: Int) -> PlainRule {
+  everything = List.filled_by(terrain_count, i => u8(i))
+  inside = u8(rng.below(terrain_count))
+  others = everything.filter(terrain => terrain != inside)
+  border = rng.sample(others, if rng.chance(0.5) { 1 } else { others.size })
+  cells: List<List<Terrain>> = [[inside], [inside], [inside], border, border, everything]
+  var grid = List.filled_by(3, _ => List.filled_by(3, _ => cells[rng.below(cells.size)]))
+  grid[1][1] = [inside]
+  PlainRule { ..random_rule(edit rng, terrain_count, 0), grid }
+}
+
+// Makes a map that's tall as well as wide, out of overlapping boxes, with specks on some maps.
+pub fn random_landscape(edit rng: random.Rng, terrain_count: Int) -> PlainMap {
+  (width, height) = [(3, 67), (59, 15), (60, 16), (61, 17), (122, 18), (30, 33)][rng.below(6)]
+  var cells = List.filled(width * height, u8(rng.below(terrain_count)))
+  for _ in 0..rng.below(12) {
+    (left, top, terrain) = (rng.below(width), rng.below(height), u8(rng.below(terrain_count)))
+    right = rng.between(left + 1, width)
+    for y in top..rng.between(top + 1, height) {
+      cells[y * width + left..y * width + right].fill(terrain)
+    }
+  }
+
+  for _ in 0..[0, 10, 1000][rng.below(3)] {
+    cells[rng.below(cells.size)] = u8(rng.below(terrain_count))
+  }
+
   outside: Outside = if rng.chance(0.5) { :nearest } else { :terrain(u8(rng.below(terrain_count))) }
   PlainMap { width, height, cells, outside }
 }

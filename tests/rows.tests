@@ -4,13 +4,15 @@ import ./model { PlainMap, PlainRule }
 
 fn expect_agreement(rules: [PlainRule], terrain_count: Int, plain: PlainMap) {
   set = model.rule_set(rules, terrain_count)
-  map = TileMap(set, plain.width, plain.height, plain.cells, plain.outside)
-  expected = model.winners(rules, plain)
+  map = TileMap(set, plain.width, plain.height, plain.cells, plain.outside, seed: 5)
+  expected = model.choices(rules, plain, 5)
+  var written = List<Choice?>.filled(plain.width, none)
   for y in 0..plain.height {
-    for x, choice in map.row(y) {
+    map.write_row(y, edit written)
+    expect map.row(y) == written
+    for x, choice in written {
       expect map.terrain_at(x, y) == model.terrain_at(plain, x, y)
-      expect choice.map(c => (Int(c.rule), c.orientation)) == expected[y * plain.width + x]
-      if choice is some(c) { expect rules[c.rule].tiles.has(c.tile) }
+      expect choice == expected[y * plain.width + x]
     }
   }
 }
@@ -20,6 +22,37 @@ test "each cell gets the highest-priority rule that matches it" (seed: u64) {
   terrain_count = rng.between(1, 5)
   rules = List.filled_by(rng.between(0, 8), _ => model.random_rule(edit rng, terrain_count, 2))
   expect_agreement(rules, terrain_count, model.random_map(edit rng, terrain_count))
+}
+
+test "a tall map gets the right tiles from a set of border rules" (seed: u64) {
+  set_time_limit(120s)
+  var rng = random.new(seed)
+  terrain_count = rng.between(2, 4)
+  var rules = List.filled_by(rng.below(24), _ => model.random_border_rule(edit rng, terrain_count))
+  for _ in 0..rng.below(3) { rules.push(model.random_rule(edit rng, terrain_count, 4)) }
+  expect_agreement(rules, terrain_count, model.random_landscape(edit rng, terrain_count))
+}
+
+test "each of the 512 neighborhoods can have a rule of its own" {
+  var rng = random.new(1)
+  rules = List.filled_by(512, n => PlainRule {
+    grid: List.filled_by(3, y => List.filled_by(3, x => [u8((n >> (3 * y + x)) & 1)])),
+    priority: 0,
+    symmetry: :fixed,
+    tiles: List.filled_by(1 + n % 3, i => u32(i)),
+  })
+
+  cells = List.filled_by(40 * 12, _ => u8(rng.below(2)))
+  expect_agreement(rules, 2, PlainMap { width: 40, height: 12, cells, outside: :nearest })
+}
+
+test "a rule can have more variants than fit in a byte, or in two" {
+  tiles = List.filled_by(each(255, 256, 257, 16_383, 16_384, 70_000), i => u32(i))
+  shore = PlainRule { grid: [[[1], [0], [0, 1]]], priority: 0, symmetry: :rotate, tiles }
+  lake = PlainRule { grid: [[[1]]], priority: 0, symmetry: :fixed, tiles: [1, 2, 3] }
+  var rng = random.new(1)
+  cells = List.filled_by(70 * 4, _ => u8(rng.below(2)))
+  expect_agreement([shore, lake], 2, PlainMap { width: 70, height: 4, cells, outside: :nearest })
 }
 
 // The matcher takes blocks eight at a time, from groups of 64.
@@ -81,3 +114,5 @@ test "a map can be empty" {
 expect TileMap(shore(), 2, 2, [0, 0, 0]) fails :wrong_cell_count(3)
 expect TileMap(shore(), 2, 1, [0, 2]) fails :unknown_terrain(2)
 expect TileMap(shore(), 1, 1, [0], :terrain(2)) fails :unknown_terrain(2)
+expect TileMap(shore(), 3, 1, [2, 9, 0], :terrain(20)) fails :unknown_terrain(9)
+expect TileMap(shore(), 0, 0, [], :terrain(2)) fails :unknown_terrain(2)

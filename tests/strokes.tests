@@ -14,24 +14,41 @@ fn random_dab(edit rng: random.Rng, terrain_count: Int, edit plain: PlainMap) ->
   width = [0, 1, 1, 2, 70][rng.below(5)]
   height = rng.between(1, 3)
   radius = rng.below(3)
-  is_disc = rng.chance(0.3)
-  for at in 0..plain.cells.size {
-    dx = at % plain.width - x
-    dy = at / plain.width - y
-    is_covered = if is_disc {
-      F64(dx * dx + dy * dy).sqrt() < F64(radius) + 0.5
-    } else {
-      0 <= dx < width and 0 <= dy < height
-    }
-
-    if is_covered { plain.cells[at] = terrain }
-  }
-
-  if is_disc {
-    Dab.disc(terrain, x, y, radius)
+  if rng.chance(0.3) {
+    disc(terrain, x, y, radius, edit plain)
   } else {
-    Dab.rectangle(terrain, x, y, width, height)
+    rectangle(terrain, x, y, width, height, edit plain)
   }
+}
+
+// Does the same anywhere on a larger map, with brushes of up to its size.
+fn random_wide_dab(edit rng: random.Rng, terrain_count: Int, edit plain: PlainMap) -> Dab {
+  terrain = u8(rng.below(terrain_count))
+  size = [1, 4, 16, 40][rng.below(4)]
+  (x, y) = (rng.between(-size, plain.width + size), rng.between(-size, plain.height + size))
+  if rng.chance(0.6) {
+    disc(terrain, x, y, rng.between(0, size), edit plain)
+  } else {
+    rectangle(terrain, x - size, y - size, rng.below(4 * size), rng.below(3 * size), edit plain)
+  }
+}
+
+fn disc(terrain: u8, x: Int, y: Int, radius: Int, edit plain: PlainMap) -> Dab {
+  for at in 0..plain.cells.size {
+    (dx, dy) = (at % plain.width - x, at / plain.width - y)
+    if F64(dx * dx + dy * dy).sqrt() < F64(radius) + 0.5 { plain.cells[at] = terrain }
+  }
+
+  Dab.disc(terrain, x, y, radius)
+}
+
+fn rectangle(terrain: u8, x: Int, y: Int, width: Int, height: Int, edit plain: PlainMap) -> Dab {
+  for at in 0..plain.cells.size {
+    (dx, dy) = (at % plain.width - x, at / plain.width - y)
+    if 0 <= dx < width and 0 <= dy < height { plain.cells[at] = terrain }
+  }
+
+  Dab.rectangle(terrain, x, y, width, height)
 }
 
 // Says whether a cell's surroundings are the same in two maps.
@@ -45,20 +62,20 @@ fn looks_the_same(a: PlainMap, b: PlainMap, x: Int, y: Int, reach: Int) -> Bool 
   true
 }
 
-test "repainting gives the tiles that rebuilding would, and reports just what changed" (seed: u64) {
-  var rng = random.new(seed)
-  terrain_count = rng.between(2, 4)
-  reach = rng.between(1, 2)
-  plain_rules =
-    List.filled_by(rng.between(1, 8), _ => model.random_rule(edit rng, terrain_count, reach))
-  rules = model.rule_set(plain_rules, terrain_count)
-  var plain = model.random_map(edit rng, terrain_count)
+// Paints four strokes, whose dabs come from `next_dab`.
+fn expect_exact_strokes(
+  edit rng: random.Rng,
+  rules: RuleSet,
+  reach: Int,
+  take plain: PlainMap,
+  seed: u64,
+  next_dab: fn(edit random.Rng, edit PlainMap) -> Dab,
+) {
   var map = TileMap(rules, plain.width, plain.height, plain.cells, plain.outside, seed)
-
   for _ in 0..4 {
     plain_before = copy plain
     before = all_tiles(map)
-    stroke = List.filled_by(rng.below(4), _ => random_dab(edit rng, terrain_count, edit plain))
+    stroke = List.filled_by(rng.below(4), _ => next_dab(edit rng, edit plain))
     changes = map.paint(stroke)
 
     rebuilt = all_tiles(TileMap(rules, plain.width, plain.height, plain.cells, plain.outside, seed))
@@ -78,6 +95,57 @@ test "repainting gives the tiles that rebuilding would, and reports just what ch
 
     expect changes == differences
   }
+}
+
+test "repainting gives the tiles that rebuilding would, and reports just what changed" (seed: u64) {
+  var rng = random.new(seed)
+  terrain_count = rng.between(2, 4)
+  reach = rng.between(1, 2)
+  plain_rules =
+    List.filled_by(rng.between(1, 8), _ => model.random_rule(edit rng, terrain_count, reach))
+  rules = model.rule_set(plain_rules, terrain_count)
+  plain = model.random_map(edit rng, terrain_count)
+  expect_exact_strokes(edit rng, rules, reach, plain, seed, (edit dice, edit painted) => {
+    random_dab(edit dice, terrain_count, edit painted)
+  })
+}
+
+test "so does repainting a tall map with wide brushes" (seed: u64) {
+  set_time_limit(120s)
+  var rng = random.new(seed)
+  terrain_count = rng.between(2, 5)
+  reach = rng.between(1, 5)
+  plain_rules = List.filled_by(
+    rng.below(20),
+    _ => model.random_border_rule(edit rng, terrain_count),
+  ) + List.filled_by(rng.below(6), _ => model.random_rule(edit rng, terrain_count, reach))
+  rules = model.rule_set(plain_rules, terrain_count)
+  plain = model.random_landscape(edit rng, terrain_count)
+  expect_exact_strokes(edit rng, rules, reach, plain, seed, (edit dice, edit painted) => {
+    random_wide_dab(edit dice, terrain_count, edit painted)
+  })
+}
+
+test "strokes are exact when there are more tiles than fit in two bytes" {
+  many = List.filled_by(70_000, i => u32(i))
+  rules = RuleSet(
+    ["grass", "water"],
+    [
+      Rule { name: "shore", pattern: "water / grass / *", tiles: many },
+      Rule { name: "meadow", pattern: "grass", tiles: many[..65_536] },
+      Rule { name: "lake", pattern: "water", tiles: many[..65_536] },
+    ],
+  )
+
+  var rng = random.new(each(0..3))
+  expect_exact_strokes(
+    edit rng,
+    rules,
+    1,
+    model.random_landscape(edit rng, 2),
+    1,
+    (edit dice, edit painted) => { random_wide_dab(edit dice, 2, edit painted) },
+  )
 }
 
 fn field(width: Int, height: Int) -> TileMap {
