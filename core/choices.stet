@@ -14,7 +14,7 @@ pub data Choice { tile: u32, orientation: Orientation, rule: u32 }
 // Where one winner's variants are in the list of all choices.
 data Variants { first: u32, count: u32 }
 
-pub type Choices { seed: u64, by_winner: List<Variants>, all: List<Choice?> }
+pub type Choices { seed: u64, by_winner: List<Variants>, pub readonly all: List<Choice?> }
 
 pub fn Choices.new(rules: RuleSet, seed: u64) -> Choices {
   var by_winner = List<Variants>(), all = List<Choice?>()
@@ -32,30 +32,10 @@ pub fn Choices.new(rules: RuleSet, seed: u64) -> Choices {
   Choices { seed: mix(seed), by_winner, all }
 }
 
-pub fn Choices.pick(self, winner: Winner, x: Side, y: Side) -> Choice? {
-  @with_roll(winner, roll(@row_key(y), u32(x)))
-}
-
-// Picks for the first cells of a block, which starts at `left`.
-pub simd fn Choices.pick_block(
-  self,
-  winners: [Winner; 64],
-  left: Side,
-  y: Side,
-  edit tiles: [Choice?],
-) {
-  require tiles.size <= 64
-
-  // The rolls have a loop of their own, so that it's vectorized.
-  var rolls = [u32(0); 64]
-  key = @row_key(y)
-  for k in 0..64 { rolls[k] = roll(key, u32(left) + u32(k)) }
-  for k, edit tile in tiles { tile = @with_roll(winners[k], rolls[k]) }
-}
-
-fn Choices.with_roll(self, winner: Winner, rolled: u32) -> Choice? {
+// Returns the number of a cell's choice, which is its position in `all`.
+pub fn Choices.pick(self, winner: Winner, x: Side, y: Side) -> u32 {
   variants = @by_winner[winner]
-  @all[Int(variants.first) + variant(rolled, variants.count)]
+  variants.first + variant(roll(@row_key(y), u32(x)), variants.count)
 }
 
 // Scales a roll down to one of `count` variants.

@@ -1,18 +1,17 @@
 // A painted map, and the tiles that its rules choose.
 //
-// Only the terrain is stored. Tiles are worked out whenever they're asked for, so there's no copy
-// of them here that could go stale.
+// Every tile is chosen when the map is loaded, and a stroke chooses again for the cells near it.
 
-import masks
 import ./brush { Dab }
 import ./dirty
 import ./choices { Choice, Choices }
+import ./layer { Layer }
 import ./matcher { Matcher, Winner }
 import ./planes { Block, Outside, Planes, Side }
 import ./rules { RuleSet }
 import ./terrain_set { Terrain }
 
-pub type TileMap { planes: Planes, matcher: Matcher, choices: Choices, reach: Size }
+pub type TileMap { planes: Planes, matcher: Matcher, choices: Choices, layer: Layer, reach: Size }
 
 // A cell's new tile.
 pub data Change { x: Side, y: Side, choice: Choice? }
@@ -45,7 +44,14 @@ pub fn TileMap.new(
 
   reach = rules.reach()
   planes = Planes(width, height, cells, count, outside, reach)
-  TileMap { matcher: Matcher(rules, planes), choices: Choices(rules, seed), planes, reach }
+  choices = Choices(rules, seed)
+  layer = Layer(width, height, choices)
+  var map = TileMap { matcher: Matcher(rules, planes), choices, layer, planes, reach }
+  for y in 0..height {
+    map.retile(List.filled_by(map.planes.columns(), column => Block { y, column }), (_, _, _) => {})
+  }
+
+  map
 }
 
 pub fn TileMap.width(self) -> Side { @planes.width }
@@ -71,18 +77,14 @@ pub fn TileMap.row(self, y: Int) -> List<Choice?> {
 pub fn TileMap.write_row(self, y: Int, edit tiles: [Choice?]) {
   require 0 <= y < @height(), tiles.size == @width()
 
-  winners = @winners_in(List.filled_by(@planes.columns(), column => Block { y, column }))
-  for column, block in winners {
-    left = column * 64
-    @choices.pick_block(block, left, y, edit tiles[left..min(left + 64, tiles.size)])
-  }
+  @layer.write_row(y, @choices, edit tiles)
 }
 
 // Paints the dabs in order, and returns the cells whose choice is now different, in reading order.
 // Whatever falls outside the map is left out.
 pub fn TileMap.paint(edit self, stroke: [Dab]) -> List<Change> fails MapError {
-  claim fails == stroke.any(dab => dab.terrain >= old @planes.terrain_count)
-  claim if fails { identical(self, old self) }
+  tested claim fails == stroke.any(dab => dab.terrain >= old @planes.terrain_count)
+  tested claim if fails { identical(self, old self) }
 
   if stroke.first_where(dab => dab.terrain >= @planes.terrain_count) is some(bad) {
     fail :unknown_terrain(bad.terrain)
@@ -90,36 +92,23 @@ pub fn TileMap.paint(edit self, stroke: [Dab]) -> List<Change> fails MapError {
 
   spans = stroke.map(dab => dab.spans(@width(), @height()))
   blocks = dirty.blocks_near(spans.flat_map(each => each), @reach, @width(), @height())
-  before = @winners_in(blocks)
   for i, dab in stroke {
     for span in spans[i] { @planes.fill(span, dab.terrain) }
   }
 
-  @changes_since(before, blocks)
+  var changes = List<Change>()
+  @retile(blocks, (x, y, choice) => changes.push(Change { x, y, choice }))
+  changes
 }
 
-fn TileMap.winners_in(self, blocks: [Block]) -> List<[Winner; 64]> {
+// Chooses the blocks' tiles again, and reports each one that's now different.
+fn TileMap.retile(edit self, blocks: [Block], report: fn(Side, Side, Choice?)) {
   var winners = List.filled(blocks.size, [Winner(0); 64])
   @matcher.match_blocks(@planes, blocks, edit winners)
-  winners
-}
-
-// Two winners differ in their rule or their orientation, and one winner always gives a cell the
-// same variant. So a cell's choice has changed exactly when its winner has.
-fn TileMap.changes_since(self, before: [[Winner; 64]], blocks: [Block]) -> List<Change> {
-  after = @winners_in(blocks)
-  var changes = List<Change>()
   for i, block in blocks {
-    now = after[i]
-    var changed =
-      masks.bitmask_x64(k => now[k] != before[i][k]) & @planes.cells_on_map(block.column)
-    while changed != 0 {
-      k = masks.first_set_bit(changed)
-      x = block.column * 64 + k
-      changes.push(Change { x, y: block.y, choice: @choices.pick(now[k], x, block.y) })
-      changed = masks.clear_first_set_bit(changed)
+    for x in block.column * 64..min(block.column * 64 + 64, @width()) {
+      number = @choices.pick(winners[i][x % 64], x, block.y)
+      if @layer.put(x, block.y, number) { report(x, block.y, @choices.all[number]) }
     }
   }
-
-  changes
 }
