@@ -1,6 +1,7 @@
 // The shapes that a stroke is made of, and the cells that they cover.
 
-import ./planes { Side, Span }
+import ./patch { Padded, margin }
+import ./planes { Frame, Place, Side }
 import ./terrain_set { Terrain }
 
 // A brush may hang over the map's edge, so this can be negative.
@@ -32,20 +33,52 @@ pub fn Dab.disc(terrain: Terrain, x: Coordinate, y: Coordinate, radius: Side) ->
   Dab { terrain, shape: :disc(Disc { x, y, radius }) }
 }
 
-// Returns the part of the dab that's on a map of this size, as at most one span for each row.
-internal fn Dab.spans(self, width: Side, height: Side) -> List<Span> {
-  claim every span in result { span.y < height and span.to <= width }
+// The right column and the bottom row are the ones after the last.
+internal data Bounds { left: Side, top: Side, right: Side, bottom: Side }
 
+// Part of a row, from one position up to another.
+data Span { from: Side, to: Side } where from < to
+
+// Returns a box around the part of the dab that's on a map of this size.
+internal fn Dab.bounds(self, width: Side, height: Side) -> Bounds? {
   (top, bottom) = @shape.rows()
-  var spans = List<Span>()
-  for y in max(top, 0)..min(bottom, height) {
-    (left, right) = @shape.columns(y)
-    from = max(left, 0)
-    to = min(right, width)
-    if from < to { spans.push(Span { y, from, to }) }
+  (left, right) = match @shape {
+    :rectangle(box) => (box.left, box.left + box.width)
+    :disc(disc) => (disc.x - disc.radius, disc.x + disc.radius + 1)
   }
 
-  spans
+  across = try clipped(left, right, width)
+  down = try clipped(top, bottom, height)
+  Bounds { left: across.from, top: down.from, right: across.to, bottom: down.to }
+}
+
+// Adds the dab's cells to those that are covered in a patch and its margin.
+internal fn Dab.cover(self, frame: Frame, place: Place, edit covered: Padded) {
+  // Where the map's edge is repeated outward, a dab that touches the edge runs on beyond it.
+  repeats = frame.outside is :nearest
+  (left, top) = (place.left() - margin, place.top() - margin)
+  for r, edit row in covered {
+    y = if repeats { (top + r).clamp(0, frame.height - 1) } else { top + r }
+    span = @span(y, frame.width, frame.height) else continue
+    from = if repeats and span.from == 0 { 0 } else { max(span.from - left, 0) }
+    to = if repeats and span.to == frame.width { 64 } else { min(span.to - left, 64) }
+    if from < to { row |= patch.span_mask(from, to) }
+  }
+}
+
+// Returns the part of one of the dab's rows that's on a map of this size.
+fn Dab.span(self, y: Int, width: Side, height: Side) -> Span? {
+  claim if result is some(span) { 0 <= y < height and span.to <= width }
+
+  (top, bottom) = @shape.rows()
+  if not max(top, 0) <= y < min(bottom, height) { return none }
+  (left, right) = @shape.columns(y)
+  clipped(left, right, width)
+}
+
+fn clipped(from: Int, to: Int, size: Side) -> Span? {
+  if max(from, 0) >= min(to, size) { return none }
+  Span { from: max(from, 0), to: min(to, size) }
 }
 
 // Returns the first row, and the one after the last.

@@ -1,6 +1,9 @@
 fn picture(dab: Dab) -> Text {
   var rows = List.filled(5, List.filled(5, u8('.')))
-  for span in dab.spans(5, 5) { rows[span.y][span.from..span.to].fill('#') }
+  for y in -2..7 {
+    if dab.span(y, 5, 5) is some(span) { rows[y][span.from..span.to].fill('#') }
+  }
+
   rows.map(row => row.utf8_lossy()).join(" ")
 }
 

@@ -3,9 +3,9 @@
 // The variant depends only on the seed, the cell's position and how many variants there are. So
 // nothing that's painted can change it without changing the winner.
 
-import ./matcher { Winner }
 import ./orientation { Orientation }
 import ./planes { Side }
+import ./program { Winner }
 import ./rules { RuleSet }
 
 // What to draw in a cell, and why. `rule` is a position in the list of rules that was given.

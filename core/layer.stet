@@ -17,7 +17,7 @@ pub fn Layer.new(width: Side, height: Side, choices: Choices) -> Layer {
 
 fn Layer.row_start(self, y: Side) -> Size { y * @stride * (1 + Int(@is_wide)) }
 
-fn Layer.number_at(self, x: Side, y: Side) -> u32 {
+pub fn Layer.number_at(self, x: Side, y: Side) -> u32 {
   at = @row_start(y) + x
   high = if @is_wide { @halves[at + @stride] } else { 0 }
   (u32(high) << 16) | u32(@halves[at])

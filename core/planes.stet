@@ -1,12 +1,11 @@
-// A map's terrain, as one bit plane for each terrain.
+// A map's terrain, as one bit plane for each terrain, cut into patches.
 //
-// Bit k of a word is the cell k to the right of the word's first. The planes are interleaved, so
-// the words that describe the same 64 cells, called a block, are together in memory. A margin on
-// every side holds what's beyond the map's edge, which lets a match read neighbors with no tests.
-// Every cell, in the margin too, has its bit set in exactly one plane.
+// Where a patch or its margin hangs over the map's edge, it holds what patterns see there. So a
+// match needs no tests for the edge.
 
-import masks { Lane64 }
-import ./terrain_set { Terrain, TerrainCount }
+import ./orientation { Offset }
+import ./patch { Cells, Patch, Picture, margin }
+import ./terrain_set { Terrain, TerrainCount, TerrainSet }
 
 // Variants are chosen with 32-bit arithmetic on a cell's position.
 pub type Side = Int where 0 <= it < 1 << 31
@@ -14,149 +13,158 @@ pub type Side = Int where 0 <= it < 1 << 31
 // What patterns see beyond the map's edge: the nearest cell of the map, or one terrain.
 pub type Outside = nearest | terrain(Terrain)
 
-// Part of a row, from one position up to another.
-pub data Span { y: Side, from: Side, to: Side } where from < to
+// Where a patch is. A band is a row of patches.
+pub data Place { column: Side, band: Side }
 
-// Column 0 has the first 64 cells of a row.
-pub data Block { y: Side, column: Side }
+// Returns the position of the patch's first cell.
+pub fn Place.left(self) -> Size { @column * patch.width }
 
+pub fn Place.top(self) -> Size { @band * patch.height }
+
+// The map's size, and what's beyond it.
+pub data Frame { width: Side, height: Side, outside: Outside }
+
+pub fn Frame.columns(self) -> Side { @width.ceil_div(patch.width) }
+
+pub fn Frame.bands(self) -> Side {
+  if @width == 0 { 0 } else { @height.ceil_div(patch.height) }
+}
+
+// Says whether a patch is on the map, with all of its margin.
+pub fn Frame.encloses(self, place: Place) -> Bool {
+  margin <= place.left() <= @width - patch.width - margin
+    and margin <= place.top() <= @height - patch.height - margin
+}
+
+// Returns the cells of a patch that are on the map.
+pub inline fn Frame.cells_on_map(self, place: Place) -> Cells {
+  row = patch.span_mask(0, min(@width - place.left(), patch.width))
+  rows = @height - place.top()
+  var cells = [u64(0); patch.height]
+  for r in 0..patch.height {
+    cells[r] = if r < rows { row } else { 0 }
+  }
+
+  cells
+}
+
+// The patches are in reading order.
 pub type Planes {
-  pub readonly width: Side,
-  pub readonly height: Side,
+  pub readonly frame: Frame,
   pub readonly terrain_count: TerrainCount,
-  pub readonly words: List<u64>,
-  outside: Outside,
-  margin_rows: Size,
-  margin_blocks: Size,
-  blocks_per_row: Size,  // This includes both margins.
+  columns: Side,
+  patches: List<Patch>,
 }
 
-// `cells` has a terrain for each cell, row by row. Cells up to `reach` beyond the edge can be read.
-pub fn Planes.new(
-  width: Side,
-  height: Side,
-  cells: [Terrain],
-  terrain_count: TerrainCount,
-  outside: Outside,
-  reach: Size,
-) -> Planes {
-  require cells.size == width * height
+// `cells` has a terrain for each cell, row by row.
+pub fn Planes.new(frame: Frame, cells: [Terrain], terrain_count: TerrainCount) -> Planes {
+  require cells.size == frame.width * frame.height
 
-  margin_blocks = reach.ceil_div(64)
-  blocks_per_row = width.ceil_div(64) + 2 * margin_blocks
+  columns = frame.columns()
+  patches = List.filled_by(frame.bands() * columns, i => {
+    read_patch(frame, cells, Place { column: i % columns, band: i / columns })
+  })
 
-  var words = List<u64>(), line = List.filled(blocks_per_row * 64, u8(0))
-  if not cells.is_empty() {
-    words.reserve(blocks_per_row * terrain_count * (height + 2 * reach))
-    for y in -reach..height + reach {
-      nearest_y = y.clamp(0, height - 1)
-      row = cells[nearest_y * width..(nearest_y + 1) * width]
-      add_margins(row, margin_blocks * 64, outside, y == nearest_y, edit line)
-      pack(line, terrain_count, edit words)
+  Planes { frame, terrain_count, columns, patches }
+}
+
+simd fn read_patch(frame: Frame, cells: [Terrain], place: Place) -> Patch {
+  (left, top) = (place.left() - margin, place.top() - margin)
+  var picture: Picture = [[u8(0); 64]; patch.padded_height]
+  if frame.encloses(place) {
+    for r in 0..patch.padded_height {
+      at = (top + r) * frame.width + left
+      picture[r].copy_from(cells[at..at + 64])
     }
+  } else {
+    for r, edit line in picture { read_edge(frame, cells, left, top + r, edit line) }
   }
 
-  Planes {
-    width,
-    height,
-    terrain_count,
-    words,
-    outside,
-    margin_rows: reach,
-    margin_blocks,
-    blocks_per_row,
-  }
+  Patch(picture)
 }
 
-// Lays out one row of the planes. Above or below the map, `row` is the map's nearest one.
-fn add_margins(
-  row: [Terrain],
-  left: Size,
-  outside: Outside,
-  is_on_map: Bool,
-  edit line: [Terrain],
-) {
-  match outside {
+// Reads 64 cells that may be partly off the map.
+fn read_edge(frame: Frame, cells: [Terrain], left: Int, y: Int, edit line: [Terrain; 64]) {
+  nearest_y = y.clamp(0, frame.height - 1)
+  row = cells.chunk(nearest_y, frame.width)
+  (from, to) = (max(-left, 0), min(frame.width - left, 64))
+  match frame.outside {
     :nearest => {
-      line[..left].fill(row[0])
-      line[left..left + row.size].copy_from(row)
-      line[left + row.size..].fill(row[row.size - 1])
+      line[..from].fill(row[0])
+      line[to..].fill(row[row.size - 1])
     }
     :terrain(terrain) => {
       line.fill(terrain)
-      if is_on_map { line[left..left + row.size].copy_from(row) }
+      if y != nearest_y { return }
     }
   }
+
+  line[from..to].copy_from(row[left + from..left + to])
 }
 
-simd fn pack(line: [Terrain], terrain_count: TerrainCount, edit words: List<u64>) {
-  for at in 0..line.size by 64 {
-    block = line[at..at + 64]
-    for terrain in 0..terrain_count { words.push(masks.bitmask_x64(k => block[k] == u8(terrain))) }
-  }
+pub fn Planes.patch_at(self, place: Place) -> edit Patch {
+  @patches[place.band * @columns + place.column]
 }
 
-// Returns how many blocks it takes to cover a row of the map.
-pub fn Planes.columns(self) -> Size { @width.ceil_div(64) }
-
-// Returns how far apart in `words` two blocks are.
-pub fn Planes.distance(self, columns: Int, rows: Int) -> Int {
-  (rows * @blocks_per_row + columns) * @terrain_count
+pub fn Planes.terrain_at(self, x: Side, y: Side) -> Terrain {
+  place = Place { column: x / patch.width, band: y / patch.height }
+  @patch_at(place).terrain_at(x - place.left(), y - place.top())
 }
 
-// Returns where in `words` a block starts.
-pub fn Planes.block_at(self, column: Int, y: Int) -> Size {
-  @distance(column + @margin_blocks, y + @margin_rows)
-}
-
-// Returns the cells of a block that are on the map.
-pub fn Planes.cells_on_map(self, column: Size) -> u64 {
-  span_mask(0, min(@width - column * 64, 64))
-}
-
-pub fn Planes.terrain_at(self, x: Int, y: Int) -> Terrain {
-  at = @block_at(x.floor_div(64), y)
-  bit = u64(1) << x.floor_mod(64)
-  plane = @words[at..at + @terrain_count].find_where(word => (word & bit) != 0)
-  u8(plane else panic("every cell is in one plane"))
-}
-
-// Gives a span of the map's cells a terrain.
-pub fn Planes.fill(edit self, span: Span, terrain: Terrain) {
-  require span.y < @height, span.to <= @width, terrain < @terrain_count
-
-  // Where the margin repeats the map's edge, a span that touches the edge runs on through it.
-  repeats = @outside is :nearest
-  from = if repeats and span.from == 0 { -64 * @margin_blocks } else { span.from }
-  to = if repeats and span.to == @width { 64 * (@columns() + @margin_blocks) } else { span.to }
-  top = if repeats and span.y == 0 { -@margin_rows } else { span.y }
-  bottom = if repeats and span.y == @height - 1 { span.y + @margin_rows } else { span.y }
-
-  for y in top..=bottom {
-    for column in from.floor_div(64)..to.ceil_div(64) {
-      cells = span_mask(max(from - column * 64, 0), min(to - column * 64, 64))
-      at = @block_at(column, y)
-      for edit word in @words[at..at + @terrain_count] { word &= ~cells }
-      @words[at + terrain] |= cells
+// Returns the cells of a patch that have one of these terrains at an offset, which can be any size.
+pub simd fn Planes.look_far(self, place: Place, offset: Offset, terrains: TerrainSet) -> Cells {
+  column = place.column + offset.x.floor_div(patch.width)
+  band = place.band + offset.y.floor_div(patch.height)
+  shift = offset.x.floor_mod(patch.width)
+  var rows = [u64(0); 2 * patch.height]
+  for half in 0..2 {
+    low = @cells_of(terrains, column, band + half)
+    high = @cells_of(terrains, column + 1, band + half)
+    for r in 0..patch.height {
+      rows[half * patch.height + r] = window(low[r], high[r], shift)
     }
   }
+
+  top = offset.y.floor_mod(patch.height)
+  var cells = [u64(0); patch.height]
+  cells.copy_from(rows[top..top + patch.height])
+  cells
 }
 
-// Returns the 64 cells that start `shift` cells into `low`, and carry on into `high`.
-pub fn window(low: u64, high: u64, shift: Lane64) -> u64 {
-  claim every k in 0..64 {
+// The patch may be beyond the map, where the outermost cell of the nearest margin carries on.
+inline fn Planes.cells_of(self, terrains: TerrainSet, column: Int, band: Int) -> Cells {
+  near = Place { column: column.clamp(0, @columns - 1), band: band.clamp(0, @frame.bands() - 1) }
+  padded = @patch_at(near).cells_of(terrains)
+  var cells = [u64(0); patch.height]
+  if band == near.band {
+    cells.copy_from(padded[margin..margin + patch.height])
+  } else {
+    cells.fill(padded[if band < 0 { 0 } else { patch.padded_height - 1 }])
+  }
+
+  if column == near.column {
+    for r in 0..patch.height { cells[r] >>= margin }
+  } else {
+    edge: u64 = if column < 0 { 1 } else { 1 << 63 }
+    for r in 0..patch.height {
+      cells[r] = if (cells[r] & edge) != 0 { u64.max_value() } else { 0 }
+    }
+  }
+
+  cells
+}
+
+// Returns a patch's width of cells, which start `shift` cells into `low` and carry on into `high`.
+fn window(low: u64, high: u64, shift: Int) -> u64 {
+  require 0 <= shift < patch.width
+  claim every k in 0..patch.width {
     has_bit(result, k)
-      == if k + shift < 64 { has_bit(low, k + shift) } else { has_bit(high, k + shift - 64) }
+      == if k + shift < patch.width {
+        has_bit(low, k + shift)
+      } else {
+        has_bit(high, k + shift - patch.width)
+      }
   }
 
-  // It takes two shifts, since one of 64 isn't allowed.
-  (low >> shift) | ((high <<% 1) <<% (63 - shift))
-}
-
-// Returns a word whose bits from `from` up to `to` are set.
-fn span_mask(from: Int, to: Int) -> u64 {
-  require 0 <= from < to <= 64
-  claim every k in 0..64 { has_bit(result, k) == (from <= k < to) }
-
-  (u64.max_value() <<% from) & (u64.max_value() >> (64 - to))
+  ((low & ((1 << patch.width) - 1)) >> shift) | (high <<% (patch.width - shift))
 }

@@ -1,45 +1,51 @@
 import random
 
 test "the planes hold each cell, and what's beyond the edge" {
-  (width, height, reach) = each((1, 1, 1), (63, 2, 0), (64, 2, 2), (65, 3, 1), (130, 1, 64))
+  (width, height) = each((1, 1), (59, 2), (60, 16), (61, 17), (64, 2), (65, 3), (130, 1), (122, 34))
   outside = each(Outside.nearest, Outside.terrain(2))
   var rng = random.new(1)
   cells = List.filled_by(width * height, _ => u8(rng.below(3)))
-  planes = Planes(width, height, cells, 3, outside, reach)
+  frame = Frame { width, height, outside }
+  planes = Planes(frame, cells, 3)
 
-  for y in -reach..height + reach {
-    for x in -reach..width + reach {
-      is_on_map = 0 <= x < width and 0 <= y < height
-      nearest = cells[y.clamp(0, height - 1) * width + x.clamp(0, width - 1)]
-      expect planes.terrain_at(x, y) == if is_on_map or outside is :nearest { nearest } else { 2 }
+  for i, each_patch in planes.patches {
+    place = Place { column: i % frame.columns(), band: i / frame.columns() }
+    for r in 0..patch.padded_height {
+      expect each_patch.pieces.sum(piece => piece.rows[r].count_ones()) == 64
+      for x in -margin..patch.width + margin {
+        expect each_patch.terrain_at(x, r - margin)
+          == seen_at(frame, cells, place.left() + x, place.top() + r - margin)
+      }
     }
   }
-
-  for block in planes.words.chunks(3) { expect block.sum(word => word.count_ones()) == 64 }
 }
 
-test "only the last block of a row has cells that are off the map" {
-  planes = Planes(67, 1, List.filled(67, u8(0)), 1, :nearest, 1)
-  expect planes.columns() == 2
-  expect planes.cells_on_map(0) == u64.max_value() and planes.cells_on_map(1) == 0b111
+fn seen_at(frame: Frame, cells: [Terrain], x: Int, y: Int) -> Terrain {
+  is_on_map = 0 <= x < frame.width and 0 <= y < frame.height
+  if not is_on_map and frame.outside is :terrain(beyond) { return beyond }
+  cells[y.clamp(0, frame.height - 1) * frame.width + x.clamp(0, frame.width - 1)]
 }
 
-test "filling a span gives the planes that building them would, margins and all" (seed: u64) {
+test "a patch can look any distance, on the map or beyond it" (seed: u64) {
   var rng = random.new(seed)
-  width = [1, 63, 64, 65, 130][rng.below(5)]
-  height = rng.between(1, 3)
-  reach = rng.below(3)
-  outside: Outside = if rng.chance(0.5) { :nearest } else { :terrain(1) }
-  var cells = List.filled_by(width * height, _ => u8(rng.below(3)))
-  var planes = Planes(width, height, cells, 3, outside, reach)
+  (width, height) = ([1, 60, 61, 130][rng.below(4)], [1, 16, 17, 35][rng.below(4)])
+  frame = Frame { width, height, outside: if rng.chance(0.5) { :nearest } else { :terrain(1) } }
+  cells = List.filled_by(width * height, _ => u8(rng.below(3)))
+  place = Place { column: rng.below(frame.columns()), band: rng.below(frame.bands()) }
+  offset = Offset { x: rng.between(-130, 130), y: rng.between(-40, 40) }
+  terrains = TerrainSet.only(u8(rng.below(3))).union(TerrainSet.only(u8(rng.below(3))))
 
-  for _ in 0..6 {
-    from = if rng.chance(0.3) { 0 } else { rng.below(width) }
-    to = if rng.chance(0.3) { width } else { rng.between(from + 1, width) }
-    y = rng.below(height)
-    terrain = u8(rng.below(3))
-    planes.fill(Span { y, from, to }, terrain)
-    cells[y * width + from..y * width + to].fill(terrain)
-    expect planes.words == Planes(width, height, cells, 3, outside, reach).words
+  for r, row in Planes(frame, cells, 3).look_far(place, offset, terrains) {
+    for k in 0..patch.width {
+      seen = seen_at(frame, cells, place.left() + k + offset.x, place.top() + r + offset.y)
+      expect ((row >> k) & 1 == 1) == terrains.has(seen)
+    }
   }
+}
+
+test "only the last patches have cells that are off the map" {
+  frame = Frame { width: 63, height: 17, outside: :nearest }
+  expect frame.columns() == 2 and frame.bands() == 2
+  expect frame.cells_on_map(Place { column: 0, band: 0 }).all(row => row == (1 << 60) - 1)
+  expect frame.cells_on_map(Place { column: 1, band: 1 })[..2] == [0b111, 0]
 }

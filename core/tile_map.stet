@@ -2,13 +2,15 @@
 //
 // Every tile is chosen when the map is loaded, and a stroke chooses again for the cells near it.
 
+import masks
 import ./brush { Dab }
-import ./dirty
 import ./choices { Choice, Choices }
 import ./layer { Layer }
-import ./matcher { Matcher, Winner }
-import ./planes { Block, Outside, Planes, Side }
+import ./matcher { Matcher, Workspace }
+import ./patch { Cells }
+import ./planes { Frame, Outside, Place, Planes, Side }
 import ./rules { RuleSet }
+import ./stroke as strokes { Region }
 import ./terrain_set { Terrain }
 
 pub type TileMap { planes: Planes, matcher: Matcher, choices: Choices, layer: Layer, reach: Size }
@@ -42,21 +44,30 @@ pub fn TileMap.new(
   if cells.max() is some(highest) and highest >= count { fail :unknown_terrain(highest) }
   if outside is :terrain(terrain) and terrain >= count { fail :unknown_terrain(terrain) }
 
-  reach = rules.reach()
-  planes = Planes(width, height, cells, count, outside, reach)
+  frame = Frame { width, height, outside }
   choices = Choices(rules, seed)
-  layer = Layer(width, height, choices)
-  var map = TileMap { matcher: Matcher(rules, planes), choices, layer, planes, reach }
-  for y in 0..height {
-    map.retile(List.filled_by(map.planes.columns(), column => Block { y, column }), (_, _, _) => {})
+  var map = TileMap {
+    planes: Planes(frame, cells, count),
+    matcher: Matcher(rules),
+    layer: Layer(width, height, choices),
+    choices,
+    reach: rules.reach(),
+  }
+
+  var space = map.matcher.workspace()
+  for band in 0..frame.bands() {
+    for column in 0..frame.columns() {
+      place = Place { column, band }
+      _ = map.retile(place, frame.cells_on_map(place), edit space)
+    }
   }
 
   map
 }
 
-pub fn TileMap.width(self) -> Side { @planes.width }
+pub fn TileMap.width(self) -> Side { @planes.frame.width }
 
-pub fn TileMap.height(self) -> Side { @planes.height }
+pub fn TileMap.height(self) -> Side { @planes.frame.height }
 
 pub fn TileMap.terrain_at(self, x: Int, y: Int) -> Terrain {
   require 0 <= x < @width(), 0 <= y < @height()
@@ -90,25 +101,48 @@ pub fn TileMap.paint(edit self, stroke: [Dab]) -> List<Change> fails MapError {
     fail :unknown_terrain(bad.terrain)
   }
 
-  spans = stroke.map(dab => dab.spans(@width(), @height()))
-  blocks = dirty.blocks_near(spans.flat_map(each => each), @reach, @width(), @height())
-  for i, dab in stroke {
-    for span in spans[i] { @planes.fill(span, dab.terrain) }
+  var regions = strokes.paint(edit @planes, stroke, @reach), space = @matcher.workspace()
+  for edit region in regions {
+    region.cells = @retile(region.place, region.cells, edit space)
   }
 
-  var changes = List<Change>()
-  @retile(blocks, (x, y, choice) => changes.push(Change { x, y, choice }))
-  changes
+  @changes_in(regions)
 }
 
-// Chooses the blocks' tiles again, and reports each one that's now different.
-fn TileMap.retile(edit self, blocks: [Block], report: fn(Side, Side, Choice?)) {
-  var winners = List.filled(blocks.size, [Winner(0); 64])
-  @matcher.match_blocks(@planes, blocks, edit winners)
-  for i, block in blocks {
-    for x in block.column * 64..min(block.column * 64 + 64, @width()) {
-      number = @choices.pick(winners[i][x % 64], x, block.y)
-      if @layer.put(x, block.y, number) { report(x, block.y, @choices.all[number]) }
+// Chooses these cells' tiles again, and returns the cells whose choice is now different.
+fn TileMap.retile(edit self, place: Place, wanted: Cells, edit space: Workspace) -> Cells {
+  @matcher.match_patch(@planes, place, wanted, edit space)
+  var changed = [u64(0); patch.height]
+  for award in space.awards {
+    for r, row in award.cells {
+      var left = row
+      while left != 0 {
+        k = masks.first_set_bit(left)
+        (x, y) = (place.left() + k, place.top() + r)
+        if @layer.put(x, y, @choices.pick(award.winner, x, y)) { changed[r] |= u64(1) << k }
+        left = masks.clear_first_set_bit(left)
+      }
     }
   }
+
+  changed
+}
+
+// Lists the regions' cells in reading order, with their tiles.
+fn TileMap.changes_in(self, regions: [Region]) -> List<Change> {
+  var changes = List<Change>()
+  for band in regions.chunks_by(region => region.place.band) {
+    for r in 0..patch.height {
+      for region in band {
+        var left = region.cells[r]
+        while left != 0 {
+          (x, y) = (region.place.left() + masks.first_set_bit(left), region.place.top() + r)
+          changes.push(Change { x, y, choice: @choices.all[@layer.number_at(x, y)] })
+          left = masks.clear_first_set_bit(left)
+        }
+      }
+    }
+  }
+
+  changes
 }
