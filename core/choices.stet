@@ -12,7 +12,7 @@ import ./rules { RuleSet }
 pub data Choice { tile: u32, orientation: Orientation, rule: u32 }
 
 // Where one winner's variants are in the list of all choices.
-data Variants { first: u32, count: u32 }
+pub data Variants { first: u32, count: u32 }
 
 pub type Choices { seed: u64, by_winner: List<Variants>, pub readonly all: List<Choice?> }
 
@@ -32,10 +32,28 @@ pub fn Choices.new(rules: RuleSet, seed: u64) -> Choices {
   Choices { seed: mix(seed), by_winner, all }
 }
 
+pub fn Choices.variants(self, winner: Winner) -> Variants { @by_winner[winner] }
+
 // Returns the number of a cell's choice, which is its position in `all`.
 pub fn Choices.pick(self, winner: Winner, x: Side, y: Side) -> u32 {
   variants = @by_winner[winner]
   variants.first + variant(roll(@row_key(y), u32(x)), variants.count)
+}
+
+// Does the same for 64 cells from `left`, whose numbers fit in 16 bits.
+pub inline fn Choices.pick_row(
+  self,
+  first: [u16; 64],
+  count: [u16; 64],
+  left: Side,
+  y: Side,
+) -> [u16; 64] {
+  // Each width has a loop of its own, so that its vectors are full.
+  key = @row_key(y)
+  var chosen = [u32(0); 64], numbers = [u16(0); 64]
+  for k in 0..64 { chosen[k] = variant(roll(key, u32(left) + u32(k)), count[k]) }
+  for k in 0..64 { numbers[k] = first[k] + u16(chosen[k]) }
+  numbers
 }
 
 // Scales a roll down to one of `count` variants.

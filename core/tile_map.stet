@@ -49,7 +49,7 @@ pub fn TileMap.new(
   var map = TileMap {
     planes: Planes(frame, cells, count),
     matcher: Matcher(rules),
-    layer: Layer(width, height, choices),
+    layer: Layer(frame, choices),
     choices,
     reach: rules.reach(),
   }
@@ -112,20 +112,7 @@ pub fn TileMap.paint(edit self, stroke: [Dab]) -> List<Change> fails MapError {
 // Chooses these cells' tiles again, and returns the cells whose choice is now different.
 fn TileMap.retile(edit self, place: Place, wanted: Cells, edit space: Workspace) -> Cells {
   @matcher.match_patch(@planes, place, wanted, edit space)
-  var changed = [u64(0); patch.height]
-  for award in space.awards {
-    for r, row in award.cells {
-      var left = row
-      while left != 0 {
-        k = masks.first_set_bit(left)
-        (x, y) = (place.left() + k, place.top() + r)
-        if @layer.put(x, y, @choices.pick(award.winner, x, y)) { changed[r] |= u64(1) << k }
-        left = masks.clear_first_set_bit(left)
-      }
-    }
-  }
-
-  changed
+  @layer.store(place, space.awards, @choices)
 }
 
 // Lists the regions' cells in reading order, with their tiles.
