@@ -44,21 +44,49 @@ pub simd fn Matcher.match_patch(
 
     chosen = @programs[piece.terrain]
     derive(chosen, planes, place, edit space.words[@programs.size * padded_height..])
-    for step in chosen.steps {
-      var cells = open
-      for test in step.tests {
-        cells = both(cells, answers(test, space.words))
-        if not has_any(cells) { break }
-      }
-
-      if not has_any(cells) { continue }
-      space.awards.push(Award { cells, winner: step.winner })
-      open = without(open, cells)
-      if not has_any(open) { break }
-    }
+    run(chosen, open, space.words, edit space.awards)
   }
 
   for piece in pieces { space.words.chunk(piece.terrain, padded_height).fill(0) }
+}
+
+inline fn run(chosen: Program, wanted: Cells, words: [u64], edit awards: List<Award>) {
+  var waiting = [[u64(0); patch.height]; 8], resume_at = [0; 8], depth = 0
+  var open = wanted, at = 0
+  loop {
+    match chosen.nodes[at] {
+      :fork(fork) => {
+        passed = both(open, answers(fork.test, words))
+        failed = without(open, passed)
+        if has_any(passed) {
+          waiting[depth] = failed
+          resume_at[depth] = fork.otherwise
+          depth += Int(has_any(failed))
+          open = passed
+          at += 1
+        } else {
+          at = fork.otherwise
+        }
+      }
+      :step(step) => {
+        at += 1
+        var cells = open
+        for test in chosen.tests[step.first_test..step.end_test] {
+          cells = both(cells, answers(test, words))
+          if not has_any(cells) { break }
+        }
+
+        if not has_any(cells) { continue }
+        awards.push(Award { cells, winner: step.winner })
+        open = without(open, cells)
+        if has_any(open) { continue }
+        if depth == 0 { return }
+        depth -= 1
+        open = waiting[depth]
+        at = resume_at[depth]
+      }
+    }
+  }
 }
 
 inline fn derive(chosen: Program, planes: Planes, place: Place, edit words: [u64]) {
