@@ -14,6 +14,7 @@ pub module
 import ./core/audit as auditing
 import ./core/brush
 import ./core/choices
+import ./core/layer
 import ./core/orientation
 import ./core/palette
 import ./core/pattern
@@ -38,7 +39,7 @@ pub type Orientation = orientation.Orientation
 // Strokes.
 pub type Dab = brush.Dab
 pub type Coordinate = brush.Coordinate
-pub type Change = tile_map.Change
+pub type Change = layer.Change
 
 // Audits.
 pub type Audit = auditing.Audit

@@ -7,6 +7,10 @@ import ./choices { Choice, Choices }
 import ./matcher { Award }
 import ./patch { Cells }
 import ./planes { Frame, Place, Side }
+import ./stroke { Region }
+
+// A cell's new tile.
+pub data Change { x: Side, y: Side, choice: Choice? }
 
 // A byte can pick from a table of this size in one vector instruction.
 const batch_bits = 6
@@ -25,10 +29,19 @@ pub fn Layer.new(frame: Frame, choices: Choices) -> Layer {
 
 fn Layer.row_start(self, y: Side) -> Size { y * @stride * (1 + Int(@is_wide)) }
 
-pub fn Layer.number_at(self, x: Side, y: Side) -> u32 {
+fn Layer.number_at(self, x: Side, y: Side) -> u32 {
   at = @row_start(y) + x
   high = if @is_wide { @halves[at + @stride] } else { 0 }
   (u32(high) << 16) | u32(@halves[at])
+}
+
+// Starts to fetch the numbers that `store` will compare, which a stroke seldom finds in the cache.
+pub fn Layer.prefetch(self, place: Place, cells: Cells) {
+  start = @row_start(place.top()) + place.left()
+  for r, row in cells {
+    at = if row != 0 { start + r * @stride } else { start }
+    for k in [0, 32, 63] { @halves.prefetch(at + k) }
+  }
 }
 
 // Gives each awarded cell its winner's tile, and returns the cells that had another.
@@ -126,4 +139,50 @@ fn look_up(numbers: [u16], all: [Choice?], edit tiles: [Choice?]) {
   require numbers.size == tiles.size
 
   for x, edit tile in tiles { tile = all[numbers[x]] }
+}
+
+// Lists the regions' cells in reading order, with their tiles.
+pub simd fn Layer.changes_in(self, regions: [Region], choices: Choices) -> List<Change> {
+  count = regions.sum(region => region.cells.sum(row => row.count_ones()))
+  var changes = List.filled(count, Change { x: 0, y: 0, choice: none }), done = 0
+  for band in regions.chunks_by(region => region.place.band) {
+    for r in 0..patch.height {
+      for region in band {
+        cells = region.cells[r]
+        if cells == 0 { continue }
+        end = done + cells.count_ones()
+        @write_changes(
+          region.place.left(),
+          region.place.top() + r,
+          cells,
+          choices.all,
+          edit changes[done..end],
+        )
+        done = end
+      }
+    }
+  }
+
+  changes
+}
+
+// Writes a change for each of the 64 cells from `left` whose bit is set.
+inline fn Layer.write_changes(
+  self,
+  left: Side,
+  y: Side,
+  cells: u64,
+  all: [Choice?],
+  edit changes: [Change],
+) {
+  start = @row_start(y) + left
+  numbers = @halves[start..start + 64]
+  var rest = cells
+  for edit change in changes {
+    k = masks.first_set_bit(rest)
+    rest = masks.clear_first_set_bit(rest)
+    change.x = left + k
+    change.y = y
+    change.choice = all[if @is_wide { @number_at(left + k, y) } else { numbers[k] }]
+  }
 }

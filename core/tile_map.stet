@@ -2,21 +2,17 @@
 //
 // Every tile is chosen when the map is loaded, and a stroke chooses again for the cells near it.
 
-import masks
 import ./brush { Dab }
 import ./choices { Choice, Choices }
-import ./layer { Layer }
+import ./layer { Change, Layer }
 import ./matcher { Matcher, Workspace }
 import ./patch { Cells }
 import ./planes { Frame, Outside, Place, Planes, Side }
 import ./rules { RuleSet }
-import ./stroke as strokes { Region }
+import ./stroke as strokes
 import ./terrain_set { Terrain }
 
 pub type TileMap { planes: Planes, matcher: Matcher, choices: Choices, layer: Layer, reach: Size }
-
-// A cell's new tile.
-pub data Change { x: Side, y: Side, choice: Choice? }
 
 pub type MapError = wrong_cell_count(Int) | unknown_terrain(Terrain)
 
@@ -106,30 +102,12 @@ pub fn TileMap.paint(edit self, stroke: [Dab]) -> List<Change> fails MapError {
     region.cells = @retile(region.place, region.cells, edit space)
   }
 
-  @changes_in(regions)
+  @layer.changes_in(regions, @choices)
 }
 
 // Chooses these cells' tiles again, and returns the cells whose choice is now different.
 fn TileMap.retile(edit self, place: Place, wanted: Cells, edit space: Workspace) -> Cells {
+  @layer.prefetch(place, wanted)
   @matcher.match_patch(@planes, place, wanted, edit space)
   @layer.store(place, space.awards, @choices)
-}
-
-// Lists the regions' cells in reading order, with their tiles.
-fn TileMap.changes_in(self, regions: [Region]) -> List<Change> {
-  var changes = List<Change>()
-  for band in regions.chunks_by(region => region.place.band) {
-    for r in 0..patch.height {
-      for region in band {
-        var left = region.cells[r]
-        while left != 0 {
-          (x, y) = (region.place.left() + masks.first_set_bit(left), region.place.top() + r)
-          changes.push(Change { x, y, choice: @choices.all[@layer.number_at(x, y)] })
-          left = masks.clear_first_set_bit(left)
-        }
-      }
-    }
-  }
-
-  changes
 }
