@@ -1,6 +1,6 @@
 // The shapes that a stroke is made of, and the cells that they cover.
 
-import ./patch { Padded, margin }
+import ./patch { Padded, margin, padded_height }
 import ./planes { Frame, Place, Side }
 import ./terrain_set { Terrain }
 
@@ -53,17 +53,66 @@ internal fn Dab.bounds(self, width: Side, height: Side) -> Bounds? {
 }
 
 // Adds the dab's cells to those that are covered in a patch and its margin.
-internal fn Dab.cover(self, frame: Frame, place: Place, edit covered: Padded) {
+internal inline fn Dab.cover(self, frame: Frame, place: Place, edit covered: Padded) {
+  (left, top) = (place.left() - margin, place.top() - margin)
+  is_enclosed = frame.encloses(place)
+  match @shape {
+    :rectangle(box) if is_enclosed => box.cover(left, top, edit covered)
+    :disc(disc) if is_enclosed and disc.radius <= max_stamp_radius =>
+      disc.stamp(left, top, edit covered)
+    else => {
+      rows = @cover_by_rows(frame, left, top)
+      for r in 0..padded_height { covered[r] |= rows[r] }
+    }
+  }
+}
+
+inline fn Rectangle.cover(self, left: Int, top: Int, edit covered: Padded) {
+  span = clipped(@left - left, @left + @width - left, 64) else return
+  row = patch.span_mask(span.from, span.to)
+  (first, end) = (@top - top, @top + @height - top)
+  for r in 0..padded_height {
+    covered[r] |= if (first <= r) & (r < end) { row } else { 0 }
+  }
+}
+
+// A disc that's no wider than a word is drawn in advance, with enough empty rows above and below
+// that any patch's share is one slice.
+const max_stamp_radius = 31
+const stamp_middle = max_stamp_radius + padded_height
+const stamps: List<List<u64>> = List.filled_by(max_stamp_radius + 1, radius => draw_stamp(radius))
+
+fn draw_stamp(radius: Side) -> List<u64> {
+  dab = Dab.disc(0, max_stamp_radius, stamp_middle, radius)
+  List.filled_by(2 * stamp_middle, y => {
+    span = dab.span(y, 64, 2 * stamp_middle) else return 0
+    patch.span_mask(span.from, span.to)
+  })
+}
+
+inline fn Disc.stamp(self, left: Int, top: Int, edit covered: Padded) {
+  shift = @x - left - max_stamp_radius
+  first = stamp_middle + top - @y
+  if not -64 < shift < 64 { return }
+  rows = stamps[@radius].slice(first, first + padded_height) else return
+  (rightward, leftward) = (max(shift, 0), max(-shift, 0))
+  for r in 0..padded_height { covered[r] |= (rows[r] <<% rightward) >> leftward }
+}
+
+// Works for any dab, and at the map's edge.
+fn Dab.cover_by_rows(self, frame: Frame, left: Int, top: Int) -> Padded {
   // Where the map's edge is repeated outward, a dab that touches the edge runs on beyond it.
   repeats = frame.outside is :nearest
-  (left, top) = (place.left() - margin, place.top() - margin)
+  var covered: Padded = [0; padded_height]
   for r, edit row in covered {
     y = if repeats { (top + r).clamp(0, frame.height - 1) } else { top + r }
     span = @span(y, frame.width, frame.height) else continue
     from = if repeats and span.from == 0 { 0 } else { max(span.from - left, 0) }
     to = if repeats and span.to == frame.width { 64 } else { min(span.to - left, 64) }
-    if from < to { row |= patch.span_mask(from, to) }
+    if from < to { row = patch.span_mask(from, to) }
   }
+
+  covered
 }
 
 // Returns the part of one of the dab's rows that's on a map of this size.

@@ -21,3 +21,18 @@ test picture {
   Dab.disc(0, 0, -far, far)            => "##### ..... ..... ..... ....."
   Dab.rectangle(0, far, far, far, far) => "..... ..... ..... ..... ....."
 }
+
+test "a stamp or a rectangle covers what going row by row does, wherever the patch is" {
+  frame = Frame { width: 200, height: 200, outside: :nearest }
+  place = Place { column: 1, band: 6 }
+  size = each(0, 1, 2, 15, 30, 31, 32)
+  for x in [-40, 25, 26, 27, 57, 58, 89, 90, 121, 122, 152, 153, 190] {
+    for y in [0, 62, 63, 93, 94, 100, 113, 114, 144, 145, 146] {
+      for dab in [Dab.disc(0, x, y, size), Dab.rectangle(0, x, y, 3 * size, size)] {
+        var covered: Padded = [0; padded_height]
+        dab.cover(frame, place, edit covered)
+        expect covered == dab.cover_by_rows(frame, 58, 94)
+      }
+    }
+  }
+}

@@ -155,7 +155,8 @@ pub fn random_border_rule(edit rng: random.Rng, terrain_count: Int) -> PlainRule
 
 // Makes a map that's tall as well as wide, out of overlapping boxes, with specks on some maps.
 pub fn random_landscape(edit rng: random.Rng, terrain_count: Int) -> PlainMap {
-  (width, height) = [(3, 67), (59, 15), (60, 16), (61, 17), (122, 18), (30, 33)][rng.below(6)]
+  (width, height) =
+    [(3, 67), (59, 15), (60, 16), (61, 17), (122, 18), (30, 33), (123, 35)][rng.below(7)]
   var cells = List.filled(width * height, u8(rng.below(terrain_count)))
   for _ in 0..rng.below(12) {
     (left, top, terrain) = (rng.below(width), rng.below(height), u8(rng.below(terrain_count)))
