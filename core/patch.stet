@@ -23,8 +23,10 @@ pub type Picture = [[Terrain; 64]; padded_height]
 
 pub data Piece { terrain: Terrain, rows: Padded }
 
-// Every cell, in the margin too, is in exactly one piece, and no piece is empty.
+// Unless it's blank, every cell, in the margin too, is in exactly one piece. No piece is empty.
 pub type Patch { pub readonly pieces: List<Piece> }
+
+pub fn Patch.blank() -> Patch { Patch { pieces: [] } }
 
 pub inline fn Patch.new(picture: Picture) -> Patch {
   var pieces = List<Piece>(), left = [u64.max_value(); padded_height]

@@ -30,6 +30,11 @@ pub fn Frame.bands(self) -> Side {
   if @width == 0 { 0 } else { @height.ceil_div(patch.height) }
 }
 
+// Less work than this isn't worth handing to another core.
+pub const patches_per_job = 64
+
+pub fn Frame.bands_per_job(self) -> Size { patches_per_job.ceil_div(max(@columns(), 1)) }
+
 // Says whether a patch is on the map, with all of its margin.
 pub fn Frame.encloses(self, place: Place) -> Bool {
   margin <= place.left() <= @width - patch.width - margin
@@ -61,8 +66,14 @@ pub fn Planes.new(frame: Frame, cells: [Terrain], terrain_count: TerrainCount) -
   require cells.size == frame.width * frame.height
 
   columns = frame.columns()
-  patches = List.filled_by(frame.bands() * columns, i => {
-    read_patch(frame, cells, Place { column: i % columns, band: i / columns })
+  var patches = List.filled(frame.bands() * columns, Patch.blank())
+  patches.parallel_chunks(patches_per_job, (start, edit job) => {
+    for i, edit each_patch in job {
+      each_patch = read_patch(frame, cells, Place {
+        column: (start + i) % columns,
+        band: (start + i) / columns,
+      })
+    }
   })
 
   Planes { frame, terrain_count, columns, patches }

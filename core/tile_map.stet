@@ -2,15 +2,16 @@
 //
 // Every tile is chosen when the map is loaded, and a stroke chooses again for the cells near it.
 
+import parallel
 import ./brush { Dab }
 import ./choices { Choice, Choices }
 import ./layer { Change, Layer }
-import ./matcher { Matcher, Workspace }
-import ./patch { Cells }
-import ./planes { Frame, Outside, Place, Planes, Side }
+import ./matcher { Matcher }
+import ./planes { Frame, Outside, Planes, Side }
 import ./rules { RuleSet }
 import ./stroke as strokes
 import ./terrain_set { Terrain }
+import ./tiler { Layout, Tiler }
 
 pub type TileMap { planes: Planes, matcher: Matcher, choices: Choices, layer: Layer, reach: Size }
 
@@ -37,28 +38,19 @@ pub fn TileMap.new(
 ) -> TileMap fails MapError {
   count = rules.palette.count()
   if cells.size != width * height { fail :wrong_cell_count(cells.size) }
-  if cells.max() is some(highest) and highest >= count { fail :unknown_terrain(highest) }
+  highest = highest_terrain(cells)
+  if highest >= count { fail :unknown_terrain(highest) }
   if outside is :terrain(terrain) and terrain >= count { fail :unknown_terrain(terrain) }
 
-  frame = Frame { width, height, outside }
-  choices = Choices(rules, seed)
-  var map = TileMap {
-    planes: Planes(frame, cells, count),
-    matcher: Matcher(rules),
-    layer: Layer(frame, choices),
-    choices,
-    reach: rules.reach(),
-  }
+  planes = Planes(Frame { width, height, outside }, cells, count)
+  (matcher, choices) = (Matcher(rules), Choices(rules, seed))
+  layer = Layer(Tiler { planes, matcher, choices, layout: Layout(planes.frame, choices) })
+  TileMap { planes, matcher, choices, layer, reach: rules.reach() }
+}
 
-  var space = map.matcher.workspace()
-  for band in 0..frame.bands() {
-    for column in 0..frame.columns() {
-      place = Place { column, band }
-      _ = map.retile(place, frame.cells_on_map(place), edit space)
-    }
-  }
-
-  map
+fn highest_terrain(cells: [Terrain]) -> Terrain {
+  parts = cells.chunks(1 << 20).list()
+  parallel.map(parts, part => part.max() else 0).max() else 0
 }
 
 pub fn TileMap.width(self) -> Side { @planes.frame.width }
@@ -84,7 +76,7 @@ pub fn TileMap.row(self, y: Int) -> List<Choice?> {
 pub fn TileMap.write_row(self, y: Int, edit tiles: [Choice?]) {
   require 0 <= y < @height(), tiles.size == @width()
 
-  @layer.write_row(y, @choices, edit tiles)
+  @layer.write_row(y, @choices.all, edit tiles)
 }
 
 // Paints the dabs in order, and returns the cells whose choice is now different, in reading order.
@@ -97,17 +89,7 @@ pub fn TileMap.paint(edit self, stroke: [Dab]) -> List<Change> fails MapError {
     fail :unknown_terrain(bad.terrain)
   }
 
-  var regions = strokes.paint(edit @planes, stroke, @reach), space = @matcher.workspace()
-  for edit region in regions {
-    region.cells = @retile(region.place, region.cells, edit space)
-  }
-
-  @layer.changes_in(regions, @choices)
-}
-
-// Chooses these cells' tiles again, and returns the cells whose choice is now different.
-fn TileMap.retile(edit self, place: Place, wanted: Cells, edit space: Workspace) -> Cells {
-  @layer.prefetch(place, wanted)
-  @matcher.match_patch(@planes, place, wanted, edit space)
-  @layer.store(place, space.awards, @choices)
+  regions = strokes.paint(edit @planes, stroke, @reach)
+  tiler = Tiler { planes: @planes, matcher: @matcher, choices: @choices, layout: @layer.layout }
+  @layer.repaint(tiler, regions)
 }

@@ -148,6 +148,25 @@ test "strokes are exact when there are more tiles than fit in two bytes" {
   )
 }
 
+// Past 128 patches, the bands are shared out among the cores.
+test "a stroke that's large enough to be shared out is exact" {
+  set_time_limit(120s)
+  var rng = random.new(1)
+  rules = model.rule_set(List.filled_by(12, _ => model.random_border_rule(edit rng, 2)), 2)
+  (width, height) = (62, 1100)
+  cells = List.filled_by(width * height, at => u8(at % 7 / 5))
+  var map = TileMap(rules, width, height, cells), layer = all_tiles(map)
+  changes = map.paint([Dab.rectangle(1, 59, 20, 2, 500), Dab.rectangle(0, 57, 560, 9, 600)])
+  expect changes.is_sorted_by(change => (change.y, change.x))
+  for change in changes {
+    expect layer[change.y * width + change.x] != change.choice
+    layer[change.y * width + change.x] = change.choice
+  }
+
+  painted = List.filled_by(cells.size, at => map.terrain_at(at % width, at / width))
+  expect layer == all_tiles(TileMap(rules, width, height, painted))
+}
+
 fn field(width: Int, height: Int) -> TileMap {
   rules = RuleSet(
     ["grass", "water"],
