@@ -16,6 +16,9 @@ pub data Change { x: Side, y: Side, choice: Choice? }
 
 pub type Layer { pub readonly layout: Layout, halves: List<u16> }
 
+// This is 2 MB, so that cores seldom wait for each other on the same fresh huge page.
+const numbers_per_job = 1 << 20
+
 // Chooses every tile.
 pub fn Layer.new(tiler: Tiler) -> Layer {
   (frame, layout) = (tiler.planes.frame, tiler.layout)
@@ -23,17 +26,15 @@ pub fn Layer.new(tiler: Tiler) -> Layer {
   if halves.is_empty() { return Layer { layout, halves } }
 
   band_size = layout.band_size()
-  halves.parallel_chunks(frame.bands_per_job() * band_size, (start, edit bands) => {
+  halves.parallel_chunks(numbers_per_job.round_up(band_size), (start, edit bands) => {
     var space = tiler.matcher.workspace()
     for i in 0..bands.size.ceil_div(band_size) {
+      // Fresh memory that's read before it's written takes two page faults.
+      edit band = bands.chunk_up_to(i, band_size)
+      band.fill(0)
       for column in 0..frame.columns() {
         place = Place { column, band: start / band_size + i }
-        _ = tiler.retile(
-          place,
-          frame.cells_on_map(place),
-          edit space,
-          edit bands.chunk_up_to(i, band_size),
-        )
+        _ = tiler.retile(place, frame.cells_on_map(place), edit space, edit band)
       }
     }
   })

@@ -28,8 +28,10 @@ pub type Patch { pub readonly pieces: List<Piece> }
 
 pub fn Patch.blank() -> Patch { Patch { pieces: [] } }
 
-pub inline fn Patch.new(picture: Picture) -> Patch {
-  var pieces = List<Piece>(), left = [u64.max_value(); padded_height]
+// The pieces are gathered in `pieces`, so that the patch is allocated once, at its exact size.
+pub inline fn Patch.new(picture: Picture, edit pieces: List<Piece>) -> Patch {
+  pieces.clear()
+  var left = [u64.max_value(); padded_height]
   for y in 0..padded_height {
     while left[y] != 0 {
       terrain = picture[y][masks.first_set_bit(left[y])]
@@ -43,8 +45,7 @@ pub inline fn Patch.new(picture: Picture) -> Patch {
     }
   }
 
-  pieces.shrink_to_fit()
-  Patch { pieces }
+  Patch { pieces: copy pieces[..] }
 }
 
 pub fn Patch.terrain_at(self, x: Int, y: Int) -> Terrain {

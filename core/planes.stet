@@ -4,7 +4,7 @@
 // match needs no tests for the edge.
 
 import ./orientation { Offset }
-import ./patch { Cells, Patch, Picture, margin }
+import ./patch { Cells, Patch, Picture, Piece, margin }
 import ./terrain_set { Terrain, TerrainCount, TerrainSet }
 
 // Variants are chosen with 32-bit arithmetic on a cell's position.
@@ -33,8 +33,6 @@ pub fn Frame.bands(self) -> Side {
 // Less work than this isn't worth handing to another core.
 pub const patches_per_job = 64
 
-pub fn Frame.bands_per_job(self) -> Size { patches_per_job.ceil_div(max(@columns(), 1)) }
-
 // Says whether a patch is on the map, with all of its margin.
 pub fn Frame.encloses(self, place: Place) -> Bool {
   margin <= place.left() <= @width - patch.width - margin
@@ -61,25 +59,33 @@ pub type Planes {
   patches: List<Patch>,
 }
 
+pub data UnknownTerrain {}
+
 // `cells` has a terrain for each cell, row by row.
-pub fn Planes.new(frame: Frame, cells: [Terrain], terrain_count: TerrainCount) -> Planes {
+pub fn Planes.new(frame: Frame, cells: [Terrain], terrain_count: TerrainCount) -> Planes
+    fails UnknownTerrain {
   require cells.size == frame.width * frame.height
 
   columns = frame.columns()
   var patches = List.filled(frame.bands() * columns, Patch.blank())
   patches.parallel_chunks(patches_per_job, (start, edit job) => {
+    var scratch = List<Piece>()
     for i, edit each_patch in job {
-      each_patch = read_patch(frame, cells, Place {
-        column: (start + i) % columns,
-        band: (start + i) / columns,
-      })
+      place = Place { column: (start + i) % columns, band: (start + i) / columns }
+      each_patch = read_patch(frame, cells, place, edit scratch)
+      if scratch.any(piece => piece.terrain >= terrain_count) { fail UnknownTerrain {} }
     }
   })
 
   Planes { frame, terrain_count, columns, patches }
 }
 
-simd fn read_patch(frame: Frame, cells: [Terrain], place: Place) -> Patch {
+simd fn read_patch(
+  frame: Frame,
+  cells: [Terrain],
+  place: Place,
+  edit scratch: List<Piece>,
+) -> Patch {
   (left, top) = (place.left() - margin, place.top() - margin)
   var picture: Picture = [[u8(0); 64]; patch.padded_height]
   if frame.encloses(place) {
@@ -91,7 +97,7 @@ simd fn read_patch(frame: Frame, cells: [Terrain], place: Place) -> Patch {
     for r, edit line in picture { read_edge(frame, cells, left, top + r, edit line) }
   }
 
-  Patch(picture)
+  Patch(picture, edit scratch)
 }
 
 // Reads 64 cells that may be partly off the map.

@@ -2,7 +2,6 @@
 //
 // Every tile is chosen when the map is loaded, and a stroke chooses again for the cells near it.
 
-import parallel
 import ./brush { Dab }
 import ./choices { Choice, Choices }
 import ./layer { Change, Layer }
@@ -38,19 +37,22 @@ pub fn TileMap.new(
 ) -> TileMap fails MapError {
   count = rules.palette.count()
   if cells.size != width * height { fail :wrong_cell_count(cells.size) }
-  highest = highest_terrain(cells)
-  if highest >= count { fail :unknown_terrain(highest) }
-  if outside is :terrain(terrain) and terrain >= count { fail :unknown_terrain(terrain) }
+  if outside is :terrain(terrain) and terrain >= count {
+    fail :unknown_terrain(highest_unknown(cells, count) else terrain)
+  }
 
-  planes = Planes(Frame { width, height, outside }, cells, count)
+  planes = Planes(Frame { width, height, outside }, cells, count) catch _ {
+    fail :unknown_terrain(highest_unknown(cells, count) else panic("the planes found one"))
+  }
+
   (matcher, choices) = (Matcher(rules), Choices(rules, seed))
   layer = Layer(Tiler { planes, matcher, choices, layout: Layout(planes.frame, choices) })
   TileMap { planes, matcher, choices, layer, reach: rules.reach() }
 }
 
-fn highest_terrain(cells: [Terrain]) -> Terrain {
-  parts = cells.chunks(1 << 20).list()
-  parallel.map(parts, part => part.max() else 0).max() else 0
+fn highest_unknown(cells: [Terrain], terrain_count: Size) -> Terrain? {
+  highest = try cells.max()
+  if highest >= terrain_count { highest } else { none }
 }
 
 pub fn TileMap.width(self) -> Side { @planes.frame.width }
