@@ -3,6 +3,7 @@
 // The variant depends only on the seed, the cell's position and how many variants there are. So
 // nothing that's painted can change it without changing the winner.
 
+import masks
 import ./orientation { Orientation }
 import ./planes { Side }
 import ./program { Winner }
@@ -37,22 +38,40 @@ pub fn Choices.variants(self, winner: Winner) -> Variants { @by_winner[winner] }
 // Returns the number of a cell's choice, which is its position in `all`.
 pub fn Choices.pick(self, winner: Winner, x: Side, y: Side) -> u32 {
   variants = @by_winner[winner]
-  variants.first + variant(roll(@row_key(y), u32(x)), variants.count)
+  variants.first + variant(roll(@row_key(y), spread(u32(x))), variants.count)
 }
 
-// Does the same for 64 cells from `left`, whose numbers fit in 16 bits.
+// The part of 64 cells' rolls that's the same in every row.
+pub type Columns { spread: [u32; 64] }
+
+pub inline fn Columns.new(left: Side) -> Columns {
+  var xs = [u32(0); 64]
+  for k in 0..64 { xs[k] = spread(u32(left) + u32(k)) }
+  Columns { spread: xs }
+}
+
+// Does the same as `pick` for 64 cells of a row, whose numbers fit in 16 bits.
 pub inline fn Choices.pick_row(
   self,
   first: [u16; 64],
   count: [u16; 64],
-  left: Side,
+  columns: Columns,
   y: Side,
 ) -> [u16; 64] {
-  // Each width has a loop of its own, so that its vectors are full.
   key = @row_key(y)
-  var chosen = [u32(0); 64], numbers = [u16(0); 64]
-  for k in 0..64 { chosen[k] = variant(roll(key, u32(left) + u32(k)), count[k]) }
-  for k in 0..64 { numbers[k] = first[k] + u16(chosen[k]) }
+  var rolls = [u32(0); 64], tops = [u16(0); 64], chosen = [u16(0); 64], numbers = [u16(0); 64]
+  for k in 0..64 { rolls[k] = roll(key, columns.spread[k]) }
+
+  // A roll's top half settles the variant, unless it's so near the next that the rest could carry.
+  for k in 0..64 { tops[k] = u16(rolls[k] >> 16) }
+  for k in 0..64 { chosen[k] = u16((u32(tops[k]) * u32(count[k])) >> 16) }
+  if masks.bitmask_x64(k => tops[k] *% count[k] > ~count[k]) != 0 {
+    var exact = [u32(0); 64]
+    for k in 0..64 { exact[k] = variant(rolls[k], count[k]) }
+    for k in 0..64 { chosen[k] = u16(exact[k]) }
+  }
+
+  for k in 0..64 { numbers[k] = first[k] + chosen[k] }
   numbers
 }
 
@@ -68,11 +87,13 @@ fn Choices.row_key(self, y: Side) -> u64 { mix(@seed +% u64(y)) }
 
 // Uses only 32-bit arithmetic, which vectors do well. Half of the key goes in after the first
 // round, so that no row is another one shifted along.
-fn roll(key: u64, x: u32) -> u32 {
-  a = (x +% u32.wrap(key)) *% 0x9e37_79b1
+fn roll(key: u64, spread_x: u32) -> u32 {
+  a = spread_x +% spread(u32.wrap(key))
   b = (a ^ (a >> 16) ^ u32(key >> 32)) *% 0x7feb_352d
   (b ^ (b >> 15)) *% 0x846c_a68b
 }
+
+fn spread(n: u32) -> u32 { n *% 0x9e37_79b1 }
 
 // SplitMix64's finalizer.
 fn mix(word: u64) -> u64 {

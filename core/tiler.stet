@@ -1,7 +1,7 @@
 // Chooses the tiles of one patch, and stores their numbers in its band of the layer.
 
 import masks
-import ./choices { Choices }
+import ./choices { Choices, Columns }
 import ./matcher { Award, Matcher, Workspace }
 import ./patch { Cells }
 import ./planes { Frame, Place, Planes }
@@ -52,7 +52,8 @@ pub simd fn Tiler.retile(
   if @layout.is_wide {
     for award in space.awards { @store_wide(place, award, edit band, edit changed) }
   } else {
-    for batch in space.awards.chunks(batch_size) {
+    for i in 0..space.awards.size.ceil_div(batch_size) {
+      batch = space.awards.chunk_up_to(i, batch_size)
       @store_batch(place, batch, edit band, edit changed)
     }
   }
@@ -70,19 +71,21 @@ inline fn Tiler.store_batch(
 ) {
   require batch.size <= batch_size
 
-  // Each cell's position in the batch is spelled out in binary, with a plane for each digit.
-  var digits = [[u64(0); patch.height]; batch_bits], awarded = [u64(0); patch.height]
+  // Each award gets a code, which is spelled out with a plane for each binary digit. It's a Gray
+  // code, so going from one award to the next flips one digit, for that award and all that follow
+  // it.
+  var digits = [[u64(0); patch.height]; batch_bits + 1], awarded = [u64(0); patch.height]
   var firsts = [u16(0); batch_size], counts = [u16(0); batch_size]
-  for i, award in batch {
+  for i, award in reverse batch {
     variants = @choices.variants(award.winner)
-    (firsts[i], counts[i]) = (u16(variants.first), u16(variants.count))
+    code = i ^ (i >> 1)
+    (firsts[code], counts[code]) = (u16(variants.first), u16(variants.count))
     for r in 0..patch.height { awarded[r] |= award.cells[r] }
-    for d in 0..batch_bits {
-      digit = u64.wrap(-((i >> d) & 1))
-      for r in 0..patch.height { digits[d][r] |= award.cells[r] & digit }
-    }
+    flipped = (i + batch_size).trailing_zeros()
+    digits[flipped] = patch.either_alone(digits[flipped], awarded)
   }
 
+  columns = Columns(place.left())
   var rows = u64(masks.bitmask_x16(r => awarded[r] != 0))
   while rows != 0 {
     r = masks.first_set_bit(rows)
@@ -92,14 +95,14 @@ inline fn Tiler.store_batch(
     for d in 0..batch_bits {
       word = digits[d][r]
       for k in 0..64 {
-        picked[k] = if (word >> k) & 1 != 0 { picked[k] | (u8(1) << d) } else { picked[k] }
+        picked[k] = if (word >> k) & 1 != 0 { picked[k] + (u8(1) << d) } else { picked[k] }
       }
     }
 
     var first = [u16(0); 64], count = [u16(0); 64]
     for k in 0..64 { first[k] = firsts[picked[k] % batch_size] }
     for k in 0..64 { count[k] = counts[picked[k] % batch_size] }
-    numbers = @choices.pick_row(first, count, place.left(), place.top() + r)
+    numbers = @choices.pick_row(first, count, columns, place.top() + r)
 
     at = r * @layout.stride + place.left()
     edit stored = band[at..at + 64]
