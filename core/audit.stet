@@ -4,11 +4,23 @@
 // something that those before it don't, and a gap is something that none of them match.
 
 import ./cover { Ring, find_uncovered, overlap }
-import ./orientation { around }
+import ./orientation { Offset }
 import ./palette { Palette }
 import ./pattern { Pattern }
 import ./rules { RuleSet }
 import ./terrain_set { Terrain, TerrainSet }
+
+// The order of a Ring, which is clockwise from the top.
+const around = [
+  Offset { x: 0, y: -1 },
+  Offset { x: 1, y: -1 },
+  Offset { x: 1, y: 0 },
+  Offset { x: 1, y: 1 },
+  Offset { x: 0, y: 1 },
+  Offset { x: -1, y: 1 },
+  Offset { x: -1, y: 0 },
+  Offset { x: -1, y: -1 },
+]
 
 // `index` is the rule's position in the list that was given.
 pub data RuleRef { index: Size, name: Text }

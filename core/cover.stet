@@ -6,8 +6,7 @@
 
 import ./terrain_set { Terrain, TerrainSet }
 
-// What each of the eight neighbors may be, clockwise from the top. It stands for all their
-// combinations.
+// What each of the eight neighbors may be. It stands for all their combinations.
 pub type Ring = [TerrainSet; 8]
 
 pub fn overlap(a: Ring, b: Ring) -> Bool {

@@ -9,6 +9,7 @@ import ./choices { Choice }
 import ./planes { Place, Side, patches_per_job }
 import ./stroke { Region }
 import ./tiler { Layout, Tiler }
+import ./matcher { Workspace }
 import ./patch
 
 // A cell's new tile.
@@ -59,10 +60,15 @@ fn look_up(numbers: [u16], all: [Choice?], edit tiles: [Choice?]) {
 }
 
 // Chooses the regions' tiles again, and returns those that are now different, in reading order.
-pub fn Layer.repaint(edit self, tiler: Tiler, regions: [Region]) -> List<Change> {
+pub fn Layer.repaint(
+  edit self,
+  tiler: Tiler,
+  regions: [Region],
+  edit space: Workspace,
+) -> List<Change> {
   (all, band_size) = (tiler.choices.all[..], @layout.band_size())
   if regions.size < 2 * patches_per_job {
-    changed = retile(tiler, regions, 0, edit @halves)
+    changed = retile(tiler, regions, 0, edit space, edit @halves)
     var changes = blank_changes(cell_count(changed))
     @write_changes(changed, all, edit changes)
     return changes
@@ -71,7 +77,8 @@ pub fn Layer.repaint(edit self, tiler: Tiler, regions: [Region]) -> List<Change>
   jobs = regions.chunks_by(region => region.place.band)
   starts = jobs.map(job => job[0].place.band * band_size) + [@halves.size]
   changed = parallel.map_parts(edit @halves, starts, (i, edit bands) => {
-    retile(tiler, jobs[i], jobs[i][0].place.band, edit bands)
+    var own_space = tiler.matcher.workspace()
+    retile(tiler, jobs[i], jobs[i][0].place.band, edit own_space, edit bands)
   })
 
   var bounds: List<Int> = [0]
@@ -82,8 +89,13 @@ pub fn Layer.repaint(edit self, tiler: Tiler, regions: [Region]) -> List<Change>
 }
 
 // Returns the cells that changed. `bands` is the layer from `first_band` on.
-fn retile(tiler: Tiler, regions: [Region], first_band: Side, edit bands: [u16]) -> List<Region> {
-  var space = tiler.matcher.workspace()
+fn retile(
+  tiler: Tiler,
+  regions: [Region],
+  first_band: Side,
+  edit space: Workspace,
+  edit bands: [u16],
+) -> List<Region> {
   regions.map(region => {
     edit band = bands.chunk_up_to(region.place.band - first_band, tiler.layout.band_size())
     Region { ..region, cells: tiler.retile(region.place, region.cells, edit space, edit band) }

@@ -1,8 +1,10 @@
 // Runs the rules' programs on a patch, 64 cells to a word.
 
-import ./patch { Cells, both, has_any, padded_height, without }
+import hint
+import masks
+import ./patch { Cells, Padded, both, has_any, padded_height, without }
 import ./planes { Place, Planes }
-import ./program { Program, Test, Winner }
+import ./program { Class, Program, Test, Winner }
 import ./rules { RuleSet }
 
 pub type Matcher { programs: List<Program>, plane_count: Size }
@@ -11,7 +13,9 @@ pub type Matcher { programs: List<Program>, plane_count: Size }
 pub data Award { cells: Cells, winner: Winner }
 
 // Memory to match in. The terrains' planes in `words` are empty between matches.
-pub type Workspace { words: List<u64>, pub readonly awards: List<Award> }
+pub type Workspace { words: List<u64>, slots: List<Award>, award_count: Size }
+
+pub fn Workspace.awards(self) -> [Award] { @slots[..@award_count] }
 
 pub fn Matcher.new(rules: RuleSet) -> Matcher {
   programs = List.filled_by(rules.palette.count(), terrain => Program(rules, u8(terrain)))
@@ -20,7 +24,7 @@ pub fn Matcher.new(rules: RuleSet) -> Matcher {
 }
 
 pub fn Matcher.workspace(self) -> Workspace {
-  Workspace { words: List.filled(@plane_count * padded_height, u64(0)), awards: [] }
+  Workspace { words: List.filled(@plane_count * padded_height, u64(0)), slots: [], award_count: 0 }
 }
 
 // Leaves each of the wanted cells in exactly one of the workspace's awards.
@@ -31,10 +35,12 @@ pub simd fn Matcher.match_patch(
   wanted: Cells,
   edit space: Workspace,
 ) {
-  space.awards.clear()
+  space.award_count = 0
   pieces = planes.patch_at(place).pieces
+  var present: u64 = 0
   for piece in pieces {
     space.words.chunk(piece.terrain, padded_height).copy_from(piece.rows)
+    present |= program.presence_bit(piece.terrain)
   }
 
   for piece in pieces {
@@ -43,53 +49,118 @@ pub simd fn Matcher.match_patch(
     if not has_any(open) { continue }
 
     chosen = @programs[piece.terrain]
-    derive(chosen, planes, place, edit space.words[@programs.size * padded_height..])
-    run(chosen, open, space.words, edit space.awards)
+    if not chosen.derived.is_empty() {
+      derive(chosen, planes, place, edit space.words[@programs.size * padded_height..])
+    }
+
+    // There's room for an award from every step or for every cell, so that `run` makes no calls.
+    most = space.award_count + min(chosen.steps.size, patch.width * patch.height) + 1
+    if space.slots.size < most {
+      space.slots.grow_to(most, Award { cells: [0; patch.height], winner: 0 })
+    }
+
+    space.award_count += run(
+      chosen,
+      piece.rows,
+      open,
+      ~present,
+      space.words,
+      edit space.slots[space.award_count..],
+    )
   }
 
   for piece in pieces { space.words.chunk(piece.terrain, padded_height).fill(0) }
 }
 
-inline fn run(chosen: Program, wanted: Cells, words: [u64], edit awards: List<Award>) {
-  var waiting = [[u64(0); patch.height]; 8], resume_at = [0; 8], depth = 0
-  var open = wanted, at = 0
-  loop {
-    match chosen.nodes[at] {
-      :fork(fork) => {
-        passed = both(open, answers(fork.test, words))
-        failed = without(open, passed)
-        if has_any(passed) {
-          waiting[depth] = failed
-          resume_at[depth] = fork.otherwise
-          depth += Int(has_any(failed))
-          open = passed
-          at += 1
-        } else {
-          at = fork.otherwise
-        }
-      }
-      :step(step) => {
-        at += 1
-        var cells = open
-        for test in chosen.tests[step.first_test..step.end_test] {
-          cells = both(cells, answers(test, words))
-          if not has_any(cells) { break }
-        }
+// Returns how many awards it made. `own` is the plane of the program's terrain.
+simd fn run(
+  chosen: Program,
+  own: Padded,
+  wanted: Cells,
+  absent: u64,
+  words: [u64],
+  edit awards: [Award],
+) -> Size {
+  hint.no_inline()
+  var neighbors = [[u64(0); patch.height]; 9]
+  for i in 0..9 {
+    for r in 0..patch.height { neighbors[i][r] = own[r + 1 + i / 3] >> (1 + i % 3) }
+  }
 
+  // Finding a class is one long chain of loads, so it runs a class ahead of the steps.
+  var left = wanted, upcoming = [u64(0); patch.height], count = 0
+  var next = take_class(chosen, own, neighbors, edit left, edit upcoming)
+  while next is some(class) {
+    var open = upcoming
+    next = take_class(chosen, own, neighbors, edit left, edit upcoming)
+    for step in chosen.steps[class.first_step..class.end_step] {
+      if step.terrains & absent != 0 { continue }
+
+      var cells = open
+      narrow(edit cells, step.tests[0], words)
+      narrow(edit cells, step.tests[1], words)
+      if step.first_extra != step.end_extra {
         if not has_any(cells) { continue }
-        awards.push(Award { cells, winner: step.winner })
-        open = without(open, cells)
-        if has_any(open) { continue }
-        if depth == 0 { return }
-        depth -= 1
-        open = waiting[depth]
-        at = resume_at[depth]
+        for test in chosen.extras[step.first_extra..step.end_extra] {
+          narrow(edit cells, test, words)
+        }
       }
+
+      awards[count].cells = cells
+      awards[count].winner = step.winner
+      count += Int(has_any(cells))
+      for r in 0..patch.height { open[r] &= ~cells[r] }
+      if not has_any(open) { break }
     }
   }
+
+  count
 }
 
-inline fn derive(chosen: Program, planes: Planes, place: Place, edit words: [u64]) {
+// Each of three bits, as a whole word.
+const spelled: [[u64; 4]; 8] = spell_bits()
+
+fn spell_bits() -> [[u64; 4]; 8] {
+  var words = [[u64(0); 4]; 8]
+  for bits in 0..8 {
+    for i in 0..3 { words[bits][i] = u64.wrap(-((bits >> i) & 1)) }
+  }
+
+  words
+}
+
+// Moves all the cells of one class from `left` to `taken`. It's the class of the first cell that's
+// left, so no time goes on classes that aren't here.
+inline fn take_class(
+  chosen: Program,
+  own: Padded,
+  neighbors: [Cells; 9],
+  edit left: Cells,
+  edit taken: Cells,
+) -> Class? {
+  rows = masks.bitmask_x16(r => left[r] != 0)
+  if rows == 0 { return none }
+
+  y = rows.trailing_zeros()
+  shift = left[y].trailing_zeros() + 1
+  var lines = [u64(0); 3]
+  for i in 0..3 { lines[i] = (own[y + 1 + i] >> shift) & 7 }
+  class = chosen.classes[chosen.class_of[lines[0] | (lines[1] << 3) | (lines[2] << 6)]]
+
+  var unlike = [u64(0); patch.height]
+  for i in 0..9 {
+    if i == 4 { continue }
+    same = spelled[lines[i / 3]][i % 3]
+    matters = spelled[(class.known >> (i - i % 3)) & 7][i % 3]
+    for r in 0..patch.height { unlike[r] |= (neighbors[i][r] ^ same) & matters }
+  }
+
+  for r in 0..patch.height { taken[r] = left[r] & ~unlike[r] }
+  for r in 0..patch.height { left[r] &= unlike[r] }
+  class
+}
+
+simd fn derive(chosen: Program, planes: Planes, place: Place, edit words: [u64]) {
   for i, derived in chosen.derived {
     edit plane = words.chunk(i, padded_height)
     if derived.far is some(offset) {
@@ -100,9 +171,10 @@ inline fn derive(chosen: Program, planes: Planes, place: Place, edit words: [u64
   }
 }
 
-inline fn answers(test: Test, words: [u64]) -> Cells {
+// Keeps the cells that pass a test.
+inline fn narrow(edit cells: Cells, test: Test, words: [u64]) {
   rows = words[test.at..Int(test.at) + patch.height]
-  var cells = [u64(0); patch.height]
-  for r in 0..patch.height { cells[r] = (rows[r] >> test.shift) ^ test.flip }
-  cells
+  for r in 0..patch.height {
+    cells[r] &= (rows[r] >> test.shift) ^ u64.wrap(Int(test.flip))
+  }
 }

@@ -16,18 +16,6 @@ pub table Orientation | is_mirrored: Bool | quarter_turns: Int {
 internal type Distance = Int where -(1 << 56) <= it <= 1 << 56
 internal data Offset { x: Distance, y: Distance }
 
-// The eight neighbors, clockwise from the top.
-internal const around = [
-  Offset { x: 0, y: -1 },
-  Offset { x: 1, y: -1 },
-  Offset { x: 1, y: 0 },
-  Offset { x: 1, y: 1 },
-  Offset { x: 0, y: 1 },
-  Offset { x: -1, y: 1 },
-  Offset { x: -1, y: 0 },
-  Offset { x: -1, y: -1 },
-]
-
 // Returns where a cell of the pattern ends up.
 internal fn Orientation.apply(self, offset: Offset) -> Offset {
   // A turned pattern looks no further than the upright one did.

@@ -3,13 +3,11 @@
 // Each terrain has a program, for the candidates that accept it in the middle. A test answers one
 // question for all the cells of a patch, such as "is the cell above water?", by shifting a plane.
 //
-// A program starts with a tree of forks, each of which sorts the cells by whether one neighbor has
-// their own terrain. That leaves a few candidates at each leaf, which become steps, in order of
-// priority. A step ANDs together the tests that the forks haven't answered, and takes the cells
-// that pass. A patch only visits the branches that some of its cells go down.
+// A program first sorts cells into classes, by which of their eight neighbors have their own
+// terrain. Only a few candidates can match in each class, and those become its steps, in order of
+// priority. A step ANDs together the tests that the class hasn't answered.
 
-import masks { Lane64 }
-import ./orientation { Offset, around }
+import ./orientation { Offset }
 import ./patch { margin }
 import ./pattern { Need }
 import ./rules { RuleSet }
@@ -19,31 +17,50 @@ import ./terrain_set { Terrain, TerrainSet }
 pub type Winner = u32
 
 // A program reads a list of padded planes. Each terrain's comes first, and then its own derived
-// ones. A test reads a patch's height of words from `at`, shifts them down, and may flip them.
-pub data Test { at: u32, shift: Lane64, flip: u64 }
+// ones. A test reads a patch's height of words from `at`, shifts them down, and XORs them with
+// `flip`, which is 0 or -1.
+pub data Test { at: u32, shift: Shift, flip: i8 }
+pub type Shift = u8 where it <= 2 * margin
 
 // A plane that has to be worked out before a program runs. It's the cells that have any of several
 // terrains, or that have them at an offset which is beyond the margin.
 pub data Derived { terrains: TerrainSet, far: Offset? }
 
-// Cells that pass a fork go on to the next node, and the others to `otherwise`. Cells that fail a
-// step go on to the next node, and a leaf's last step has no tests.
-pub type Node = fork(Fork) | step(Step)
-pub data Fork { test: Test, otherwise: u32 }
-pub data Step { winner: Winner, first_test: u32, end_test: u32 }
+// A step can't match in a patch that lacks one of its `terrains`, which are presence bits. Most
+// steps have one or two tests, and any more are in the program's `extras`.
+pub data Step { terrains: u64, tests: [Test; 2], first_extra: u32, end_extra: u32, winner: Winner }
 
-pub data Program { derived: List<Derived>, nodes: List<Node>, tests: List<Test> }
+// Terrains that are 64 apart share a bit, which only means that a step is tried in vain.
+pub fn presence_bit(terrain: Terrain) -> u64 { u64(1) << Int(terrain % 64) }
 
-// Some of the eight neighbors, as a bit for each in the order of `around`.
-type Neighbors = u8
+// Some cells of a three-by-three square, as a bit for each in reading order.
+pub type Square = u16 where it < 512
 
 // Neighbors that have the middle's terrain, and neighbors that don't.
-data Split { same: Neighbors = 0, different: Neighbors = 0 }
+pub data Split { same: Square = 0, different: Square = 0 }
+
+// The last of a class's steps takes every cell that's left.
+pub data Class { known: Square, first_step: u32, end_step: u32 }
+
+// `class_of` is indexed by the cells of a square that have the middle's terrain.
+pub data Program {
+  derived: List<Derived>,
+  class_of: [u8; 512] = [0; 512],
+  classes: List<Class> = [],
+  steps: List<Step> = [],
+  extras: List<Test> = [],
+}
 
 // A candidate, with what it needs and where its checks are.
-data Entry { winner: Winner, needs: Split, first_check: u32, end_check: u32 }
+data Entry {
+  winner: Winner,
+  needs: Split = Split {},
+  terrains: u64 = 0,
+  first_check: u32,
+  end_check: u32,
+}
 
-// A test, and the answers at forks that would make it needless.
+// A test, and what a class could know that would make it needless.
 data Check { test: Test, implied_by: Split }
 
 pub fn Program.new(rules: RuleSet, center: Terrain) -> Program {
@@ -56,80 +73,111 @@ pub fn Program.new(rules: RuleSet, center: Terrain) -> Program {
 
     // A test for some other terrain is the likeliest to fail, so those go first.
     first_check = u32(checks.size)
-    var needs = Split {}
+    var needs = Split {}, terrains: u64 = 0
     for need in candidate.pattern.neighbors.sorted_by(each => each.accepts.has(center)) {
-      bit: Neighbors = if around.find(need.at) is some(i) { u8(1) << i } else { 0 }
+      reach = max(need.at.x.abs(), need.at.y.abs())
+      bit: Square = if reach == 1 { u16(1) << (4 + 3 * need.at.y + need.at.x) } else { 0 }
       var implied_by = Split {}
       if need.accepts.has(center) { implied_by.same = bit } else { needs.different |= bit }
       if need.accepts == only_center { needs.same |= bit }
       if need.accepts == anything.without(only_center) { implied_by.different = bit }
+      if need.accepts.size() == 1 and reach <= margin {
+        terrains |= presence_bit(need.accepts.list()[0])
+      }
+
       checks.push(Check { test: sources.test_for(need), implied_by })
     }
 
-    entries.push(Entry { winner: u32(index), needs, first_check, end_check: u32(checks.size) })
+    entries.push(Entry {
+      winner: u32(index),
+      needs,
+      terrains,
+      first_check,
+      end_check: u32(checks.size),
+    })
   }
 
-  // The last entry takes whatever is left.
-  entries.push(Entry {
-    winner: u32(rules.candidates.size),
-    needs: Split {},
-    first_check: 0,
-    end_check: 0,
-  })
-
-  var program = Program { derived: sources.derived.keys(), nodes: [], tests: [] }
-  program.add_tree(center, entries, checks, Split {})
+  entries.push(Entry { winner: u32(rules.candidates.size), first_check: 0, end_check: 0 })
+  var program = Program { derived: sources.derived.keys() }
+  program.add_classes(center, entries, checks, Split { same: 1 << 4 })
   program
 }
 
-// The entries are those that agree with what's known from the forks above.
-fn Program.add_tree(edit self, center: Terrain, entries: [Entry], checks: [Check], known: Split) {
-  neighbor = best_fork(entries, known) else return @add_leaf(entries, checks, known)
-  bit = u8(1) << neighbor
-  test = near_test(center, around[neighbor], false)
-  at = @nodes.size
-  @nodes.push(:fork(Fork { test, otherwise: 0 }))
+// Divides up the cells that fit `known`. The entries are the candidates that could match there.
+fn Program.add_classes(
+  edit self,
+  center: Terrain,
+  entries: [Entry],
+  checks: [Check],
+  known: Split,
+) {
+  bit = best_divider(entries, known) else return @add_class(center, entries, checks, known)
+  if_same = entries.filter(entry => entry.needs.different & bit == 0)
+  if_different = entries.filter(entry => entry.needs.same & bit == 0)
 
   // allow(may-not-terminate): each level settles one more of the eight neighbors.
-  @add_tree(center, entries.filter(entry => entry.needs.different & bit == 0), checks, Split {
-    ..known,
-    same: known.same | bit,
-  })
-
-  @nodes[at] = :fork(Fork { test, otherwise: u32(@nodes.size) })
+  @add_classes(center, if_same, checks, Split { ..known, same: known.same | bit })
 
   // allow(may-not-terminate): as above.
-  @add_tree(center, entries.filter(entry => entry.needs.same & bit == 0), checks, Split {
-    ..known,
-    different: known.different | bit,
-  })
+  @add_classes(center, if_different, checks, Split { ..known, different: known.different | bit })
 }
 
-// An entry that doesn't care about a neighbor goes down both branches. So a fork is only worth it
-// where most entries do care, which also keeps the tree from growing much larger than the rules.
-fn best_fork(entries: [Entry], known: Split) -> Int? {
-  var caring = [0; 8]
+// An entry that doesn't care about a neighbor ends up on both sides. So dividing is only worth it
+// where most entries do care, which also keeps a program from growing much larger than its rules.
+fn best_divider(entries: [Entry], known: Split) -> Square? {
+  var caring = [0; 9]
   for entry in entries {
     open = (entry.needs.same | entry.needs.different) & ~(known.same | known.different)
-    for i in 0..8 { caring[i] += Int((open >> i) & 1) }
+    for i in 0..9 { caring[i] += Int((open >> i) & 1) }
   }
 
   best = try caring.find_max_by(count => count)
-  if caring[best] > 1 and 3 * caring[best] >= 2 * (entries.size - 1) { best } else { none }
+  if caring[best] > 1 and 3 * caring[best] >= 2 * (entries.size - 1) {
+    u16(1) << best
+  } else {
+    none
+  }
 }
 
-fn Program.add_leaf(edit self, entries: [Entry], checks: [Check], known: Split) {
+fn Program.add_class(edit self, center: Terrain, entries: [Entry], checks: [Check], known: Split) {
+  first_step = u32(@steps.size)
+  always_true = near_test(center, Offset { x: 0, y: 0 }, false)
   for entry in entries {
-    first_test = u32(@tests.size)
+    first_extra = u32(@extras.size)
+    var tests = [always_true; 2], count = 0
     for check in checks[entry.first_check..entry.end_check] {
-      is_implied =
-        (check.implied_by.same & known.same) | (check.implied_by.different & known.different) != 0
-      if not is_implied { @tests.push(check.test) }
+      implied = check.implied_by
+      if (implied.same & known.same) | (implied.different & known.different) != 0 { continue }
+      if count < 2 { tests[count] = check.test } else { @extras.push(check.test) }
+      count += 1
     }
 
-    @nodes.push(:step(Step { winner: entry.winner, first_test, end_test: u32(@tests.size) }))
-    if @tests.size == first_test { return }
+    end_extra = u32(@extras.size)
+    @steps.push(Step {
+      terrains: entry.terrains,
+      tests,
+      first_extra,
+      end_extra,
+      winner: entry.winner,
+    })
+
+    if count == 0 { break }
   }
+
+  // This counts down through the ways to fill in the neighbors that aren't known.
+  unknown = 511 & ~(known.same | known.different)
+  var filled = unknown
+  loop {
+    @class_of[known.same | filled] = u8(@classes.size)
+    if filled == 0 { break }
+    filled = (filled - 1) & unknown
+  }
+
+  @classes.push(Class {
+    known: known.same | known.different,
+    first_step,
+    end_step: u32(@steps.size),
+  })
 }
 
 // Numbers the planes that a program reads.
@@ -154,7 +202,7 @@ fn Sources.test_for(edit self, need: Need) -> Test {
 fn near_test(plane: Size, offset: Offset, is_flipped: Bool) -> Test {
   Test {
     at: u32(plane * patch.padded_height + margin + offset.y),
-    shift: margin + offset.x,
-    flip: if is_flipped { u64.max_value() } else { 0 },
+    shift: u8(margin + offset.x),
+    flip: if is_flipped { -1 } else { 0 },
   }
 }

@@ -5,14 +5,21 @@
 import ./brush { Dab }
 import ./choices { Choice, Choices }
 import ./layer { Change, Layer }
-import ./matcher { Matcher }
+import ./matcher { Matcher, Workspace }
 import ./planes { Frame, Outside, Planes, Side }
 import ./rules { RuleSet }
 import ./stroke as strokes
 import ./terrain_set { Terrain }
 import ./tiler { Layout, Tiler }
 
-pub type TileMap { planes: Planes, matcher: Matcher, choices: Choices, layer: Layer, reach: Size }
+pub type TileMap {
+  planes: Planes,
+  matcher: Matcher,
+  choices: Choices,
+  layer: Layer,
+  reach: Size,
+  space: Workspace,
+}
 
 pub type MapError = wrong_cell_count(Int) | unknown_terrain(Terrain)
 
@@ -47,7 +54,7 @@ pub fn TileMap.new(
 
   (matcher, choices) = (Matcher(rules), Choices(rules, seed))
   layer = Layer(Tiler { planes, matcher, choices, layout: Layout(planes.frame, choices) })
-  TileMap { planes, matcher, choices, layer, reach: rules.reach() }
+  TileMap { space: matcher.workspace(), planes, matcher, choices, layer, reach: rules.reach() }
 }
 
 fn highest_unknown(cells: [Terrain], terrain_count: Size) -> Terrain? {
@@ -93,5 +100,5 @@ pub fn TileMap.paint(edit self, stroke: [Dab]) -> List<Change> fails MapError {
 
   regions = strokes.paint(edit @planes, stroke, @reach)
   tiler = Tiler { planes: @planes, matcher: @matcher, choices: @choices, layout: @layer.layout }
-  @layer.repaint(tiler, regions)
+  @layer.repaint(tiler, regions, edit @space)
 }

@@ -50,10 +50,10 @@ pub simd fn Tiler.retile(
   @matcher.match_patch(@planes, place, wanted, edit space)
   var changed = [u64(0); patch.height]
   if @layout.is_wide {
-    for award in space.awards { @store_wide(place, award, edit band, edit changed) }
+    for award in space.awards() { @store_wide(place, award, edit band, edit changed) }
   } else {
-    for i in 0..space.awards.size.ceil_div(batch_size) {
-      batch = space.awards.chunk_up_to(i, batch_size)
+    for i in 0..space.awards().size.ceil_div(batch_size) {
+      batch = space.awards().chunk_up_to(i, batch_size)
       @store_batch(place, batch, edit band, edit changed)
     }
   }
