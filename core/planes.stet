@@ -123,6 +123,13 @@ pub fn Planes.patch_at(self, place: Place) -> edit Patch {
   @patches[place.band * @columns + place.column]
 }
 
+// Starts to fetch the patch that has this position in reading order.
+pub inline fn Planes.prefetch(self, number: Size) {
+  for piece in @patches[number].pieces {
+    for r in [0, 8, 16] { piece.rows.prefetch(r) }
+  }
+}
+
 pub fn Planes.terrain_at(self, x: Side, y: Side) -> Terrain {
   place = Place { column: x / patch.width, band: y / patch.height }
   @patch_at(place).terrain_at(x - place.left(), y - place.top())

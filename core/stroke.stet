@@ -10,11 +10,20 @@ pub data Region { place: Place, cells: Cells }
 // A dab that comes near a patch. Patches are numbered in reading order.
 data Touch { patch: Size, dab: Size }
 
+// Fetching for more touches than this would push the first ones out of the cache again.
+const max_prefetched = 256
+
 // Returns at least the cells that are within `reach` of one whose terrain changed, with the patches
 // in reading order.
 pub simd fn paint(edit planes: Planes, stroke: [Dab], reach: Size) -> List<Region> {
   frame = planes.frame
   touched = touches(frame, stroke, max(reach, margin))
+
+  // A short stroke's patches are seldom in the cache, so they're all asked for at once.
+  for i, touch in touched.first_items(max_prefetched) {
+    if i == 0 or touched[i - 1].patch != touch.patch { planes.prefetch(touch.patch) }
+  }
+
   var regions = List<Region>(), next = 0
   while next < touched.size {
     number = touched[next].patch
