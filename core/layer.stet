@@ -43,20 +43,21 @@ pub fn Layer.new(tiler: Tiler) -> Layer {
   Layer { layout, halves }
 }
 
-// Looks up the first tiles of a row.
-pub fn Layer.write_row(self, y: Side, all: [Choice?], edit tiles: [Choice?]) {
+// Looks up the first `width` tiles of a row, and passes each to `put` with its position.
+pub inline fn Layer.read_row(self, y: Side, width: Side, all: [Choice?], put: fn(Size, Choice?)) {
   start = y * @layout.row_size()
-  if @layout.is_wide {
-    for x, edit tile in tiles { tile = all[@layout.number_at(@halves, start + x)] }
-  } else {
-    look_up(@halves[start..start + tiles.size], all, edit tiles)
+  numbers = @halves[start..start + width]
+  var x = 0
+  if not @layout.is_wide {
+    // The loop is unrolled by hand, and the processor doesn't fetch far enough ahead by itself.
+    while x + 8 <= width {
+      numbers.prefetch(x + 512)
+      for k in 0..8 { put(x + k, all[numbers[x + k]]) }
+      x += 8
+    }
   }
-}
 
-fn look_up(numbers: [u16], all: [Choice?], edit tiles: [Choice?]) {
-  require numbers.size == tiles.size
-
-  for x, edit tile in tiles { tile = all[numbers[x]] }
+  for rest in x..width { put(rest, all[@layout.number_at(@halves, start + rest)]) }
 }
 
 // Chooses the regions' tiles again, and returns those that are now different, in reading order.

@@ -125,9 +125,8 @@ pub fn Planes.patch_at(self, place: Place) -> edit Patch {
 
 // Starts to fetch the patch that has this position in reading order.
 pub inline fn Planes.prefetch(self, number: Size) {
-  for piece in @patches[number].pieces {
-    for r in [0, 8, 16] { piece.rows.prefetch(r) }
-  }
+  pieces = @patches[number].pieces
+  for i in 0..pieces.size { pieces.prefetch(i) }
 }
 
 pub fn Planes.terrain_at(self, x: Side, y: Side) -> Terrain {

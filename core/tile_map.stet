@@ -76,8 +76,9 @@ pub fn TileMap.terrain_at(self, x: Int, y: Int) -> Terrain {
 pub fn TileMap.row(self, y: Int) -> List<Choice?> {
   require 0 <= y < @height()
 
-  var tiles = List<Choice?>.filled(@width(), none)
-  @write_row(y, edit tiles)
+  var tiles = List<Choice?>()
+  tiles.reserve_exact(@width())
+  @layer.read_row(y, @width(), @choices.all, (_, tile) => tiles.push(tile))
   tiles
 }
 
@@ -85,7 +86,7 @@ pub fn TileMap.row(self, y: Int) -> List<Choice?> {
 pub fn TileMap.write_row(self, y: Int, edit tiles: [Choice?]) {
   require 0 <= y < @height(), tiles.size == @width()
 
-  @layer.write_row(y, @choices.all, edit tiles)
+  @layer.read_row(y, tiles.size, @choices.all, (x, tile) => { tiles[x] = tile })
 }
 
 // Paints the dabs in order, and returns the cells whose choice is now different, in reading order.
