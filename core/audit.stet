@@ -3,7 +3,7 @@
 // Both are the same search, for each terrain in the middle. A candidate can win if it matches
 // something that those before it don't, and a gap is something that none of them match.
 
-import ./cover { Ring, find_uncovered, overlap }
+import ./cover { Ring, find_uncovered }
 import ./orientation { Offset }
 import ./palette { Palette }
 import ./pattern { Pattern }
@@ -21,6 +21,9 @@ const around = [
   Offset { x: -1, y: 0 },
   Offset { x: -1, y: -1 },
 ]
+
+// The other way around, for the cells of a square in reading order. The middle isn't in the ring.
+const place_in_ring = [7, 0, 1, 6, -1, 2, 5, 4, 3]
 
 // `index` is the rule's position in the list that was given.
 pub data RuleRef { index: Size, name: Text }
@@ -60,21 +63,33 @@ pub Audit is Shown {
 }
 
 // A three-by-three candidate.
-data Entry { rule: Size, center: TerrainSet, ring: Ring }
+data Entry<n> { rule: Size, center: TerrainSet, ring: Ring<n> }
 
 pub fn audit(rules: RuleSet, max_gaps_per_terrain: Size) -> Audit {
-  var entries = List<Entry>(), is_audited = List.filled(rules.rules.size, false)
+  if rules.palette.count() <= 64 {
+    audit_in<1>(rules, max_gaps_per_terrain)
+  } else {
+    audit_in<4>(rules, max_gaps_per_terrain)
+  }
+}
+
+// A set of terrains fits in n words.
+fn audit_in<n>(rules: RuleSet, max_gaps_per_terrain: Size) -> Audit {
+  anything = rules.palette.all()
+  var entries = List<Entry<n>>(), is_audited = List.filled(rules.rules.size, false)
+  entries.reserve_exact(rules.candidates.size)
   for candidate in rules.candidates {
     if candidate.pattern.reach() > 1 { continue }
-    ring = ring_of(candidate.pattern, rules.palette.all())
+    ring = ring_of<n>(candidate.pattern, anything)
     entries.push(Entry { rule: candidate.rule, center: candidate.pattern.center, ring })
     is_audited[candidate.rule] = true
   }
 
   var report = Audit { gaps: [], has_more_gaps: false, unreachable: [], not_audited: [] }
   var can_win = List.filled(rules.rules.size, false)
-  for terrain in rules.palette.all().list() {
-    var rings = List<Ring>()
+  var rings = List<Ring<n>>()
+  for terrain in anything.list() {
+    rings.clear()
     for entry in entries {
       if not entry.center.has(terrain) { continue }
       can_win[entry.rule] = can_win[entry.rule] or find_uncovered(entry.ring, rings) is not none
@@ -100,54 +115,59 @@ fn refer(rules: RuleSet, index: Size) -> RuleRef {
   RuleRef { index, name: rules.rules[index].name }
 }
 
-fn ring_of(pattern: Pattern, anything: TerrainSet) -> Ring {
-  var ring = [anything; 8]
+fn ring_of<n>(pattern: Pattern, anything: TerrainSet) -> Ring<n> {
+  var ring = Ring<n>.all(anything)
   for need in pattern.neighbors {
-    ring[around.find(need.at) else panic("the pattern is three by three")] = need.accepts
+    ring.put(place_in_ring[4 + 3 * need.at.y + need.at.x], need.accepts)
   }
 
   ring
 }
 
 // Lists what the rings leave uncovered around one terrain.
-fn Audit.add_gaps(edit self, terrain: Terrain, rings: [Ring], palette: Palette, limit: Size) {
+fn Audit.add_gaps<n>(edit self, terrain: Terrain, rings: [Ring<n>], palette: Palette, limit: Size) {
   anything = palette.all()
 
   // A gap that's listed counts as covered, so that each search finds a new one.
   var covers = copy rings
-  while find_uncovered([anything; 8], covers) is some(example) {
+  while find_uncovered(Ring<n>.all(anything), covers) is some(example) {
     if covers.size - rings.size == limit {
       @has_more_gaps = true
       return
     }
 
     gap = widest_gap(example, rings, anything)
-    @gaps.push(Gap(terrain, gap, example, palette))
+    @gaps.push(describe_gap(terrain, gap, example, palette))
     covers.push(gap)
   }
 }
 
 // Grows one uncovered example until no neighbor can accept another terrain without meeting a rule.
 // Corners go first, since they're what an artist most often doesn't care about.
-fn widest_gap(example: [Terrain; 8], covers: [Ring], anything: TerrainSet) -> Ring {
-  var ring = [anything; 8]
-  for i, terrain in example { ring[i] = TerrainSet.only(terrain) }
+simd fn widest_gap<n>(example: [Terrain; 8], covers: [Ring<n>], anything: TerrainSet) -> Ring<n> {
+  var ring = Ring<n>.all(anything)
+  for i, terrain in example { ring.put(i, TerrainSet.only(terrain)) }
 
   for i in [1, 3, 5, 7, 0, 2, 4, 6] {
-    ring[i] = anything
+    ring.put(i, anything)
     for covered in covers {
-      if overlap(ring, covered) { ring[i] = ring[i].without(covered[i]) }
+      if ring.overlaps(covered) { ring.put(i, ring.get(i).without(covered.get(i))) }
     }
   }
 
   ring
 }
 
-fn Gap.new(terrain: Terrain, ring: Ring, neighbors: [Terrain; 8], palette: Palette) -> Gap {
+fn describe_gap<n>(
+  terrain: Terrain,
+  ring: Ring<n>,
+  neighbors: [Terrain; 8],
+  palette: Palette,
+) -> Gap {
   var cells = [TerrainSet.only(terrain); 9], example = [terrain; 9]
   for i, offset in around {
     at = 4 + 3 * offset.y + offset.x
-    cells[at] = ring[i]
+    cells[at] = ring.get(i)
     example[at] = neighbors[i]
   }
 
@@ -156,7 +176,7 @@ fn Gap.new(terrain: Terrain, ring: Ring, neighbors: [Terrain; 8], palette: Palet
 }
 
 // Returns the rules that are tried before this one and match somewhere that it does, in that order.
-fn earlier_overlaps(entries: [Entry], rule: Size) -> List<Size> {
+fn earlier_overlaps<n>(entries: [Entry<n>], rule: Size) -> List<Size> {
   own = entries.filter(entry => entry.rule == rule)
   var found = List<Size>()
   for entry in entries {
@@ -168,6 +188,6 @@ fn earlier_overlaps(entries: [Entry], rule: Size) -> List<Size> {
   found
 }
 
-fn Entry.overlaps(self, other: Entry) -> Bool {
-  @center.overlaps(other.center) and overlap(@ring, other.ring)
+fn Entry.overlaps(self, other: Entry<n>) -> Bool {
+  @center.overlaps(other.center) and @ring.overlaps(other.ring)
 }

@@ -13,6 +13,8 @@ import ./terrain_set { TerrainSet }
 // One neighbor has to be one of these terrains.
 pub data Need { at: Offset, accepts: TerrainSet }
 
+pub fn Need.reach(self) -> Size { max(@at.x.abs(), @at.y.abs()) }
+
 // Neighbors that accept anything are left out, and the rest are in reading order, so that two
 // patterns are equal if they ask for the same.
 pub data Pattern { center: TerrainSet, neighbors: List<Need> }
@@ -67,5 +69,7 @@ pub fn Pattern.oriented(self, orientation: Orientation) -> Pattern {
 
 // Returns how many cells away the pattern looks. That's at most 1 for a three-by-three pattern.
 pub fn Pattern.reach(self) -> Size {
-  @neighbors.map(need => max(need.at.x.abs(), need.at.y.abs())).max() else 0
+  var furthest = 0
+  for need in @neighbors { furthest = max(furthest, need.reach()) }
+  furthest
 }

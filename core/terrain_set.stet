@@ -4,7 +4,9 @@
 pub type Terrain = u8
 pub type TerrainCount = Int where 1 <= it <= 256
 
-pub type TerrainSet { words: [u64; 4] = [0; 4] }
+pub type TerrainSet { pub readonly words: [u64; 4] = [0; 4] }
+
+pub fn TerrainSet.of_words(words: [u64; 4]) -> TerrainSet { TerrainSet { words } }
 
 pub fn TerrainSet.empty() -> TerrainSet {
   claim every terrain: Terrain { not result.has(terrain) }
@@ -64,6 +66,11 @@ pub fn TerrainSet.without(self, other: TerrainSet) -> TerrainSet {
 }
 
 pub fn TerrainSet.overlaps(self, other: TerrainSet) -> Bool { not @intersection(other).is_empty() }
+
+pub fn TerrainSet.first(self) -> Terrain? {
+  i = try @words.find_where(word => word != 0)
+  u8(i * 64 + @words[i].trailing_zeros())
+}
 
 // Returns the terrains in increasing order.
 pub fn TerrainSet.list(self) -> List<Terrain> {

@@ -8,7 +8,7 @@ test "sets agree with plain lists" (a: List<Terrain>, b: List<Terrain>) {
   everything = List.filled_by(256, i => u8(i))
   in_a = everything.filter(t => a.has(t))
 
-  expect set_of(a).list() == in_a
+  expect set_of(a).list() == in_a and set_of(a).first() == a.min()
   expect set_of(a).size() == in_a.size and set_of(a).is_empty() == a.is_empty()
   expect everything.all(t => set_of(a).has(t) == a.has(t))
   expect set_of(a).union(set_of(b)).list() == everything.filter(t => a.has(t) or b.has(t))
