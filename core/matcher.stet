@@ -2,6 +2,7 @@
 
 import hint
 import masks
+import parallel
 import ./patch { Cells, Padded, both, has_any, padded_height, without }
 import ./planes { Place, Planes }
 import ./program { Class, Program, Test, Winner }
@@ -17,8 +18,17 @@ pub type Workspace { words: List<u64>, slots: List<Award>, award_count: Size }
 
 pub fn Workspace.awards(self) -> [Award] { @slots[..@award_count] }
 
+// Fewer than this are compiled before another core could wake up.
+const min_candidates_to_share = 1000
+
 pub fn Matcher.new(rules: RuleSet) -> Matcher {
-  programs = List.filled_by(rules.palette.count(), terrain => Program(rules, u8(terrain)))
+  count = rules.palette.count()
+  programs = if rules.candidates.size < min_candidates_to_share {
+    List.filled_by(count, terrain => Program(rules, u8(terrain)))
+  } else {
+    parallel.filled_by(count, terrain => Program(rules, u8(terrain)))
+  }
+
   most_derived = programs.map(each => each.derived.size).max() else 0
   Matcher { plane_count: programs.size + most_derived, programs }
 }

@@ -6,7 +6,8 @@ import ./terrain_set { Terrain, TerrainCount, TerrainSet }
 // These mean something in a pattern, so a name that had one could never be written there.
 const reserved = ascii_set("*!|/")
 
-pub type Palette { names: List<Text> } where 1 <= names.size <= 256
+pub type Palette { names: List<Text>, numbers: Map<Text, Terrain>, anything: TerrainSet }
+  where 1 <= names.size <= 256
 
 pub type PaletteError = wrong_count(Int) | bad_name(Text) | repeated_name(Text)
 
@@ -24,31 +25,34 @@ pub data UnknownName { name: Text }
 
 pub fn Palette.new(names: [Str]) -> Palette fails PaletteError {
   if not 1 <= names.size <= 256 { fail :wrong_count(names.size) }
+  var numbers = Map<Text, Terrain>()
   for i, name in names {
     if name.is_empty() or name.bytes.any(byte => byte.is_space() or reserved.has(byte)) {
       fail :bad_name(name)
     }
 
-    if names[..i].has(name) { fail :repeated_name(name) }
+    if numbers.has(name) { fail :repeated_name(name) }
+    numbers[name] = u8(i)
   }
 
-  Palette { names: names.map(name => copy name) }
+  Palette { names: names.map(name => copy name), numbers, anything: TerrainSet.all(names.size) }
 }
 
 pub fn Palette.count(self) -> TerrainCount { @names.size }
 
-pub fn Palette.all(self) -> TerrainSet { TerrainSet.all(@count()) }
+pub fn Palette.all(self) -> TerrainSet { @anything }
 
-pub fn Palette.find(self, name: Str) -> Terrain? {
-  u8(try @names.find_where(known => known == name))
-}
+pub fn Palette.find(self, name: Str) -> Terrain? { @numbers.get(name) }
 
 pub fn Palette.parse_set(self, word: Str) -> TerrainSet fails UnknownName {
   if word == "*" { return @all() }
 
+  names = word.trim_prefix("!")
   var named = TerrainSet.empty()
-  for name in word.trim_prefix("!").split('|') {
-    named.add(@find(name) else fail UnknownName { name })
+  if @find(names) is some(terrain) {
+    named.add(terrain)
+  } else {
+    for name in names.split('|') { named.add(@find(name) else fail UnknownName { name }) }
   }
 
   if word.starts_with("!") { @all().without(named) } else { named }

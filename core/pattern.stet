@@ -33,23 +33,17 @@ pub PatternError is Shown {
 }
 
 pub fn Pattern.parse(text: Str, palette: Palette) -> Pattern fails PatternError {
-  var rows = List<List<Str>>()
-  for line in text.split('\n') {
-    for row in line.split('/') {
-      if not row.is_blank() { rows.push(row.words().list()) }
-    }
-  }
-
-  width = rows.first()?.size else 0
-  if rows.any(row => row.size != width) { fail :uneven_rows }
-  if width % 2 == 0 or rows.size % 2 == 0 { fail :no_middle }
+  (words, width) = split_grid(text)
+  if width % 2 == 0 or words.size / width % 2 == 0 { fail :no_middle }
 
   anything = palette.all()
+  height = words.size / width
   var pattern = Pattern { center: anything, neighbors: [] }
-  for y, row in rows {
-    for x, word in row {
+  pattern.neighbors.reserve(8)
+  for y in 0..height {
+    for x, word in words.chunk(y, width) {
       accepts = palette.parse_set(word) catch e { fail :unknown_terrain(e.name) }
-      at = Offset { x: x - width / 2, y: y - rows.size / 2 }
+      at = Offset { x: x - width / 2, y: y - height / 2 }
       if at.x == 0 and at.y == 0 {
         pattern.center = accepts
       } else if accepts != anything {
@@ -61,9 +55,29 @@ pub fn Pattern.parse(text: Str, palette: Palette) -> Pattern fails PatternError 
   pattern
 }
 
+// Returns the cells in reading order, and how many each row has. Blank rows are skipped.
+fn split_grid(text: Str) -> (List<Str>, Size) fails PatternError {
+  var words = List<Str>(), width = 0
+  words.reserve(9)
+  for line in text.split('\n') {
+    for row in line.split('/') {
+      if row.is_blank() { continue }
+      before = words.size
+      for word in row.words() { words.push(word) }
+      if before == 0 { width = words.size }
+      if words.size - before != width { fail :uneven_rows }
+    }
+  }
+
+  (words, width)
+}
+
 pub fn Pattern.oriented(self, orientation: Orientation) -> Pattern {
   var neighbors = @neighbors.map(need => Need { ..need, at: orientation.apply(need.at) })
-  neighbors.sort_by(need => (need.at.y, need.at.x))
+
+  // Half a turn reverses the order, which would be the sort's worst case.
+  if orientation.quarter_turns >= 2 { neighbors.reverse() }
+  neighbors.sort_with((a, b) => a.at.y < b.at.y or (a.at.y == b.at.y and a.at.x < b.at.x))
   Pattern { center: @center, neighbors }
 }
 

@@ -11,6 +11,7 @@ test "a pattern lists the neighbors that matter" {
 }
 
 expect parse("\n  * b *\r\n  * a *\r\n\t* * *\n") == parse("b/a/*")
+expect parse("b / \u{a0} / a /\u{b}/ *") == parse("b/a/*")
 expect parse("") fails :no_middle
 expect parse("a b") fails :no_middle
 expect parse("a / b") fails :no_middle

@@ -64,9 +64,9 @@ data Entry {
 data Check { test: Test, implied_by: Split }
 
 pub fn Program.new(rules: RuleSet, center: Terrain) -> Program {
-  anything = rules.palette.all()
   only_center = TerrainSet.only(center)
-  var sources = Sources { anything, terrain_count: rules.palette.count() }
+  all_but_center = rules.palette.all().without(only_center)
+  var sources = Sources { anything: rules.palette.all(), terrain_count: rules.palette.count() }
   var entries = List<Entry>(), checks = List<Check>()
   for index, candidate in rules.candidates {
     if not candidate.pattern.center.has(center) { continue }
@@ -74,27 +74,25 @@ pub fn Program.new(rules: RuleSet, center: Terrain) -> Program {
     // A test for some other terrain is the likeliest to fail, so those go first.
     first_check = u32(checks.size)
     var needs = Split {}, terrains: u64 = 0
-    for need in candidate.pattern.neighbors.sorted_by(each => each.accepts.has(center)) {
-      reach = max(need.at.x.abs(), need.at.y.abs())
-      bit: Square = if reach == 1 { u16(1) << (4 + 3 * need.at.y + need.at.x) } else { 0 }
-      var implied_by = Split {}
-      if need.accepts.has(center) { implied_by.same = bit } else { needs.different |= bit }
-      if need.accepts == only_center { needs.same |= bit }
-      if need.accepts == anything.without(only_center) { implied_by.different = bit }
-      if need.accepts.size() == 1 and reach <= margin {
-        terrains |= presence_bit(need.accepts.list()[0])
-      }
+    for accepts_center in [false, true] {
+      for need in candidate.pattern.neighbors {
+        if need.accepts.has(center) != accepts_center { continue }
 
-      checks.push(Check { test: sources.test_for(need), implied_by })
+        bit: Square = if need.reach() == 1 { u16(1) << (4 + 3 * need.at.y + need.at.x) } else { 0 }
+        var implied_by = Split {}
+        if accepts_center { implied_by.same = bit } else { needs.different |= bit }
+        if need.accepts == only_center { needs.same |= bit }
+        if need.accepts == all_but_center { implied_by.different = bit }
+        if need.reach() <= margin and need.accepts.sole() is some(terrain) {
+          terrains |= presence_bit(terrain)
+        }
+
+        checks.push(Check { test: sources.test_for(need), implied_by })
+      }
     }
 
-    entries.push(Entry {
-      winner: u32(index),
-      needs,
-      terrains,
-      first_check,
-      end_check: u32(checks.size),
-    })
+    end_check = u32(checks.size)
+    entries.push(Entry { winner: u32(index), needs, terrains, first_check, end_check })
   }
 
   entries.push(Entry { winner: u32(rules.candidates.size), first_check: 0, end_check: 0 })
@@ -183,20 +181,26 @@ fn Program.add_class(edit self, center: Terrain, entries: [Entry], checks: [Chec
 // Numbers the planes that a program reads.
 type Sources { anything: TerrainSet, terrain_count: Size, derived: Map<Derived, Size> = Map() }
 
-fn Sources.test_for(edit self, need: Need) -> Test {
+inline fn Sources.test_for(edit self, need: Need) -> Test {
   // Each cell is in exactly one plane, so it's enough to read the others, if they're fewer.
-  others = @anything.without(need.accepts)
-  is_flipped = others.size() < need.accepts.size()
-  terrains = if is_flipped { others } else { need.accepts }
-  is_far = max(need.at.x.abs(), need.at.y.abs()) > margin
-  plane = if terrains.size() == 1 and not is_far {
-    Int(terrains.list()[0])
-  } else {
-    derived = Derived { terrains, far: if is_far { need.at } else { none } }
-    @derived.get_or_insert(derived, @terrain_count + @derived.size)
+  is_flipped = 2 * need.accepts.size() > @terrain_count
+  terrains = if is_flipped { @anything.without(need.accepts) } else { need.accepts }
+  if need.reach() > margin {
+    plane = @number(Derived { terrains, far: need.at })
+    return near_test(plane, Offset { x: -margin, y: -margin }, is_flipped)
   }
 
-  near_test(plane, if is_far { Offset { x: -margin, y: -margin } } else { need.at }, is_flipped)
+  plane = if terrains.sole() is some(terrain) {
+    Int(terrain)
+  } else {
+    @number(Derived { terrains, far: none })
+  }
+
+  near_test(plane, need.at, is_flipped)
+}
+
+fn Sources.number(edit self, derived: Derived) -> Size {
+  @derived.get_or_insert(derived, @terrain_count + @derived.size)
 }
 
 fn near_test(plane: Size, offset: Offset, is_flipped: Bool) -> Test {

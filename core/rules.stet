@@ -29,53 +29,68 @@ pub BadRule is Shown {
   }
 }
 
+// What's kept of a rule, apart from its candidates.
+pub data Art { name: Text, tiles: List<u32> }
+
 // One rule in one orientation.
 pub data Candidate { rule: Size, orientation: Orientation, pattern: Pattern }
 
 // A cell gets the first of the candidates that matches it.
 pub type RuleSet {
   internal readonly palette: Palette,
-  internal readonly rules: List<Rule>,
+  internal readonly rules: List<Art>,
   internal readonly candidates: List<Candidate>,
+  internal readonly reach: Size,  // How many cells away the rules look.
 }
 
 // Terrains are numbered from 0, in the order of their names.
 pub fn RuleSet.new(terrain_names: [Str], rules: [Rule]) -> RuleSet fails PaletteError | BadRule {
   palette = Palette(terrain_names)
-  var candidates = List<Candidate>()
-  for index, rule in rules { candidates.append(candidates_of(index, rule, palette)) }
+  patterns = List.filled_by(rules.size, index => check(index, rules[index], palette))
 
   // The sort is stable, so ties stay in the artist's order.
-  candidates.sort_with((a, b) => rules[a.rule].priority > rules[b.rule].priority)
-  RuleSet { palette, rules: copy rules, candidates }
+  var order = List.filled_by(rules.size, index => index), candidates = List<Candidate>()
+  order.sort_with((a, b) => rules[a].priority > rules[b].priority)
+  candidates.reserve_exact(rules.sum(rule => rule.symmetry.orientations().size))
+  for index in order {
+    add_candidates(index, patterns[index], rules[index].symmetry, edit candidates)
+  }
+
+  RuleSet {
+    palette,
+    rules: rules.map(rule => Art { name: rule.name, tiles: rule.tiles }),
+    candidates,
+    reach: patterns.map(pattern => pattern.reach()).max() else 0,
+  }
 }
 
-fn candidates_of(index: Size, rule: Rule, palette: Palette) -> List<Candidate> fails BadRule {
+// Returns the rule's upright pattern.
+fn check(index: Size, rule: Rule, palette: Palette) -> Pattern fails BadRule {
   if rule.tiles.is_empty() {
     fail BadRule { rule: index, name: rule.name, problem: :no_tiles }
   }
 
-  upright = Pattern.parse(rule.pattern, palette) catch e {
+  Pattern.parse(rule.pattern, palette) catch e {
     fail BadRule { rule: index, name: rule.name, problem: :bad_pattern(e) }
   }
+}
 
-  var candidates = List<Candidate>()
-  for orientation in rule.symmetry.orientations() {
+fn add_candidates(
+  rule: Size,
+  upright: Pattern,
+  symmetry: Symmetry,
+  edit candidates: List<Candidate>,
+) {
+  first = candidates.size
+  for orientation in symmetry.orientations() {
     pattern = upright.oriented(orientation)
 
     // A symmetric pattern repeats itself, and the repeat could never win.
-    if not candidates.any(earlier => earlier.pattern == pattern) {
-      candidates.push(Candidate { rule: index, orientation, pattern })
+    if not candidates[first..].any(earlier => earlier.pattern == pattern) {
+      candidates.push(Candidate { rule, orientation, pattern })
     }
   }
-
-  candidates
 }
 
 // Returns the number of the terrain that has this name.
 pub fn RuleSet.terrain(self, name: Str) -> Terrain? { @palette.find(name) }
-
-// Returns how many cells away the rules look.
-internal fn RuleSet.reach(self) -> Size {
-  @candidates.map(each => each.pattern.reach()).max() else 0
-}

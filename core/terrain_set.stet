@@ -17,7 +17,10 @@ pub fn TerrainSet.empty() -> TerrainSet {
 // Returns the set of all the terrains, when there are `count` of them.
 pub fn TerrainSet.all(count: TerrainCount) -> TerrainSet {
   var set = TerrainSet {}
-  for terrain in 0..count { set.add(u8(terrain)) }
+  for i in 0..count.ceil_div(64) {
+    set.words[i] = u64.max_value() >> max(64 * (i + 1) - count, 0)
+  }
+
   set
 }
 
@@ -70,6 +73,11 @@ pub fn TerrainSet.overlaps(self, other: TerrainSet) -> Bool { not @intersection(
 pub fn TerrainSet.first(self) -> Terrain? {
   i = try @words.find_where(word => word != 0)
   u8(i * 64 + @words[i].trailing_zeros())
+}
+
+// Returns the set's terrain, if it has just one.
+pub fn TerrainSet.sole(self) -> Terrain? {
+  if @size() == 1 { @first() } else { none }
 }
 
 // Returns the terrains in increasing order.

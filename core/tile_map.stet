@@ -54,7 +54,7 @@ pub fn TileMap.new(
 
   (matcher, choices) = (Matcher(rules), Choices(rules, seed))
   layer = Layer(Tiler { planes, matcher, choices, layout: Layout(planes.frame, choices) })
-  TileMap { space: matcher.workspace(), planes, matcher, choices, layer, reach: rules.reach() }
+  TileMap { space: matcher.workspace(), planes, matcher, choices, layer, reach: rules.reach }
 }
 
 fn highest_unknown(cells: [Terrain], terrain_count: Size) -> Terrain? {
