@@ -5,7 +5,7 @@ import masks
 import parallel
 import ./patch { Cells, Padded, both, has_any, padded_height, without }
 import ./planes { Place, Planes }
-import ./program { Class, Program, Test, Winner }
+import ./program { Class, Derived, Program, Test, Winner }
 import ./rules { RuleSet }
 
 pub type Matcher { programs: List<Program>, plane_count: Size }
@@ -13,8 +13,9 @@ pub type Matcher { programs: List<Program>, plane_count: Size }
 // Some cells, and the candidate that wins them.
 pub data Award { cells: Cells, winner: Winner }
 
-// Memory to match in. The terrains' planes in `words` are empty between matches.
-pub type Workspace { words: List<u64>, slots: List<Award>, award_count: Size }
+// Memory to match in. The terrains' planes in `words` are empty between matches. `is_ready` says
+// which of a program's far planes have been worked out.
+pub type Workspace { words: List<u64>, is_ready: List<Bool>, slots: List<Award>, award_count: Size }
 
 pub fn Workspace.awards(self) -> [Award] { @slots[..@award_count] }
 
@@ -34,7 +35,12 @@ pub fn Matcher.new(rules: RuleSet) -> Matcher {
 }
 
 pub fn Matcher.workspace(self) -> Workspace {
-  Workspace { words: List.filled(@plane_count * padded_height, u64(0)), slots: [], award_count: 0 }
+  Workspace {
+    words: List.filled(@plane_count * padded_height, u64(0)),
+    is_ready: List.filled(@plane_count, false),
+    slots: [],
+    award_count: 0,
+  }
 }
 
 // Leaves each of the wanted cells in exactly one of the workspace's awards.
@@ -59,11 +65,10 @@ pub simd fn Matcher.match_patch(
     if not has_any(open) { continue }
 
     chosen = @programs[piece.terrain]
-    if not chosen.derived.is_empty() {
-      derive(chosen, planes, place, edit space.words[@programs.size * padded_height..])
-    }
+    site = Site { planes, place, derived: chosen.derived }
+    if not chosen.derived.is_empty() { site.derive_near(edit space.words, edit space.is_ready) }
 
-    // There's room for an award from every step or for every cell, so that `run` makes no calls.
+    // There's room for an award from every step or for every cell.
     most = space.award_count + min(chosen.steps.size, patch.width * patch.height) + 1
     if space.slots.size < most {
       space.slots.grow_to(most, Award { cells: [0; patch.height], winner: 0 })
@@ -71,10 +76,12 @@ pub simd fn Matcher.match_patch(
 
     space.award_count += run(
       chosen,
+      site,
       piece.rows,
       open,
       ~present,
-      space.words,
+      edit space.words,
+      edit space.is_ready,
       edit space.slots[space.award_count..],
     )
   }
@@ -85,10 +92,12 @@ pub simd fn Matcher.match_patch(
 // Returns how many awards it made. `own` is the plane of the program's terrain.
 simd fn run(
   chosen: Program,
+  site: Site,
   own: Padded,
   wanted: Cells,
   absent: u64,
-  words: [u64],
+  edit words: [u64],
+  edit is_ready: [Bool],
   edit awards: [Award],
 ) -> Size {
   hint.no_inline()
@@ -112,6 +121,12 @@ simd fn run(
       if step.first_extra != step.end_extra {
         if not has_any(cells) { continue }
         for test in chosen.extras[step.first_extra..step.end_extra] {
+          if test.is_far {
+            hint.cold_path()
+            if not has_any(cells) { break }
+            site.derive_far(Int(test.at) / padded_height, edit words, edit is_ready)
+          }
+
           narrow(edit cells, test, words)
         }
       }
@@ -170,15 +185,27 @@ inline fn take_class(
   class
 }
 
-simd fn derive(chosen: Program, planes: Planes, place: Place, edit words: [u64]) {
-  for i, derived in chosen.derived {
-    edit plane = words.chunk(i, padded_height)
-    if derived.far is some(offset) {
-      plane[..patch.height].copy_from(planes.look_far(place, offset, derived.terrains))
-    } else {
-      plane.copy_from(planes.patch_at(place).cells_of(derived.terrains))
-    }
+// What it takes to work out a program's derived planes for one patch.
+data Site { planes: read Planes, place: Place, derived: [Derived] }
+
+simd fn Site.derive_near(self, edit words: [u64], edit is_ready: [Bool]) {
+  is_ready.fill(false)
+  for i, derived in @derived {
+    if derived.far is not none { continue }
+    cells = @planes.patch_at(@place).cells_of<padded_height>(derived.terrains, 0)
+    words.chunk(@planes.terrain_count + i, padded_height).copy_from(cells)
   }
+}
+
+// A far plane reads four patches, so it waits until a test needs it.
+simd fn Site.derive_far(self, plane: Size, edit words: [u64], edit is_ready: [Bool]) {
+  hint.no_inline()
+  if is_ready[plane] { return }
+
+  derived = @derived[plane - @planes.terrain_count]
+  cells = @planes.look_far(@place, derived.far else panic("the test is far"), derived.terrains)
+  words.chunk(plane, padded_height)[..patch.height].copy_from(cells)
+  is_ready[plane] = true
 }
 
 // Keeps the cells that pass a test.

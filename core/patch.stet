@@ -54,12 +54,12 @@ pub fn Patch.terrain_at(self, x: Int, y: Int) -> Terrain {
   piece.terrain
 }
 
-// Returns the cells that have any of these terrains.
-pub inline fn Patch.cells_of(self, terrains: TerrainSet) -> Padded {
-  var rows = [u64(0); padded_height]
+// Returns the cells that have any of these terrains, in n of the padded rows from `top`.
+pub inline fn Patch.cells_of<n>(self, terrains: TerrainSet, top: Size) -> [u64; n] {
+  var rows = [u64(0); n]
   for piece in @pieces {
-    if not terrains.has(piece.terrain) { continue }
-    for r in 0..padded_height { rows[r] |= piece.rows[r] }
+    is_wanted = u64.wrap(-Int(terrains.has(piece.terrain)))
+    for r in 0..n { rows[r] |= piece.rows[top + r] & is_wanted }
   }
 
   rows

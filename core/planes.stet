@@ -157,12 +157,11 @@ pub simd fn Planes.look_far(self, place: Place, offset: Offset, terrains: Terrai
 // The patch may be beyond the map, where the outermost cell of the nearest margin carries on.
 inline fn Planes.cells_of(self, terrains: TerrainSet, column: Int, band: Int) -> Cells {
   near = Place { column: column.clamp(0, @columns - 1), band: band.clamp(0, @frame.bands() - 1) }
-  padded = @patch_at(near).cells_of(terrains)
-  var cells = [u64(0); patch.height]
-  if band == near.band {
-    cells.copy_from(padded[margin..margin + patch.height])
+  var cells = if band == near.band {
+    @patch_at(near).cells_of<patch.height>(terrains, margin)
   } else {
-    cells.fill(padded[if band < 0 { 0 } else { patch.padded_height - 1 }])
+    outermost = if band < 0 { 0 } else { patch.padded_height - 1 }
+    [@patch_at(near).cells_of<1>(terrains, outermost)[0]; patch.height]
   }
 
   if column == near.column {

@@ -19,15 +19,16 @@ pub type Winner = u32
 // A program reads a list of padded planes. Each terrain's comes first, and then its own derived
 // ones. A test reads a patch's height of words from `at`, shifts them down, and XORs them with
 // `flip`, which is 0 or -1.
-pub data Test { at: u32, shift: Shift, flip: i8 }
+pub data Test { at: u32, shift: Shift, flip: i8, is_far: Bool = false }
 pub type Shift = u8 where it <= 2 * margin
 
-// A plane that has to be worked out before a program runs. It's the cells that have any of several
+// A plane that has to be worked out for each patch. It's the cells that have any of several
 // terrains, or that have them at an offset which is beyond the margin.
 pub data Derived { terrains: TerrainSet, far: Offset? }
 
 // A step can't match in a patch that lacks one of its `terrains`, which are presence bits. Most
-// steps have one or two tests, and any more are in the program's `extras`.
+// steps have one or two tests, and any more are in the program's `extras`. So are far tests, which
+// are slow and go last.
 pub data Step { terrains: u64, tests: [Test; 2], first_extra: u32, end_extra: u32, winner: Winner }
 
 // Terrains that are 64 apart share a bit, which only means that a step is tried in vain.
@@ -142,14 +143,21 @@ fn Program.add_class(edit self, center: Terrain, entries: [Entry], checks: [Chec
   always_true = near_test(center, Offset { x: 0, y: 0 }, false)
   for entry in entries {
     first_extra = u32(@extras.size)
-    var tests = [always_true; 2], count = 0
+    var tests = [always_true; 2], count = 0, far_tests = List<Test>()
     for check in checks[entry.first_check..entry.end_check] {
       implied = check.implied_by
       if (implied.same & known.same) | (implied.different & known.different) != 0 { continue }
-      if count < 2 { tests[count] = check.test } else { @extras.push(check.test) }
-      count += 1
+      if check.test.is_far {
+        far_tests.push(check.test)
+      } else if count < 2 {
+        tests[count] = check.test
+        count += 1
+      } else {
+        @extras.push(check.test)
+      }
     }
 
+    @extras.append(far_tests)
     end_extra = u32(@extras.size)
     @steps.push(Step {
       terrains: entry.terrains,
@@ -159,7 +167,7 @@ fn Program.add_class(edit self, center: Terrain, entries: [Entry], checks: [Chec
       winner: entry.winner,
     })
 
-    if count == 0 { break }
+    if count == 0 and first_extra == end_extra { break }
   }
 
   // This counts down through the ways to fill in the neighbors that aren't known.
@@ -187,7 +195,7 @@ inline fn Sources.test_for(edit self, need: Need) -> Test {
   terrains = if is_flipped { @anything.without(need.accepts) } else { need.accepts }
   if need.reach() > margin {
     plane = @number(Derived { terrains, far: need.at })
-    return near_test(plane, Offset { x: -margin, y: -margin }, is_flipped)
+    return Test { ..near_test(plane, Offset { x: -margin, y: -margin }, is_flipped), is_far: true }
   }
 
   plane = if terrains.sole() is some(terrain) {
