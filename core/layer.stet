@@ -30,12 +30,10 @@ pub fn Layer.new(tiler: Tiler) -> Layer {
   halves.parallel_chunks(numbers_per_job.round_up(band_size), (start, edit bands) => {
     var space = tiler.matcher.workspace()
     for i in 0..bands.size.ceil_div(band_size) {
-      // Fresh memory that's read before it's written takes two page faults.
       edit band = bands.chunk_up_to(i, band_size)
-      band.fill(0)
       for column in 0..frame.columns() {
         place = Place { column, band: start / band_size + i }
-        _ = tiler.retile(place, frame.cells_on_map(place), edit space, edit band)
+        tiler.tile(place, edit space, edit band)
       }
     }
   })

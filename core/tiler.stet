@@ -48,13 +48,36 @@ pub simd fn Tiler.retile(
   }
 
   @matcher.match_patch(@planes, place, wanted, edit space)
+  @store(place, space.awards(), false, edit band)
+}
+
+// Chooses a patch's tiles for the first time. It overwrites the start of the next patch, so a band
+// has to be tiled from left to right.
+pub simd fn Tiler.tile(self, place: Place, edit space: Workspace, edit band: [u16]) {
+  @matcher.match_patch(@planes, place, @planes.frame.cells_on_map(place), edit space)
+  _ = @store(place, space.awards(), true, edit band)
+}
+
+// Returns the cells that had another tile, unless the patch is blank.
+inline fn Tiler.store(
+  self,
+  place: Place,
+  awards: [Award],
+  is_blank: Bool,
+  edit band: [u16],
+) -> Cells {
   var changed = [u64(0); patch.height]
   if @layout.is_wide {
-    for award in space.awards() { @store_wide(place, award, edit band, edit changed) }
+    for award in awards { @store_wide(place, award, edit band, edit changed) }
   } else {
-    for i in 0..space.awards().size.ceil_div(batch_size) {
-      batch = space.awards().chunk_up_to(i, batch_size)
-      @store_batch(place, batch, edit band, edit changed)
+    for i in 0..awards.size.ceil_div(batch_size) {
+      @store_batch(
+        place,
+        awards.chunk_up_to(i, batch_size),
+        is_blank and i == 0,
+        edit band,
+        edit changed,
+      )
     }
   }
 
@@ -66,6 +89,7 @@ inline fn Tiler.store_batch(
   self,
   place: Place,
   batch: [Award],
+  is_blank: Bool,
   edit band: [u16],
   edit changed: Cells,
 ) {
@@ -106,6 +130,12 @@ inline fn Tiler.store_batch(
 
     at = r * @layout.stride + place.left()
     edit stored = band[at..at + 64]
+    if is_blank {
+      // Fresh memory that's read before it's written takes two page faults.
+      stored.copy_from(numbers)
+      continue
+    }
+
     differing = masks.bitmask_x64(k => stored[k] != numbers[k]) & awarded[r]
     for k in 0..64 {
       stored[k] = if (differing >> k) & 1 != 0 { numbers[k] } else { stored[k] }
