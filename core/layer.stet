@@ -115,37 +115,30 @@ simd fn Layer.write_changes(self, regions: [Region], all: [Choice?], edit change
   for band in regions.chunks_by(region => region.place.band) {
     for r in 0..patch.height {
       for region in band {
-        cells = region.cells[r]
-        if cells == 0 { continue }
-        end = done + cells.count_ones()
-        @write_word(
-          region.place.left(),
-          region.place.top() + r,
-          cells,
-          all,
-          edit changes[done..end],
-        )
-        done = end
+        // Changes come in runs, which take fewer instructions than a bit at a time.
+        var left = region.cells[r]
+        while left != 0 {
+          first = masks.first_set_bit(left)
+          end = done + (~(left >> first)).trailing_zeros()
+          @write_run(
+            region.place.left() + first,
+            region.place.top() + r,
+            all,
+            edit changes[done..end],
+          )
+          done = end
+          left &= left +% (u64(1) << first)
+        }
       }
     }
   }
 }
 
-// Writes a change for each of the 64 cells from `left` whose bit is set.
-inline fn Layer.write_word(
-  self,
-  left: Side,
-  y: Side,
-  cells: u64,
-  all: [Choice?],
-  edit changes: [Change],
-) {
+// Writes a change for each cell from `left` on.
+inline fn Layer.write_run(self, left: Side, y: Side, all: [Choice?], edit changes: [Change]) {
   start = y * @layout.row_size() + left
-  numbers = @halves[start..start + 64]
-  var rest = cells
-  for edit change in changes {
-    k = masks.first_set_bit(rest)
-    rest = masks.clear_first_set_bit(rest)
+  numbers = @halves[start..start + changes.size]
+  for k, edit change in changes {
     change.x = left + k
     change.y = y
     change.choice =
