@@ -1,6 +1,6 @@
 import random
 import terrain { Audit, Rule, RuleSet, audit }
-import ./model { Grid, PlainMap }
+import ./model { PlainMap }
 
 // Returns every three-by-three map of these terrains.
 fn all_neighborhoods(terrain_count: Int) -> List<PlainMap> {
@@ -12,18 +12,8 @@ fn all_neighborhoods(terrain_count: Int) -> List<PlainMap> {
   })
 }
 
-// Reads a gap's pattern, whose terrains are named t0, t1 and so on.
-fn read_grid(pattern: Str, terrain_count: Int) -> Grid {
-  pattern.split('/').map(row => row.words().map(word => {
-    names = word.trim_prefix("!").split('|').list()
-    List
-      .filled_by(terrain_count, i => u8(i))
-      .filter(i => word == "*" or names.has("t{i}") != word.starts_with("!"))
-  }))
-}
-
 fn expect_exact_gaps(report: Audit, terrain_count: Int, uncovered: [PlainMap]) {
-  grids = report.gaps.map(gap => read_grid(gap.pattern, terrain_count))
+  grids = report.gaps.map(gap => model.read_grid(gap.pattern, terrain_count))
   for i, gap in report.gaps {
     // Everything that the pattern matches is uncovered.
     var size = 1

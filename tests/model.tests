@@ -107,6 +107,16 @@ pub fn rule_set(rules: [PlainRule], terrain_count: Int) -> RuleSet {
 
 fn cell_text(accepted: [Terrain]) -> Text { accepted.map(each => "t{each}").join("|") }
 
+// Reads a pattern, whose terrains are named t0, t1 and so on.
+pub fn read_grid(pattern: Str, terrain_count: Int) -> Grid {
+  pattern.split('/').map(row => row.words().map(word => {
+    names = word.trim_prefix("!").split('|').list()
+    List
+      .filled_by(terrain_count, i => u8(i))
+      .filter(i => word == "*" or names.has("t{i}") != word.starts_with("!"))
+  }))
+}
+
 // Makes a rule that cares about only a few cells, so that it matches now and then.
 pub fn random_rule(edit rng: random.Rng, terrain_count: Int, reach: Int) -> PlainRule {
   everything = List.filled_by(terrain_count, i => u8(i))

@@ -1,5 +1,6 @@
 import random
 import terrain { Choice, Rule, RuleSet, TileMap }
+import ../bench/samples
 import ./model { PlainMap, PlainRule }
 
 fn expect_agreement(rules: [PlainRule], terrain_count: Int, plain: PlainMap) {
@@ -55,8 +56,21 @@ test "a rule can have more variants than fit in a byte, or in two" {
   expect_agreement([shore, lake], 2, PlainMap { width: 70, height: 4, cells, outside: :nearest })
 }
 
-// The matcher takes blocks eight at a time, from groups of 64.
-test "a row can have more blocks than are matched at once" {
+test "an editor's rules give the right tiles on its landscape" {
+  set_time_limit(120s)
+  rules = samples.editor_rules(6).map(rule => PlainRule {
+    grid: model.read_grid(rule.pattern, 6),
+    priority: rule.priority,
+    symmetry: rule.symmetry,
+    tiles: rule.tiles,
+  })
+
+  cells = samples.landscape(64, 6)[..64 * 18].list()
+  expect_agreement(rules, 6, PlainMap { width: 64, height: 18, cells, outside: :terrain(0) })
+}
+
+// Patches are built 64 at a time.
+test "a row can have more patches than are built at once" {
   var rng = random.new(each(0..4))
   rules = List.filled_by(8, _ => model.random_rule(edit rng, 3, 1))
   width = 75 * 64 + 5
