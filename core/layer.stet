@@ -6,11 +6,11 @@
 import masks
 import parallel
 import ./choices { Choice }
+import ./matcher { Workspace }
+import ./patch
 import ./planes { Place, Side, patches_per_job }
 import ./stroke { Region }
 import ./tiler { Layout, Tiler }
-import ./matcher { Workspace }
-import ./patch
 
 // A cell's new tile.
 pub data Change { x: Side, y: Side, choice: Choice? }
@@ -120,14 +120,12 @@ simd fn Layer.write_changes(self, regions: [Region], all: [Choice?], edit change
         while left != 0 {
           first = masks.first_set_bit(left)
           end = done + (~(left >> first)).trailing_zeros()
-          @write_run(
-            region.place.left() + first,
-            region.place.top() + r,
-            all,
-            edit changes[done..end],
-          )
+          (x, y) = (region.place.left() + first, region.place.top() + r)
+          @write_run(x, y, all, edit changes[done..end])
           done = end
-          left &= left +% (u64(1) << first)
+
+          // The carry ripples through the run, and clears it.
+          left &= left + (u64(1) << first)
         }
       }
     }

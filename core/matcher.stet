@@ -1,9 +1,8 @@
 // Runs the rules' programs on a patch, 64 cells to a word.
 
-import hint
 import masks
 import parallel
-import ./patch { Cells, Padded, both, has_any, padded_height, without }
+import ./patch { Cells, Padded, both, has_any, padded_height }
 import ./planes { Place, Planes }
 import ./program { Class, Derived, Program, Test, Winner }
 import ./rules { RuleSet }
@@ -100,7 +99,6 @@ simd fn run(
   edit is_ready: [Bool],
   edit awards: [Award],
 ) -> Size {
-  hint.no_inline()
   var neighbors = [[u64(0); patch.height]; 9]
   for i in 0..9 {
     for r in 0..patch.height { neighbors[i][r] = own[r + 1 + i / 3] >> (1 + i % 3) }
@@ -122,7 +120,6 @@ simd fn run(
         if not has_any(cells) { continue }
         for test in chosen.extras[step.first_extra..step.end_extra] {
           if test.is_far {
-            hint.cold_path()
             if not has_any(cells) { break }
             site.derive_far(Int(test.at) / padded_height, edit words, edit is_ready)
           }
@@ -199,7 +196,6 @@ simd fn Site.derive_near(self, edit words: [u64], edit is_ready: [Bool]) {
 
 // A far plane reads four patches, so it waits until a test needs it.
 simd fn Site.derive_far(self, plane: Size, edit words: [u64], edit is_ready: [Bool]) {
-  hint.no_inline()
   if is_ready[plane] { return }
 
   derived = @derived[plane - @planes.terrain_count]

@@ -110,18 +110,13 @@ pub inline fn both(a: Cells, b: Cells) -> Cells {
   cells
 }
 
-pub inline fn without(a: Cells, b: Cells) -> Cells {
-  var cells = [u64(0); height]
-  for r in 0..height { cells[r] = a[r] & ~b[r] }
-  cells
-}
-
 pub inline fn either_alone(a: Cells, b: Cells) -> Cells {
   var cells = [u64(0); height]
   for r in 0..height { cells[r] = a[r] ^ b[r] }
   cells
 }
 
+// The two halves are folded into one vector, which is tested at once.
 pub inline fn has_any(cells: Cells) -> Bool {
   var folded = [u64(0); 8], found: u8 = 0
   for r in 0..8 { folded[r] = cells[r] | cells[r + 8] }

@@ -92,8 +92,8 @@ pub fn TileMap.write_row(self, y: Int, edit tiles: [Choice?]) {
 // Paints the dabs in order, and returns the cells whose choice is now different, in reading order.
 // Whatever falls outside the map is left out.
 pub fn TileMap.paint(edit self, stroke: [Dab]) -> List<Change> fails MapError {
-  tested claim fails == stroke.any(dab => dab.terrain >= old @planes.terrain_count)
-  tested claim if fails { identical(self, old self) }
+  claim fails == stroke.any(dab => dab.terrain >= old @planes.terrain_count)
+  claim if fails { identical(self, old self) }
 
   if stroke.first_where(dab => dab.terrain >= @planes.terrain_count) is some(bad) {
     fail :unknown_terrain(bad.terrain)
