@@ -5,6 +5,7 @@
 - **Which of two rules with the same priority wins?** The one that's listed first.
 - **What lies beyond the map's edge?** The caller chooses. By default, the nearest cell of the map continues outward, so that the edge itself gets no border art.
 - **What does a cell get if no rule matches?** No tile, and not a default one, which would hide the gap.
+- **Does "matching 64 cells together" mean exactly 64?** It's taken to mean a 64-bit word of cells for each operation. A word has 60 cells to match and 4 of margin, and 16 words are matched together. A terrain's plane is only stored where that terrain occurs.
 
 ## Rules that must always hold
 1. Each cell gets the highest-priority rule that matches it, with the art turned the way that the pattern matched.
