@@ -3,7 +3,7 @@ import terrain { Choice, Rule, RuleSet, TileMap }
 import ../bench/samples
 import ./model { PlainMap, PlainRule }
 
-fn expect_agreement(rules: [PlainRule], terrain_count: Int, plain: PlainMap) {
+pub fn expect_agreement(rules: [PlainRule], terrain_count: Int, plain: PlainMap) {
   set = model.rule_set(rules, terrain_count)
   map = TileMap(set, plain.width, plain.height, plain.cells, plain.outside, seed: 5)
   expected = model.choices(rules, plain, 5)
