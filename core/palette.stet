@@ -27,7 +27,7 @@ pub fn Palette.new(names: [Str]) -> Palette fails PaletteError {
   if not 1 <= names.size <= 256 { fail :wrong_count(names.size) }
   var numbers = Map<Text, Terrain>()
   for i, name in names {
-    if name.is_empty() or name.bytes.any(byte => byte.is_space() or reserved.has(byte)) {
+    if name.is_blank() or name.bytes.any(byte => byte.is_space() or reserved.has(byte)) {
       fail :bad_name(name)
     }
 

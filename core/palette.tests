@@ -33,6 +33,11 @@ test "a name has to be usable in a pattern" {
   expect Palette(["grass", name]) fails :bad_name(_)
 }
 
+// A pattern skips a row that has only these, so a terrain of that name would be silently dropped.
+test "a name can't be only blanks, even if they aren't ASCII spaces" {
+  expect Palette(["grass", each("\u{a0}", "\u{b}", "\u{3000}\u{a0}")]) fails :bad_name(_)
+}
+
 expect Palette(["grass", "water", "grass"]) fails :repeated_name("grass")
 
 test "there are from 1 to 256 terrains" {
