@@ -3,8 +3,10 @@
 // Where a patch or its margin hangs over the map's edge, it holds what patterns see there. So a
 // match needs no tests for the edge.
 
+part proofs/planes
+
 import ./orientation { Offset }
-import ./patch { Cells, Patch, Picture, Piece, margin }
+import ./patch { Cells, Padded, Patch, Picture, Piece, has_cell, margin, padded_height }
 import ./terrain_set { Terrain, TerrainCount, TerrainSet }
 
 // Variants are chosen with 32-bit arithmetic on a cell's position.
@@ -24,6 +26,25 @@ pub fn Place.top(self) -> Size { @band * patch.height }
 // The map's size, and what's beyond it.
 pub data Frame { width: Side, height: Side, outside: Outside }
 
+pub spec fn Frame.has(self, x: Int, y: Int) -> Bool { 0 <= x < @width and 0 <= y < @height }
+
+pub spec fn Frame.has_patch(self, column: Int, band: Int) -> Bool {
+  column >= 0 and band >= 0 and @has(column * patch.width, band * patch.height)
+}
+
+// The nearest position along a side.
+pub spec fn nearest(at: Int, size: Int) -> Int { max(min(at, size - 1), 0) }
+
+// The one terrain that's beyond the edge, if there is one and this position is there.
+pub spec fn Frame.beyond(self, x: Int, y: Int) -> Terrain? {
+  if not @has(x, y) and @outside is :terrain(terrain) { terrain } else { none }
+}
+
+// What a pattern sees at any position, on a map that has these cells.
+pub spec fn Frame.seen(self, cells: [Terrain], x: Int, y: Int) -> Terrain {
+  @beyond(x, y) else (cells.get(nearest(y, @height) * @width + nearest(x, @width)) else 0)
+}
+
 pub fn Frame.columns(self) -> Side { @width.ceil_div(patch.width) }
 
 pub fn Frame.bands(self) -> Side {
@@ -41,6 +62,12 @@ pub fn Frame.encloses(self, place: Place) -> Bool {
 
 // Returns the cells of a patch that are on the map.
 pub inline fn Frame.cells_on_map(self, place: Place) -> Cells {
+  claim every r in 0..patch.height {
+    every k in 0..64 {
+      has_cell(result, r, k) == (k < patch.width and @has(place.left() + k, place.top() + r))
+    }
+  }
+
   row = patch.span_mask(0, min(@width - place.left(), patch.width))
   rows = @height - place.top()
   var cells = [u64(0); patch.height]
@@ -58,6 +85,43 @@ pub type Planes {
   columns: Side,
   patches: List<Patch>,
 }
+  claim @columns == @frame.columns() and @patches.size == @frame.bands() * @columns
+
+pub spec fn Planes.patch_in(self, column: Int, band: Int) -> Patch? {
+  @patches.get(band * @columns + column)
+}
+
+// What a pattern sees at any position. That's never read from a margin.
+pub spec fn Planes.seen(self, x: Int, y: Int) -> Terrain {
+  opaque
+
+  (u, v) = (nearest(x, @frame.width), nearest(y, @frame.height))
+  if @frame.beyond(x, y) is some(terrain) { return terrain }
+  owner = @patch_in(u / patch.width, v / patch.height) else return 0
+  owner.shown(v % patch.height + margin, u % patch.width + margin)
+}
+
+// Each patch's margin repeats the cells around it, and it has only the rules' terrains.
+pub spec fn Planes.is_sound(self) -> Bool {
+  opaque
+
+  every column in 0..@frame.columns() {
+    every band in 0..@frame.bands() {
+      @patch_in(column, band) is some(found) and @is_shown_by(found, column, band)
+    }
+  }
+}
+
+pub spec fn Planes.is_shown_by(self, found: Patch, column: Int, band: Int) -> Bool {
+  not found.pieces.is_empty()
+    and (every piece in found.pieces { piece.terrain < @terrain_count })
+    and every r in 0..padded_height {
+      every k in 0..64 {
+        found.shown(r, k)
+          == @seen(column * patch.width + k - margin, band * patch.height + r - margin)
+      }
+    }
+}
 
 pub data UnknownTerrain {}
 
@@ -65,19 +129,56 @@ pub data UnknownTerrain {}
 pub fn Planes.new(frame: Frame, cells: [Terrain], terrain_count: TerrainCount) -> Planes
     fails UnknownTerrain {
   require cells.size == frame.width * frame.height
+  claim if succeeds {
+    result.frame == frame and result.terrain_count == terrain_count and result.is_sound()
+  }
+
+  claim if succeeds {
+    every y in 0..frame.height {
+      every x in 0..frame.width { result.seen(x, y) == cells[y * frame.width + x] }
+    }
+  }
 
   columns = frame.columns()
   var patches = List.filled(frame.bands() * columns, Patch.blank())
   patches.parallel_chunks(patches_per_job, (start, edit job) => {
-    var scratch = List<Piece>()
-    for i, edit each_patch in job {
-      place = Place { column: (start + i) % columns, band: (start + i) / columns }
-      each_patch = read_patch(frame, cells, place, edit scratch)
-      if scratch.any(piece => piece.terrain >= terrain_count) { fail UnknownTerrain {} }
+    invariant every n in 0..min(start, patches.size) {
+      is_blank_or_read(patches[n], frame, cells, terrain_count, n)
     }
+
+    read_patches(frame, cells, terrain_count, start, edit job)
   })
 
-  Planes { frame, terrain_count, columns, patches }
+  if patches.any(each => each.pieces.is_empty()) { fail UnknownTerrain {} }
+  built = Planes { frame, terrain_count, columns, patches }
+  proof built_planes_are_sound(built, cells)
+  built
+}
+
+// Reads the patches from number `start` on. One that has an unknown terrain is left blank.
+fn read_patches(
+  frame: Frame,
+  cells: [Terrain],
+  terrain_count: TerrainCount,
+  start: Size,
+  edit job: [Patch],
+) {
+  require start + job.size <= frame.bands() * frame.columns()
+  claim every i in 0..job.size {
+    is_blank_or_read(job[i], frame, cells, terrain_count, start + i)
+  }
+
+  columns = frame.columns()
+  var scratch = List<Piece>()
+  for i, edit each_patch in job {
+    invariant every j in 0..i {
+      is_blank_or_read(job[j], frame, cells, terrain_count, start + j)
+    }
+
+    place = Place { column: (start + i) % columns, band: (start + i) / columns }
+    each_patch = read_patch(frame, cells, place, edit scratch)
+    if scratch.any(piece => piece.terrain >= terrain_count) { each_patch = Patch.blank() }
+  }
 }
 
 simd fn read_patch(
@@ -86,15 +187,30 @@ simd fn read_patch(
   place: Place,
   edit scratch: List<Piece>,
 ) -> Patch {
+  claim result.pieces == scratch
+  claim if frame.has_patch(place.column, place.band) {
+    is_read(result, frame, cells, place.column, place.band)
+  }
+
   (left, top) = (place.left() - margin, place.top() - margin)
   var picture: Picture = [[u8(0); 64]; patch.padded_height]
   if frame.encloses(place) {
     for r in 0..patch.padded_height {
+      invariant every q in 0..r {
+        every k in 0..64 { picture[q][k] == frame.seen(cells, left + k, top + q) }
+      }
+
       at = (top + r) * frame.width + left
       picture[r].copy_from(cells[at..at + 64])
     }
   } else {
-    for r, edit line in picture { read_edge(frame, cells, left, top + r, edit line) }
+    for r, edit line in picture {
+      invariant every q in 0..r {
+        every k in 0..64 { picture[q][k] == frame.seen(cells, left + k, top + q) }
+      }
+
+      read_edge(frame, cells, left, top + r, edit line)
+    }
   }
 
   Patch(picture, edit scratch)
@@ -102,6 +218,8 @@ simd fn read_patch(
 
 // Reads 64 cells that may be partly off the map.
 fn read_edge(frame: Frame, cells: [Terrain], left: Int, y: Int, edit line: [Terrain; 64]) {
+  claim every k in 0..64 { line[k] == frame.seen(cells, left + k, y) }
+
   nearest_y = y.clamp(0, frame.height - 1)
   row = cells.chunk(nearest_y, frame.width)
   (from, to) = (max(-left, 0), min(frame.width - left, 64))
@@ -130,20 +248,49 @@ pub inline fn Planes.prefetch(self, number: Size) {
 }
 
 pub fn Planes.terrain_at(self, x: Side, y: Side) -> Terrain {
+  claim if @frame.has(x, y) { result == @seen(x, y) }
+
   place = Place { column: x / patch.width, band: y / patch.height }
   @patch_at(place).terrain_at(x - place.left(), y - place.top())
 }
 
 // Returns the cells of a patch that have one of these terrains at an offset, which can be any size.
 pub simd fn Planes.look_far(self, place: Place, offset: Offset, terrains: TerrainSet) -> Cells {
+  claim if @is_sound() and @frame.has(0, 0) {
+    every r in 0..patch.height {
+      every k in 0..patch.width {
+        has_cell(result, r, k)
+          == terrains.has(@seen(place.left() + k + offset.x, place.top() + r + offset.y))
+      }
+    }
+  }
+
   column = place.column + offset.x.floor_div(patch.width)
   band = place.band + offset.y.floor_div(patch.height)
   shift = offset.x.floor_mod(patch.width)
   var rows = [u64(0); 2 * patch.height]
   for half in 0..2 {
+    invariant if @is_sound() and @frame.has(0, 0) {
+      every r in 0..half * patch.height {
+        every k in 0..patch.width {
+          has_cell(rows, r, k)
+            == terrains.has(@seen(column * patch.width + shift + k, band * patch.height + r))
+        }
+      }
+    }
+
     low = @cells_of(terrains, column, band + half)
     high = @cells_of(terrains, column + 1, band + half)
     for r in 0..patch.height {
+      invariant if @is_sound() and @frame.has(0, 0) {
+        every q in 0..half * patch.height + r {
+          every k in 0..patch.width {
+            has_cell(rows, q, k)
+              == terrains.has(@seen(column * patch.width + shift + k, band * patch.height + q))
+          }
+        }
+      }
+
       rows[half * patch.height + r] = window(low[r], high[r], shift)
     }
   }
@@ -156,6 +303,15 @@ pub simd fn Planes.look_far(self, place: Place, offset: Offset, terrains: Terrai
 
 // The patch may be beyond the map, where the outermost cell of the nearest margin carries on.
 inline fn Planes.cells_of(self, terrains: TerrainSet, column: Int, band: Int) -> Cells {
+  claim if @is_sound() and @frame.has(0, 0) {
+    every r in 0..patch.height {
+      every k in 0..patch.width {
+        has_cell(result, r, k)
+          == terrains.has(@seen(column * patch.width + k, band * patch.height + r))
+      }
+    }
+  }
+
   near = Place { column: column.clamp(0, @columns - 1), band: band.clamp(0, @frame.bands() - 1) }
   var cells = if band == near.band {
     @patch_at(near).cells_of<patch.height>(terrains, margin)
@@ -164,12 +320,55 @@ inline fn Planes.cells_of(self, terrains: TerrainSet, column: Int, band: Int) ->
     [@patch_at(near).cells_of<1>(terrains, outermost)[0]; patch.height]
   }
 
+  spec tall = cells
+  proof if @is_sound() and @frame.has(0, 0) {
+    sound_patch(self, near.column, near.band)
+    prove every r in 0..patch.height {
+      every k in 0..64 {
+        has_cell(tall, r, k)
+          == terrains.has(@seen(near.column * patch.width + k - margin, band * patch.height + r))
+      }
+    } by {
+      same_sights(
+        self,
+        near.column * patch.width + k - margin,
+        band * patch.height + r,
+        near.column * patch.width + k - margin,
+        if band == near.band {
+          band * patch.height + r
+        } else if band < 0 {
+          -margin
+        } else {
+          (near.band + 1) * patch.height + 1
+        },
+      )
+    }
+  }
+
   if column == near.column {
     for r in 0..patch.height { cells[r] >>= margin }
   } else {
     edge: u64 = if column < 0 { 1 } else { 1 << 63 }
     for r in 0..patch.height {
       cells[r] = if (cells[r] & edge) != 0 { u64.max_value() } else { 0 }
+    }
+  }
+
+  proof if @is_sound() and @frame.has(0, 0) and column != near.column {
+    edge_x = near.column * patch.width + (if column < 0 { 0 } else { 63 }) - margin
+    prove every r in 0..patch.height {
+      every k in 0..patch.width {
+        @seen(column * patch.width + k, band * patch.height + r)
+          == @seen(edge_x, band * patch.height + r)
+      }
+    } by {
+      same_sights(
+        self,
+        column * patch.width + k,
+        band * patch.height + r,
+        edge_x,
+        band * patch.height + r,
+      )
     }
   }
 
