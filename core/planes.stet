@@ -32,6 +32,11 @@ pub spec fn Frame.has_patch(self, column: Int, band: Int) -> Bool {
   column >= 0 and band >= 0 and @has(column * patch.width, band * patch.height)
 }
 
+// Patches are numbered in reading order.
+pub spec fn Frame.patch_count(self) -> Int { @bands() * @columns() }
+
+pub spec fn Frame.number_of(self, place: Place) -> Int { place.band * @columns() + place.column }
+
 // The nearest position along a side.
 pub spec fn nearest(at: Int, size: Int) -> Int { max(min(at, size - 1), 0) }
 
@@ -83,7 +88,7 @@ pub type Planes {
   pub readonly frame: Frame,
   pub readonly terrain_count: TerrainCount,
   columns: Side,
-  patches: List<Patch>,
+  pub readonly patches: List<Patch>,
 }
   claim @columns == @frame.columns() and @patches.size == @frame.bands() * @columns
 
@@ -113,14 +118,13 @@ pub spec fn Planes.is_sound(self) -> Bool {
 }
 
 pub spec fn Planes.is_shown_by(self, found: Patch, column: Int, band: Int) -> Bool {
-  not found.pieces.is_empty()
-    and (every piece in found.pieces { piece.terrain < @terrain_count })
-    and every r in 0..padded_height {
-      every k in 0..64 {
-        found.shown(r, k)
+  not found.pieces.is_empty() and every r in 0..padded_height {
+    every k in 0..64 {
+      found.shown(r, k)
           == @seen(column * patch.width + k - margin, band * patch.height + r - margin)
-      }
+        and found.shown(r, k) < @terrain_count
     }
+  }
 }
 
 pub data UnknownTerrain {}
