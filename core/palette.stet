@@ -8,6 +8,8 @@ const reserved = ascii_set("*!|/")
 
 pub type Palette { names: List<Text>, numbers: Map<Text, Terrain>, anything: TerrainSet }
   where 1 <= names.size <= 256
+  claim every t: Terrain { @anything.has(t) == (t < @names.size) }
+  claim every _, number in @numbers { number < @names.size }
 
 pub type PaletteError = wrong_count(Int) | bad_name(Text) | repeated_name(Text)
 
@@ -40,11 +42,17 @@ pub fn Palette.new(names: [Str]) -> Palette fails PaletteError {
 
 pub fn Palette.count(self) -> TerrainCount { @names.size }
 
-pub fn Palette.all(self) -> TerrainSet { @anything }
+pub fn Palette.all(self) -> TerrainSet {
+  claim every t: Terrain { result.has(t) == (t < @count()) }
+
+  @anything
+}
 
 pub fn Palette.find(self, name: Str) -> Terrain? { @numbers.get(name) }
 
 pub fn Palette.parse_set(self, word: Str) -> TerrainSet fails UnknownName {
+  claim if succeeds { result.is_below(@count()) }
+
   if word == "*" { return @all() }
 
   names = word.trim_prefix("!")
@@ -52,7 +60,11 @@ pub fn Palette.parse_set(self, word: Str) -> TerrainSet fails UnknownName {
   if @find(names) is some(terrain) {
     named.add(terrain)
   } else {
-    for name in names.split('|') { named.add(@find(name) else fail UnknownName { name }) }
+    for name in names.split('|') {
+      invariant named.is_below(@count())
+
+      named.add(@find(name) else fail UnknownName { name })
+    }
   }
 
   if word.starts_with("!") { @all().without(named) } else { named }

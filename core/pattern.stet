@@ -19,6 +19,29 @@ pub fn Need.reach(self) -> Size { max(@at.x.abs(), @at.y.abs()) }
 // patterns are equal if they ask for the same.
 pub data Pattern { center: TerrainSet, neighbors: List<Need> }
 
+// It asks about each neighbor only once, and only for terrains that exist.
+pub spec fn Pattern.is_well_formed(self, terrain_count: Int) -> Bool {
+  (every need in @neighbors { need.accepts.is_below(terrain_count) })
+    and every i in 0..@neighbors.size {
+      every j in 0..@neighbors.size { i == j or @neighbors[i].at != @neighbors[j].at }
+    }
+}
+
+// It has the upright pattern's needs, each moved to where the orientation takes it.
+pub spec fn Pattern.is_turned(self, upright: Pattern, orientation: Orientation) -> Bool {
+  @center == upright.center
+    and (every need in upright.neighbors {
+      any moved in @neighbors { moved.is_moved(need, orientation) }
+    })
+    and (every moved in @neighbors {
+      any need in upright.neighbors { moved.is_moved(need, orientation) }
+    })
+}
+
+pub spec fn Need.is_moved(self, need: Need, orientation: Orientation) -> Bool {
+  @accepts == need.accepts and @at == orientation.apply(need.at)
+}
+
 pub type PatternError = uneven_rows | no_middle | unknown_terrain(Text)
 
 pub PatternError is Shown {
@@ -33,6 +56,8 @@ pub PatternError is Shown {
 }
 
 pub fn Pattern.parse(text: Str, palette: Palette) -> Pattern fails PatternError {
+  claim if succeeds { result.is_well_formed(palette.count()) }
+
   (words, width) = split_grid(text)
   if width % 2 == 0 or words.size / width % 2 == 0 { fail :no_middle }
 
@@ -41,7 +66,15 @@ pub fn Pattern.parse(text: Str, palette: Palette) -> Pattern fails PatternError 
   var pattern = Pattern { center: anything, neighbors: [] }
   pattern.neighbors.reserve(8)
   for y in 0..height {
+    invariant pattern.is_well_formed(palette.count())
+    invariant every need in pattern.neighbors { need.at.y < y - height / 2 }
+
     for x, word in words.chunk(y, width) {
+      invariant pattern.is_well_formed(palette.count())
+      invariant every need in pattern.neighbors {
+        need.at.y < y - height / 2 or (need.at.y == y - height / 2 and need.at.x < x - width / 2)
+      }
+
       accepts = palette.parse_set(word) catch e { fail :unknown_terrain(e.name) }
       at = Offset { x: x - width / 2, y: y - height / 2 }
       if at.x == 0 and at.y == 0 {
@@ -73,6 +106,11 @@ fn split_grid(text: Str) -> (List<Str>, Size) fails PatternError {
 }
 
 pub fn Pattern.oriented(self, orientation: Orientation) -> Pattern {
+  claim result.is_turned(self, orientation)
+  claim every count in 1..=256 {
+    if @is_well_formed(count) { result.is_well_formed(count) }
+  }
+
   var neighbors = @neighbors.map(need => Need { ..need, at: orientation.apply(need.at) })
 
   // Half a turn reverses the order, which would be the sort's worst case.
@@ -83,6 +121,9 @@ pub fn Pattern.oriented(self, orientation: Orientation) -> Pattern {
 
 // Returns how many cells away the pattern looks. That's at most 1 for a three-by-three pattern.
 pub fn Pattern.reach(self) -> Size {
+  claim every need in @neighbors { need.reach() <= result }
+  claim result == 0 or any need in @neighbors { need.reach() == result }
+
   var furthest = 0
   for need in @neighbors { furthest = max(furthest, need.reach()) }
   furthest
