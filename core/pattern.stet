@@ -8,6 +8,7 @@
 
 import ./orientation { Offset, Orientation }
 import ./palette { Palette }
+import ./planes { Spot }
 import ./terrain_set { TerrainSet }
 
 // One neighbor has to be one of these terrains.
@@ -19,16 +20,39 @@ pub fn Need.reach(self) -> Size { max(@at.x.abs(), @at.y.abs()) }
 // patterns are equal if they ask for the same.
 pub data Pattern { center: TerrainSet, neighbors: List<Need> }
 
+pub spec fn Pattern.matches(self, spot: Spot) -> Bool {
+  opaque
+
+  @center.has(spot.terrain()) and every need in @neighbors { need.accepts.has(spot.sees(need.at)) }
+}
+
+pub spec fn Pattern.matches_turned(self, orientation: Orientation, spot: Spot) -> Bool {
+  opaque
+
+  @center.has(spot.terrain())
+    and every need in @neighbors { need.accepts.has(spot.sees(orientation.apply(need.at))) }
+}
+
 // It asks about each neighbor only once, and only for terrains that exist.
 pub spec fn Pattern.is_well_formed(self, terrain_count: Int) -> Bool {
+  opaque
+
   (every need in @neighbors { need.accepts.is_below(terrain_count) })
     and every i in 0..@neighbors.size {
       every j in 0..@neighbors.size { i == j or @neighbors[i].at != @neighbors[j].at }
     }
 }
 
+pub spec fn Pattern.is_within(self, reach: Int) -> Bool {
+  every need in @neighbors {
+    -reach <= need.at.x <= reach and -reach <= need.at.y <= reach
+  }
+}
+
 // It has the upright pattern's needs, each moved to where the orientation takes it.
 pub spec fn Pattern.is_turned(self, upright: Pattern, orientation: Orientation) -> Bool {
+  opaque
+
   @center == upright.center
     and (every need in upright.neighbors {
       any moved in @neighbors { moved.is_moved(need, orientation) }
@@ -107,6 +131,10 @@ fn split_grid(text: Str) -> (List<Str>, Size) fails PatternError {
 
 pub fn Pattern.oriented(self, orientation: Orientation) -> Pattern {
   claim result.is_turned(self, orientation)
+  claim every reach: Size {
+    if @is_within(reach) { result.is_within(reach) }
+  }
+
   claim every count in 1..=256 {
     if @is_well_formed(count) { result.is_well_formed(count) }
   }
@@ -121,8 +149,7 @@ pub fn Pattern.oriented(self, orientation: Orientation) -> Pattern {
 
 // Returns how many cells away the pattern looks. That's at most 1 for a three-by-three pattern.
 pub fn Pattern.reach(self) -> Size {
-  claim every need in @neighbors { need.reach() <= result }
-  claim result == 0 or any need in @neighbors { need.reach() == result }
+  claim @is_within(result) and (result == 0 or not @is_within(result - 1))
 
   var furthest = 0
   for need in @neighbors { furthest = max(furthest, need.reach()) }

@@ -127,6 +127,15 @@ pub spec fn Planes.is_shown_by(self, found: Patch, column: Int, band: Int) -> Bo
   }
 }
 
+// One cell of some map, with all that a pattern could see from there.
+pub spec data Spot { planes: Planes, x: Int, y: Int }
+
+pub spec fn Spot.terrain(self) -> Terrain { @planes.seen(@x, @y) }
+
+pub spec fn Spot.sees(self, offset: Offset) -> Terrain {
+  @planes.seen(@x + offset.x, @y + offset.y)
+}
+
 pub data UnknownTerrain {}
 
 // `cells` has a terrain for each cell, row by row.
