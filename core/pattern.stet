@@ -20,10 +20,12 @@ pub fn Need.reach(self) -> Size { max(@at.x.abs(), @at.y.abs()) }
 // patterns are equal if they ask for the same.
 pub data Pattern { center: TerrainSet, neighbors: List<Need> }
 
+pub spec fn Need.is_met(self, spot: Spot) -> Bool { @accepts.has(spot.sees(@at)) }
+
 pub spec fn Pattern.matches(self, spot: Spot) -> Bool {
   opaque
 
-  @center.has(spot.terrain()) and every need in @neighbors { need.accepts.has(spot.sees(need.at)) }
+  @center.has(spot.terrain()) and every need in @neighbors { need.is_met(spot) }
 }
 
 pub spec fn Pattern.matches_turned(self, orientation: Orientation, spot: Spot) -> Bool {

@@ -10,6 +10,7 @@
 import ./orientation { Offset }
 import ./patch { margin }
 import ./pattern { Need }
+import ./planes { Spot }
 import ./rules { RuleSet }
 import ./terrain_set { Terrain, TerrainSet }
 
@@ -19,12 +20,39 @@ pub type Winner = u32
 // A program reads a list of padded planes. Each terrain's comes first, and then its own derived
 // ones. A test reads a patch's height of words from `at`, shifts them down, and XORs them with
 // `flip`, which is 0 or -1.
-pub data Test { at: u32, shift: Shift, flip: i8, is_far: Bool = false }
+pub data Test { at: u32, shift: Shift, flip: i8, is_far: Bool = false, need: ProofOnly<Need> }
 pub type Shift = u8 where it <= 2 * margin
 
 // A plane that has to be worked out for each patch. It's the cells that have any of several
 // terrains, or that have them at an offset which is beyond the margin.
 pub data Derived { terrains: TerrainSet, far: Offset? }
+
+// Says whether the test reads the right plane in the right place, and so asks what its need does.
+pub spec fn Test.is_encoded(self, terrain_count: Int, derived: [Derived]) -> Bool {
+  opaque
+
+  (plane, row) = (@at / patch.padded_height, @at % patch.padded_height)
+  is_flipped = @flip == -1
+  is_shifted = @need.at.x == @shift - margin and @need.at.y == row - margin
+  if not (is_flipped or @flip == 0) or row > 2 * margin { return false }
+  if plane < terrain_count {
+    return not @is_far and is_shifted and every t: Terrain {
+      if t < terrain_count { @need.accepts.has(t) == ((t == plane) != is_flipped) }
+    }
+  }
+
+  source = derived.get(plane - terrain_count) else return false
+  (if @is_far {
+    source.far == @need.at and row == 0 and @shift == 0
+  } else {
+    source.far is none and is_shifted
+  })
+    and every t: Terrain {
+      if t < terrain_count {
+        @need.accepts.has(t) == (source.terrains.has(t) != is_flipped)
+      }
+    }
+}
 
 // A step can't match in a patch that lacks one of its `terrains`, which are presence bits. Most
 // steps have one or two tests, and any more are in the program's `extras`. So are far tests, which
@@ -140,7 +168,7 @@ fn best_divider(entries: [Entry], known: Split) -> Square? {
 
 fn Program.add_class(edit self, center: Terrain, entries: [Entry], checks: [Check], known: Split) {
   first_step = u32(@steps.size)
-  always_true = near_test(center, Offset { x: 0, y: 0 }, false)
+  always_true = near_test(center, Offset { x: 0, y: 0 }, false, proof_only(middle_need(center)))
   for entry in entries {
     first_extra = u32(@extras.size)
     var tests = [always_true; 2], count = 0, far_tests = List<Test>()
@@ -188,14 +216,25 @@ fn Program.add_class(edit self, center: Terrain, entries: [Entry], checks: [Chec
 
 // Numbers the planes that a program reads.
 type Sources { anything: TerrainSet, terrain_count: Size, derived: Map<Derived, Size> = Map() }
+  claim every t: Terrain { @anything.has(t) == (t < @terrain_count) }
+  claim every i, entry in @derived.entry_list() { entry.value == @terrain_count + i }
+
+spec fn Sources.planes(self) -> [Derived] { @derived.entry_list().map(entry => entry.key) }
 
 inline fn Sources.test_for(edit self, need: Need) -> Test {
+  claim @terrain_count == old @terrain_count and (old self).planes().is_prefix_of(@planes())
+  claim result.need == need
+  claim if need.accepts.is_below(@terrain_count) { result.is_encoded(@terrain_count, @planes()) }
+
   // Each cell is in exactly one plane, so it's enough to read the others, if they're fewer.
   is_flipped = 2 * need.accepts.size() > @terrain_count
   terrains = if is_flipped { @anything.without(need.accepts) } else { need.accepts }
   if need.reach() > margin {
     plane = @number(Derived { terrains, far: need.at })
-    return Test { ..near_test(plane, Offset { x: -margin, y: -margin }, is_flipped), is_far: true }
+    return Test {
+      ..near_test(plane, Offset { x: -margin, y: -margin }, is_flipped, proof_only(need)),
+      is_far: true,
+    }
   }
 
   plane = if terrains.sole() is some(terrain) {
@@ -204,17 +243,25 @@ inline fn Sources.test_for(edit self, need: Need) -> Test {
     @number(Derived { terrains, far: none })
   }
 
-  near_test(plane, need.at, is_flipped)
+  near_test(plane, need.at, is_flipped, proof_only(need))
 }
 
 fn Sources.number(edit self, derived: Derived) -> Size {
+  claim @terrain_count == old @terrain_count and (old self).planes().is_prefix_of(@planes())
+  claim @planes().get(result - @terrain_count) == derived
+
   @derived.get_or_insert(derived, @terrain_count + @derived.size)
 }
 
-fn near_test(plane: Size, offset: Offset, is_flipped: Bool) -> Test {
+fn near_test(plane: Size, offset: Offset, is_flipped: Bool, need: ProofOnly<Need>) -> Test {
   Test {
     at: u32(plane * patch.padded_height + margin + offset.y),
     shift: u8(margin + offset.x),
     flip: if is_flipped { -1 } else { 0 },
+    need,
   }
+}
+
+spec fn middle_need(center: Terrain) -> Need {
+  Need { at: Offset { x: 0, y: 0 }, accepts: TerrainSet.only(center) }
 }
