@@ -136,6 +136,11 @@ pub spec fn Spot.sees(self, offset: Offset) -> Terrain {
   @planes.seen(@x + offset.x, @y + offset.y)
 }
 
+// Says whether a spot has this terrain, on a map that has no more than `terrain_count`.
+pub spec fn Spot.is_of(self, center: Terrain, terrain_count: Int) -> Bool {
+  @terrain() == center and every at: Offset { @sees(at) < terrain_count }
+}
+
 pub data UnknownTerrain {}
 
 // `cells` has a terrain for each cell, row by row.

@@ -7,9 +7,11 @@
 // terrain. Only a few candidates can match in each class, and those become its steps, in order of
 // priority. A step ANDs together the tests that the class hasn't answered.
 
+part proofs/program
+
 import ./orientation { Offset }
 import ./patch { margin }
-import ./pattern { Need }
+import ./pattern { Need, Pattern }
 import ./planes { Spot }
 import ./rules { RuleSet }
 import ./terrain_set { Terrain, TerrainSet }
@@ -65,8 +67,47 @@ pub fn presence_bit(terrain: Terrain) -> u64 { u64(1) << Int(terrain % 64) }
 // Some cells of a three-by-three square, as a bit for each in reading order.
 pub type Square = u16 where it < 512
 
+// The cells around a spot that have its own terrain.
+pub spec fn square_at(spot: Spot) -> Square {
+  opaque
+
+  claim every i in 0..9 { has_bit(result, i) == is_alike(spot, i) }
+
+  var square: Square = 0
+  for i in 0..9 {
+    invariant every k in 0..9 { has_bit(square, k) == (k < i and is_alike(spot, k)) }
+
+    if is_alike(spot, i) { square = square | (u16(1) << i) }
+  }
+
+  square
+}
+
+pub spec fn is_alike(spot: Spot, i: Int) -> Bool {
+  spot.planes.seen(spot.x + i % 3 - 1, spot.y + i / 3 - 1) == spot.terrain()
+}
+
+// Each of the presence bits is for a terrain that's within a margin of the spot.
+pub spec fn are_near(terrains: u64, spot: Spot) -> Bool {
+  every bit in 0..64 {
+    if has_bit(terrains, bit) { is_near(bit, spot) }
+  }
+}
+
+pub spec fn is_near(bit: Int, spot: Spot) -> Bool {
+  opaque
+
+  any at: Offset {
+    -margin <= at.x <= margin and -margin <= at.y <= margin and spot.sees(at) % 64 == bit
+  }
+}
+
 // Neighbors that have the middle's terrain, and neighbors that don't.
 pub data Split { same: Square = 0, different: Square = 0 }
+
+pub spec fn Split.fits(self, square: Square) -> Bool {
+  square & @same == @same and square & @different == 0
+}
 
 // The last of a class's steps takes every cell that's left.
 pub data Class { known: Square, first_step: u32, end_step: u32 }
@@ -87,47 +128,154 @@ data Entry {
   terrains: u64 = 0,
   first_check: u32,
   end_check: u32,
+  checks: ProofOnly<List<Check>> = proof_only([]),
 }
 
 // A test, and what a class could know that would make it needless.
 data Check { test: Test, implied_by: Split }
 
 pub fn Program.new(rules: RuleSet, center: Terrain) -> Program {
-  only_center = TerrainSet.only(center)
-  all_but_center = rules.palette.all().without(only_center)
+  require center < rules.palette.count()
+
+  spec goal = Goal { rules, center }
+
   var sources = Sources { anything: rules.palette.all(), terrain_count: rules.palette.count() }
   var entries = List<Entry>(), checks = List<Check>()
   for index, candidate in rules.candidates {
-    if not candidate.pattern.center.has(center) { continue }
+    invariant sources.terrain_count == rules.palette.count()
+    invariant every check in checks {
+      check.test.is_encoded(sources.terrain_count, sources.planes())
+    }
 
-    // A test for some other terrain is the likeliest to fail, so those go first.
-    first_check = u32(checks.size)
-    var needs = Split {}, terrains: u64 = 0
-    for accepts_center in [false, true] {
-      for need in candidate.pattern.neighbors {
-        if need.accepts.has(center) != accepts_center { continue }
+    invariant every entry in entries {
+      entry.winner < index and entry.is_in(checks) and entry.is_right(goal)
+    }
 
-        bit: Square = if need.reach() == 1 { u16(1) << (4 + 3 * need.at.y + need.at.x) } else { 0 }
-        var implied_by = Split {}
-        if accepts_center { implied_by.same = bit } else { needs.different |= bit }
-        if need.accepts == only_center { needs.same |= bit }
-        if need.accepts == all_but_center { implied_by.different = bit }
-        if need.reach() <= margin and need.accepts.sole() is some(terrain) {
-          terrains |= presence_bit(terrain)
-        }
-
-        checks.push(Check { test: sources.test_for(need), implied_by })
+    invariant are_ascending(entries)
+    invariant every i in 0..index {
+      if rules.candidates[i].pattern.center.has(center) {
+        any entry in entries { entry.winner == i }
       }
     }
 
-    end_check = u32(checks.size)
-    entries.push(Entry { winner: u32(index), needs, terrains, first_check, end_check })
+    if not candidate.pattern.center.has(center) { continue }
+    entries.push(Entry(candidate.pattern, u32(index), center, edit sources, edit checks))
+    proof entry_is_right(entries[entries.size - 1], goal)
   }
 
   entries.push(Entry { winner: u32(rules.candidates.size), first_check: 0, end_check: 0 })
+  prove entries[entries.size - 1].is_right(goal)
+  prove are_complete(entries, goal, Split { same: 1 << 4 })
   var program = Program { derived: sources.derived.keys() }
   program.add_classes(center, entries, checks, Split { same: 1 << 4 })
   program
+}
+
+// Adds a check for each of the pattern's neighbors.
+fn Entry.new(
+  pattern: Pattern,
+  winner: Winner,
+  center: Terrain,
+  edit sources: Sources,
+  edit checks: List<Check>,
+) -> Entry {
+  spec count = old sources.terrain_count
+
+  proved require pattern.is_well_formed(count)
+  proved require every check in checks { check.test.is_encoded(count, sources.planes()) }
+  claim sources.terrain_count == count and (old checks).is_prefix_of(checks)
+  claim every check in checks { check.test.is_encoded(count, sources.planes()) }
+  claim result.winner == winner and result.is_in(checks)
+  claim are_checks_of(result.checks, pattern, center, count)
+    and result.follows_from(pattern, center)
+  claim every need in pattern.neighbors {
+    any check in result.checks { check.test.need == need }
+  }
+
+  only_center = TerrainSet.only(center)
+  all_but_center = sources.anything.without(only_center)
+  var entry = Entry { winner, first_check: u32(checks.size), end_check: u32(checks.size) }
+
+  // A test for some other terrain is the likeliest to fail, so those go first.
+  for pass, accepts_center in [false, true] {
+    invariant sources.terrain_count == count and (old checks).is_prefix_of(checks)
+    invariant every check in checks { check.test.is_encoded(count, sources.planes()) }
+    invariant entry.winner == winner
+      and entry.first_check == old checks.size
+      and entry.follows_from(pattern, center)
+    invariant are_checks_of(checks[entry.first_check..], pattern, center, count)
+    invariant every need in pattern.neighbors {
+      if Int(need.accepts.has(center)) < pass { has_check(checks, entry.first_check, need) }
+    }
+
+    for i, need in pattern.neighbors {
+      invariant sources.terrain_count == count and (old checks).is_prefix_of(checks)
+      invariant every check in checks { check.test.is_encoded(count, sources.planes()) }
+      invariant entry.winner == winner
+        and entry.first_check == old checks.size
+        and entry.follows_from(pattern, center)
+      invariant are_checks_of(checks[entry.first_check..], pattern, center, count)
+      invariant every j, other in pattern.neighbors {
+        if Int(other.accepts.has(center)) < pass + Int(j < i) {
+          has_check(checks, entry.first_check, other)
+        }
+      }
+
+      if need.accepts.has(center) != accepts_center { continue }
+      entry.narrow_to(need, center, only_center)
+      spec before = sources.planes()
+      test = sources.test_for(need)
+      prove every check in checks { check.test.is_encoded(count, sources.planes()) } by {
+        stays_encoded(check.test, count, before, sources.planes())
+      }
+
+      checks.push(Check(test, need, center, all_but_center, proof_only(count)))
+    }
+  }
+
+  Entry { ..entry, end_check: u32(checks.size), checks: proof_only(checks[entry.first_check..]) }
+}
+
+// Notes what has to be true of a cell that meets this need.
+inline fn Entry.narrow_to(edit self, need: Need, center: Terrain, only_center: TerrainSet) {
+  proved require only_center == TerrainSet.only(center)
+  claim @winner == old @winner and @first_check == old @first_check
+  claim every spot: Spot {
+    if spot.terrain() == center and need.is_met(spot) and (old self).allows(spot) { @allows(spot) }
+  }
+
+  bit = bit_of(need)
+  if not need.accepts.has(center) { @needs.different |= bit }
+  if need.accepts == only_center { @needs.same |= bit }
+  if need.reach() <= margin and need.accepts.sole() is some(terrain) {
+    @terrains |= presence_bit(terrain)
+  }
+}
+
+inline fn Check.new(
+  test: Test,
+  need: Need,
+  center: Terrain,
+  all_but_center: TerrainSet,
+  count: ProofOnly<Int>,
+) -> Check {
+  proved require test.need == need
+  proved require every t: Terrain { all_but_center.has(t) == (t < count and t != center) }
+  claim result.test == test and result.is_fair(center, count)
+
+  bit = bit_of(need)
+  same = if need.accepts.has(center) { bit } else { 0 }
+  different = if need.accepts == all_but_center { bit } else { 0 }
+  Check { test, implied_by: Split { same, different } }
+}
+
+// Returns the neighbor's bit, or 0 if it isn't one of the eight.
+inline fn bit_of(need: Need) -> Square {
+  claim every spot: Spot {
+    square_at(spot) & result == if spot.sees(need.at) == spot.terrain() { result } else { 0 }
+  }
+
+  if need.reach() == 1 { u16(1) << (4 + 3 * need.at.y + need.at.x) } else { 0 }
 }
 
 // Divides up the cells that fit `known`. The entries are the candidates that could match there.
@@ -219,8 +367,6 @@ type Sources { anything: TerrainSet, terrain_count: Size, derived: Map<Derived, 
   claim every t: Terrain { @anything.has(t) == (t < @terrain_count) }
   claim every i, entry in @derived.entry_list() { entry.value == @terrain_count + i }
 
-spec fn Sources.planes(self) -> [Derived] { @derived.entry_list().map(entry => entry.key) }
-
 inline fn Sources.test_for(edit self, need: Need) -> Test {
   claim @terrain_count == old @terrain_count and (old self).planes().is_prefix_of(@planes())
   claim result.need == need
@@ -260,8 +406,4 @@ fn near_test(plane: Size, offset: Offset, is_flipped: Bool, need: ProofOnly<Need
     flip: if is_flipped { -1 } else { 0 },
     need,
   }
-}
-
-spec fn middle_need(center: Terrain) -> Need {
-  Need { at: Offset { x: 0, y: 0 }, accepts: TerrainSet.only(center) }
 }
