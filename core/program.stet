@@ -29,78 +29,23 @@ pub type Shift = u8 where it <= 2 * margin
 // terrains, or that have them at an offset which is beyond the margin.
 pub data Derived { terrains: TerrainSet, far: Offset? }
 
-// Says whether the test reads the right plane in the right place, and so asks what its need does.
-pub spec fn Test.is_encoded(self, terrain_count: Int, derived: [Derived]) -> Bool {
-  opaque
-
-  (plane, row) = (@at / patch.padded_height, @at % patch.padded_height)
-  is_flipped = @flip == -1
-  is_shifted = @need.at.x == @shift - margin and @need.at.y == row - margin
-  if not (is_flipped or @flip == 0) or row > 2 * margin { return false }
-  if plane < terrain_count {
-    return not @is_far and is_shifted and every t: Terrain {
-      if t < terrain_count { @need.accepts.has(t) == ((t == plane) != is_flipped) }
-    }
-  }
-
-  source = derived.get(plane - terrain_count) else return false
-  (if @is_far {
-    source.far == @need.at and row == 0 and @shift == 0
-  } else {
-    source.far is none and is_shifted
-  })
-    and every t: Terrain {
-      if t < terrain_count {
-        @need.accepts.has(t) == (source.terrains.has(t) != is_flipped)
-      }
-    }
-}
-
 // A step can't match in a patch that lacks one of its `terrains`, which are presence bits. Most
 // steps have one or two tests, and any more are in the program's `extras`. So are far tests, which
 // are slow and go last.
-pub data Step { terrains: u64, tests: [Test; 2], first_extra: u32, end_extra: u32, winner: Winner }
+pub data Step {
+  terrains: u64,
+  tests: [Test; 2],
+  first_extra: u32,
+  end_extra: u32,
+  winner: Winner,
+  extras: ProofOnly<List<Test>>,
+}
 
 // Terrains that are 64 apart share a bit, which only means that a step is tried in vain.
 pub fn presence_bit(terrain: Terrain) -> u64 { u64(1) << Int(terrain % 64) }
 
 // Some cells of a three-by-three square, as a bit for each in reading order.
 pub type Square = u16 where it < 512
-
-// The cells around a spot that have its own terrain.
-pub spec fn square_at(spot: Spot) -> Square {
-  opaque
-
-  claim every i in 0..9 { has_bit(result, i) == is_alike(spot, i) }
-
-  var square: Square = 0
-  for i in 0..9 {
-    invariant every k in 0..9 { has_bit(square, k) == (k < i and is_alike(spot, k)) }
-
-    if is_alike(spot, i) { square = square | (u16(1) << i) }
-  }
-
-  square
-}
-
-pub spec fn is_alike(spot: Spot, i: Int) -> Bool {
-  spot.planes.seen(spot.x + i % 3 - 1, spot.y + i / 3 - 1) == spot.terrain()
-}
-
-// Each of the presence bits is for a terrain that's within a margin of the spot.
-pub spec fn are_near(terrains: u64, spot: Spot) -> Bool {
-  every bit in 0..64 {
-    if has_bit(terrains, bit) { is_near(bit, spot) }
-  }
-}
-
-pub spec fn is_near(bit: Int, spot: Spot) -> Bool {
-  opaque
-
-  any at: Offset {
-    -margin <= at.x <= margin and -margin <= at.y <= margin and spot.sees(at) % 64 == bit
-  }
-}
 
 // Neighbors that have the middle's terrain, and neighbors that don't.
 pub data Split { same: Square = 0, different: Square = 0 }
@@ -110,7 +55,13 @@ pub spec fn Split.fits(self, square: Square) -> Bool {
 }
 
 // The last of a class's steps takes every cell that's left.
-pub data Class { known: Square, first_step: u32, end_step: u32 }
+pub data Class {
+  known: Square,
+  first_step: u32,
+  end_step: u32,
+  split: ProofOnly<Split>,
+  steps: ProofOnly<List<Step>>,
+}
 
 // `class_of` is indexed by the cells of a square that have the middle's terrain.
 pub data Program {
@@ -119,6 +70,46 @@ pub data Program {
   classes: List<Class> = [],
   steps: List<Step> = [],
   extras: List<Test> = [],
+}
+
+// Each spot's square has a class, whose steps find the spot's winner.
+pub spec fn Program.is_right(self, goal: Goal) -> Bool {
+  opaque
+
+  @has_right_classes(goal) and every square: Square {
+    if has_bit(square, 4) { @is_classed(square) }
+  }
+}
+
+// For each spot that fits `known`, the first step that passes is its winner's.
+pub spec fn find_winners(steps: [Step], goal: Goal, known: Split) -> Bool {
+  opaque
+
+  every spot: Spot {
+    if goal.covers(spot) and known.fits(square_at(spot)) {
+      is_due(steps, 0, goal.rules.winner(spot), spot)
+    }
+  }
+}
+
+// From step `next` on, the first that passes is the winner's, and it won't be skipped.
+pub spec fn is_due(steps: [Step], next: Int, winner: Int, spot: Spot) -> Bool {
+  opaque
+
+  next >= 0 and any j in next..steps.size {
+    steps[j].winner == winner
+      and steps[j].passes(spot)
+      and are_near(steps[j].terrains, spot)
+      and every i in next..j { not steps[i].passes(spot) }
+  }
+}
+
+pub spec fn Step.passes(self, spot: Spot) -> Bool {
+  opaque
+
+  @tests[0].need.is_met(spot)
+    and @tests[1].need.is_met(spot)
+    and every test in @extras { test.need.is_met(spot) }
 }
 
 // A candidate, with what it needs and where its checks are.
@@ -138,6 +129,8 @@ pub fn Program.new(rules: RuleSet, center: Terrain) -> Program {
   require center < rules.palette.count()
 
   spec goal = Goal { rules, center }
+
+  claim result.is_right(goal)
 
   var sources = Sources { anything: rules.palette.all(), terrain_count: rules.palette.count() }
   var entries = List<Entry>(), checks = List<Check>()
@@ -167,7 +160,7 @@ pub fn Program.new(rules: RuleSet, center: Terrain) -> Program {
   prove entries[entries.size - 1].is_right(goal)
   prove are_complete(entries, goal, Split { same: 1 << 4 })
   var program = Program { derived: sources.derived.keys() }
-  program.add_classes(center, entries, checks, Split { same: 1 << 4 })
+  program.add_classes(entries, checks, Split { same: 1 << 4 }, center, proof_only(goal))
   program
 }
 
@@ -281,27 +274,51 @@ inline fn bit_of(need: Need) -> Square {
 // Divides up the cells that fit `known`. The entries are the candidates that could match there.
 fn Program.add_classes(
   edit self,
-  center: Terrain,
   entries: [Entry],
   checks: [Check],
   known: Split,
+  center: Terrain,
+  goal: ProofOnly<Goal>,
 ) {
-  bit = best_divider(entries, known) else return @add_class(center, entries, checks, known)
+  proved require center == goal.center and known.same & known.different == 0
+  proved require are_ready(entries, checks, goal, @derived) and are_complete(entries, goal, known)
+  proved require @has_right_classes(goal)
+  claim @derived == old @derived and @has_right_classes(goal)
+  claim every square: Square {
+    if known.fits(square) or (old self).is_classed(square) { @is_classed(square) }
+  }
+
+  bit = best_divider(entries, known) else return @add_class(entries, checks, known, center, goal)
   if_same = entries.filter(entry => entry.needs.different & bit == 0)
   if_different = entries.filter(entry => entry.needs.same & bit == 0)
+  proof halves_are_complete(entries, if_same, if_different, goal, known, bit)
 
   // allow(may-not-terminate): each level settles one more of the eight neighbors.
-  @add_classes(center, if_same, checks, Split { ..known, same: known.same | bit })
+  @add_classes(if_same, checks, Split { ..known, same: known.same | bit }, center, goal)
 
   // allow(may-not-terminate): as above.
-  @add_classes(center, if_different, checks, Split { ..known, different: known.different | bit })
+  @add_classes(
+    if_different,
+    checks,
+    Split { ..known, different: known.different | bit },
+    center,
+    goal,
+  )
 }
 
 // An entry that doesn't care about a neighbor ends up on both sides. So dividing is only worth it
 // where most entries do care, which also keeps a program from growing much larger than its rules.
 fn best_divider(entries: [Entry], known: Split) -> Square? {
+  claim if result is some(bit) {
+    bit != 0 and bit & (bit - 1) == 0 and bit & (known.same | known.different) == 0
+  }
+
   var caring = [0; 9]
   for entry in entries {
+    invariant every i in 0..9 {
+      if has_bit(known.same | known.different, i) { caring[i] == 0 }
+    }
+
     open = (entry.needs.same | entry.needs.different) & ~(known.same | known.different)
     for i in 0..9 { caring[i] += Int((open >> i) & 1) }
   }
@@ -314,52 +331,171 @@ fn best_divider(entries: [Entry], known: Split) -> Square? {
   }
 }
 
-fn Program.add_class(edit self, center: Terrain, entries: [Entry], checks: [Check], known: Split) {
+fn Program.add_class(
+  edit self,
+  entries: [Entry],
+  checks: [Check],
+  known: Split,
+  center: Terrain,
+  goal: ProofOnly<Goal>,
+) {
+  proved require center == goal.center and known.same & known.different == 0
+  proved require are_ready(entries, checks, goal, @derived) and are_complete(entries, goal, known)
+  proved require @has_right_classes(goal)
+  claim @derived == old @derived and @has_right_classes(goal)
+  claim every square: Square {
+    if known.fits(square) or (old self).is_classed(square) { @is_classed(square) }
+  }
+
   first_step = u32(@steps.size)
-  always_true = near_test(center, Offset { x: 0, y: 0 }, false, proof_only(middle_need(center)))
-  for entry in entries {
-    first_extra = u32(@extras.size)
-    var tests = [always_true; 2], count = 0, far_tests = List<Test>()
-    for check in checks[entry.first_check..entry.end_check] {
-      implied = check.implied_by
-      if (implied.same & known.same) | (implied.different & known.different) != 0 { continue }
-      if check.test.is_far {
-        far_tests.push(check.test)
-      } else if count < 2 {
-        tests[count] = check.test
-        count += 1
-      } else {
-        @extras.push(check.test)
-      }
+  steps =
+    add_steps(edit @steps, edit @extras, entries, checks, known, center, goal, proof_only(@derived))
+  number = u8(@classes.size)
+  assign(edit @class_of, known, number)
+  @classes.push(Class {
+    known: known.same | known.different,
+    first_step,
+    end_step: u32(@steps.size),
+    split: proof_only(known),
+    steps,
+  })
+}
+
+// Adds a step for each entry, up to the first that's sure to match, and returns those for proofs.
+inline fn add_steps(
+  edit steps: List<Step>,
+  edit extras: List<Test>,
+  entries: [Entry],
+  checks: [Check],
+  known: Split,
+  center: Terrain,
+  goal: ProofOnly<Goal>,
+  derived: ProofOnly<List<Derived>>,
+) -> ProofOnly<List<Step>> {
+  spec first = old steps.size
+
+  proved require center == goal.center
+  proved require are_ready(entries, checks, goal, derived) and are_complete(entries, goal, known)
+  proved require every step in steps { step.is_in(extras) }
+  claim steps == old steps + result and every step in steps { step.is_in(extras) }
+  claim find_winners(result, goal, known)
+  claim every step in result { step.is_encoded(goal.rules.palette.count(), derived) }
+
+  for done, entry in entries {
+    invariant (old steps).is_prefix_of(steps) and steps.size == first + done
+    invariant every step in steps { step.is_in(extras) }
+    invariant every i in 0..done {
+      steps[first + i].stands_for(entries[i], goal, known)
+        and steps[first + i].is_encoded(goal.rules.palette.count(), derived)
     }
 
-    @extras.append(far_tests)
-    end_extra = u32(@extras.size)
-    @steps.push(Step {
-      terrains: entry.terrains,
-      tests,
-      first_extra,
-      end_extra,
-      winner: entry.winner,
-    })
+    (step, is_sure) = step_for(entry, checks, known, center, edit extras, goal, derived)
+    steps.push(step)
+    if is_sure { break }
+  }
 
-    if count == 0 and first_extra == end_extra { break }
+  proof steps_find_winners(steps[first..], entries, goal, known)
+  proof_only(steps[first..])
+}
+
+// Leaves out the tests that the class has answered, and says whether that was all of them.
+inline fn step_for(
+  entry: Entry,
+  checks: [Check],
+  known: Split,
+  center: Terrain,
+  edit extras: List<Test>,
+  goal: ProofOnly<Goal>,
+  derived: ProofOnly<List<Derived>>,
+) -> (Step, Bool) {
+  spec terrain_count = goal.rules.palette.count()
+
+  proved require center == goal.center
+    and center < terrain_count
+    and entry.is_in(checks)
+    and entry.is_right(goal)
+  proved require every check in checks { check.test.is_encoded(terrain_count, derived) }
+  claim (old extras).is_prefix_of(extras) and result.0.is_in(extras)
+  claim result.0.stands_for(entry, goal, known) and result.0.is_encoded(terrain_count, derived)
+  claim if result.1 { result.0.is_sure(goal) }
+
+  first_extra = u32(extras.size)
+  always_true = near_test(center, Offset { x: 0, y: 0 }, false, proof_only(middle_need(center)))
+  prove always_true.is_encoded(terrain_count, derived)
+  var tests = [always_true; 2], count = 0, far_tests = List<Test>()
+  for done, check in checks[entry.first_check..entry.end_check] {
+    invariant (old extras).is_prefix_of(extras) and 0 <= count <= 2
+    invariant every i in count..2 { tests[i] == always_true }
+    invariant every test in tests {
+      not test.is_far and (test == always_true or is_among(test, entry.checks))
+    }
+
+    invariant every test in extras[first_extra..] { is_among(test, entry.checks) }
+    invariant every test in far_tests { is_among(test, entry.checks) }
+    invariant every i in 0..done {
+      test = entry.checks[i].test
+      entry.checks[i].is_implied(known)
+        or (count > 0 and tests[0] == test)
+        or (count > 1 and tests[1] == test)
+        or extras[first_extra..].has(test)
+        or far_tests.has(test)
+    }
+
+    if check.is_implied(known) { continue }
+    if check.test.is_far {
+      far_tests.push(check.test)
+    } else if count < 2 {
+      tests[count] = check.test
+      count += 1
+    } else {
+      extras.push(check.test)
+    }
+  }
+
+  extras.append(far_tests)
+  end_extra = u32(extras.size)
+  step = Step {
+    terrains: entry.terrains,
+    tests,
+    first_extra,
+    end_extra,
+    winner: entry.winner,
+    extras: proof_only(extras[first_extra..]),
+  }
+
+  proof step_stands_for_entry(step, entry, goal, known, always_true)
+  (step, count == 0 and first_extra == end_extra)
+}
+
+fn Check.is_implied(self, known: Split) -> Bool {
+  (@implied_by.same & known.same) | (@implied_by.different & known.different) != 0
+}
+
+// Gives a class each square that fits `known`.
+inline fn assign(edit class_of: [u8; 512], known: Split, class: u8) {
+  proved require known.same & known.different == 0
+  claim every square: Square {
+    class_of[square] == if known.fits(square) { class } else { (old class_of)[square] }
   }
 
   // This counts down through the ways to fill in the neighbors that aren't known.
   unknown = 511 & ~(known.same | known.different)
   var filled = unknown
   loop {
-    @class_of[known.same | filled] = u8(@classes.size)
+    invariant filled & unknown == filled
+    invariant every square: Square {
+      class_of[square]
+        == if known.fits(square) and square & unknown > filled {
+          class
+        } else {
+          (old class_of)[square]
+        }
+    }
+
+    class_of[known.same | filled] = class
     if filled == 0 { break }
     filled = (filled - 1) & unknown
   }
-
-  @classes.push(Class {
-    known: known.same | known.different,
-    first_step,
-    end_step: u32(@steps.size),
-  })
 }
 
 // Numbers the planes that a program reads.
