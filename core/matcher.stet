@@ -1,11 +1,14 @@
 // Runs the rules' programs on a patch, 64 cells to a word.
 
+part proofs/matcher
+
 import masks
 import parallel
-import ./patch { Cells, Padded, both, has_any, padded_height }
-import ./planes { Place, Planes }
-import ./program { Class, Derived, Program, Test, Winner }
+import ./patch { Cells, Padded, both, has_any, has_cell, margin, padded_height }
+import ./planes { Place, Planes, Spot }
+import ./program { Class, Derived, Goal, Program, Step, Test, Winner }
 import ./rules { RuleSet }
+import ./terrain_set { Terrain }
 
 pub type Matcher { programs: List<Program>, plane_count: Size }
 
@@ -114,8 +117,8 @@ simd fn run(
       if step.terrains & absent != 0 { continue }
 
       var cells = open
-      narrow(edit cells, step.tests[0], words)
-      narrow(edit cells, step.tests[1], words)
+      narrow(edit cells, step.tests[0], words, proof_only(site), proof_only(is_ready))
+      narrow(edit cells, step.tests[1], words, proof_only(site), proof_only(is_ready))
       if step.first_extra != step.end_extra {
         if not has_any(cells) { continue }
         for test in chosen.extras[step.first_extra..step.end_extra] {
@@ -124,7 +127,7 @@ simd fn run(
             site.derive_far(Int(test.at) / padded_height, edit words, edit is_ready)
           }
 
-          narrow(edit cells, test, words)
+          narrow(edit cells, test, words, proof_only(site), proof_only(is_ready))
         }
       }
 
@@ -186,28 +189,72 @@ inline fn take_class(
 data Site { planes: read Planes, place: Place, derived: [Derived] }
 
 simd fn Site.derive_near(self, edit words: [u64], edit is_ready: [Bool]) {
+  proved require @is_sound() and @has_terrains(words)
+  claim @is_loaded(words, is_ready)
+
   is_ready.fill(false)
+  proof planes.sound_patch(@planes, @place.column, @place.band)
   for i, derived in @derived {
+    invariant @has_planes(words, is_ready, @planes.terrain_count + i)
+
     if derived.far is not none { continue }
     cells = @planes.patch_at(@place).cells_of<padded_height>(derived.terrains, 0)
+    prove every r in 0..padded_height { @holds_row(cells[r], @planes.terrain_count + i, r) }
     words.chunk(@planes.terrain_count + i, padded_height).copy_from(cells)
   }
 }
 
 // A far plane reads four patches, so it waits until a test needs it.
 simd fn Site.derive_far(self, plane: Size, edit words: [u64], edit is_ready: [Bool]) {
+  proved require @is_sound() and @is_loaded(words, is_ready)
+  claim @is_loaded(words, is_ready) and is_ready[plane]
+
   if is_ready[plane] { return }
 
   derived = @derived[plane - @planes.terrain_count]
   cells = @planes.look_far(@place, derived.far else panic("the test is far"), derived.terrains)
+  prove every r in 0..patch.height { @holds_row(cells[r], plane, r) }
   words.chunk(plane, padded_height)[..patch.height].copy_from(cells)
   is_ready[plane] = true
 }
 
 // Keeps the cells that pass a test.
-inline fn narrow(edit cells: Cells, test: Test, words: [u64]) {
+inline fn narrow(
+  edit cells: Cells,
+  test: Test,
+  words: [u64],
+  site: ProofOnly<Site>,
+  is_ready: ProofOnly<List<Bool>>,
+) {
+  proved require site.is_sound() and site.is_loaded(words, is_ready) and are_own(cells)
+  proved require test.is_encoded(site.planes.terrain_count, site.derived)
+  proved require not test.is_far or is_ready.get(test.at / padded_height) == true
+  claim every r in 0..patch.height {
+    every k in 0..64 {
+      has_cell(cells, r, k) == (has_cell(old cells, r, k) and test.need.is_met(site.spot(r, k)))
+    }
+  }
+
   rows = words[test.at..Int(test.at) + patch.height]
   for r in 0..patch.height {
     cells[r] &= (rows[r] >> test.shift) ^ u64.wrap(Int(test.flip))
+  }
+
+  prove every r in 0..patch.height {
+    every k in 0..patch.width {
+      (has_bit(words[test.at + r], k + test.shift) != (test.flip == -1))
+        == test.need.is_met(site.spot(r, k))
+    }
+  } by {
+    test_reads_its_need(site, test, words, is_ready, r, k)
+  }
+
+  prove test.flip == 0 or test.flip == -1
+  prove every r in 0..patch.height {
+    every k in 0..patch.width {
+      has_cell(cells, r, k)
+        == (has_cell(old cells, r, k)
+          and has_bit(words[test.at + r], k + test.shift) != (test.flip == -1))
+    }
   }
 }

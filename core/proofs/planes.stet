@@ -118,3 +118,23 @@ proof fn built_planes_are_sound(built: Planes, cells: [Terrain]) {
     reads_back(built, cells, x, y)
   }
 }
+
+pub proof fn seen_terrain_exists(planes: Planes, x: Int, y: Int) {
+  spec frame = planes.frame
+
+  require planes.is_sound(), frame.has(0, 0)
+
+  claim planes.seen(x, y) < planes.terrain_count
+
+  if frame.beyond(x, y) is none {
+    sound_patch(
+      planes,
+      nearest(x, frame.width) / patch.width,
+      nearest(y, frame.height) / patch.height,
+    )
+  } else {
+    // The first patch's margin is beyond the map too.
+    sound_patch(planes, 0, 0)
+    prove planes.patches[0].shown(0, 0) == planes.seen(-margin, -margin)
+  }
+}
