@@ -4,16 +4,58 @@ part proofs/matcher
 
 import masks
 import parallel
+import ./orientation
 import ./patch { Cells, Padded, both, has_any, has_cell, margin, padded_height }
 import ./planes { Place, Planes, Spot }
-import ./program { Class, Derived, Goal, Program, Step, Test, Winner }
+import ./program { Class, Derived, Goal, Program, Square, Step, Test, Winner }
 import ./rules { RuleSet }
 import ./terrain_set { Terrain }
 
-pub type Matcher { programs: List<Program>, plane_count: Size }
+pub type Matcher {
+  programs: List<Program>,
+  plane_count: Size,
+  pub readonly rules: ProofOnly<RuleSet>,
+}
+  claim @programs.size == @rules.palette.count()
+  claim every center, each in @programs {
+    each.is_right(Goal { rules: @rules, center: u8(center) })
+  }
 
 // Some cells, and the candidate that wins them.
 pub data Award { cells: Cells, winner: Winner }
+
+pub spec fn are_won_by(
+  cells: Cells,
+  winner: Winner,
+  map: Planes,
+  place: Place,
+  rules: RuleSet,
+) -> Bool {
+  opaque
+
+  every r in 0..patch.height {
+    every k in 0..64 {
+      if has_cell(cells, r, k) { rules.winner(spot_at(map, place, r, k)) == winner }
+    }
+  }
+}
+
+// Each of the first `count` awards has only cells that its candidate wins.
+pub spec fn are_right(
+  awards: [Award],
+  count: Int,
+  map: Planes,
+  place: Place,
+  rules: RuleSet,
+) -> Bool {
+  count <= awards.size and every i in 0..count {
+    are_won_by(awards[i].cells, awards[i].winner, map, place, rules)
+  }
+}
+
+pub spec fn is_awarded(awards: [Award], count: Int, r: Int, k: Int) -> Bool {
+  any i in 0..min(count, awards.size) { has_cell(awards[i].cells, r, k) }
+}
 
 // Memory to match in. The terrains' planes in `words` are empty between matches. `is_ready` says
 // which of a program's far planes have been worked out.
@@ -33,7 +75,7 @@ pub fn Matcher.new(rules: RuleSet) -> Matcher {
   }
 
   most_derived = programs.map(each => each.derived.size).max() else 0
-  Matcher { plane_count: programs.size + most_derived, programs }
+  Matcher { plane_count: programs.size + most_derived, programs, rules: proof_only(rules) }
 }
 
 pub fn Matcher.workspace(self) -> Workspace {
@@ -76,7 +118,7 @@ pub simd fn Matcher.match_patch(
       space.slots.grow_to(most, Award { cells: [0; patch.height], winner: 0 })
     }
 
-    space.award_count += run(
+    space.award_count = run(
       chosen,
       site,
       piece.rows,
@@ -84,14 +126,17 @@ pub simd fn Matcher.match_patch(
       ~present,
       edit space.words,
       edit space.is_ready,
-      edit space.slots[space.award_count..],
+      edit space.slots,
+      space.award_count,
+      proof_only(Goal { rules: @rules, center: piece.terrain }),
     )
   }
 
   for piece in pieces { space.words.chunk(piece.terrain, padded_height).fill(0) }
 }
 
-// Returns how many awards it made. `own` is the plane of the program's terrain.
+// Adds awards after the first `count`, and returns how many there are then. `own` is the plane of
+// the program's terrain.
 simd fn run(
   chosen: Program,
   site: Site,
@@ -101,45 +146,204 @@ simd fn run(
   edit words: [u64],
   edit is_ready: [Bool],
   edit awards: [Award],
+  count: Size,
+  goal: ProofOnly<Goal>,
 ) -> Size {
-  var neighbors = [[u64(0); patch.height]; 9]
-  for i in 0..9 {
-    for r in 0..patch.height { neighbors[i][r] = own[r + 1 + i / 3] >> (1 + i % 3) }
-  }
-
-  // Finding a class is one long chain of loads, so it runs a class ahead of the steps.
-  var left = wanted, upcoming = [u64(0); patch.height], count = 0
-  var next = take_class(chosen, own, neighbors, edit left, edit upcoming)
-  while next is some(class) {
-    var open = upcoming
-    next = take_class(chosen, own, neighbors, edit left, edit upcoming)
-    for step in chosen.steps[class.first_step..class.end_step] {
-      if step.terrains & absent != 0 { continue }
-
-      var cells = open
-      narrow(edit cells, step.tests[0], words, proof_only(site), proof_only(is_ready))
-      narrow(edit cells, step.tests[1], words, proof_only(site), proof_only(is_ready))
-      if step.first_extra != step.end_extra {
-        if not has_any(cells) { continue }
-        for test in chosen.extras[step.first_extra..step.end_extra] {
-          if test.is_far {
-            if not has_any(cells) { break }
-            site.derive_far(Int(test.at) / padded_height, edit words, edit is_ready)
-          }
-
-          narrow(edit cells, test, words, proof_only(site), proof_only(is_ready))
-        }
-      }
-
-      awards[count].cells = cells
-      awards[count].winner = step.winner
-      count += Int(has_any(cells))
-      for r in 0..patch.height { open[r] &= ~cells[r] }
-      if not has_any(open) { break }
+  proved require site.suits(chosen, goal, absent) and site.is_loaded(words, is_ready)
+  proved require site.has_own(own, goal.center) and site.are_centered(wanted, goal.center)
+  proved require are_right(awards, count, site.planes, site.place, goal.rules)
+  claim site.is_loaded(words, is_ready)
+    and are_right(awards, result, site.planes, site.place, goal.rules)
+  claim every r in 0..patch.height {
+    every k in 0..64 {
+      is_awarded(awards, result, r, k)
+        == (is_awarded(old awards, count, r, k) or has_cell(wanted, r, k))
     }
   }
 
-  count
+  var neighbors = [[u64(0); patch.height]; 9]
+  for i in 0..9 {
+    invariant every j in 0..i {
+      every r in 0..patch.height { neighbors[j][r] == own[r + 1 + j / 3] >> (1 + j % 3) }
+    }
+
+    for r in 0..patch.height { neighbors[i][r] = own[r + 1 + i / 3] >> (1 + i % 3) }
+  }
+
+  prove site.has_neighbors(neighbors, own, goal.center)
+
+  // Finding a class is one long chain of loads, so it runs a class ahead of the steps.
+  var left = wanted, upcoming = [u64(0); patch.height], made = count
+  var next = take_class(chosen, own, neighbors, edit left, edit upcoming, proof_only(site), goal)
+  while next is some(class) {
+    invariant site.is_loaded(words, is_ready)
+      and are_right(awards, made, site.planes, site.place, goal.rules)
+    invariant site.are_centered(left, goal.center)
+    invariant if next is some(due) {
+      chosen.classes.has(due) and site.are_in_class(upcoming, due, goal)
+    }
+
+    invariant every r in 0..patch.height {
+      every k in 0..64 {
+        (is_awarded(awards, made, r, k)
+            or (next is not none and (has_cell(left, r, k) or has_cell(upcoming, r, k))))
+          == (is_awarded(old awards, count, r, k) or has_cell(wanted, r, k))
+      }
+    }
+
+    cells = copy upcoming
+    next = take_class(chosen, own, neighbors, edit left, edit upcoming, proof_only(site), goal)
+    made = run_class(
+      chosen,
+      class,
+      site,
+      cells,
+      absent,
+      edit words,
+      edit is_ready,
+      edit awards,
+      made,
+      goal,
+    )
+  }
+
+  made
+}
+
+// Does the same for cells that are all in one class.
+inline fn run_class(
+  chosen: Program,
+  class: Class,
+  site: Site,
+  wanted: Cells,
+  absent: u64,
+  edit words: [u64],
+  edit is_ready: [Bool],
+  edit awards: [Award],
+  count: Size,
+  goal: ProofOnly<Goal>,
+) -> Size {
+  proved require site.suits(chosen, goal, absent) and site.is_loaded(words, is_ready)
+  proved require chosen.classes.has(class) and site.are_in_class(wanted, class, goal)
+  proved require are_right(awards, count, site.planes, site.place, goal.rules)
+  claim site.is_loaded(words, is_ready)
+    and are_right(awards, result, site.planes, site.place, goal.rules)
+  claim every r in 0..patch.height {
+    every k in 0..64 {
+      is_awarded(awards, result, r, k)
+        == (is_awarded(old awards, count, r, k) or has_cell(wanted, r, k))
+    }
+  }
+
+  proof class_is_ready(site, chosen, class, wanted, goal, absent)
+  var open = wanted, made = count
+  for i, step in chosen.steps[class.first_step..class.end_step] {
+    invariant site.is_loaded(words, is_ready)
+      and are_right(awards, made, site.planes, site.place, goal.rules)
+    invariant site.are_due(open, class.steps, i, goal)
+    invariant every r in 0..patch.height {
+      every k in 0..64 {
+        (is_awarded(awards, made, r, k) or has_cell(open, r, k))
+          == (is_awarded(old awards, count, r, k) or has_cell(wanted, r, k))
+      }
+    }
+
+    prove step == class.steps[i]
+    if step.terrains & absent != 0 {
+      proof step_is_skipped(site, open, class.steps, i, goal, absent)
+      continue
+    }
+
+    var cells = copy open
+    is_worth_keeping = try_step(edit cells, step, chosen.extras, site, edit words, edit is_ready)
+    proof step_is_tried(site, open, cells, class.steps, i, goal)
+    if not is_worth_keeping { continue }
+
+    made = add_award(edit awards, made, cells, step.winner, proof_only(site), goal)
+    spec before = open
+    for r in 0..patch.height { open[r] &= ~cells[r] }
+    prove every r in 0..patch.height {
+      every k in 0..64 {
+        has_cell(open, r, k) == (has_cell(before, r, k) and not has_cell(cells, r, k))
+      }
+    }
+
+    if not has_any(open) { break }
+  }
+
+  made
+}
+
+// Keeps the cells that pass a step. It returns false if it has already found that there are none.
+inline fn try_step(
+  edit cells: Cells,
+  step: Step,
+  extras: [Test],
+  site: Site,
+  edit words: [u64],
+  edit is_ready: [Bool],
+) -> Bool {
+  proved require site.is_sound() and site.is_loaded(words, is_ready) and are_own(cells)
+  proved require step.is_in(extras) and step.is_encoded(site.planes.terrain_count, site.derived)
+  claim site.is_loaded(words, is_ready)
+  claim every r in 0..patch.height {
+    every k in 0..64 {
+      has_cell(cells, r, k) == (has_cell(old cells, r, k) and step.passes(site.spot(r, k)))
+    }
+  }
+
+  claim result or every r in 0..patch.height { cells[r] == 0 }
+
+  narrow(edit cells, step.tests[0], words, proof_only(site), proof_only(is_ready))
+  narrow(edit cells, step.tests[1], words, proof_only(site), proof_only(is_ready))
+  if step.first_extra == step.end_extra { return true }
+  if not has_any(cells) { return false }
+
+  spec passed = cells
+  for done, test in extras[step.first_extra..step.end_extra] {
+    invariant site.is_loaded(words, is_ready)
+    invariant every r in 0..patch.height {
+      every k in 0..64 {
+        has_cell(cells, r, k)
+          == (has_cell(passed, r, k)
+            and every i in 0..done { step.extras[i].need.is_met(site.spot(r, k)) })
+      }
+    }
+
+    prove test == step.extras[done]
+    if test.is_far {
+      if not has_any(cells) { break }
+      site.derive_far(Int(test.at) / padded_height, edit words, edit is_ready)
+    }
+
+    narrow(edit cells, test, words, proof_only(site), proof_only(is_ready))
+  }
+
+  true
+}
+
+// An award that has no cells isn't counted, so the next one overwrites it.
+inline fn add_award(
+  edit awards: [Award],
+  count: Size,
+  cells: Cells,
+  winner: Winner,
+  site: ProofOnly<Site>,
+  goal: ProofOnly<Goal>,
+) -> Size {
+  proved require are_right(awards, count, site.planes, site.place, goal.rules)
+  proved require are_won_by(cells, winner, site.planes, site.place, goal.rules)
+  claim are_right(awards, result, site.planes, site.place, goal.rules)
+  claim every r in 0..patch.height {
+    every k in 0..64 {
+      is_awarded(awards, result, r, k)
+        == (is_awarded(old awards, count, r, k) or has_cell(cells, r, k))
+    }
+  }
+
+  awards[count].cells = cells
+  awards[count].winner = winner
+  count + Int(has_any(cells))
 }
 
 // Each of three bits, as a whole word.
@@ -162,27 +366,99 @@ inline fn take_class(
   neighbors: [Cells; 9],
   edit left: Cells,
   edit taken: Cells,
+  site: ProofOnly<Site>,
+  goal: ProofOnly<Goal>,
 ) -> Class? {
+  proved require chosen.is_right(goal)
+    and site.is_sound()
+    and site.planes.terrain_count == goal.rules.palette.count()
+  proved require site.has_neighbors(neighbors, own, goal.center)
+    and site.are_centered(left, goal.center)
+  claim site.are_centered(left, goal.center)
+  claim if result is some(class) {
+    chosen.classes.has(class) and site.are_in_class(taken, class, goal)
+  }
+
+  claim every r in 0..patch.height {
+    every k in 0..64 {
+      has_cell(old left, r, k)
+        == (result is not none and (has_cell(left, r, k) or has_cell(taken, r, k)))
+    }
+  }
+
   rows = masks.bitmask_x16(r => left[r] != 0)
   if rows == 0 { return none }
 
   y = rows.trailing_zeros()
-  shift = left[y].trailing_zeros() + 1
+  x = left[y].trailing_zeros()
+  prove has_cell(left, y, x)
   var lines = [u64(0); 3]
-  for i in 0..3 { lines[i] = (own[y + 1 + i] >> shift) & 7 }
-  class = chosen.classes[chosen.class_of[lines[0] | (lines[1] << 3) | (lines[2] << 6)]]
+  for i in 0..3 { lines[i] = (own[y + 1 + i] >> (x + 1)) & 7 }
+  square = lines[0] | (lines[1] << 3) | (lines[2] << 6)
+  proof square_is_read(own, y, x, lines)
+  prove has_bit(square, 4)
+  prove chosen.is_classed(u16(square))
+  class = chosen.classes[chosen.class_of[square]]
+
+  unlike = unlike_cells(neighbors, lines, class.known)
+  for r in 0..patch.height { taken[r] = left[r] & ~unlike[r] }
+  for r in 0..patch.height { left[r] &= unlike[r] }
+  prove every r in 0..patch.height {
+    every k in 0..64 {
+      has_cell(taken, r, k) == (has_cell(old left, r, k) and not has_cell(unlike, r, k))
+        and has_cell(left, r, k) == (has_cell(old left, r, k) and has_cell(unlike, r, k))
+    }
+  }
+
+  prove class.known == class.split.same | class.split.different
+  prove every r in 0..patch.height {
+    every k in 0..64 {
+      if has_cell(taken, r, k) {
+        goal.covers(site.spot(r, k)) and class.split.fits(program.square_at(site.spot(r, k)))
+      }
+    }
+  } by {
+    spot_is_covered(site, goal, r, k)
+    like_cell_fits(site, neighbors, own, goal.center, lines, u16(square), class.split, r, k)
+  }
+
+  class
+}
+
+// Returns the cells that differ from a square, which is given as three lines, at a known neighbor.
+inline fn unlike_cells(neighbors: [Cells; 9], lines: [u64; 3], known: Square) -> Cells {
+  claim every r in 0..patch.height {
+    every k in 0..64 {
+      has_cell(result, r, k) or is_like(neighbors, lines, known, 9, r, k)
+    }
+  }
 
   var unlike = [u64(0); patch.height]
   for i in 0..9 {
+    invariant every r in 0..patch.height {
+      every k in 0..64 {
+        has_cell(unlike, r, k) or is_like(neighbors, lines, known, i, r, k)
+      }
+    }
+
     if i == 4 { continue }
     same = spelled[lines[i / 3]][i % 3]
-    matters = spelled[(class.known >> (i - i % 3)) & 7][i % 3]
+    matters = spelled[(known >> (i - i % 3)) & 7][i % 3]
+    proof bit_is_spelled(lines[i / 3], i % 3)
+    proof bit_is_spelled((known >> (i - i % 3)) & 7, i % 3)
+    prove has_bit((known >> (i - i % 3)) & 7, i % 3) == has_bit(known, i)
+    spec before = unlike
     for r in 0..patch.height { unlike[r] |= (neighbors[i][r] ^ same) & matters }
+    prove every r in 0..patch.height {
+      every k in 0..64 {
+        has_cell(unlike, r, k)
+          == (has_cell(before, r, k)
+            or (has_bit(known, i) and has_cell(neighbors[i], r, k) != has_bit(lines[i / 3], i % 3)))
+      }
+    }
   }
 
-  for r in 0..patch.height { taken[r] = left[r] & ~unlike[r] }
-  for r in 0..patch.height { left[r] &= unlike[r] }
-  class
+  unlike
 }
 
 // What it takes to work out a program's derived planes for one patch.
