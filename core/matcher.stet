@@ -5,7 +5,7 @@ part proofs/matcher
 import masks
 import parallel
 import ./orientation
-import ./patch { Cells, Padded, both, has_any, has_cell, margin, padded_height }
+import ./patch { Cells, Padded, Piece, both, has_any, has_cell, margin, padded_height }
 import ./planes { Place, Planes, Spot }
 import ./program { Class, Derived, Goal, Program, Square, Step, Test, Winner }
 import ./rules { RuleSet }
@@ -61,12 +61,22 @@ pub spec fn is_awarded(awards: [Award], count: Int, r: Int, k: Int) -> Bool {
 // which of a program's far planes have been worked out.
 pub type Workspace { words: List<u64>, is_ready: List<Bool>, slots: List<Award>, award_count: Size }
 
+pub spec fn Workspace.is_clean(self, terrain_count: Int) -> Bool {
+  every i in 0..min(terrain_count * padded_height, @words.size) { @words[i] == 0 }
+}
+
+pub spec fn Matcher.suits(self, map: Planes) -> Bool {
+  map.is_sound() and map.terrain_count == @rules.palette.count()
+}
+
 pub fn Workspace.awards(self) -> [Award] { @slots[..@award_count] }
 
 // Fewer than this are compiled before another core could wake up.
 const min_candidates_to_share = 1000
 
 pub fn Matcher.new(rules: RuleSet) -> Matcher {
+  claim identical(result.rules, rules)
+
   count = rules.palette.count()
   programs = if rules.candidates.size < min_candidates_to_share {
     List.filled_by(count, terrain => Program(rules, u8(terrain)))
@@ -79,6 +89,8 @@ pub fn Matcher.new(rules: RuleSet) -> Matcher {
 }
 
 pub fn Matcher.workspace(self) -> Workspace {
+  claim result.is_clean(@rules.palette.count())
+
   Workspace {
     words: List.filled(@plane_count * padded_height, u64(0)),
     is_ready: List.filled(@plane_count, false),
@@ -87,7 +99,7 @@ pub fn Matcher.workspace(self) -> Workspace {
   }
 }
 
-// Leaves each of the wanted cells in exactly one of the workspace's awards.
+// Leaves each of the wanted cells in an award for its winner, and no other cell in any.
 pub simd fn Matcher.match_patch(
   self,
   planes: Planes,
@@ -95,44 +107,157 @@ pub simd fn Matcher.match_patch(
   wanted: Cells,
   edit space: Workspace,
 ) {
+  proved require @suits(planes) and planes.frame.has_patch(place.column, place.band)
+  proved require are_own(wanted) and space.is_clean(planes.terrain_count)
+  claim space.is_clean(planes.terrain_count) and space.award_count <= space.slots.size
+  claim are_right(space.awards(), space.awards().size, planes, place, @rules)
+  claim every r in 0..patch.height {
+    every k in 0..64 {
+      is_awarded(space.awards(), space.awards().size, r, k) == has_cell(wanted, r, k)
+    }
+  }
+
   space.award_count = 0
   pieces = planes.patch_at(place).pieces
+  proof pieces_show_patch(planes, place)
+  absent = ~load_pieces(edit space.words, pieces, proof_only(Scene { planes, place }))
+
+  for done, piece in pieces {
+    invariant Scene { planes, place }.has_terrains(space.words)
+    invariant are_right(space.slots, space.award_count, planes, place, @rules)
+    invariant every r in 0..patch.height {
+      every k in 0..64 {
+        is_awarded(space.slots, space.award_count, r, k)
+          == (has_cell(wanted, r, k) and any i in 0..done { pieces[i].has(r + margin, k + margin) })
+      }
+    }
+
+    var open = wanted
+    for r in 0..patch.height { open[r] &= piece.rows[r + margin] >> margin }
+    prove every r in 0..patch.height {
+      every k in 0..64 {
+        has_cell(open, r, k) == (has_cell(wanted, r, k) and piece.has(r + margin, k + margin))
+      }
+    }
+
+    if has_any(open) { @match_piece(planes, place, piece, open, absent, edit space) }
+  }
+
+  clear_pieces(edit space.words, pieces, proof_only(Scene { planes, place }))
+}
+
+// Copies each piece to its terrain's plane, and returns their presence bits.
+inline fn load_pieces(edit words: [u64], pieces: [Piece], scene: ProofOnly<Scene>) -> u64 {
+  spec end = min(scene.planes.terrain_count * padded_height, old words.size)
+
+  proved require scene.is_cut_into(pieces) and every i in 0..end { words[i] == 0 }
+  claim scene.has_terrains(words) and scene.lacks(~result)
+
   var present: u64 = 0
-  for piece in pieces {
-    space.words.chunk(piece.terrain, padded_height).copy_from(piece.rows)
+  for done, piece in pieces {
+    invariant every j in 0..done { has_bit(present, pieces[j].terrain % 64) }
+    invariant every i in 0..end {
+      if any j in 0..done { pieces[j].terrain == i / padded_height } {
+        scene.holds_row(words[i], i / padded_height, i % padded_height)
+      } else {
+        words[i] == 0
+      }
+    }
+
+    words.chunk(piece.terrain, padded_height).copy_from(piece.rows)
     present |= program.presence_bit(piece.terrain)
   }
 
-  for piece in pieces {
-    var open = wanted
-    for r in 0..patch.height { open[r] &= piece.rows[r + patch.margin] >> patch.margin }
-    if not has_any(open) { continue }
-
-    chosen = @programs[piece.terrain]
-    site = Site { planes, place, derived: chosen.derived }
-    if not chosen.derived.is_empty() { site.derive_near(edit space.words, edit space.is_ready) }
-
-    // There's room for an award from every step or for every cell.
-    most = space.award_count + min(chosen.steps.size, patch.width * patch.height) + 1
-    if space.slots.size < most {
-      space.slots.grow_to(most, Award { cells: [0; patch.height], winner: 0 })
-    }
-
-    space.award_count = run(
-      chosen,
-      site,
-      piece.rows,
-      open,
-      ~present,
-      edit space.words,
-      edit space.is_ready,
-      edit space.slots,
-      space.award_count,
-      proof_only(Goal { rules: @rules, center: piece.terrain }),
-    )
+  prove every i in 0..end {
+    scene.holds_row(words[i], i / padded_height, i % padded_height)
+  } by {
+    plane_without_piece(scene, pieces, words[i], i / padded_height, i % padded_height)
   }
 
-  for piece in pieces { space.words.chunk(piece.terrain, padded_height).fill(0) }
+  present
+}
+
+inline fn clear_pieces(edit words: [u64], pieces: [Piece], scene: ProofOnly<Scene>) {
+  spec end = min(scene.planes.terrain_count * padded_height, old words.size)
+
+  proved require scene.is_cut_into(pieces) and scene.has_terrains(words)
+  claim every i in 0..end { words[i] == 0 }
+
+  prove every i in 0..end {
+    words[i] == 0 or any piece in pieces { piece.terrain == i / padded_height }
+  } by {
+    plane_without_piece(scene, pieces, words[i], i / padded_height, i % padded_height)
+  }
+
+  for done, piece in pieces {
+    invariant every i in 0..end {
+      words[i] == 0 or any j in done..pieces.size { pieces[j].terrain == i / padded_height }
+    }
+
+    words.chunk(piece.terrain, padded_height).fill(0)
+  }
+}
+
+// Adds awards for cells that all have the piece's terrain.
+inline fn Matcher.match_piece(
+  self,
+  planes: Planes,
+  place: Place,
+  piece: Piece,
+  wanted: Cells,
+  absent: u64,
+  edit space: Workspace,
+) {
+  spec scene = Scene { planes, place }
+
+  proved require @suits(planes) and planes.frame.has_patch(place.column, place.band)
+  proved require scene.has_terrains(space.words) and scene.lacks(absent) and scene.has_piece(piece)
+  proved require every r in 0..patch.height {
+    every k in 0..64 {
+      if has_cell(wanted, r, k) { k < patch.width and piece.has(r + margin, k + margin) }
+    }
+  }
+
+  proved require are_right(space.slots, space.award_count, planes, place, @rules)
+  claim scene.has_terrains(space.words)
+    and are_right(space.slots, space.award_count, planes, place, @rules)
+  claim every r in 0..patch.height {
+    every k in 0..64 {
+      is_awarded(space.slots, space.award_count, r, k)
+        == (is_awarded(old space.slots, old space.award_count, r, k) or has_cell(wanted, r, k))
+    }
+  }
+
+  chosen = @programs[piece.terrain]
+  site = Site { planes, place, derived: chosen.derived }
+  if not chosen.derived.is_empty() { site.derive_near(edit space.words, edit space.is_ready) }
+  prove site.is_loaded(space.words, space.is_ready)
+
+  // There's room for an award from every step or for every cell.
+  most = space.award_count + min(chosen.steps.size, patch.width * patch.height) + 1
+  if space.slots.size < most {
+    space.slots.grow_to(most, Award { cells: [0; patch.height], winner: 0 })
+  }
+
+  prove every r in 0..patch.height {
+    every k in 0..64 {
+      is_awarded(space.slots, space.award_count, r, k)
+        == is_awarded(old space.slots, space.award_count, r, k)
+    }
+  }
+
+  space.award_count = run(
+    chosen,
+    site,
+    piece.rows,
+    wanted,
+    absent,
+    edit space.words,
+    edit space.is_ready,
+    edit space.slots,
+    space.award_count,
+    proof_only(Goal { rules: @rules, center: piece.terrain }),
+  )
 }
 
 // Adds awards after the first `count`, and returns how many there are then. `own` is the plane of
@@ -465,7 +590,7 @@ inline fn unlike_cells(neighbors: [Cells; 9], lines: [u64; 3], known: Square) ->
 data Site { planes: read Planes, place: Place, derived: [Derived] }
 
 simd fn Site.derive_near(self, edit words: [u64], edit is_ready: [Bool]) {
-  proved require @is_sound() and @has_terrains(words)
+  proved require @is_sound() and @scene().has_terrains(words)
   claim @is_loaded(words, is_ready)
 
   is_ready.fill(false)

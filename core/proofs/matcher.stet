@@ -15,10 +15,9 @@ pub spec fn spot_at(map: Planes, place: Place, r: Int, k: Int) -> Spot {
 
 spec fn Site.spot(self, r: Int, k: Int) -> Spot { spot_at(@planes, @place, r, k) }
 
-// The terrain at bit k of padded row r.
-spec fn Site.sees(self, r: Int, k: Int) -> Terrain {
-  @planes.seen(@place.left() + k - margin, @place.top() + r - margin)
-}
+spec fn Site.scene(self) -> Scene { Scene { planes: @planes, place: @place } }
+
+spec fn Site.sees(self, r: Int, k: Int) -> Terrain { @scene().sees(r, k) }
 
 spec fn Site.is_sound(self) -> Bool {
   @planes.is_sound() and @planes.frame.has_patch(@place.column, @place.band)
@@ -28,9 +27,7 @@ spec fn Site.is_sound(self) -> Bool {
 spec fn Site.holds_row(self, word: u64, plane: Int, r: Int) -> Bool {
   opaque
 
-  if plane < @planes.terrain_count {
-    return every k in 0..64 { has_bit(word, k) == (@sees(r, k) == plane) }
-  }
+  if plane < @planes.terrain_count { return @scene().holds_row(word, plane, r) }
 
   source = @derived.get(plane - @planes.terrain_count) else return true
   far = source.far
@@ -50,12 +47,6 @@ spec fn Site.has_planes(self, words: [u64], is_ready: [Bool], count: Int) -> Boo
     plane = i / padded_height
     (@is_far(plane) and is_ready.get(plane) != true)
       or @holds_row(words[i], plane, i % padded_height)
-  }
-}
-
-spec fn Site.has_terrains(self, words: [u64]) -> Bool {
-  every i in 0..min(@planes.terrain_count * padded_height, words.size) {
-    @holds_row(words[i], i / padded_height, i % padded_height)
   }
 }
 
@@ -96,15 +87,7 @@ spec fn Site.suits(self, chosen: Program, goal: Goal, absent: u64) -> Bool {
     and @planes.terrain_count == goal.rules.palette.count()
     and @derived == chosen.derived
     and chosen.is_right(goal)
-    and @lacks(absent)
-}
-
-spec fn Site.lacks(self, absent: u64) -> Bool {
-  opaque
-
-  every r in 0..padded_height {
-    every k in 0..64 { not has_bit(absent, @sees(r, k) % 64) }
-  }
+    and @scene().lacks(absent)
 }
 
 spec fn Site.has_own(self, own: Padded, center: Terrain) -> Bool {
@@ -180,7 +163,7 @@ proof fn class_is_ready(
 proof fn step_is_skipped(site: Site, open: Cells, steps: [Step], i: Int, goal: Goal, absent: u64) {
   require 0 <= i < steps.size,
     site.are_due(open, steps, i, goal),
-    site.lacks(absent),
+    site.scene().lacks(absent),
     steps[i].terrains & absent != 0
   claim site.are_due(open, steps, i + 1, goal)
 
@@ -194,7 +177,10 @@ proof fn step_is_skipped(site: Site, open: Cells, steps: [Step], i: Int, goal: G
 }
 
 proof fn absent_is_not_near(site: Site, absent: u64, bit: Int, r: Int, k: Int) {
-  require site.lacks(absent), has_bit(absent, bit), 0 <= r < patch.height, 0 <= k < patch.width
+  require site.scene().lacks(absent),
+    has_bit(absent, bit),
+    0 <= r < patch.height,
+    0 <= k < patch.width
   claim not program.is_near(bit, site.spot(r, k))
 
   prove every at: orientation.Offset {
@@ -294,4 +280,69 @@ proof fn like_cell_fits(
   prove every i in 0..9 { program.is_alike(spot, i) == has_cell(neighbors[i], r, k) }
   prove program.is_alike(spot, 4)
   like_squares_fit(split, square, program.square_at(spot))
+}
+
+// One patch of a map, whichever program is run on it.
+spec data Scene { planes: Planes, place: Place }
+
+// The terrain at bit k of padded row r.
+spec fn Scene.sees(self, r: Int, k: Int) -> Terrain {
+  @planes.seen(@place.left() + k - margin, @place.top() + r - margin)
+}
+
+spec fn Scene.holds_row(self, word: u64, terrain: Int, r: Int) -> Bool {
+  opaque
+
+  every k in 0..64 { has_bit(word, k) == (@sees(r, k) == terrain) }
+}
+
+spec fn Scene.has_terrains(self, words: [u64]) -> Bool {
+  every i in 0..min(@planes.terrain_count * padded_height, words.size) {
+    @holds_row(words[i], i / padded_height, i % padded_height)
+  }
+}
+
+spec fn Scene.lacks(self, absent: u64) -> Bool {
+  opaque
+
+  every r in 0..padded_height {
+    every k in 0..64 { not has_bit(absent, @sees(r, k) % 64) }
+  }
+}
+
+spec fn Scene.has_piece(self, piece: Piece) -> Bool {
+  every r in 0..padded_height { @holds_row(piece.rows[r], piece.terrain, r) }
+}
+
+spec fn Scene.is_cut_into(self, pieces: [Piece]) -> Bool {
+  (every piece in pieces { @has_piece(piece) }) and every r in 0..padded_height {
+    every k in 0..64 {
+      any piece in pieces { piece.terrain == @sees(r, k) }
+    }
+  }
+}
+
+proof fn pieces_show_patch(map: Planes, place: Place) {
+  require map.is_sound(), map.frame.has_patch(place.column, place.band)
+  claim map.patch_in(place.column, place.band) is some(found)
+    and patch.leave_nothing_out(found.pieces)
+    and Scene { planes: map, place }.is_cut_into(found.pieces)
+
+  planes.sound_patch(map, place.column, place.band)
+  if map.patch_in(place.column, place.band) is some(found) {
+    prove every piece in found.pieces {
+      every r in 0..padded_height {
+        every k in 0..64 { piece.has(r, k) == (found.shown(r, k) == piece.terrain) }
+      }
+    }
+  }
+}
+
+proof fn plane_without_piece(scene: Scene, pieces: [Piece], word: u64, terrain: Int, r: Int) {
+  require scene.is_cut_into(pieces), 0 <= r < padded_height
+  claim if every piece in pieces { piece.terrain != terrain } {
+    scene.holds_row(word, terrain, r) == (word == 0)
+  }
+
+  prove word == 0 or has_bit(word, word.trailing_zeros())
 }
