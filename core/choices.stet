@@ -15,14 +15,73 @@ pub data Choice { tile: u32, orientation: Orientation, rule: u32 }
 // Where one winner's variants are in the list of all choices.
 pub data Variants { first: u32, count: u32 }
 
-pub type Choices { seed: u64, by_winner: List<Variants>, pub readonly all: List<Choice?> }
+pub type Choices {
+  key: u64,
+  pub readonly by_winner: List<Variants>,
+  pub readonly all: List<Choice?>,
+  pub readonly rules: ProofOnly<RuleSet>,
+  pub readonly seed: ProofOnly<u64>,
+}
+  claim @key == mix(@seed) and @by_winner.size == @rules.candidates.size + 1
+  claim every winner, variants in @by_winner { variants.are_listed(@all, @rules, winner) }
+
+// Which of `count` variants a cell gets. Nothing that's painted goes into it.
+pub spec fn variant_at(seed: u64, x: Int, y: Int, count: Int) -> Int {
+  opaque
+
+  claim if count > 0 { 0 <= result < count }
+
+  Int(roll(mix(mix(seed) +% u64.wrap(y)), spread(u32.wrap(x)))) * count / (1 << 32)
+}
+
+// The choice for one of a winner's variants.
+pub spec fn choice_of(rules: RuleSet, winner: Int, variant: Int) -> Choice? {
+  won = try rules.candidates.get(winner)
+  Choice {
+    tile: try rules.rules[won.rule].tiles.get(variant),
+    orientation: won.orientation,
+    rule: try u32.of(won.rule),
+  }
+}
+
+pub spec fn variant_count(rules: RuleSet, winner: Int) -> Int {
+  won = rules.candidates.get(winner) else return 1
+  rules.rules[won.rule].tiles.size
+}
+
+spec fn Variants.are_listed(self, all: [Choice?], rules: RuleSet, winner: Int) -> Bool {
+  @count == variant_count(rules, winner)
+    and @count > 0
+    and @first + @count <= all.size
+    and every variant in 0..@count {
+      all[@first + variant] == choice_of(rules, winner, variant)
+        and (all[@first + variant] is none) == (winner == rules.candidates.size)
+    }
+}
+
+// The position in `all` of what a cell gets from this winner.
+pub spec fn Choices.number(self, winner: Int, x: Int, y: Int) -> Int {
+  variants = @by_winner.get(winner) else return 0
+  variants.first + variant_at(@seed, x, y, variants.count)
+}
 
 pub fn Choices.new(rules: RuleSet, seed: u64) -> Choices {
+  claim identical(result.rules, rules) and result.seed == seed
+
   var by_winner = List<Variants>(), all = List<Choice?>()
-  for candidate in rules.candidates {
+  for done, candidate in rules.candidates {
+    invariant by_winner.size == done
+    invariant every winner, variants in by_winner { variants.are_listed(all, rules, winner) }
+
+    spec before = all
     tiles = rules.rules[candidate.rule].tiles
     by_winner.push(Variants { first: u32(all.size), count: u32(tiles.size) })
-    for tile in tiles {
+    for i, tile in tiles {
+      invariant before.is_prefix_of(all) and all.size == before.size + i
+      invariant every j in 0..i {
+        all[before.size + j] == choice_of(rules, done, j) and all[before.size + j] is not none
+      }
+
       all.push(Choice { tile, orientation: candidate.orientation, rule: u32(candidate.rule) })
     }
   }
@@ -30,24 +89,29 @@ pub fn Choices.new(rules: RuleSet, seed: u64) -> Choices {
   // A cell that nothing matched has an entry too, so that `pick` needs no branch.
   by_winner.push(Variants { first: u32(all.size), count: 1 })
   all.push(none)
-  Choices { seed: mix(seed), by_winner, all }
+  Choices { key: mix(seed), by_winner, all, rules: proof_only(rules), seed: proof_only(seed) }
 }
 
 pub fn Choices.variants(self, winner: Winner) -> Variants { @by_winner[winner] }
 
 // Returns the number of a cell's choice, which is its position in `all`.
 pub fn Choices.pick(self, winner: Winner, x: Side, y: Side) -> u32 {
+  claim result == @number(winner, x, y)
+
   variants = @by_winner[winner]
   variants.first + variant(roll(@row_key(y), spread(u32(x))), variants.count)
 }
 
 // The part of 64 cells' rolls that's the same in every row.
-pub type Columns { spread: [u32; 64] }
+pub type Columns { spread: [u32; 64], pub readonly left: ProofOnly<Side> }
+  claim every k in 0..64 { @spread[k] == spread(u32(@left + k)) }
 
 pub inline fn Columns.new(left: Side) -> Columns {
+  claim result.left == left
+
   var xs = [u32(0); 64]
   for k in 0..64 { xs[k] = spread(u32(left) + u32(k)) }
-  Columns { spread: xs }
+  Columns { spread: xs, left: proof_only(left) }
 }
 
 // Does the same as `pick` for 64 cells of a row, whose numbers fit in 16 bits.
@@ -58,6 +122,10 @@ pub inline fn Choices.pick_row(
   columns: Columns,
   y: Side,
 ) -> [u16; 64] {
+  claim every k in 0..64 {
+    result[k] == first[k] + variant_at(@seed, columns.left + k, y, count[k])
+  }
+
   key = @row_key(y)
   var rolls = [u32(0); 64], tops = [u16(0); 64], chosen = [u16(0); 64], numbers = [u16(0); 64]
   for k in 0..64 { rolls[k] = roll(key, columns.spread[k]) }
@@ -71,19 +139,37 @@ pub inline fn Choices.pick_row(
     for k in 0..64 { chosen[k] = u16(exact[k]) }
   }
 
+  prove every k in 0..64 { chosen[k] == Int(rolls[k]) * count[k] / (1 << 32) } by {
+    top_half_is_enough(rolls[k], count[k])
+  }
+
   for k in 0..64 { numbers[k] = first[k] + chosen[k] }
   numbers
+}
+
+proof fn top_half_is_enough(rolled: Int, count: Int) {
+  spec top = rolled / 65_536
+
+  require 0 <= rolled < 1 << 32, 0 <= count < 65_536
+
+  claim if top * count % 65_536 <= 65_535 - count {
+    top * count / 65_536 == rolled * count / (1 << 32)
+  }
+
+  prove rolled * count == top * count * 65_536 + rolled % 65_536 * count
+  prove rolled % 65_536 * count <= 65_535 * count
 }
 
 // Scales a roll down to one of `count` variants.
 fn variant(rolled: u32, count: u32) -> u32 {
   claim if count > 0 { result < count }
+  claim result == Int(rolled) * count / (1 << 32)
 
   u32((u64(rolled) * u64(count)) >> 32)
 }
 
 // Changing any of the arithmetic from here on would redecorate every map that anyone has saved.
-fn Choices.row_key(self, y: Side) -> u64 { mix(@seed +% u64(y)) }
+fn Choices.row_key(self, y: Side) -> u64 { mix(@key +% u64(y)) }
 
 // Uses only 32-bit arithmetic, which vectors do well. Half of the key goes in after the first
 // round, so that no row is another one shifted along.

@@ -14,7 +14,18 @@ const batch_size = 1 << batch_bits
 // halves is followed by a row of high ones. `stride` leaves room for 64 cells in the last patch.
 pub data Layout { stride: Size, is_wide: Bool }
 
+pub spec fn Layout.suits(self, frame: Frame) -> Bool {
+  if frame.width > 0 { @stride >= (frame.columns() - 1) * patch.width + 64 }
+}
+
 pub fn Layout.new(frame: Frame, choices: Choices) -> Layout {
+  claim result.suits(frame)
+
+  // Unless it's wide, every number fits in 16 bits, and so does each count of variants.
+  claim result.is_wide or every variants in choices.by_winner {
+    variants.first + variants.count - 1 <= u16.max_value() and variants.count <= u16.max_value()
+  }
+
   stride = if frame.width == 0 { 0 } else { (frame.columns() - 1) * patch.width + 64 }
   Layout { stride, is_wide: choices.all.size > 1 << 16 }
 }
