@@ -3,6 +3,8 @@
 // Reading a row is then only a lookup, and a stroke has something to compare its results with.
 // Bands don't depend on each other, so a large job shares them out among the cores.
 
+part proofs/layer
+
 import masks
 import parallel
 import ./choices { Choice }
@@ -17,28 +19,89 @@ pub data Change { x: Side, y: Side, choice: Choice? }
 
 pub type Layer { pub readonly layout: Layout, halves: List<u16> }
 
+pub spec fn Layer.number(self, x: Int, y: Int) -> Int { @layout.number(@halves, x, y) }
+
+// Every cell has the number that it ought to.
+pub spec fn Layer.is_up_to_date(self, tiler: Tiler) -> Bool {
+  every y in 0..tiler.planes.frame.height {
+    every x in 0..tiler.planes.frame.width { @number(x, y) == tiler.due(x, y) }
+  }
+}
+
 // This is 2 MB, so that cores seldom wait for each other on the same fresh huge page.
 const numbers_per_job = 1 << 20
 
 // Chooses every tile.
 pub fn Layer.new(tiler: Tiler) -> Layer {
+  proved require tiler.is_ready()
+  claim result.layout == tiler.layout and result.is_up_to_date(tiler)
+
   (frame, layout) = (tiler.planes.frame, tiler.layout)
   var halves = List.filled(layout.row_size() * frame.height, u16(0))
   if halves.is_empty() { return Layer { layout, halves } }
 
-  band_size = layout.band_size()
-  halves.parallel_chunks(numbers_per_job.round_up(band_size), (start, edit bands) => {
-    var space = tiler.matcher.workspace()
-    for i in 0..bands.size.ceil_div(band_size) {
-      edit band = bands.chunk_up_to(i, band_size)
-      for column in 0..frame.columns() {
-        place = Place { column, band: start / band_size + i }
-        tiler.tile(place, edit space, edit band)
-      }
+  bands_per_job = numbers_per_job.ceil_div(layout.band_size())
+  job_size = bands_per_job * layout.band_size()
+  parallel.each_index(frame.bands().ceil_div(bands_per_job), job => {
+    invariant every j in 0..job {
+      are_tiled(
+        portion(halves, j * job_size, (j + 1) * job_size),
+        tiler,
+        j * bands_per_job,
+        bands_per_job,
+      )
     }
+
+    tile_bands(tiler, job * bands_per_job, bands_per_job, edit halves.chunk_up_to(job, job_size))
   })
 
+  prove every y in 0..frame.height {
+    every x in 0..frame.width { layout.number(halves, x, y) == tiler.due(x, y) }
+  } by {
+    job_is_tiled(halves, tiler, bands_per_job, x, y)
+  }
+
   Layer { layout, halves }
+}
+
+// `bands` is the layer from `first_band` on. It has `count` bands, unless the map ends first.
+fn tile_bands(tiler: Tiler, first_band: Side, count: Size, edit bands: [u16]) {
+  proved require tiler.is_ready()
+  claim are_tiled(bands, tiler, first_band, count)
+
+  var space = tiler.matcher.workspace()
+  for i in 0..min(count, tiler.planes.frame.bands() - first_band) {
+    invariant space.is_clean(tiler.planes.terrain_count) and are_tiled(bands, tiler, first_band, i)
+
+    spec before = bands
+    tile_band(
+      tiler,
+      first_band + i,
+      edit space,
+      edit bands.chunk_up_to(i, tiler.layout.band_size()),
+    )
+    proof band_is_edited(tiler.layout, before, bands, i)
+  }
+}
+
+inline fn tile_band(tiler: Tiler, number: Side, edit space: Workspace, edit band: [u16]) {
+  spec frame = tiler.planes.frame
+
+  proved require tiler.is_ready()
+    and number < frame.bands()
+    and space.is_clean(tiler.planes.terrain_count)
+  claim space.is_clean(tiler.planes.terrain_count) and are_tiled(band, tiler, number, 1)
+
+  for column in 0..tiler.planes.frame.columns() {
+    invariant space.is_clean(tiler.planes.terrain_count)
+    invariant every r in 0..min(patch.height, frame.height - number * patch.height) {
+      every x in 0..min(column * patch.width, frame.width) {
+        tiler.layout.number(band, x, r) == tiler.due(x, number * patch.height + r)
+      }
+    }
+
+    tiler.tile(Place { column, band: number }, edit space, edit band)
+  }
 }
 
 // Looks up the first `width` tiles of a row, and passes each to `put` with its position.
