@@ -9,9 +9,9 @@ import masks
 import parallel
 import ./choices { Choice }
 import ./matcher { Workspace }
-import ./patch
+import ./patch { Cells, has_cell }
 import ./planes { Place, Side, patches_per_job }
-import ./stroke { Region }
+import ./stroke { Region, are_in_order, is_in_regions }
 import ./tiler { Layout, Tiler }
 
 // A cell's new tile.
@@ -128,7 +128,14 @@ pub fn Layer.repaint(
   regions: [Region],
   edit space: Workspace,
 ) -> List<Change> {
-  (all, band_size) = (tiler.choices.all[..], @layout.band_size())
+  proved require tiler.is_ready()
+    and tiler.layout == @layout
+    and space.is_clean(tiler.planes.terrain_count)
+  proved require are_in_order(regions, tiler.planes.frame)
+  claim @layout == old @layout and space.is_clean(tiler.planes.terrain_count)
+  claim is_retiled(@halves, old @halves, tiler, regions, 0)
+
+  all = tiler.choices.all[..]
   if regions.size < 2 * patches_per_job {
     changed = retile(tiler, regions, 0, edit space, edit @halves)
     var changes = blank_changes(cell_count(changed))
@@ -136,17 +143,12 @@ pub fn Layer.repaint(
     return changes
   }
 
-  jobs = regions.chunks_by(region => region.place.band)
-  starts = jobs.map(job => job[0].place.band * band_size) + [@halves.size]
-  changed = parallel.map_parts(edit @halves, starts, (i, edit bands) => {
-    var own_space = tiler.matcher.workspace()
-    retile(tiler, jobs[i], jobs[i][0].place.band, edit own_space, edit bands)
-  })
-
+  changed = retile_on_cores(tiler, regions, edit @halves)
+  jobs = changed.chunks_by(region => region.place.band)
   var bounds: List<Int> = [0]
-  for i, job in changed { bounds.push(bounds[i] + cell_count(job)) }
-  var changes = blank_changes(bounds[changed.size])
-  parallel.parts(edit changes, bounds, (i, edit part) => @write_changes(changed[i], all, edit part))
+  for i, job in jobs { bounds.push(bounds[i] + cell_count(job)) }
+  var changes = blank_changes(bounds[jobs.size])
+  parallel.parts(edit changes, bounds, (i, edit part) => @write_changes(jobs[i], all, edit part))
   changes
 }
 
@@ -158,10 +160,128 @@ fn retile(
   edit space: Workspace,
   edit bands: [u16],
 ) -> List<Region> {
-  regions.map(region => {
-    edit band = bands.chunk_up_to(region.place.band - first_band, tiler.layout.band_size())
-    Region { ..region, cells: tiler.retile(region.place, region.cells, edit space, edit band) }
+  proved require tiler.is_ready()
+    and space.is_clean(tiler.planes.terrain_count)
+    and are_in_order(regions, tiler.planes.frame)
+  claim space.is_clean(tiler.planes.terrain_count)
+    and is_retiled(bands, old bands, tiler, regions, first_band)
+  claim are_differences(result, regions, old bands, tiler, first_band)
+
+  var changed = List<Region>()
+  changed.reserve_exact(regions.size)
+  for i, region in regions {
+    invariant space.is_clean(tiler.planes.terrain_count)
+      and is_retiled(bands, old bands, tiler, regions[..i], first_band)
+    invariant are_differences(changed, regions[..i], old bands, tiler, first_band)
+
+    spec before = bands
+    number = region.place.band - first_band
+    cells = tiler.retile(
+      region.place,
+      region.cells,
+      edit space,
+      edit bands.chunk_up_to(number, tiler.layout.band_size()),
+    )
+    proof region_is_retiled(bands, before, old bands, tiler, regions, i, first_band, cells)
+    changed.push(Region { ..region, cells })
+  }
+
+  changed
+}
+
+// Does the same for the whole layer, with a job for each band that has a region.
+fn retile_on_cores(tiler: Tiler, regions: [Region], edit halves: [u16]) -> List<Region> {
+  proved require tiler.is_ready() and are_in_order(regions, tiler.planes.frame)
+  claim is_retiled(halves, old halves, tiler, regions, 0)
+    and are_differences(result, regions, old halves, tiler, 0)
+
+  var jobs = List.filled(tiler.planes.frame.bands(), List<Region>())
+  firsts = band_starts(regions, jobs.size)
+  size = tiler.layout.band_size()
+  parallel.each_index(jobs.size, band => {
+    invariant every at in band * size..halves.size { halves[at] == (old halves)[at] }
+    invariant every b in 0..band {
+      is_band_done(
+        portion(halves, b * size, (b + 1) * size),
+        portion(old halves, b * size, (b + 1) * size),
+        tiler,
+        regions[firsts[b]..firsts[b + 1]],
+        b,
+        jobs[b],
+      )
+    }
+
+    jobs[band] = retile_band(
+      tiler,
+      regions[firsts[band]..firsts[band + 1]],
+      band,
+      edit halves.chunk_up_to(band, size),
+    )
   })
+
+  var changed = List<Region>()
+  changed.reserve_exact(regions.size)
+  for band, job in jobs {
+    invariant are_differences(changed, regions[..firsts[band]], old halves, tiler, 0)
+
+    proof band_has_differences(
+      job,
+      regions[firsts[band]..firsts[band + 1]],
+      old halves,
+      tiler,
+      band,
+    )
+    changed.extend(job)
+  }
+
+  prove every y in 0..tiler.planes.frame.height {
+    every x in 0..tiler.planes.frame.width {
+      is_cell_retiled(halves, old halves, tiler, regions, 0, x, y)
+    }
+  } by {
+    cell_is_retiled(halves, old halves, tiler, regions, firsts, x, y)
+  }
+
+  changed
+}
+
+fn retile_band(tiler: Tiler, regions: [Region], number: Side, edit band: [u16]) -> List<Region> {
+  proved require tiler.is_ready() and are_in_order(regions, tiler.planes.frame)
+  claim is_band_done(band, old band, tiler, regions, number, result)
+
+  if regions.is_empty() { return [] }
+  var space = tiler.matcher.workspace()
+  retile(tiler, regions, number, edit space, edit band)
+}
+
+// Returns where each band's regions start, and then where the last one's end.
+fn band_starts(regions: [Region], bands: Side) -> List<Size> {
+  proved require every j in 0..regions.size {
+    regions[j].place.band < bands
+      and every i in 0..j { regions[i].place.band <= regions[j].place.band }
+  }
+
+  claim result.size == bands + 1 and are_band_starts(result, regions)
+  claim result[0] == 0 and result[bands] == regions.size
+
+  var starts = List<Size>(), next = 0
+  starts.reserve_exact(bands + 1)
+  for band in 0..bands + 1 {
+    invariant starts.size == band and are_band_starts(starts, regions) and 0 <= next <= regions.size
+    invariant (band == 0 or starts[band - 1] == next)
+      and every i in 0..next { regions[i].place.band < band }
+
+    while next < regions.size and regions[next].place.band < band {
+      invariant 0 <= next <= regions.size and (band == 0 or starts[band - 1] <= next)
+      invariant every i in 0..next { regions[i].place.band < band }
+
+      next += 1
+    }
+
+    starts.push(next)
+  }
+
+  starts
 }
 
 simd fn cell_count(regions: [Region]) -> Size {
