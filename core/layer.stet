@@ -10,7 +10,7 @@ import parallel
 import ./choices { Choice }
 import ./matcher { Workspace }
 import ./patch { Cells, has_cell }
-import ./planes { Place, Side, patches_per_job }
+import ./planes { Frame, Place, Side, patches_per_job }
 import ./stroke { Region, are_in_order, is_in_regions }
 import ./tiler { Layout, Tiler }
 
@@ -20,6 +20,24 @@ pub data Change { x: Side, y: Side, choice: Choice? }
 pub type Layer { pub readonly layout: Layout, halves: List<u16> }
 
 pub spec fn Layer.number(self, x: Int, y: Int) -> Int { @layout.number(@halves, x, y) }
+
+pub spec fn Layer.choice(self, all: [Choice?], x: Int, y: Int) -> Choice? {
+  number = @number(x, y)
+  if 0 <= number < all.size { all[number] } else { none }
+}
+
+// No cell is listed twice, and they're in reading order.
+pub spec fn are_in_reading_order(changes: [Change]) -> Bool {
+  every j in 0..changes.size {
+    every i in 0..j {
+      changes[i].y < changes[j].y or (changes[i].y == changes[j].y and changes[i].x < changes[j].x)
+    }
+  }
+}
+
+pub spec fn has_change(changes: [Change], x: Int, y: Int) -> Bool {
+  any change in changes { change.x == x and change.y == y }
+}
 
 // Every cell has the number that it ought to.
 pub spec fn Layer.is_up_to_date(self, tiler: Tiler) -> Bool {
@@ -128,27 +146,49 @@ pub fn Layer.repaint(
   regions: [Region],
   edit space: Workspace,
 ) -> List<Change> {
+  spec frame = tiler.planes.frame
+
   proved require tiler.is_ready()
     and tiler.layout == @layout
     and space.is_clean(tiler.planes.terrain_count)
   proved require are_in_order(regions, tiler.planes.frame)
   claim @layout == old @layout and space.is_clean(tiler.planes.terrain_count)
-  claim is_retiled(@halves, old @halves, tiler, regions, 0)
-
-  all = tiler.choices.all[..]
-  if regions.size < 2 * patches_per_job {
-    changed = retile(tiler, regions, 0, edit space, edit @halves)
-    var changes = blank_changes(cell_count(changed))
-    @write_changes(changed, all, edit changes)
-    return changes
+  claim every y in 0..frame.height {
+    every x in 0..frame.width {
+      @number(x, y)
+          == (if is_in_regions(regions, x, y) { tiler.due(x, y) } else { (old self).number(x, y) })
+        and has_change(result, x, y) == (@number(x, y) != (old self).number(x, y))
+    }
   }
 
-  changed = retile_on_cores(tiler, regions, edit @halves)
-  jobs = changed.chunks_by(region => region.place.band)
-  var bounds: List<Int> = [0]
-  for i, job in jobs { bounds.push(bounds[i] + cell_count(job)) }
-  var changes = blank_changes(bounds[jobs.size])
-  parallel.parts(edit changes, bounds, (i, edit part) => @write_changes(jobs[i], all, edit part))
+  claim are_in_reading_order(result)
+  claim every change in result {
+    frame.has(change.x, change.y)
+      and change.choice == @choice(tiler.choices.all, change.x, change.y)
+  }
+
+  is_small = regions.size < 2 * patches_per_job
+  changed = if is_small {
+    retile(tiler, regions, 0, edit space, edit @halves)
+  } else {
+    retile_on_cores(tiler, regions, edit @halves)
+  }
+
+  proof differences_are_changes(changed, regions, @halves, old @halves, tiler)
+  if not is_small {
+    return @list_changes_on_cores(changed, tiler.choices.all, proof_only(tiler.planes.frame))
+  }
+
+  var changes = blank_changes(cell_count(changed))
+  @write_changes(
+    changed,
+    0,
+    changed.size,
+    tiler.choices.all,
+    edit changes,
+    proof_only(tiler.planes.frame),
+  )
+  proof all_are_listed(changes, self, changed, tiler.choices.all, tiler.planes.frame)
   changes
 }
 
@@ -292,34 +332,315 @@ fn blank_changes(count: Size) -> List<Change> {
   List.filled(count, Change { x: 0, y: 0, choice: none })
 }
 
-// Writes a change for each of the regions' cells, in reading order.
-simd fn Layer.write_changes(self, regions: [Region], all: [Choice?], edit changes: [Change]) {
-  var done = 0
-  for band in regions.chunks_by(region => region.place.band) {
-    for r in 0..patch.height {
-      for region in band {
-        // Changes come in runs, which take fewer instructions than a bit at a time.
-        var left = region.cells[r]
-        while left != 0 {
-          first = masks.first_set_bit(left)
-          end = done + (~(left >> first)).trailing_zeros()
-          (x, y) = (region.place.left() + first, region.place.top() + r)
-          @write_run(x, y, all, edit changes[done..end])
-          done = end
+// Returns a change for each of the regions' cells, with a job for each band.
+fn Layer.list_changes_on_cores(
+  self,
+  regions: [Region],
+  all: [Choice?],
+  frame: ProofOnly<Frame>,
+) -> List<Change> {
+  proved require are_in_order(regions, frame)
+  claim @lists_all(result, regions, all, frame)
 
-          // The carry ripples through the run, and clears it.
-          left &= left + (u64(1) << first)
-        }
-      }
+  var firsts: List<Size> = [0], bounds: List<Int> = [0]
+  while firsts[firsts.size - 1] < regions.size {
+    invariant firsts.size == bounds.size >= 1 and firsts[0] == 0 and bounds[0] == 0
+    invariant every i, first in firsts {
+      is_seam(regions, first) and (i == 0 or firsts[i - 1] <= first)
     }
+
+    invariant every j in 0..bounds.size {
+      every i in 0..j { 0 <= bounds[i] <= bounds[j] }
+    }
+
+    start = firsts[firsts.size - 1]
+    end = end_of_band(regions, start)
+    firsts.push(end)
+    bounds.push(bounds[bounds.size - 1] + cell_count(regions[start..end]))
   }
+
+  var changes = blank_changes(bounds[bounds.size - 1])
+  parallel.parts(edit changes, bounds, (i, edit part) => {
+    invariant every j in 0..i {
+      @lists(
+        changes[bounds[j]..bounds[j + 1]],
+        regions,
+        all,
+        cursor(regions, firsts[j]),
+        cursor(regions, firsts[j + 1]),
+      )
+    }
+
+    @write_changes(regions, firsts[i], firsts[i + 1], all, edit part, frame)
+  })
+
+  proof parts_join(changes, self, regions, all, firsts, bounds, bounds.size - 1)
+  proof all_are_listed(changes, self, regions, all, frame)
+  changes
+}
+
+// Returns where the regions of one band end.
+inline fn end_of_band(regions: [Region], start: Size) -> Size {
+  require start < regions.size
+  claim start < result <= regions.size and is_seam(regions, result)
+  claim every i in start..result { regions[i].place.band == regions[start].place.band }
+
+  var end = start + 1
+  while end < regions.size and regions[end].place.band == regions[start].place.band { end += 1 }
+  end
+}
+
+// Writes a change for each cell of the regions from `first` up to `last`, in reading order. There
+// has to be just enough room.
+simd fn Layer.write_changes(
+  self,
+  regions: [Region],
+  first: Size,
+  last: Size,
+  all: [Choice?],
+  edit changes: [Change],
+  frame: ProofOnly<Frame>,
+) {
+  spec from = cursor(regions, first)
+
+  proved require are_in_order(regions, frame)
+    and first <= last
+    and is_seam(regions, first)
+    and is_seam(regions, last)
+  claim @lists(changes, regions, all, from, cursor(regions, last))
+
+  var done = 0, start = first
+  proof nothing_is_listed(changes[..0], self, regions, all, from)
+  while start < last {
+    invariant first <= start <= last and is_seam(regions, start) and 0 <= done <= changes.size
+    invariant @lists(changes[..done], regions, all, from, cursor(regions, start))
+
+    end = end_of_band(regions, start)
+    spec top = regions[start].place.top()
+    for r in 0..patch.height {
+      invariant 0 <= done <= changes.size
+        and @lists(changes[..done], regions, all, from, key(0, top + r))
+
+      done = @write_row_of_changes(
+        regions,
+        start,
+        end,
+        r,
+        all,
+        edit changes,
+        done,
+        frame,
+        proof_only(Cursor { key: from }),
+      )
+    }
+
+    proof gap_is_skipped(
+      changes[..done],
+      self,
+      regions,
+      all,
+      from,
+      key(0, top + patch.height),
+      cursor(regions, end),
+    )
+    start = end
+  }
+
+  if done != changes.size { panic("the changes were counted first") }
+}
+
+// Carries on after the first `count` changes, with row r of one band. Returns the new count.
+inline fn Layer.write_row_of_changes(
+  self,
+  regions: [Region],
+  start: Size,
+  end: Size,
+  r: Size,
+  all: [Choice?],
+  edit changes: [Change],
+  count: Size,
+  frame: ProofOnly<Frame>,
+  from: ProofOnly<Cursor>,
+) -> Size {
+  proved require are_in_order(regions, frame) and start < end <= regions.size and r < patch.height
+  proved require every i, region in regions {
+    (start <= i < end) == (region.place.band == regions[start].place.band)
+  }
+
+  proved require count <= changes.size
+    and @lists(changes[..count], regions, all, from.key, key(0, regions[start].place.top() + r))
+  claim result <= changes.size
+    and @lists(
+      changes[..result],
+      regions,
+      all,
+      from.key,
+      key(0, regions[start].place.top() + r + 1),
+    )
+
+  spec y = regions[start].place.top() + r
+  var done = count
+  for i in start..end {
+    invariant done <= changes.size
+    invariant @lists(changes[..done], regions, all, from.key, key(right_of(regions, start, i), y))
+
+    region = regions[i]
+    proof nothing_is_between(regions, frame, start, end, i, y)
+    proof cells_are_skipped(
+      changes[..done],
+      self,
+      regions,
+      all,
+      from.key,
+      y,
+      right_of(regions, start, i),
+      region.place.left(),
+    )
+    prove every k in 0..patch.width {
+      is_in_regions(regions, region.place.left() + k, y) == has_bit(region.cells[r], k)
+    }
+
+    done = @write_runs(
+      region.cells[r],
+      region.place.left(),
+      region.place.top() + r,
+      all,
+      edit changes,
+      done,
+      proof_only(regions),
+      from,
+    )
+  }
+
+  proof nothing_is_between(regions, frame, start, end, end, y)
+  proof cells_are_skipped(
+    changes[..done],
+    self,
+    regions,
+    all,
+    from.key,
+    y,
+    right_of(regions, start, end),
+    1 << 32,
+  )
+  done
+}
+
+// Does the same for one patch's part of a row. Changes come in runs, which take fewer instructions
+// than a bit at a time.
+inline fn Layer.write_runs(
+  self,
+  cells: u64,
+  left: Side,
+  y: Size,
+  all: [Choice?],
+  edit changes: [Change],
+  count: Size,
+  regions: ProofOnly<List<Region>>,
+  from: ProofOnly<Cursor>,
+) -> Size {
+  proved require every k in 0..64 {
+    has_bit(cells, k) == (k < patch.width and is_in_regions(regions, left + k, y))
+  }
+
+  proved require count <= changes.size
+    and @lists(changes[..count], regions, all, from.key, key(left, y))
+  claim result <= changes.size
+    and @lists(changes[..result], regions, all, from.key, key(left + patch.width, y))
+
+  var rest = cells, done = count
+  spec var passed = 0
+  while rest != 0 {
+    invariant 0 <= passed <= patch.width
+      and every k in 0..64 { has_bit(rest, k) == (k >= passed and has_bit(cells, k)) }
+    invariant done <= changes.size
+      and @lists(changes[..done], regions, all, from.key, key(left + passed, y))
+
+    prove rest < 1 << patch.width
+    (first, size) = take_run(edit rest)
+    prove every x in left + passed..left + first {
+      not has_bit(cells, x - left) and not is_in_regions(regions, x, y)
+    }
+
+    proof cells_are_skipped(
+      changes[..done],
+      self,
+      regions,
+      all,
+      from.key,
+      y,
+      left + passed,
+      left + first,
+    )
+    spec before = changes[..done]
+    @write_run(left + first, y, all, edit changes[done..done + size])
+    prove changes[..done] == before
+    proof run_is_listed(changes[done..done + size], self, regions, all, left + first, y)
+    proof lists_join(
+      changes[..done + size],
+      done,
+      self,
+      regions,
+      all,
+      from.key,
+      key(left + first, y),
+      key(left + first + size, y),
+    )
+    spec passed = first + size
+    done += size
+  }
+
+  prove every x in left + passed..left + patch.width {
+    not has_bit(cells, x - left) and not is_in_regions(regions, x, y)
+  }
+
+  proof cells_are_skipped(
+    changes[..done],
+    self,
+    regions,
+    all,
+    from.key,
+    y,
+    left + passed,
+    left + patch.width,
+  )
+  done
+}
+
+// Clears the lowest run of set bits, and returns where it starts and how long it is.
+inline fn take_run(edit bits: u64) -> (Size, Size) {
+  proved require 0 < bits < 1 << patch.width
+  claim result.1 > 0 and result.0 + result.1 < 64
+  claim every k in 0..64 {
+    has_bit(old bits, k) == (result.0 <= k < result.0 + result.1 or has_bit(bits, k))
+      and (k >= result.0 + result.1 or not has_bit(bits, k))
+  }
+
+  first = masks.first_set_bit(bits)
+  size = (~(bits >> first)).trailing_zeros()
+
+  proof carry_clears_run(bits, first, size)
+
+  // The carry ripples through the run, and clears it.
+  bits &= bits + (u64(1) << first)
+  (first, size)
 }
 
 // Writes a change for each cell from `left` on.
 inline fn Layer.write_run(self, left: Side, y: Side, all: [Choice?], edit changes: [Change]) {
+  claim every k, change in changes {
+    change.x == left + k and change.y == y and change.choice == @choice(all, left + k, y)
+  }
+
   start = y * @layout.row_size() + left
   numbers = @halves[start..start + changes.size]
   for k, edit change in changes {
+    invariant every j in 0..k {
+      changes[j].x == left + j
+        and changes[j].y == y
+        and changes[j].choice == @choice(all, left + j, y)
+    }
+
     change.x = left + k
     change.y = y
     change.choice =

@@ -331,3 +331,280 @@ proof fn cell_is_retiled(
   number_in_part(tiler.layout, before, band, band + 1, x, y)
   prove is_in_regions(regions, x, y) == is_in_regions(regions[firsts[band]..firsts[band + 1]], x, y)
 }
+
+// Orders positions as they're read.
+spec fn key(x: Int, y: Int) -> Int { y * (1 << 32) + x }
+
+spec data Cursor { key: Int }
+
+// Where the band of one of the regions starts. After the last, that's past every map's end.
+spec fn cursor(regions: [Region], i: Int) -> Int {
+  key(0, if 0 <= i < regions.size { regions[i].place.top() } else { 1 << 40 })
+}
+
+// No band has regions on both sides of this position.
+spec fn is_seam(regions: [Region], at: Int) -> Bool {
+  at == 0
+    or at == regions.size
+    or (0 < at < regions.size and regions[at - 1].place.band != regions[at].place.band)
+}
+
+// The changes are the regions' cells from one key up to another, in order.
+spec fn Layer.lists(
+  self,
+  changes: [Change],
+  regions: [Region],
+  all: [Choice?],
+  from: Int,
+  to: Int,
+) -> Bool {
+  opaque
+
+  from <= to
+    and are_in_reading_order(changes)
+    and (every change in changes {
+      from <= key(change.x, change.y) < to
+        and is_in_regions(regions, change.x, change.y)
+        and change.choice == @choice(all, change.x, change.y)
+    })
+    and every y: Side {
+      every x: Side {
+        if from <= key(x, y) < to and is_in_regions(regions, x, y) { has_change(changes, x, y) }
+      }
+    }
+}
+
+spec fn Layer.lists_all(
+  self,
+  changes: [Change],
+  regions: [Region],
+  all: [Choice?],
+  frame: Frame,
+) -> Bool {
+  are_in_reading_order(changes)
+    and (every change in changes {
+      frame.has(change.x, change.y) and change.choice == @choice(all, change.x, change.y)
+    })
+    and every y in 0..frame.height {
+      every x in 0..frame.width { has_change(changes, x, y) == is_in_regions(regions, x, y) }
+    }
+}
+
+proof fn nothing_is_listed(
+  changes: [Change],
+  layer: Layer,
+  regions: [Region],
+  all: [Choice?],
+  at: Int,
+) {
+  require changes.size == 0
+  claim layer.lists(changes, regions, all, at, at)
+}
+
+proof fn gap_is_skipped(
+  changes: [Change],
+  layer: Layer,
+  regions: [Region],
+  all: [Choice?],
+  from: Int,
+  to: Int,
+  next: Int,
+) {
+  require layer.lists(changes, regions, all, from, to), to <= next
+  require every y: Side {
+    every x: Side {
+      if to <= key(x, y) < next { not is_in_regions(regions, x, y) }
+    }
+  }
+
+  claim layer.lists(changes, regions, all, from, next)
+}
+
+proof fn run_is_listed(
+  run: [Change],
+  layer: Layer,
+  regions: [Region],
+  all: [Choice?],
+  left: Int,
+  y: Int,
+) {
+  require left >= 0, left + run.size <= 1 << 32
+  require every k, change in run {
+    change.x == left + k
+      and change.y == y
+      and change.choice == layer.choice(all, left + k, y)
+      and is_in_regions(regions, left + k, y)
+  }
+
+  claim layer.lists(run, regions, all, key(left, y), key(left + run.size, y))
+
+  prove every x in left..left + run.size { run[x - left].x == x and has_change(run, x, y) }
+}
+
+proof fn lists_join(
+  changes: [Change],
+  cut: Int,
+  layer: Layer,
+  regions: [Region],
+  all: [Choice?],
+  from: Int,
+  middle: Int,
+  to: Int,
+) {
+  require 0 <= cut <= changes.size
+  require layer.lists(changes[..cut], regions, all, from, middle),
+    layer.lists(changes[cut..], regions, all, middle, to)
+  claim layer.lists(changes, regions, all, from, to)
+
+  prove every i, change in changes {
+    change == if i < cut { changes[..cut][i] } else { changes[cut..][i - cut] }
+  }
+
+  prove are_in_reading_order(changes)
+}
+
+proof fn parts_join(
+  changes: [Change],
+  layer: Layer,
+  regions: [Region],
+  all: [Choice?],
+  firsts: [Size],
+  bounds: [Int],
+  count: Int,
+) {
+  require 0 <= count < firsts.size, firsts.size == bounds.size, bounds[0] == 0
+  require every j in 1..bounds.size { 0 <= bounds[j - 1] <= bounds[j] <= changes.size }
+  require every j in 0..count {
+    layer.lists(
+      changes[bounds[j]..bounds[j + 1]],
+      regions,
+      all,
+      cursor(regions, firsts[j]),
+      cursor(regions, firsts[j + 1]),
+    )
+  }
+
+  decreases count
+  claim layer.lists(
+    changes[..bounds[count]],
+    regions,
+    all,
+    cursor(regions, firsts[0]),
+    cursor(regions, firsts[count]),
+  )
+
+  if count == 0 {
+    nothing_is_listed(changes[..0], layer, regions, all, cursor(regions, firsts[0]))
+  } else {
+    parts_join(changes, layer, regions, all, firsts, bounds, count - 1)
+    lists_join(
+      changes[..bounds[count]],
+      bounds[count - 1],
+      layer,
+      regions,
+      all,
+      cursor(regions, firsts[0]),
+      cursor(regions, firsts[count - 1]),
+      cursor(regions, firsts[count]),
+    )
+  }
+}
+
+proof fn all_are_listed(
+  changes: [Change],
+  layer: Layer,
+  regions: [Region],
+  all: [Choice?],
+  frame: Frame,
+) {
+  require are_in_order(regions, frame),
+    layer.lists(changes, regions, all, cursor(regions, 0), cursor(regions, regions.size))
+  claim layer.lists_all(changes, regions, all, frame)
+}
+
+proof fn differences_are_changes(
+  changed: [Region],
+  regions: [Region],
+  now: [u16],
+  before: [u16],
+  tiler: Tiler,
+) {
+  spec frame = tiler.planes.frame
+
+  require are_in_order(regions, frame),
+    are_differences(changed, regions, before, tiler, 0),
+    is_retiled(now, before, tiler, regions, 0)
+
+  claim are_in_order(changed, frame)
+  claim every y in 0..frame.height {
+    every x in 0..frame.width {
+      is_in_regions(changed, x, y)
+        == (tiler.layout.number(now, x, y) != tiler.layout.number(before, x, y))
+    }
+  }
+
+  prove every i, region in regions { changed[i].place == region.place and changed[i].is_on(frame) }
+  prove every i, region in regions {
+    every y in 0..frame.height {
+      every x in 0..frame.width {
+        changed[i].has(x, y)
+          == (region.has(x, y) and tiler.layout.number(before, x, y) != tiler.due(x, y))
+      }
+    }
+  }
+}
+
+// Where the cells start that come after region i - 1, in a band that begins with region `start`.
+spec fn right_of(regions: [Region], start: Int, i: Int) -> Int {
+  if 0 <= start < i <= regions.size { regions[i - 1].place.left() + patch.width } else { 0 }
+}
+
+proof fn nothing_is_between(regions: [Region], frame: Frame, start: Int, end: Int, i: Int, y: Int) {
+  require are_in_order(regions, frame), 0 <= start <= i <= end <= regions.size, start < end
+  require every j, region in regions {
+    (start <= j < end) == (region.place.band == y / patch.height)
+  },
+    y >= 0
+
+  spec next = if i < end { regions[i].place.left() } else { 1 << 32 }
+
+  claim right_of(regions, start, i) <= next <= 1 << 32
+  claim every x in right_of(regions, start, i)..next { not is_in_regions(regions, x, y) }
+}
+
+proof fn cells_are_skipped(
+  changes: [Change],
+  layer: Layer,
+  regions: [Region],
+  all: [Choice?],
+  from: Int,
+  row: Int,
+  left: Int,
+  right: Int,
+) {
+  require layer.lists(changes, regions, all, from, key(left, row)), 0 <= left <= right <= 1 << 32
+  require every x in left..right { not is_in_regions(regions, x, row) }
+  claim layer.lists(changes, regions, all, from, key(right, row))
+
+  prove every y: Side {
+    every x: Side {
+      if key(left, row) <= key(x, y) < key(right, row) { y == row and left <= x < right }
+    }
+  }
+
+  gap_is_skipped(changes, layer, regions, all, from, key(left, row), key(right, row))
+}
+
+proof fn carry_clears_run(bits: u64, first: Int, size: Int) {
+  require 0 < bits < 1 << patch.width,
+    first == bits.trailing_zeros(),
+    size == (~(bits >> first)).trailing_zeros()
+
+  spec rest = bits & (bits +% (u64(1) << first))
+
+  claim size > 0 and first + size < 64 by bits
+  claim every k in 0..64 { has_bit(rest, k) == (k >= first + size and has_bit(bits, k)) } by bits
+  claim every k in 0..64 {
+    if k < first + size { has_bit(bits, k) == (k >= first) }
+  } by bits
+}
