@@ -65,6 +65,20 @@ pub spec fn Choices.number(self, winner: Int, x: Int, y: Int) -> Int {
   variants.first + variant_at(@seed, x, y, variants.count)
 }
 
+pub proof fn number_is_listed(choices: Choices, winner: Int, x: Int, y: Int) {
+  spec rules = choices.rules
+  spec number = choices.number(winner, x, y)
+
+  require 0 <= winner <= rules.candidates.size
+
+  claim 0 <= number < choices.all.size
+  claim choices.all[number]
+    == choice_of(rules, winner, variant_at(choices.seed, x, y, variant_count(rules, winner)))
+  claim (choices.all[number] is none) == (winner == rules.candidates.size)
+
+  prove choices.by_winner[winner].are_listed(choices.all, rules, winner)
+}
+
 pub fn Choices.new(rules: RuleSet, seed: u64) -> Choices {
   claim identical(result.rules, rules) and result.seed == seed
 

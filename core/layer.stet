@@ -123,7 +123,7 @@ inline fn tile_band(tiler: Tiler, number: Side, edit space: Workspace, edit band
 }
 
 // Looks up the first `width` tiles of a row, and passes each to `put` with its position.
-pub inline fn Layer.read_row(self, y: Side, width: Side, all: [Choice?], put: fn(Size, Choice?)) {
+pub inline fn Layer.read_row(self, y: Side, width: Side, all: [Choice?], put: fn(Int, Choice?)) {
   start = y * @layout.row_size()
   numbers = @halves[start..start + width]
   var x = 0

@@ -137,6 +137,10 @@ pub fn RuleSet.new(terrain_names: [Str], rules: [Rule]) -> RuleSet fails Palette
     result.palette.count() == terrain_names.size and result.written.size == rules.size
   }
 
+  claim if succeeds and result.reach > 0 {
+    any each in result.written { not each.pattern.is_within(result.reach - 1) }
+  }
+
   claim if succeeds {
     every i, rule in rules {
       result.written[i].priority == rule.priority
@@ -151,6 +155,7 @@ pub fn RuleSet.new(terrain_names: [Str], rules: [Rule]) -> RuleSet fails Palette
   patterns.reserve_exact(rules.size)
   for index, rule in rules {
     invariant patterns.size == index and reach >= 0
+    invariant reach == 0 or any pattern in patterns { not pattern.is_within(reach - 1) }
     invariant every i in 0..index { not rules[i].tiles.is_empty() }
     invariant every i in 0..index {
       Pattern.parse(rules[i].pattern, palette) returns parsed and parsed == patterns[i]

@@ -2,13 +2,15 @@
 //
 // Every tile is chosen when the map is loaded, and a stroke chooses again for the cells near it.
 
+part proofs/tile_map
+
 import ./brush { Dab }
-import ./choices { Choice, Choices }
-import ./layer { Change, Layer }
+import ./choices { Choice, Choices, variant_at }
+import ./layer { Change, Layer, are_in_reading_order, has_change }
 import ./matcher { Matcher, Workspace }
-import ./planes { Frame, Outside, Planes, Side }
+import ./planes { Frame, Outside, Planes, Side, Spot }
 import ./rules { RuleSet }
-import ./stroke as strokes
+import ./stroke as strokes { looks_the_same, painted }
 import ./terrain_set { Terrain }
 import ./tiler { Layout, Tiler }
 
@@ -20,6 +22,23 @@ pub type TileMap {
   reach: Size,
   space: Workspace,
 }
+  claim identical(@matcher.rules, @choices.rules) and @reach == @choices.rules.reach
+  claim @tiler().is_ready() and @space.is_clean(@planes.terrain_count)
+
+  // The tiles that are kept are never stale.
+  claim @layer.is_up_to_date(@tiler())
+
+// What the map was made with.
+internal spec fn TileMap.rules(self) -> RuleSet { @choices.rules }
+
+internal spec fn TileMap.seed(self) -> u64 { @choices.seed }
+
+internal spec fn TileMap.frame(self) -> Frame { @planes.frame }
+
+internal spec fn TileMap.spot(self, x: Int, y: Int) -> Spot { Spot { planes: @planes, x, y } }
+
+// What `row` returns for a cell.
+internal spec fn TileMap.tile(self, x: Int, y: Int) -> Choice? { @layer.choice(@choices.all, x, y) }
 
 pub type MapError = wrong_cell_count(Int) | unknown_terrain(Terrain)
 
@@ -42,6 +61,22 @@ pub fn TileMap.new(
   outside: Outside = :nearest,
   seed: u64 = 0,
 ) -> TileMap fails MapError {
+  claim succeeds
+    == (cells.size == width * height
+      and (every terrain in cells { terrain < rules.palette.count() })
+      and not (outside is :terrain(beyond) and beyond >= rules.palette.count()))
+  claim if succeeds {
+    identical(result.rules(), rules)
+      and result.seed() == seed
+      and result.frame() == Frame { width, height, outside }
+  }
+
+  claim if succeeds {
+    every y in 0..height {
+      every x in 0..width { result.spot(x, y).terrain() == cells[y * width + x] }
+    }
+  }
+
   count = rules.palette.count()
   if cells.size != width * height { fail :wrong_cell_count(cells.size) }
   if outside is :terrain(terrain) and terrain >= count {
@@ -52,6 +87,7 @@ pub fn TileMap.new(
     fail :unknown_terrain(highest_unknown(cells, count) else panic("the planes found one"))
   }
 
+  prove every terrain in cells { terrain < count } by { cells_exist(planes, cells) }
   (matcher, choices) = (Matcher(rules), Choices(rules, seed))
   layer = Layer(Tiler { planes, matcher, choices, layout: Layout(planes.frame, choices) })
   TileMap { space: matcher.workspace(), planes, matcher, choices, layer, reach: rules.reach }
@@ -68,6 +104,7 @@ pub fn TileMap.height(self) -> Side { @planes.frame.height }
 
 pub fn TileMap.terrain_at(self, x: Int, y: Int) -> Terrain {
   require 0 <= x < @width(), 0 <= y < @height()
+  claim result == @spot(x, y).terrain()
 
   @planes.terrain_at(x, y)
 }
@@ -75,25 +112,71 @@ pub fn TileMap.terrain_at(self, x: Int, y: Int) -> Terrain {
 // Returns the tiles of a row. A cell that no rule matches gets none.
 pub fn TileMap.row(self, y: Int) -> List<Choice?> {
   require 0 <= y < @height()
+  claim result.size == @width() and every x, tile in result { tile == @tile(x, y) }
 
   var tiles = List<Choice?>()
   tiles.reserve_exact(@width())
-  @layer.read_row(y, @width(), @choices.all, (_, tile) => tiles.push(tile))
+  @layer.read_row(y, @width(), @choices.all, (x, tile) => {
+    invariant tiles.size == x and every done in 0..x { tiles[done] == @tile(done, y) }
+
+    tiles.push(tile)
+  })
+
   tiles
 }
 
 // Does the same as `row`, into memory that the caller already has.
 pub fn TileMap.write_row(self, y: Int, edit tiles: [Choice?]) {
   require 0 <= y < @height(), tiles.size == @width()
+  claim every x, tile in tiles { tile == @tile(x, y) }
 
-  @layer.read_row(y, tiles.size, @choices.all, (x, tile) => { tiles[x] = tile })
+  @layer.read_row(y, tiles.size, @choices.all, (x, tile) => {
+    invariant every done in 0..min(x, tiles.size) { tiles[done] == @tile(done, y) }
+
+    tiles[x] = tile
+  })
 }
 
 // Paints the dabs in order, and returns the cells whose choice is now different, in reading order.
 // Whatever falls outside the map is left out.
 pub fn TileMap.paint(edit self, stroke: [Dab]) -> List<Change> fails MapError {
+  spec before = old self
+  spec frame = before.frame()
+
   claim fails == stroke.any(dab => dab.terrain >= old @planes.terrain_count)
   claim if fails { identical(self, old self) }
+  claim identical(@rules(), before.rules()) and @seed() == before.seed() and @frame() == frame
+
+  // Each cell gets the terrain of the last dab that has it, if any does.
+  claim if succeeds {
+    every y in 0..frame.height {
+      every x in 0..frame.width {
+        @spot(x, y).terrain() == painted(stroke, frame, before.spot(x, y).terrain(), x, y)
+      }
+    }
+  }
+
+  // Each cell whose choice changed is reported once, with its new choice, and no other cell is.
+  claim if succeeds {
+    are_in_reading_order(result)
+      and (every change in result {
+        frame.has(change.x, change.y) and change.choice == @tile(change.x, change.y)
+      })
+      and every y in 0..frame.height {
+        every x in 0..frame.width {
+          has_change(result, x, y) == (@tile(x, y) != before.tile(x, y))
+        }
+      }
+  }
+
+  // A cell keeps its tile, and so its variant, unless something changes as far as the rules look.
+  claim every y in 0..frame.height {
+    every x in 0..frame.width {
+      if looks_the_same(before.planes, @planes, @rules().reach, x, y) {
+        @tile(x, y) == before.tile(x, y)
+      }
+    }
+  }
 
   if stroke.first_where(dab => dab.terrain >= @planes.terrain_count) is some(bad) {
     fail :unknown_terrain(bad.terrain)
@@ -101,5 +184,32 @@ pub fn TileMap.paint(edit self, stroke: [Dab]) -> List<Change> fails MapError {
 
   regions = strokes.paint(edit @planes, stroke, @reach)
   tiler = Tiler { planes: @planes, matcher: @matcher, choices: @choices, layout: @layer.layout }
-  @layer.repaint(tiler, regions, edit @space)
+  prove every y in 0..frame.height {
+    every x in 0..frame.width {
+      if looks_the_same(before.planes, @planes, @reach, x, y) {
+        tiler.due(x, y) == before.tiler().due(x, y)
+      }
+    }
+  } by {
+    same_view_same_winner(@choices.rules, before.planes, @planes, x, y)
+  }
+
+  prove every y in 0..frame.height {
+    every x in 0..frame.width {
+      @planes.seen(x, y) == painted(stroke, frame, before.planes.seen(x, y), x, y)
+    }
+  } by {
+    strokes.painted_at(@planes, before.planes, stroke, x, y)
+  }
+
+  changes = @layer.repaint(tiler, regions, edit @space)
+  prove every y in 0..frame.height {
+    every x in 0..frame.width {
+      (@tile(x, y) == before.tile(x, y)) == (@layer.number(x, y) == before.layer.number(x, y))
+    }
+  } by {
+    numbers_tell_tiles_apart(before, self, x, y)
+  }
+
+  changes
 }

@@ -1,0 +1,63 @@
+// Why a stroke leaves every tile up to date.
+
+part of tile_map
+
+spec fn TileMap.tiler(self) -> Tiler {
+  Tiler { planes: @planes, matcher: @matcher, choices: @choices, layout: @layer.layout }
+}
+
+proof fn cells_exist(loaded: Planes, cells: [Terrain]) {
+  spec frame = loaded.frame
+
+  require loaded.is_sound(), cells.size == frame.width * frame.height
+  require every y in 0..frame.height {
+    every x in 0..frame.width { loaded.seen(x, y) == cells[y * frame.width + x] }
+  }
+
+  claim every at in 0..cells.size { cells[at] < loaded.terrain_count } by {
+    (x, y) = (at % frame.width, at / frame.width)
+    prove y < frame.height and loaded.seen(x, y) == cells[at]
+    planes.seen_terrain_exists(loaded, x, y)
+  }
+}
+
+proof fn same_view_same_winner(set: RuleSet, a: Planes, b: Planes, x: Int, y: Int) {
+  spec one = Spot { planes: a, x, y }
+  spec other = Spot { planes: b, x, y }
+
+  claim if looks_the_same(a, b, set.reach, x, y) { set.winner(one) == set.winner(other) }
+
+  if looks_the_same(a, b, set.reach, x, y) {
+    prove every candidate in set.candidates {
+      candidate.pattern.matches(one) == candidate.pattern.matches(other)
+    }
+  }
+}
+
+// Two winners never give a cell the same choice, since each has its own rule and orientation.
+proof fn choices_differ(listed: Choices, a: Int, b: Int, x: Int, y: Int) {
+  require 0 <= a <= listed.rules.candidates.size, 0 <= b <= listed.rules.candidates.size
+  claim 0 <= listed.number(a, x, y) < listed.all.size
+    and 0 <= listed.number(b, x, y) < listed.all.size
+  claim a == b or listed.all[listed.number(a, x, y)] != listed.all[listed.number(b, x, y)]
+
+  choices.number_is_listed(listed, a, x, y)
+  choices.number_is_listed(listed, b, x, y)
+}
+
+// The number that's kept for a cell is its winner's.
+proof fn number_is_winners(map: TileMap, x: Int, y: Int) {
+  require map.frame().has(x, y)
+  claim map.layer.number(x, y) == map.choices.number(map.rules().winner(map.spot(x, y)), x, y)
+
+  unfold map.tiler().due(x, y)
+}
+
+proof fn numbers_tell_tiles_apart(a: TileMap, b: TileMap, x: Int, y: Int) {
+  require identical(a.choices, b.choices), a.frame().has(x, y), b.frame().has(x, y)
+  claim (a.tile(x, y) == b.tile(x, y)) == (a.layer.number(x, y) == b.layer.number(x, y))
+
+  number_is_winners(a, x, y)
+  number_is_winners(b, x, y)
+  choices_differ(a.choices, a.rules().winner(a.spot(x, y)), a.rules().winner(b.spot(x, y)), x, y)
+}
