@@ -106,6 +106,16 @@ pub spec fn Planes.seen(self, x: Int, y: Int) -> Terrain {
   owner.shown(v % patch.height + margin, u % patch.width + margin)
 }
 
+// Beyond the edge, patterns see the terrain that the caller chose, or else the nearest cell.
+pub proof fn seen_beyond_the_edge(planes: Planes, x: Int, y: Int) {
+  spec frame = planes.frame
+
+  require frame.has(0, 0)
+
+  claim planes.seen(x, y)
+    == (frame.beyond(x, y) else planes.seen(nearest(x, frame.width), nearest(y, frame.height)))
+}
+
 // Each patch's margin repeats the cells around it, and it has only the rules' terrains.
 pub spec fn Planes.is_sound(self) -> Bool {
   opaque

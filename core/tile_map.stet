@@ -213,3 +213,59 @@ pub fn TileMap.paint(edit self, stroke: [Dab]) -> List<Change> fails MapError {
 
   changes
 }
+
+// Rule 1. Each cell gets the highest-priority rule that matches it, turned the way that it matched,
+// and the variant for its position. It gets no tile only if no rule matches.
+internal proof fn each_cell_gets_its_best_rule(map: TileMap, x: Int, y: Int) {
+  spec set = map.rules()
+
+  require 0 <= x < map.width(), 0 <= y < map.height()
+
+  claim if map.tile(x, y) is some(choice) {
+    set.is_best(choice.rule, choice.orientation, map.spot(x, y))
+      and choice.tile
+        == set.rules[choice.rule].tiles[
+          variant_at(map.seed(), x, y, set.rules[choice.rule].tiles.size)
+        ]
+  } else {
+    set.has_no_match(map.spot(x, y))
+  }
+
+  number_is_winners(map, x, y)
+  choices.number_is_listed(map.choices, set.winner(map.spot(x, y)), x, y)
+  rules.winner_is_best(set, map.spot(x, y))
+}
+
+// Rule 2. However a map has been painted, loading its cells afresh gives the same rows.
+internal proof fn rebuilding_gives_the_same_tiles(map: TileMap, cells: [Terrain], y: Int) {
+  spec frame = map.frame()
+
+  require 0 <= y < frame.height, cells.size == frame.width * frame.height
+  require every v in 0..frame.height {
+    every u in 0..frame.width { cells[v * frame.width + u] == map.spot(u, v).terrain() }
+  }
+
+  claim if TileMap(
+    map.rules(),
+    frame.width,
+    frame.height,
+    cells,
+    frame.outside,
+    map.seed(),
+  ) returns rebuilt {
+    every x in 0..frame.width { rebuilt.tile(x, y) == map.tile(x, y) }
+  }
+
+  if TileMap(
+    map.rules(),
+    frame.width,
+    frame.height,
+    cells,
+    frame.outside,
+    map.seed(),
+  ) returns rebuilt {
+    prove every x in 0..frame.width { rebuilt.tile(x, y) == map.tile(x, y) } by {
+      same_cells_same_tile(map, rebuilt, x, y)
+    }
+  }
+}

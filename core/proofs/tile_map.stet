@@ -61,3 +61,27 @@ proof fn numbers_tell_tiles_apart(a: TileMap, b: TileMap, x: Int, y: Int) {
   number_is_winners(b, x, y)
   choices_differ(a.choices, a.rules().winner(a.spot(x, y)), a.rules().winner(b.spot(x, y)), x, y)
 }
+
+proof fn same_cells_same_tile(a: TileMap, b: TileMap, x: Int, y: Int) {
+  spec frame = a.frame()
+
+  require b.frame() == frame, identical(a.rules(), b.rules()), a.seed() == b.seed(), frame.has(x, y)
+  require every v in 0..frame.height {
+    every u in 0..frame.width { a.planes.seen(u, v) == b.planes.seen(u, v) }
+  }
+
+  claim a.tile(x, y) == b.tile(x, y)
+
+  prove every v in y - a.reach..=y + a.reach {
+    every u in x - a.reach..=x + a.reach { a.planes.seen(u, v) == b.planes.seen(u, v) }
+  } by {
+    planes.seen_beyond_the_edge(a.planes, u, v)
+    planes.seen_beyond_the_edge(b.planes, u, v)
+  }
+
+  same_view_same_winner(a.rules(), a.planes, b.planes, x, y)
+  number_is_winners(a, x, y)
+  number_is_winners(b, x, y)
+  choices.number_is_listed(a.choices, a.rules().winner(a.spot(x, y)), x, y)
+  choices.number_is_listed(b.choices, a.rules().winner(a.spot(x, y)), x, y)
+}
