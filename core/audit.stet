@@ -3,7 +3,9 @@
 // Both are the same search, for each terrain in the middle. A candidate can win if it matches
 // something that those before it don't, and a gap is something that none of them match.
 
-import ./cover { Ring, find_uncovered }
+part proofs/audit
+
+import ./cover { Neighbors, Ring, find_uncovered, is_covered }
 import ./orientation { Offset }
 import ./palette { Palette }
 import ./pattern { Pattern }
@@ -62,10 +64,59 @@ pub Audit is Shown {
   }
 }
 
-// A three-by-three candidate.
+// A cell's terrain, and those of the eight around it.
+pub spec data Neighborhood { center: Terrain, neighbors: Neighbors }
+
+pub spec fn Neighborhood.exists(self, rules: RuleSet) -> Bool {
+  @center < rules.palette.count()
+    and every terrain in @neighbors { terrain < rules.palette.count() }
+}
+
+// Says whether a candidate fits in three by three, and matches a neighborhood.
+pub spec fn Neighborhood.is_matched_by(self, pattern: Pattern) -> Bool {
+  opaque
+
+  pattern.is_within(1) and pattern.center.has(@center) and every need in pattern.neighbors {
+    every i in 0..8 {
+      if around[i] == need.at { need.accepts.has(@neighbors[i]) }
+    }
+  }
+}
+
+// None of the first `count` candidates matches it.
+pub spec fn Neighborhood.gets_past(self, rules: RuleSet, count: Int) -> Bool {
+  every i in 0..min(count, rules.candidates.size) {
+    not @is_matched_by(rules.candidates[i].pattern)
+  }
+}
+
+pub spec fn Neighborhood.is_uncovered(self, rules: RuleSet) -> Bool {
+  @exists(rules) and @gets_past(rules, rules.candidates.size)
+}
+
+// One of the rule's candidates is the first to match it.
+pub spec fn Neighborhood.is_won_by(self, rules: RuleSet, rule: Int) -> Bool {
+  @exists(rules) and any i, candidate in rules.candidates {
+    candidate.rule == rule and @is_matched_by(candidate.pattern) and @gets_past(rules, i)
+  }
+}
+
+pub spec fn can_win(rules: RuleSet, rule: Int) -> Bool {
+  opaque
+
+  any hood: Neighborhood { hood.is_won_by(rules, rule) }
+}
+
+pub spec fn is_small(rules: RuleSet, rule: Int) -> Bool {
+  rules.written.get(rule) is some(each) and each.pattern.is_within(1)
+}
+
+// A candidate. One that's larger than three by three has no terrain in its middle.
 data Entry<n> { rule: Size, center: TerrainSet, ring: Ring<n> }
 
 pub fn audit(rules: RuleSet, max_gaps_per_terrain: Size) -> Audit {
+  claim result.has_right_verdicts(rules)
+
   if rules.palette.count() <= 64 {
     audit_in<1>(rules, max_gaps_per_terrain)
   } else {
@@ -73,51 +124,179 @@ pub fn audit(rules: RuleSet, max_gaps_per_terrain: Size) -> Audit {
   }
 }
 
+// Rule 6. A rule is called unreachable exactly when it's three by three and wins no neighborhood.
+pub spec fn Audit.has_right_verdicts(self, rules: RuleSet) -> Bool {
+  are_verdicts(@unreachable, @not_audited, rules, rules.rules.size)
+}
+
+pub spec fn are_verdicts(
+  unreachable: [Unreachable],
+  not_audited: [RuleRef],
+  rules: RuleSet,
+  count: Int,
+) -> Bool {
+  (every each in unreachable { each.rule.index < count })
+    and (every each in not_audited { each.index < count })
+    and every rule in 0..count {
+      (any each in unreachable { each.rule.index == rule })
+          == (is_small(rules, rule) and not can_win(rules, rule))
+        and (any each in not_audited { each.index == rule }) == not is_small(rules, rule)
+    }
+}
+
 // A set of terrains fits in n words.
 fn audit_in<n>(rules: RuleSet, max_gaps_per_terrain: Size) -> Audit {
-  anything = rules.palette.all()
-  var entries = List<Entry<n>>(), is_audited = List.filled(rules.rules.size, false)
-  entries.reserve_exact(rules.candidates.size)
-  for candidate in rules.candidates {
-    if candidate.pattern.reach() > 1 { continue }
-    ring = ring_of<n>(candidate.pattern, anything)
-    entries.push(Entry { rule: candidate.rule, center: candidate.pattern.center, ring })
-    is_audited[candidate.rule] = true
-  }
+  proved require rules.palette.count() <= 64 * n
+  claim result.has_right_verdicts(rules)
 
+  var is_audited = List.filled(rules.rules.size, false)
+  var has_won = List.filled(rules.rules.size, false)
+  entries = entries_of<n>(rules, edit is_audited)
   var report = Audit { gaps: [], has_more_gaps: false, unreachable: [], not_audited: [] }
-  var can_win = List.filled(rules.rules.size, false)
   var rings = List<Ring<n>>()
-  for terrain in anything.list() {
-    rings.clear()
-    for entry in entries {
-      if not entry.center.has(terrain) { continue }
-      can_win[entry.rule] = can_win[entry.rule] or find_uncovered(entry.ring, rings) is not none
-      rings.push(entry.ring)
-    }
+  for terrain in 0..rules.palette.count() {
+    invariant has_won.size == rules.rules.size
+    invariant every rule, won in has_won { won == wins_below(rules, rule, terrain) }
 
-    report.add_gaps(terrain, rings, rules.palette, max_gaps_per_terrain)
+    try_entries(entries, u8(terrain), edit rings, edit has_won, proof_only(rules))
+    report.add_gaps(u8(terrain), rings, rules.palette, max_gaps_per_terrain)
   }
 
-  for index in 0..rules.rules.size {
-    if not is_audited[index] {
-      report.not_audited.push(refer(rules, index))
-    } else if not can_win[index] {
-      hidden_by = earlier_overlaps(entries, index).map(other => refer(rules, other))
-      report.unreachable.push(Unreachable { rule: refer(rules, index), hidden_by })
-    }
+  prove every rule in 0..has_won.size {
+    wins_below(rules, rule, rules.palette.count()) == can_win(rules, rule)
+  } by {
+    wins_some_terrain(rules, rule)
   }
 
+  (report.unreachable, report.not_audited) = verdicts(rules, entries, is_audited, has_won)
   report
+}
+
+// Also marks the rules that fit in three by three.
+fn entries_of<n>(rules: RuleSet, edit is_audited: [Bool]) -> List<Entry<n>> {
+  proved require rules.palette.count() <= 64 * n
+  proved require is_audited.size == rules.rules.size and every audited in is_audited { not audited }
+  claim stand_for(result, rules) and result.size == rules.candidates.size
+  claim every rule, audited in is_audited { audited == is_small(rules, rule) }
+
+  anything = rules.palette.all()
+  var entries = List<Entry<n>>()
+  entries.reserve_exact(rules.candidates.size)
+  for done, candidate in rules.candidates {
+    invariant entries.size == done and stand_for(entries, rules)
+    invariant every rule, audited in is_audited {
+      audited == (is_small(rules, rule) and any i in 0..done { rules.candidates[i].rule == rule })
+    }
+
+    proof small_like_its_rule(rules, done)
+    if candidate.pattern.reach() > 1 {
+      entries.push(Entry {
+        rule: candidate.rule,
+        center: TerrainSet.empty(),
+        ring: Ring<n>.all(anything),
+      })
+    } else {
+      ring = ring_of<n>(candidate.pattern, anything, proof_only(rules))
+      entries.push(Entry { rule: candidate.rule, center: candidate.pattern.center, ring })
+      is_audited[candidate.rule] = true
+    }
+
+    prove entries[done].stands_for(candidate.pattern, rules)
+  }
+
+  prove every rule in 0..rules.rules.size {
+    any candidate in rules.candidates { candidate.rule == rule }
+  } by {
+    rule_has_a_candidate(rules, rule)
+  }
+
+  entries
+}
+
+// Marks the rules that can win a cell of this terrain, and leaves the rings of all that accept it.
+fn try_entries<n>(
+  entries: [Entry<n>],
+  terrain: Terrain,
+  edit rings: List<Ring<n>>,
+  edit has_won: [Bool],
+  rules: ProofOnly<RuleSet>,
+) {
+  proved require stand_for(entries, rules)
+    and entries.size == rules.candidates.size
+    and terrain < rules.palette.count()
+  claim cover_like(rings, terrain, rules, entries.size)
+  claim every rule, won in has_won {
+    won == ((old has_won)[rule] or wins_terrain(rules, rule, terrain))
+  }
+
+  rings.clear()
+  for done, entry in entries {
+    invariant cover_like(rings, terrain, rules, done)
+    invariant every rule, won in has_won {
+      won
+        == ((old has_won)[rule] or any i in 0..done {
+          entries[i].rule == rule and is_first_somewhere(rules, i, terrain)
+        })
+    }
+
+    proof entry_is_tried(entry, rings, terrain, rules, done)
+    if not entry.center.has(terrain) { continue }
+    has_won[entry.rule] = has_won[entry.rule] or find_uncovered(entry.ring, rings) is not none
+    rings.push(entry.ring)
+  }
+}
+
+fn verdicts<n>(
+  rules: RuleSet,
+  entries: [Entry<n>],
+  is_audited: [Bool],
+  has_won: [Bool],
+) -> (List<Unreachable>, List<RuleRef>) {
+  proved require every rule, audited in is_audited { audited == is_small(rules, rule) }
+  proved require every rule, won in has_won { won == can_win(rules, rule) }
+  claim are_verdicts(result.0, result.1, rules, rules.rules.size)
+
+  var unreachable = List<Unreachable>(), not_audited = List<RuleRef>()
+  for index in 0..rules.rules.size {
+    invariant are_verdicts(unreachable, not_audited, rules, index)
+
+    if not is_audited[index] {
+      not_audited.push(refer(rules, index))
+    } else if not has_won[index] {
+      hidden_by = earlier_overlaps(entries, index).map(other => refer(rules, other))
+      unreachable.push(Unreachable { rule: refer(rules, index), hidden_by })
+    }
+  }
+
+  (unreachable, not_audited)
 }
 
 fn refer(rules: RuleSet, index: Size) -> RuleRef {
   RuleRef { index, name: rules.rules[index].name }
 }
 
-fn ring_of<n>(pattern: Pattern, anything: TerrainSet) -> Ring<n> {
+fn ring_of<n>(pattern: Pattern, anything: TerrainSet, rules: ProofOnly<RuleSet>) -> Ring<n> {
+  spec count = rules.palette.count()
+
+  proved require count <= 64 * n and anything == rules.palette.all()
+  proved require pattern.is_within(1) and pattern.is_well_formed(count)
+  claim Entry { rule: 0, center: pattern.center, ring: result }.stands_for(pattern, rules)
+
   var ring = Ring<n>.all(anything)
-  for need in pattern.neighbors {
+  for done, need in pattern.neighbors {
+    invariant every i in 0..8 {
+      every t: Terrain {
+        ring.has(i, t)
+          == (t < count and every j in 0..done {
+            if around[i] == pattern.neighbors[j].at { pattern.neighbors[j].accepts.has(t) }
+          })
+      }
+    }
+
+    prove every i in 0..8 {
+      (around[i] == need.at) == (i == place_in_ring[4 + 3 * need.at.y + need.at.x])
+    }
+
     ring.put(place_in_ring[4 + 3 * need.at.y + need.at.x], need.accepts)
   }
 

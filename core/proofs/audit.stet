@@ -1,0 +1,99 @@
+// Why searching rings answers questions about the rules' own patterns.
+
+part of audit
+
+spec fn Entry.stands_for(self, pattern: Pattern, rules: RuleSet) -> Bool {
+  every hood: Neighborhood {
+    if hood.center < rules.palette.count() {
+      (@center.has(hood.center) and @ring.allows(hood.neighbors))
+        == (hood.exists(rules) and hood.is_matched_by(pattern))
+    }
+  }
+}
+
+spec fn stand_for<n>(entries: [Entry<n>], rules: RuleSet) -> Bool {
+  entries.size <= rules.candidates.size and every i, entry in entries {
+    entry.rule == rules.candidates[i].rule and entry.stands_for(rules.candidates[i].pattern, rules)
+  }
+}
+
+proof fn small_like_its_rule(rules: RuleSet, i: Int) {
+  require 0 <= i < rules.candidates.size
+  claim rules.candidates[i].pattern.is_within(1) == is_small(rules, rules.candidates[i].rule)
+
+  candidate = rules.candidates[i]
+  unfold candidate.pattern.is_turned(rules.written[candidate.rule].pattern, candidate.orientation)
+}
+
+proof fn rule_has_a_candidate(rules: RuleSet, rule: Int) {
+  require 0 <= rule < rules.rules.size
+  claim any candidate in rules.candidates { candidate.rule == rule }
+
+  prove rules.written[rule].symmetry.allows(:upright)
+}
+
+// The rings cover what the first `count` candidates do, around one terrain.
+spec fn cover_like<n>(rings: [Ring<n>], center: Terrain, rules: RuleSet, count: Int) -> Bool {
+  opaque
+
+  every neighbors: Neighbors {
+    hood = Neighborhood { center, neighbors }
+    is_covered(rings, neighbors) == (hood.exists(rules) and not hood.gets_past(rules, count))
+  }
+}
+
+spec fn is_first_somewhere(rules: RuleSet, i: Int, center: Terrain) -> Bool {
+  opaque
+
+  rules.candidates.get(i) is some(candidate) and any neighbors: Neighbors {
+    hood = Neighborhood { center, neighbors }
+    hood.exists(rules) and hood.is_matched_by(candidate.pattern) and hood.gets_past(rules, i)
+  }
+}
+
+spec fn wins_terrain(rules: RuleSet, rule: Int, center: Terrain) -> Bool {
+  any i, candidate in rules.candidates {
+    candidate.rule == rule and is_first_somewhere(rules, i, center)
+  }
+}
+
+spec fn wins_below(rules: RuleSet, rule: Int, end: Int) -> Bool {
+  any center: Terrain { center < end and wins_terrain(rules, rule, center) }
+}
+
+proof fn entry_is_tried<n>(
+  entry: Entry<n>,
+  rings: [Ring<n>],
+  center: Terrain,
+  rules: RuleSet,
+  i: Int,
+) {
+  require 0 <= i < rules.candidates.size, center < rules.palette.count()
+  require entry.stands_for(rules.candidates[i].pattern, rules), cover_like(rings, center, rules, i)
+  claim cover_like(
+    if entry.center.has(center) { rings + [entry.ring] } else { rings },
+    center,
+    rules,
+    i + 1,
+  )
+  claim is_first_somewhere(rules, i, center)
+    == (entry.center.has(center) and any neighbors: Neighbors {
+      entry.ring.allows(neighbors) and not is_covered(rings, neighbors)
+    })
+
+  prove every neighbors: Neighbors {
+    hood = Neighborhood { center, neighbors }
+    (entry.center.has(center) and entry.ring.allows(neighbors))
+      == (hood.exists(rules) and hood.is_matched_by(rules.candidates[i].pattern))
+  }
+}
+
+proof fn wins_some_terrain(rules: RuleSet, rule: Int) {
+  claim wins_below(rules, rule, rules.palette.count()) == can_win(rules, rule)
+
+  prove every hood: Neighborhood {
+    if hood.is_won_by(rules, rule) { wins_terrain(rules, rule, hood.center) }
+  } by {
+    prove hood == Neighborhood { center: hood.center, neighbors: hood.neighbors }
+  }
+}
