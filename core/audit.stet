@@ -65,15 +65,15 @@ pub Audit is Shown {
 }
 
 // A cell's terrain, and those of the eight around it.
-pub spec data Neighborhood { center: Terrain, neighbors: Neighbors }
+spec data Neighborhood { center: Terrain, neighbors: Neighbors }
 
-pub spec fn Neighborhood.exists(self, rules: RuleSet) -> Bool {
+spec fn Neighborhood.exists(self, rules: RuleSet) -> Bool {
   @center < rules.palette.count()
     and every terrain in @neighbors { terrain < rules.palette.count() }
 }
 
 // Says whether a candidate fits in three by three, and matches a neighborhood.
-pub spec fn Neighborhood.is_matched_by(self, pattern: Pattern) -> Bool {
+spec fn Neighborhood.is_matched_by(self, pattern: Pattern) -> Bool {
   opaque
 
   pattern.is_within(1) and pattern.center.has(@center) and every need in pattern.neighbors {
@@ -84,31 +84,75 @@ pub spec fn Neighborhood.is_matched_by(self, pattern: Pattern) -> Bool {
 }
 
 // None of the first `count` candidates matches it.
-pub spec fn Neighborhood.gets_past(self, rules: RuleSet, count: Int) -> Bool {
+spec fn Neighborhood.gets_past(self, rules: RuleSet, count: Int) -> Bool {
   every i in 0..min(count, rules.candidates.size) {
     not @is_matched_by(rules.candidates[i].pattern)
   }
 }
 
-pub spec fn Neighborhood.is_uncovered(self, rules: RuleSet) -> Bool {
+spec fn Neighborhood.is_uncovered(self, rules: RuleSet) -> Bool {
   @exists(rules) and @gets_past(rules, rules.candidates.size)
 }
 
 // One of the rule's candidates is the first to match it.
-pub spec fn Neighborhood.is_won_by(self, rules: RuleSet, rule: Int) -> Bool {
+spec fn Neighborhood.is_won_by(self, rules: RuleSet, rule: Int) -> Bool {
   @exists(rules) and any i, candidate in rules.candidates {
     candidate.rule == rule and @is_matched_by(candidate.pattern) and @gets_past(rules, i)
   }
 }
 
-pub spec fn can_win(rules: RuleSet, rule: Int) -> Bool {
+spec fn can_win(rules: RuleSet, rule: Int) -> Bool {
   opaque
 
   any hood: Neighborhood { hood.is_won_by(rules, rule) }
 }
 
-pub spec fn is_small(rules: RuleSet, rule: Int) -> Bool {
+spec fn is_small(rules: RuleSet, rule: Int) -> Bool {
   rules.written.get(rule) is some(each) and each.pattern.is_within(1)
+}
+
+// A gap before it's written as text: a terrain, and the terrains that each neighbor can have.
+data Hole { center: Terrain, sets: [TerrainSet; 8] }
+
+spec data Holes { list: List<Hole> }
+
+spec fn Hole.has(self, hood: Neighborhood) -> Bool {
+  hood.center == @center and every i in 0..8 { @sets[i].has(hood.neighbors[i]) }
+}
+
+spec fn Neighborhood.is_in(self, holes: [Hole]) -> Bool {
+  any hole in holes { hole.has(self) }
+}
+
+spec fn Neighborhood.is_left_out(self, holes: [Hole], rules: RuleSet) -> Bool {
+  @is_uncovered(rules) and not @is_in(holes)
+}
+
+spec fn Gap.neighborhood(self) -> Neighborhood {
+  e = @example
+  Neighborhood { center: e[4], neighbors: [e[1], e[2], e[5], e[8], e[7], e[6], e[3], e[0]] }
+}
+
+// The gap is the hole's text, with an example from it, and no rule covers any of the hole.
+spec fn Gap.describes(self, hole: Hole, rules: RuleSet) -> Bool {
+  opaque
+
+  (hole.pattern(rules.palette) returns _ and hole.pattern(rules.palette) == @pattern)
+    and @terrain == hole.center
+    and hole.has(@neighborhood())
+    and every hood: Neighborhood {
+      if hole.has(hood) { hood.is_uncovered(rules) }
+    }
+}
+
+spec fn are_described(gaps: [Gap], holes: [Hole], rules: RuleSet) -> Bool {
+  gaps.size == holes.size and every i, gap in gaps { gap.describes(holes[i], rules) }
+}
+
+// Rule 5. Each gap is real, and the report says that there are more exactly when it left one out.
+spec fn Audit.has_gaps(self, holes: [Hole], rules: RuleSet) -> Bool {
+  are_described(@gaps, holes, rules)
+    and @has_more_gaps == any hood: Neighborhood { hood.is_left_out(holes, rules) }
 }
 
 // A candidate. One that's larger than three by three has no terrain in its middle.
@@ -116,6 +160,7 @@ data Entry<n> { rule: Size, center: TerrainSet, ring: Ring<n> }
 
 pub fn audit(rules: RuleSet, max_gaps_per_terrain: Size) -> Audit {
   claim result.has_right_verdicts(rules)
+  claim any holes: Holes { result.has_gaps(holes.list, rules) }
 
   if rules.palette.count() <= 64 {
     audit_in<1>(rules, max_gaps_per_terrain)
@@ -125,11 +170,11 @@ pub fn audit(rules: RuleSet, max_gaps_per_terrain: Size) -> Audit {
 }
 
 // Rule 6. A rule is called unreachable exactly when it's three by three and wins no neighborhood.
-pub spec fn Audit.has_right_verdicts(self, rules: RuleSet) -> Bool {
+spec fn Audit.has_right_verdicts(self, rules: RuleSet) -> Bool {
   are_verdicts(@unreachable, @not_audited, rules, rules.rules.size)
 }
 
-pub spec fn are_verdicts(
+spec fn are_verdicts(
   unreachable: [Unreachable],
   not_audited: [RuleRef],
   rules: RuleSet,
@@ -148,18 +193,20 @@ pub spec fn are_verdicts(
 fn audit_in<n>(rules: RuleSet, max_gaps_per_terrain: Size) -> Audit {
   proved require rules.palette.count() <= 64 * n
   claim result.has_right_verdicts(rules)
+  claim any holes: Holes { result.has_gaps(holes.list, rules) }
 
   var is_audited = List.filled(rules.rules.size, false)
   var has_won = List.filled(rules.rules.size, false)
   entries = entries_of<n>(rules, edit is_audited)
   var report = Audit { gaps: [], has_more_gaps: false, unreachable: [], not_audited: [] }
-  var rings = List<Ring<n>>()
+  var rings = List<Ring<n>>(), holes: ProofOnly<List<Hole>> = proof_only([])
   for terrain in 0..rules.palette.count() {
     invariant has_won.size == rules.rules.size
+    invariant report.has_gaps_below(holes, rules, terrain)
     invariant every rule, won in has_won { won == wins_below(rules, rule, terrain) }
 
     try_entries(entries, u8(terrain), edit rings, edit has_won, proof_only(rules))
-    report.add_gaps(u8(terrain), rings, rules.palette, max_gaps_per_terrain)
+    holes = report.add_gaps(u8(terrain), rings, rules, max_gaps_per_terrain, holes)
   }
 
   prove every rule in 0..has_won.size {
@@ -169,6 +216,7 @@ fn audit_in<n>(rules: RuleSet, max_gaps_per_terrain: Size) -> Audit {
   }
 
   (report.unreachable, report.not_audited) = verdicts(rules, entries, is_audited, has_won)
+  prove report.has_gaps(Holes { list: holes }.list, rules)
   report
 }
 
@@ -303,33 +351,96 @@ fn ring_of<n>(pattern: Pattern, anything: TerrainSet, rules: ProofOnly<RuleSet>)
   ring
 }
 
-// Lists what the rings leave uncovered around one terrain.
-fn Audit.add_gaps<n>(edit self, terrain: Terrain, rings: [Ring<n>], palette: Palette, limit: Size) {
-  anything = palette.all()
+// Lists what the rings leave uncovered around one terrain. Proofs get the gaps' holes back.
+fn Audit.add_gaps<n>(
+  edit self,
+  terrain: Terrain,
+  rings: [Ring<n>],
+  rules: RuleSet,
+  limit: Size,
+  earlier: ProofOnly<List<Hole>>,
+) -> ProofOnly<List<Hole>> {
+  spec count = rules.palette.count()
+
+  proved require terrain < count <= 64 * n
+    and cover_like(rings, terrain, rules, rules.candidates.size)
+  proved require @has_gaps_below(earlier, rules, terrain)
+  claim @has_gaps_below(result, rules, terrain + 1)
+
+  anything = rules.palette.all()
 
   // A gap that's listed counts as covered, so that each search finds a new one.
   var covers = copy rings
+  spec var holes = earlier
   while find_uncovered(Ring<n>.all(anything), covers) is some(example) {
+    invariant @has_more_gaps == old @has_more_gaps and are_described(@gaps, holes, rules)
+    invariant earlier.is_prefix_of(holes)
+      and every i in earlier.size..holes.size { holes[i].center == terrain }
+    invariant every neighbors: Neighbors {
+      is_covered(covers, neighbors)
+        == (is_covered(rings, neighbors)
+          or Neighborhood { center: terrain, neighbors }.is_in(holes))
+    }
+
+    prove Neighborhood { center: terrain, neighbors: example }.is_uncovered(rules)
     if covers.size - rings.size == limit {
       @has_more_gaps = true
-      return
+      prove Neighborhood { center: terrain, neighbors: example }.is_left_out(holes, rules)
+      return proof_only(holes)
     }
 
     gap = widest_gap(example, rings, anything)
-    @gaps.push(describe_gap(terrain, gap, example, palette))
+    hole = Hole(terrain, gap)
+    proof hole_is_uncovered(hole, gap, rings, rules)
+    @gaps.push(hole.describe(example, rules.palette))
     covers.push(gap)
+    spec holes = holes + [hole]
   }
+
+  prove every hood: Neighborhood {
+    hood.center != terrain or not hood.is_left_out(holes, rules)
+  } by {
+    prove hood == Neighborhood { center: hood.center, neighbors: hood.neighbors }
+  }
+
+  proof_only(holes)
 }
 
 // Grows one uncovered example until no neighbor can accept another terrain without meeting a rule.
 // Corners go first, since they're what an artist most often doesn't care about.
-simd fn widest_gap<n>(example: [Terrain; 8], covers: [Ring<n>], anything: TerrainSet) -> Ring<n> {
+simd fn widest_gap<n>(example: Neighbors, covers: [Ring<n>], anything: TerrainSet) -> Ring<n> {
+  proved require not is_covered(covers, example)
+    and every terrain in example { anything.has(terrain) and terrain < 64 * n }
+  claim is_gap(result, example, covers, anything)
+
   var ring = Ring<n>.all(anything)
-  for i, terrain in example { ring.put(i, TerrainSet.only(terrain)) }
+  for i, terrain in example {
+    invariant every j in 0..i {
+      every t: Terrain { ring.has(j, t) == (t == example[j]) }
+    }
+
+    ring.put(i, TerrainSet.only(terrain))
+  }
 
   for i in [1, 3, 5, 7, 0, 2, 4, 6] {
+    invariant is_gap(ring, example, covers, anything)
+
+    spec before = ring
     ring.put(i, anything)
-    for covered in covers {
+    for done, covered in covers {
+      invariant every j in 0..8 {
+        every t: Terrain {
+          if j != i { ring.has(j, t) == before.has(j, t) }
+        }
+      }
+
+      invariant every t: Terrain {
+        (if before.has(i, t) { ring.has(i, t) }) and (if ring.has(i, t) { anything.has(t) })
+      }
+
+      invariant every j in 0..done { ring.is_apart_from(covers[j]) }
+
+      prove before.is_apart_from(covered)
       if ring.overlaps(covered) { ring.put(i, ring.get(i).without(covered.get(i))) }
     }
   }
@@ -337,21 +448,37 @@ simd fn widest_gap<n>(example: [Terrain; 8], covers: [Ring<n>], anything: Terrai
   ring
 }
 
-fn describe_gap<n>(
-  terrain: Terrain,
-  ring: Ring<n>,
-  neighbors: [Terrain; 8],
-  palette: Palette,
-) -> Gap {
-  var cells = [TerrainSet.only(terrain); 9], example = [terrain; 9]
-  for i, offset in around {
-    at = 4 + 3 * offset.y + offset.x
-    cells[at] = ring.get(i)
-    example[at] = neighbors[i]
+fn Hole.new<n>(center: Terrain, ring: Ring<n>) -> Hole {
+  claim result.center == center and every i in 0..8 {
+    every t: Terrain { result.sets[i].has(t) == ring.has(i, t) }
   }
 
-  rows = cells.chunks(3).map(row => row.map(set => palette.set_text(set)).join(" "))
-  Gap { terrain, pattern: rows.join(" / "), example }
+  var sets = [TerrainSet.empty(); 8]
+  for i in 0..8 {
+    invariant every j in 0..i {
+      every t: Terrain { sets[j].has(t) == ring.has(j, t) }
+    }
+
+    sets[i] = ring.get(i)
+  }
+
+  Hole { center, sets }
+}
+
+fn Hole.describe(self, neighbors: Neighbors, palette: Palette) -> Gap {
+  claim result.terrain == @center
+    and result.neighborhood() == Neighborhood { center: @center, neighbors }
+  claim @pattern(palette) returns _ and @pattern(palette) == result.pattern
+
+  var example = [@center; 9]
+  for i, offset in around { example[4 + 3 * offset.y + offset.x] = neighbors[i] }
+  Gap { terrain: @center, pattern: @pattern(palette), example }
+}
+
+fn Hole.pattern(self, palette: Palette) -> Text {
+  var cells = [TerrainSet.only(@center); 9]
+  for i, offset in around { cells[4 + 3 * offset.y + offset.x] = @sets[i] }
+  cells.chunks(3).map(row => row.map(set => palette.set_text(set)).join(" ")).join(" / ")
 }
 
 // Returns the rules that are tried before this one and match somewhere that it does, in that order.

@@ -97,3 +97,50 @@ proof fn wins_some_terrain(rules: RuleSet, rule: Int) {
     prove hood == Neighborhood { center: hood.center, neighbors: hood.neighbors }
   }
 }
+
+// The same as `has_gaps`, for the terrains before `end`.
+spec fn Audit.has_gaps_below(self, holes: [Hole], rules: RuleSet, end: Int) -> Bool {
+  are_described(@gaps, holes, rules)
+    and (every hole in holes { hole.center < end })
+    and @has_more_gaps
+      == any hood: Neighborhood { hood.center < end and hood.is_left_out(holes, rules) }
+}
+
+spec fn is_gap<n>(
+  ring: Ring<n>,
+  example: Neighbors,
+  covers: [Ring<n>],
+  anything: TerrainSet,
+) -> Bool {
+  ring.allows(example)
+    and (every i in 0..8 {
+      every t: Terrain {
+        if ring.has(i, t) { anything.has(t) }
+      }
+    })
+    and every cover in covers { ring.is_apart_from(cover) }
+}
+
+proof fn hole_is_uncovered<n>(hole: Hole, ring: Ring<n>, covers: [Ring<n>], rules: RuleSet) {
+  require hole.center < rules.palette.count(),
+    cover_like(covers, hole.center, rules, rules.candidates.size)
+  require every i in 0..8 {
+    every t: Terrain { hole.sets[i].has(t) == ring.has(i, t) }
+  }
+
+  require every i in 0..8 {
+    every t: Terrain {
+      if ring.has(i, t) { t < rules.palette.count() }
+    }
+  }
+
+  require every cover in covers { ring.is_apart_from(cover) }
+  claim every hood: Neighborhood {
+    if hole.has(hood) { hood.is_uncovered(rules) }
+  } by {
+    prove hood == Neighborhood { center: hood.center, neighbors: hood.neighbors }
+    prove if hole.has(hood) {
+      ring.allows(hood.neighbors) and not is_covered(covers, hood.neighbors)
+    }
+  }
+}
