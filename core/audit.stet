@@ -9,8 +9,10 @@ import ./cover { Neighbors, Ring, find_uncovered, is_covered }
 import ./orientation { Offset }
 import ./palette { Palette }
 import ./pattern { Pattern }
+import ./planes { Spot }
 import ./rules { RuleSet }
 import ./terrain_set { Terrain, TerrainSet }
+import ./tile_map { TileMap }
 
 // The order of a Ring, which is clockwise from the top.
 const around = [
@@ -187,6 +189,25 @@ spec fn are_verdicts(
           == (is_small(rules, rule) and not can_win(rules, rule))
         and (any each in not_audited { each.index == rule }) == not is_small(rules, rule)
     }
+}
+
+// What an artist is spared, on any map. If the audit finds no gaps, no cell is left without a tile,
+// and no cell ever gets a rule that it calls unreachable.
+internal proof fn maps_bear_out_the_audit(map: TileMap, limit: Size, x: Int, y: Int) {
+  spec rules = map.rules()
+
+  require 0 <= x < map.width(), 0 <= y < map.height()
+
+  claim if audit(rules, limit) returns report {
+    if map.tile(x, y) is some(choice) {
+      every hidden in report.unreachable { hidden.rule.index != choice.rule }
+    } else {
+      not report.gaps.is_empty() or report.has_more_gaps
+    }
+  }
+
+  tile_map.tile_is_winners(map, x, y)
+  spot_has_a_neighborhood(rules, map.spot(x, y))
 }
 
 // A set of terrains fits in n words.

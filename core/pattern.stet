@@ -35,11 +35,13 @@ pub spec fn Pattern.matches_turned(self, orientation: Orientation, spot: Spot) -
     and every need in @neighbors { need.accepts.has(spot.sees(orientation.apply(need.at))) }
 }
 
-// It asks about each neighbor only once, and only for terrains that exist.
+// It asks about each neighbor only once, never about the middle, and only for terrains that exist.
 pub spec fn Pattern.is_well_formed(self, terrain_count: Int) -> Bool {
   opaque
 
-  (every need in @neighbors { need.accepts.is_below(terrain_count) })
+  (every need in @neighbors {
+    need.accepts.is_below(terrain_count) and (need.at.x != 0 or need.at.y != 0)
+  })
     and every i in 0..@neighbors.size {
       every j in 0..@neighbors.size { i == j or @neighbors[i].at != @neighbors[j].at }
     }

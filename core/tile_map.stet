@@ -8,6 +8,7 @@ import ./brush { Dab }
 import ./choices { Choice, Choices, variant_at }
 import ./layer { Change, Layer, are_in_reading_order, has_change }
 import ./matcher { Matcher, Workspace }
+import ./orientation { Offset }
 import ./planes { Frame, Outside, Planes, Side, Spot }
 import ./rules { RuleSet }
 import ./stroke as strokes { looks_the_same, painted }

@@ -144,3 +144,56 @@ proof fn hole_is_uncovered<n>(hole: Hole, ring: Ring<n>, covers: [Ring<n>], rule
     }
   }
 }
+
+spec fn neighborhood_of(spot: Spot) -> Neighborhood {
+  opaque
+
+  claim result.center == spot.terrain()
+    and every i in 0..8 { result.neighbors[i] == spot.sees(around[i]) }
+
+  var neighbors = [u8(0); 8]
+  for i in 0..8 {
+    invariant every j in 0..i { neighbors[j] == spot.sees(around[j]) }
+
+    neighbors[i] = spot.sees(around[i])
+  }
+
+  Neighborhood { center: spot.terrain(), neighbors }
+}
+
+proof fn spot_has_a_neighborhood(rules: RuleSet, spot: Spot) {
+  require spot.terrain() < rules.palette.count(), spot.is_of(spot.terrain(), rules.palette.count())
+  claim if rules.candidates.get(rules.winner(spot)) is some(won) {
+    not is_small(rules, won.rule) or can_win(rules, won.rule)
+  } else {
+    neighborhood_of(spot).is_uncovered(rules)
+  }
+
+  (hood, winner) = (neighborhood_of(spot), rules.winner(spot))
+  prove every candidate in rules.candidates {
+    hood.is_matched_by(candidate.pattern)
+      == (candidate.pattern.is_within(1) and candidate.pattern.matches(spot))
+  } by {
+    matches_agree(candidate.pattern, spot, rules.palette.count())
+  }
+
+  prove hood.exists(rules) and hood.gets_past(rules, winner)
+  if winner < rules.candidates.size {
+    small_like_its_rule(rules, winner)
+    prove not is_small(rules, rules.candidates[winner].rule)
+      or hood.is_won_by(rules, rules.candidates[winner].rule)
+  }
+}
+
+proof fn matches_agree(pattern: Pattern, spot: Spot, terrain_count: Int) {
+  require pattern.is_well_formed(terrain_count)
+  claim neighborhood_of(spot).is_matched_by(pattern)
+    == (pattern.is_within(1) and pattern.matches(spot))
+
+  prove every need in pattern.neighbors {
+    if pattern.is_within(1) {
+      0 <= place_in_ring[4 + 3 * need.at.y + need.at.x] < 8
+        and around[place_in_ring[4 + 3 * need.at.y + need.at.x]] == need.at
+    }
+  }
+}

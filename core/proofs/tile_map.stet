@@ -85,3 +85,24 @@ proof fn same_cells_same_tile(a: TileMap, b: TileMap, x: Int, y: Int) {
   choices.number_is_listed(a.choices, a.rules().winner(a.spot(x, y)), x, y)
   choices.number_is_listed(b.choices, a.rules().winner(a.spot(x, y)), x, y)
 }
+
+internal proof fn tile_is_winners(map: TileMap, x: Int, y: Int) {
+  spec set = map.rules()
+  spec spot = map.spot(x, y)
+
+  require map.frame().has(x, y)
+
+  claim spot.terrain() < set.palette.count() and spot.is_of(spot.terrain(), set.palette.count())
+  claim if map.tile(x, y) is some(choice) {
+    set.candidates.get(set.winner(spot)) is some(won) and won.rule == choice.rule
+  } else {
+    set.winner(spot) == set.candidates.size
+  }
+
+  number_is_winners(map, x, y)
+  choices.number_is_listed(map.choices, set.winner(spot), x, y)
+  planes.seen_terrain_exists(map.planes, x, y)
+  prove every at: Offset { spot.sees(at) < set.palette.count() } by {
+    planes.seen_terrain_exists(map.planes, x + at.x, y + at.y)
+  }
+}
