@@ -176,7 +176,7 @@ pub fn Layer.repaint(
 
   proof differences_are_changes(changed, regions, @halves, old @halves, tiler)
   if not is_small {
-    return @list_changes_on_cores(changed, tiler.choices.all, proof_only(tiler.planes.frame))
+    return @list_changes_on_cores(changed, tiler.choices.all, tiler.planes.frame)
   }
 
   var changes = blank_changes(cell_count(changed))
@@ -235,93 +235,92 @@ fn retile_on_cores(tiler: Tiler, regions: [Region], edit halves: [u16]) -> List<
   claim is_retiled(halves, old halves, tiler, regions, 0)
     and are_differences(result, regions, old halves, tiler, 0)
 
-  var jobs = List.filled(tiler.planes.frame.bands(), List<Region>())
-  firsts = band_starts(regions, jobs.size)
+  spec before = halves
+  seams = seams_of(regions, tiler.planes.frame.bands())
   size = tiler.layout.band_size()
-  parallel.each_index(jobs.size, band => {
-    invariant every at in band * size..halves.size { halves[at] == (old halves)[at] }
-    invariant every b in 0..band {
-      is_band_done(
-        portion(halves, b * size, (b + 1) * size),
-        portion(old halves, b * size, (b + 1) * size),
-        tiler,
-        regions[firsts[b]..firsts[b + 1]],
-        b,
-        jobs[b],
-      )
-    }
+  bounds = seams.map(seam => min(seam.band * size, halves.size))
+  prove every j in 0..seams.size {
+    every i in 0..j { 0 <= bounds[i] <= bounds[j] <= halves.size }
+  }
 
-    jobs[band] = retile_band(
-      tiler,
-      regions[firsts[band]..firsts[band + 1]],
-      band,
-      edit halves.chunk_up_to(band, size),
-    )
+  jobs = parallel.map_parts(edit halves, bounds, (i, edit bands) => {
+    retile_job(tiler, regions[seams[i].region..seams[i + 1].region], seams[i].band, edit bands)
   })
+
+  prove every i in 0..seams.size - 1 {
+    is_job_done(
+      halves[bounds[i]..bounds[i + 1]],
+      before[bounds[i]..bounds[i + 1]],
+      tiler,
+      regions[seams[i].region..seams[i + 1].region],
+      seams[i].band,
+      jobs[i],
+    )
+  }
+
+  prove every i in 0..seams.size - 1 {
+    is_done_between(halves, before, tiler, regions, seams[i], seams[i + 1], jobs[i])
+  } by {
+    job_is_done(halves, before, tiler, regions, seams, i, bounds[i], bounds[i + 1], jobs[i])
+  }
 
   var changed = List<Region>()
   changed.reserve_exact(regions.size)
-  for band, job in jobs {
-    invariant are_differences(changed, regions[..firsts[band]], old halves, tiler, 0)
+  for i, job in jobs {
+    invariant are_differences(changed, regions[..seams[i].region], before, tiler, 0)
 
-    proof band_has_differences(
-      job,
-      regions[firsts[band]..firsts[band + 1]],
-      old halves,
-      tiler,
-      band,
-    )
+    prove is_done_between(halves, before, tiler, regions, seams[i], seams[i + 1], job)
     changed.extend(job)
   }
 
-  prove every y in 0..tiler.planes.frame.height {
-    every x in 0..tiler.planes.frame.width {
-      is_cell_retiled(halves, old halves, tiler, regions, 0, x, y)
-    }
-  } by {
-    cell_is_retiled(halves, old halves, tiler, regions, firsts, x, y)
-  }
-
+  proof jobs_cover_the_layer(halves, before, tiler, regions, seams, jobs, seams.size - 1)
   changed
 }
 
-fn retile_band(tiler: Tiler, regions: [Region], number: Side, edit band: [u16]) -> List<Region> {
+fn retile_job(
+  tiler: Tiler,
+  regions: [Region],
+  first_band: Side,
+  edit bands: [u16],
+) -> List<Region> {
   proved require tiler.is_ready() and are_in_order(regions, tiler.planes.frame)
-  claim is_band_done(band, old band, tiler, regions, number, result)
+  claim is_job_done(bands, old bands, tiler, regions, first_band, result)
 
-  if regions.is_empty() { return [] }
   var space = tiler.matcher.workspace()
-  retile(tiler, regions, number, edit space, edit band)
+  retile(tiler, regions, first_band, edit space, edit bands)
 }
 
-// Returns where each band's regions start, and then where the last one's end.
-fn band_starts(regions: [Region], bands: Side) -> List<Size> {
+// Where one job ends and the next starts, among the regions and among the bands.
+data Seam { region: Size, band: Side }
+
+// Cuts a map into jobs that have one band's regions each. The map's ends count as seams.
+fn seams_of(regions: [Region], bands: Side) -> List<Seam> {
   proved require every j in 0..regions.size {
     regions[j].place.band < bands
       and every i in 0..j { regions[i].place.band <= regions[j].place.band }
   }
 
-  claim result.size == bands + 1 and are_band_starts(result, regions)
-  claim result[0] == 0 and result[bands] == regions.size
+  claim result.size >= 2 and are_seams(result, regions)
+  claim result[0] == Seam { region: 0, band: 0 }
+    and result[result.size - 1] == Seam { region: regions.size, band: bands }
 
-  var starts = List<Size>(), next = 0
-  starts.reserve_exact(bands + 1)
-  for band in 0..bands + 1 {
-    invariant starts.size == band and are_band_starts(starts, regions) and 0 <= next <= regions.size
-    invariant (band == 0 or starts[band - 1] == next)
-      and every i in 0..next { regions[i].place.band < band }
-
-    while next < regions.size and regions[next].place.band < band {
-      invariant 0 <= next <= regions.size and (band == 0 or starts[band - 1] <= next)
-      invariant every i in 0..next { regions[i].place.band < band }
-
-      next += 1
+  var seams: List<Seam> = [Seam { region: 0, band: 0 }]
+  for i, region in regions {
+    invariant seams.size >= 1
+      and seams[0] == Seam { region: 0, band: 0 }
+      and are_seams(seams, regions)
+    invariant every seam in seams {
+      seam.region <= i
+        and seam.band <= bands
+        and (i == 0 and seam.band == 0 or i > 0 and seam.band <= regions[i - 1].place.band)
     }
 
-    starts.push(next)
+    if i > 0 and regions[i - 1].place.band != region.place.band {
+      seams.push(Seam { region: i, band: region.place.band })
+    }
   }
 
-  starts
+  seams + [Seam { region: regions.size, band: bands }]
 }
 
 simd fn cell_count(regions: [Region]) -> Size {
@@ -337,44 +336,29 @@ fn Layer.list_changes_on_cores(
   self,
   regions: [Region],
   all: [Choice?],
-  frame: ProofOnly<Frame>,
+  frame: Frame,
 ) -> List<Change> {
   proved require are_in_order(regions, frame)
   claim @lists_all(result, regions, all, frame)
 
-  var firsts: List<Size> = [0], bounds: List<Int> = [0]
-  while firsts[firsts.size - 1] < regions.size {
-    invariant firsts.size == bounds.size >= 1 and firsts[0] == 0 and bounds[0] == 0
-    invariant every i, first in firsts {
-      is_seam(regions, first) and (i == 0 or firsts[i - 1] <= first)
-    }
-
+  seams = seams_of(regions, frame.bands())
+  var bounds: List<Int> = [0]
+  for i in 0..seams.size - 1 {
+    invariant bounds.size == i + 1 and bounds[0] == 0
     invariant every j in 0..bounds.size {
-      every i in 0..j { 0 <= bounds[i] <= bounds[j] }
+      every k in 0..j { 0 <= bounds[k] <= bounds[j] }
     }
 
-    start = firsts[firsts.size - 1]
-    end = end_of_band(regions, start)
-    firsts.push(end)
-    bounds.push(bounds[bounds.size - 1] + cell_count(regions[start..end]))
+    bounds.push(bounds[i] + cell_count(regions[seams[i].region..seams[i + 1].region]))
   }
 
-  var changes = blank_changes(bounds[bounds.size - 1])
+  var changes = blank_changes(bounds[seams.size - 1])
+  known_frame: ProofOnly<Frame> = proof_only(frame)
   parallel.parts(edit changes, bounds, (i, edit part) => {
-    invariant every j in 0..i {
-      @lists(
-        changes[bounds[j]..bounds[j + 1]],
-        regions,
-        all,
-        cursor(regions, firsts[j]),
-        cursor(regions, firsts[j + 1]),
-      )
-    }
-
-    @write_changes(regions, firsts[i], firsts[i + 1], all, edit part, frame)
+    @write_changes(regions, seams[i].region, seams[i + 1].region, all, edit part, known_frame)
   })
 
-  proof parts_join(changes, self, regions, all, firsts, bounds, bounds.size - 1)
+  proof parts_join(changes, self, regions, all, seams, bounds, bounds.size - 1)
   proof all_are_listed(changes, self, regions, all, frame)
   changes
 }

@@ -241,7 +241,7 @@ proof fn region_is_retiled(
   }
 }
 
-spec fn is_band_done(
+spec fn is_job_done(
   now: [u16],
   before: [u16],
   tiler: Tiler,
@@ -255,81 +255,124 @@ spec fn is_band_done(
     and are_differences(changed, regions, before, tiler, band)
 }
 
-spec fn are_band_starts(starts: [Size], regions: [Region]) -> Bool {
-  every band, start in starts {
-    start <= regions.size
-      and (band == 0 or starts[band - 1] <= start)
-      and every i, region in regions { (i < start) == (region.place.band < band) }
+// The seams are in order, and each has the regions of earlier bands before it.
+spec fn are_seams(seams: [Seam], regions: [Region]) -> Bool {
+  every j, seam in seams {
+    seam.region <= regions.size
+      and (every i in 0..j {
+        seams[i].region <= seam.region and seams[i].band <= seam.band
+      })
+      and every i, region in regions { (i < seam.region) == (region.place.band < seam.band) }
   }
 }
 
-proof fn band_has_differences(
-  changed: [Region],
-  regions: [Region],
-  before: [u16],
-  tiler: Tiler,
-  band: Int,
-) {
-  spec size = band_halves(tiler.layout)
-
-  require tiler.is_ready(),
-    band >= 0,
-    every region in regions {
-      region.is_on(tiler.planes.frame) and region.place.band == band
-    }
-
-  require are_differences(
-    changed,
-    regions,
-    portion(before, band * size, (band + 1) * size),
-    tiler,
-    band,
-  )
-
-  claim are_differences(changed, regions, before, tiler, 0)
-
-  prove every y in band * patch.height..(band + 1) * patch.height {
-    every x in 0..tiler.layout.stride {
-      tiler.layout.number(before, x, y) == tiler.layout.number(
-        portion(before, band * size, (band + 1) * size),
-        x,
-        y - band * patch.height,
-      )
-    }
-  } by {
-    number_in_part(tiler.layout, before, band, band + 1, x, y)
-  }
-}
-
-proof fn cell_is_retiled(
+// What one job did, in terms of the whole layer.
+spec fn is_done_between(
   now: [u16],
   before: [u16],
   tiler: Tiler,
   regions: [Region],
-  firsts: [Size],
-  x: Int,
-  y: Int,
+  from: Seam,
+  to: Seam,
+  changed: [Region],
+) -> Bool {
+  opaque
+
+  from.region <= to.region <= regions.size
+    and are_differences(changed, regions[from.region..to.region], before, tiler, 0)
+    and every y in from.band * patch.height
+        ..min(to.band * patch.height, tiler.planes.frame.height) {
+          every x in 0..tiler.planes.frame.width {
+            is_cell_retiled(now, before, tiler, regions, 0, x, y)
+          }
+        }
+}
+
+proof fn job_is_done(
+  now: [u16],
+  before: [u16],
+  tiler: Tiler,
+  regions: [Region],
+  seams: [Seam],
+  i: Int,
+  start: Int,
+  end: Int,
+  changed: [Region],
 ) {
-  spec size = band_halves(tiler.layout)
-  spec band = y / patch.height
-
   require tiler.is_ready(),
-    tiler.planes.frame.has(x, y),
-    band + 1 < firsts.size,
-    are_band_starts(firsts, regions)
-  require is_retiled(
-    portion(now, band * size, (band + 1) * size),
-    portion(before, band * size, (band + 1) * size),
-    tiler,
-    regions[firsts[band]..firsts[band + 1]],
-    band,
-  )
+    are_in_order(regions, tiler.planes.frame),
+    are_seams(seams, regions),
+    0 <= i < seams.size - 1
 
-  claim is_cell_retiled(now, before, tiler, regions, 0, x, y)
+  spec from = seams[i]
+  spec to = seams[i + 1]
+  spec size = band_halves(tiler.layout)
+  spec own = regions[from.region..to.region]
 
-  number_in_part(tiler.layout, now, band, band + 1, x, y)
-  number_in_part(tiler.layout, before, band, band + 1, x, y)
-  prove is_in_regions(regions, x, y) == is_in_regions(regions[firsts[band]..firsts[band + 1]], x, y)
+  require now.size == before.size,
+    start == min(from.band * size, now.size),
+    end == min(to.band * size, now.size),
+    0 <= start <= end
+  require is_job_done(now[start..end], before[start..end], tiler, own, from.band, changed)
+
+  claim is_done_between(now, before, tiler, regions, from, to, changed)
+
+  prove portion(now, from.band * size, to.band * size) == now[start..end]
+  prove portion(before, from.band * size, to.band * size) == before[start..end]
+  top = from.band * patch.height
+  prove every y in top..to.band * patch.height {
+    every x in 0..tiler.layout.stride {
+      tiler.layout.number(now, x, y) == tiler.layout.number(now[start..end], x, y - top)
+        and tiler.layout.number(before, x, y) == tiler.layout.number(before[start..end], x, y - top)
+    }
+  } by {
+    number_in_part(tiler.layout, now, from.band, to.band, x, y)
+    number_in_part(tiler.layout, before, from.band, to.band, x, y)
+  }
+
+  prove every region in own {
+    region.is_on(tiler.planes.frame) and from.band <= region.place.band < to.band
+  }
+
+  prove are_differences(changed, own, before, tiler, 0)
+  prove every y in top..to.band * patch.height {
+    every x in 0..tiler.planes.frame.width {
+      is_in_regions(regions, x, y) == is_in_regions(own, x, y)
+    }
+  }
+}
+
+proof fn jobs_cover_the_layer(
+  now: [u16],
+  before: [u16],
+  tiler: Tiler,
+  regions: [Region],
+  seams: [Seam],
+  jobs: [List<Region>],
+  count: Int,
+) {
+  require 0 <= count < seams.size, count <= jobs.size, seams[0].band == 0
+  require every i in 0..count {
+    is_done_between(now, before, tiler, regions, seams[i], seams[i + 1], jobs[i])
+  }
+
+  decreases count
+  claim every y in 0..min(seams[count].band * patch.height, tiler.planes.frame.height) {
+    every x in 0..tiler.planes.frame.width { is_cell_retiled(now, before, tiler, regions, 0, x, y) }
+  }
+
+  if count > 0 {
+    jobs_cover_the_layer(now, before, tiler, regions, seams, jobs, count - 1)
+    prove is_done_between(
+      now,
+      before,
+      tiler,
+      regions,
+      seams[count - 1],
+      seams[count],
+      jobs[count - 1],
+    )
+  }
 }
 
 // Orders positions as they're read.
@@ -468,19 +511,19 @@ proof fn parts_join(
   layer: Layer,
   regions: [Region],
   all: [Choice?],
-  firsts: [Size],
+  seams: [Seam],
   bounds: [Int],
   count: Int,
 ) {
-  require 0 <= count < firsts.size, firsts.size == bounds.size, bounds[0] == 0
+  require 0 <= count < seams.size, seams.size == bounds.size, bounds[0] == 0
   require every j in 1..bounds.size { 0 <= bounds[j - 1] <= bounds[j] <= changes.size }
   require every j in 0..count {
     layer.lists(
       changes[bounds[j]..bounds[j + 1]],
       regions,
       all,
-      cursor(regions, firsts[j]),
-      cursor(regions, firsts[j + 1]),
+      cursor(regions, seams[j].region),
+      cursor(regions, seams[j + 1].region),
     )
   }
 
@@ -489,23 +532,23 @@ proof fn parts_join(
     changes[..bounds[count]],
     regions,
     all,
-    cursor(regions, firsts[0]),
-    cursor(regions, firsts[count]),
+    cursor(regions, seams[0].region),
+    cursor(regions, seams[count].region),
   )
 
   if count == 0 {
-    nothing_is_listed(changes[..0], layer, regions, all, cursor(regions, firsts[0]))
+    nothing_is_listed(changes[..0], layer, regions, all, cursor(regions, seams[0].region))
   } else {
-    parts_join(changes, layer, regions, all, firsts, bounds, count - 1)
+    parts_join(changes, layer, regions, all, seams, bounds, count - 1)
     lists_join(
       changes[..bounds[count]],
       bounds[count - 1],
       layer,
       regions,
       all,
-      cursor(regions, firsts[0]),
-      cursor(regions, firsts[count - 1]),
-      cursor(regions, firsts[count]),
+      cursor(regions, seams[0].region),
+      cursor(regions, seams[count - 1].region),
+      cursor(regions, seams[count].region),
     )
   }
 }
