@@ -1,7 +1,7 @@
 // Tries both sides of each limit at which the package changes its way of working.
 
 import random
-import terrain { Dab, Rule, RuleSet, TileMap, audit }
+import terrain { Change, Dab, Rule, RuleSet, TileMap, audit }
 import ./model { PlainMap, PlainRule }
 import ./rows { expect_agreement }
 
@@ -58,4 +58,61 @@ test "a cell that no rule matches gets no tile, when there are about 65,536 tile
   var rng = random.new(1)
   cells = List.filled_by(70 * 2, _ => u8(rng.below(2)))
   expect_agreement([meadow], 2, PlainMap { width: 70, height: 2, cells, outside: :nearest })
+}
+
+// From 128 patches on, a stroke's bands are shared out among the cores.
+test "a stroke is exact on either side of being shared out, with narrow or wide tile numbers" {
+  set_time_limit(120s)
+  (patches, tile_count) = (each(127, 128, 129), each(3, 70_000))
+  tiles = List.filled_by(tile_count, i => u32(i))
+  shore = PlainRule { grid: [[[1], [0], [0, 1]]], priority: 0, symmetry: :mirror_x, tiles }
+
+  // The first band and every third one are left alone, and the last is short.
+  bands = List.filled_by(patches, i => 1 + i + i / 2)
+  height = 16 * bands[patches - 1] + 9
+  var plain = PlainMap {
+    width: 3,
+    height,
+    cells: List.filled(3 * height, u8(0)),
+    outside: :nearest,
+  }
+
+  var map = TileMap(model.rule_set([shore], 2), 3, height, plain.cells)
+  changes = map.paint(bands.map(band => Dab.cell(1, band % 3, 16 * band + 5)))
+  for band in bands { plain.cells[3 * (16 * band + 5) + band % 3] = 1 }
+
+  var expected = List<Change>()
+  for at, choice in model.choices([shore], plain, 0) {
+    expect map.row(at / 3)[at % 3] == choice
+    if choice is not none { expected.push(Change { x: at % 3, y: at / 3, choice }) }
+  }
+
+  expect changes == expected
+}
+
+// A patch's awards are stored 64 at a time.
+test "a patch can have just under or over 64 winners, when it's loaded or painted" {
+  count = each(63, 64, 65, 128, 129)
+  rules = List.filled_by(count, i => PlainRule {
+    grid: [[[u8(i)]]],
+    priority: 0,
+    symmetry: :fixed,
+    tiles: [u32(i), 1000],
+  })
+
+  cells = List.filled_by(50 * 3, at => u8(at % count))
+  plain = PlainMap { width: 50, height: 3, cells, outside: :nearest }
+  expect_agreement(rules, count, plain)
+
+  var map = TileMap(model.rule_set(rules, count), 50, 3, List.filled(cells.size, u8(0)))
+  changes = map.paint(List.filled_by(cells.size, at => Dab.cell(cells[at], at % 50, at / 50)))
+  expect changes.map(change => change.choice)
+    == model.choices(rules, plain, 0).filter(choice => choice?.rule != 0)
+}
+
+// Patches are read 64 at a time.
+test "an unknown terrain is refused, whichever job reads it" {
+  var cells = List.filled(130 * 60, u8(0))
+  cells[60 * each(0, 63, 64, 129) + 30] = 2
+  expect TileMap(numbered_terrains(2, []), cells.size, 1, cells) fails :unknown_terrain(2)
 }
