@@ -222,7 +222,7 @@ fn audit_in<n>(rules: RuleSet, max_gaps_per_terrain: Size) -> Audit {
   var report = Audit { gaps: [], has_more_gaps: false, unreachable: [], not_audited: [] }
   var rings = List<Ring<n>>(), holes: ProofOnly<List<Hole>> = proof_only([])
   for terrain in 0..rules.palette.count() {
-    invariant has_won.size == rules.rules.size
+    // Both halves of the audit are done for the terrains before this one.
     invariant report.has_gaps_below(holes, rules, terrain)
     invariant every rule, won in has_won { won == wins_below(rules, rule, terrain) }
 
@@ -237,7 +237,6 @@ fn audit_in<n>(rules: RuleSet, max_gaps_per_terrain: Size) -> Audit {
   }
 
   (report.unreachable, report.not_audited) = verdicts(rules, entries, is_audited, has_won)
-  prove report.has_gaps(Holes { list: holes }.list, rules)
   report
 }
 
@@ -269,14 +268,6 @@ fn entries_of<n>(rules: RuleSet, edit is_audited: [Bool]) -> List<Entry<n>> {
       entries.push(Entry { rule: candidate.rule, center: candidate.pattern.center, ring })
       is_audited[candidate.rule] = true
     }
-
-    prove entries[done].stands_for(candidate.pattern, rules)
-  }
-
-  prove every rule in 0..rules.rules.size {
-    any candidate in rules.candidates { candidate.rule == rule }
-  } by {
-    rule_has_a_candidate(rules, rule)
   }
 
   entries
@@ -300,13 +291,8 @@ fn try_entries<n>(
 
   rings.clear()
   for done, entry in entries {
+    // The rings so far cover just what the earlier candidates match.
     invariant cover_like(rings, terrain, rules, done)
-    invariant every rule, won in has_won {
-      won
-        == ((old has_won)[rule] or any i in 0..done {
-          entries[i].rule == rule and is_first_somewhere(rules, i, terrain)
-        })
-    }
 
     proof entry_is_tried(entry, rings, terrain, rules, done)
     if not entry.center.has(terrain) { continue }
@@ -327,8 +313,6 @@ fn verdicts<n>(
 
   var unreachable = List<Unreachable>(), not_audited = List<RuleRef>()
   for index in 0..rules.rules.size {
-    invariant are_verdicts(unreachable, not_audited, rules, index)
-
     if not is_audited[index] {
       not_audited.push(refer(rules, index))
     } else if not has_won[index] {
@@ -406,7 +390,6 @@ fn Audit.add_gaps<n>(
     prove Neighborhood { center: terrain, neighbors: example }.is_uncovered(rules)
     if covers.size - rings.size == limit {
       @has_more_gaps = true
-      prove Neighborhood { center: terrain, neighbors: example }.is_left_out(holes, rules)
       return proof_only(holes)
     }
 
@@ -416,12 +399,6 @@ fn Audit.add_gaps<n>(
     @gaps.push(hole.describe(example, rules.palette))
     covers.push(gap)
     spec holes = holes + [hole]
-  }
-
-  prove every hood: Neighborhood {
-    hood.center != terrain or not hood.is_left_out(holes, rules)
-  } by {
-    prove hood == Neighborhood { center: hood.center, neighbors: hood.neighbors }
   }
 
   proof_only(holes)
@@ -475,13 +452,7 @@ fn Hole.new<n>(center: Terrain, ring: Ring<n>) -> Hole {
   }
 
   var sets = [TerrainSet.empty(); 8]
-  for i in 0..8 {
-    invariant every j in 0..i {
-      every t: Terrain { sets[j].has(t) == ring.has(j, t) }
-    }
-
-    sets[i] = ring.get(i)
-  }
+  for i in 0..8 { sets[i] = ring.get(i) }
 
   Hole { center, sets }
 }

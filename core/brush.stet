@@ -202,13 +202,6 @@ fn Dab.cover_by_rows(self, frame: Frame, left: Int, top: Int) -> Padded {
   repeats = frame.outside is :nearest
   var covered: Padded = [0; padded_height]
   for r, edit row in covered {
-    invariant every q in r..padded_height { covered[q] == 0 }
-    invariant if frame.has(0, 0) {
-      every q in 0..r {
-        every k in 0..64 { has_cell(covered, q, k) == @paints(frame, left + k, top + q) }
-      }
-    }
-
     y = if repeats { (top + r).clamp(0, frame.height - 1) } else { top + r }
     span = @span(y, frame.width, frame.height) else continue
     from = if repeats and span.from == 0 { 0 } else { max(span.from - left, 0) }
@@ -257,11 +250,6 @@ fn Shape.columns(self, y: Side) -> (Int, Int) {
     :rectangle(box) => (box.left, box.left + box.width)
     :disc(disc) => {
       half = (disc.radius * (disc.radius + 1) - (y - disc.y) * (y - disc.y)).isqrt()
-      prove every x: Int {
-        (-half <= x - disc.x <= half) == is_in_disc(x - disc.x, y - disc.y, disc.radius)
-      } by {
-        disc_row(x - disc.x, y - disc.y, disc.radius, half)
-      }
 
       (disc.x - half, disc.x + half + 1)
     }

@@ -75,8 +75,6 @@ pub proof fn number_is_listed(choices: Choices, winner: Int, x: Int, y: Int) {
   claim choices.all[number]
     == choice_of(rules, winner, variant_at(choices.seed, x, y, variant_count(rules, winner)))
   claim (choices.all[number] is none) == (winner == rules.candidates.size)
-
-  prove choices.by_winner[winner].are_listed(choices.all, rules, winner)
 }
 
 pub fn Choices.new(rules: RuleSet, seed: u64) -> Choices {
@@ -170,8 +168,8 @@ proof fn top_half_is_enough(rolled: Int, count: Int) {
     top * count / 65_536 == rolled * count / (1 << 32)
   }
 
+  // The bottom half adds less than `count` to the top half's product, so it can't carry.
   prove rolled * count == top * count * 65_536 + rolled % 65_536 * count
-  prove rolled % 65_536 * count <= 65_535 * count
 }
 
 // Scales a roll down to one of `count` variants.

@@ -167,7 +167,6 @@ simd fn search<n>(
   cover = covers[best]
   outside = ring.outside(cover)
   spec listed = nearby
-  prove outside == 0 or are_nearby(ring, covers, listed, end, listed.size)
   var rest = copy ring
   for i in 0..8 {
     invariant nearby == listed and is_part_of(rest, ring)

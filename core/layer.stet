@@ -111,7 +111,6 @@ inline fn tile_band(tiler: Tiler, number: Side, edit space: Workspace, edit band
   claim space.is_clean(tiler.planes.terrain_count) and are_tiled(band, tiler, number, 1)
 
   for column in 0..tiler.planes.frame.columns() {
-    invariant space.is_clean(tiler.planes.terrain_count)
     invariant every r in 0..min(patch.height, frame.height - number * patch.height) {
       every x in 0..min(column * patch.width, frame.width) {
         tiler.layout.number(band, x, r) == tiler.due(x, number * patch.height + r)
@@ -210,8 +209,6 @@ fn retile(
   var changed = List<Region>()
   changed.reserve_exact(regions.size)
   for i, region in regions {
-    invariant space.is_clean(tiler.planes.terrain_count)
-      and is_retiled(bands, old bands, tiler, regions[..i], first_band)
     invariant are_differences(changed, regions[..i], old bands, tiler, first_band)
 
     spec before = bands
@@ -269,7 +266,6 @@ fn retile_on_cores(tiler: Tiler, regions: [Region], edit halves: [u16]) -> List<
   for i, job in jobs {
     invariant are_differences(changed, regions[..seams[i].region], before, tiler, 0)
 
-    prove is_done_between(halves, before, tiler, regions, seams[i], seams[i + 1], job)
     changed.extend(job)
   }
 
@@ -306,9 +302,6 @@ fn seams_of(regions: [Region], bands: Side) -> List<Seam> {
 
   var seams: List<Seam> = [Seam { region: 0, band: 0 }]
   for i, region in regions {
-    invariant seams.size >= 1
-      and seams[0] == Seam { region: 0, band: 0 }
-      and are_seams(seams, regions)
     invariant every seam in seams {
       seam.region <= i
         and seam.band <= bands
@@ -344,7 +337,6 @@ fn Layer.list_changes_on_cores(
   seams = seams_of(regions, frame.bands())
   var bounds: List<Int> = [0]
   for i in 0..seams.size - 1 {
-    invariant bounds.size == i + 1 and bounds[0] == 0
     invariant every j in 0..bounds.size {
       every k in 0..j { 0 <= bounds[k] <= bounds[j] }
     }
@@ -394,7 +386,6 @@ simd fn Layer.write_changes(
   claim @lists(changes, regions, all, from, cursor(regions, last))
 
   var done = 0, start = first
-  proof nothing_is_listed(changes[..0], self, regions, all, from)
   while start < last {
     invariant first <= start <= last and is_seam(regions, start) and 0 <= done <= changes.size
     invariant @lists(changes[..done], regions, all, from, cursor(regions, start))
@@ -418,15 +409,6 @@ simd fn Layer.write_changes(
       )
     }
 
-    proof gap_is_skipped(
-      changes[..done],
-      self,
-      regions,
-      all,
-      from,
-      key(0, top + patch.height),
-      cursor(regions, end),
-    )
     start = end
   }
 
@@ -466,10 +448,8 @@ inline fn Layer.write_row_of_changes(
   var done = count
   for i in start..end {
     invariant done <= changes.size
-    invariant @lists(changes[..done], regions, all, from.key, key(right_of(regions, start, i), y))
 
     region = regions[i]
-    proof nothing_is_between(regions, frame, start, end, i, y)
     proof cells_are_skipped(
       changes[..done],
       self,
@@ -480,9 +460,6 @@ inline fn Layer.write_row_of_changes(
       right_of(regions, start, i),
       region.place.left(),
     )
-    prove every k in 0..patch.width {
-      is_in_regions(regions, region.place.left() + k, y) == has_bit(region.cells[r], k)
-    }
 
     done = @write_runs(
       region.cells[r],
@@ -496,7 +473,6 @@ inline fn Layer.write_row_of_changes(
     )
   }
 
-  proof nothing_is_between(regions, frame, start, end, end, y)
   proof cells_are_skipped(
     changes[..done],
     self,
@@ -540,11 +516,7 @@ inline fn Layer.write_runs(
     invariant done <= changes.size
       and @lists(changes[..done], regions, all, from.key, key(left + passed, y))
 
-    prove rest < 1 << patch.width
     (first, size) = take_run(edit rest)
-    prove every x in left + passed..left + first {
-      not has_bit(cells, x - left) and not is_in_regions(regions, x, y)
-    }
 
     proof cells_are_skipped(
       changes[..done],
@@ -556,9 +528,7 @@ inline fn Layer.write_runs(
       left + passed,
       left + first,
     )
-    spec before = changes[..done]
     @write_run(left + first, y, all, edit changes[done..done + size])
-    prove changes[..done] == before
     proof run_is_listed(changes[done..done + size], self, regions, all, left + first, y)
     proof lists_join(
       changes[..done + size],
@@ -572,10 +542,6 @@ inline fn Layer.write_runs(
     )
     spec passed = first + size
     done += size
-  }
-
-  prove every x in left + passed..left + patch.width {
-    not has_bit(cells, x - left) and not is_in_regions(regions, x, y)
   }
 
   proof cells_are_skipped(
@@ -619,12 +585,6 @@ inline fn Layer.write_run(self, left: Side, y: Side, all: [Choice?], edit change
   start = y * @layout.row_size() + left
   numbers = @halves[start..start + changes.size]
   for k, edit change in changes {
-    invariant every j in 0..k {
-      changes[j].x == left + j
-        and changes[j].y == y
-        and changes[j].choice == @choice(all, left + j, y)
-    }
-
     change.x = left + k
     change.y = y
     change.choice =

@@ -123,8 +123,6 @@ pub simd fn Matcher.match_patch(
   absent = ~load_pieces(edit space.words, pieces, proof_only(Scene { planes, place }))
 
   for done, piece in pieces {
-    invariant Scene { planes, place }.has_terrains(space.words)
-    invariant are_right(space.slots, space.award_count, planes, place, @rules)
     invariant every r in 0..patch.height {
       every k in 0..64 {
         is_awarded(space.slots, space.award_count, r, k)
@@ -134,11 +132,6 @@ pub simd fn Matcher.match_patch(
 
     var open = wanted
     for r in 0..patch.height { open[r] &= piece.rows[r + margin] >> margin }
-    prove every r in 0..patch.height {
-      every k in 0..64 {
-        has_cell(open, r, k) == (has_cell(wanted, r, k) and piece.has(r + margin, k + margin))
-      }
-    }
 
     if has_any(open) { @match_piece(planes, place, piece, open, absent, edit space) }
   }
@@ -155,7 +148,6 @@ inline fn load_pieces(edit words: [u64], pieces: [Piece], scene: ProofOnly<Scene
 
   var present: u64 = 0
   for done, piece in pieces {
-    invariant every j in 0..done { has_bit(present, pieces[j].terrain % 64) }
     invariant every i in 0..end {
       if any j in 0..done { pieces[j].terrain == i / padded_height } {
         scene.holds_row(words[i], i / padded_height, i % padded_height)
@@ -170,8 +162,6 @@ inline fn load_pieces(edit words: [u64], pieces: [Piece], scene: ProofOnly<Scene
 
   prove every i in 0..end {
     scene.holds_row(words[i], i / padded_height, i % padded_height)
-  } by {
-    plane_without_piece(scene, pieces, words[i], i / padded_height, i % padded_height)
   }
 
   present
@@ -182,12 +172,6 @@ inline fn clear_pieces(edit words: [u64], pieces: [Piece], scene: ProofOnly<Scen
 
   proved require scene.is_cut_into(pieces) and scene.has_terrains(words)
   claim every i in 0..end { words[i] == 0 }
-
-  prove every i in 0..end {
-    words[i] == 0 or any piece in pieces { piece.terrain == i / padded_height }
-  } by {
-    plane_without_piece(scene, pieces, words[i], i / padded_height, i % padded_height)
-  }
 
   for done, piece in pieces {
     invariant every i in 0..end {
@@ -239,13 +223,6 @@ inline fn Matcher.match_piece(
     space.slots.grow_to(most, Award { cells: [0; patch.height], winner: 0 })
   }
 
-  prove every r in 0..patch.height {
-    every k in 0..64 {
-      is_awarded(space.slots, space.award_count, r, k)
-        == is_awarded(old space.slots, space.award_count, r, k)
-    }
-  }
-
   space.award_count = run(
     chosen,
     site,
@@ -288,14 +265,8 @@ simd fn run(
 
   var neighbors = [[u64(0); patch.height]; 9]
   for i in 0..9 {
-    invariant every j in 0..i {
-      every r in 0..patch.height { neighbors[j][r] == own[r + 1 + j / 3] >> (1 + j % 3) }
-    }
-
     for r in 0..patch.height { neighbors[i][r] = own[r + 1 + i / 3] >> (1 + i % 3) }
   }
-
-  prove site.has_neighbors(neighbors, own, goal.center)
 
   // Finding a class is one long chain of loads, so it runs a class ahead of the steps.
   var left = wanted, upcoming = [u64(0); patch.height], made = count
@@ -303,10 +274,6 @@ simd fn run(
   while next is some(class) {
     invariant site.is_loaded(words, is_ready)
       and are_right(awards, made, site.planes, site.place, goal.rules)
-    invariant site.are_centered(left, goal.center)
-    invariant if next is some(due) {
-      chosen.classes.has(due) and site.are_in_class(upcoming, due, goal)
-    }
 
     invariant every r in 0..patch.height {
       every k in 0..64 {
@@ -363,8 +330,6 @@ inline fn run_class(
   proof class_is_ready(site, chosen, class, wanted, goal, absent)
   var open = wanted, made = count
   for i, step in chosen.steps[class.first_step..class.end_step] {
-    invariant site.is_loaded(words, is_ready)
-      and are_right(awards, made, site.planes, site.place, goal.rules)
     invariant site.are_due(open, class.steps, i, goal)
     invariant every r in 0..patch.height {
       every k in 0..64 {
@@ -373,7 +338,6 @@ inline fn run_class(
       }
     }
 
-    prove step == class.steps[i]
     if step.terrains & absent != 0 {
       proof step_is_skipped(site, open, class.steps, i, goal, absent)
       continue
@@ -426,7 +390,6 @@ inline fn try_step(
 
   spec passed = cells
   for done, test in extras[step.first_extra..step.end_extra] {
-    invariant site.is_loaded(words, is_ready)
     invariant every r in 0..patch.height {
       every k in 0..64 {
         has_cell(cells, r, k)
@@ -571,7 +534,6 @@ inline fn unlike_cells(neighbors: [Cells; 9], lines: [u64; 3], known: Square) ->
     matters = spelled[(known >> (i - i % 3)) & 7][i % 3]
     proof bit_is_spelled(lines[i / 3], i % 3)
     proof bit_is_spelled((known >> (i - i % 3)) & 7, i % 3)
-    prove has_bit((known >> (i - i % 3)) & 7, i % 3) == has_bit(known, i)
     spec before = unlike
     for r in 0..patch.height { unlike[r] |= (neighbors[i][r] ^ same) & matters }
     prove every r in 0..patch.height {
@@ -600,7 +562,6 @@ simd fn Site.derive_near(self, edit words: [u64], edit is_ready: [Bool]) {
 
     if derived.far is not none { continue }
     cells = @planes.patch_at(@place).cells_of<padded_height>(derived.terrains, 0)
-    prove every r in 0..padded_height { @holds_row(cells[r], @planes.terrain_count + i, r) }
     words.chunk(@planes.terrain_count + i, padded_height).copy_from(cells)
   }
 }
@@ -614,7 +575,6 @@ simd fn Site.derive_far(self, plane: Size, edit words: [u64], edit is_ready: [Bo
 
   derived = @derived[plane - @planes.terrain_count]
   cells = @planes.look_far(@place, derived.far else panic("the test is far"), derived.terrains)
-  prove every r in 0..patch.height { @holds_row(cells[r], plane, r) }
   words.chunk(plane, padded_height)[..patch.height].copy_from(cells)
   is_ready[plane] = true
 }
@@ -650,7 +610,6 @@ inline fn narrow(
     test_reads_its_need(site, test, words, is_ready, r, k)
   }
 
-  prove test.flip == 0 or test.flip == -1
   prove every r in 0..patch.height {
     every k in 0..patch.width {
       has_cell(cells, r, k)

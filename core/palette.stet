@@ -60,11 +60,7 @@ pub fn Palette.parse_set(self, word: Str) -> TerrainSet fails UnknownName {
   if @find(names) is some(terrain) {
     named.add(terrain)
   } else {
-    for name in names.split('|') {
-      invariant named.is_below(@count())
-
-      named.add(@find(name) else fail UnknownName { name })
-    }
+    for name in names.split('|') { named.add(@find(name) else fail UnknownName { name }) }
   }
 
   if word.starts_with("!") { @all().without(named) } else { named }

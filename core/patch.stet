@@ -89,16 +89,11 @@ pub inline fn Patch.new(picture: Picture, edit pieces: List<Piece>) -> Patch {
       invariant are_cut_from(pieces, picture, left)
       invariant every r in 0..y { left[r] == 0 }
 
-      spec before = left
       terrain = picture[y][masks.first_set_bit(left[y])]
       var rows = [u64(0); padded_height]
       for r in 0..padded_height {
         invariant every q in 0..r {
           every k in 0..64 { has_bit(rows[q], k) == (picture[q][k] == terrain) }
-        }
-
-        invariant every q in 0..padded_height {
-          left[q] == if q < r { before[q] & ~rows[q] } else { before[q] }
         }
 
         rows[r] = masks.bitmask_x64(k => picture[r][k] == terrain)

@@ -98,7 +98,6 @@ pub fn Pattern.parse(text: Str, palette: Palette) -> Pattern fails PatternError 
     invariant every need in pattern.neighbors { need.at.y < y - height / 2 }
 
     for x, word in words.chunk(y, width) {
-      invariant pattern.is_well_formed(palette.count())
       invariant every need in pattern.neighbors {
         need.at.y < y - height / 2 or (need.at.y == y - height / 2 and need.at.x < x - width / 2)
       }

@@ -199,10 +199,6 @@ fn read_patches(
   columns = frame.columns()
   var scratch = List<Piece>()
   for i, edit each_patch in job {
-    invariant every j in 0..i {
-      is_blank_or_read(job[j], frame, cells, terrain_count, start + j)
-    }
-
     place = Place { column: (start + i) % columns, band: (start + i) / columns }
     each_patch = read_patch(frame, cells, place, edit scratch)
     if scratch.any(piece => piece.terrain >= terrain_count) { each_patch = Patch.blank() }

@@ -135,11 +135,6 @@ pub fn Program.new(rules: RuleSet, center: Terrain) -> Program {
   var sources = Sources { anything: rules.palette.all(), terrain_count: rules.palette.count() }
   var entries = List<Entry>(), checks = List<Check>()
   for index, candidate in rules.candidates {
-    invariant sources.terrain_count == rules.palette.count()
-    invariant every check in checks {
-      check.test.is_encoded(sources.terrain_count, sources.planes())
-    }
-
     invariant every entry in entries {
       entry.winner < index and entry.is_in(checks) and entry.is_right(goal)
     }
@@ -158,7 +153,6 @@ pub fn Program.new(rules: RuleSet, center: Terrain) -> Program {
 
   entries.push(Entry { winner: u32(rules.candidates.size), first_check: 0, end_check: 0 })
   prove entries[entries.size - 1].is_right(goal)
-  prove are_complete(entries, goal, Split { same: 1 << 4 })
   var program = Program { derived: sources.derived.keys() }
   program.add_classes(entries, checks, Split { same: 1 << 4 }, center, proof_only(goal))
   program
@@ -191,18 +185,7 @@ fn Entry.new(
 
   // A test for some other terrain is the likeliest to fail, so those go first.
   for pass, accepts_center in [false, true] {
-    invariant sources.terrain_count == count and (old checks).is_prefix_of(checks)
-    invariant every check in checks { check.test.is_encoded(count, sources.planes()) }
-    invariant entry.winner == winner
-      and entry.first_check == old checks.size
-      and entry.follows_from(pattern, center)
-    invariant are_checks_of(checks[entry.first_check..], pattern, center, count)
-    invariant every need in pattern.neighbors {
-      if Int(need.accepts.has(center)) < pass { has_check(checks, entry.first_check, need) }
-    }
-
     for i, need in pattern.neighbors {
-      invariant sources.terrain_count == count and (old checks).is_prefix_of(checks)
       invariant every check in checks { check.test.is_encoded(count, sources.planes()) }
       invariant entry.winner == winner
         and entry.first_check == old checks.size
@@ -216,11 +199,7 @@ fn Entry.new(
 
       if need.accepts.has(center) != accepts_center { continue }
       entry.narrow_to(need, center, only_center)
-      spec before = sources.planes()
       test = sources.test_for(need)
-      prove every check in checks { check.test.is_encoded(count, sources.planes()) } by {
-        stays_encoded(check.test, count, before, sources.planes())
-      }
 
       checks.push(Check(test, need, center, all_but_center, proof_only(count)))
     }
@@ -383,11 +362,6 @@ inline fn add_steps(
 
   for done, entry in entries {
     invariant (old steps).is_prefix_of(steps) and steps.size == first + done
-    invariant every step in steps { step.is_in(extras) }
-    invariant every i in 0..done {
-      steps[first + i].stands_for(entries[i], goal, known)
-        and steps[first + i].is_encoded(goal.rules.palette.count(), derived)
-    }
 
     (step, is_sure) = step_for(entry, checks, known, center, edit extras, goal, derived)
     steps.push(step)
@@ -424,14 +398,6 @@ inline fn step_for(
   prove always_true.is_encoded(terrain_count, derived)
   var tests = [always_true; 2], count = 0, far_tests = List<Test>()
   for done, check in checks[entry.first_check..entry.end_check] {
-    invariant (old extras).is_prefix_of(extras) and 0 <= count <= 2
-    invariant every i in count..2 { tests[i] == always_true }
-    invariant every test in tests {
-      not test.is_far and (test == always_true or is_among(test, entry.checks))
-    }
-
-    invariant every test in extras[first_extra..] { is_among(test, entry.checks) }
-    invariant every test in far_tests { is_among(test, entry.checks) }
     invariant every i in 0..done {
       test = entry.checks[i].test
       entry.checks[i].is_implied(known)

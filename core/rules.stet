@@ -115,20 +115,6 @@ internal proof fn winner_is_best(rules: RuleSet, spot: Spot) {
       spot,
     )
   }
-
-  prove every rule in 0..rules.written.size {
-    every turn: Orientation {
-      if rules.fits(rule, turn, spot) {
-        any candidate in rules.candidates {
-          candidate.rule == rule
-            and Int(candidate.orientation) <= Int(turn)
-            and candidate.pattern.matches(spot)
-        }
-      }
-    }
-  } by {
-    fit_has_a_candidate(rules, rule, turn, spot)
-  }
 }
 
 // Terrains are numbered from 0, in the order of their names.
@@ -183,7 +169,6 @@ pub fn RuleSet.new(terrain_names: [Str], rules: [Rule]) -> RuleSet fails Palette
     every i in 0..j { outranks(written, order[i], order[j]) }
   }
 
-  prove every rule in 0..rules.size { order.has(rule) }
   for done, index in order {
     invariant every candidate in candidates { candidate.is_from(written, palette.count(), reach) }
     invariant every candidate in candidates {
@@ -192,6 +177,7 @@ pub fn RuleSet.new(terrain_names: [Str], rules: [Rule]) -> RuleSet fails Palette
           or outranks(written, candidate.rule, order[done - 1]))
     }
 
+    // Each rule's candidates go after those of the rules that outrank it.
     invariant are_ranked(candidates, written)
     invariant every i in 0..done { has_each_form(candidates, order[i], written[order[i]]) }
 
@@ -241,7 +227,6 @@ fn add_candidates(
   first = candidates.size
   orientations = symmetry.orientations()
   for done, orientation in orientations {
-    invariant (old candidates).is_prefix_of(candidates)
     invariant are_forms_of(candidates, first, rule, upright, symmetry)
     invariant every i in first..candidates.size {
       done > 0 and Int(candidates[i].orientation) <= Int(orientations[done - 1])

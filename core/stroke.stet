@@ -114,14 +114,11 @@ pub simd fn paint(edit planes: Planes, stroke: [Dab], reach: Size) -> List<Regio
 
   var regions = List<Region>(), next = 0
   while next < touched.size {
-    invariant 0 <= next <= touched.size
     invariant next == 0 or next == touched.size or touched[next - 1].patch < touched[next].patch
-    invariant planes.frame == frame and planes.terrain_count == before.terrain_count
     invariant every n in 0..frame.patch_count() {
       planes.patches[n] == before.patches[n] or any i in 0..next { touched[i].patch == n }
     }
 
-    invariant are_in_order(regions, frame)
     invariant every region in regions {
       next > 0 and frame.number_of(region.place) <= touched[next - 1].patch
     }
@@ -142,7 +139,6 @@ pub simd fn paint(edit planes: Planes, stroke: [Dab], reach: Size) -> List<Regio
     place = Place { column: number % frame.columns(), band: number / frame.columns() }
     end = end_of_run(touched, next)
     proof run_has_every_dab(touched, next, end, stroke, frame, max(reach, margin), place)
-    prove planes.patches[number] == before.patches[number]
     altered = paint_patch(edit planes.patch_at(place), frame, place, stroke, touched[next..end])
     next = end
 
@@ -151,9 +147,7 @@ pub simd fn paint(edit planes: Planes, stroke: [Dab], reach: Size) -> List<Regio
       patch_is_done(planes.patches[number], before, stroke, reach, region, altered)
     }
 
-    prove every earlier in regions { comes_before(earlier.place, place) } by {
-      numbers_are_in_order(frame, earlier.place, place)
-    }
+    prove every earlier in regions { comes_before(earlier.place, place) }
 
     if patch.has_any(region.cells) { regions.push(region) }
   }
@@ -217,27 +211,12 @@ inline fn paint_patch(
   spec (left, top) = (place.left() - margin, place.top() - margin)
   var altered: Padded = [0; padded_height], next = 0
   while next < touched.size {
-    invariant 0 <= next <= touched.size
-    invariant if not before.pieces.is_empty() { not target.pieces.is_empty() }
     invariant has_differences(altered, target, before)
-    invariant every r in 0..padded_height {
-      every k in 0..64 {
-        is_on_course(
-          target.shown(r, k),
-          before.shown(r, k),
-          stroke,
-          last_dab(stroke, frame, left + k, top + r),
-          touched,
-          next,
-        )
-      }
-    }
 
     // A drag's dabs have one terrain and mostly overlap, so they're filled together.
     terrain = stroke[touched[next].dab].terrain
     var covered: Padded = [0; padded_height]
     while next < touched.size and stroke[touched[next].dab].terrain == terrain {
-      invariant 0 <= next <= touched.size
       invariant every r in 0..padded_height {
         every k in 0..64 {
           is_on_course(
@@ -294,11 +273,6 @@ inline fn add_touches(edit touched: List<Touch>, dab: Dab, i: Size, frame: Frame
   first_band = max(box.top - reach, 0) / patch.height
   end_band = min(box.bottom + reach, frame.height).ceil_div(patch.height)
   for band in first_band..end_band {
-    invariant are_by_dab(touched, frame, i + 1) and (old touched).is_prefix_of(touched)
-    invariant every b in first_band..band {
-      every c in first..end { has_touch(touched, b * frame.columns() + c, i) }
-    }
-
     for column in first..end {
       invariant are_by_dab(touched, frame, i + 1) and (old touched).is_prefix_of(touched)
       invariant every b in first_band..band {
@@ -307,7 +281,6 @@ inline fn add_touches(edit touched: List<Touch>, dab: Dab, i: Size, frame: Frame
 
       invariant every c in first..column { has_touch(touched, band * frame.columns() + c, i) }
 
-      proof planes.patch_number(frame, column, band)
       touched.push(Touch { patch: band * frame.columns() + column, dab: i })
     }
   }

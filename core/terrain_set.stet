@@ -20,8 +20,6 @@ pub fn TerrainSet.all(count: TerrainCount) -> TerrainSet {
 
   var set = TerrainSet {}
   for i in 0..count.ceil_div(64) {
-    invariant every t: Terrain { set.has(t) == (t < min(count, 64 * i)) }
-
     set.words[i] = u64.max_value() >> max(64 * (i + 1) - count, 0)
   }
 
@@ -55,10 +53,6 @@ pub fn TerrainSet.add(edit self, terrain: Terrain) {
 
 pub fn TerrainSet.is_empty(self) -> Bool {
   claim result == every t: Terrain { not @has(t) }
-
-  prove every i in 0..4 {
-    @words[i] == 0 or @has(u8(i * 64 + @words[i].trailing_zeros()))
-  }
 
   (@words[0] | @words[1] | @words[2] | @words[3]) == 0
 }
@@ -137,8 +131,6 @@ pub fn TerrainSet.list(self) -> List<Terrain> {
 
   var terrains = List<Terrain>()
   for i, word in @words {
-    invariant every t: Terrain { terrains.has(t) == (@has(t) and t / 64 < i) }
-
     var left = word
     while left != 0 {
       invariant every k in 0..64 {

@@ -8,7 +8,6 @@ import ./brush { Dab }
 import ./choices { Choice, Choices, variant_at }
 import ./layer { Change, Layer, are_in_reading_order, has_change }
 import ./matcher { Matcher, Workspace }
-import ./orientation { Offset }
 import ./planes { Frame, Outside, Planes, Side, Spot }
 import ./rules { RuleSet }
 import ./stroke as strokes { looks_the_same, painted }
@@ -195,14 +194,6 @@ pub fn TileMap.paint(edit self, stroke: [Dab]) -> List<Change> fails MapError {
     same_view_same_winner(@choices.rules, before.planes, @planes, x, y)
   }
 
-  prove every y in 0..frame.height {
-    every x in 0..frame.width {
-      @planes.seen(x, y) == painted(stroke, frame, before.planes.seen(x, y), x, y)
-    }
-  } by {
-    strokes.painted_at(@planes, before.planes, stroke, x, y)
-  }
-
   changes = @layer.repaint(tiler, regions, edit @space)
   prove every y in 0..frame.height {
     every x in 0..frame.width {
@@ -233,7 +224,6 @@ internal proof fn each_cell_gets_its_best_rule(map: TileMap, x: Int, y: Int) {
   }
 
   number_is_winners(map, x, y)
-  choices.number_is_listed(map.choices, set.winner(map.spot(x, y)), x, y)
   rules.winner_is_best(set, map.spot(x, y))
 }
 

@@ -138,8 +138,6 @@ inline fn Tiler.store(
   spec var done: Cells = [0; patch.height]
   if @layout.is_wide {
     for i, award in awards {
-      invariant @has_stored(band, old band, place, done, false)
-        and @are_changes(changed, old band, place, done)
       invariant every r in 0..patch.height {
         every k in 0..64 { has_cell(done, r, k) == is_awarded(awards, i, r, k) }
       }
@@ -172,10 +170,6 @@ inline fn Tiler.store(
       }
 
       batch = awards.chunk_up_to(i, batch_size)
-      prove every j in 0..batch.size { batch[j] == awards[i * batch_size + j] }
-      prove every j in i * batch_size..i * batch_size + batch.size {
-        awards[j] == batch[j - i * batch_size]
-      }
 
       spec (between, changed_before) = (band, changed)
       stored = @store_batch(place, batch, is_blank and i == 0, edit band, edit changed)
@@ -302,7 +296,6 @@ inline fn Tiler.store_batch(
   columns = Columns(place.left())
   var rows = u64(masks.bitmask_x16(r => codes.awarded[r] != 0))
   while rows != 0 {
-    invariant rows < 1 << patch.height
     invariant every q in 0..patch.height {
       if has_bit(rows, q) {
         @layout.has_same_row(band, old band, q) and changed[q] == (old changed)[q]
@@ -384,11 +377,6 @@ fn Tiler.store_wide(self, place: Place, award: Award, edit band: [u16], edit cha
       @layout.has_same_row(band, old band, q) and changed[q] == (old changed)[q]
     }
 
-    invariant every q in 0..r {
-      @has_stored_row(band, old band, place, award.cells[q], q, false)
-        and @adds_row_changes(changed[q], (old changed)[q], old band, place, award.cells[q], q)
-    }
-
     changed[r] |= @store_wide_row(place, award.winner, r, row, edit band)
   }
 }
@@ -419,7 +407,6 @@ inline fn Tiler.store_wide_row(
       if has_bit(left, k) { has_bit(wanted, k) }
     }
 
-    invariant every q in 0..patch.height { q == r or @layout.has_same_row(band, old band, q) }
     invariant @has_stored_row(band, old band, place, wanted & ~left, r, false)
     invariant @adds_row_changes(changed, 0, old band, place, wanted & ~left, r)
 

@@ -20,16 +20,6 @@ spec fn stand_for<n>(entries: [Entry<n>], rules: RuleSet) -> Bool {
 proof fn small_like_its_rule(rules: RuleSet, i: Int) {
   require 0 <= i < rules.candidates.size
   claim rules.candidates[i].pattern.is_within(1) == is_small(rules, rules.candidates[i].rule)
-
-  candidate = rules.candidates[i]
-  unfold candidate.pattern.is_turned(rules.written[candidate.rule].pattern, candidate.orientation)
-}
-
-proof fn rule_has_a_candidate(rules: RuleSet, rule: Int) {
-  require 0 <= rule < rules.rules.size
-  claim any candidate in rules.candidates { candidate.rule == rule }
-
-  prove rules.written[rule].symmetry.allows(:upright)
 }
 
 // The rings cover what the first `count` candidates do, around one terrain.
@@ -80,22 +70,10 @@ proof fn entry_is_tried<n>(
     == (entry.center.has(center) and any neighbors: Neighbors {
       entry.ring.allows(neighbors) and not is_covered(rings, neighbors)
     })
-
-  prove every neighbors: Neighbors {
-    hood = Neighborhood { center, neighbors }
-    (entry.center.has(center) and entry.ring.allows(neighbors))
-      == (hood.exists(rules) and hood.is_matched_by(rules.candidates[i].pattern))
-  }
 }
 
 proof fn wins_some_terrain(rules: RuleSet, rule: Int) {
   claim wins_below(rules, rule, rules.palette.count()) == can_win(rules, rule)
-
-  prove every hood: Neighborhood {
-    if hood.is_won_by(rules, rule) { wins_terrain(rules, rule, hood.center) }
-  } by {
-    prove hood == Neighborhood { center: hood.center, neighbors: hood.neighbors }
-  }
 }
 
 // The same as `has_gaps`, for the terrains before `end`.
@@ -138,7 +116,6 @@ proof fn hole_is_uncovered<n>(hole: Hole, ring: Ring<n>, covers: [Ring<n>], rule
   claim every hood: Neighborhood {
     if hole.has(hood) { hood.is_uncovered(rules) }
   } by {
-    prove hood == Neighborhood { center: hood.center, neighbors: hood.neighbors }
     prove if hole.has(hood) {
       ring.allows(hood.neighbors) and not is_covered(covers, hood.neighbors)
     }
@@ -178,22 +155,11 @@ proof fn spot_has_a_neighborhood(rules: RuleSet, spot: Spot) {
   }
 
   prove hood.exists(rules) and hood.gets_past(rules, winner)
-  if winner < rules.candidates.size {
-    small_like_its_rule(rules, winner)
-    prove not is_small(rules, rules.candidates[winner].rule)
-      or hood.is_won_by(rules, rules.candidates[winner].rule)
-  }
+  if winner < rules.candidates.size { small_like_its_rule(rules, winner) }
 }
 
 proof fn matches_agree(pattern: Pattern, spot: Spot, terrain_count: Int) {
   require pattern.is_well_formed(terrain_count)
   claim neighborhood_of(spot).is_matched_by(pattern)
     == (pattern.is_within(1) and pattern.matches(spot))
-
-  prove every need in pattern.neighbors {
-    if pattern.is_within(1) {
-      0 <= place_in_ring[4 + 3 * need.at.y + need.at.x] < 8
-        and around[place_in_ring[4 + 3 * need.at.y + need.at.x]] == need.at
-    }
-  }
 }

@@ -9,12 +9,6 @@ proof fn disc_fits_its_box(across: Int, down: Int, radius: Int) {
   }
 }
 
-// `half` is how far one row of the disc goes to each side.
-proof fn disc_row(across: Int, down: Int, radius: Int, half: Int) {
-  require half >= 0, half * half <= radius * (radius + 1) - down * down < (half + 1) * (half + 1)
-  claim is_in_disc(across, down, radius) == (-half <= across <= half)
-}
-
 spec fn is_stamp(rows: [u64], radius: Int) -> Bool {
   opaque
 

@@ -42,15 +42,6 @@ proof fn number_in_part(
     x,
     y - first_band * patch.height,
   )
-
-  row = size / patch.height
-  prove first_band * size <= y * row and y * row + row <= end_band * size
-  unfold layout.number(halves, x, y)
-  unfold layout.number(
-    portion(halves, first_band * size, end_band * size),
-    x,
-    y - first_band * patch.height,
-  )
 }
 
 // Editing one band leaves the other rows' numbers alone.
@@ -72,13 +63,6 @@ proof fn band_is_edited(layout: Layout, before: [u16], now: [u16], band: Int) {
         layout.number(now, x, y) == layout.number(before, x, y)
       }
     }
-  } by {
-    own = y / patch.height
-    number_in_part(layout, now, own, own + 1, x, y)
-    number_in_part(layout, before, own, own + 1, x, y)
-    size = band_halves(layout)
-    prove own == band
-      or portion(now, own * size, (own + 1) * size) == portion(before, own * size, (own + 1) * size)
   }
 }
 
@@ -98,12 +82,6 @@ proof fn job_is_tiled(halves: [u16], tiler: Tiler, bands_per_job: Int, x: Int, y
   claim tiler.layout.number(halves, x, y) == tiler.due(x, y)
 
   job = y / patch.height / bands_per_job
-  prove are_tiled(
-    portion(halves, job * job_size, (job + 1) * job_size),
-    tiler,
-    job * bands_per_job,
-    bands_per_job,
-  )
   number_in_part(tiler.layout, halves, job * bands_per_job, (job + 1) * bands_per_job, x, y)
 }
 
@@ -317,24 +295,18 @@ proof fn job_is_done(
 
   claim is_done_between(now, before, tiler, regions, from, to, changed)
 
-  prove portion(now, from.band * size, to.band * size) == now[start..end]
-  prove portion(before, from.band * size, to.band * size) == before[start..end]
   top = from.band * patch.height
   prove every y in top..to.band * patch.height {
     every x in 0..tiler.layout.stride {
       tiler.layout.number(now, x, y) == tiler.layout.number(now[start..end], x, y - top)
         and tiler.layout.number(before, x, y) == tiler.layout.number(before[start..end], x, y - top)
     }
-  } by {
-    number_in_part(tiler.layout, now, from.band, to.band, x, y)
-    number_in_part(tiler.layout, before, from.band, to.band, x, y)
   }
 
   prove every region in own {
     region.is_on(tiler.planes.frame) and from.band <= region.place.band < to.band
   }
 
-  prove are_differences(changed, own, before, tiler, 0)
   prove every y in top..to.band * patch.height {
     every x in 0..tiler.planes.frame.width {
       is_in_regions(regions, x, y) == is_in_regions(own, x, y)
@@ -363,15 +335,6 @@ proof fn jobs_cover_the_layer(
 
   if count > 0 {
     jobs_cover_the_layer(now, before, tiler, regions, seams, jobs, count - 1)
-    prove is_done_between(
-      now,
-      before,
-      tiler,
-      regions,
-      seams[count - 1],
-      seams[count],
-      jobs[count - 1],
-    )
   }
 }
 
@@ -433,36 +396,6 @@ spec fn Layer.lists_all(
     }
 }
 
-proof fn nothing_is_listed(
-  changes: [Change],
-  layer: Layer,
-  regions: [Region],
-  all: [Choice?],
-  at: Int,
-) {
-  require changes.size == 0
-  claim layer.lists(changes, regions, all, at, at)
-}
-
-proof fn gap_is_skipped(
-  changes: [Change],
-  layer: Layer,
-  regions: [Region],
-  all: [Choice?],
-  from: Int,
-  to: Int,
-  next: Int,
-) {
-  require layer.lists(changes, regions, all, from, to), to <= next
-  require every y: Side {
-    every x: Side {
-      if to <= key(x, y) < next { not is_in_regions(regions, x, y) }
-    }
-  }
-
-  claim layer.lists(changes, regions, all, from, next)
-}
-
 proof fn run_is_listed(
   run: [Change],
   layer: Layer,
@@ -480,8 +413,6 @@ proof fn run_is_listed(
   }
 
   claim layer.lists(run, regions, all, key(left, y), key(left + run.size, y))
-
-  prove every x in left..left + run.size { run[x - left].x == x and has_change(run, x, y) }
 }
 
 proof fn lists_join(
@@ -498,12 +429,6 @@ proof fn lists_join(
   require layer.lists(changes[..cut], regions, all, from, middle),
     layer.lists(changes[cut..], regions, all, middle, to)
   claim layer.lists(changes, regions, all, from, to)
-
-  prove every i, change in changes {
-    change == if i < cut { changes[..cut][i] } else { changes[cut..][i - cut] }
-  }
-
-  prove are_in_reading_order(changes)
 }
 
 proof fn parts_join(
@@ -536,9 +461,7 @@ proof fn parts_join(
     cursor(regions, seams[count].region),
   )
 
-  if count == 0 {
-    nothing_is_listed(changes[..0], layer, regions, all, cursor(regions, seams[0].region))
-  } else {
+  if count > 0 {
     parts_join(changes, layer, regions, all, seams, bounds, count - 1)
     lists_join(
       changes[..bounds[count]],
@@ -586,7 +509,6 @@ proof fn differences_are_changes(
     }
   }
 
-  prove every i, region in regions { changed[i].place == region.place and changed[i].is_on(frame) }
   prove every i, region in regions {
     every y in 0..frame.height {
       every x in 0..frame.width {
@@ -602,19 +524,6 @@ spec fn right_of(regions: [Region], start: Int, i: Int) -> Int {
   if 0 <= start < i <= regions.size { regions[i - 1].place.left() + patch.width } else { 0 }
 }
 
-proof fn nothing_is_between(regions: [Region], frame: Frame, start: Int, end: Int, i: Int, y: Int) {
-  require are_in_order(regions, frame), 0 <= start <= i <= end <= regions.size, start < end
-  require every j, region in regions {
-    (start <= j < end) == (region.place.band == y / patch.height)
-  },
-    y >= 0
-
-  spec next = if i < end { regions[i].place.left() } else { 1 << 32 }
-
-  claim right_of(regions, start, i) <= next <= 1 << 32
-  claim every x in right_of(regions, start, i)..next { not is_in_regions(regions, x, y) }
-}
-
 proof fn cells_are_skipped(
   changes: [Change],
   layer: Layer,
@@ -628,14 +537,6 @@ proof fn cells_are_skipped(
   require layer.lists(changes, regions, all, from, key(left, row)), 0 <= left <= right <= 1 << 32
   require every x in left..right { not is_in_regions(regions, x, row) }
   claim layer.lists(changes, regions, all, from, key(right, row))
-
-  prove every y: Side {
-    every x: Side {
-      if key(left, row) <= key(x, y) < key(right, row) { y == row and left <= x < right }
-    }
-  }
-
-  gap_is_skipped(changes, layer, regions, all, from, key(left, row), key(right, row))
 }
 
 proof fn carry_clears_run(bits: u64, first: Int, size: Int) {

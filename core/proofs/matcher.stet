@@ -72,8 +72,8 @@ proof fn test_reads_its_need(
   claim (has_bit(words[test.at + r], k + test.shift) != (test.flip == -1))
     == test.need.is_met(site.spot(r, k))
 
-  unfold test.is_encoded(site.planes.terrain_count, site.derived)
   prove site.holds_row(words[test.at + r], test.at / padded_height, test.at % padded_height + r)
+
   planes.seen_terrain_exists(
     site.planes,
     site.place.left() + k + test.need.at.x,
@@ -157,7 +157,6 @@ proof fn class_is_ready(
   }
 
   prove chosen.has_right_classes(goal)
-  prove program.find_winners(class.steps, goal, class.split)
 }
 
 proof fn step_is_skipped(site: Site, open: Cells, steps: [Step], i: Int, goal: Goal, absent: u64) {
@@ -182,13 +181,6 @@ proof fn absent_is_not_near(site: Site, absent: u64, bit: Int, r: Int, k: Int) {
     0 <= r < patch.height,
     0 <= k < patch.width
   claim not program.is_near(bit, site.spot(r, k))
-
-  prove every at: orientation.Offset {
-    if -margin <= at.x <= margin and -margin <= at.y <= margin {
-      site.spot(r, k).sees(at) == site.sees(r + margin + at.y, k + margin + at.x)
-        and not has_bit(absent, site.sees(r + margin + at.y, k + margin + at.x) % 64)
-    }
-  }
 }
 
 proof fn step_is_tried(site: Site, open: Cells, passed: Cells, steps: [Step], i: Int, goal: Goal) {
@@ -256,7 +248,7 @@ spec fn is_like(
 
 proof fn bit_is_spelled(bits: u64, i: Int) {
   require bits < 8, 0 <= i < 3
-  claim spelled[bits][i] == if has_bit(bits, i) { u64.max_value() } else { 0 } by { cases bits, i }
+  claim spelled[bits][i] == if has_bit(bits, i) { u64.max_value() } else { 0 }
 }
 
 proof fn like_cell_fits(
@@ -328,7 +320,6 @@ proof fn pieces_show_patch(map: Planes, place: Place) {
     and patch.leave_nothing_out(found.pieces)
     and Scene { planes: map, place }.is_cut_into(found.pieces)
 
-  planes.sound_patch(map, place.column, place.band)
   if map.patch_in(place.column, place.band) is some(found) {
     prove every piece in found.pieces {
       every r in 0..padded_height {
@@ -336,13 +327,4 @@ proof fn pieces_show_patch(map: Planes, place: Place) {
       }
     }
   }
-}
-
-proof fn plane_without_piece(scene: Scene, pieces: [Piece], word: u64, terrain: Int, r: Int) {
-  require scene.is_cut_into(pieces), 0 <= r < padded_height
-  claim if every piece in pieces { piece.terrain != terrain } {
-    scene.holds_row(word, terrain, r) == (word == 0)
-  }
-
-  prove word == 0 or has_bit(word, word.trailing_zeros())
 }

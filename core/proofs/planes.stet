@@ -27,8 +27,6 @@ pub proof fn same_sights(planes: Planes, x: Int, y: Int, u: Int, v: Int) {
 pub proof fn sound_patch(planes: Planes, column: Int, band: Int) {
   require planes.is_sound(), planes.frame.has_patch(column, band)
   claim planes.patch_in(column, band) is some(found) and planes.is_shown_by(found, column, band)
-
-  patch_number(planes.frame, column, band)
 }
 
 spec fn is_read(found: Patch, frame: Frame, cells: [Terrain], column: Int, band: Int) -> Bool {
@@ -67,7 +65,6 @@ proof fn reads_back(built: Planes, cells: [Terrain], x: Int, y: Int) {
   claim built.seen(x, y) == frame.seen(cells, x, y)
 
   (column, band) = (nearest(x, frame.width) / patch.width, nearest(y, frame.height) / patch.height)
-  patch_number(frame, column, band)
   prove is_read(built.patches[band * built.columns + column], frame, cells, column, band)
 }
 
@@ -90,25 +87,14 @@ proof fn built_planes_are_sound(built: Planes, cells: [Terrain]) {
 
   prove every column in 0..frame.columns() {
     every band in 0..frame.bands() {
-      is_read(built.patches[band * built.columns + column], frame, cells, column, band)
-    }
-  } by {
-    patch_number(frame, column, band)
-  }
-
-  prove every column in 0..frame.columns() {
-    every band in 0..frame.bands() {
       built.patch_in(column, band) is some(found) and built.is_shown_by(found, column, band)
     }
   } by {
-    patch_number(frame, column, band)
     prove every r in 0..padded_height {
       every k in 0..64 {
         built.seen(column * patch.width + k - margin, band * patch.height + r - margin)
           == frame.seen(cells, column * patch.width + k - margin, band * patch.height + r - margin)
       }
-    } by {
-      reads_back(built, cells, column * patch.width + k - margin, band * patch.height + r - margin)
     }
   }
 
@@ -126,13 +112,7 @@ pub proof fn seen_terrain_exists(planes: Planes, x: Int, y: Int) {
 
   claim planes.seen(x, y) < planes.terrain_count
 
-  if frame.beyond(x, y) is none {
-    sound_patch(
-      planes,
-      nearest(x, frame.width) / patch.width,
-      nearest(y, frame.height) / patch.height,
-    )
-  } else {
+  if frame.beyond(x, y) is not none {
     // The first patch's margin is beyond the map too.
     sound_patch(planes, 0, 0)
     prove planes.patches[0].shown(0, 0) == planes.seen(-margin, -margin)

@@ -7,11 +7,6 @@ pub spec data Goal { rules: RuleSet, center: Terrain }
 
 pub spec fn Goal.covers(self, spot: Spot) -> Bool { spot.is_of(@center, @rules.palette.count()) }
 
-proof fn stays_encoded(test: Test, terrain_count: Int, before: [Derived], now: [Derived]) {
-  require test.is_encoded(terrain_count, before), before.is_prefix_of(now)
-  claim test.is_encoded(terrain_count, now)
-}
-
 // A class that knows what the check is implied by can skip its test.
 spec fn Check.is_fair(self, center: Terrain, terrain_count: Int) -> Bool {
   opaque
@@ -78,12 +73,6 @@ proof fn entry_is_right(entry: Entry, goal: Goal) {
   }
 
   claim entry.is_right(goal)
-
-  prove every spot: Spot {
-    if goal.covers(spot) {
-      pattern.matches(spot) == every check in entry.checks { check.test.need.is_met(spot) }
-    }
-  }
 }
 
 spec fn are_ascending(entries: [Entry]) -> Bool {
@@ -208,11 +197,9 @@ proof fn steps_find_winners(steps: [Step], entries: [Entry], goal: Goal, known: 
     }
 
     if entries.find_where(entry => entry.winner == winner) is some(j) {
-      prove j < steps.size
       prove steps[j].winner == winner
         and steps[j].passes(spot)
         and are_near(steps[j].terrains, spot)
-      prove every i in 0..j { not steps[i].passes(spot) }
     }
   }
 }

@@ -63,20 +63,3 @@ proof fn turned_match(pattern: Pattern, upright: Pattern, turn: Orientation, spo
   require pattern.is_turned(upright, turn)
   claim pattern.matches(spot) == upright.matches_turned(turn, spot)
 }
-
-proof fn fit_has_a_candidate(rules: RuleSet, rule: Int, turn: Orientation, spot: Spot) {
-  require rules.fits(rule, turn, spot)
-  claim any candidate in rules.candidates {
-    candidate.rule == rule
-      and Int(candidate.orientation) <= Int(turn)
-      and candidate.pattern.matches(spot)
-  }
-
-  upright = rules.written[rule].pattern
-  prove has_form(rules.candidates, rule, upright, turn)
-  prove every candidate in rules.candidates {
-    if candidate.pattern.is_turned(upright, turn) { candidate.pattern.matches(spot) }
-  } by {
-    turned_match(candidate.pattern, upright, turn, spot)
-  }
-}

@@ -90,22 +90,6 @@ proof fn run_has_every_dab(
     place.band == touched[start].patch / frame.columns()
   claim frame.has_patch(place.column, place.band) and frame.number_of(place) == touched[start].patch
   claim has_every_dab(touched[start..end], stroke, frame, place)
-
-  numbered_patch(frame, touched[start].patch)
-}
-
-proof fn numbered_patch(frame: Frame, number: Int) {
-  spec columns = frame.columns()
-
-  require 0 <= number < frame.patch_count()
-
-  claim columns > 0 and number % columns < columns and 0 <= number / columns < frame.bands()
-  claim number / columns * columns + number % columns == number
-}
-
-proof fn numbers_are_in_order(frame: Frame, a: Place, b: Place) {
-  require a.column < frame.columns(), b.column < frame.columns()
-  claim comes_before(a, b) == (frame.number_of(a) < frame.number_of(b))
 }
 
 spec fn shows_stroke(
@@ -238,7 +222,6 @@ proof fn patch_is_done(
   claim is_quiet_patch(before, stroke, reach, number)
     or any r in 0..patch.height { region.cells[r] != 0 }
 
-  planes.patch_number(frame, place.column, place.band)
   planes.sound_patch(before, place.column, place.band)
   prove every v in place.top() - margin..place.top() + patch.height + margin {
     every u in place.left() - margin..place.left() + patch.width + margin {
@@ -246,8 +229,6 @@ proof fn patch_is_done(
         or painted(stroke, frame, before.seen(u, v), u, v) == before.seen(u, v)
     }
   }
-
-  prove is_complete(region, before, stroke, reach)
 }
 
 proof fn untouched_patch_is_done(
@@ -267,15 +248,9 @@ proof fn untouched_patch_is_done(
   claim is_repainted(before.patches[number], before, stroke, number)
     and is_quiet_patch(before, stroke, reach, number)
 
-  numbered_patch(frame, number)
   (column, band, far) = (number % frame.columns(), number / frame.columns(), max(reach, margin))
   planes.sound_patch(before, column, band)
   prove every d in 0..stroke.size { misses(stroke[d], frame, column, band, far) }
-  prove every y in band * patch.height - far..(band + 1) * patch.height + far {
-    every x in column * patch.width - far..(column + 1) * patch.width + far {
-      last_dab(stroke, frame, x, y) is none
-    }
-  }
 }
 
 proof fn stroke_is_done(now: Planes, before: Planes, stroke: [Dab], reach: Int, regions: [Region]) {
@@ -302,7 +277,6 @@ proof fn stroke_is_done(now: Planes, before: Planes, stroke: [Dab], reach: Int, 
     }
   }
 
-  prove is_painted(now, before, stroke)
   prove every column in 0..frame.columns() {
     every band in 0..frame.bands() {
       now.patch_in(column, band) is some(found) and now.is_shown_by(found, column, band)
@@ -316,7 +290,6 @@ proof fn stroke_is_done(now: Planes, before: Planes, stroke: [Dab], reach: Int, 
       is_in_regions(regions, x, y) or looks_the_same(before, now, reach, x, y)
     }
   } by {
-    planes.patch_number(frame, x / patch.width, y / patch.height)
     cell_is_accounted_for(now, before, stroke, reach, regions, x, y)
   }
 }
@@ -324,9 +297,6 @@ proof fn stroke_is_done(now: Planes, before: Planes, stroke: [Dab], reach: Int, 
 pub proof fn painted_at(now: Planes, before: Planes, stroke: [Dab], x: Int, y: Int) {
   require is_painted(now, before, stroke), before.frame.has(0, 0)
   claim now.seen(x, y) == painted(stroke, before.frame, before.seen(x, y), x, y)
-
-  at = Position { x, y }
-  prove now.seen(at.x, at.y) == painted(stroke, before.frame, before.seen(at.x, at.y), at.x, at.y)
 }
 
 proof fn cell_is_painted(now: Planes, before: Planes, stroke: [Dab], x: Int, y: Int) {
@@ -341,8 +311,6 @@ proof fn cell_is_painted(now: Planes, before: Planes, stroke: [Dab], x: Int, y: 
   (column, band) = (u / patch.width, v / patch.height)
   number = band * frame.columns() + column
   planes.patch_number(frame, column, band)
-  prove is_repainted(now.patches[number], before, stroke, number)
-  prove shows_stroke(now.patches[number], before.patches[number], stroke, frame, column, band)
   (r, k) = (v % patch.height + margin, u % patch.width + margin)
   prove now.patches[number].shown(r, k)
     == painted(stroke, frame, before.patches[number].shown(r, k), u, v)
@@ -361,7 +329,6 @@ proof fn patch_is_sound(now: Planes, before: Planes, stroke: [Dab], column: Int,
   claim now.patch_in(column, band) is some(found) and now.is_shown_by(found, column, band)
 
   number = band * frame.columns() + column
-  planes.patch_number(frame, column, band)
   planes.sound_patch(before, column, band)
   prove is_repainted(now.patches[number], before, stroke, number)
   prove shows_stroke(now.patches[number], before.patches[number], stroke, frame, column, band)
@@ -370,14 +337,6 @@ proof fn patch_is_sound(now: Planes, before: Planes, stroke: [Dab], column: Int,
       now.patches[number].shown(r, k)
         == now.seen(column * patch.width + k - margin, band * patch.height + r - margin)
     }
-  } by {
-    painted_at(
-      now,
-      before,
-      stroke,
-      column * patch.width + k - margin,
-      band * patch.height + r - margin,
-    )
   }
 }
 
@@ -400,21 +359,5 @@ proof fn cell_is_accounted_for(
 
   claim is_in_regions(regions, x, y) or looks_the_same(before, now, reach, x, y)
 
-  planes.patch_number(frame, x / patch.width, y / patch.height)
-  prove every region in regions {
-    if frame.number_of(region.place) == number {
-      region.place.column == x / patch.width and region.place.band == y / patch.height
-    }
-  } by {
-    planes.patch_number(frame, region.place.column, region.place.band)
-  }
-
-  if not is_in_regions(regions, x, y) {
-    prove is_quiet(before, stroke, reach, x, y)
-    prove every v in y - reach..=y + reach {
-      every u in x - reach..=x + reach { before.seen(u, v) == now.seen(u, v) }
-    } by {
-      painted_at(now, before, stroke, u, v)
-    }
-  }
+  if not is_in_regions(regions, x, y) { prove is_quiet(before, stroke, reach, x, y) }
 }

@@ -17,7 +17,6 @@ proof fn cells_exist(loaded: Planes, cells: [Terrain]) {
   claim every at in 0..cells.size { cells[at] < loaded.terrain_count } by {
     (x, y) = (at % frame.width, at / frame.width)
     prove y < frame.height and loaded.seen(x, y) == cells[at]
-    planes.seen_terrain_exists(loaded, x, y)
   }
 }
 
@@ -26,12 +25,6 @@ proof fn same_view_same_winner(set: RuleSet, a: Planes, b: Planes, x: Int, y: In
   spec other = Spot { planes: b, x, y }
 
   claim if looks_the_same(a, b, set.reach, x, y) { set.winner(one) == set.winner(other) }
-
-  if looks_the_same(a, b, set.reach, x, y) {
-    prove every candidate in set.candidates {
-      candidate.pattern.matches(one) == candidate.pattern.matches(other)
-    }
-  }
 }
 
 // Two winners never give a cell the same choice, since each has its own rule and orientation.
@@ -40,9 +33,6 @@ proof fn choices_differ(listed: Choices, a: Int, b: Int, x: Int, y: Int) {
   claim 0 <= listed.number(a, x, y) < listed.all.size
     and 0 <= listed.number(b, x, y) < listed.all.size
   claim a == b or listed.all[listed.number(a, x, y)] != listed.all[listed.number(b, x, y)]
-
-  choices.number_is_listed(listed, a, x, y)
-  choices.number_is_listed(listed, b, x, y)
 }
 
 // The number that's kept for a cell is its winner's.
@@ -57,8 +47,6 @@ proof fn numbers_tell_tiles_apart(a: TileMap, b: TileMap, x: Int, y: Int) {
   require identical(a.choices, b.choices), a.frame().has(x, y), b.frame().has(x, y)
   claim (a.tile(x, y) == b.tile(x, y)) == (a.layer.number(x, y) == b.layer.number(x, y))
 
-  number_is_winners(a, x, y)
-  number_is_winners(b, x, y)
   choices_differ(a.choices, a.rules().winner(a.spot(x, y)), a.rules().winner(b.spot(x, y)), x, y)
 }
 
@@ -75,14 +63,11 @@ proof fn same_cells_same_tile(a: TileMap, b: TileMap, x: Int, y: Int) {
   prove every v in y - a.reach..=y + a.reach {
     every u in x - a.reach..=x + a.reach { a.planes.seen(u, v) == b.planes.seen(u, v) }
   } by {
-    planes.seen_beyond_the_edge(a.planes, u, v)
     planes.seen_beyond_the_edge(b.planes, u, v)
   }
 
   same_view_same_winner(a.rules(), a.planes, b.planes, x, y)
   number_is_winners(a, x, y)
-  number_is_winners(b, x, y)
-  choices.number_is_listed(a.choices, a.rules().winner(a.spot(x, y)), x, y)
   choices.number_is_listed(b.choices, a.rules().winner(a.spot(x, y)), x, y)
 }
 
@@ -100,9 +85,5 @@ internal proof fn tile_is_winners(map: TileMap, x: Int, y: Int) {
   }
 
   number_is_winners(map, x, y)
-  choices.number_is_listed(map.choices, set.winner(spot), x, y)
   planes.seen_terrain_exists(map.planes, x, y)
-  prove every at: Offset { spot.sees(at) < set.palette.count() } by {
-    planes.seen_terrain_exists(map.planes, x + at.x, y + at.y)
-  }
 }

@@ -159,24 +159,16 @@ spec fn gray(i: Int) -> u64 {
 proof fn codes_differ(i: Int, j: Int) {
   require 0 <= i < j < batch_size
   claim gray(i) != gray(j)
-
-  unfold gray(i)
-  unfold gray(j)
 }
 
 proof fn one_digit_flips(i: Int, d: Int) {
   require 0 <= i < batch_size, 0 <= d < batch_bits
   claim (has_bit(gray(i), d) != has_bit(gray(i - 1), d)) == (d == (i + batch_size).trailing_zeros())
-
-  unfold gray(i)
-  unfold gray(i - 1)
 }
 
 proof fn next_digit(code: u64, d: Int) {
   require 0 <= d < batch_bits
-  claim code % (1 << (d + 1)) == code % (1 << d) + if has_bit(code, d) { 1 << d } else { 0 } by {
-    cases d
-  }
+  claim code % (1 << (d + 1)) == code % (1 << d) + if has_bit(code, d) { 1 << d } else { 0 }
 }
 
 // With the awards from `next` on done, a cell's digits say how its code differs from the one
