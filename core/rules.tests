@@ -27,6 +27,12 @@ test "a bad rule is named" {
     ..,
   }
 
+  expect RuleSet(["a"], [rule("a"), rule("a a", 9)]) fails BadRule {
+    rule: 1,
+    problem: :bad_pattern(:no_middle),
+    ..,
+  }
+
   _ = RuleSet(["a"], [rule("a"), rule("b", 9)]) catch e {
     expect "{e}" == "rule \"a rule\": no terrain is named \"b\""
     return

@@ -116,3 +116,20 @@ test "an unknown terrain is refused, whichever job reads it" {
   cells[60 * each(0, 63, 64, 129) + 30] = 2
   expect TileMap(numbered_terrains(2, []), cells.size, 1, cells) fails :unknown_terrain(2)
 }
+
+// The two patches below spell out each cell's column and row, and the rules look that far.
+test "each of a patch's 960 cells can have its own winner, with one terrain in the middle" {
+  set_time_limit(120s)
+  gap = "* / ".repeat(15)
+  rules = List.filled_by(960, at => Rule {
+    name: "cell {at}",
+    pattern: "* / ".repeat(32) + "t0 / {gap}t{1 + at % 60} / {gap}t{1 + at / 60}",
+    tiles: [u32(at)],
+  })
+
+  cells = List.filled_by(3 * 960, at => u8([0, 1 + at % 60, 1 + at % 960 / 60][at / 960]))
+  map = TileMap(numbered_terrains(61, rules), 60, 48, cells)
+  for y in 0..16 {
+    expect map.row(y).filter_map(choice => choice?.tile) == List.filled_by(60, x => u32(60 * y + x))
+  }
+}
