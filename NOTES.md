@@ -11,10 +11,12 @@
 1. Each cell gets the highest-priority rule that matches it, with the art turned the way that the pattern matched.
 2. Repainting a patch gives the same tiles as rebuilding the whole map.
 3. A stroke reports every cell whose tile choice changed, once, and no other cell.
-4. A cell's decorative variant stays the same unless its neighborhood changes.
+4. A cell's decorative variant stays the same unless its neighborhood changes, which extends as far as the furthest rule looks.
 5. The audit misses no gap in the three-by-three rules, and reports none that they cover.
 6. The audit never calls a rule unreachable if some map can use it, and finds each three-by-three rule that the others hide.
 7. A stroke that's refused leaves the map as it was.
+8. A dab paints the cells of its shape that are on the map, and no others.
+9. Each cell of a patch is in exactly one piece, and a patch's margin repeats the cells around it.
 
 ## Other rules that a user would notice
 - If a rule matches a cell in several orientations, the first wins, in the order upright, turned by 90, 180 and 270 degrees, and then the same four mirrored.

@@ -99,17 +99,28 @@ Patterns that are larger than five by five are several times slower to match. Au
 A map takes 2 bytes for each cell's tile, or 4 if the rules have over 65,535 tiles, counting each orientation. Each patch of 60 by 16 cells also takes 168 bytes for each terrain that's in it. That makes about 46 MB for the day's map. A stroke's result takes 32 bytes for each change, and the whole day peaks at about 118 MB.
 
 ## What's proved, and what's tested
-**Proved:**
-- A stroke is refused exactly when it has a terrain that the map doesn't, and then the map is left as it was.
-- Some small parts are right: that a row of a dab, once it's clipped, is inside the map; the shift that brings a far neighbor across from the next patch; the mask for a run of cells; adding to and combining sets of terrains; that scaling a whole roll gives a variant that's less than their count; and that turning a pattern doesn't change how far it looks.
+**Proved,** for any rules, map and strokes, of the tuned code that ships:
+- Each cell gets the highest-priority rule that matches it, in the first orientation that does. It gets no tile only if no rule matches.
+- However a map has been painted, loading its cells afresh gives the same tiles.
+- A stroke gives each cell the terrain of the last dab whose shape has it, and paints no other cell. That covers stamped discs, large discs, rectangles and the map's edge.
+- A stroke returns each cell whose choice changed, once, in reading order and with its new choice, and no other cell.
+- A cell keeps its tile unless a terrain changes within the distance that the furthest rule looks. Its variant depends only on the seed, its position and the number of the rule's tiles, and the 16-bit shortcut picks the same one as a whole roll.
+- A stroke is refused exactly when it has a terrain that the map doesn't, and then the map is left as it was. A map is refused exactly when it has the wrong number of cells or an unknown terrain.
+- No three-by-three rule matches anything in a gap that the audit lists. Each neighborhood that none matches is in a listed gap, or else `has_more_gaps` is set, and it's only set then.
+- The audit calls a rule unreachable exactly when it fits in three by three, and there's no neighborhood where it's the first such rule to match. It names exactly the larger rules as not audited.
+- So on any map, no cell gets a rule that the audit calls unreachable, and if it finds no gaps, every cell gets a tile.
+- Inside, each cell of a patch is in exactly one piece, and a patch's margin repeats the cells around it, after loading and after each stroke.
 
-**Only tested,** on generated rules, maps and strokes:
-- Each cell gets the highest-priority rule that matches it, in the right orientation and with the right variant. That's compared with a plain version that looks at one cell at a time, and covers the shortcut that picks most variants from half a roll.
-- A dab paints the cells of its shape that are on the map, and no others.
-- Repainting gives the same tiles as rebuilding, and a stroke returns exactly the cells that differ.
-- A cell's variant stays the same unless its neighborhood changes.
-- The audit's gaps and unreachable rules are the ones found by trying every neighborhood of two or three terrains.
+The claims to read are in core/tile_map.stet, core/audit.stet and core/rules.stet, and `stet prove --list-claims` lists them.
 
-test/editor.stet also checks that a built program, with its vectors and threads, returns the same tiles for one long session as the first version of this package did.
+**Where the proofs stop.** These are only tested:
+- **Reading a pattern's text.** The proofs start from what the parser returns, and don't say which names and rules `RuleSet` accepts.
+- **Writing a gap as text.** The proofs end at the terrains that each of a gap's cells accepts.
+- **The rest of the audit's report:** which rules are in `hidden_by`, the names, that a gap is as wide as it can be, and that the list only stops at `max_gaps_per_terrain`.
+- **The variants' hash:** that it's the first version's, and spreads them evenly.
+- **What a refusal says,** such as which terrain or rule was at fault.
+- **That a call returns.** The proofs are about calls that do, so they rule out a wrong answer, but not a panic or an endless loop. tests/limits.tests tries both sides of the limits where the code changes its way of working.
 
-Indexes and arithmetic that aren't proved safe are checked at run time.
+The tests also compare tiles and strokes with a plain version that looks at one cell at a time, and the audit with trying every neighborhood of two or three terrains. test/editor.stet checks that a built program, with its vectors and threads, returns the same tiles for one long session as the first version of this package did.
+
+**Checked at run time:** that a stroke's changes exactly fill the list that was counted out for them, which the proof of that list relies on, and any index or arithmetic that isn't proved safe. Each would panic if it failed.
