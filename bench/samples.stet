@@ -37,9 +37,11 @@ fn blob(inside: Str, other: Str, shapes: [Str], priority: Int = 0) -> List<Rule>
   })
 }
 
-// Gives each terrain 47 tiles, whatever it borders on.
+// Gives a terrain 47 tiles, whatever it borders on.
+pub fn blob_of(name: Str) -> List<Rule> { blob(name, "!{name}", blob_shapes) }
+
 pub fn blob_rules(terrain_count: Size) -> RuleSet {
-  rules = List.filled_by(terrain_count, i => blob("t{i}", "!t{i}", blob_shapes))
+  rules = List.filled_by(terrain_count, i => blob_of("t{i}"))
   rule_set(terrain_count, rules.flat_map(each => each))
 }
 
@@ -64,7 +66,7 @@ const inland_shape = "* . . . * / * # # # * / * # # # * / * # # # * / * * * * *"
 pub fn editor_rules(terrain_count: Size) -> List<Rule> {
   var rules = List<Rule>()
   for i in 0..terrain_count {
-    rules.append(blob("t{i}", "!t{i}", blob_shapes))
+    rules.append(blob_of("t{i}"))
     for step in [1, 2, -1, -2] {
       other = (i + step).floor_mod(terrain_count)
       rules.append(blob("t{i}", "t{other}", blob_shapes[..14], priority: 1))
