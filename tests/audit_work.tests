@@ -1,5 +1,6 @@
 // The audit's work. These tests set no time limit, so each is held to the steps that any test gets.
 
+import random
 import terrain { Rule, audit }
 import ../bench/samples
 
@@ -21,4 +22,40 @@ test "a few special tiles for each of 64 terrains don't stall the audit of the u
   expect report.gaps.map(gap => gap.pattern)
     == List.filled_by(63, i => "* * * / * t{i + 1} * / * * *")
   expect report.unreachable.is_empty() and not report.has_more_gaps
+}
+
+// Makes a shape that asks about two to four neighbors, of which at least one is the other terrain.
+fn random_shape(edit rng: random.Rng) -> Text {
+  var cells: List<Text> = ["*", "*", "*", "*", "#", "*", "*", "*", "*"]
+  for i, at in rng.sample([0, 1, 2, 3, 5, 6, 7, 8], rng.between(2, 4)) {
+    cells[at] = if i == 0 { "." } else { [".", ".", ".", "#", "!#", "!."][rng.below(6)] }
+  }
+
+  cells.chunks(3).map(row => row.join(" ")).join(" / ")
+}
+
+// Each of these leaves no gap around the first terrain.
+type Base = blob | sides | pairs_of_sides
+
+fn Base.rules(self, terrain_count: Int) -> List<Rule> {
+  match self {
+    :blob => samples.blob_of("t0")
+    :sides => List.filled_by(terrain_count, i => base_rule("t{i} / t0 / *"))
+    :pairs_of_sides => List.filled_by(terrain_count * terrain_count, i => {
+      base_rule("* * * / t{i / terrain_count} t0 * / * t{i % terrain_count} *")
+    })
+  }
+}
+
+fn base_rule(pattern: Str) -> Rule { Rule { name: "base", pattern, tiles: [1] } }
+
+// The seeds are fixed, since any search has some rules that it's slow for.
+test "special tiles of any shape don't stall the audit of a complete tile set" {
+  (base, count) = each((Base.blob, 64), (Base.sides, 32), (Base.pairs_of_sides, 24))
+  var rng = random.new(each(0..8))
+  shapes = List.filled_by(4, _ => random_shape(edit rng))
+  special = for_each_other(count, shapes.map(shape => shape[..]))
+  report = audit(samples.rule_set(count, special + base.rules(count) + [base_rule("t0")]))
+  expect report.gaps.map(gap => gap.terrain) == List.filled_by(count - 1, i => u8(i + 1))
+  expect report.unreachable.last()?.rule.index == special.size + base.rules(count).size
 }
