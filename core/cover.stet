@@ -2,7 +2,8 @@
 //
 // Sixteen terrains can surround a cell in four billion ways, which is too many to try. So the
 // search works on whole sets of terrains, and only splits one where a pattern tells its members
-// apart.
+// apart. Even so, it can't be quick for every list of patterns. tests/audit_work.tests has the
+// kinds that it has to be quick for.
 
 part proofs/cover
 
@@ -101,6 +102,33 @@ inline fn Ring.outside(self, cover: Ring<n>) -> u8 {
   occupied(beyond)
 }
 
+// Returns roughly how many combinations both allow.
+inline fn Ring.count_shared(self, other: Ring<n>) -> F64 {
+  var counts = [0; 8], product = 1.0
+  for w in 0..n {
+    for i in 0..8 { counts[i] += (@words[w][i] & other.words[w][i]).count_ones() }
+  }
+
+  for count in counts { product *= F64(count) }
+  product
+}
+
+// Allows what either ring does at one neighbor, and what both do at the others.
+inline fn Ring.join(edit self, other: Ring<n>, neighbor: Int) {
+  require 0 <= neighbor < 8
+  claim every i in 0..8 {
+    every t: Terrain {
+      (mine, theirs) = ((old self).has(i, t), other.has(i, t))
+      @has(i, t) == if i == neighbor { mine or theirs } else { mine and theirs }
+    }
+  }
+
+  for i in 0..8 {
+    (mine, theirs) = (@get(i), other.get(i))
+    @put(i, if i == neighbor { mine.union(theirs) } else { mine.intersection(theirs) })
+  }
+}
+
 inline fn occupied(words: [u64; 8]) -> u8 {
   claim every i in 0..8 { has_bit(result, i) == (words[i] != 0) }
   claim (result == 0xff) == every i in 0..8 { words[i] != 0 }
@@ -117,9 +145,13 @@ pub spec fn is_answer<n>(found: Neighbors?, ring: Ring<n>, covers: [Ring<n>]) ->
   if found is some(neighbors) {
     ring.allows(neighbors) and not is_covered(covers, neighbors)
   } else {
-    every neighbors: Neighbors {
-      if ring.allows(neighbors) { is_covered(covers, neighbors) }
-    }
+    is_all_covered(ring, covers)
+  }
+}
+
+spec fn is_all_covered<n>(ring: Ring<n>, covers: [Ring<n>]) -> Bool {
+  every neighbors: Neighbors {
+    if ring.allows(neighbors) { is_covered(covers, neighbors) }
   }
 }
 
@@ -128,10 +160,13 @@ pub fn find_uncovered<n>(ring: Ring<n>, covers: [Ring<n>]) -> Neighbors? {
   claim is_answer(result, ring, covers)
 
   if not ring.overlaps(ring) { return none }
-  var nearby = List.filled_by(covers.size, i => u32(i))
-  search(ring, covers, edit nearby, 0)
+  var nearby = List.filled_by(covers.size, i => u32(i)), covered = copy ring
+  search(ring, covers, edit nearby, 0, edit covered)
 }
 
+// If it finds nothing, it sets `covered` to a ring that has all of this one and is covered too.
+// That's often much wider, and spares the levels above from searching the rest of it.
+//
 // Of the covers, only those whose positions are in `nearby[from..]` can overlap the ring. Each
 // level adds its own shorter list after that, and takes it off again unless it finds something.
 simd fn search<n>(
@@ -139,61 +174,65 @@ simd fn search<n>(
   covers: [Ring<n>],
   edit nearby: List<u32>,
   from: Size,
+  edit covered: Ring<n>,
 ) -> Neighbors? {
   proved require are_nearby(ring, covers, nearby, from, nearby.size)
   claim is_answer(result, ring, covers)
-  claim if result is none { nearby == old nearby }
+  claim if result is none {
+    nearby == old nearby and is_part_of(ring, covered) and is_all_covered(covered, covers)
+  }
 
-  // Cutting away the cover that leaves the fewest pieces keeps the search narrow.
   end = nearby.size
   var best = 0, fewest = 9
   for at in from..end {
-    invariant (old nearby).is_prefix_of(nearby) and 0 < fewest <= 9
+    invariant (old nearby).is_prefix_of(nearby)
     invariant every j in from..at {
       are_listed_if_near(ring, covers, nearby, end, (old nearby)[j])
     }
 
     i = nearby[at]
     if not ring.overlaps(covers[i]) { continue }
+    outside = ring.outside(covers[i])
+    if outside == 0 {
+      covered = covers[i]
+      nearby.truncate(end)
+      return none
+    }
+
     nearby.push(i)
-    pieces = ring.outside(covers[i]).count_ones()
-    if pieces < fewest { (best, fewest) = (i, pieces) }
-    if pieces == 0 { break }
+    if outside.count_ones() < fewest { (best, fewest) = (i, outside.count_ones()) }
   }
 
   if nearby.size == end { return first_in(ring) }
 
-  // What's outside the cover is a piece for each neighbor that could be the first not to match.
-  cover = covers[best]
-  outside = ring.outside(cover)
-  spec listed = nearby
-  var rest = copy ring
-  for i in 0..8 {
-    invariant nearby == listed and is_part_of(rest, ring)
-    invariant every j in 0..i {
-      every t: Terrain {
-        if rest.has(j, t) { cover.has(j, t) }
-      }
-    }
+  // A cover that lacks only one neighbor settles a half at once. Failing that, the largest one
+  // keeps the search from going through special cases a terrain at a time.
+  if fewest > 1 { best = largest_cover(ring, covers, nearby[end..]) }
 
-    invariant every neighbors: Neighbors {
-      if ring.allows(neighbors) { rest.allows(neighbors) or is_covered(covers, neighbors) }
-    }
+  // The ring is cut in two at one neighbor, where the cover takes one half and not the other.
+  at = ring.outside(covers[best]).trailing_zeros()
+  var half = copy ring
+  half.put(at, ring.get(at).intersection(covers[best].get(at)))
 
-    if (outside >> i) & 1 == 0 { continue }
-    var piece = copy rest
-    piece.put(i, rest.get(i).without(cover.get(i)))
+  // allow(may-not-terminate): each level drops one of the ring's terrains, of which there are at
+  // most 8 * 256.
+  if search(half, covers, edit nearby, end, edit covered) is some(found) { return found }
+  if ring.outside(covered) != 0 {
+    inside = copy covered
+    half.put(at, ring.get(at).without(covers[best].get(at)))
 
-    prove is_part_of(piece, ring)
-
-    // allow(may-not-terminate): each level drops one of the ring's terrains, of which there are at
-    // most 8 * 256.
-    if search(piece, covers, edit nearby, end) is some(found) { return found }
-    rest.put(i, rest.get(i).intersection(cover.get(i)))
+    // allow(may-not-terminate): as above.
+    if search(half, covers, edit nearby, end, edit covered) is some(found) { return found }
+    if ring.outside(covered) != 0 { covered.join(inside, at) }
   }
 
   nearby.truncate(end)
   none
+}
+
+// Returns the first of these positions whose cover has the most of the ring.
+inline fn largest_cover<n>(ring: Ring<n>, covers: [Ring<n>], positions: [u32]) -> u32 {
+  positions.max_by(i => ring.count_shared(covers[i])) else panic("some cover overlaps the ring")
 }
 
 fn first_in<n>(ring: Ring<n>) -> Neighbors {

@@ -12,25 +12,33 @@ fn uncovered_in(ring: PlainRing, covers: [PlainRing]) -> [Terrain; 8]? {
   find_uncovered(packed<4>(ring), covers.map(cover => packed<4>(cover)))
 }
 
-// The search as it was first written. Which example it finds decides the order of the audit's gaps.
+// Makes the same cuts as the real search, but never skips a half. Which example it finds decides
+// the order of the audit's gaps.
 fn plain_search(ring: PlainRing, covers: [PlainRing]) -> [Terrain; 8]? {
   overlapping = covers.filter(cover => every i in 0..8 { ring[i].overlaps(cover[i]) })
-  best = overlapping.min_by(cover => pieces_outside(ring, cover)) else {
+  if overlapping.any(cover => pieces_outside(ring, cover) == 0) { return none }
+
+  largest = overlapping.max_by(cover => shared_size(ring, cover)) else {
     var neighbors = [u8(0); 8]
     for i, set in ring { neighbors[i] = set.list()[0] }
     return neighbors
   }
 
-  var rest = copy ring
+  best = overlapping.first_where(cover => pieces_outside(ring, cover) == 1) else largest
   for i, accepted in best {
-    var piece = copy rest
-    piece[i] = rest[i].without(accepted)
-    if piece[i].is_empty() { continue }
-    if plain_search(piece, overlapping) is some(found) { return found }
-    rest[i] = rest[i].intersection(accepted)
+    var inside = copy ring, outside = copy ring
+    (inside[i], outside[i]) = (ring[i].intersection(accepted), ring[i].without(accepted))
+    if outside[i].is_empty() { continue }
+    return plain_search(inside, overlapping) else plain_search(outside, overlapping)
   }
 
-  none
+  panic("the cover leaves a piece")
+}
+
+fn shared_size(ring: PlainRing, cover: PlainRing) -> F64 {
+  var size = 1.0
+  for i in 0..8 { size *= F64(ring[i].intersection(cover[i]).size()) }
+  size
 }
 
 fn pieces_outside(ring: PlainRing, cover: PlainRing) -> Int {

@@ -135,7 +135,7 @@ test "the report reads as text" {
 
   expect "{audit(rules, 1)}" == """
     gap: * * * / * grass * / * * *
-    gap: * * * / * water grass / * * *
+    gap: * * * / water water * / * * *
     there are more gaps, past max_gaps_per_terrain
     unreachable: "ends again" is hidden by "ends"
     unreachable: "never" matches nothing
