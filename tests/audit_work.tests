@@ -59,3 +59,15 @@ test "special tiles of any shape don't stall the audit of a complete tile set" {
   expect report.gaps.map(gap => gap.terrain) == List.filled_by(count - 1, i => u8(i + 1))
   expect report.unreachable.last()?.rule.index == special.size + base.rules(count).size
 }
+
+test "an artist who raises the limit gets 10,000 gaps without a long wait" {
+  draft = for_each_other(8, [
+    "* . * / * # * / * . *",
+    "* * . / * # * / . * *",
+    "* . * / * # . / * * *",
+    "* # . / * # # / * * *",
+  ])
+
+  report = audit(samples.rule_set(8, draft), 10_000)
+  expect report.gaps.count(gap => gap.terrain == 0) == 10_000 and report.has_more_gaps
+}
