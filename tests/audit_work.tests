@@ -71,3 +71,13 @@ test "an artist who raises the limit gets 10,000 gaps without a long wait" {
   report = audit(samples.rule_set(8, draft), 10_000)
   expect report.gaps.count(gap => gap.terrain == 0) == 10_000 and report.has_more_gaps
 }
+
+test "thousands of gaps are listed without a stall, whatever shapes a draft has" {
+  count = each(6, 16)
+  var rng = random.new(each(0..6))
+  shapes = List.filled_by(4, _ => random_shape(edit rng))
+  report = audit(samples.rule_set(count, for_each_other(count, shapes.map(each => each[..]))), 4000)
+  patterns = report.gaps.filter(gap => gap.terrain == 0).map(gap => gap.pattern)
+  expect Set.of(patterns).size == patterns.size
+  expect if report.has_more_gaps { patterns.size == 4000 } else { patterns.size <= 4000 }
+}
