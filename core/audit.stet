@@ -5,7 +5,7 @@
 
 part proofs/audit
 
-import ./cover { Neighbors, Ring, find_uncovered, is_covered }
+import ./cover { Neighbors, Ring, find_uncovered, is_covered, is_part_of }
 import ./orientation { Offset }
 import ./palette { Palette }
 import ./pattern { Pattern }
@@ -373,11 +373,13 @@ fn Audit.add_gaps<n>(
   claim @has_gaps_below(result, rules, terrain + 1)
 
   anything = rules.palette.all()
+  everything = Ring<n>.all(anything)
 
-  // A gap that's listed counts as covered, so that each search finds a new one.
-  var covers = copy rings
+  // A gap that's listed counts as covered, so that each search finds a new one. Only what's pending
+  // can have more, so no search goes over the ground that earlier ones did.
+  var covers = copy rings, pending: List<Ring<n>> = [everything]
   spec var holes = earlier
-  while find_uncovered(Ring<n>.all(anything), covers) is some(example) {
+  while pending.pop() is some(piece) {
     invariant @has_more_gaps == old @has_more_gaps and are_described(@gaps, holes, rules)
     invariant earlier.is_prefix_of(holes)
       and every i in earlier.size..holes.size { holes[i].center == terrain }
@@ -387,6 +389,14 @@ fn Audit.add_gaps<n>(
           or Neighborhood { center: terrain, neighbors }.is_in(holes))
     }
 
+    invariant every each in pending { is_part_of(each, everything) }
+    invariant every neighbors: Neighbors {
+      if everything.allows(neighbors) {
+        is_covered(covers, neighbors) or is_covered(pending, neighbors)
+      }
+    }
+
+    example = find_uncovered(piece, covers) else continue
     prove Neighborhood { center: terrain, neighbors: example }.is_uncovered(rules)
     if covers.size - rings.size == limit {
       @has_more_gaps = true
@@ -399,6 +409,9 @@ fn Audit.add_gaps<n>(
     @gaps.push(hole.describe(example, rules.palette))
     covers.push(gap)
     spec holes = holes + [hole]
+
+    // The widest piece is searched next, since its gaps are the quickest to find.
+    pending.append(piece.pieces_outside(gap).reversed())
   }
 
   proof_only(holes)

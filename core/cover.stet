@@ -141,6 +141,38 @@ inline fn occupied(words: [u64; 8]) -> u8 {
   found
 }
 
+// Cuts away what a cover allows. That leaves a piece for each neighbor that could be the first not
+// to match, and the earlier pieces keep more of the ring.
+pub fn Ring.pieces_outside(self, cover: Ring<n>) -> List<Ring<n>> {
+  claim every piece in result { is_part_of(piece, self) }
+  claim every neighbors: Neighbors {
+    if @allows(neighbors) { cover.allows(neighbors) or is_covered(result, neighbors) }
+  }
+
+  outside = @outside(cover)
+  var rest = copy self, pieces = List<Ring<n>>()
+  for i in 0..8 {
+    invariant is_part_of(rest, self) and every piece in pieces { is_part_of(piece, self) }
+    invariant every j in 0..i {
+      every t: Terrain {
+        if rest.has(j, t) { cover.has(j, t) }
+      }
+    }
+
+    invariant every neighbors: Neighbors {
+      if @allows(neighbors) { rest.allows(neighbors) or is_covered(pieces, neighbors) }
+    }
+
+    if (outside >> i) & 1 == 0 { continue }
+    var piece = copy rest
+    piece.put(i, rest.get(i).without(cover.get(i)))
+    pieces.push(piece)
+    rest.put(i, rest.get(i).intersection(cover.get(i)))
+  }
+
+  pieces
+}
+
 pub spec fn is_answer<n>(found: Neighbors?, ring: Ring<n>, covers: [Ring<n>]) -> Bool {
   if found is some(neighbors) {
     ring.allows(neighbors) and not is_covered(covers, neighbors)

@@ -2,7 +2,7 @@
 
 part of cover
 
-spec fn is_part_of<n>(piece: Ring<n>, whole: Ring<n>) -> Bool {
+pub spec fn is_part_of<n>(piece: Ring<n>, whole: Ring<n>) -> Bool {
   every i in 0..8 {
     every t: Terrain {
       if piece.has(i, t) { whole.has(i, t) }
