@@ -120,6 +120,12 @@ test "the shore faces the water, and a cell with no rule gets no tile" {
   ]
 }
 
+test "a pattern's lines can end in a carriage return alone" {
+  rule = Rule { name: "shore", pattern: "* water *\r* grass *\r* * *", tiles: [1] }
+  map = TileMap(RuleSet(["grass", "water"], [rule]), 1, 2, [1, 0])
+  expect map.row(1) == [Choice { tile: 1, orientation: :upright, rule: 0 }]
+}
+
 test "a map can be empty" {
   expect TileMap(shore(), 0, 3, []).row(2).is_empty()
   expect TileMap(shore(), 3, 0, []).height() == 0
