@@ -26,5 +26,6 @@
 - A disc covers the cells that are less than its radius and a half from its center.
 - A larger pattern whose outer cells all accept anything counts as three by three, and is audited.
 - Each gap has one terrain in its middle. Gaps may overlap, and a missing corner is listed once for each way that it can face.
+- A pattern's line ends at LF, CR, CR LF or a form feed, and blank rows are skipped. Unicode's other line breaks don't end a row.
 - A terrain's name can't be empty or blank, or have a space or any of `* ! | /`. A rule needs at least one tile.
 - A map's sides are less than 2^31 cells, and may be 0.

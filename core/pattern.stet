@@ -115,18 +115,19 @@ pub fn Pattern.parse(text: Str, palette: Palette) -> Pattern fails PatternError 
   pattern
 }
 
+// A slash, and each line break that `words` would take for a space.
+const row_ends = ascii_set("/\n\r\u{c}")
+
 // Returns the cells in reading order, and how many each row has. Blank rows are skipped.
 fn split_grid(text: Str) -> (List<Str>, Size) fails PatternError {
   var words = List<Str>(), width = 0
   words.reserve(9)
-  for line in text.split('\n') {
-    for row in line.split('/') {
-      if row.is_blank() { continue }
-      before = words.size
-      for word in row.words() { words.push(word) }
-      if before == 0 { width = words.size }
-      if words.size - before != width { fail :uneven_rows }
-    }
+  for row in text.split_in(row_ends) {
+    if row.is_blank() { continue }
+    before = words.size
+    for word in row.words() { words.push(word) }
+    if before == 0 { width = words.size }
+    if words.size - before != width { fail :uneven_rows }
   }
 
   (words, width)
