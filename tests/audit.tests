@@ -1,6 +1,6 @@
 import random
 import terrain { Audit, Rule, RuleSet, audit }
-import ./model { PlainMap }
+import ./model { Grid, PlainMap }
 
 // Returns every three-by-three map of these terrains.
 fn all_neighborhoods(terrain_count: Int) -> List<PlainMap> {
@@ -12,19 +12,35 @@ fn all_neighborhoods(terrain_count: Int) -> List<PlainMap> {
   })
 }
 
+fn is_all_uncovered(grid: Grid, uncovered: [PlainMap]) -> Bool {
+  var size = 1
+  for row in grid {
+    for accepted in row { size *= accepted.size }
+  }
+
+  uncovered.count(map => model.matches(grid, map, 1, 1)) == size
+}
+
+// No neighbor of a gap could accept another terrain, without meeting a rule.
+fn expect_widest(grid: Grid, terrain_count: Int, uncovered: [PlainMap]) {
+  for at in [0, 1, 2, 3, 5, 6, 7, 8] {
+    for terrain in 0..terrain_count {
+      if grid[at / 3][at % 3].has(u8(terrain)) { continue }
+      var wider = copy grid
+      wider[at / 3][at % 3].push(u8(terrain))
+      expect not is_all_uncovered(wider, uncovered)
+    }
+  }
+}
+
 fn expect_exact_gaps(report: Audit, terrain_count: Int, uncovered: [PlainMap]) {
   grids = report.gaps.map(gap => model.read_grid(gap.pattern, terrain_count))
   for i, gap in report.gaps {
-    // Everything that the pattern matches is uncovered.
-    var size = 1
-    for row in grids[i] {
-      for accepted in row { size *= accepted.size }
-    }
-
-    expect uncovered.count(map => model.matches(grids[i], map, 1, 1)) == size
+    expect is_all_uncovered(grids[i], uncovered)
 
     example = PlainMap { width: 3, height: 3, cells: copy gap.example[..], outside: :nearest }
     expect model.matches(grids[i], example, 1, 1) and grids[i][1][1] == [gap.terrain]
+    expect_widest(grids[i], terrain_count, uncovered)
   }
 
   expect report.has_more_gaps
