@@ -2,6 +2,8 @@
 
 ## Open questions
 - **Can a pattern be larger than three by three?** SPEC.md audits "the three-by-three rules", which suggests that there are others. So a pattern may have any odd width and height. The audit leaves out a rule that looks further than the eight neighbors, and names it.
+- **Should the audit count the larger rules?** It doesn't. So it lists a gap that only larger rules fill, and says nothing of a three-by-three rule that only larger ones hide, such as `water` after `water * water * *` and `!water * water * *`. Counting them would need a search over more than eight neighbors.
+- **Should the audit give up after some amount of work?** It doesn't, so its answer is always complete, and unusual rules or a very high gap limit can keep an editor waiting.
 - **Which of two rules with the same priority wins?** The one that's listed first.
 - **What lies beyond the map's edge?** The caller chooses. By default, the nearest cell of the map continues outward, so that the edge itself gets no border art.
 - **What does a cell get if no rule matches?** No tile, and not a default one, which would hide the gap.
@@ -13,7 +15,7 @@
 3. A stroke reports every cell whose tile choice changed, once, and no other cell.
 4. A cell's decorative variant stays the same unless its neighborhood changes, which extends as far as the furthest rule looks.
 5. The audit misses no gap in the three-by-three rules, and reports none that they cover.
-6. The audit never calls a rule unreachable if some map can use it, and finds each three-by-three rule that the others hide.
+6. The audit never calls a rule unreachable if some map can use it, and finds each three-by-three rule that the other three-by-three rules hide.
 7. A stroke that's refused leaves the map as it was.
 8. A dab paints the cells of its shape that are on the map, and no others.
 9. Each cell of a patch is in exactly one piece, and a patch's margin repeats the cells around it.
@@ -25,7 +27,7 @@
 - A variant depends only on the seed, the cell's position and the length of the rule's list of tiles. So undoing a stroke brings the old variants back, and growing the map rightward or downward doesn't reshuffle them. Later versions have to keep the same hash.
 - A disc covers the cells that are less than its radius and a half from its center.
 - A larger pattern whose outer cells all accept anything counts as three by three, and is audited.
-- Each gap has one terrain in its middle. Gaps may overlap, and a missing corner is listed once for each way that it can face.
+- Each gap has one terrain in its middle. Gaps may overlap, and a missing corner is listed once for each way that it can face. They're listed by terrain. Their order within a terrain, and so which come before the limit, may change between versions.
 - A pattern's line ends at LF, CR, CR LF or a form feed, and blank rows are skipped. Unicode's other line breaks don't end a row.
 - A terrain's name can't be empty or blank, or have a space or any of `* ! | /`. A rule needs at least one tile.
 - A map's sides are less than 2^31 cells, and may be 0.

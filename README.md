@@ -59,7 +59,7 @@ A `Choice` has the `tile`, the `rule` that won (its position in your list) and a
 | `map.terrain_at(x, y)` | Returns what's painted in a cell. |
 | `audit(rules)` | Returns the `gaps`, the `unreachable` rules with those that hide them, and the rules that were `not_audited`. It prints as a report. |
 
-The map chooses every tile when it's loaded, and keeps them up to date as you paint. So you can read a row whenever you need it, or keep your own layer and apply each stroke's changes to it. Loading a large map and painting a large stroke use all the cores, and give the same answers on any number. Asking for a row or a cell that's off the map panics.
+The map chooses every tile when it's loaded, and keeps them up to date as you paint. So you can read a row whenever you need it, or keep your own layer and apply each stroke's changes to it. Loading a large map and painting a large stroke use all the cores, and give the same answers on any number. Asking for a row or a cell that's off the map panics. So does a negative width, height or radius, or a slice for `write_row` that isn't the map's width.
 
 ## The audit
 This is the demo's draft. Each gap is a pattern that can be pasted into a new rule.
@@ -94,7 +94,9 @@ bench/main.stet tries other rules and maps:
 | 12 terrains with 46 tiles for each pair, in bands | 12 ms | 17 ms | 6 µs |
 | 256 terrains with 47 tiles each, in bands | 13 ms | 12 ms | 5 µs |
 
-Patterns that are larger than five by five are several times slower to match. Auditing those rule sets takes from under 1 ms to 30 ms, and 14,000 rules for 32 terrains take 0.4 seconds. Thousands of irregular rules can take longer.
+Patterns that are larger than five by five are several times slower to match. A stroke pays for each dab's whole area, even where dabs overlap: 4,096 discs of radius 256 take 0.4 seconds, and of radius 1,000, 5 seconds and about 1 GB.
+
+Auditing those rule sets takes from under 1 ms to 15 ms, and 14,000 rules for 32 terrains take 0.1 seconds. A thousand rules for one middle terrain can take a second or two, and there's no limit that holds for all rules. Listing 10,000 gaps for one terrain takes up to half a second, and 100,000 take 20 seconds.
 
 A map takes 2 bytes for each cell's tile, or 4 if the rules have over 65,535 tiles, counting each orientation. Each patch of 60 by 16 cells also takes 168 bytes for each terrain that's in it. That makes about 46 MB for the day's map. A stroke's result takes 32 bytes for each change, and the whole day peaks at about 118 MB.
 
@@ -105,21 +107,21 @@ A map takes 2 bytes for each cell's tile, or 4 if the rules have over 65,535 til
 - A stroke gives each cell the terrain of the last dab whose shape has it, and paints no other cell. That covers stamped discs, large discs, rectangles and the map's edge.
 - A stroke returns each cell whose choice changed, once, in reading order and with its new choice, and no other cell.
 - A cell keeps its tile unless a terrain changes within the distance that the furthest rule looks. Its variant depends only on the seed, its position and the number of the rule's tiles, and the 16-bit shortcut picks the same one as a whole roll.
-- A stroke is refused exactly when it has a terrain that the map doesn't, and then the map is left as it was. A map is refused exactly when it has the wrong number of cells or an unknown terrain.
+- A stroke is refused exactly when it has a terrain that the rules don't, and then the map is left as it was. A map is refused exactly when it has the wrong number of cells or an unknown terrain.
 - No three-by-three rule matches anything in a gap that the audit lists. Each neighborhood that none matches is in a listed gap, or else `has_more_gaps` is set, and it's only set then.
 - The audit calls a rule unreachable exactly when it fits in three by three, and there's no neighborhood where it's the first such rule to match. It names exactly the larger rules as not audited.
-- So on any map, no cell gets a rule that the audit calls unreachable, and if it finds no gaps, every cell gets a tile.
+- So on any map, no cell gets a rule that the audit calls unreachable, and if it lists no gaps and `has_more_gaps` isn't set, every cell gets a tile.
 - Inside, each cell of a patch is in exactly one piece, and a patch's margin repeats the cells around it, after loading and after each stroke.
 
 The claims to read are in core/tile_map.stet, core/audit.stet and core/rules.stet, and `stet prove --list-claims` lists them.
 
 **Where the proofs stop.** These are only tested:
-- **Reading a pattern's text.** The proofs start from what the parser returns, and don't say which names and rules `RuleSet` accepts.
+- **Reading a pattern's text.** The proofs start from what the parser returns, and don't say which names and rules `RuleSet` accepts, or which number each name gets.
 - **Writing a gap as text.** The proofs end at the terrains that each of a gap's cells accepts.
 - **The rest of the audit's report:** which rules are in `hidden_by`, the names, that a gap is as wide as it can be, and that the list only stops at `max_gaps_per_terrain`.
 - **The variants' hash:** that it's the first version's, and spreads them evenly.
 - **What a refusal says,** such as which terrain or rule was at fault.
-- **That a call returns.** The proofs are about calls that do, so they rule out a wrong answer, but not a panic or an endless loop. tests/limits.tests tries both sides of the limits where the code changes its way of working.
+- **That a call returns.** The proofs are about calls that do, so they rule out a wrong answer, but not a panic or an endless loop. tests/limits.tests tries both sides of the limits where the code changes its way of working, and tests/audit_work.tests checks that the audit is quick for common kinds of tile set.
 
 The tests also compare tiles and strokes with a plain version that looks at one cell at a time, and the audit with trying every neighborhood of two or three terrains. test/editor.stet checks that a built program, with its vectors and threads, returns the same tiles for one long session as the first version of this package did.
 
