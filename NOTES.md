@@ -3,7 +3,7 @@
 ## Open questions
 - **Can a pattern be larger than three by three?** SPEC.md audits "the three-by-three rules", which suggests that there are others. So a pattern may have any odd width and height. The audit leaves out a rule that looks further than the eight neighbors, and names it.
 - **Should the audit count the larger rules?** It doesn't. So it lists a gap that only larger rules fill, and says nothing of a three-by-three rule that only larger ones hide, such as `water` after `water * water * *` and `!water * water * *`. Counting them would need a search over more than eight neighbors.
-- **Should the audit give up after some amount of work?** It doesn't, so its answer is always complete, and unusual rules or a very high gap limit can keep an editor waiting.
+- **Should the audit give up after some amount of work?** It doesn't, so unusual rules or a very high gap limit can keep an editor waiting.
 - **Which of two rules with the same priority wins?** The one that's listed first.
 - **What lies beyond the map's edge?** The caller chooses. By default, the nearest cell of the map continues outward, so that the edge itself gets no border art.
 - **What does a cell get if no rule matches?** No tile, and not a default one, which would hide the gap.

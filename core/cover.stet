@@ -217,7 +217,10 @@ simd fn search<n>(
   end = nearby.size
   var best = 0, fewest = 9
   for at in from..end {
+    // The caller's list is left alone.
     invariant (old nearby).is_prefix_of(nearby)
+
+    // This level's list has each cover so far that overlaps the ring.
     invariant every j in from..at {
       are_listed_if_near(ring, covers, nearby, end, (old nearby)[j])
     }
