@@ -1,7 +1,8 @@
-// Finds the neighborhoods that no three-by-three rule covers, and the rules that can never win.
+// Finds the neighborhoods that no ordinary three-by-three rule covers, and the rules that can never
+// win.
 //
 // Both are the same search, for each terrain in the middle. A candidate can win if it matches
-// something that those before it don't, and a gap is something that none of them match.
+// something that those before it don't, and a gap is something that no ordinary one matches.
 
 part proofs/audit
 
@@ -36,8 +37,8 @@ pub data RuleRef { index: Size, name: Text }
 // It's empty if the pattern can't match at all.
 pub data Unreachable { rule: RuleRef, hidden_by: List<RuleRef> }
 
-// Neighborhoods that no audited rule matches. `pattern` can be pasted into a new rule, and
-// `example` is one that it matches, row by row. Two gaps may overlap.
+// Neighborhoods that no audited rule matches, apart from fallbacks. `pattern` can be pasted into a
+// new rule, and `example` is one that it matches, row by row. Two gaps may overlap.
 pub data Gap { terrain: Terrain, pattern: Text, example: [Terrain; 9] }
 
 pub data Audit {
@@ -93,7 +94,9 @@ spec fn Neighborhood.gets_past(self, rules: RuleSet, count: Int) -> Bool {
 }
 
 spec fn Neighborhood.is_uncovered(self, rules: RuleSet) -> Bool {
-  @exists(rules) and @gets_past(rules, rules.candidates.size)
+  @exists(rules) and every candidate in rules.candidates {
+    rules.rules[candidate.rule].is_fallback or not @is_matched_by(candidate.pattern)
+  }
 }
 
 // One of the rule's candidates is the first to match it.
@@ -226,8 +229,8 @@ fn audit_in<n>(rules: RuleSet, max_gaps_per_terrain: Size) -> Audit {
     invariant report.has_gaps_below(holes, rules, terrain)
     invariant every rule, won in has_won { won == wins_below(rules, rule, terrain) }
 
-    try_entries(entries, u8(terrain), edit rings, edit has_won, proof_only(rules))
-    holes = report.add_gaps(u8(terrain), rings, rules, max_gaps_per_terrain, holes)
+    ordinary = try_entries(entries, u8(terrain), edit rings, edit has_won, rules)
+    holes = report.add_gaps(u8(terrain), rings[..ordinary], rules, max_gaps_per_terrain, holes)
   }
 
   prove every rule in 0..has_won.size {
@@ -274,22 +277,24 @@ fn entries_of<n>(rules: RuleSet, edit is_audited: [Bool]) -> List<Entry<n>> {
 }
 
 // Marks the rules that can win a cell of this terrain, and leaves the rings of all that accept it.
+// Returns how many of those are ordinary rules' rings, which come first.
 fn try_entries<n>(
   entries: [Entry<n>],
   terrain: Terrain,
   edit rings: List<Ring<n>>,
   edit has_won: [Bool],
-  rules: ProofOnly<RuleSet>,
-) {
+  rules: RuleSet,
+) -> Size {
   proved require stand_for(entries, rules)
     and entries.size == rules.candidates.size
     and terrain < rules.palette.count()
-  claim cover_like(rings, terrain, rules, entries.size)
+  claim result <= rings.size and cover_like_ordinary(rings[..result], terrain, rules)
   claim every rule, won in has_won {
     won == ((old has_won)[rule] or wins_terrain(rules, rule, terrain))
   }
 
   rings.clear()
+  var ordinary = 0
   for done, entry in entries {
     // The rings so far cover just what the earlier candidates match.
     invariant cover_like(rings, terrain, rules, done)
@@ -298,7 +303,10 @@ fn try_entries<n>(
     if not entry.center.has(terrain) { continue }
     has_won[entry.rule] = has_won[entry.rule] or find_uncovered(entry.ring, rings) is not none
     rings.push(entry.ring)
+    if not rules.rules[entry.rule].is_fallback { ordinary = rings.size }
   }
+
+  ordinary
 }
 
 fn verdicts<n>(
@@ -367,8 +375,7 @@ fn Audit.add_gaps<n>(
 ) -> ProofOnly<List<Hole>> {
   spec count = rules.palette.count()
 
-  proved require terrain < count <= 64 * n
-    and cover_like(rings, terrain, rules, rules.candidates.size)
+  proved require terrain < count <= 64 * n and cover_like_ordinary(rings, terrain, rules)
   proved require @has_gaps_below(earlier, rules, terrain)
   claim @has_gaps_below(result, rules, terrain + 1)
 

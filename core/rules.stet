@@ -9,16 +9,18 @@ import ./planes { Spot }
 import ./terrain_set { Terrain }
 
 // `tiles` has the caller's number for each decorative variant. To make one more common, repeat it.
-// The highest priority wins, and among equals, the rule that's listed first.
+// The highest priority wins, and among equals, the rule that's listed first. A fallback is
+// stand-in art, which chooses tiles like any rule but never fills a gap.
 pub data Rule {
   name: Text,
   pattern: Text,
   tiles: List<u32>,
   priority: Int = 0,
   symmetry: Symmetry = :fixed,
+  is_fallback: Bool = false,
 }
 
-pub type RuleProblem = no_tiles | bad_pattern(PatternError)
+pub type RuleProblem = no_tiles | bad_pattern(PatternError) | early_fallback
 
 // `rule` is the rule's position in the list that was given.
 pub data BadRule { rule: Size, name: Text, problem: RuleProblem }
@@ -28,12 +30,13 @@ pub BadRule is Shown {
     match @problem {
       :no_tiles => "rule \"{@name}\": it has no tiles"
       :bad_pattern(error) => "rule \"{@name}\": {error}"
+      :early_fallback => "rule \"{@name}\": a fallback has to be tried after every ordinary rule"
     }
   }
 }
 
 // What's kept of a rule, apart from its candidates.
-pub data Art { name: Text, tiles: List<u32> }
+pub data Art { name: Text, tiles: List<u32>, is_fallback: Bool }
 
 // One rule in one orientation.
 pub data Candidate { rule: Size, orientation: Orientation, pattern: Pattern }
@@ -54,6 +57,13 @@ pub type RuleSet {
   claim every candidate in @candidates { candidate.is_from(@written, @palette.count(), @reach) }
   claim are_ranked(@candidates, @written)
   claim every rule, each in @written { has_each_form(@candidates, rule, each) }
+
+  // Rule 11. Every fallback is tried after every ordinary rule.
+  claim every fallback, art in @rules {
+    every ordinary, other in @rules {
+      if art.is_fallback and not other.is_fallback { outranks(@written, ordinary, fallback) }
+    }
+  }
 
 // Says whether a rule may be used in an orientation, and matches a cell that way.
 internal spec fn RuleSet.fits(self, rule: Int, orientation: Orientation, spot: Spot) -> Bool {
@@ -133,6 +143,7 @@ pub fn RuleSet.new(terrain_names: [Str], rules: [Rule]) -> RuleSet fails Palette
         and result.written[i].symmetry == rule.symmetry
         and result.written[i].pattern == Pattern.parse(rule.pattern, result.palette)
         and result.rules[i].tiles == rule.tiles
+        and result.rules[i].is_fallback == rule.is_fallback
     }
   }
 
@@ -153,6 +164,10 @@ pub fn RuleSet.new(terrain_names: [Str], rules: [Rule]) -> RuleSet fails Palette
 
     patterns.push(check(index, rule, palette))
     reach = max(reach, patterns[index].reach())
+  }
+
+  if first_early_fallback(rules) is some(index) {
+    fail BadRule { rule: index, name: rules[index].name, problem: :early_fallback }
   }
 
   spec written = range_list(0, rules.size).map(i => Written {
@@ -186,7 +201,11 @@ pub fn RuleSet.new(terrain_names: [Str], rules: [Rule]) -> RuleSet fails Palette
 
   RuleSet {
     palette,
-    rules: rules.map(rule => Art { name: rule.name, tiles: rule.tiles }),
+    rules: rules.map(rule => Art {
+      name: rule.name,
+      tiles: rule.tiles,
+      is_fallback: rule.is_fallback,
+    }),
     candidates,
     reach,
     written: proof_only(written),
@@ -210,6 +229,30 @@ fn check(index: Size, rule: Rule, palette: Palette) -> Pattern fails BadRule {
   Pattern.parse(rule.pattern, palette) catch e {
     fail BadRule { rule: index, name: rule.name, problem: :bad_pattern(e) }
   }
+}
+
+// Says whether this rule is a fallback that would be tried before some ordinary rule.
+spec fn is_early_fallback(rules: [Rule], index: Int) -> Bool {
+  rules.get(index) is some(rule) and rule.is_fallback and any i, other in rules {
+    not other.is_fallback
+      and (rule.priority > other.priority or (rule.priority == other.priority and index < i))
+  }
+}
+
+fn first_early_fallback(rules: [Rule]) -> Size? {
+  claim if result is some(index) { is_early_fallback(rules, index) }
+  claim every i in 0..(result else rules.size) { not is_early_fallback(rules, i) }
+
+  // Of the ordinary rules, this one is tried last.
+  lowest = try rules.filter_map(rule => if rule.is_fallback { none } else { rule.priority }).min()
+  last = try rules.find_last_where(rule => not rule.is_fallback and rule.priority == lowest)
+  for i, rule in rules {
+    if rule.is_fallback and (rule.priority > lowest or (rule.priority == lowest and i < last)) {
+      return i
+    }
+  }
+
+  none
 }
 
 fn add_candidates(

@@ -48,9 +48,10 @@ fn expect_exact_gaps(report: Audit, terrain_count: Int, uncovered: [PlainMap]) {
 }
 
 fn expect_exact_audit(edit rng: random.Rng, terrain_count: Int) {
-  rules = List.filled_by(rng.between(0, 10), _ => model.random_rule(edit rng, terrain_count, 1))
+  var rules = List.filled_by(rng.between(0, 10), _ => model.random_rule(edit rng, terrain_count, 1))
+  model.mark_fallbacks(edit rng, edit rules)
   forms = rules.map(rule => model.forms(rule).map(((_, grid)) => grid))
-  order = List.filled_by(rules.size, i => i).sorted_by(i => -rules[i].priority)
+  order = model.order_of(rules)
 
   // For each rule, the rules that come before it somewhere that it matches.
   var ahead = List.filled(rules.size, Set<Int>())
@@ -58,7 +59,8 @@ fn expect_exact_audit(edit rng: random.Rng, terrain_count: Int) {
   var uncovered = List<PlainMap>()
   for map in all_neighborhoods(terrain_count) {
     matching = order.filter(i => forms[i].any(grid => model.matches(grid, map, 1, 1)))
-    if matching.first() is some(winner) { _ = winners.add(winner) } else { uncovered.push(map) }
+    if matching.first() is some(winner) { _ = winners.add(winner) }
+    if matching.all(i => rules[i].is_fallback) { uncovered.push(map) }
     for place, i in matching { ahead[i].extend(matching[..place]) }
   }
 

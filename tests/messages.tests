@@ -21,3 +21,13 @@ test "a refusal says what's wrong" {
   expect refusal(["a"], "a", [1], [0, 0]) == "2 cells isn't the map's width times its height"
   expect refusal(["a"], "a", [1], [4]) == "the rules have no terrain number 4"
 }
+
+test "a refusal names a fallback that comes too early" {
+  sea = Rule { name: "sea", pattern: "a", tiles: [1] }
+  _ = RuleSet(["a"], [Rule { ..sea, name: "todo", is_fallback: true }, sea]) catch e {
+    expect "{e}" == "rule \"todo\": a fallback has to be tried after every ordinary rule"
+    return
+  }
+
+  expect false
+}

@@ -7,7 +7,14 @@ import terrain { Choice, Orientation, Outside, Rule, RuleSet, Symmetry, Terrain 
 // For each row and column of a pattern, the terrains that it accepts.
 pub type Grid = List<List<List<Terrain>>>
 
-pub data PlainRule { grid: Grid, priority: Int, symmetry: Symmetry, tiles: List<u32> }
+pub data PlainRule {
+  grid: Grid,
+  priority: Int,
+  symmetry: Symmetry,
+  tiles: List<u32>,
+  is_fallback: Bool = false,
+}
+
 pub data PlainMap { width: Int, height: Int, cells: List<Terrain>, outside: Outside }
 
 pub fn terrain_at(map: PlainMap, x: Int, y: Int) -> Terrain {
@@ -100,6 +107,7 @@ pub fn rule_set(rules: [PlainRule], terrain_count: Int) -> RuleSet {
     tiles: rule.tiles,
     priority: rule.priority,
     symmetry: rule.symmetry,
+    is_fallback: rule.is_fallback,
   })
 
   RuleSet(names.map(name => name[..]), written) catch e { panic("the rules were refused: {e}") }
@@ -134,6 +142,17 @@ pub fn random_rule(edit rng: random.Rng, terrain_count: Int, reach: Int) -> Plai
     symmetry: Symmetry.all[rng.below(Symmetry.all.size)],
     tiles: List.filled_by(rng.between(1, 3), _ => u32(rng.below(1000))),
   }
+}
+
+// Returns the rules' positions, in the order in which they're tried.
+pub fn order_of(rules: [PlainRule]) -> List<Int> {
+  List.filled_by(rules.size, i => i).sorted_by(i => -rules[i].priority)
+}
+
+// Marks up to three of the rules that are tried last as fallbacks.
+pub fn mark_fallbacks(edit rng: random.Rng, edit rules: [PlainRule]) {
+  order = order_of(rules)
+  for i in order.last_items(rng.below(4)) { rules[i].is_fallback = true }
 }
 
 // Makes a map that's anything from noise to nearly solid, and often ends near the end of a word.

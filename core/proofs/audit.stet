@@ -32,6 +32,16 @@ spec fn cover_like<n>(rings: [Ring<n>], center: Terrain, rules: RuleSet, count: 
   }
 }
 
+// The rings cover what the ordinary candidates do, around one terrain.
+spec fn cover_like_ordinary<n>(rings: [Ring<n>], center: Terrain, rules: RuleSet) -> Bool {
+  opaque
+
+  every neighbors: Neighbors {
+    hood = Neighborhood { center, neighbors }
+    is_covered(rings, neighbors) == (hood.exists(rules) and not hood.is_uncovered(rules))
+  }
+}
+
 spec fn is_first_somewhere(rules: RuleSet, i: Int, center: Terrain) -> Bool {
   opaque
 
@@ -100,8 +110,7 @@ spec fn is_gap<n>(
 }
 
 proof fn hole_is_uncovered<n>(hole: Hole, ring: Ring<n>, covers: [Ring<n>], rules: RuleSet) {
-  require hole.center < rules.palette.count(),
-    cover_like(covers, hole.center, rules, rules.candidates.size)
+  require hole.center < rules.palette.count(), cover_like_ordinary(covers, hole.center, rules)
   require every i in 0..8 {
     every t: Terrain { hole.sets[i].has(t) == ring.has(i, t) }
   }
