@@ -7,28 +7,13 @@
 part proofs/audit
 
 import ./cover { Neighbors, Ring, find_uncovered, is_covered, is_part_of }
-import ./orientation { Offset }
+import ./neighborhood { Neighborhood, around, neighborhood_of, place_in_ring }
 import ./palette { Palette }
 import ./pattern { Pattern }
 import ./planes { Spot }
 import ./rules { RuleSet }
 import ./terrain_set { Terrain, TerrainSet }
 import ./tile_map { TileMap }
-
-// The order of a Ring, which is clockwise from the top.
-const around = [
-  Offset { x: 0, y: -1 },
-  Offset { x: 1, y: -1 },
-  Offset { x: 1, y: 0 },
-  Offset { x: 1, y: 1 },
-  Offset { x: 0, y: 1 },
-  Offset { x: -1, y: 1 },
-  Offset { x: -1, y: 0 },
-  Offset { x: -1, y: -1 },
-]
-
-// The other way around, for the cells of a square in reading order. The middle isn't in the ring.
-const place_in_ring = [7, 0, 1, 6, -1, 2, 5, 4, 3]
 
 // `index` is the rule's position in the list that was given.
 pub data RuleRef { index: Size, name: Text }
@@ -67,45 +52,6 @@ pub Audit is Shown {
   }
 }
 
-// A cell's terrain, and those of the eight around it.
-spec data Neighborhood { center: Terrain, neighbors: Neighbors }
-
-spec fn Neighborhood.exists(self, rules: RuleSet) -> Bool {
-  @center < rules.palette.count()
-    and every terrain in @neighbors { terrain < rules.palette.count() }
-}
-
-// Says whether a candidate fits in three by three, and matches a neighborhood.
-spec fn Neighborhood.is_matched_by(self, pattern: Pattern) -> Bool {
-  opaque
-
-  pattern.is_within(1) and pattern.center.has(@center) and every need in pattern.neighbors {
-    every i in 0..8 {
-      if around[i] == need.at { need.accepts.has(@neighbors[i]) }
-    }
-  }
-}
-
-// None of the first `count` candidates matches it.
-spec fn Neighborhood.gets_past(self, rules: RuleSet, count: Int) -> Bool {
-  every i in 0..min(count, rules.candidates.size) {
-    not @is_matched_by(rules.candidates[i].pattern)
-  }
-}
-
-spec fn Neighborhood.is_uncovered(self, rules: RuleSet) -> Bool {
-  @exists(rules) and every candidate in rules.candidates {
-    rules.rules[candidate.rule].is_fallback or not @is_matched_by(candidate.pattern)
-  }
-}
-
-// One of the rule's candidates is the first to match it.
-spec fn Neighborhood.is_won_by(self, rules: RuleSet, rule: Int) -> Bool {
-  @exists(rules) and any i, candidate in rules.candidates {
-    candidate.rule == rule and @is_matched_by(candidate.pattern) and @gets_past(rules, i)
-  }
-}
-
 spec fn can_win(rules: RuleSet, rule: Int) -> Bool {
   opaque
 
@@ -125,12 +71,12 @@ spec fn Hole.has(self, hood: Neighborhood) -> Bool {
   hood.center == @center and every i in 0..8 { @sets[i].has(hood.neighbors[i]) }
 }
 
-spec fn Neighborhood.is_in(self, holes: [Hole]) -> Bool {
-  any hole in holes { hole.has(self) }
+spec fn is_listed(hood: Neighborhood, holes: [Hole]) -> Bool {
+  any hole in holes { hole.has(hood) }
 }
 
-spec fn Neighborhood.is_left_out(self, holes: [Hole], rules: RuleSet) -> Bool {
-  @is_uncovered(rules) and not @is_in(holes)
+spec fn is_left_out(hood: Neighborhood, holes: [Hole], rules: RuleSet) -> Bool {
+  hood.is_uncovered(rules) and not is_listed(hood, holes)
 }
 
 spec fn Gap.neighborhood(self) -> Neighborhood {
@@ -157,7 +103,7 @@ spec fn are_described(gaps: [Gap], holes: [Hole], rules: RuleSet) -> Bool {
 // Rule 5. Each gap is real, and the report says that there are more exactly when it left one out.
 spec fn Audit.has_gaps(self, holes: [Hole], rules: RuleSet) -> Bool {
   are_described(@gaps, holes, rules)
-    and @has_more_gaps == any hood: Neighborhood { hood.is_left_out(holes, rules) }
+    and @has_more_gaps == any hood: Neighborhood { is_left_out(hood, holes, rules) }
 }
 
 // A candidate. One that's larger than three by three has no terrain in its middle.
@@ -393,7 +339,7 @@ fn Audit.add_gaps<n>(
     invariant every neighbors: Neighbors {
       is_covered(covers, neighbors)
         == (is_covered(rings, neighbors)
-          or Neighborhood { center: terrain, neighbors }.is_in(holes))
+          or is_listed(Neighborhood { center: terrain, neighbors }, holes))
     }
 
     invariant every each in pending { is_part_of(each, everything) }

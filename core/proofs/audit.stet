@@ -91,7 +91,7 @@ spec fn Audit.has_gaps_below(self, holes: [Hole], rules: RuleSet, end: Int) -> B
   are_described(@gaps, holes, rules)
     and (every hole in holes { hole.center < end })
     and @has_more_gaps
-      == any hood: Neighborhood { hood.center < end and hood.is_left_out(holes, rules) }
+      == any hood: Neighborhood { hood.center < end and is_left_out(hood, holes, rules) }
 }
 
 spec fn is_gap<n>(
@@ -129,22 +129,6 @@ proof fn hole_is_uncovered<n>(hole: Hole, ring: Ring<n>, covers: [Ring<n>], rule
       ring.allows(hood.neighbors) and not is_covered(covers, hood.neighbors)
     }
   }
-}
-
-spec fn neighborhood_of(spot: Spot) -> Neighborhood {
-  opaque
-
-  claim result.center == spot.terrain()
-    and every i in 0..8 { result.neighbors[i] == spot.sees(around[i]) }
-
-  var neighbors = [u8(0); 8]
-  for i in 0..8 {
-    invariant every j in 0..i { neighbors[j] == spot.sees(around[j]) }
-
-    neighbors[i] = spot.sees(around[i])
-  }
-
-  Neighborhood { center: spot.terrain(), neighbors }
 }
 
 proof fn spot_has_a_neighborhood(rules: RuleSet, spot: Spot) {
