@@ -12,6 +12,7 @@
 pub module
 
 import ./core/audit as auditing
+import ./core/borders
 import ./core/brush
 import ./core/choices
 import ./core/layer
@@ -27,6 +28,7 @@ import ./core/tile_map
 pub type Terrain = terrain_set.Terrain
 pub type Rule = rules.Rule
 pub type Symmetry = orientation.Symmetry
+pub type Border = borders.Border
 pub type RuleSet = rules.RuleSet
 
 // Maps.
@@ -57,6 +59,7 @@ pub fn audit(rule_set: RuleSet, max_gaps_per_terrain: Size = 100) -> Audit {
 // Failures.
 pub type PaletteError = palette.PaletteError
 pub type BadRule = rules.BadRule
+pub type BadBorder = borders.BadBorder
 pub type RuleProblem = rules.RuleProblem
 pub type PatternError = pattern.PatternError
 pub type MapError = tile_map.MapError

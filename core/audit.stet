@@ -6,6 +6,7 @@
 
 part proofs/audit
 
+import ./borders { Borders }
 import ./cover { Neighbors, Ring, find_uncovered, is_covered, is_part_of }
 import ./neighborhood { Neighborhood, around, neighborhood_of, place_in_ring }
 import ./palette { Palette }
@@ -23,7 +24,7 @@ pub data RuleRef { index: Size, name: Text }
 pub data Unreachable { rule: RuleRef, hidden_by: List<RuleRef> }
 
 // Neighborhoods that no audited rule matches, apart from fallbacks. `pattern` can be pasted into a
-// new rule, and `example` is one that it matches, row by row. Two gaps may overlap.
+// new rule, and `example` is a legal one that it matches, row by row. Two gaps may overlap.
 pub data Gap { terrain: Terrain, pattern: Text, example: [Terrain; 9] }
 
 pub data Audit {
@@ -76,7 +77,7 @@ spec fn is_listed(hood: Neighborhood, holes: [Hole]) -> Bool {
 }
 
 spec fn is_left_out(hood: Neighborhood, holes: [Hole], rules: RuleSet) -> Bool {
-  hood.is_uncovered(rules) and not is_listed(hood, holes)
+  hood.is_legal(rules.borders) and hood.is_uncovered(rules) and not is_listed(hood, holes)
 }
 
 spec fn Gap.neighborhood(self) -> Neighborhood {
@@ -84,13 +85,14 @@ spec fn Gap.neighborhood(self) -> Neighborhood {
   Neighborhood { center: e[4], neighbors: [e[1], e[2], e[5], e[8], e[7], e[6], e[3], e[0]] }
 }
 
-// The gap is the hole's text, with an example from it, and no rule covers any of the hole.
+// The gap is the hole's text, with a legal example from it, and no rule covers any of the hole.
 spec fn Gap.describes(self, hole: Hole, rules: RuleSet) -> Bool {
   opaque
 
   (hole.pattern(rules.palette) returns _ and hole.pattern(rules.palette) == @pattern)
     and @terrain == hole.center
     and hole.has(@neighborhood())
+    and @neighborhood().is_legal(rules.borders)
     and every hood: Neighborhood {
       if hole.has(hood) { hood.is_uncovered(rules) }
     }
@@ -100,7 +102,8 @@ spec fn are_described(gaps: [Gap], holes: [Hole], rules: RuleSet) -> Bool {
   gaps.size == holes.size and every i, gap in gaps { gap.describes(holes[i], rules) }
 }
 
-// Rule 5. Each gap is real, and the report says that there are more exactly when it left one out.
+// Rule 5. Each gap is real, and the report says that there are more exactly when it left a legal
+// neighborhood out.
 spec fn Audit.has_gaps(self, holes: [Hole], rules: RuleSet) -> Bool {
   are_described(@gaps, holes, rules)
     and @has_more_gaps == any hood: Neighborhood { is_left_out(hood, holes, rules) }
@@ -326,11 +329,12 @@ fn Audit.add_gaps<n>(
   claim @has_gaps_below(result, rules, terrain + 1)
 
   anything = rules.palette.all()
-  everything = Ring<n>.all(anything)
+  everything = Ring<n>.all(rules.borders.touching[terrain])
 
-  // A gap that's listed counts as covered, so that each search finds a new one. Only what's pending
+  // A gap that's listed counts as covered, so that each search finds a new one, and so does a clash
+  // that a search has met. Only what's pending
   // can have more, so no search goes over the ground that earlier ones did.
-  var covers = copy rings, pending: List<Ring<n>> = [everything]
+  var covers = copy rings, pending: List<Ring<n>> = [everything], listed = 0
   spec var holes = earlier
   while pending.pop() is some(piece) {
     invariant @has_more_gaps == old @has_more_gaps and are_described(@gaps, holes, rules)
@@ -351,7 +355,14 @@ fn Audit.add_gaps<n>(
 
     example = find_uncovered(piece, covers) else continue
     prove Neighborhood { center: terrain, neighbors: example }.is_uncovered(rules)
-    if covers.size - rings.size == limit {
+    if illegal_like<n>(Neighborhood { center: terrain, neighbors: example }, rules.borders)
+        is some(illegal) {
+      covers.push(illegal)
+      pending.append(piece.pieces_outside(illegal).reversed())
+      continue
+    }
+
+    if listed == limit {
       @has_more_gaps = true
       return proof_only(holes)
     }
@@ -360,6 +371,7 @@ fn Audit.add_gaps<n>(
     hole = Hole(terrain, gap)
     proof hole_is_uncovered(hole, gap, rings, rules)
     @gaps.push(hole.describe(example, rules.palette))
+    listed += 1
     covers.push(gap)
     spec holes = holes + [hole]
 
@@ -368,6 +380,16 @@ fn Audit.add_gaps<n>(
   }
 
   proof_only(holes)
+}
+
+// If two of the neighbors clash, returns all that's illegal for the same reason.
+fn illegal_like<n>(hood: Neighborhood, borders: Borders) -> Ring<n>? {
+  (i, j) = try hood.clash(borders)
+  near = borders.touching[hood.center]
+  var ring = Ring<n>.all(near)
+  ring.put(i, TerrainSet.only(hood.neighbors[i]))
+  ring.put(j, near.without(borders.touching[hood.neighbors[i]]))
+  ring
 }
 
 // Grows one uncovered example until no neighbor can accept another terrain without meeting a rule.

@@ -1,5 +1,6 @@
 // A cell and the eight around it, and what the three-by-three rules make of them.
 
+import ./borders { Borders }
 import ./cover { Neighbors }
 import ./orientation { Offset }
 import ./pattern { Pattern }
@@ -21,6 +22,22 @@ pub const around = [
 
 // The other way around, for the cells of a square in reading order. The middle isn't in the ring.
 pub const place_in_ring = [7, 0, 1, 6, -1, 2, 5, 4, 3]
+
+// The neighbors that touch each other: each one and the next, and each side and the next side.
+const touching_neighbors: [(Size, Size); 12] = [
+  (0, 1),
+  (1, 2),
+  (2, 3),
+  (3, 4),
+  (4, 5),
+  (5, 6),
+  (6, 7),
+  (7, 0),
+  (0, 2),
+  (2, 4),
+  (4, 6),
+  (6, 0),
+]
 
 // A cell's terrain, and those of the eight around it.
 pub data Neighborhood { center: Terrain, neighbors: Neighbors }
@@ -44,6 +61,26 @@ pub spec fn neighborhood_of(spot: Spot) -> Neighborhood {
 pub spec fn Neighborhood.exists(self, rules: RuleSet) -> Bool {
   @center < rules.palette.count()
     and every terrain in @neighbors { terrain < rules.palette.count() }
+}
+
+// Every two of its cells that touch may touch, whether or not one is the middle.
+pub spec fn Neighborhood.is_legal(self, borders: Borders) -> Bool {
+  every i in 0..8 {
+    borders.may_touch(@center, @neighbors[i]) and every j in 0..8 {
+      if (around[i].x - around[j].x).abs() <= 1 and (around[i].y - around[j].y).abs() <= 1 {
+        borders.may_touch(@neighbors[i], @neighbors[j])
+      }
+    }
+  }
+}
+
+// Returns the places of two neighbors that touch, and may not.
+pub fn Neighborhood.clash(self, borders: Borders) -> (Size, Size)? {
+  for (i, j) in touching_neighbors {
+    if not borders.may_touch(@neighbors[i], @neighbors[j]) { return (i, j) }
+  }
+
+  none
 }
 
 // Says whether a candidate fits in three by three, and matches a neighborhood.

@@ -2,6 +2,7 @@
 
 part proofs/rules
 
+import ./borders { BadBorder, Border, Borders }
 import ./orientation { Orientation, Symmetry }
 import ./palette { Palette, PaletteError }
 import ./pattern { Pattern, PatternError }
@@ -47,12 +48,13 @@ pub data Written { pattern: Pattern, priority: Int, symmetry: Symmetry }
 // A cell gets the first of the candidates that matches it.
 pub type RuleSet {
   internal readonly palette: Palette,
+  internal readonly borders: Borders,
   internal readonly rules: List<Art>,
   internal readonly candidates: List<Candidate>,
   internal readonly reach: Size,  // How many cells away the rules look.
   internal readonly written: ProofOnly<List<Written>>,
 }
-  claim @written.size == @rules.size
+  claim @written.size == @rules.size and @borders.touching.size == @palette.count()
   claim every art in @rules { not art.tiles.is_empty() }
   claim every candidate in @candidates { candidate.is_from(@written, @palette.count(), @reach) }
   claim are_ranked(@candidates, @written)
@@ -127,8 +129,11 @@ internal proof fn winner_is_best(rules: RuleSet, spot: Spot) {
   }
 }
 
-// Terrains are numbered from 0, in the order of their names.
-pub fn RuleSet.new(terrain_names: [Str], rules: [Rule]) -> RuleSet fails PaletteError | BadRule {
+// Terrains are numbered from 0, in the order of their names. `borders` has the pairs that may
+// touch, and without it, all may.
+pub fn RuleSet.new(terrain_names: [Str], rules: [Rule], borders: [Border]? = none) -> RuleSet
+    fails PaletteError | BadRule | BadBorder {
+  claim if succeeds { result.borders.follow(borders, result.palette) }
   claim if succeeds {
     result.palette.count() == terrain_names.size and result.written.size == rules.size
   }
@@ -200,6 +205,7 @@ pub fn RuleSet.new(terrain_names: [Str], rules: [Rule]) -> RuleSet fails Palette
   }
 
   RuleSet {
+    borders: Borders(borders, palette),
     palette,
     rules: rules.map(rule => Art {
       name: rule.name,

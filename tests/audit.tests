@@ -1,6 +1,6 @@
 import random
 import terrain { Audit, Rule, RuleSet, audit }
-import ./model { Grid, PlainMap }
+import ./model { Grid, PlainBorders, PlainMap }
 
 // Returns every three-by-three map of these terrains.
 fn all_neighborhoods(terrain_count: Int) -> List<PlainMap> {
@@ -33,21 +33,29 @@ fn expect_widest(grid: Grid, terrain_count: Int, uncovered: [PlainMap]) {
   }
 }
 
-fn expect_exact_gaps(report: Audit, terrain_count: Int, uncovered: [PlainMap]) {
+fn expect_exact_gaps(
+  report: Audit,
+  terrain_count: Int,
+  uncovered: [PlainMap],
+  borders: PlainBorders,
+) {
   grids = report.gaps.map(gap => model.read_grid(gap.pattern, terrain_count))
   for i, gap in report.gaps {
     expect is_all_uncovered(grids[i], uncovered)
 
     example = PlainMap { width: 3, height: 3, cells: copy gap.example[..], outside: :nearest }
     expect model.matches(grids[i], example, 1, 1) and grids[i][1][1] == [gap.terrain]
+    expect model.is_legal(gap.example, borders)
     expect_widest(grids[i], terrain_count, uncovered)
   }
 
-  expect report.has_more_gaps
-    == uncovered.any(map => not grids.any(grid => model.matches(grid, map, 1, 1)))
+  expect report.has_more_gaps == uncovered.any(
+    map => model.is_legal(map.cells, borders)
+      and not grids.any(grid => model.matches(grid, map, 1, 1))
+  )
 }
 
-fn expect_exact_audit(edit rng: random.Rng, terrain_count: Int) {
+fn expect_exact_audit(edit rng: random.Rng, terrain_count: Int, borders: PlainBorders) {
   var rules = List.filled_by(rng.between(0, 10), _ => model.random_rule(edit rng, terrain_count, 1))
   model.mark_fallbacks(edit rng, edit rules)
   forms = rules.map(rule => model.forms(rule).map(((_, grid)) => grid))
@@ -65,8 +73,8 @@ fn expect_exact_audit(edit rng: random.Rng, terrain_count: Int) {
   }
 
   limit = [0, 2, 20_000, 20_000][rng.below(4)]
-  report = audit(model.rule_set(rules, terrain_count), limit)
-  expect_exact_gaps(report, terrain_count, uncovered)
+  report = audit(model.rule_set(rules, terrain_count, borders), limit)
+  expect_exact_gaps(report, terrain_count, uncovered, borders)
   counts = List.filled_by(terrain_count, i => report.gaps.count(gap => gap.terrain == i))
   expect counts.all(count => count <= limit) and (counts.has(limit) or not report.has_more_gaps)
   expect report.not_audited.is_empty()
@@ -81,13 +89,25 @@ fn expect_exact_audit(edit rng: random.Rng, terrain_count: Int) {
 test "the audit agrees with trying all 512 neighborhoods of two terrains" (seed: u64) {
   set_time_limit(120s)
   var rng = random.new(seed)
-  expect_exact_audit(edit rng, 2)
+  borders = model.random_borders(edit rng, 2)
+  expect_exact_audit(edit rng, 2, borders)
 }
 
 test "the audit agrees with trying all 19,683 neighborhoods of three terrains" {
   set_time_limit(120s)
   var rng = random.new(each(0..8))
-  expect_exact_audit(edit rng, 3)
+  expect_exact_audit(edit rng, 3, none)
+}
+
+test "the audit agrees with trying them all, when two of the three terrains may not touch" {
+  set_time_limit(120s)
+  var rng = random.new(each(8..16))
+  between = rng.below(3)
+  borders: PlainBorders = [
+    (u8(between), u8((between + 1) % 3)),
+    (u8((between + 2) % 3), u8(between)),
+  ]
+  expect_exact_audit(edit rng, 3, borders)
 }
 
 fn rule(name: Str, pattern: Str) -> Rule { Rule { name, pattern, tiles: [1] } }

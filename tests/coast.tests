@@ -26,5 +26,9 @@ pub fn changing(name: Str, change: fn(Rule) -> Rule) -> List<Rule> {
   rules().map(each => if each.name == name { change(each) } else { each })
 }
 
+pub fn bordered(written: [Rule]) -> RuleSet {
+  RuleSet(names, written, [("water", "sand"), ("sand", "grass")])
+}
+
 // Lets every terrain touch every other.
 pub fn unbordered(written: [Rule]) -> RuleSet { RuleSet(names, written) }

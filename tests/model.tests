@@ -15,12 +15,30 @@ pub data PlainRule {
   is_fallback: Bool = false,
 }
 
+pub type PlainBorders = List<(Terrain, Terrain)>?
 pub data PlainMap { width: Int, height: Int, cells: List<Terrain>, outside: Outside }
 
 pub fn terrain_at(map: PlainMap, x: Int, y: Int) -> Terrain {
   is_on_map = 0 <= x < map.width and 0 <= y < map.height
   if not is_on_map and map.outside is :terrain(beyond) { return beyond }
   map.cells[y.clamp(0, map.height - 1) * map.width + x.clamp(0, map.width - 1)]
+}
+
+pub fn may_touch(borders: PlainBorders, a: Terrain, b: Terrain) -> Bool {
+  list = borders else return true
+  a == b or list.has((a, b)) or list.has((b, a))
+}
+
+// `cells` is three by three, row by row.
+pub fn is_legal(cells: [Terrain], borders: PlainBorders) -> Bool {
+  for a in 0..9 {
+    for b in 0..a {
+      are_touching = (a % 3 - b % 3).abs() <= 1 and (a / 3 - b / 3).abs() <= 1
+      if are_touching and not may_touch(borders, cells[a], cells[b]) { return false }
+    }
+  }
+
+  true
 }
 
 fn turned_clockwise(grid: Grid) -> Grid {
@@ -99,7 +117,7 @@ fn scrambled(word: u64) -> u64 {
 }
 
 // Writes the rules out as an artist would, with terrains named t0, t1 and so on.
-pub fn rule_set(rules: [PlainRule], terrain_count: Int) -> RuleSet {
+pub fn rule_set(rules: [PlainRule], terrain_count: Int, borders: PlainBorders = none) -> RuleSet {
   names = List.filled_by(terrain_count, i => "t{i}")
   written = rules.map(rule => Rule {
     name: "a rule",
@@ -110,7 +128,10 @@ pub fn rule_set(rules: [PlainRule], terrain_count: Int) -> RuleSet {
     is_fallback: rule.is_fallback,
   })
 
-  RuleSet(names.map(name => name[..]), written) catch e { panic("the rules were refused: {e}") }
+  pairs = borders.map(list => list.map(((a, b)) => (names[a][..], names[b][..])))
+  RuleSet(names.map(name => name[..]), written, pairs) catch e {
+    panic("the rules were refused: {e}")
+  }
 }
 
 fn cell_text(accepted: [Terrain]) -> Text { accepted.map(each => "t{each}").join("|") }
@@ -153,6 +174,14 @@ pub fn order_of(rules: [PlainRule]) -> List<Int> {
 pub fn mark_fallbacks(edit rng: random.Rng, edit rules: [PlainRule]) {
   order = order_of(rules)
   for i in order.last_items(rng.below(4)) { rules[i].is_fallback = true }
+}
+
+// Makes no list, or one that may be empty or have repeats.
+pub fn random_borders(edit rng: random.Rng, terrain_count: Int) -> PlainBorders {
+  if rng.chance(0.25) { return none }
+  List.filled_by(rng.below(2 * terrain_count), _ => {
+    (u8(rng.below(terrain_count)), u8(rng.below(terrain_count)))
+  })
 }
 
 // Makes a map that's anything from noise to nearly solid, and often ends near the end of a word.

@@ -1,0 +1,63 @@
+// Which terrains may touch, at a side or a corner. Only the audit and the survey ask.
+
+import ./palette { Palette }
+import ./terrain_set { Terrain, TerrainSet }
+
+// The names of two terrains that may touch, in either order.
+pub type Border = (Str, Str)
+
+// A border has this name, and no terrain does.
+pub data BadBorder { name: Text }
+
+pub BadBorder is Shown {
+  fn text(self) -> Text { "a border names \"{@name}\", and no terrain has that name" }
+}
+
+// For each terrain, those that it may touch.
+pub type Borders { pub readonly touching: List<TerrainSet> }
+  claim every set in @touching { set.is_below(@touching.size) }
+
+pub fn Borders.may_touch(self, a: Terrain, b: Terrain) -> Bool {
+  a < @touching.size and @touching[a].has(b)
+}
+
+spec fn is_listed(list: [Border], palette: Palette, a: Terrain, b: Terrain) -> Bool {
+  any border in list { palette.find(border.0) == a and palette.find(border.1) == b }
+}
+
+// With no list, everything may touch. With one, a terrain may touch itself and those that it's
+// listed with.
+pub spec fn Borders.follow(self, list: [Border]?, palette: Palette) -> Bool {
+  @touching.size == palette.count() and every a: Terrain {
+    every b: Terrain {
+      @may_touch(a, b)
+        == (a < palette.count()
+          and b < palette.count()
+          and if list is some(given) {
+            a == b or is_listed(given, palette, a, b) or is_listed(given, palette, b, a)
+          } else {
+            true
+          })
+    }
+  }
+}
+
+pub fn Borders.new(list: [Border]?, palette: Palette) -> Borders fails BadBorder {
+  claim fails
+    == (list is some(given) and any border in given {
+      palette.find(border.0) is none or palette.find(border.1) is none
+    })
+
+  claim if succeeds { result.follow(list, palette) }
+
+  given = list else return Borders { touching: List.filled(palette.count(), palette.all()) }
+  var touching = List.filled_by(palette.count(), terrain => TerrainSet.only(u8(terrain)))
+  for (one, other) in given {
+    a = palette.find(one) else fail BadBorder { name: one }
+    b = palette.find(other) else fail BadBorder { name: other }
+    touching[a].add(b)
+    touching[b].add(a)
+  }
+
+  Borders { touching }
+}
