@@ -49,11 +49,15 @@ pub type Gap = auditing.Gap
 pub type Unreachable = auditing.Unreachable
 pub type RuleRef = auditing.RuleRef
 
-// Finds the neighborhoods that no three-by-three rule covers, and the rules that can never win.
-// There can be millions of gaps, so their list has a limit. The rest of the audit is always
-// complete.
-pub fn audit(rule_set: RuleSet, max_gaps_per_terrain: Size = 100) -> Audit {
-  auditing.audit(rule_set, max_gaps_per_terrain)
+// Finds the legal neighborhoods that no ordinary three-by-three rule covers, and the rules that can
+// never win. There can be millions of gaps, so their list has a limit. The rest of the audit is
+// always complete. A gap that's missing in each of the symmetry's orientations is listed once.
+pub fn audit(
+  rule_set: RuleSet,
+  max_gaps_per_terrain: Size = 100,
+  symmetry: Symmetry = :fixed,
+) -> Audit {
+  auditing.audit(rule_set, max_gaps_per_terrain, symmetry)
 }
 
 // Failures.

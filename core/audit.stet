@@ -8,7 +8,8 @@ part proofs/audit
 
 import ./borders { Borders }
 import ./cover { Neighbors, Ring, find_uncovered, is_covered, is_part_of }
-import ./neighborhood { Neighborhood, around, neighborhood_of, place_in_ring }
+import ./neighborhood { Neighborhood, around, neighborhood_of, place_in_ring, turned_place }
+import ./orientation { Orientation, Symmetry }
 import ./palette { Palette }
 import ./pattern { Pattern }
 import ./planes { Spot }
@@ -24,8 +25,9 @@ pub data RuleRef { index: Size, name: Text }
 pub data Unreachable { rule: RuleRef, hidden_by: List<RuleRef> }
 
 // Neighborhoods that no audited rule matches, apart from fallbacks. `pattern` can be pasted into a
-// new rule, and `example` is a legal one that it matches, row by row. Two gaps may overlap.
-pub data Gap { terrain: Terrain, pattern: Text, example: [Terrain; 9] }
+// new rule, and `example` is a legal one that it matches, row by row. The gap stands for the
+// pattern in each orientation that `symmetry` allows. Two gaps may overlap.
+pub data Gap { terrain: Terrain, pattern: Text, example: [Terrain; 9], symmetry: Symmetry = :fixed }
 
 pub data Audit {
   gaps: List<Gap>,
@@ -36,7 +38,11 @@ pub data Audit {
 
 pub Audit is Shown {
   fn text(self) -> Text {
-    var lines = @gaps.map(gap => "gap: {gap.pattern}")
+    var lines = @gaps.map(gap => {
+      label = if gap.symmetry is :fixed { "gap" } else { "gap ({gap.symmetry.name})" }
+      "{label}: {gap.pattern}"
+    })
+
     if @has_more_gaps { lines.push("there are more gaps, past max_gaps_per_terrain") }
     if lines.is_empty() { lines.push("no gaps") }
     for hidden in @unreachable {
@@ -64,7 +70,7 @@ spec fn is_small(rules: RuleSet, rule: Int) -> Bool {
 }
 
 // A gap before it's written as text: a terrain, and the terrains that each neighbor can have.
-data Hole { center: Terrain, sets: [TerrainSet; 8] }
+data Hole { center: Terrain, sets: [TerrainSet; 8], symmetry: Symmetry }
 
 spec data Holes { list: List<Hole> }
 
@@ -72,8 +78,26 @@ spec fn Hole.has(self, hood: Neighborhood) -> Bool {
   hood.center == @center and every i in 0..8 { @sets[i].has(hood.neighbors[i]) }
 }
 
+spec fn Hole.has_turned(self, orientation: Orientation, hood: Neighborhood) -> Bool {
+  hood.center == @center
+    and every i in 0..8 { @sets[i].has(hood.neighbors[turned_place(i, orientation)]) }
+}
+
+spec fn Hole.stands_for(self, hood: Neighborhood) -> Bool {
+  any turn: Orientation { @symmetry.allows(turn) and @has_turned(turn, hood) }
+}
+
+// No ordinary rule matches anything in any of the symmetry's orientations of it.
+spec fn Hole.can_carry(self, symmetry: Symmetry, rules: RuleSet) -> Bool {
+  every turn: Orientation {
+    every hood: Neighborhood {
+      if symmetry.allows(turn) and @has_turned(turn, hood) { hood.is_uncovered(rules) }
+    }
+  }
+}
+
 spec fn is_listed(hood: Neighborhood, holes: [Hole]) -> Bool {
-  any hole in holes { hole.has(hood) }
+  any hole in holes { hole.stands_for(hood) }
 }
 
 spec fn is_left_out(hood: Neighborhood, holes: [Hole], rules: RuleSet) -> Bool {
@@ -85,41 +109,48 @@ spec fn Gap.neighborhood(self) -> Neighborhood {
   Neighborhood { center: e[4], neighbors: [e[1], e[2], e[5], e[8], e[7], e[6], e[3], e[0]] }
 }
 
-// The gap is the hole's text, with a legal example from it, and no rule covers any of the hole.
-spec fn Gap.describes(self, hole: Hole, rules: RuleSet) -> Bool {
+// The gap is the hole's text, with a legal example from it, and no ordinary rule covers anything
+// that it stands for. It carries the audit's symmetry if it can.
+spec fn Gap.describes(self, hole: Hole, rules: RuleSet, symmetry: Symmetry) -> Bool {
   opaque
 
   (hole.pattern(rules.palette) returns _ and hole.pattern(rules.palette) == @pattern)
     and @terrain == hole.center
     and hole.has(@neighborhood())
     and @neighborhood().is_legal(rules.borders)
+    and @symmetry == hole.symmetry
+    and @symmetry == (if hole.can_carry(symmetry, rules) { symmetry } else { :fixed })
     and every hood: Neighborhood {
-      if hole.has(hood) { hood.is_uncovered(rules) }
+      if hole.stands_for(hood) { hood.is_uncovered(rules) }
     }
 }
 
-spec fn are_described(gaps: [Gap], holes: [Hole], rules: RuleSet) -> Bool {
-  gaps.size == holes.size and every i, gap in gaps { gap.describes(holes[i], rules) }
+// No gap's example is in what an earlier gap stands for, either.
+spec fn are_described(gaps: [Gap], holes: [Hole], rules: RuleSet, symmetry: Symmetry) -> Bool {
+  gaps.size == holes.size and every i, gap in gaps {
+    gap.describes(holes[i], rules, symmetry)
+      and every j in 0..i { not holes[j].stands_for(gap.neighborhood()) }
+  }
 }
 
-// Rule 5. Each gap is real, and the report says that there are more exactly when it left a legal
-// neighborhood out.
-spec fn Audit.has_gaps(self, holes: [Hole], rules: RuleSet) -> Bool {
-  are_described(@gaps, holes, rules)
+// Rules 5 and 10. Each gap is real, and the report says that there are more exactly when it left a
+// legal neighborhood out.
+spec fn Audit.has_gaps(self, holes: [Hole], rules: RuleSet, symmetry: Symmetry) -> Bool {
+  are_described(@gaps, holes, rules, symmetry)
     and @has_more_gaps == any hood: Neighborhood { is_left_out(hood, holes, rules) }
 }
 
 // A candidate. One that's larger than three by three has no terrain in its middle.
 data Entry<n> { rule: Size, center: TerrainSet, ring: Ring<n> }
 
-pub fn audit(rules: RuleSet, max_gaps_per_terrain: Size) -> Audit {
+pub fn audit(rules: RuleSet, max_gaps_per_terrain: Size, symmetry: Symmetry) -> Audit {
   claim result.has_right_verdicts(rules)
-  claim any holes: Holes { result.has_gaps(holes.list, rules) }
+  claim any holes: Holes { result.has_gaps(holes.list, rules, symmetry) }
 
   if rules.palette.count() <= 64 {
-    audit_in<1>(rules, max_gaps_per_terrain)
+    audit_in<1>(rules, max_gaps_per_terrain, symmetry)
   } else {
-    audit_in<4>(rules, max_gaps_per_terrain)
+    audit_in<4>(rules, max_gaps_per_terrain, symmetry)
   }
 }
 
@@ -145,12 +176,18 @@ spec fn are_verdicts(
 
 // What an artist is spared, on any map. If the audit finds no gaps, no cell is left without a tile,
 // and no cell ever gets a rule that it calls unreachable.
-internal proof fn maps_bear_out_the_audit(map: TileMap, limit: Size, x: Int, y: Int) {
+internal proof fn maps_bear_out_the_audit(
+  map: TileMap,
+  limit: Size,
+  symmetry: Symmetry,
+  x: Int,
+  y: Int,
+) {
   spec rules = map.rules()
 
   require 0 <= x < map.width(), 0 <= y < map.height()
 
-  claim if audit(rules, limit) returns report {
+  claim if audit(rules, limit, symmetry) returns report {
     if map.tile(x, y) is some(choice) {
       every hidden in report.unreachable { hidden.rule.index != choice.rule }
     } else {
@@ -163,10 +200,10 @@ internal proof fn maps_bear_out_the_audit(map: TileMap, limit: Size, x: Int, y: 
 }
 
 // A set of terrains fits in n words.
-fn audit_in<n>(rules: RuleSet, max_gaps_per_terrain: Size) -> Audit {
+fn audit_in<n>(rules: RuleSet, max_gaps_per_terrain: Size, symmetry: Symmetry) -> Audit {
   proved require rules.palette.count() <= 64 * n
   claim result.has_right_verdicts(rules)
-  claim any holes: Holes { result.has_gaps(holes.list, rules) }
+  claim any holes: Holes { result.has_gaps(holes.list, rules, symmetry) }
 
   var is_audited = List.filled(rules.rules.size, false)
   var has_won = List.filled(rules.rules.size, false)
@@ -175,11 +212,12 @@ fn audit_in<n>(rules: RuleSet, max_gaps_per_terrain: Size) -> Audit {
   var rings = List<Ring<n>>(), holes: ProofOnly<List<Hole>> = proof_only([])
   for terrain in 0..rules.palette.count() {
     // Both halves of the audit are done for the terrains before this one.
-    invariant report.has_gaps_below(holes, rules, terrain)
+    invariant report.has_gaps_below(holes, rules, symmetry, terrain)
     invariant every rule, won in has_won { won == wins_below(rules, rule, terrain) }
 
     ordinary = try_entries(entries, u8(terrain), edit rings, edit has_won, rules)
-    holes = report.add_gaps(u8(terrain), rings[..ordinary], rules, max_gaps_per_terrain, holes)
+    holes =
+      report.add_gaps(u8(terrain), rings[..ordinary], rules, max_gaps_per_terrain, symmetry, holes)
   }
 
   prove every rule in 0..has_won.size {
@@ -320,13 +358,14 @@ fn Audit.add_gaps<n>(
   rings: [Ring<n>],
   rules: RuleSet,
   limit: Size,
+  symmetry: Symmetry,
   earlier: ProofOnly<List<Hole>>,
 ) -> ProofOnly<List<Hole>> {
   spec count = rules.palette.count()
 
   proved require terrain < count <= 64 * n and cover_like_ordinary(rings, terrain, rules)
-  proved require @has_gaps_below(earlier, rules, terrain)
-  claim @has_gaps_below(result, rules, terrain + 1)
+  proved require @has_gaps_below(earlier, rules, symmetry, terrain)
+  claim @has_gaps_below(result, rules, symmetry, terrain + 1)
 
   anything = rules.palette.all()
   everything = Ring<n>.all(rules.borders.touching[terrain])
@@ -337,7 +376,7 @@ fn Audit.add_gaps<n>(
   var covers = copy rings, pending: List<Ring<n>> = [everything], listed = 0
   spec var holes = earlier
   while pending.pop() is some(piece) {
-    invariant @has_more_gaps == old @has_more_gaps and are_described(@gaps, holes, rules)
+    invariant @has_more_gaps == old @has_more_gaps and are_described(@gaps, holes, rules, symmetry)
     invariant earlier.is_prefix_of(holes)
       and every i in earlier.size..holes.size { holes[i].center == terrain }
     invariant every neighbors: Neighbors {
@@ -368,11 +407,11 @@ fn Audit.add_gaps<n>(
     }
 
     gap = widest_gap(example, rings, anything)
-    hole = Hole(terrain, gap)
+    hole = Hole(terrain, gap, carried_symmetry(gap, rings, symmetry))
     proof hole_is_uncovered(hole, gap, rings, rules)
     @gaps.push(hole.describe(example, rules.palette))
     listed += 1
-    covers.push(gap)
+    for orientation in hole.symmetry.orientations() { covers.push(turned(gap, orientation)) }
     spec holes = holes + [hole]
 
     // The widest piece is searched next, since its gaps are the quickest to find.
@@ -434,25 +473,42 @@ simd fn widest_gap<n>(example: Neighbors, covers: [Ring<n>], anything: TerrainSe
   ring
 }
 
-fn Hole.new<n>(center: Terrain, ring: Ring<n>) -> Hole {
-  claim result.center == center and every i in 0..8 {
+// A gap carries a symmetry if none of its orientations meets a rule. The first is the gap itself.
+simd fn carried_symmetry<n>(gap: Ring<n>, rings: [Ring<n>], symmetry: Symmetry) -> Symmetry {
+  for orientation in symmetry.orientations()[1..] {
+    form = turned(gap, orientation)
+    if rings.any(ring => form.overlaps(ring)) { return :fixed }
+  }
+
+  symmetry
+}
+
+fn turned<n>(upright: Ring<n>, orientation: Orientation) -> Ring<n> {
+  var ring = copy upright
+  for i in 0..8 { ring.put(turned_place(i, orientation), upright.get(i)) }
+  ring
+}
+
+fn Hole.new<n>(center: Terrain, ring: Ring<n>, symmetry: Symmetry) -> Hole {
+  claim result.center == center and result.symmetry == symmetry and every i in 0..8 {
     every t: Terrain { result.sets[i].has(t) == ring.has(i, t) }
   }
 
   var sets = [TerrainSet.empty(); 8]
   for i in 0..8 { sets[i] = ring.get(i) }
 
-  Hole { center, sets }
+  Hole { center, sets, symmetry }
 }
 
 fn Hole.describe(self, neighbors: Neighbors, palette: Palette) -> Gap {
   claim result.terrain == @center
+    and result.symmetry == @symmetry
     and result.neighborhood() == Neighborhood { center: @center, neighbors }
   claim @pattern(palette) returns _ and @pattern(palette) == result.pattern
 
   var example = [@center; 9]
   for i, offset in around { example[4 + 3 * offset.y + offset.x] = neighbors[i] }
-  Gap { terrain: @center, pattern: @pattern(palette), example }
+  Gap { terrain: @center, pattern: @pattern(palette), example, symmetry: @symmetry }
 }
 
 fn Hole.pattern(self, palette: Palette) -> Text {

@@ -2,7 +2,7 @@
 
 import ./borders { Borders }
 import ./cover { Neighbors }
-import ./orientation { Offset }
+import ./orientation { Offset, Orientation }
 import ./pattern { Pattern }
 import ./planes { Spot }
 import ./rules { RuleSet }
@@ -22,6 +22,14 @@ pub const around = [
 
 // The other way around, for the cells of a square in reading order. The middle isn't in the ring.
 pub const place_in_ring = [7, 0, 1, 6, -1, 2, 5, 4, 3]
+
+// Returns where in the ring an orientation takes a neighbor.
+pub fn turned_place(place: Int, orientation: Orientation) -> Size {
+  require 0 <= place < 8
+  claim result < 8 and around[result] == orientation.apply(around[place])
+
+  ((if orientation.is_mirrored { 8 - place } else { place }) + 2 * orientation.quarter_turns) % 8
+}
 
 // The neighbors that touch each other: each one and the next, and each side and the next side.
 const touching_neighbors: [(Size, Size); 12] = [

@@ -1,5 +1,5 @@
 import random
-import terrain { Audit, Rule, RuleSet, audit }
+import terrain { Audit, Rule, RuleSet, Symmetry, audit }
 import ./model { Grid, PlainBorders, PlainMap }
 
 // Returns every three-by-three map of these terrains.
@@ -38,21 +38,28 @@ fn expect_exact_gaps(
   terrain_count: Int,
   uncovered: [PlainMap],
   borders: PlainBorders,
+  symmetry: Symmetry,
 ) {
-  grids = report.gaps.map(gap => model.read_grid(gap.pattern, terrain_count))
-  for i, gap in report.gaps {
-    expect is_all_uncovered(grids[i], uncovered)
+  // What the gaps so far stand for.
+  var listed = List<Grid>()
+  for gap in report.gaps {
+    grid = model.read_grid(gap.pattern, terrain_count)
+    expect is_all_uncovered(grid, uncovered)
 
     example = PlainMap { width: 3, height: 3, cells: copy gap.example[..], outside: :nearest }
-    expect model.matches(grids[i], example, 1, 1) and grids[i][1][1] == [gap.terrain]
+    expect model.matches(grid, example, 1, 1) and grid[1][1] == [gap.terrain]
     expect model.is_legal(gap.example, borders)
-    expect_widest(grids[i], terrain_count, uncovered)
+    expect_widest(grid, terrain_count, uncovered)
+
+    can_carry = model.orientations_of(grid, symmetry).all(form => is_all_uncovered(form, uncovered))
+    expect gap.symmetry == if can_carry { symmetry } else { :fixed }
+    expect not listed.any(earlier => model.matches(earlier, example, 1, 1))
+    listed.append(model.orientations_of(grid, gap.symmetry))
   }
 
-  expect report.has_more_gaps == uncovered.any(
-    map => model.is_legal(map.cells, borders)
-      and not grids.any(grid => model.matches(grid, map, 1, 1))
-  )
+  expect report.has_more_gaps == uncovered.any(map => {
+    model.is_legal(map.cells, borders) and not listed.any(grid => model.matches(grid, map, 1, 1))
+  })
 }
 
 fn expect_exact_audit(edit rng: random.Rng, terrain_count: Int, borders: PlainBorders) {
@@ -73,8 +80,9 @@ fn expect_exact_audit(edit rng: random.Rng, terrain_count: Int, borders: PlainBo
   }
 
   limit = [0, 2, 20_000, 20_000][rng.below(4)]
-  report = audit(model.rule_set(rules, terrain_count, borders), limit)
-  expect_exact_gaps(report, terrain_count, uncovered, borders)
+  symmetry = Symmetry.all[rng.below(Symmetry.all.size)]
+  report = audit(model.rule_set(rules, terrain_count, borders), limit, symmetry)
+  expect_exact_gaps(report, terrain_count, uncovered, borders, symmetry)
   counts = List.filled_by(terrain_count, i => report.gaps.count(gap => gap.terrain == i))
   expect counts.all(count => count <= limit) and (counts.has(limit) or not report.has_more_gaps)
   expect report.not_audited.is_empty()

@@ -65,6 +65,10 @@ pub fn forms(rule: PlainRule) -> List<(Orientation, Grid)> {
   }
 }
 
+pub fn orientations_of(grid: Grid, symmetry: Symmetry) -> List<Grid> {
+  forms(PlainRule { grid, priority: 0, symmetry, tiles: [] }).map(((_, form)) => form)
+}
+
 pub fn matches(grid: Grid, map: PlainMap, x: Int, y: Int) -> Bool {
   for down, row in grid {
     for across, accepted in row {

@@ -87,8 +87,14 @@ proof fn wins_some_terrain(rules: RuleSet, rule: Int) {
 }
 
 // The same as `has_gaps`, for the terrains before `end`.
-spec fn Audit.has_gaps_below(self, holes: [Hole], rules: RuleSet, end: Int) -> Bool {
-  are_described(@gaps, holes, rules)
+spec fn Audit.has_gaps_below(
+  self,
+  holes: [Hole],
+  rules: RuleSet,
+  symmetry: Symmetry,
+  end: Int,
+) -> Bool {
+  are_described(@gaps, holes, rules, symmetry)
     and (every hole in holes { hole.center < end })
     and @has_more_gaps
       == any hood: Neighborhood { hood.center < end and is_left_out(hood, holes, rules) }
