@@ -6,9 +6,11 @@
 
 part proofs/audit
 
-import ./borders { Borders }
 import ./cover { Neighbors, Ring, find_uncovered, is_covered, is_part_of }
-import ./neighborhood { Neighborhood, around, neighborhood_of, place_in_ring, turned_place }
+import ./legal
+import ./neighborhood {
+  Neighborhood, around, corners_first, neighborhood_of, place_in_ring, turned_place,
+}
 import ./orientation { Orientation, Symmetry }
 import ./palette { Palette }
 import ./pattern { Pattern }
@@ -370,10 +372,10 @@ fn Audit.add_gaps<n>(
   anything = rules.palette.all()
   everything = Ring<n>.all(rules.borders.touching[terrain])
 
-  // A gap that's listed counts as covered, so that each search finds a new one, and so does a clash
-  // that a search has met. Only what's pending
+  // A gap that's listed counts as covered, so that each search finds a new one. Only what's pending
   // can have more, so no search goes over the ground that earlier ones did.
-  var covers = copy rings, pending: List<Ring<n>> = [everything], listed = 0
+  var covers = legal.loosened(rings, terrain, rules.borders)
+  var pending: List<Ring<n>> = [everything], listed = 0
   spec var holes = earlier
   while pending.pop() is some(piece) {
     invariant @has_more_gaps == old @has_more_gaps and are_described(@gaps, holes, rules, symmetry)
@@ -394,10 +396,9 @@ fn Audit.add_gaps<n>(
 
     example = find_uncovered(piece, covers) else continue
     prove Neighborhood { center: terrain, neighbors: example }.is_uncovered(rules)
-    if illegal_like<n>(Neighborhood { center: terrain, neighbors: example }, rules.borders)
-        is some(illegal) {
-      covers.push(illegal)
-      pending.append(piece.pieces_outside(illegal).reversed())
+    if Neighborhood { center: terrain, neighbors: example }.clashing_side(rules.borders)
+        is some(side) {
+      pending.extend(legal.cut_at(piece, side, example[side], rules.borders))
       continue
     }
 
@@ -421,16 +422,6 @@ fn Audit.add_gaps<n>(
   proof_only(holes)
 }
 
-// If two of the neighbors clash, returns all that's illegal for the same reason.
-fn illegal_like<n>(hood: Neighborhood, borders: Borders) -> Ring<n>? {
-  (i, j) = try hood.clash(borders)
-  near = borders.touching[hood.center]
-  var ring = Ring<n>.all(near)
-  ring.put(i, TerrainSet.only(hood.neighbors[i]))
-  ring.put(j, near.without(borders.touching[hood.neighbors[i]]))
-  ring
-}
-
 // Grows one uncovered example until no neighbor can accept another terrain without meeting a rule.
 // Corners go first, since they're what an artist most often doesn't care about.
 simd fn widest_gap<n>(example: Neighbors, covers: [Ring<n>], anything: TerrainSet) -> Ring<n> {
@@ -447,7 +438,7 @@ simd fn widest_gap<n>(example: Neighbors, covers: [Ring<n>], anything: TerrainSe
     ring.put(i, TerrainSet.only(terrain))
   }
 
-  for i in [1, 3, 5, 7, 0, 2, 4, 6] {
+  for i in corners_first {
     invariant is_gap(ring, example, covers, anything)
 
     spec before = ring

@@ -13,12 +13,31 @@ pub BadBorder is Shown {
   fn text(self) -> Text { "a border names \"{@name}\", and no terrain has that name" }
 }
 
-// For each terrain, those that it may touch.
-pub type Borders { pub readonly touching: List<TerrainSet> }
-  claim every set in @touching { set.is_below(@touching.size) }
+pub type Borders {
+  pub readonly touching: List<TerrainSet>,  // For each terrain, those that it may touch.
+  pub readonly allow_all: Bool,  // There was no list, so there's no need to look for a clash.
+}
+  claim every a: Terrain {
+    every b: Terrain {
+      exist = a < @touching.size and b < @touching.size
+      @may_touch(a, b) == @may_touch(b, a)
+        and (if exist and (a == b or @allow_all) { @may_touch(a, b) })
+    }
+  }
 
 pub fn Borders.may_touch(self, a: Terrain, b: Terrain) -> Bool {
   a < @touching.size and @touching[a].has(b)
+}
+
+// Returns the terrains that may touch at least one of these.
+pub fn Borders.touching_any(self, terrains: TerrainSet) -> TerrainSet {
+  claim every t: Terrain {
+    result.has(t) == any each: Terrain { terrains.has(each) and @may_touch(each, t) }
+  }
+
+  var found = TerrainSet.empty()
+  for terrain in terrains.list() { found = found.union(@touching[terrain]) }
+  found
 }
 
 spec fn is_listed(list: [Border], palette: Palette, a: Terrain, b: Terrain) -> Bool {
@@ -50,7 +69,8 @@ pub fn Borders.new(list: [Border]?, palette: Palette) -> Borders fails BadBorder
 
   claim if succeeds { result.follow(list, palette) }
 
-  given = list else return Borders { touching: List.filled(palette.count(), palette.all()) }
+  given = list
+    else return Borders { touching: List.filled(palette.count(), palette.all()), allow_all: true }
   var touching = List.filled_by(palette.count(), terrain => TerrainSet.only(u8(terrain)))
   for (one, other) in given {
     a = palette.find(one) else fail BadBorder { name: one }
@@ -59,5 +79,5 @@ pub fn Borders.new(list: [Border]?, palette: Palette) -> Borders fails BadBorder
     touching[b].add(a)
   }
 
-  Borders { touching }
+  Borders { touching, allow_all: false }
 }

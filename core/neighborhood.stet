@@ -23,6 +23,8 @@ pub const around = [
 // The other way around, for the cells of a square in reading order. The middle isn't in the ring.
 pub const place_in_ring = [7, 0, 1, 6, -1, 2, 5, 4, 3]
 
+pub const corners_first = [1, 3, 5, 7, 0, 2, 4, 6]
+
 // Returns where in the ring an orientation takes a neighbor.
 pub fn turned_place(place: Int, orientation: Orientation) -> Size {
   require 0 <= place < 8
@@ -31,21 +33,16 @@ pub fn turned_place(place: Int, orientation: Orientation) -> Size {
   ((if orientation.is_mirrored { 8 - place } else { place }) + 2 * orientation.quarter_turns) % 8
 }
 
-// The neighbors that touch each other: each one and the next, and each side and the next side.
-const touching_neighbors: [(Size, Size); 12] = [
-  (0, 1),
-  (1, 2),
-  (2, 3),
-  (3, 4),
-  (4, 5),
-  (5, 6),
-  (6, 7),
-  (7, 0),
-  (0, 2),
-  (2, 4),
-  (4, 6),
-  (6, 0),
-]
+// A neighbor touches the next one each way, and a side touches the next sides too.
+pub fn are_touching(place: Int, other: Int) -> Bool {
+  require 0 <= place < 8, 0 <= other < 8
+  claim result == (place != other and are_near(around[place], around[other]))
+
+  steps = (other + 8 - place) % 8
+  steps is 1 | 7 or (place % 2 == 0 and steps is 2 | 6)
+}
+
+spec fn are_near(a: Offset, b: Offset) -> Bool { (a.x - b.x).abs() <= 1 and (a.y - b.y).abs() <= 1 }
 
 // A cell's terrain, and those of the eight around it.
 pub data Neighborhood { center: Terrain, neighbors: Neighbors }
@@ -75,17 +72,25 @@ pub spec fn Neighborhood.exists(self, rules: RuleSet) -> Bool {
 pub spec fn Neighborhood.is_legal(self, borders: Borders) -> Bool {
   every i in 0..8 {
     borders.may_touch(@center, @neighbors[i]) and every j in 0..8 {
-      if (around[i].x - around[j].x).abs() <= 1 and (around[i].y - around[j].y).abs() <= 1 {
-        borders.may_touch(@neighbors[i], @neighbors[j])
-      }
+      if are_near(around[i], around[j]) { borders.may_touch(@neighbors[i], @neighbors[j]) }
     }
   }
 }
 
-// Returns the places of two neighbors that touch, and may not.
-pub fn Neighborhood.clash(self, borders: Borders) -> (Size, Size)? {
-  for (i, j) in touching_neighbors {
-    if not borders.may_touch(@neighbors[i], @neighbors[j]) { return (i, j) }
+// Returns the place of a neighbor that touches another, and may not. One of any two is at a side.
+pub fn Neighborhood.clashing_side(self, borders: Borders) -> Size? {
+  claim if result is some(side) {
+    side < 8 and not @is_legal(borders)
+  } else {
+    @is_legal(borders) == every terrain in @neighbors { borders.may_touch(@center, terrain) }
+  }
+
+  for side in [0, 2, 4, 6] {
+    for other, terrain in @neighbors {
+      if are_touching(side, other) and not borders.may_touch(@neighbors[side], terrain) {
+        return side
+      }
+    }
   }
 
   none

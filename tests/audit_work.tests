@@ -1,8 +1,9 @@
 // The audit's work. These tests set no time limit, so each is held to the steps that any test gets.
 
 import random
-import terrain { Rule, audit }
+import terrain { Rule, RuleSet, Terrain, audit }
 import ../bench/samples
+import ./model { PlainRule }
 
 // Makes a rule from each shape for each terrain but the first, which is in the middle. In a shape,
 // `#` is that first terrain and `.` is the other.
@@ -80,4 +81,67 @@ test "thousands of gaps are listed without a stall, whatever shapes a draft has"
   patterns = report.gaps.filter(gap => gap.terrain == 0).map(gap => gap.pattern)
   expect Set.of(patterns).size == patterns.size
   expect if report.has_more_gaps { patterns.size == 4000 } else { patterns.size <= 4000 }
+}
+
+// Each of 64 terrains borders only the next, and has a beach, a shore and a corner by the one
+// before.
+fn terraces(without_corner: Int?) -> RuleSet {
+  names = List.filled_by(64, i => "t{i}")
+  var rules: List<Rule> = [base_rule("t0")]
+  for i in 1..64 {
+    (low, own) = (names[i - 1], names[i])
+    dry = names[i..min(i + 2, 64)].join("|")
+    rules.push(base_rule("{dry} {dry} {dry} / {dry} {own} {dry} / {dry} {dry} {dry}"))
+    rules.push(Rule { ..base_rule("{low} / {own} / *"), symmetry: :rotate })
+    if without_corner != i {
+      rules.push(Rule { ..base_rule("{low} * * / * {own} * / * * *"), symmetry: :rotate })
+    }
+  }
+
+  borders = List.filled_by(63, i => (names[i][..], names[i + 1][..]))
+  RuleSet(names.map(name => name[..]), rules, borders)
+}
+
+test "64 terrains that each border the next have no gaps, and one for a corner that's left out" {
+  expect "{audit(terraces(none))}" == "no gaps"
+
+  terrain = each(1, 31, 63)
+  report = audit(terraces(terrain), symmetry: :rotate)
+  expect report.gaps.map(gap => (gap.terrain, gap.symmetry)) == [(u8(terrain), :rotate)]
+  expect not report.has_more_gaps
+}
+
+// For each terrain, a rule has it at one neighbor, and accepts only what may touch it at some of
+// those next to that. So the rules leave many gaps, but no legal one.
+test "rules that rely on the borders don't stall the audit, around a terrain that touches all" {
+  var rng = random.new(each(0..12))
+  all = List.filled_by(48, i => u8(i))
+  (hub, density) = (all[rng.below(all.size)], [0.0, 0.1, 0.5, 0.9][rng.below(4)])
+  var borders = List<(Terrain, Terrain)>(), near = all.map(a => all.filter(b => b == a))
+  for a in all {
+    for b in all[..a] {
+      if a != hub and b != hub and not rng.chance(density) { continue }
+      borders.push((a, b))
+      near[a].push(b)
+      near[b].push(a)
+    }
+  }
+
+  (at, next_to): (Int, List<Int>) = if rng.chance(0.5) { (7, [3, 5, 6, 8]) } else { (8, [5, 7]) }
+  strict = rng.sample(next_to, rng.between(1, next_to.size))
+  rules = all.map(terrain => {
+    var cells = List.filled(9, all)
+    (cells[4], cells[at]) = ([hub], [terrain])
+    for place in strict { cells[place] = near[terrain] }
+    PlainRule {
+      grid: cells.chunks(3).map(row => copy row),
+      priority: 0,
+      symmetry: :rotate,
+      tiles: [1],
+    }
+  })
+
+  report = audit(model.rule_set(rules, all.size, borders))
+  expect report.gaps.map(gap => gap.terrain) == all.filter(terrain => terrain != hub)
+  expect not report.has_more_gaps
 }

@@ -1,0 +1,75 @@
+// Keeps the search for gaps to legal neighborhoods.
+//
+// The search knows nothing of borders, so it may come back with an illegal example. The ring that
+// it searched is then cut where the example clashes. That's enough for the right answer, but can
+// take a cut for each two or three terrains. So each rule is first made to cover the illegal
+// neighborhoods next to it, which usually leaves few to come back with.
+
+import ./borders { Borders }
+import ./cover { Neighbors, Ring, is_covered, is_part_of }
+import ./neighborhood { Neighborhood, are_touching, corners_first }
+import ./terrain_set { Terrain, TerrainSet }
+
+// Returns rings that have all that the covers do, and no other legal neighborhood.
+pub fn loosened<n>(covers: [Ring<n>], center: Terrain, borders: Borders) -> List<Ring<n>> {
+  claim every neighbors: Neighbors {
+    if is_covered(covers, neighbors) or Neighborhood { center, neighbors }.is_legal(borders) {
+      is_covered(result, neighbors) == is_covered(covers, neighbors)
+    }
+  }
+
+  if borders.allow_all { return copy covers }
+  covers.map(cover => loosen(cover, center, borders))
+}
+
+// Lets each neighbor be whatever clashes with all that the cover accepts at one which it touches.
+// Corners go first, since a side that's been loosened rules out less.
+fn loosen<n>(cover: Ring<n>, center: Terrain, borders: Borders) -> Ring<n> {
+  claim is_loosened(result, cover, center, borders)
+
+  near = borders.touching[center]
+  var ring = copy cover
+  for place in corners_first {
+    invariant is_loosened(ring, cover, center, borders)
+
+    for other in 0..8 {
+      invariant is_loosened(ring, cover, center, borders)
+
+      // Nothing that may be near the middle clashes with the middle's own terrain.
+      if not are_touching(place, other) or ring.get(other).has(center) { continue }
+      clashing = near.without(borders.touching_any(ring.get(other).intersection(near)))
+      ring.put(place, ring.get(place).union(clashing))
+    }
+  }
+
+  ring
+}
+
+spec fn is_loosened<n>(ring: Ring<n>, cover: Ring<n>, center: Terrain, borders: Borders) -> Bool {
+  is_part_of(cover, ring) and every neighbors: Neighbors {
+    if ring.allows(neighbors) and Neighborhood { center, neighbors }.is_legal(borders) {
+      cover.allows(neighbors)
+    }
+  }
+}
+
+// Cuts a ring into the part where one neighbor isn't this terrain, and the part where it is. The
+// second leaves out whatever would clash with it.
+pub fn cut_at<n>(ring: Ring<n>, place: Size, terrain: Terrain, borders: Borders) -> [Ring<n>; 2] {
+  proved require place < 8 and ring.has(place, terrain)
+  claim every piece in result { is_part_of(piece, ring) }
+  claim every hood: Neighborhood {
+    if ring.allows(hood.neighbors) and hood.is_legal(borders) { is_covered(result, hood.neighbors) }
+  }
+
+  var others = copy ring, pinned = copy ring
+  others.put(place, ring.get(place).without(TerrainSet.only(terrain)))
+  pinned.put(place, TerrainSet.only(terrain))
+  for other in 0..8 {
+    if are_touching(place, other) {
+      pinned.put(other, ring.get(other).intersection(borders.touching[terrain]))
+    }
+  }
+
+  [others, pinned]
+}
