@@ -21,6 +21,7 @@ import ./core/palette
 import ./core/pattern
 import ./core/planes
 import ./core/rules
+import ./core/survey as surveying
 import ./core/terrain_set
 import ./core/tile_map
 
@@ -59,6 +60,14 @@ pub fn audit(
 ) -> Audit {
   auditing.audit(rule_set, max_gaps_per_terrain, symmetry)
 }
+
+// Surveys.
+pub type Survey = surveying.Survey
+pub type Cell = surveying.Cell
+
+// Finds the bare and the stray cells of a map, as it's now painted. The limit is on each list, and
+// changes no count.
+pub fn survey(map: TileMap, limit: Size = 100) -> Survey { surveying.survey(map, limit) }
 
 // Failures.
 pub type PaletteError = palette.PaletteError

@@ -77,6 +77,11 @@ pub spec fn Neighborhood.is_legal(self, borders: Borders) -> Bool {
   }
 }
 
+// The middle may not touch one of its neighbors.
+pub fn Neighborhood.is_stray(self, borders: Borders) -> Bool {
+  @neighbors.any(terrain => not borders.may_touch(@center, terrain))
+}
+
 // Returns the place of a neighbor that touches another, and may not. One of any two is at a side.
 pub fn Neighborhood.clashing_side(self, borders: Borders) -> Size? {
   claim if result is some(side) {

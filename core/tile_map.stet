@@ -7,6 +7,7 @@ part proofs/tile_map
 import ./brush { Dab }
 import ./choices { Choice, Choices, variant_at }
 import ./layer { Change, Layer, are_in_reading_order, has_change }
+import ./legend { Legend }
 import ./matcher { Matcher, Workspace }
 import ./planes { Frame, Outside, Planes, Side, Spot }
 import ./rules { RuleSet }
@@ -21,8 +22,10 @@ pub type TileMap {
   layer: Layer,
   reach: Size,
   space: Workspace,
+  internal readonly legend: Legend,
 }
   claim identical(@matcher.rules, @choices.rules) and @reach == @choices.rules.reach
+  claim @legend.is_of(@choices.rules)
   claim @tiler().is_ready() and @space.is_clean(@planes.terrain_count)
 
   // The tiles that are kept are never stale.
@@ -90,7 +93,15 @@ pub fn TileMap.new(
   prove every terrain in cells { terrain < count } by { cells_exist(planes, cells) }
   (matcher, choices) = (Matcher(rules), Choices(rules, seed))
   layer = Layer(Tiler { planes, matcher, choices, layout: Layout(planes.frame, choices) })
-  TileMap { space: matcher.workspace(), planes, matcher, choices, layer, reach: rules.reach }
+  TileMap {
+    space: matcher.workspace(),
+    planes,
+    matcher,
+    choices,
+    layer,
+    reach: rules.reach,
+    legend: Legend(rules),
+  }
 }
 
 fn highest_unknown(cells: [Terrain], terrain_count: Size) -> Terrain? {
@@ -107,6 +118,16 @@ pub fn TileMap.terrain_at(self, x: Int, y: Int) -> Terrain {
   claim result == @spot(x, y).terrain()
 
   @planes.terrain_at(x, y)
+}
+
+// Returns what patterns see at any position, on the map or beyond its edge.
+internal fn TileMap.seen_at(self, x: Int, y: Int) -> Terrain {
+  require @width() > 0, @height() > 0
+  claim result == @spot(x, y).terrain()
+
+  is_on_map = 0 <= x < @width() and 0 <= y < @height()
+  if not is_on_map and @planes.frame.outside is :terrain(beyond) { return beyond }
+  @planes.terrain_at(x.clamp(0, @width() - 1), y.clamp(0, @height() - 1))
 }
 
 // Returns the tiles of a row. A cell that no rule matches gets none.

@@ -2,7 +2,7 @@
 // with the package, and turns a pattern by rewriting its grid.
 
 import random
-import terrain { Choice, Orientation, Outside, Rule, RuleSet, Symmetry, Terrain }
+import terrain { Cell, Choice, Orientation, Outside, Rule, RuleSet, Symmetry, Terrain }
 
 // For each row and column of a pattern, the terrains that it accepts.
 pub type Grid = List<List<List<Terrain>>>
@@ -104,6 +104,30 @@ pub fn choices(rules: [PlainRule], map: PlainMap, seed: u64) -> List<Choice?> {
     tile = tiles[variant(seed, at % map.width, at / map.width, tiles.size)]
     Choice { tile, orientation, rule: u32(rule) }
   }))
+}
+
+// Returns the three by three around a cell, row by row.
+pub fn neighborhood(map: PlainMap, cell: Cell) -> List<Terrain> {
+  List.filled_by(9, i => terrain_at(map, cell.x + i % 3 - 1, cell.y + i / 3 - 1))
+}
+
+fn cells_of(map: PlainMap) -> List<Cell> {
+  List.filled_by(map.cells.size, at => Cell { x: at % map.width, y: at / map.width })
+}
+
+pub fn bare_cells(rules: [PlainRule], map: PlainMap) -> List<Cell> {
+  won = winners(rules, map)
+  cells_of(map).filter(cell => {
+    (rule, _) = won[cell.y * map.width + cell.x] else return true
+    rules[rule].is_fallback
+  })
+}
+
+pub fn stray_cells(borders: PlainBorders, map: PlainMap) -> List<Cell> {
+  cells_of(map).filter(cell => {
+    own = terrain_at(map, cell.x, cell.y)
+    neighborhood(map, cell).any(other => not may_touch(borders, own, other))
+  })
 }
 
 // This is the hash that maps were decorated with in the first version.
