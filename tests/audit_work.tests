@@ -114,8 +114,8 @@ test "64 terrains that each border the next have no gaps, and one for a corner t
 // For each terrain, a rule has it at one neighbor, and accepts only what may touch it at some of
 // those next to that. So the rules leave many gaps, but no legal one.
 test "rules that rely on the borders don't stall the audit, around a terrain that touches all" {
-  var rng = random.new(each(0..12))
-  all = List.filled_by(48, i => u8(i))
+  var rng = random.new(each(0..24))
+  all = List.filled_by(64, i => u8(i))
   (hub, density) = (all[rng.below(all.size)], [0.0, 0.1, 0.5, 0.9][rng.below(4)])
   var borders = List<(Terrain, Terrain)>(), near = all.map(a => all.filter(b => b == a))
   for a in all {
