@@ -15,6 +15,7 @@ import ./core/audit as auditing
 import ./core/borders
 import ./core/brush
 import ./core/choices
+import ./core/groups
 import ./core/layer
 import ./core/orientation
 import ./core/palette
@@ -63,11 +64,14 @@ pub fn audit(
 
 // Surveys.
 pub type Survey = surveying.Survey
-pub type Cell = surveying.Cell
+pub type BareGroup = surveying.BareGroup
+pub type Cell = groups.Cell
 
 // Finds the bare and the stray cells of a map, as it's now painted. The limit is on each list, and
-// changes no count.
-pub fn survey(map: TileMap, limit: Size = 100) -> Survey { surveying.survey(map, limit) }
+// changes no count. Neighborhoods that the symmetry turns into each other form one group.
+pub fn survey(map: TileMap, limit: Size = 100, symmetry: Symmetry = :fixed) -> Survey {
+  surveying.survey(map, limit, symmetry)
+}
 
 // Failures.
 pub type PaletteError = palette.PaletteError

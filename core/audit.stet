@@ -497,8 +497,7 @@ fn Hole.describe(self, neighbors: Neighbors, palette: Palette) -> Gap {
     and result.neighborhood() == Neighborhood { center: @center, neighbors }
   claim @pattern(palette) returns _ and @pattern(palette) == result.pattern
 
-  var example = [@center; 9]
-  for i, offset in around { example[4 + 3 * offset.y + offset.x] = neighbors[i] }
+  example = Neighborhood { center: @center, neighbors }.row_by_row()
   Gap { terrain: @center, pattern: @pattern(palette), example, symmetry: @symmetry }
 }
 

@@ -3,6 +3,7 @@
 import ./borders { Borders }
 import ./cover { Neighbors }
 import ./orientation { Offset, Orientation }
+import ./palette { Palette }
 import ./pattern { Pattern }
 import ./planes { Spot }
 import ./rules { RuleSet }
@@ -61,6 +62,18 @@ pub spec fn neighborhood_of(spot: Spot) -> Neighborhood {
   }
 
   Neighborhood { center: spot.terrain(), neighbors }
+}
+
+pub fn Neighborhood.row_by_row(self) -> [Terrain; 9] {
+  var cells = [@center; 9]
+  for i, offset in around { cells[4 + 3 * offset.y + offset.x] = @neighbors[i] }
+  cells
+}
+
+// Writes the pattern that matches just this neighborhood.
+pub fn Neighborhood.pattern(self, palette: Palette) -> Text {
+  cells = @row_by_row()
+  cells.chunks(3).map(row => row.map(terrain => palette.name(terrain)).join(" ")).join(" / ")
 }
 
 pub spec fn Neighborhood.exists(self, rules: RuleSet) -> Bool {

@@ -50,6 +50,8 @@ pub fn Palette.all(self) -> TerrainSet {
 
 pub fn Palette.find(self, name: Str) -> Terrain? { @numbers.get(name) }
 
+pub fn Palette.name(self, terrain: Terrain) -> Str { @names[terrain] }
+
 pub fn Palette.parse_set(self, word: Str) -> TerrainSet fails UnknownName {
   claim if succeeds { result.is_below(@count()) }
 

@@ -2,7 +2,7 @@
 // with the package, and turns a pattern by rewriting its grid.
 
 import random
-import terrain { Cell, Choice, Orientation, Outside, Rule, RuleSet, Symmetry, Terrain }
+import terrain { BareGroup, Cell, Choice, Orientation, Outside, Rule, RuleSet, Symmetry, Terrain }
 
 // For each row and column of a pattern, the terrains that it accepts.
 pub type Grid = List<List<List<Terrain>>>
@@ -130,6 +130,35 @@ pub fn stray_cells(borders: PlainBorders, map: PlainMap) -> List<Cell> {
   })
 }
 
+// Puts each cell in the first group whose neighborhood can be turned into its own.
+pub fn groups(
+  cells: [Cell],
+  map: PlainMap,
+  borders: PlainBorders,
+  symmetry: Symmetry,
+) -> List<BareGroup> {
+  var found = List<BareGroup>(), turns = List<List<Grid>>()
+  for cell in cells {
+    if turns.find_where(grids => grids.any(grid => matches(grid, map, cell.x, cell.y))) is some(i) {
+      found[i].count += 1
+      continue
+    }
+
+    around = neighborhood(map, cell)
+    grid: Grid = around.chunks(3).map(row => row.map(terrain => List.filled(1, terrain)))
+    found.push(BareGroup {
+      count: 1,
+      first: cell,
+      pattern: grid_text(grid),
+      is_legal: is_legal(around, borders),
+    })
+
+    turns.push(orientations_of(grid, symmetry))
+  }
+
+  found.sorted_by(group => (-group.count, group.first.y, group.first.x))
+}
+
 // This is the hash that maps were decorated with in the first version.
 fn variant(seed: u64, x: Int, y: Int, count: Int) -> Int {
   key = scrambled(scrambled(seed) +% u64(y))
@@ -149,7 +178,7 @@ pub fn rule_set(rules: [PlainRule], terrain_count: Int, borders: PlainBorders = 
   names = List.filled_by(terrain_count, i => "t{i}")
   written = rules.map(rule => Rule {
     name: "a rule",
-    pattern: rule.grid.map(row => row.map(cell => cell_text(cell)).join(" ")).join(" / "),
+    pattern: grid_text(rule.grid),
     tiles: rule.tiles,
     priority: rule.priority,
     symmetry: rule.symmetry,
@@ -160,6 +189,10 @@ pub fn rule_set(rules: [PlainRule], terrain_count: Int, borders: PlainBorders = 
   RuleSet(names.map(name => name[..]), written, pairs) catch e {
     panic("the rules were refused: {e}")
   }
+}
+
+fn grid_text(grid: Grid) -> Text {
+  grid.map(row => row.map(cell => cell_text(cell)).join(" ")).join(" / ")
 }
 
 fn cell_text(accepted: [Terrain]) -> Text { accepted.map(each => "t{each}").join("|") }
