@@ -6,6 +6,7 @@
 
 part proofs/audit
 
+import ./borders { Borders }
 import ./cover { Neighbors, Ring, find_uncovered, is_covered, is_part_of }
 import ./legal
 import ./neighborhood {
@@ -86,11 +87,15 @@ spec fn Hole.has_turned(self, orientation: Orientation, hood: Neighborhood) -> B
 }
 
 spec fn Hole.stands_for(self, hood: Neighborhood) -> Bool {
+  opaque
+
   any turn: Orientation { @symmetry.allows(turn) and @has_turned(turn, hood) }
 }
 
 // No ordinary rule matches anything in any of the symmetry's orientations of it.
 spec fn Hole.can_carry(self, symmetry: Symmetry, rules: RuleSet) -> Bool {
+  opaque
+
   every turn: Orientation {
     every hood: Neighborhood {
       if symmetry.allows(turn) and @has_turned(turn, hood) { hood.is_uncovered(rules) }
@@ -176,8 +181,9 @@ spec fn are_verdicts(
     }
 }
 
-// What an artist is spared, on any map. If the audit finds no gaps, no cell is left without a tile,
-// and no cell ever gets a rule that it calls unreachable.
+// What an artist is spared, on any map. No cell ever gets a rule that the audit calls unreachable.
+// If it finds no gaps, a cell is only bare if its neighborhood is illegal, and then some cell is
+// stray.
 internal proof fn maps_bear_out_the_audit(
   map: TileMap,
   limit: Size,
@@ -189,16 +195,26 @@ internal proof fn maps_bear_out_the_audit(
 
   require 0 <= x < map.width(), 0 <= y < map.height()
 
-  claim if audit(rules, limit, symmetry) returns report {
-    if map.tile(x, y) is some(choice) {
-      every hidden in report.unreachable { hidden.rule.index != choice.rule }
-    } else {
-      not report.gaps.is_empty() or report.has_more_gaps
-    }
+  claim if audit(rules, limit, symmetry) returns report and map.tile(x, y) is some(choice) {
+    every hidden in report.unreachable { hidden.rule.index != choice.rule }
+  }
+
+  claim if audit(rules, limit, symmetry) returns report
+      and report.gaps.is_empty()
+      and not report.has_more_gaps
+      and map.is_bare(x, y) {
+    not neighborhood_of(map.spot(x, y)).is_legal(rules.borders) and has_stray_cell(map)
   }
 
   tile_map.tile_is_winners(map, x, y)
   spot_has_a_neighborhood(rules, map.spot(x, y))
+  illegal_means_stray(map, x, y)
+}
+
+spec fn has_stray_cell(map: TileMap) -> Bool {
+  any y in 0..map.height() {
+    any x in 0..map.width() { map.is_stray(x, y) }
+  }
 }
 
 // A set of terrains fits in n words.
@@ -288,6 +304,11 @@ fn try_entries<n>(
     // The rings so far cover just what the earlier candidates match.
     invariant cover_like(rings, terrain, rules, done)
 
+    // The first few cover what the ordinary ones among those match.
+    invariant 0 <= ordinary <= rings.size
+      and cover_like(rings[..ordinary], terrain, rules, min(done, first_fallback(rules)))
+    invariant done > first_fallback(rules) or ordinary == rings.size
+
     proof entry_is_tried(entry, rings, terrain, rules, done)
     if not entry.center.has(terrain) { continue }
     has_won[entry.rule] = has_won[entry.rule] or find_uncovered(entry.ring, rings) is not none
@@ -295,6 +316,7 @@ fn try_entries<n>(
     if not rules.rules[entry.rule].is_fallback { ordinary = rings.size }
   }
 
+  proof ordinary_come_first(rings[..ordinary], terrain, rules)
   ordinary
 }
 
@@ -377,31 +399,29 @@ fn Audit.add_gaps<n>(
   var covers = legal.loosened(rings, terrain, rules.borders)
   var pending: List<Ring<n>> = [everything], listed = 0
   spec var holes = earlier
+  proof nothing_is_listed(earlier, terrain)
   while pending.pop() is some(piece) {
     invariant @has_more_gaps == old @has_more_gaps and are_described(@gaps, holes, rules, symmetry)
     invariant earlier.is_prefix_of(holes)
       and every i in earlier.size..holes.size { holes[i].center == terrain }
-    invariant every neighbors: Neighbors {
-      is_covered(covers, neighbors)
-        == (is_covered(rings, neighbors)
-          or is_listed(Neighborhood { center: terrain, neighbors }, holes))
-    }
+    invariant are_settled(covers, rings, holes, terrain, rules.borders)
 
     invariant every each in pending { is_part_of(each, everything) }
     invariant every neighbors: Neighbors {
-      if everything.allows(neighbors) {
+      if Neighborhood { center: terrain, neighbors }.is_legal(rules.borders) {
         is_covered(covers, neighbors) or is_covered(pending, neighbors)
       }
     }
 
     example = find_uncovered(piece, covers) else continue
-    prove Neighborhood { center: terrain, neighbors: example }.is_uncovered(rules)
-    if Neighborhood { center: terrain, neighbors: example }.clashing_side(rules.borders)
-        is some(side) {
+    hood = Neighborhood { center: terrain, neighbors: example }
+    if hood.clashing_side(rules.borders) is some(side) {
       pending.extend(legal.cut_at(piece, side, example[side], rules.borders))
       continue
     }
 
+    prove every t in example { rules.borders.may_touch(terrain, t) and t < count }
+    prove is_left_out(hood, holes, rules)
     if listed == limit {
       @has_more_gaps = true
       return proof_only(holes)
@@ -409,10 +429,12 @@ fn Audit.add_gaps<n>(
 
     gap = widest_gap(example, rings, anything)
     hole = Hole(terrain, gap, carried_symmetry(gap, rings, symmetry))
-    proof hole_is_uncovered(hole, gap, rings, rules)
+    proof hole_is_uncovered(hole, gap, rings, rules, symmetry)
     @gaps.push(hole.describe(example, rules.palette))
     listed += 1
-    for orientation in hole.symmetry.orientations() { covers.push(turned(gap, orientation)) }
+    forms = forms_of(gap, hole.symmetry)
+    proof hole_is_settled(hole, gap, forms, covers, rings, holes, rules.borders)
+    covers.append(forms)
     spec holes = holes + [hole]
 
     // The widest piece is searched next, since its gaps are the quickest to find.
@@ -466,17 +488,47 @@ simd fn widest_gap<n>(example: Neighbors, covers: [Ring<n>], anything: TerrainSe
 
 // A gap carries a symmetry if none of its orientations meets a rule. The first is the gap itself.
 simd fn carried_symmetry<n>(gap: Ring<n>, rings: [Ring<n>], symmetry: Symmetry) -> Symmetry {
-  for orientation in symmetry.orientations()[1..] {
-    form = turned(gap, orientation)
+  proved require every ring in rings { gap.is_apart_from(ring) }
+  claim result == if is_clear(gap, rings, symmetry) { symmetry } else { :fixed }
+
+  orientations = symmetry.orientations()
+  proof upright_is_clear(gap, rings)
+  for done in 1..orientations.size {
+    invariant every i in 0..done { is_clear_turned(gap, rings, orientations[i]) }
+
+    form = turned(gap, orientations[done])
+    proof cover.apart_from_all(form, rings)
+    prove is_clear_turned(gap, rings, orientations[done])
+      == every ring in rings { form.is_apart_from(ring) }
     if rings.any(ring => form.overlaps(ring)) { return :fixed }
   }
 
   symmetry
 }
 
+fn forms_of<n>(gap: Ring<n>, symmetry: Symmetry) -> List<Ring<n>> {
+  claim are_forms(result, gap, symmetry)
+
+  symmetry.orientations().map(orientation => turned(gap, orientation))
+}
+
 fn turned<n>(upright: Ring<n>, orientation: Orientation) -> Ring<n> {
+  claim every neighbors: Neighbors {
+    result.allows(neighbors) == allows_turned(upright, orientation, neighbors)
+  }
+
   var ring = copy upright
-  for i in 0..8 { ring.put(turned_place(i, orientation), upright.get(i)) }
+  for i in 0..8 {
+    invariant every j in 0..i {
+      every t: Terrain {
+        ring.has(turned_place(j, orientation), t) == upright.has(j, t)
+      }
+    }
+
+    ring.put(turned_place(i, orientation), upright.get(i))
+  }
+
+  proof turning_reaches_every_place(orientation)
   ring
 }
 

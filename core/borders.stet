@@ -40,8 +40,9 @@ pub fn Borders.touching_any(self, terrains: TerrainSet) -> TerrainSet {
   found
 }
 
-spec fn is_listed(list: [Border], palette: Palette, a: Terrain, b: Terrain) -> Bool {
-  any border in list { palette.find(border.0) == a and palette.find(border.1) == b }
+spec fn joins(border: Border, palette: Palette, a: Terrain, b: Terrain) -> Bool {
+  (one, other) = (palette.find(border.0), palette.find(border.1))
+  (one == a and other == b) or (one == b and other == a)
 }
 
 // With no list, everything may touch. With one, a terrain may touch itself and those that it's
@@ -53,7 +54,7 @@ pub spec fn Borders.follow(self, list: [Border]?, palette: Palette) -> Bool {
         == (a < palette.count()
           and b < palette.count()
           and if list is some(given) {
-            a == b or is_listed(given, palette, a, b) or is_listed(given, palette, b, a)
+            a == b or any border in given { joins(border, palette, a, b) }
           } else {
             true
           })
@@ -72,7 +73,15 @@ pub fn Borders.new(list: [Border]?, palette: Palette) -> Borders fails BadBorder
   given = list
     else return Borders { touching: List.filled(palette.count(), palette.all()), allow_all: true }
   var touching = List.filled_by(palette.count(), terrain => TerrainSet.only(u8(terrain)))
-  for (one, other) in given {
+  for done, (one, other) in given {
+    invariant touching.size == palette.count() and every a: Terrain {
+      every b: Terrain {
+        if a < touching.size {
+          touching[a].has(b) == (a == b or any i in 0..done { joins(given[i], palette, a, b) })
+        }
+      }
+    }
+
     a = palette.find(one) else fail BadBorder { name: one }
     b = palette.find(other) else fail BadBorder { name: other }
     touching[a].add(b)

@@ -38,7 +38,17 @@ fn loosen<n>(cover: Ring<n>, center: Terrain, borders: Borders) -> Ring<n> {
       // Nothing that may be near the middle clashes with the middle's own terrain.
       if not are_touching(place, other) or ring.get(other).has(center) { continue }
       clashing = near.without(borders.touching_any(ring.get(other).intersection(near)))
+      spec before = ring
       ring.put(place, ring.get(place).union(clashing))
+      prove every neighbors: Neighbors {
+        if ring.allows(neighbors) and Neighborhood { center, neighbors }.is_legal(borders) {
+          before.allows(neighbors)
+        }
+      } by {
+        prove before.has(other, neighbors[other]) and near.has(neighbors[other])
+        prove borders.may_touch(neighbors[other], neighbors[place])
+        prove not clashing.has(neighbors[place])
+      }
     }
   }
 
@@ -66,8 +76,27 @@ pub fn cut_at<n>(ring: Ring<n>, place: Size, terrain: Terrain, borders: Borders)
   others.put(place, ring.get(place).without(TerrainSet.only(terrain)))
   pinned.put(place, TerrainSet.only(terrain))
   for other in 0..8 {
+    invariant every i in 0..8 {
+      every t: Terrain {
+        pinned.has(i, t)
+          == (ring.has(i, t)
+            and (i != place or t == terrain)
+            and (i >= other or not are_touching(place, i) or borders.may_touch(terrain, t)))
+      }
+    }
+
     if are_touching(place, other) {
       pinned.put(other, ring.get(other).intersection(borders.touching[terrain]))
+    }
+  }
+
+  prove every hood: Neighborhood {
+    if ring.allows(hood.neighbors) and hood.is_legal(borders) {
+      if hood.neighbors[place] == terrain {
+        pinned.allows(hood.neighbors)
+      } else {
+        others.allows(hood.neighbors)
+      }
     }
   }
 

@@ -43,7 +43,9 @@ pub fn are_touching(place: Int, other: Int) -> Bool {
   steps is 1 | 7 or (place % 2 == 0 and steps is 2 | 6)
 }
 
-spec fn are_near(a: Offset, b: Offset) -> Bool { (a.x - b.x).abs() <= 1 and (a.y - b.y).abs() <= 1 }
+pub spec fn are_near(a: Offset, b: Offset) -> Bool {
+  (a.x - b.x).abs() <= 1 and (a.y - b.y).abs() <= 1
+}
 
 // A cell's terrain, and those of the eight around it.
 pub data Neighborhood { center: Terrain, neighbors: Neighbors }
@@ -83,6 +85,8 @@ pub spec fn Neighborhood.exists(self, rules: RuleSet) -> Bool {
 
 // Every two of its cells that touch may touch, whether or not one is the middle.
 pub spec fn Neighborhood.is_legal(self, borders: Borders) -> Bool {
+  opaque
+
   every i in 0..8 {
     borders.may_touch(@center, @neighbors[i]) and every j in 0..8 {
       if are_near(around[i], around[j]) { borders.may_touch(@neighbors[i], @neighbors[j]) }
@@ -133,6 +137,8 @@ pub spec fn Neighborhood.gets_past(self, rules: RuleSet, count: Int) -> Bool {
 }
 
 pub spec fn Neighborhood.is_uncovered(self, rules: RuleSet) -> Bool {
+  opaque
+
   @exists(rules) and every candidate in rules.candidates {
     rules.rules[candidate.rule].is_fallback or not @is_matched_by(candidate.pattern)
   }

@@ -9,6 +9,7 @@ import ./choices { Choice, Choices, variant_at }
 import ./layer { Change, Layer, are_in_reading_order, has_change }
 import ./legend { Legend }
 import ./matcher { Matcher, Workspace }
+import ./neighborhood
 import ./planes { Frame, Outside, Planes, Side, Spot }
 import ./rules { RuleSet }
 import ./stroke as strokes { looks_the_same, painted }
@@ -42,6 +43,19 @@ internal spec fn TileMap.spot(self, x: Int, y: Int) -> Spot { Spot { planes: @pl
 
 // What `row` returns for a cell.
 internal spec fn TileMap.tile(self, x: Int, y: Int) -> Choice? { @layer.choice(@choices.all, x, y) }
+
+// It has no tile, or a fallback's.
+internal spec fn TileMap.is_bare(self, x: Int, y: Int) -> Bool {
+  choice = @tile(x, y) else return true
+  @rules().rules.get(choice.rule) is some(art) and art.is_fallback
+}
+
+// It may not touch one of its eight neighbors, as patterns see them.
+internal spec fn TileMap.is_stray(self, x: Int, y: Int) -> Bool {
+  any at in neighborhood.around {
+    not @rules().borders.may_touch(@spot(x, y).terrain(), @spot(x, y).sees(at))
+  }
+}
 
 pub type MapError = wrong_cell_count(Int) | unknown_terrain(Terrain)
 

@@ -42,6 +42,29 @@ spec fn cover_like_ordinary<n>(rings: [Ring<n>], center: Terrain, rules: RuleSet
   }
 }
 
+// The position of the first fallback's candidate, or the one after the last.
+spec fn first_fallback(rules: RuleSet) -> Int {
+  opaque
+
+  claim 0 <= result <= rules.candidates.size
+  claim every i, candidate in rules.candidates {
+    rules.rules[candidate.rule].is_fallback == (i >= result)
+  }
+
+  rules.candidates.find_where(candidate => rules.rules[candidate.rule].is_fallback)
+    else rules.candidates.size
+}
+
+proof fn ordinary_come_first<n>(rings: [Ring<n>], center: Terrain, rules: RuleSet) {
+  require cover_like(rings, center, rules, first_fallback(rules))
+  claim cover_like_ordinary(rings, center, rules)
+
+  prove every hood: Neighborhood {
+    hood.is_uncovered(rules)
+      == (hood.exists(rules) and hood.gets_past(rules, first_fallback(rules)))
+  }
+}
+
 spec fn is_first_somewhere(rules: RuleSet, i: Int, center: Terrain) -> Bool {
   opaque
 
@@ -115,32 +138,217 @@ spec fn is_gap<n>(
     and every cover in covers { ring.is_apart_from(cover) }
 }
 
-proof fn hole_is_uncovered<n>(hole: Hole, ring: Ring<n>, covers: [Ring<n>], rules: RuleSet) {
-  require hole.center < rules.palette.count(), cover_like_ordinary(covers, hole.center, rules)
-  require every i in 0..8 {
-    every t: Terrain { hole.sets[i].has(t) == ring.has(i, t) }
-  }
+spec fn allows_turned<n>(ring: Ring<n>, turn: Orientation, neighbors: Neighbors) -> Bool {
+  every i in 0..8 { ring.has(i, neighbors[turned_place(i, turn)]) }
+}
 
+proof fn turning_reaches_every_place(turn: Orientation) {
+  claim every place in 0..8 {
+    any i in 0..8 { turned_place(i, turn) == place }
+  }
+}
+
+// No cover has anything that's in any of the symmetry's orientations of the ring.
+spec fn is_clear<n>(ring: Ring<n>, covers: [Ring<n>], symmetry: Symmetry) -> Bool {
+  every turn: Orientation {
+    if symmetry.allows(turn) { is_clear_turned(ring, covers, turn) }
+  }
+}
+
+spec fn is_clear_turned<n>(ring: Ring<n>, covers: [Ring<n>], turn: Orientation) -> Bool {
+  opaque
+
+  every neighbors: Neighbors {
+    not (allows_turned(ring, turn, neighbors) and is_covered(covers, neighbors))
+  }
+}
+
+proof fn upright_is_clear<n>(ring: Ring<n>, covers: [Ring<n>]) {
+  require every cover in covers { ring.is_apart_from(cover) }
+  claim is_clear_turned(ring, covers, :upright)
+
+  prove every neighbors: Neighbors {
+    allows_turned(ring, :upright, neighbors) == ring.allows(neighbors)
+  }
+}
+
+spec fn are_forms<n>(forms: [Ring<n>], ring: Ring<n>, symmetry: Symmetry) -> Bool {
+  opaque
+
+  every neighbors: Neighbors {
+    is_covered(forms, neighbors) == any turn: Orientation {
+      symmetry.allows(turn) and allows_turned(ring, turn, neighbors)
+    }
+  }
+}
+
+spec fn Hole.is_like<n>(self, ring: Ring<n>) -> Bool {
+  every i in 0..8 {
+    every t: Terrain { @sets[i].has(t) == ring.has(i, t) }
+  }
+}
+
+proof fn hole_is_uncovered<n>(
+  hole: Hole,
+  ring: Ring<n>,
+  covers: [Ring<n>],
+  rules: RuleSet,
+  symmetry: Symmetry,
+) {
+  require hole.center < rules.palette.count(), cover_like_ordinary(covers, hole.center, rules)
+  require hole.is_like(ring), every cover in covers { ring.is_apart_from(cover) }
   require every i in 0..8 {
     every t: Terrain {
       if ring.has(i, t) { t < rules.palette.count() }
     }
   }
 
-  require every cover in covers { ring.is_apart_from(cover) }
+  require hole.symmetry == if is_clear(ring, covers, symmetry) { symmetry } else { :fixed }
+  claim hole.symmetry == if hole.can_carry(symmetry, rules) { symmetry } else { :fixed }
   claim every hood: Neighborhood {
-    if hole.has(hood) { hood.is_uncovered(rules) }
-  } by {
-    prove if hole.has(hood) {
-      ring.allows(hood.neighbors) and not is_covered(covers, hood.neighbors)
+    if hole.stands_for(hood) { hood.is_uncovered(rules) }
+  }
+
+  prove every turn: Orientation {
+    every hood: Neighborhood {
+      if hole.has_turned(turn, hood) {
+        allows_turned(ring, turn, hood.neighbors)
+          and hood.is_uncovered(rules) == not is_covered(covers, hood.neighbors)
+      }
     }
+  } by {
+    turning_reaches_every_place(turn)
+    prove if hole.has_turned(turn, hood) { hood.exists(rules) }
+  }
+
+  prove every turn: Orientation {
+    every neighbors: Neighbors {
+      if allows_turned(ring, turn, neighbors) {
+        hole.has_turned(turn, Neighborhood { center: hole.center, neighbors })
+      }
+    }
+  }
+
+  prove hole.can_carry(symmetry, rules) == is_clear(ring, covers, symmetry)
+
+  upright_is_clear(ring, covers)
+}
+
+// The covers have all that the rings do and that the holes stand for, and nothing else that's
+// legal.
+spec fn are_settled<n>(
+  covers: [Ring<n>],
+  rings: [Ring<n>],
+  holes: [Hole],
+  center: Terrain,
+  borders: Borders,
+) -> Bool {
+  every neighbors: Neighbors {
+    hood = Neighborhood { center, neighbors }
+    if hood.is_legal(borders) {
+      is_covered(covers, neighbors) == (is_covered(rings, neighbors) or is_listed(hood, holes))
+    }
+  }
+}
+
+proof fn nothing_is_listed(holes: [Hole], center: Terrain) {
+  require every hole in holes { hole.center < center }
+  claim every neighbors: Neighbors { not is_listed(Neighborhood { center, neighbors }, holes) }
+}
+
+proof fn hole_is_settled<n>(
+  hole: Hole,
+  gap: Ring<n>,
+  forms: [Ring<n>],
+  covers: [Ring<n>],
+  rings: [Ring<n>],
+  holes: [Hole],
+  borders: Borders,
+) {
+  require hole.is_like(gap), are_forms(forms, gap, hole.symmetry)
+  require are_settled(covers, rings, holes, hole.center, borders)
+  claim are_settled(covers + forms, rings, holes + [hole], hole.center, borders)
+  claim every neighbors: Neighbors {
+    if gap.allows(neighbors) { is_covered(forms, neighbors) }
+  }
+
+  prove every neighbors: Neighbors {
+    is_covered(forms, neighbors) == hole.stands_for(Neighborhood { center: hole.center, neighbors })
+  }
+
+  prove every neighbors: Neighbors {
+    allows_turned(gap, :upright, neighbors) == gap.allows(neighbors)
+  }
+}
+
+proof fn illegal_means_stray(map: TileMap, x: Int, y: Int) {
+  spec hood = neighborhood_of(map.spot(x, y))
+  spec borders = map.rules().borders
+
+  require map.frame().has(x, y)
+
+  claim hood.is_legal(borders) or has_stray_cell(map)
+
+  if not has_stray_cell(map) {
+    prove every i in 0..8 {
+      every j in 0..8 {
+        if neighborhood.are_near(around[i], around[j]) {
+          borders.may_touch(hood.neighbors[i], hood.neighbors[j])
+        }
+      }
+    } by {
+      neighbors_may_touch(map, x + around[i].x, y + around[i].y, x + around[j].x, y + around[j].y)
+    }
+
+    prove not map.is_stray(x, y)
+  }
+}
+
+// With no stray cell, any two positions that touch may, even if they're beyond the edge.
+proof fn neighbors_may_touch(map: TileMap, x: Int, y: Int, u: Int, v: Int) {
+  spec frame = map.frame()
+
+  require frame.has(0, 0), not has_stray_cell(map)
+
+  claim if (x - u).abs() <= 1 and (y - v).abs() <= 1 {
+    map.rules().borders.may_touch(map.spot(x, y).terrain(), map.spot(u, v).terrain())
+  }
+
+  tile_map.beyond_the_edge(map, x, y)
+  tile_map.beyond_the_edge(map, u, v)
+  if (x - u).abs() <= 1 and (y - v).abs() <= 1 {
+    if frame.has(x, y) {
+      cell_may_touch(map, x, y, u, v)
+    } else if frame.has(u, v) {
+      cell_may_touch(map, u, v, x, y)
+    } else if frame.outside is :nearest {
+      cell_may_touch(
+        map,
+        planes.nearest(x, frame.width),
+        planes.nearest(y, frame.height),
+        planes.nearest(u, frame.width),
+        planes.nearest(v, frame.height),
+      )
+    }
+  }
+}
+
+proof fn cell_may_touch(map: TileMap, x: Int, y: Int, u: Int, v: Int) {
+  require map.frame().has(x, y), not map.is_stray(x, y), (x - u).abs() <= 1, (y - v).abs() <= 1
+  claim map.rules().borders.may_touch(map.spot(x, y).terrain(), map.spot(u, v).terrain())
+
+  tile_map.beyond_the_edge(map, x, y)
+  if u != x or v != y {
+    at = around[place_in_ring[4 + 3 * (v - y) + u - x]]
+    prove at.x == u - x and at.y == v - y
   }
 }
 
 proof fn spot_has_a_neighborhood(rules: RuleSet, spot: Spot) {
   require spot.terrain() < rules.palette.count(), spot.is_of(spot.terrain(), rules.palette.count())
   claim if rules.candidates.get(rules.winner(spot)) is some(won) {
-    not is_small(rules, won.rule) or can_win(rules, won.rule)
+    (not is_small(rules, won.rule) or can_win(rules, won.rule))
+      and (if rules.rules[won.rule].is_fallback { neighborhood_of(spot).is_uncovered(rules) })
   } else {
     neighborhood_of(spot).is_uncovered(rules)
   }
@@ -154,6 +362,7 @@ proof fn spot_has_a_neighborhood(rules: RuleSet, spot: Spot) {
   }
 
   prove hood.exists(rules) and hood.gets_past(rules, winner)
+  prove if winner >= first_fallback(rules) { hood.is_uncovered(rules) }
   if winner < rules.candidates.size { small_like_its_rule(rules, winner) }
 }
 

@@ -46,3 +46,32 @@ proof fn words_share<n>(a: Ring<n>, b: Ring<n>, i: Int) {
     }
   }
 }
+
+// Some combination that both rings allow, unless they're apart.
+spec fn shared_by<n>(a: Ring<n>, b: Ring<n>) -> Neighbors {
+  opaque
+
+  claim a.is_apart_from(b) or (a.allows(result) and b.allows(result))
+
+  var neighbors = [u8(0); 8]
+  for i in 0..8 {
+    invariant a.is_apart_from(b)
+      or every j in 0..i { a.has(j, neighbors[j]) and b.has(j, neighbors[j]) }
+
+    neighbors[i] = a.get(i).intersection(b.get(i)).first() else 0
+  }
+
+  neighbors
+}
+
+pub proof fn apart_from_all<n>(ring: Ring<n>, covers: [Ring<n>]) {
+  require n <= 4
+  claim (every cover in covers { ring.is_apart_from(cover) }) == every neighbors: Neighbors {
+    not (ring.allows(neighbors) and is_covered(covers, neighbors))
+  }
+
+  prove every cover in covers {
+    ring.is_apart_from(cover)
+      or (ring.allows(shared_by(ring, cover)) and is_covered(covers, shared_by(ring, cover)))
+  }
+}

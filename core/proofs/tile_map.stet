@@ -87,3 +87,18 @@ internal proof fn tile_is_winners(map: TileMap, x: Int, y: Int) {
   number_is_winners(map, x, y)
   planes.seen_terrain_exists(map.planes, x, y)
 }
+
+internal proof fn beyond_the_edge(map: TileMap, x: Int, y: Int) {
+  spec frame = map.frame()
+  spec seen = map.spot(x, y).terrain()
+
+  require frame.has(0, 0)
+
+  claim seen < map.rules().palette.count()
+  claim seen
+    == (frame.beyond(x, y)
+      else map.spot(planes.nearest(x, frame.width), planes.nearest(y, frame.height)).terrain())
+
+  planes.seen_beyond_the_edge(map.planes, x, y)
+  planes.seen_terrain_exists(map.planes, x, y)
+}
