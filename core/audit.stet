@@ -240,8 +240,6 @@ fn audit_in<n>(rules: RuleSet, max_gaps_per_terrain: Size, symmetry: Symmetry) -
 
   prove every rule in 0..has_won.size {
     wins_below(rules, rule, rules.palette.count()) == can_win(rules, rule)
-  } by {
-    wins_some_terrain(rules, rule)
   }
 
   (report.unreachable, report.not_audited) = verdicts(rules, entries, is_audited, has_won)
@@ -307,7 +305,6 @@ fn try_entries<n>(
     // The first few cover what the ordinary ones among those match.
     invariant 0 <= ordinary <= rings.size
       and cover_like(rings[..ordinary], terrain, rules, min(done, first_fallback(rules)))
-    invariant done > first_fallback(rules) or ordinary == rings.size
 
     proof entry_is_tried(entry, rings, terrain, rules, done)
     if not entry.center.has(terrain) { continue }

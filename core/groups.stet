@@ -131,7 +131,6 @@ fn key_of(hood: Neighborhood, orientations: [Orientation], symmetry: ProofOnly<S
 
   var least = packed(hood, :upright)
   for done, orientation in orientations {
-    invariant any turn: Orientation { symmetry.allows(turn) and least == packed(hood, turn) }
     invariant every i in 0..done { least <= packed(hood, orientations[i]) }
 
     least = min(least, packed(hood, orientation))

@@ -33,8 +33,6 @@ fn loosen<n>(cover: Ring<n>, center: Terrain, borders: Borders) -> Ring<n> {
     invariant is_loosened(ring, cover, center, borders)
 
     for other in 0..8 {
-      invariant is_loosened(ring, cover, center, borders)
-
       // Nothing that may be near the middle clashes with the middle's own terrain.
       if not are_touching(place, other) or ring.get(other).has(center) { continue }
       clashing = near.without(borders.touching_any(ring.get(other).intersection(near)))
@@ -46,7 +44,6 @@ fn loosen<n>(cover: Ring<n>, center: Terrain, borders: Borders) -> Ring<n> {
         }
       } by {
         prove before.has(other, neighbors[other]) and near.has(neighbors[other])
-        prove borders.may_touch(neighbors[other], neighbors[place])
         prove not clashing.has(neighbors[place])
       }
     }

@@ -58,11 +58,6 @@ spec fn first_fallback(rules: RuleSet) -> Int {
 proof fn ordinary_come_first<n>(rings: [Ring<n>], center: Terrain, rules: RuleSet) {
   require cover_like(rings, center, rules, first_fallback(rules))
   claim cover_like_ordinary(rings, center, rules)
-
-  prove every hood: Neighborhood {
-    hood.is_uncovered(rules)
-      == (hood.exists(rules) and hood.gets_past(rules, first_fallback(rules)))
-  }
 }
 
 spec fn is_first_somewhere(rules: RuleSet, i: Int, center: Terrain) -> Bool {
@@ -103,10 +98,6 @@ proof fn entry_is_tried<n>(
     == (entry.center.has(center) and any neighbors: Neighbors {
       entry.ring.allows(neighbors) and not is_covered(rings, neighbors)
     })
-}
-
-proof fn wins_some_terrain(rules: RuleSet, rule: Int) {
-  claim wins_below(rules, rule, rules.palette.count()) == can_win(rules, rule)
 }
 
 // The same as `has_gaps`, for the terrains before `end`.
@@ -166,10 +157,6 @@ spec fn is_clear_turned<n>(ring: Ring<n>, covers: [Ring<n>], turn: Orientation) 
 proof fn upright_is_clear<n>(ring: Ring<n>, covers: [Ring<n>]) {
   require every cover in covers { ring.is_apart_from(cover) }
   claim is_clear_turned(ring, covers, :upright)
-
-  prove every neighbors: Neighbors {
-    allows_turned(ring, :upright, neighbors) == ring.allows(neighbors)
-  }
 }
 
 spec fn are_forms<n>(forms: [Ring<n>], ring: Ring<n>, symmetry: Symmetry) -> Bool {
@@ -317,6 +304,7 @@ proof fn neighbors_may_touch(map: TileMap, x: Int, y: Int, u: Int, v: Int) {
   tile_map.beyond_the_edge(map, x, y)
   tile_map.beyond_the_edge(map, u, v)
   if (x - u).abs() <= 1 and (y - v).abs() <= 1 {
+    // One is a cell of the map, or else both are beyond it and show one terrain or two that touch.
     if frame.has(x, y) {
       cell_may_touch(map, x, y, u, v)
     } else if frame.has(u, v) {
@@ -337,7 +325,6 @@ proof fn cell_may_touch(map: TileMap, x: Int, y: Int, u: Int, v: Int) {
   require map.frame().has(x, y), not map.is_stray(x, y), (x - u).abs() <= 1, (y - v).abs() <= 1
   claim map.rules().borders.may_touch(map.spot(x, y).terrain(), map.spot(u, v).terrain())
 
-  tile_map.beyond_the_edge(map, x, y)
   if u != x or v != y {
     at = around[place_in_ring[4 + 3 * (v - y) + u - x]]
     prove at.x == u - x and at.y == v - y
@@ -357,17 +344,9 @@ proof fn spot_has_a_neighborhood(rules: RuleSet, spot: Spot) {
   prove every candidate in rules.candidates {
     hood.is_matched_by(candidate.pattern)
       == (candidate.pattern.is_within(1) and candidate.pattern.matches(spot))
-  } by {
-    matches_agree(candidate.pattern, spot, rules.palette.count())
   }
 
   prove hood.exists(rules) and hood.gets_past(rules, winner)
   prove if winner >= first_fallback(rules) { hood.is_uncovered(rules) }
   if winner < rules.candidates.size { small_like_its_rule(rules, winner) }
-}
-
-proof fn matches_agree(pattern: Pattern, spot: Spot, terrain_count: Int) {
-  require pattern.is_well_formed(terrain_count)
-  claim neighborhood_of(spot).is_matched_by(pattern)
-    == (pattern.is_within(1) and pattern.matches(spot))
 }

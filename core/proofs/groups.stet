@@ -106,7 +106,6 @@ proof fn keys_agree(one: Key, other: Key, a: Neighborhood, b: Neighborhood, symm
     if symmetry.allows(turn) and is_turned(a, b, turn) { one.neighbors == other.neighbors }
   } by {
     key_is_no_greater(one, other, a, b, symmetry, turn)
-    prove is_turned(b, a, undone(turn))
     key_is_no_greater(other, one, b, a, symmetry, undone(turn))
   }
 

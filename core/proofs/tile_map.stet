@@ -99,6 +99,5 @@ internal proof fn beyond_the_edge(map: TileMap, x: Int, y: Int) {
     == (frame.beyond(x, y)
       else map.spot(planes.nearest(x, frame.width), planes.nearest(y, frame.height)).terrain())
 
-  planes.seen_beyond_the_edge(map.planes, x, y)
   planes.seen_terrain_exists(map.planes, x, y)
 }
