@@ -1,5 +1,5 @@
 # terrain
-A Stet package for level editors. It chooses edge and corner tiles for a painted map, says which cells each brush stroke changes, and tells artists which neighborhoods their rules fail to cover. It keeps one bit plane for each terrain, and compiles the rules into shifts and masks over them. A word holds 64 cells, which are 60 to match and a margin of two on each side, and 16 rows are matched at once.
+A Stet package for level editors. It chooses edge and corner tiles for a painted map, says which cells each brush stroke changes, and tells artists which neighborhoods their rules fail to cover, and which of those a level has. It keeps one bit plane for each terrain, and compiles the rules into shifts and masks over them. A word holds 64 cells, which are 60 to match and a margin of two on each side, and 16 rows are matched at once.
 
 Add it to a program with `stet add PATH/TO/THIS/FOLDER local/terrain`.
 
@@ -46,8 +46,14 @@ A pattern is a grid of any odd width and height, whose middle is the cell that g
 - **`priority`:** the highest wins, and among equals, the rule that's listed first.
 - **`symmetry`:** `:fixed` (the default), `:rotate`, `:mirror_x` (left to right), `:mirror_y`, `:mirror_xy` or `:rotate_and_mirror`.
 - **`tiles`:** your own number for each decorative variant. Repeat one to make it more common. A cell's variant comes from its position and the map's seed.
+- **`is_fallback`:** marks stand-in art, such as a catch-all. A fallback chooses tiles like any rule, but never fills a gap. The other rules are *ordinary*. Every fallback has to be tried after every ordinary rule, or the rule set is refused, naming the first listed fallback that isn't.
 
 A `Choice` has the `tile`, the `rule` that won (its position in your list) and an `orientation`. To draw it, mirror the art left to right if `orientation.is_mirrored`, and then turn it clockwise by `orientation.quarter_turns`.
+
+## Borders
+`RuleSet(names, rules, borders: [("water", "sand"), ("sand", "grass")])` says which terrains may touch, at a side or a corner. Order and repeats don't matter, and a terrain may always touch itself. With no list, everything may touch, and with an empty one, no two different terrains may. An unknown name is refused.
+
+A three-by-three neighborhood is *legal* if every two cells that touch in it may, whether or not one is the middle. Only the audit's gaps and the survey go by borders. They change no tile, and never cause a map or a stroke to be refused.
 
 ## Calls
 | Call | What it does |
@@ -58,6 +64,7 @@ A `Choice` has the `tile`, the `rule` that won (its position in your list) and a
 | `map.paint(dabs)` | Paints a stroke of `Dab.cell`, `Dab.rectangle` and `Dab.disc`, and returns the cells whose choice changed, in reading order. Dabs may hang over the edge. |
 | `map.terrain_at(x, y)` | Returns what's painted in a cell. |
 | `audit(rules)` | Returns the `gaps`, the `unreachable` rules with those that hide them, and the rules that were `not_audited`. It prints as a report. |
+| `survey(map)` | Returns the map's bare cells, in groups, and its stray ones. It prints as a report. |
 
 The map chooses every tile when it's loaded, and keeps them up to date as you paint. So you can read a row whenever you need it, or keep your own layer and apply each stroke's changes to it. Loading a large map and painting a large stroke use all the cores, and give the same answers on any number. Asking for a row or a cell that's off the map panics. So does a negative width, height or radius, or a slice for `write_row` that isn't the map's width.
 
@@ -70,7 +77,27 @@ gap: * !water * / !water grass !water / * !water water
 gap: * !water water / !water grass !water / * !water *
 unreachable: "outer corner" is hidden by "shore"
 ```
-The audit only looks at rules that fit in three by three. It names the larger ones, and doesn't count them as filling a gap or hiding a rule. It lists up to `max_gaps_per_terrain` gaps (100 unless you say), and sets `has_more_gaps` if there are more.
+The audit only looks at rules that fit in three by three. It names the larger ones, and doesn't count them as filling a gap or hiding a rule. It lists up to `max_gaps_per_terrain` gaps (100 unless you say), and sets `has_more_gaps` if there are more. Each gap has a legal `example`, though its pattern may take in illegal neighborhoods too.
+
+`audit(rules, symmetry: :rotate)` lists those four corners as one, and any other symmetry works too:
+```text
+gap (rotate): water !water * / !water grass !water / * !water *
+```
+A gap carries the symmetry if no ordinary three-by-three rule matches anything in any of those orientations of it, and otherwise it's fixed. It stands for all that it carries, and counts once toward the limit. Paste its `pattern` and its `symmetry` into a rule.
+
+## The survey
+`survey(map)` looks at a map as it's now painted. A cell is *bare* if it has no tile, or a fallback's. It's *stray* if it may not touch one of its eight neighbors, which beyond the edge are what patterns see. This is a lawn with water outside it, by `survey(map, limit: 2, symmetry: :rotate)`:
+```text
+10 bare cells, 10 stray cells
+bare: 6 cells from (1, 0), illegal: water water water / grass grass grass / grass grass grass
+bare: 4 cells from (0, 0), illegal: water water water / water grass grass / water grass grass
+stray: (0, 0)
+stray: (1, 0)
+there are more stray cells, past the limit
+```
+- **`groups`** has the bare cells, by their three-by-three neighborhoods. Those that the `symmetry` (fixed unless you say) turns into each other form one group. Each has its `count`, its `first` cell in reading order, that cell's neighborhood as a `pattern` to paste, and whether it `is_legal`. The largest comes first, with ties in reading order.
+- **`strays`** has the stray cells, in reading order.
+- Each list stops at `limit` (100 unless you say), and `has_more_groups` or `has_more_strays` says if there's more. `bare_count` and `stray_count` are always for the whole map.
 
 ## Speed
 These are for 4,096 by 4,096 cells, on four cores of a shared server with AVX-512. Its timings vary by tens of percent.
@@ -96,7 +123,9 @@ bench/main.stet tries other rules and maps:
 
 Patterns that are larger than five by five are several times slower to match. A stroke pays for each dab's whole area, even where dabs overlap: 4,096 discs of radius 256 take 0.4 seconds, and of radius 1,000, 5 seconds and about 1 GB.
 
-Auditing those rule sets takes from under 1 ms to 15 ms, and 14,000 rules for 32 terrains take 0.1 seconds. A thousand rules for one middle terrain can take a second or two, and there's no limit that holds for all rules. Listing 10,000 gaps for one terrain takes up to half a second, and 100,000 take 20 seconds.
+Auditing those rule sets takes from under 1 ms to 15 ms, and 14,000 rules for 32 terrains take 0.1 seconds. A thousand rules for one middle terrain can take a second or two, and there's no limit that holds for all rules. Listing 10,000 gaps for one terrain takes up to half a second, and 100,000 take 20 seconds. Borders add work where the rules rely on them. With a terrain that may touch all the others, generated rules for 64 terrains took a few tenths of a second at most. For 256, they took up to 4 seconds, and one set took 18.
+
+A survey reads every cell on one core, and takes about a quarter of a second (bench/survey.stet). If every cell is bare, it takes 1 to 2 seconds. It keeps a tally for every group, whatever the limit, so noise of 256 terrains with no rules takes 8 seconds and about 2 GB.
 
 A map takes 2 bytes for each cell's tile, or 4 if the rules have over 65,535 tiles, counting each orientation. Each patch of 60 by 16 cells also takes 168 bytes for each terrain that's in it. That makes about 46 MB for the day's map. A stroke's result takes 32 bytes for each change, and the whole day peaks at about 118 MB.
 
@@ -108,21 +137,25 @@ A map takes 2 bytes for each cell's tile, or 4 if the rules have over 65,535 til
 - A stroke returns each cell whose choice changed, once, in reading order and with its new choice, and no other cell.
 - A cell keeps its tile unless a terrain changes within the distance that the furthest rule looks. Its variant depends only on the seed, its position and the number of the rule's tiles, and the 16-bit shortcut picks the same one as a whole roll.
 - A stroke is refused exactly when it has a terrain that the rules don't, and then the map is left as it was. A map is refused exactly when it has the wrong number of cells or an unknown terrain.
-- No three-by-three rule matches anything in a gap that the audit lists. Each neighborhood that none matches is in a listed gap, or else `has_more_gaps` is set, and it's only set then.
+- In a rule set that's accepted, every fallback is tried after every ordinary rule, and two terrains may touch exactly when the borders allow it.
+- No ordinary three-by-three rule matches anything that a listed gap stands for. Each legal neighborhood that none matches is in what a listed gap stands for, or else `has_more_gaps` is set, and it's only set then.
+- Each gap's example is legal, and isn't in what an earlier gap stands for. A gap carries the audit's symmetry if no ordinary three-by-three rule matches anything in those orientations of it, and otherwise it's fixed.
 - The audit calls a rule unreachable exactly when it fits in three by three, and there's no neighborhood where it's the first such rule to match. It names exactly the larger rules as not audited.
-- So on any map, no cell gets a rule that the audit calls unreachable, and if it lists no gaps and `has_more_gaps` isn't set, every cell gets a tile.
+- So on any map, no cell gets a rule that the audit calls unreachable, and if it lists no gaps and `has_more_gaps` isn't set, no cell with a legal neighborhood is bare, and a map with no stray cell has no bare cell.
+- A survey counts exactly the bare cells and the stray ones, and lists the first stray ones in reading order. Each bare cell is in exactly one group, with all those whose neighborhoods the symmetry turns its own into. The groups that are listed are the largest, in order, each with its count, its first cell and whether it's legal. Each list stops at the limit, and says that there's more exactly when there is.
 - Inside, each cell of a patch is in exactly one piece, and a patch's margin repeats the cells around it, after loading and after each stroke.
 
-The claims to read are in core/tile_map.stet, core/audit.stet and core/rules.stet, and `stet prove --list-claims` lists them.
+The claims to read are in core/tile_map.stet, core/audit.stet, core/survey.stet and core/rules.stet, and `stet prove --list-claims` lists them.
 
 **Where the proofs stop.** These are only tested:
 - **Reading a pattern's text.** The proofs start from what the parser returns, and don't say which names and rules `RuleSet` accepts, or which number each name gets.
-- **Writing a gap as text.** The proofs end at the terrains that each of a gap's cells accepts.
+- **Writing a gap, a group's pattern or a report as text.** The proofs end at the terrains that each of a gap's cells accepts, and at a group's neighborhood.
+- **Comparing two runs:** that a painted map's survey equals that of the map loaded afresh, and that borders and fallback marks change no tile, no stroke's changes and no verdict on a rule. What's proved above holds of each run, but no claim compares them.
 - **The rest of the audit's report:** which rules are in `hidden_by`, the names, that a gap is as wide as it can be, and that the list only stops at `max_gaps_per_terrain`.
 - **The variants' hash:** that it's the first version's, and spreads them evenly.
 - **What a refusal says,** such as which terrain or rule was at fault.
 - **That a call returns.** The proofs are about calls that do, so they rule out a wrong answer, but not a panic or an endless loop. tests/limits.tests tries both sides of the limits where the code changes its way of working, and tests/audit_work.tests checks that the audit is quick for common kinds of tile set.
 
-The tests also compare tiles and strokes with a plain version that looks at one cell at a time, and the audit with trying every neighborhood of two or three terrains. test/editor.stet checks that a built program, with its vectors and threads, returns the same tiles for one long session as the first version of this package did.
+The tests also compare tiles, strokes and surveys with a plain version that looks at one cell at a time, and the audit with trying every neighborhood of two or three terrains. test/editor.stet checks that a built program, with its vectors and threads, returns the same tiles for one long session as the first version of this package did.
 
 **Checked at run time:** that a stroke's changes exactly fill the list that was counted out for them, which the proof of that list relies on, and any index or arithmetic that isn't proved safe. Each would panic if it failed.
