@@ -2,7 +2,6 @@
 
 part proofs/survey
 
-import arrays
 import ./groups { Cell, Groups, Tally }
 import ./neighborhood { Neighborhood, around }
 import ./orientation { Symmetry }
@@ -188,10 +187,8 @@ fn describe(map: TileMap, tally: Tally) -> BareGroup {
   claim result.describes(tally, map)
 
   Cell { x, y } = tally.first
-  hood = Neighborhood {
-    center: map.seen_at(x, y),
-    neighbors: arrays.map(around, offset => map.seen_at(x + offset.x, y + offset.y)),
-  }
+  var hood = Neighborhood { center: map.seen_at(x, y), neighbors: [0; 8] }
+  for i, offset in around { hood.neighbors[i] = map.seen_at(x + offset.x, y + offset.y) }
 
   proof is_the_cells_own(hood, tally.first, map)
   BareGroup {
