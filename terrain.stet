@@ -37,6 +37,7 @@ pub type RuleSet = rules.RuleSet
 pub type TileMap = tile_map.TileMap
 pub type Side = planes.Side
 pub type Outside = planes.Outside
+pub type Origin = choices.Origin
 pub type Choice = choices.Choice
 pub type Orientation = orientation.Orientation
 

@@ -1,7 +1,7 @@
 // Turns a cell's winning candidate into a tile, by choosing one of its rule's decorative variants.
 //
-// The variant depends only on the seed, the cell's position and how many variants there are. So
-// nothing that's painted can change it without changing the winner.
+// The variant depends only on the seed, the cell's position from the origin and how many variants
+// there are. So nothing that's painted can change it without changing the winner.
 
 import masks
 import ./orientation { Orientation }
@@ -12,11 +12,15 @@ import ./rules { RuleSet }
 // What to draw in a cell, and why. `rule` is a position in the list of rules that was given.
 pub data Choice { tile: u32, orientation: Orientation, rule: u32 }
 
+// The position that variants are counted from. It may be off the map.
+pub data Origin { x: Int = 0, y: Int = 0 }
+
 // Where one winner's variants are in the list of all choices.
 pub data Variants { first: u32, count: u32 }
 
 pub type Choices {
   key: u64,
+  pub readonly origin: Origin,
   pub readonly by_winner: List<Variants>,
   pub readonly all: List<Choice?>,
   pub readonly rules: ProofOnly<RuleSet>,
@@ -26,12 +30,13 @@ pub type Choices {
   claim every winner, variants in @by_winner { variants.are_listed(@all, @rules, winner) }
 
 // Which of `count` variants a cell gets. Nothing that's painted goes into it.
-pub spec fn variant_at(seed: u64, x: Int, y: Int, count: Int) -> Int {
+pub spec fn variant_at(seed: u64, origin: Origin, x: Int, y: Int, count: Int) -> Int {
   opaque
 
   claim if count > 0 { 0 <= result < count }
 
-  Int(roll(mix(mix(seed) +% u64.wrap(y)), spread(u32.wrap(x)))) * count / (1 << 32)
+  (across, down) = (u32.wrap(x - origin.x), u64.wrap(y - origin.y))
+  Int(roll(mix(mix(seed) +% down), spread(across))) * count / (1 << 32)
 }
 
 // The choice for one of a winner's variants.
@@ -62,7 +67,7 @@ spec fn Variants.are_listed(self, all: [Choice?], rules: RuleSet, winner: Int) -
 // The position in `all` of what a cell gets from this winner.
 pub spec fn Choices.number(self, winner: Int, x: Int, y: Int) -> Int {
   variants = @by_winner.get(winner) else return 0
-  variants.first + variant_at(@seed, x, y, variants.count)
+  variants.first + variant_at(@seed, @origin, x, y, variants.count)
 }
 
 pub proof fn number_is_listed(choices: Choices, winner: Int, x: Int, y: Int) {
@@ -72,13 +77,16 @@ pub proof fn number_is_listed(choices: Choices, winner: Int, x: Int, y: Int) {
   require 0 <= winner <= rules.candidates.size
 
   claim 0 <= number < choices.all.size
-  claim choices.all[number]
-    == choice_of(rules, winner, variant_at(choices.seed, x, y, variant_count(rules, winner)))
+  claim choices.all[number] == choice_of(
+    rules,
+    winner,
+    variant_at(choices.seed, choices.origin, x, y, variant_count(rules, winner)),
+  )
   claim (choices.all[number] is none) == (winner == rules.candidates.size)
 }
 
-pub fn Choices.new(rules: RuleSet, seed: u64) -> Choices {
-  claim identical(result.rules, rules) and result.seed == seed
+pub fn Choices.new(rules: RuleSet, seed: u64, origin: Origin) -> Choices {
+  claim identical(result.rules, rules) and result.seed == seed and result.origin == origin
 
   var by_winner = List<Variants>(), all = List<Choice?>()
   for done, candidate in rules.candidates {
@@ -101,7 +109,14 @@ pub fn Choices.new(rules: RuleSet, seed: u64) -> Choices {
   // A cell that nothing matched has an entry too, so that `pick` needs no branch.
   by_winner.push(Variants { first: u32(all.size), count: 1 })
   all.push(none)
-  Choices { key: mix(seed), by_winner, all, rules: proof_only(rules), seed: proof_only(seed) }
+  Choices {
+    key: mix(seed),
+    origin,
+    by_winner,
+    all,
+    rules: proof_only(rules),
+    seed: proof_only(seed),
+  }
 }
 
 pub fn Choices.variants(self, winner: Winner) -> Variants { @by_winner[winner] }
@@ -111,19 +126,23 @@ pub fn Choices.pick(self, winner: Winner, x: Side, y: Side) -> u32 {
   claim result == @number(winner, x, y)
 
   variants = @by_winner[winner]
-  variants.first + variant(roll(@row_key(y), spread(u32(x))), variants.count)
+  variants.first + variant(roll(@row_key(y), spread(@origin.across(x))), variants.count)
 }
 
 // The part of 64 cells' rolls that's the same in every row.
-pub type Columns { spread: [u32; 64], pub readonly left: ProofOnly<Side> }
-  claim every k in 0..64 { @spread[k] == spread(u32(@left + k)) }
+pub type Columns {
+  spread: [u32; 64],
+  pub readonly left: ProofOnly<Side>,
+  pub readonly origin: ProofOnly<Origin>,
+}
+  claim every k in 0..64 { @spread[k] == spread(u32.wrap(@left + k - @origin.x)) }
 
-pub inline fn Columns.new(left: Side) -> Columns {
-  claim result.left == left
+pub inline fn Columns.new(left: Side, origin: Origin) -> Columns {
+  claim result.left == left and result.origin == origin
 
   var xs = [u32(0); 64]
-  for k in 0..64 { xs[k] = spread(u32(left) + u32(k)) }
-  Columns { spread: xs, left: proof_only(left) }
+  for k in 0..64 { xs[k] = spread(origin.across(left) +% u32(k)) }
+  Columns { spread: xs, left: proof_only(left), origin: proof_only(origin) }
 }
 
 // Does the same as `pick` for 64 cells of a row, whose numbers fit in 16 bits.
@@ -134,8 +153,9 @@ pub inline fn Choices.pick_row(
   columns: Columns,
   y: Side,
 ) -> [u16; 64] {
+  proved require columns.origin == @origin
   claim every k in 0..64 {
-    result[k] == first[k] + variant_at(@seed, columns.left + k, y, count[k])
+    result[k] == first[k] + variant_at(@seed, @origin, columns.left + k, y, count[k])
   }
 
   key = @row_key(y)
@@ -181,7 +201,9 @@ fn variant(rolled: u32, count: u32) -> u32 {
 }
 
 // Changing any of the arithmetic from here on would redecorate every map that anyone has saved.
-fn Choices.row_key(self, y: Side) -> u64 { mix(@key +% u64(y)) }
+fn Choices.row_key(self, y: Side) -> u64 { mix(@key +% (u64(y) -% u64.wrap(@origin.y))) }
+
+fn Origin.across(self, x: Side) -> u32 { u32(x) -% u32.wrap(@x) }
 
 // Uses only 32-bit arithmetic, which vectors do well. Half of the key goes in after the first
 // round, so that no row is another one shifted along.

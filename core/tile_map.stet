@@ -5,7 +5,7 @@
 part proofs/tile_map
 
 import ./brush { Dab }
-import ./choices { Choice, Choices, variant_at }
+import ./choices { Choice, Choices, Origin, variant_at }
 import ./layer { Change, Layer, are_in_reading_order, has_change }
 import ./legend { Legend }
 import ./matcher { Matcher, Workspace }
@@ -68,8 +68,8 @@ pub MapError is Shown {
   }
 }
 
-// `cells` has a terrain for each cell, row by row from the top. `seed` decides the decorative
-// variants.
+// `cells` has a terrain for each cell, row by row from the top. `seed` and `origin` decide the
+// decorative variants.
 pub fn TileMap.new(
   rules: RuleSet,
   width: Side,
@@ -77,6 +77,7 @@ pub fn TileMap.new(
   cells: [Terrain],
   outside: Outside = :nearest,
   seed: u64 = 0,
+  origin: Origin = Origin {},
 ) -> TileMap fails MapError {
   claim succeeds
     == (cells.size == width * height
@@ -85,6 +86,7 @@ pub fn TileMap.new(
   claim if succeeds {
     identical(result.rules(), rules)
       and result.seed() == seed
+      and result.origin() == origin
       and result.frame() == Frame { width, height, outside }
   }
 
@@ -105,7 +107,7 @@ pub fn TileMap.new(
   }
 
   prove every terrain in cells { terrain < count } by { cells_exist(planes, cells) }
-  (matcher, choices) = (Matcher(rules), Choices(rules, seed))
+  (matcher, choices) = (Matcher(rules), Choices(rules, seed, origin))
   layer = Layer(Tiler { planes, matcher, choices, layout: Layout(planes.frame, choices) })
   TileMap {
     space: matcher.workspace(),
@@ -126,6 +128,10 @@ fn highest_unknown(cells: [Terrain], terrain_count: Size) -> Terrain? {
 pub fn TileMap.width(self) -> Side { @planes.frame.width }
 
 pub fn TileMap.height(self) -> Side { @planes.frame.height }
+
+// Returns the position that variants are counted from. Save it with the seed, to load the map again
+// with the same look.
+pub fn TileMap.origin(self) -> Origin { @choices.origin }
 
 pub fn TileMap.terrain_at(self, x: Int, y: Int) -> Terrain {
   require 0 <= x < @width(), 0 <= y < @height()
@@ -181,6 +187,7 @@ pub fn TileMap.paint(edit self, stroke: [Dab]) -> List<Change> fails MapError {
   claim fails == stroke.any(dab => dab.terrain >= old @planes.terrain_count)
   claim if fails { identical(self, old self) }
   claim identical(@rules(), before.rules()) and @seed() == before.seed() and @frame() == frame
+  claim @origin() == before.origin()
 
   // Each cell gets the terrain of the last dab that has it, if any does.
   claim if succeeds {
@@ -252,7 +259,7 @@ internal proof fn each_cell_gets_its_best_rule(map: TileMap, x: Int, y: Int) {
     set.is_best(choice.rule, choice.orientation, map.spot(x, y))
       and choice.tile
         == set.rules[choice.rule].tiles[
-          variant_at(map.seed(), x, y, set.rules[choice.rule].tiles.size)
+          variant_at(map.seed(), map.origin(), x, y, set.rules[choice.rule].tiles.size)
         ]
   } else {
     set.has_no_match(map.spot(x, y))
@@ -278,6 +285,7 @@ internal proof fn rebuilding_gives_the_same_tiles(map: TileMap, cells: [Terrain]
     cells,
     frame.outside,
     map.seed(),
+    map.origin(),
   ) returns rebuilt {
     every x in 0..frame.width { rebuilt.tile(x, y) == map.tile(x, y) }
   }
@@ -289,6 +297,7 @@ internal proof fn rebuilding_gives_the_same_tiles(map: TileMap, cells: [Terrain]
     cells,
     frame.outside,
     map.seed(),
+    map.origin(),
   ) returns rebuilt {
     prove every x in 0..frame.width { rebuilt.tile(x, y) == map.tile(x, y) } by {
       same_cells_same_tile(map, rebuilt, x, y)

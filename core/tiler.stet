@@ -236,6 +236,7 @@ inline fn Codes.numbers(
 ) -> [u16; 64] {
   require r < patch.height
   proved require batch.size <= batch_size and @spell(batch, 0) and @list(batch, 0, choices)
+  proved require columns.origin == choices.origin
   claim every k in 0..64 {
     if holder(batch, r, k) >= 0 {
       result[k] == choices.number(batch[holder(batch, r, k)].winner, columns.left + k, y)
@@ -293,7 +294,7 @@ inline fn Tiler.store_batch(
   claim is_blank or @adds_changes(changed, old changed, old band, place, result)
 
   codes = Codes(batch, @choices)
-  columns = Columns(place.left())
+  columns = Columns(place.left(), @choices.origin)
   var rows = u64(masks.bitmask_x16(r => codes.awarded[r] != 0))
   while rows != 0 {
     invariant every q in 0..patch.height {

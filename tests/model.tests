@@ -2,7 +2,9 @@
 // with the package, and turns a pattern by rewriting its grid.
 
 import random
-import terrain { BareGroup, Cell, Choice, Orientation, Outside, Rule, RuleSet, Symmetry, Terrain }
+import terrain {
+  BareGroup, Cell, Choice, Orientation, Origin, Outside, Rule, RuleSet, Symmetry, Terrain,
+}
 
 // For each row and column of a pattern, the terrains that it accepts.
 pub type Grid = List<List<List<Terrain>>>
@@ -16,7 +18,14 @@ pub data PlainRule {
 }
 
 pub type PlainBorders = List<(Terrain, Terrain)>?
-pub data PlainMap { width: Int, height: Int, cells: List<Terrain>, outside: Outside }
+
+pub data PlainMap {
+  width: Int,
+  height: Int,
+  cells: List<Terrain>,
+  outside: Outside,
+  origin: Origin = Origin {},
+}
 
 pub fn terrain_at(map: PlainMap, x: Int, y: Int) -> Terrain {
   is_on_map = 0 <= x < map.width and 0 <= y < map.height
@@ -101,7 +110,8 @@ pub fn choices(rules: [PlainRule], map: PlainMap, seed: u64) -> List<Choice?> {
   won = winners(rules, map)
   List.filled_by(won.size, at => won[at].map(((rule, orientation)) => {
     tiles = rules[rule].tiles
-    tile = tiles[variant(seed, at % map.width, at / map.width, tiles.size)]
+    (x, y) = (at % map.width -% map.origin.x, at / map.width -% map.origin.y)
+    tile = tiles[variant(seed, x, y, tiles.size)]
     Choice { tile, orientation, rule: u32(rule) }
   }))
 }
@@ -161,8 +171,8 @@ pub fn groups(
 
 // This is the hash that maps were decorated with in the first version.
 fn variant(seed: u64, x: Int, y: Int, count: Int) -> Int {
-  key = scrambled(scrambled(seed) +% u64(y))
-  a = (u32(x) +% u32.wrap(key)) *% 0x9e37_79b1
+  key = scrambled(scrambled(seed) +% u64.wrap(y))
+  a = (u32.wrap(x) +% u32.wrap(key)) *% 0x9e37_79b1
   b = (a ^ (a >> 16) ^ u32(key >> 32)) *% 0x7feb_352d
   (Int((b ^ (b >> 15)) *% 0x846c_a68b) * count) >> 32
 }

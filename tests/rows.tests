@@ -1,11 +1,11 @@
 import random
-import terrain { Choice, Rule, RuleSet, TileMap }
+import terrain { Choice, Origin, Rule, RuleSet, TileMap }
 import ../bench/samples
 import ./model { PlainMap, PlainRule }
 
 pub fn expect_agreement(rules: [PlainRule], terrain_count: Int, plain: PlainMap) {
   set = model.rule_set(rules, terrain_count)
-  map = TileMap(set, plain.width, plain.height, plain.cells, plain.outside, seed: 5)
+  map = TileMap(set, plain.width, plain.height, plain.cells, plain.outside, 5, plain.origin)
   expected = model.choices(rules, plain, 5)
   var written = List<Choice?>.filled(plain.width, none)
   for y in 0..plain.height {
@@ -54,6 +54,20 @@ test "a rule can have more variants than fit in a byte, or in two" {
   var rng = random.new(1)
   cells = List.filled_by(70 * 4, _ => u8(rng.below(2)))
   expect_agreement([shore, lake], 2, PlainMap { width: 70, height: 4, cells, outside: :nearest })
+}
+
+test "variants are counted from the origin, with narrow or wide tile numbers" {
+  tiles = List.filled_by(each(5, 70_000), i => u32(i))
+  (x, y) = each((3, 1), (-7, -20), (1 << 32, 1 << 32), (Int.min_value(), Int.max_value()))
+  meadow = PlainRule { grid: [[[0]]], priority: 0, symmetry: :fixed, tiles }
+  cells = List.filled(70 * 3, u8(0))
+  expect_agreement([meadow], 1, PlainMap {
+    width: 70,
+    height: 3,
+    cells,
+    outside: :nearest,
+    origin: Origin { x, y },
+  })
 }
 
 test "an editor's rules give the right tiles on its landscape" {

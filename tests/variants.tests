@@ -1,4 +1,4 @@
-import terrain { Rule, RuleSet, TileMap }
+import terrain { Origin, Rule, RuleSet, TileMap }
 
 fn meadow(tiles: [u32], width: Int, height: Int, seed: u64) -> TileMap {
   rules = RuleSet(["grass"], [Rule { name: "meadow", pattern: "grass", tiles: copy tiles }])
@@ -10,6 +10,13 @@ fn tiles_in_row(map: TileMap, y: Int) -> List<u32> { map.row(y).filter_map(choic
 // These were worked out separately, in Python.
 test "a saved map keeps its look in later versions" {
   expect tiles_in_row(meadow([0, 1, 2, 3, 4], 12, 3, 7), 2) == [1, 0, 4, 4, 0, 1, 4, 2, 1, 2, 4, 3]
+}
+
+test "the look moves with the origin" {
+  rules = RuleSet(["grass"], [Rule { name: "meadow", pattern: "grass", tiles: [0, 1, 2, 3, 4] }])
+  map = TileMap(rules, 15, 4, List.filled(60, u8(0)), seed: 7, origin: Origin { x: 3, y: 1 })
+  expect map.origin() == Origin { x: 3, y: 1 }
+  expect tiles_in_row(map, 3)[3..] == [1, 0, 4, 4, 0, 1, 4, 2, 1, 2, 4, 3]
 }
 
 test "a tile that's listed three times is three times as common" {

@@ -53,7 +53,8 @@ proof fn numbers_tell_tiles_apart(a: TileMap, b: TileMap, x: Int, y: Int) {
 proof fn same_cells_same_tile(a: TileMap, b: TileMap, x: Int, y: Int) {
   spec frame = a.frame()
 
-  require b.frame() == frame, identical(a.rules(), b.rules()), a.seed() == b.seed(), frame.has(x, y)
+  require b.frame() == frame, identical(a.rules(), b.rules()), frame.has(x, y)
+  require a.seed() == b.seed(), a.origin() == b.origin()
   require every v in 0..frame.height {
     every u in 0..frame.width { a.planes.seen(u, v) == b.planes.seen(u, v) }
   }
