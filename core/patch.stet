@@ -128,6 +128,21 @@ pub fn Patch.terrain_at(self, x: Int, y: Int) -> Terrain {
   piece.terrain
 }
 
+// Returns the terrains of one padded row, as it was in the patch's picture.
+pub inline fn Patch.line(self, r: Size) -> [Terrain; 64] {
+  require r < padded_height
+
+  var line = [u8(0); 64]
+  for piece in @pieces {
+    word = piece.rows[r]
+    for k in 0..64 {
+      line[k] = if (word >> k) & 1 != 0 { piece.terrain } else { line[k] }
+    }
+  }
+
+  line
+}
+
 // Returns the cells that have any of these terrains, in n of the padded rows from `top`.
 pub inline fn Patch.cells_of<n>(self, terrains: TerrainSet, top: Size) -> [u64; n] {
   require top + n <= padded_height

@@ -278,6 +278,21 @@ pub fn Planes.terrain_at(self, x: Side, y: Side) -> Terrain {
   @patch_at(place).terrain_at(x - place.left(), y - place.top())
 }
 
+// Does the same as `terrain_at` for a run of one row's cells, from `left` on.
+pub simd fn Planes.read_run(self, left: Side, y: Side, edit run: [Terrain]) {
+  require left + run.size <= @frame.width, y < @frame.height
+
+  var done = 0
+  while done < run.size {
+    place = Place { column: (left + done) / patch.width, band: y / patch.height }
+    skipped = left + done - place.left()
+    count = min(patch.width - skipped, run.size - done)
+    line = @patch_at(place).line(y - place.top() + margin)
+    run[done..done + count].copy_from(line[margin + skipped..margin + skipped + count])
+    done += count
+  }
+}
+
 // Returns the cells of a patch that have one of these terrains at an offset, which can be any size.
 pub simd fn Planes.look_far(self, place: Place, offset: Offset, terrains: TerrainSet) -> Cells {
   claim if @is_sound() and @frame.has(0, 0) {

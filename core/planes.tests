@@ -26,6 +26,22 @@ fn seen_at(frame: Frame, cells: [Terrain], x: Int, y: Int) -> Terrain {
   cells[y.clamp(0, frame.height - 1) * frame.width + x.clamp(0, frame.width - 1)]
 }
 
+test "a run of cells is read back, wherever it starts and ends among the patches" {
+  var rng = random.new(1)
+  cells = List.filled_by(130 * 17, _ => u8(rng.below(256)))
+  planes = Planes(Frame { width: 130, height: 17, outside: :terrain(7) }, cells, 256)
+  ends = [0, 1, 59, 60, 61, 119, 120, 121, 130]
+  for y in [0, 15, 16] {
+    for i, from in ends {
+      for to in ends[i..] {
+        var run = List.filled(to - from, u8(0))
+        planes.read_run(from, y, edit run)
+        expect run == cells[y * 130 + from..y * 130 + to]
+      }
+    }
+  }
+}
+
 test "a patch can look any distance, on the map or beyond it" (seed: u64) {
   var rng = random.new(seed)
   (width, height) = ([1, 60, 61, 130][rng.below(4)], [1, 16, 17, 35][rng.below(4)])
