@@ -21,6 +21,7 @@ import ./core/orientation
 import ./core/palette
 import ./core/pattern
 import ./core/planes
+import ./core/resize
 import ./core/rules
 import ./core/survey as surveying
 import ./core/terrain_set
@@ -81,3 +82,4 @@ pub type BadBorder = borders.BadBorder
 pub type RuleProblem = rules.RuleProblem
 pub type PatternError = pattern.PatternError
 pub type MapError = tile_map.MapError
+pub type ResizeError = resize.ResizeError

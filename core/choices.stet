@@ -119,6 +119,12 @@ pub fn Choices.new(rules: RuleSet, seed: u64, origin: Origin) -> Choices {
   }
 }
 
+// Moves the origin along with a map's cells, so that they keep their variants. It may wrap around,
+// since the hash does too.
+pub fn Choices.move_origin(edit self, right: Int, down: Int) {
+  @origin = Origin { x: @origin.x +% right, y: @origin.y +% down }
+}
+
 pub fn Choices.variants(self, winner: Winner) -> Variants { @by_winner[winner] }
 
 // Returns the number of a cell's choice, which is its position in `all`.

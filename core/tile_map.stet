@@ -1,6 +1,7 @@
 // A painted map, and the tiles that its rules choose.
 //
-// Every tile is chosen when the map is loaded, and a stroke chooses again for the cells near it.
+// Every tile is chosen when the map is loaded or resized, and a stroke chooses again for the cells
+// near it.
 
 part proofs/tile_map
 
@@ -11,6 +12,7 @@ import ./legend { Legend }
 import ./matcher { Matcher, Workspace }
 import ./neighborhood
 import ./planes { Frame, Outside, Planes, Side, Spot }
+import ./resize as resizing { Amounts, ResizeError }
 import ./rules { RuleSet }
 import ./stroke as strokes { looks_the_same, painted }
 import ./terrain_set { Terrain }
@@ -246,6 +248,30 @@ pub fn TileMap.paint(edit self, stroke: [Dab]) -> List<Change> fails MapError {
   }
 
   changes
+}
+
+// Adds columns or rows of `fill` on each side, or cuts them off where an amount is negative. The
+// cell at (x, y) moves to (x + left, y + top), and so does the origin.
+pub fn TileMap.resize(
+  edit self,
+  fill: Terrain,
+  left: Int = 0,
+  top: Int = 0,
+  right: Int = 0,
+  bottom: Int = 0,
+) fails ResizeError {
+  count = @planes.terrain_count
+  if fill >= count { fail :unknown_terrain(fill) }
+  amounts = Amounts { left, top, right, bottom }
+  frame = resizing.new_frame(@planes.frame, amounts)
+
+  @planes = Planes(frame, resizing.new_cells(@planes, amounts, frame, fill), count) catch _ {
+    panic("the rules have the old cells' terrains, and the fill")
+  }
+
+  @choices.move_origin(left, top)
+  layout = Layout(frame, @choices)
+  @layer = Layer(Tiler { planes: @planes, matcher: @matcher, choices: @choices, layout })
 }
 
 // Rule 1. Each cell gets the highest-priority rule that matches it, turned the way that it matched,

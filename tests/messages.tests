@@ -31,3 +31,18 @@ test "a refusal names a fallback that comes too early" {
 
   expect false
 }
+
+fn resize_refusal(fill: u8, left: Int, top: Int) -> Text {
+  var map = TileMap(RuleSet(["a"], []), 1, 1, [0])
+  map.resize(fill, left, top) catch e { return "{e}" }
+  "accepted"
+}
+
+test "a resize's refusal says what's wrong" {
+  expect resize_refusal(0, -1, -1) == "accepted"
+  expect resize_refusal(4, 0, 0) == "the rules have no terrain number 4"
+  expect resize_refusal(0, -2, 0) == "the new width would be negative"
+  expect resize_refusal(0, 0, -2) == "the new height would be negative"
+  expect resize_refusal(0, 1 << 31, 0) == "the new width would be 2^31 cells or more"
+  expect resize_refusal(0, 0, 1 << 31) == "the new height would be 2^31 cells or more"
+}

@@ -1,0 +1,81 @@
+// Works out a resized map's frame and cells.
+
+import ./planes { Frame, Planes, Side, patches_per_job }
+import ./patch
+import ./terrain_set { Terrain }
+
+// The columns or rows to add on each side. A negative amount cuts them off.
+pub data Amounts { left: Int, top: Int, right: Int, bottom: Int }
+
+pub type ResizeError =
+  | unknown_terrain(Terrain)
+  | negative_width
+  | too_wide
+  | negative_height
+  | too_tall
+
+pub ResizeError is Shown {
+  fn text(self) -> Text {
+    match self {
+      :unknown_terrain(terrain) => "the rules have no terrain number {terrain}"
+      :negative_width => "the new width would be negative"
+      :too_wide => "the new width would be 2^31 cells or more"
+      :negative_height => "the new height would be negative"
+      :too_tall => "the new height would be 2^31 cells or more"
+    }
+  }
+}
+
+pub fn new_frame(frame: Frame, amounts: Amounts) -> Frame fails ResizeError {
+  width = i128(frame.width) + amounts.left + amounts.right
+  height = i128(frame.height) + amounts.top + amounts.bottom
+  if width < 0 { fail :negative_width }
+  if width >= 1 << 31 { fail :too_wide }
+  if height < 0 { fail :negative_height }
+  if height >= 1 << 31 { fail :too_tall }
+  Frame { ..frame, width: Int(width), height: Int(height) }
+}
+
+// Returns a terrain for each cell of the new frame, row by row.
+pub fn new_cells(planes: Planes, amounts: Amounts, frame: Frame, fill: Terrain) -> List<Terrain> {
+  var cells = List.filled(frame.width * frame.height, u8(0))
+  if cells.is_empty() { return cells }
+
+  rows_per_job = patches_per_job.ceil_div(frame.columns()) * patch.height
+  cells.parallel_chunks(rows_per_job * frame.width, (start, edit job) => {
+    for r in 0..job.size / frame.width {
+      write_row(
+        planes,
+        amounts,
+        frame,
+        fill,
+        start / frame.width + r,
+        edit job.chunk(r, frame.width),
+      )
+    }
+  })
+
+  cells
+}
+
+fn write_row(
+  planes: Planes,
+  amounts: Amounts,
+  frame: Frame,
+  fill: Terrain,
+  y: Side,
+  edit row: [Terrain],
+) {
+  row.fill(fill)
+  (from, to) = kept(frame.width, amounts.left, amounts.right)
+  (first_row, end_row) = kept(frame.height, amounts.top, amounts.bottom)
+  if from < to and first_row <= y < end_row {
+    planes.read_run(from - amounts.left, y - amounts.top, edit row[from..to])
+  }
+}
+
+// Returns where the kept cells start and end along a new side. They're all but those that are
+// added.
+fn kept(side: Side, before: Int, after: Int) -> (Int, Int) {
+  (max(before, 0), side - max(after, 0))
+}
