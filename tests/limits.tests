@@ -117,6 +117,24 @@ test "an unknown terrain is refused, whichever job reads it" {
   expect TileMap(numbered_terrains(2, []), cells.size, 1, cells) fails :unknown_terrain(2)
 }
 
+// A resize's cells are worked out 64 bands at a time, in a map that's one patch wide.
+test "a resize is exact on either side of being shared out" {
+  (top, height) = (each(-1, 5), each(1023, 1024, 1025, 2049))
+  var rng = random.new(1)
+  cells = List.filled_by(3 * 2000, _ => u8(rng.below(3)))
+  var map = TileMap(numbered_terrains(4, []), 3, 2000, cells)
+  map.resize(3, -1, top, 1, height - 2000 - top)
+  expect List.filled_by(3 * height, at => map.terrain_at(at % 3, at / 3))
+    == model.resized(
+      PlainMap { width: 3, height: 2000, cells, outside: :nearest },
+      3,
+      -1,
+      top,
+      1,
+      height - 2000 - top,
+    )?.cells
+}
+
 // The two patches below spell out each cell's column and row, and the rules look that far.
 test "each of a patch's 960 cells can have its own winner, with one terrain in the middle" {
   set_time_limit(120s)

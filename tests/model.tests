@@ -33,6 +33,28 @@ pub fn terrain_at(map: PlainMap, x: Int, y: Int) -> Terrain {
   map.cells[y.clamp(0, map.height - 1) * map.width + x.clamp(0, map.width - 1)]
 }
 
+// Fills a map of the new size, and moves each old cell onto it. It's none if there's no such size.
+pub fn resized(
+  map: PlainMap,
+  fill: Terrain,
+  left: Int,
+  top: Int,
+  right: Int,
+  bottom: Int,
+) -> PlainMap? {
+  (width, height) = (map.width + left + right, map.height + top + bottom)
+  if width < 0 or height < 0 { return none }
+
+  var cells = List.filled(width * height, fill)
+  for at, terrain in map.cells {
+    (x, y) = (at % map.width + left, at / map.width + top)
+    if 0 <= x < width and 0 <= y < height { cells[y * width + x] = terrain }
+  }
+
+  origin = Origin { x: map.origin.x + left, y: map.origin.y + top }
+  PlainMap { width, height, cells, outside: map.outside, origin }
+}
+
 pub fn may_touch(borders: PlainBorders, a: Terrain, b: Terrain) -> Bool {
   list = borders else return true
   a == b or list.has((a, b)) or list.has((b, a))

@@ -1,7 +1,7 @@
-// What borders, fallbacks and the survey have to keep true while a map is painted.
+// What borders, fallbacks and the survey have to keep true while a map is painted and resized.
 
 import random
-import terrain { Dab, Symmetry, TileMap, audit, survey }
+import terrain { Choice, Dab, Symmetry, TileMap, audit, survey }
 import ./model { PlainMap, PlainRule }
 
 fn load(set: terrain.RuleSet, plain: PlainMap) -> TileMap {
@@ -24,6 +24,15 @@ fn random_stroke(edit rng: random.Rng, terrain_count: Int, edit plain: PlainMap)
   }
 
   stroke
+}
+
+// An amount for one side of a map, which is often near a patch's size, and may cut off everything.
+fn random_amount(edit rng: random.Rng, patch_size: Int) -> Int {
+  [0, 0, 1, 2, 3, patch_size - 1, patch_size, patch_size + 1][rng.below(8)] * [1, -1][rng.below(2)]
+}
+
+fn all_tiles(map: TileMap) -> List<Choice?> {
+  List.filled_by(map.height(), y => map.row(y)).flat_map(row => row)
 }
 
 fn random_rules(edit rng: random.Rng, terrain_count: Int) -> List<PlainRule> {
@@ -109,4 +118,69 @@ test "once every gap is pasted in, a map with no stray cell has no bare cell" (s
   }
 
   expect "{survey(load(set, plain))}" == "0 bare cells, 0 stray cells"
+}
+
+test "resizes and strokes in any order give the plain version's cells, tiles and changes" (
+  seed: u64,
+) {
+  set_time_limit(120s)
+  var rng = random.new(seed)
+  count = rng.between(2, 4)
+  rules = List.filled_by(rng.below(4), _ => model.random_rule(edit rng, count, rng.between(1, 3)))
+  set = model.rule_set(rules, count, model.random_borders(edit rng, count))
+  var plain = model.random_map(edit rng, count)
+  var map = TileMap(set, plain.width, plain.height, plain.cells, plain.outside, seed)
+  for _ in 0..3 {
+    fill = u8(rng.below(count))
+    (left, right) = (random_amount(edit rng, 60), random_amount(edit rng, 60))
+    (top, bottom) = (random_amount(edit rng, 16), random_amount(edit rng, 4))
+    if model.resized(plain, fill, left, top, right, bottom) is some(next) {
+      map.resize(fill, left, top, right, bottom)
+      plain = next
+    } else {
+      expect map.resize(fill, left, top, right, bottom) fails :negative_width | :negative_height
+    }
+
+    expect map.width() == plain.width and map.height() == plain.height
+    expect map.origin() == plain.origin
+    for at, cell in plain.cells {
+      expect map.terrain_at(at % plain.width, at / plain.width) == cell
+    }
+
+    var tiles = all_tiles(map)
+    for change in map.paint(random_stroke(edit rng, count, edit plain)) {
+      expect tiles[change.y * plain.width + change.x] != change.choice
+      tiles[change.y * plain.width + change.x] = change.choice
+    }
+
+    expect tiles == all_tiles(map)
+  }
+
+  expect all_tiles(map) == model.choices(rules, plain, seed)
+  expect survey(map) == survey(load(set, plain))
+}
+
+test "a resize changes no tile whose neighborhood it leaves alone" (seed: u64) {
+  set_time_limit(120s)
+  var rng = random.new(seed)
+  anything = PlainRule { grid: [[[0, 1]]], priority: -2, symmetry: :fixed, tiles: [1, 2, 3, 4, 5] }
+  rules = List.filled_by(3, _ => model.random_rule(edit rng, 2, 1)) + [anything]
+  plain = model.random_map(edit rng, 2)
+  var map =
+    TileMap(model.rule_set(rules, 2), plain.width, plain.height, plain.cells, plain.outside, seed)
+  before = all_tiles(map)
+
+  (left, top) = (random_amount(edit rng, 60), rng.between(-2, 17))
+  (right, bottom) = (rng.below(3) - min(left, 0), rng.below(3) - min(top, 0))
+  grown = model.resized(plain, 1, left, top, right, bottom) else panic("neither side got shorter")
+  map.resize(1, left, top, right, bottom)
+  after = all_tiles(map)
+  for at, tile in before {
+    cell = terrain.Cell { x: at % plain.width, y: at / plain.width }
+    if cell.x + left < 0 or cell.y + top < 0 { continue }
+    moved = terrain.Cell { x: cell.x + left, y: cell.y + top }
+    if model.neighborhood(plain, cell) == model.neighborhood(grown, moved) {
+      expect after[moved.y * grown.width + moved.x] == tile
+    }
+  }
 }
