@@ -122,6 +122,17 @@ pub fn Choices.new(rules: RuleSet, seed: u64, origin: Origin) -> Choices {
 // Moves the origin along with a map's cells, so that they keep their variants. It may wrap around,
 // since the hash does too.
 pub fn Choices.move_origin(edit self, right: Int, down: Int) {
+  claim identical(@rules, old @rules) and @seed == old @seed
+  claim @all == old @all and @by_winner == old @by_winner
+  claim every x: Int {
+    every y: Int {
+      every count: Int {
+        variant_at(@seed, @origin, x + right, y + down, count)
+          == variant_at(@seed, old @origin, x, y, count)
+      }
+    }
+  }
+
   @origin = Origin { x: @origin.x +% right, y: @origin.y +% down }
 }
 

@@ -131,9 +131,14 @@ pub fn Patch.terrain_at(self, x: Int, y: Int) -> Terrain {
 // Returns the terrains of one padded row, as it was in the patch's picture.
 pub inline fn Patch.line(self, r: Size) -> [Terrain; 64] {
   require r < padded_height
+  claim every k in 0..64 { result[k] == @shown(r, k) }
 
   var line = [u8(0); 64]
-  for piece in @pieces {
+  for i, piece in @pieces {
+    invariant every k in 0..64 {
+      line[k] == if any j in 0..i { @pieces[j].has(r, k) } { @shown(r, k) } else { 0 }
+    }
+
     word = piece.rows[r]
     for k in 0..64 {
       line[k] = if (word >> k) & 1 != 0 { piece.terrain } else { line[k] }

@@ -281,9 +281,12 @@ pub fn Planes.terrain_at(self, x: Side, y: Side) -> Terrain {
 // Does the same as `terrain_at` for a run of one row's cells, from `left` on.
 pub simd fn Planes.read_run(self, left: Side, y: Side, edit run: [Terrain]) {
   require left + run.size <= @frame.width, y < @frame.height
+  claim every i in 0..run.size { run[i] == @seen(left + i, y) }
 
   var done = 0
   while done < run.size {
+    invariant 0 <= done <= run.size and every i in 0..done { run[i] == @seen(left + i, y) }
+
     place = Place { column: (left + done) / patch.width, band: y / patch.height }
     skipped = left + done - place.left()
     count = min(patch.width - skipped, run.size - done)

@@ -1,7 +1,6 @@
 // Works out a resized map's frame and cells.
 
-import ./planes { Frame, Planes, Side, patches_per_job }
-import ./patch
+import ./planes { Frame, Planes, Side }
 import ./terrain_set { Terrain }
 
 // The columns or rows to add on each side. A negative amount cuts them off.
@@ -26,6 +25,22 @@ pub ResizeError is Shown {
   }
 }
 
+// What a cell of the resized map gets.
+pub spec fn new_terrain(
+  planes: Planes,
+  amounts: Amounts,
+  fill: Terrain,
+  x: Int,
+  y: Int,
+) -> Terrain {
+  (u, v) = (x - amounts.left, y - amounts.top)
+  if planes.frame.has(u, v) { planes.seen(u, v) } else { fill }
+}
+
+spec fn Amounts.lead_to(self, before: Frame, after: Frame) -> Bool {
+  after.width == before.width + @left + @right and after.height == before.height + @top + @bottom
+}
+
 pub fn new_frame(frame: Frame, amounts: Amounts) -> Frame fails ResizeError {
   width = i128(frame.width) + amounts.left + amounts.right
   height = i128(frame.height) + amounts.top + amounts.bottom
@@ -38,21 +53,23 @@ pub fn new_frame(frame: Frame, amounts: Amounts) -> Frame fails ResizeError {
 
 // Returns a terrain for each cell of the new frame, row by row.
 pub fn new_cells(planes: Planes, amounts: Amounts, frame: Frame, fill: Terrain) -> List<Terrain> {
+  proved require amounts.lead_to(planes.frame, frame)
+  claim result.size == frame.width * frame.height
+  claim every y in 0..frame.height {
+    every x in 0..frame.width {
+      result[y * frame.width + x] == new_terrain(planes, amounts, fill, x, y)
+    }
+  }
+
   var cells = List.filled(frame.width * frame.height, u8(0))
   if cells.is_empty() { return cells }
 
-  rows_per_job = patches_per_job.ceil_div(frame.columns()) * patch.height
-  cells.parallel_chunks(rows_per_job * frame.width, (start, edit job) => {
-    for r in 0..job.size / frame.width {
-      write_row(
-        planes,
-        amounts,
-        frame,
-        fill,
-        start / frame.width + r,
-        edit job.chunk(r, frame.width),
-      )
+  cells.parallel_chunks(frame.width, (start, edit row) => {
+    invariant every at in 0..min(start, cells.size) {
+      cells[at] == new_terrain(planes, amounts, fill, at % frame.width, at / frame.width)
     }
+
+    write_row(planes, amounts, frame, fill, start / frame.width, edit row)
   })
 
   cells
@@ -66,6 +83,11 @@ fn write_row(
   y: Side,
   edit row: [Terrain],
 ) {
+  proved require amounts.lead_to(planes.frame, frame)
+    and row.size == frame.width
+    and y < frame.height
+  claim every x in 0..row.size { row[x] == new_terrain(planes, amounts, fill, x, y) }
+
   row.fill(fill)
   (from, to) = kept(frame.width, amounts.left, amounts.right)
   (first_row, end_row) = kept(frame.height, amounts.top, amounts.bottom)

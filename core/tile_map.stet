@@ -59,6 +59,15 @@ internal spec fn TileMap.is_stray(self, x: Int, y: Int) -> Bool {
   }
 }
 
+// Says whether patterns see the same from two spots, as far as `reach`.
+spec fn look_alike(a: Spot, b: Spot, reach: Int) -> Bool {
+  every down in -reach..=reach {
+    every across in -reach..=reach {
+      a.planes.seen(a.x + across, a.y + down) == b.planes.seen(b.x + across, b.y + down)
+    }
+  }
+}
+
 pub type MapError = wrong_cell_count(Int) | unknown_terrain(Terrain)
 
 pub MapError is Shown {
@@ -260,6 +269,47 @@ pub fn TileMap.resize(
   right: Int = 0,
   bottom: Int = 0,
 ) fails ResizeError {
+  spec before = old self
+  spec width = before.width() + left + right
+  spec height = before.height() + top + bottom
+
+  claim succeeds
+    == (fill < before.rules().palette.count() and 0 <= width < 1 << 31 and 0 <= height < 1 << 31)
+  claim if fails { identical(self, old self) }
+  claim identical(@rules(), before.rules())
+    and @seed() == before.seed()
+    and @frame().outside == before.frame().outside
+  claim if succeeds { @width() == width and @height() == height }
+
+  // Each kept cell keeps its terrain, and every other cell has the fill.
+  claim if succeeds {
+    every y in 0..height {
+      every x in 0..width {
+        @spot(x, y).terrain()
+          == if before.frame().has(x - left, y - top) {
+            before.spot(x - left, y - top).terrain()
+          } else {
+            fill
+          }
+      }
+    }
+  }
+
+  // A kept cell keeps its tile, and so its variant, unless something changes as far as the rules
+  // look.
+  claim if succeeds {
+    every y in 0..before.height() {
+      every x in 0..before.width() {
+        if @frame().has(x + left, y + top)
+            and look_alike(before.spot(x, y), @spot(x + left, y + top), @rules().reach) {
+          @tile(x + left, y + top) == before.tile(x, y)
+        }
+      }
+    }
+  } by {
+    moved_cell_keeps_its_tile(before, self, x, y, x + left, y + top)
+  }
+
   count = @planes.terrain_count
   if fill >= count { fail :unknown_terrain(fill) }
   amounts = Amounts { left, top, right, bottom }

@@ -117,7 +117,7 @@ test "an unknown terrain is refused, whichever job reads it" {
   expect TileMap(numbered_terrains(2, []), cells.size, 1, cells) fails :unknown_terrain(2)
 }
 
-// A resize's cells are worked out 64 bands at a time, in a map that's one patch wide.
+// A resized map's patches are read 64 at a time too, which is 1,024 rows of a narrow one.
 test "a resize is exact on either side of being shared out" {
   (top, height) = (each(-1, 5), each(1023, 1024, 1025, 2049))
   var rng = random.new(1)

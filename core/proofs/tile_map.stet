@@ -102,3 +102,21 @@ internal proof fn beyond_the_edge(map: TileMap, x: Int, y: Int) {
 
   planes.seen_terrain_exists(map.planes, x, y)
 }
+
+proof fn moved_cell_keeps_its_tile(a: TileMap, b: TileMap, x: Int, y: Int, u: Int, v: Int) {
+  spec set = a.rules()
+
+  require identical(set, b.rules()), a.frame().has(x, y), b.frame().has(u, v)
+  require look_alike(a.spot(x, y), b.spot(u, v), set.reach)
+  require every count: Int {
+    variant_at(b.seed(), b.origin(), u, v, count) == variant_at(a.seed(), a.origin(), x, y, count)
+  }
+
+  claim b.tile(u, v) == a.tile(x, y)
+
+  prove set.winner(a.spot(x, y)) == set.winner(b.spot(u, v))
+  number_is_winners(a, x, y)
+  number_is_winners(b, u, v)
+  choices.number_is_listed(a.choices, set.winner(a.spot(x, y)), x, y)
+  choices.number_is_listed(b.choices, set.winner(a.spot(x, y)), u, v)
+}
