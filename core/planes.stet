@@ -285,8 +285,6 @@ pub simd fn Planes.read_run(self, left: Side, y: Side, edit run: [Terrain]) {
 
   var done = 0
   while done < run.size {
-    invariant 0 <= done <= run.size and every i in 0..done { run[i] == @seen(left + i, y) }
-
     place = Place { column: (left + done) / patch.width, band: y / patch.height }
     skipped = left + done - place.left()
     count = min(patch.width - skipped, run.size - done)

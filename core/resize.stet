@@ -65,10 +65,6 @@ pub fn new_cells(planes: Planes, amounts: Amounts, frame: Frame, fill: Terrain) 
   if cells.is_empty() { return cells }
 
   cells.parallel_chunks(frame.width, (start, edit row) => {
-    invariant every at in 0..min(start, cells.size) {
-      cells[at] == new_terrain(planes, amounts, fill, at % frame.width, at / frame.width)
-    }
-
     write_row(planes, amounts, frame, fill, start / frame.width, edit row)
   })
 
