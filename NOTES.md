@@ -2,6 +2,7 @@
 
 ## Open questions
 - **Should a resize keep the variants of the cells that it moves?** The ticket renumbers the cells and doesn't mention variants, which came from a cell's numbers. Adding a column on the left would then redecorate the whole level, against the spec and rule 4. So they're kept: a map has an *origin*, which moves with its cells, and variants are counted from it. The price is that an editor has to save `map.origin()` beside the seed, and pass it when it loads the map. If it doesn't, the same rules win, but the variants differ.
+- **Should a resize be refused for its area?** The ticket limits only the sides, so it isn't. Two long sides can ask for more memory than there is, which stops the program.
 
 ## Rules that must always hold
 1. Each cell gets the highest-priority rule that matches it, with the art turned the way that the pattern matched.

@@ -45,7 +45,7 @@ A pattern is a grid of any odd width and height, whose middle is the cell that g
 
 - **`priority`:** the highest wins, and among equals, the rule that's listed first.
 - **`symmetry`:** `:fixed` (the default), `:rotate`, `:mirror_x` (left to right), `:mirror_y`, `:mirror_xy` or `:rotate_and_mirror`.
-- **`tiles`:** your own number for each decorative variant. Repeat one to make it more common. A cell's variant comes from its position and the map's seed.
+- **`tiles`:** your own number for each decorative variant. Repeat one to make it more common. A cell's variant comes from the map's seed and its position from the map's *origin*, which is (0, 0) until a resize moves it.
 - **`is_fallback`:** marks stand-in art, such as a catch-all. A fallback chooses tiles like any rule, but never fills a gap. The other rules are *ordinary*. Every fallback has to be tried after every ordinary rule, or the rule set is refused, naming the first listed fallback that isn't.
 
 A `Choice` has the `tile`, the `rule` that won (its position in your list) and an `orientation`. To draw it, mirror the art left to right if `orientation.is_mirrored`, and then turn it clockwise by `orientation.quarter_turns`.
@@ -59,14 +59,27 @@ A three-by-three neighborhood is *legal* if every two cells that touch in it may
 | Call | What it does |
 |-|-|
 | `RuleSet(names, rules)` | Checks the rules, for up to 256 terrains. `rules.terrain(name)` gives a terrain's number. |
-| `TileMap(rules, width, height, cells)` | Loads a map from a byte for each cell, row by row from the top. `seed: 7` gives other variants. Beyond the edge, patterns see the nearest cell, or with `outside: :terrain(1)`, that terrain. |
+| `TileMap(rules, width, height, cells)` | Loads a map from a byte for each cell, row by row from the top. `seed: 7` gives other variants, and `origin:` restores those of a map that was resized. Beyond the edge, patterns see the nearest cell, or with `outside: :terrain(1)`, that terrain. |
 | `map.row(y)` | Returns a row's tiles. `map.write_row(y, edit tiles)` fills a slice of yours. |
 | `map.paint(dabs)` | Paints a stroke of `Dab.cell`, `Dab.rectangle` and `Dab.disc`, and returns the cells whose choice changed, in reading order. Dabs may hang over the edge. |
+| `map.resize(fill, left: 8, bottom: -2)` | Adds columns or rows of the `fill` terrain on any side, or cuts them off. |
 | `map.terrain_at(x, y)` | Returns what's painted in a cell. |
 | `audit(rules)` | Returns the `gaps`, the `unreachable` rules with those that hide them, and the rules that were `not_audited`. It prints as a report. |
 | `survey(map)` | Returns the map's bare cells, in groups, and its stray ones. It prints as a report. |
 
-The map chooses every tile when it's loaded, and keeps them up to date as you paint. So you can read a row whenever you need it, or keep your own layer and apply each stroke's changes to it. Loading a large map and painting a large stroke use all the cores, and give the same answers on any number. Asking for a row or a cell that's off the map panics. So does a negative width, height or radius, or a slice for `write_row` that isn't the map's width.
+The map chooses every tile when it's loaded or resized, and keeps them up to date as you paint. So you can read a row whenever you need it, or keep your own layer and apply each stroke's changes to it. Loading or resizing a large map and painting a large stroke use all the cores, and give the same answers on any number. Asking for a row or a cell that's off the map panics. So does a negative width, height or radius, or a slice for `write_row` that isn't the map's width.
+
+## Resizing
+`map.resize(fill, left, top, right, bottom)` takes an amount for each side, which is 0 unless you say. A positive one adds that many columns or rows, and a negative one cuts them off for good. The cell at (x, y) moves to (x + left, y + top) if that's on the new map, and every other cell gets `fill`. The map keeps its rules, its seed and its `outside`, which applies at the new edge. No changes are listed, so read the rows again.
+
+It fails with a `ResizeError`, and leaves the map as it was, if the rules don't have `fill`, or if the new width or height would be negative, or 2^31 or more. Either may be 0. There's no limit on the area, so a map that doesn't fit in memory stops the program.
+
+The origin moves with the cells, so they keep their variants. **Save `map.origin()` with a level's seed,** and pass it when you load the level. Without it, a map that was resized at the left or the top loads with the same rules winning, but with other variants.
+```stet
+map.resize(water, left: 8, top: 2)
+saved = map.origin()  // Origin { x: 8, y: 2 }
+reloaded = TileMap(rules, map.width(), map.height(), cells, seed: 7, origin: saved)
+```
 
 ## The audit
 This is the demo's draft. Each gap is a pattern that can be pasted into a new rule.
@@ -125,18 +138,22 @@ Patterns that are larger than five by five are several times slower to match. A 
 
 Auditing those rule sets takes from under 1 ms to 15 ms, and 14,000 rules for 32 terrains take 0.1 seconds. A thousand rules for one middle terrain can take a second or two, and there's no limit that holds for all rules. Listing 10,000 gaps for one terrain takes up to half a second, and 100,000 take 20 seconds. Borders add work where the rules rely on them. With a terrain that may touch all the others, generated rules for 64 terrains took a few tenths of a second at most. For 256, they took up to 4 seconds, and one set took 18.
 
+A resize takes up to about one and a half times as long as loading a map of the new size (bench/resize.stet), and a millisecond or two more to free a large old one. While it runs, it needs up to twice the map's memory.
+
 A survey reads every cell on one core, and takes about a quarter of a second (bench/survey.stet). If every cell is bare, it takes 1 to 2 seconds. It keeps a tally for every group, whatever the limit, so noise of 256 terrains with no rules takes 8 seconds and about 2 GB.
 
 A map takes 2 bytes for each cell's tile, or 4 if the rules have over 65,535 tiles, counting each orientation. Each patch of 60 by 16 cells also takes 168 bytes for each terrain that's in it. That makes about 46 MB for the day's map. A stroke's result takes 32 bytes for each change, and the whole day peaks at about 118 MB.
 
 ## What's proved, and what's tested
-**Proved,** for any rules, map and strokes, of the tuned code that ships:
+**Proved,** for any rules, map, strokes and resizes, of the tuned code that ships:
 - Each cell gets the highest-priority rule that matches it, in the first orientation that does. It gets no tile only if no rule matches.
-- However a map has been painted, loading its cells afresh gives the same tiles.
+- However a map has been painted or resized, loading its cells afresh with its seed and origin gives the same tiles.
 - A stroke gives each cell the terrain of the last dab whose shape has it, and paints no other cell. That covers stamped discs, large discs, rectangles and the map's edge.
 - A stroke returns each cell whose choice changed, once, in reading order and with its new choice, and no other cell.
-- A cell keeps its tile unless a terrain changes within the distance that the furthest rule looks. Its variant depends only on the seed, its position and the number of the rule's tiles, and the 16-bit shortcut picks the same one as a whole roll.
+- A cell keeps its tile unless a terrain changes within the distance that the furthest rule looks. Its variant depends only on the seed, its position from the origin and the number of the rule's tiles, and the 16-bit shortcut picks the same one as a whole roll.
 - A stroke is refused exactly when it has a terrain that the rules don't, and then the map is left as it was. A map is refused exactly when it has the wrong number of cells or an unknown terrain.
+- A resize gives the map its new size, and keeps its rules, its seed and its `outside`. Each kept cell keeps its terrain, and every other cell has the fill. A kept cell keeps its tile, variant and all, unless patterns now see something else within the distance that the furthest rule looks.
+- A resize is refused exactly when the rules don't have the fill, or a new side would be negative or too long, and then the map is left as it was.
 - In a rule set that's accepted, every fallback is tried after every ordinary rule, and two terrains may touch exactly when the borders allow it.
 - No ordinary three-by-three rule matches anything that a listed gap stands for. Each legal neighborhood that none matches is in what a listed gap stands for, or else `has_more_gaps` is set, and it's only set then.
 - Each gap's example is legal, and isn't in what an earlier gap stands for. A gap carries the audit's symmetry if no ordinary three-by-three rule matches anything in those orientations of it, and otherwise it's fixed.
@@ -150,12 +167,13 @@ The claims to read are in core/tile_map.stet, core/audit.stet, core/survey.stet 
 **Where the proofs stop.** These are only tested:
 - **Reading a pattern's text.** The proofs start from what the parser returns, and don't say which names and rules `RuleSet` accepts, or which number each name gets.
 - **Writing a gap, a group's pattern or a report as text.** The proofs end at the terrains that each of a gap's cells accepts, and at a group's neighborhood.
-- **Comparing two runs:** that a painted map's survey equals that of the map loaded afresh, and that borders and fallback marks change no tile, no stroke's changes and no verdict on a rule. What's proved above holds of each run, but no claim compares them.
+- **Comparing two runs:** that a painted or resized map's survey equals that of the map loaded afresh, and that borders and fallback marks change no tile, no stroke's changes and no verdict on a rule. What's proved above holds of each run, but no claim compares them.
 - **The rest of the audit's report:** which rules are in `hidden_by`, the names, that a gap is as wide as it can be, and that the list only stops at `max_gaps_per_terrain`.
 - **The variants' hash:** that it's the first version's, and spreads them evenly.
+- **The origin's numbers:** that a resize adds just `left` and `top` to them.
 - **What a refusal says,** such as which terrain or rule was at fault.
 - **That a call returns.** The proofs are about calls that do, so they rule out a wrong answer, but not a panic or an endless loop. tests/limits.tests tries both sides of the limits where the code changes its way of working, and tests/audit_work.tests checks that the audit is quick for common kinds of tile set.
 
-The tests also compare tiles, strokes and surveys with a plain version that looks at one cell at a time, and the audit with trying every neighborhood of two or three terrains. test/editor.stet checks that a built program, with its vectors and threads, returns the same tiles for one long session as the first version of this package did.
+The tests also compare tiles, strokes, resizes and surveys with a plain version that looks at one cell at a time, and the audit with trying every neighborhood of two or three terrains. test/editor.stet checks that a built program, with its vectors and threads, returns the same tiles for one long session as the first version of this package did.
 
 **Checked at run time:** that a stroke's changes exactly fill the list that was counted out for them, which the proof of that list relies on, and any index or arithmetic that isn't proved safe. Each would panic if it failed.
