@@ -115,4 +115,12 @@ proof fn moved_cell_keeps_its_tile(a: TileMap, b: TileMap, x: Int, y: Int, u: In
   claim b.tile(u, v) == a.tile(x, y)
 
   prove set.winner(a.spot(x, y)) == set.winner(b.spot(u, v))
+
+  // Each map keeps the number of that winner's variant,
+  number_is_winners(a, x, y)
+  number_is_winners(b, u, v)
+
+  // and lists the same choice under it.
+  choices.number_is_listed(a.choices, set.winner(a.spot(x, y)), x, y)
+  choices.number_is_listed(b.choices, set.winner(a.spot(x, y)), u, v)
 }
