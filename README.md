@@ -145,34 +145,50 @@ A survey reads every cell on one core, and takes about a quarter of a second (be
 A map takes 2 bytes for each cell's tile, or 4 if the rules have over 65,535 tiles, counting each orientation. Each patch of 60 by 16 cells also takes 168 bytes for each terrain that's in it. That makes about 46 MB for the day's map. A stroke's result takes 32 bytes for each change, and the whole day peaks at about 118 MB.
 
 ## What's proved, and what's tested
-**Proved,** for any rules, map, strokes and resizes, of the tuned code that ships:
-- Each cell gets the highest-priority rule that matches it, in the first orientation that does. It gets no tile only if no rule matches.
-- However a map has been painted or resized, loading its cells afresh with its seed and origin gives the same tiles.
-- A stroke gives each cell the terrain of the last dab whose shape has it, and paints no other cell. That covers stamped discs, large discs, rectangles and the map's edge.
-- A stroke returns each cell whose choice changed, once, in reading order and with its new choice, and no other cell.
-- A cell keeps its tile unless a terrain changes within the distance that the furthest rule looks. Its variant depends only on the seed, its position from the origin and the number of the rule's tiles, and the 16-bit shortcut picks the same one as a whole roll.
-- A stroke is refused exactly when it has a terrain that the rules don't, and then the map is left as it was. A map is refused exactly when it has the wrong number of cells or an unknown terrain.
-- A resize gives the map its new size, and keeps its rules, its seed and its `outside`. Each kept cell keeps its terrain, and every other cell has the fill. A kept cell keeps its tile, variant and all, unless patterns now see something else within the distance that the furthest rule looks.
-- A resize is refused exactly when the rules don't have the fill, or a new side would be negative or too long, and then the map is left as it was.
-- In a rule set that's accepted, every fallback is tried after every ordinary rule, and two terrains may touch exactly when the borders allow it.
-- No ordinary three-by-three rule matches anything that a listed gap stands for. Each legal neighborhood that none matches is in what a listed gap stands for, or else `has_more_gaps` is set, and it's only set then.
-- Each gap's example is legal, and isn't in what an earlier gap stands for. A gap carries the audit's symmetry if no ordinary three-by-three rule matches anything in those orientations of it, and otherwise it's fixed.
-- The audit calls a rule unreachable exactly when it fits in three by three, and there's no neighborhood where it's the first such rule to match. It names exactly the larger rules as not audited.
-- So on any map, no cell gets a rule that the audit calls unreachable, and if it lists no gaps and `has_more_gaps` isn't set, no cell with a legal neighborhood is bare, and a map with no stray cell has no bare cell.
-- A survey counts exactly the bare cells and the stray ones, and lists the first stray ones in reading order. Each bare cell is in exactly one group, with all those whose neighborhoods the symmetry turns its own into. The groups that are listed are the largest, in order, each with its count, its first cell and whether it's legal. Each list stops at the limit, and says that there's more exactly when there is.
-- Inside, each cell of a patch is in exactly one piece, and a patch's margin repeats the cells around it, after loading and after each stroke.
+These are **proved** of the code that ships, for any rules, map, strokes and resizes.
 
-The claims to read are in core/tile_map.stet, core/audit.stet, core/survey.stet and core/rules.stet, and `stet prove --list-claims` lists them.
+**Tiles**
+- Each cell gets the highest-priority rule that matches it, in the first orientation that does. It gets no tile only if no rule matches.
+- Which of a rule's variants a cell gets depends only on the seed, the cell's position from the origin, and how many tiles the rule has.
+- A stroke or a resize leaves a cell's tile alone, variant and all, unless a terrain changes in it or near it. Near means as far as the furthest rule looks, even beyond the map's edge.
+- However a map has been painted or resized, loading its cells afresh gives the same tiles, if you pass the same rules, `outside`, seed and origin.
+
+**Strokes and resizes**
+- A stroke gives each cell the terrain of the last dab that covers it, and paints no other cell.
+- A stroke returns each cell whose choice changed, once, in reading order and with its new choice, and no other cell.
+- A resize gives the map its new size, and keeps its rules, its seed and its `outside`. Each kept cell keeps its terrain, and every other cell has the fill.
+
+**Refusals**
+- A load, a stroke or a resize is refused if it has a terrain that the rules don't. So is a load with the wrong number of cells, and a resize to a side that's negative or too long. They're refused for nothing else.
+- A stroke or a resize that's refused leaves the map as it was.
+- In a rule set that's accepted, every fallback is tried after every ordinary rule, and two terrains may touch exactly when the borders allow it.
+
+**The audit**
+- It names every rule that's larger than three by three as not audited, and no other. The rest of this list goes by the audited rules alone.
+- Every listed gap is real: no ordinary rule matches any of it, in any orientation that it carries. It carries the audit's symmetry whenever that would still be true.
+- No gap is missed without warning. `has_more_gaps` is set exactly when some legal neighborhood that no ordinary rule matches is in no listed gap.
+- Each gap's example is legal, and isn't in an earlier gap.
+- A rule is called unreachable exactly when there's no neighborhood, legal or not, where it's the first to match. No cell of any map gets such a rule.
+- If it lists no gaps and `has_more_gaps` isn't set, no cell with a legal neighborhood is bare, and a map with no stray cell has no bare cell.
+
+**The survey**
+- It counts exactly the bare cells and the stray ones, and lists the first stray ones in reading order.
+- Two bare cells are in one group exactly when the symmetry turns one's neighborhood into the other's. The largest groups are listed, in order, each with its count, its first cell and whether it's legal.
+- Each list stops at the limit, and says that there's more exactly when there is.
+
+The claims to read are in core/tile_map.stet, core/audit.stet, core/survey.stet and core/rules.stet. `stet prove --list-claims` lists them, along with those on how a map is stored.
 
 **Where the proofs stop.** These are only tested:
-- **Reading a pattern's text.** The proofs start from what the parser returns, and don't say which names and rules `RuleSet` accepts, or which number each name gets.
-- **Writing a gap, a group's pattern or a report as text.** The proofs end at the terrains that each of a gap's cells accepts, and at a group's neighborhood.
+- **That a call returns.** The proofs rule out a wrong answer, but not a panic, running out of memory or a long wait. tests/limits.tests tries both sides of the limits where the code changes its way of working, and tests/audit_work.tests checks that the audit is quick for some common kinds of tile set.
+- **Reading patterns and names.** The proofs start from a pattern that's been read. They don't say that it means what its text does, which number each terrain's name gets, or which rule sets are accepted.
+- **Writing text:** a gap's `pattern`, a group's `pattern` and the reports. What's proved of a gap or a group is about its terrains, before they're written as text to paste.
+- **How many gaps are listed.** The proofs would allow an audit that lists none and only sets `has_more_gaps`. They don't say that the list goes up to `max_gaps_per_terrain` and stops there, or that each gap is as wide as it can be.
+- **Which rules are in `hidden_by`,** and the rules' names in an audit.
+- **Passing on your limit and symmetry,** which `audit` and `survey` in terrain.stet do in one line each.
 - **Comparing two runs:** that a painted or resized map's survey equals that of the map loaded afresh, and that borders and fallback marks change no tile, no stroke's changes and no verdict on a rule. What's proved above holds of each run, but no claim compares them.
-- **The rest of the audit's report:** which rules are in `hidden_by`, the names, that a gap is as wide as it can be, and that the list only stops at `max_gaps_per_terrain`.
-- **The variants' hash:** that it's the first version's, and spreads them evenly.
+- **That variants are spread evenly,** and are the ones that earlier versions of this package chose.
 - **The origin's numbers:** that a resize adds just `left` and `top` to them.
 - **What a refusal says,** such as which terrain or rule was at fault.
-- **That a call returns.** The proofs are about calls that do, so they rule out a wrong answer, but not a panic or an endless loop. tests/limits.tests tries both sides of the limits where the code changes its way of working, and tests/audit_work.tests checks that the audit is quick for common kinds of tile set.
 
 The tests also compare tiles, strokes, resizes and surveys with a plain version that looks at one cell at a time, and the audit with trying every neighborhood of two or three terrains. test/editor.stet checks that a built program, with its vectors and threads, returns the same tiles for one long session as the first version of this package did.
 
