@@ -26,3 +26,24 @@ All of it went through a built program that imports the package by `stet add`.
 - The audit's time, on Wang sets of up to 20,736 rules, pair sets with borders for up to 128 terrains, and 500 generated sets with borders. Apart from the bug, the slowest took 12 seconds, for 29,456 rules.
 - Maps of 2^31 - 1 by 1, 0 by 2^31 - 1 and 1 by 10 million, a stroke that changes 67 million cells, and one of 2 million dabs.
 - A resize's time. It was up to about twice a load's, and 1.5 times or less in bench/resize.stet, apart from 2 ms to cut a large map to a tiny one.
+
+## 2027-01-07, a second look
+One more bug, which is another slow audit. I saw no wrong answer. The code hasn't changed since the review above, so its bug and its questions stand.
+
+### Bug: an audit of 530 rules for 32 layered terrains takes over a minute
+- **Input.** Terrains `t0` to `t31`, where a later one draws its edge over earlier ones, so a rule's middle accepts many terrains. Every rule has `symmetry: :rotate` and the default priority, and there are no borders. List these, and call `audit(rules)`:
+  1. For each `ti` from `t1` on, the first 14 of `blob_shapes` in bench/samples.stet, with `.` as `ti`, and each `#`, the middle too, as all the earlier terrains (`t0|t1|t2` for `t3`). That's 434 rules.
+  2. Then for each `ti` from `t0` on, a plain edge, outer corner and inner corner, with `.` as `ti` and each `#` as `!ti`. They're `* . * / # # # / * # *`, `* . * / . # # / * # #` and `. # # / # # # / # # #`. That's 96 rules.
+- **Right answer.** The last three rules are unreachable and there are gaps, in a few seconds at most. The first part alone takes 0.25 seconds, the second 0.09, and both in the other order 1.9. README.md promises no limit for all rules, but says that 14,000 for 32 terrains take 0.1 seconds, and that a thousand for one middle terrain can take a second or two.
+- **What it did.** It gave that answer after 79 seconds. With 16 terrains it took 1.3 seconds, with 24 it took 14, and with 40 (666 rules) 5 minutes. With 64 (1,074 rules) and a busier machine, I stopped it after 9 minutes. A limit of 0 gaps didn't help (81 seconds).
+- **It isn't the bug above,** which needs tens of thousands of rules, most of them unreachable. Without the last three rules, none is unreachable, and it still took 61 seconds.
+- **Other ways in.** The first part for 64 terrains, and then the second from `t1` on with only `t0` in the middle (1,071 rules), took 173 seconds. The first part for 100 terrains, and then a rule for each terrain among itself and earlier ones (1,486 rules), took 106 seconds to say "no gaps".
+
+### Tried, with no other bug found
+All of it went through built programs that import the package by `stet add`.
+- The audit's time on 2,000 generated tile sets, of up to three families of edge shapes, with layers, categories, borders and missing rules. Of 1,500 with 8 to 32 terrains, the slowest took 10 seconds. Of 500 with 64 terrains, eight took over 20 seconds, and two of those led to the bug.
+- 300 audits with 5 to 256 terrains, against sets in Python. Each of 114,601 printed gaps met no rule and was as wide as it could be, and each `hidden_by` was right. Pasting a complete list of gaps back as rules left no gaps, all 271 times.
+- Sessions of strokes, resizes and copies of a map kept for undo, eight at once in tasks, in `cores.compute` and in `parallel`. They agreed with running one at a time. An audit of 256 terrains that was built to recurse deeply returned in each of those, too.
+- The package built as JavaScript and as Wasm. Both gave the native build's tiles after strokes and resizes, and finished that deep audit, though much more slowly (37 seconds in Wasm, against 2).
+- Whether variants repeat between cells at 13 offsets, between rows or between neighboring seeds. I saw no pattern.
+- Loads and strokes with 200 patterns of up to 31 by 31, and with 3,584 rules that each accept 255 terrains in the middle. The slowest was 9 seconds, to load 1,024 by 1,024 cells of noise with the latter.
