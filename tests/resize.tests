@@ -124,6 +124,15 @@ test "a refusal is for the terrain first, then the width and then the height" {
   expect map.resize(water, left: 1 << 31, top: -2) fails :too_wide
 }
 
+test "a resize to a size that's over the limit is refused, and leaves the map as it was" {
+  (right, bottom) =
+    each((1_000_000, 1_000_000), (16_381, 16_382), (-2, 4_194_302), (-2, 2_000_000_000))
+  var map = load("wgg / gwg / ggg", rules())
+  before = tiles_of(map)
+  expect map.resize(water, right: right, bottom: bottom) fails _
+  expect picture_of(map) == "wgg / gwg / ggg" and tiles_of(map) == before
+}
+
 test "a side can be as long as a loaded map's, and no longer" {
   longest = (1 << 31) - 1
   var map = load("g", rules())
