@@ -259,6 +259,11 @@ pub fn TileMap.paint(edit self, stroke: [Dab]) -> List<Change> fails MapError {
   changes
 }
 
+// What a resize's limit goes by. A row takes about a patch's memory, however short it is.
+spec fn size_of(width: Int, height: Int) -> Int {
+  if 1 <= width <= 63 { 64 * height } else { width * height }
+}
+
 // Adds columns or rows of `fill` on each side, or cuts them off where an amount is negative. The
 // cell at (x, y) moves to (x + left, y + top), and so does the origin.
 pub fn TileMap.resize(
@@ -272,9 +277,22 @@ pub fn TileMap.resize(
   spec before = old self
   spec width = before.width() + left + right
   spec height = before.height() + top + bottom
+  spec has_fill = fill < before.rules().palette.count()
+  spec allowed = max(268_435_456, size_of(before.width(), before.height()))
 
   claim succeeds
-    == (fill < before.rules().palette.count() and 0 <= width < 1 << 31 and 0 <= height < 1 << 31)
+    == (has_fill
+      and 0 <= width < 1 << 31
+      and 0 <= height < 1 << 31
+      and size_of(width, height) <= allowed)
+
+  // A map that fits in 16,384 by 16,384 never gets more cells than that, and any map can be trimmed
+  // or shifted.
+  claim if max(before.width(), before.height()) <= 16_384 {
+    @width() * @height() <= 16_384 * 16_384
+  }
+
+  claim if has_fill and 0 <= width <= before.width() and 0 <= height <= before.height() { succeeds }
   claim if fails { identical(self, old self) }
   claim identical(@rules(), before.rules())
     and @seed() == before.seed()
