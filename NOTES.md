@@ -1,8 +1,7 @@
 # Notes
 
 ## Open questions
-- **Should a resize keep the variants of the cells that it moves?** The ticket renumbers the cells and doesn't mention variants, which came from a cell's numbers. Adding a column on the left would then redecorate the whole level, against the spec and rule 4. So they're kept: a map has an *origin*, which moves with its cells, and variants are counted from it. The price is that an editor has to save `map.origin()` beside the seed, and pass it when it loads the map. If it doesn't, the same rules win, but the variants differ.
-- **Should a resize be refused for its area?** The ticket limits only the sides, so it isn't. Two long sides can ask for more memory than there is, which stops the program.
+None.
 
 ## Rules that must always hold
 1. Each cell gets the highest-priority rule that matches it, with the art turned the way that the pattern matched.
@@ -19,6 +18,7 @@
 12. The survey counts each bare cell in exactly one group, and after any strokes gives the same answer as on that map loaded afresh.
 13. Borders and fallback marks change no tile, no stroke's changes, and no verdict on which rules are unreachable. Borders never cause a map or a stroke to be refused.
 14. After a resize, each kept cell has the terrain that it had, and every other cell has the fill terrain.
+15. A resize never takes a map's size over both 268,435,456 and what it was.
 
 ## Other rules that a user would notice
 - If a rule matches a cell in several orientations, the first wins, in the order upright, turned by 90, 180 and 270 degrees, and then the same four mirrored.
@@ -37,5 +37,5 @@
 - A pattern's line ends at LF, CR, CR LF or a form feed, and blank rows are skipped. Unicode's other line breaks don't end a row.
 - A terrain's name can't be empty or blank, or have a space or any of `* ! | /`. A rule needs at least one tile.
 - A map's sides are less than 2^31 cells, and may be 0.
-- A resize's amounts may be any Ints, since only the new size is limited. The origin wraps around at the ends of an Int, which changes no variant.
-- A resize with several faults is refused for its fill terrain first, then for its width, and then for its height.
+- A resize's amounts may be any Ints, since only the new sides and size are limited. The origin wraps around at the ends of an Int, which changes no variant.
+- A resize with several faults is refused for its fill terrain first, then for its width, then for its height, and then for its size.

@@ -72,7 +72,9 @@ The map chooses every tile when it's loaded or resized, and keeps them up to dat
 ## Resizing
 `map.resize(fill, left, top, right, bottom)` takes an amount for each side, which is 0 unless you say. A positive one adds that many columns or rows, and a negative one cuts them off for good. The cell at (x, y) moves to (x + left, y + top) if that's on the new map, and every other cell gets `fill`. The map keeps its rules, its seed and its `outside`, which applies at the new edge. No changes are listed, so read the rows again.
 
-It fails with a `ResizeError`, and leaves the map as it was, if the rules don't have `fill`, or if the new width or height would be negative, or 2^31 or more. Either may be 0. There's no limit on the area, so a map that doesn't fit in memory stops the program.
+It fails with a `ResizeError`, and leaves the map as it was, if the rules don't have `fill`, or if the new width or height would be negative, or 2^31 or more. Either may be 0.
+
+It also fails, with `:too_large`, if the new size is over 268,435,456 (16,384 by 16,384) and is also over the map's present size. So a larger map can still be trimmed or shifted, and loading has no such limit. A map's *size* is its width times its height, where a width of 1 to 63 counts as 64. With a side of 0, the size is 0.
 
 The origin moves with the cells, so they keep their variants. **Save `map.origin()` with a level's seed,** and pass it when you load the level. Without it, a map that was resized at the left or the top loads with the same rules winning, but with other variants.
 ```stet
@@ -159,7 +161,7 @@ These are **proved** of the code that ships, for any rules, map, strokes and res
 - A resize gives the map its new size, and keeps its rules, its seed and its `outside`. Each kept cell keeps its terrain, and every other cell has the fill.
 
 **Refusals**
-- A load, a stroke or a resize is refused if it has a terrain that the rules don't. So is a load with the wrong number of cells, and a resize to a side that's negative or too long. They're refused for nothing else.
+- A load, a stroke or a resize is refused if it has a terrain that the rules don't. So is a load with the wrong number of cells, and a resize to a side that's negative or too long, or to a size that's over both the limit and the map's present size. They're refused for nothing else.
 - A stroke or a resize that's refused leaves the map as it was.
 - In a rule set that's accepted, every fallback is tried after every ordinary rule, and two terrains may touch exactly when the borders allow it.
 

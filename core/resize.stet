@@ -6,12 +6,16 @@ import ./terrain_set { Terrain }
 // The columns or rows to add on each side. A negative amount cuts them off.
 pub data Amounts { left: Int, top: Int, right: Int, bottom: Int }
 
+// A resize may not grow a map past this size, since running out of memory would end the editor.
+const max_size = 16_384 * 16_384
+
 pub type ResizeError =
   | unknown_terrain(Terrain)
   | negative_width
   | too_wide
   | negative_height
   | too_tall
+  | too_large
 
 pub ResizeError is Shown {
   fn text(self) -> Text {
@@ -21,6 +25,8 @@ pub ResizeError is Shown {
       :too_wide => "the new width would be 2^31 cells or more"
       :negative_height => "the new height would be negative"
       :too_tall => "the new height would be 2^31 cells or more"
+      :too_large =>
+        "the new size would be over {max_size.with_commas()} cells, and over the present size"
     }
   }
 }
@@ -48,7 +54,14 @@ pub fn new_frame(frame: Frame, amounts: Amounts) -> Frame fails ResizeError {
   if width >= 1 << 31 { fail :too_wide }
   if height < 0 { fail :negative_height }
   if height >= 1 << 31 { fail :too_tall }
-  Frame { ..frame, width: Int(width), height: Int(height) }
+  resized = Frame { ..frame, width: Int(width), height: Int(height) }
+  if size(resized) > max(max_size, size(frame)) { fail :too_large }
+  resized
+}
+
+// A row takes about a patch's memory, however short it is.
+fn size(frame: Frame) -> Int {
+  if frame.width == 0 { 0 } else { max(frame.width, 64) * frame.height }
 }
 
 // Returns a terrain for each cell of the new frame, row by row.

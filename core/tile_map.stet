@@ -259,7 +259,7 @@ pub fn TileMap.paint(edit self, stroke: [Dab]) -> List<Change> fails MapError {
   changes
 }
 
-// What a resize's limit goes by. A row takes about a patch's memory, however short it is.
+// What a resize's limit goes by.
 spec fn size_of(width: Int, height: Int) -> Int {
   if 1 <= width <= 63 { 64 * height } else { width * height }
 }

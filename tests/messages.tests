@@ -45,4 +45,6 @@ test "a resize's refusal says what's wrong" {
   expect resize_refusal(0, 0, -2) == "the new height would be negative"
   expect resize_refusal(0, 1 << 31, 0) == "the new width would be 2^31 cells or more"
   expect resize_refusal(0, 0, 1 << 31) == "the new height would be 2^31 cells or more"
+  expect resize_refusal(0, 1 << 20, 1 << 20)
+    == "the new size would be over 268,435,456 cells, and over the present size"
 }

@@ -33,7 +33,11 @@ pub fn terrain_at(map: PlainMap, x: Int, y: Int) -> Terrain {
   map.cells[y.clamp(0, map.height - 1) * map.width + x.clamp(0, map.width - 1)]
 }
 
-// Fills a map of the new size, and moves each old cell onto it. It's none if there's no such size.
+fn size_of(width: Int, height: Int) -> Int {
+  height * if width is 1..=63 { 64 } else { width }
+}
+
+// Fills a map of the new size, and moves each old cell onto it. It's none if that size is refused.
 pub fn resized(
   map: PlainMap,
   fill: Terrain,
@@ -44,6 +48,8 @@ pub fn resized(
 ) -> PlainMap? {
   (width, height) = (map.width + left + right, map.height + top + bottom)
   if width < 0 or height < 0 { return none }
+  size = size_of(width, height)
+  if size > 268_435_456 and size > size_of(map.width, map.height) { return none }
 
   var cells = List.filled(width * height, fill)
   for at, terrain in map.cells {

@@ -117,11 +117,13 @@ test "a resize that's refused, or of nothing, leaves the map as it was" {
   expect map.origin() == terrain.Origin {}
 }
 
-test "a refusal is for the terrain first, then the width and then the height" {
+test "a refusal is for the terrain first, then the width, then the height and then the size" {
   var map = load("ggg", rules())
   expect map.resize(2, left: -4, top: -2) fails :unknown_terrain(2)
   expect map.resize(water, left: -4, top: 1 << 31) fails :negative_width
   expect map.resize(water, left: 1 << 31, top: -2) fails :too_wide
+  expect map.resize(2, right: 1_000_000, bottom: 1_000_000) fails :unknown_terrain(2)
+  expect map.resize(water, right: 1_000_000, bottom: (1 << 31) - 1) fails :too_tall
 }
 
 test "a resize to a size that's over the limit is refused, and leaves the map as it was" {
@@ -129,8 +131,15 @@ test "a resize to a size that's over the limit is refused, and leaves the map as
     each((1_000_000, 1_000_000), (16_381, 16_382), (-2, 4_194_302), (-2, 2_000_000_000))
   var map = load("wgg / gwg / ggg", rules())
   before = tiles_of(map)
-  expect map.resize(water, right: right, bottom: bottom) fails _
+  expect map.resize(water, right: right, bottom: bottom) fails :too_large
   expect picture_of(map) == "wgg / gwg / ggg" and tiles_of(map) == before
+}
+
+test "a map with a side of 0 has no size, however long the other is" {
+  var map = load("ggg / ggg / ggg", rules())
+  map.resize(water, right: -3, bottom: 2_000_000_000)
+  expect map.width() == 0 and map.height() == 2_000_000_003
+  expect map.resize(water, right: 1) fails :too_large
 }
 
 test "a side can be as long as a loaded map's, and no longer" {
