@@ -58,6 +58,37 @@ pub fn pair_rules(terrain_count: Size) -> RuleSet {
   rule_set(terrain_count, rules)
 }
 
+// Accepts any of the first `count` terrains.
+fn first_terrains(count: Size) -> Text { List.filled_by(count, i => "t{i}").join("|") }
+
+// Each terrain draws its 46 edges over all the earlier ones.
+pub fn layers(terrain_count: Size) -> List<Rule> {
+  List
+    .filled_by(terrain_count - 1, i => blob(first_terrains(i + 1), "t{i + 1}", blob_shapes[..14]))
+    .flat_map(each => each)
+}
+
+// Gives each terrain a tile for where nothing later is near it, which is all that layers leave.
+pub fn layer_middles(terrain_count: Size) -> List<Rule> {
+  List
+    .filled_by(terrain_count, i => blob(first_terrains(i + 1), "", ["# # # / # t{i} # / # # #"]))
+    .flat_map(each => each)
+}
+
+// Each terrain gets a side and two corners, over anything else. In the middle, they accept what
+// `middle` does, where `#` is anything else.
+pub fn plain_edges(terrain_count: Size, middle: Str = "#") -> List<Rule> {
+  shapes: List<Text> = [
+    "* . * / # {middle} # / * # *",
+    "* . * / . {middle} # / * # #",
+    ". # # / # {middle} # / # # #",
+  ]
+
+  List
+    .filled_by(terrain_count, i => blob("!t{i}", "t{i}", shapes.map(shape => shape[..])))
+    .flat_map(each => each)
+}
+
 // Five by five, for a cell that's one step in from a straight border.
 const inland_shape = "* . . . * / * # # # * / * # # # * / * # # # * / * * * * *"
 

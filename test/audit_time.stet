@@ -1,0 +1,42 @@
+// Audits large tile sets in the built package. Each has to get the right verdicts in 10 seconds.
+
+import terrain { Audit, Rule }
+import ../bench/samples
+
+data Fault { title: Text, problem: Text }
+
+// The last `hidden` rules, and no others, have to be unreachable.
+fn check(title: Str, terrain_count: Size, rules: [Rule], has_gaps: Bool, hidden: Size) -> Audit {
+  set = samples.rule_set(terrain_count, rules)
+  start = Clock.monotonic()
+  report = terrain.audit(set)
+  took = Clock.monotonic() - start
+  Console.print("{title}, {rules.size} rules for {terrain_count} terrains: {took}")
+
+  if took > 10s { fail Fault { title, problem: "it took {took}" } }
+  if report.gaps.is_empty() == has_gaps { fail Fault { title, problem: "the gaps are wrong" } }
+  if report.unreachable.map(each => each.rule.index)
+      != List.filled_by(hidden, i => rules.size - hidden + i) {
+    fail Fault { title, problem: "the wrong rules are unreachable" }
+  }
+
+  report
+}
+
+fn check_layers() {
+  for count in [32, 40, 64] {
+    rules = samples.layers(count) + samples.plain_edges(count)
+    _ = check("layers and plain edges", count, rules, has_gaps: true, hidden: 3)
+  }
+
+  reachable = samples.layers(32) + samples.plain_edges(32)[..93]
+  _ = check("without the last three", 32, reachable, has_gaps: true, hidden: 0)
+
+  complete = samples.layers(100) + samples.layer_middles(100)
+  _ = check("layers and their middles", 100, complete, has_gaps: false, hidden: 0)
+
+  over_t0 = samples.layers(64) + samples.plain_edges(64, "t0")[3..]
+  _ = check("layers and plain edges over t0", 64, over_t0, has_gaps: true, hidden: 189)
+}
+
+fn main() { check_layers() }
