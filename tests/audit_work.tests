@@ -145,3 +145,35 @@ test "rules that rely on the borders don't stall the audit, around a terrain tha
   expect report.gaps.map(gap => gap.terrain) == all.filter(terrain => terrain != hub)
   expect not report.has_more_gaps
 }
+
+// What an artist lists after the layers.
+type Finish = nothing | plain_edges | plain_edges_over_t0 | middles | middles_and_plain_edges
+
+// Returns the rules, and how many of the last are unreachable. Layers leave only the cells that
+// have no later terrain beside them, so they hide each edge that's drawn over just earlier
+// terrains.
+fn Finish.rules(self, count: Size) -> (List<Rule>, Int) {
+  match self {
+    :nothing => ([], 0)
+    :plain_edges => (samples.plain_edges(count), 3)
+    :plain_edges_over_t0 => (samples.plain_edges(count, "t0")[3..].list(), 3 * (count - 1))
+    :middles => (samples.layer_middles(count), 0)
+    :middles_and_plain_edges =>
+      (samples.layer_middles(count) + samples.plain_edges(count), 3 * count)
+  }
+}
+
+test "layers don't stall the audit, in any order and however their terrains are numbered" {
+  (count, finish) = (32, each(Finish.all))
+  var rng = random.new(each(0..3))
+  var layers = samples.layers(count), names = List.filled_by(count, i => "t{i}")
+  rng.shuffle(edit layers)
+  rng.shuffle(edit names)
+  (rest, hidden) = finish.rules(count)
+  rules = layers + rest
+
+  report = audit(RuleSet(names.map(name => name[..]), rules), 10)
+  expect report.unreachable.map(each => each.rule.index)
+    == List.filled_by(hidden, i => rules.size - hidden + i)
+  expect report.gaps.is_empty() == (finish is :middles | :middles_and_plain_edges)
+}
