@@ -1,13 +1,13 @@
 // Finds the neighborhoods that no ordinary three-by-three rule covers, and the rules that can never
 // win.
 //
-// Both are the same search, for each terrain in the middle. A candidate can win if it matches
+// Both are the same search. A candidate can win if it matches
 // something that those before it don't, and a gap is something that no ordinary one matches.
 
 part proofs/audit
 
 import ./borders { Borders }
-import ./cover { Neighbors, Ring, find_uncovered, is_covered, is_part_of }
+import ./cover { Cover, Covers, Neighbors, Ring, is_covered, is_in, is_part_of }
 import ./legal
 import ./neighborhood {
   Neighborhood, around, corners_first, neighborhood_of, place_in_ring, turned_place,
@@ -148,7 +148,7 @@ spec fn Audit.has_gaps(self, holes: [Hole], rules: RuleSet, symmetry: Symmetry) 
 }
 
 // A candidate. One that's larger than three by three has no terrain in its middle.
-data Entry<n> { rule: Size, center: TerrainSet, ring: Ring<n> }
+data Entry<n> { rule: Size, cover: Cover<n> }
 
 pub fn audit(rules: RuleSet, max_gaps_per_terrain: Size, symmetry: Symmetry) -> Audit {
   claim result.has_right_verdicts(rules)
@@ -224,22 +224,23 @@ fn audit_in<n>(rules: RuleSet, max_gaps_per_terrain: Size, symmetry: Symmetry) -
   claim any holes: Holes { result.has_gaps(holes.list, rules, symmetry) }
 
   var is_audited = List.filled(rules.rules.size, false)
-  var has_won = List.filled(rules.rules.size, false)
   entries = entries_of<n>(rules, edit is_audited)
+  has_won = find_winners(entries, rules)
+  ordinary = ordinary_covers(entries, has_won, rules)
   var report = Audit { gaps: [], has_more_gaps: false, unreachable: [], not_audited: [] }
-  var rings = List<Ring<n>>(), holes: ProofOnly<List<Hole>> = proof_only([])
+  var covers = Covers.new(ordinary), holes: ProofOnly<List<Hole>> = proof_only([])
   for terrain in 0..rules.palette.count() {
-    // Both halves of the audit are done for the terrains before this one.
     invariant report.has_gaps_below(holes, rules, symmetry, terrain)
-    invariant every rule, won in has_won { won == wins_below(rules, rule, terrain) }
 
-    ordinary = try_entries(entries, u8(terrain), edit rings, edit has_won, rules)
+    // Around the terrains that are left, the covers have just what the ordinary rules do.
+    invariant every hood: Neighborhood {
+      if hood.center >= terrain { covers.has(hood) == is_in(ordinary, hood) }
+    }
+
+    rings = rings_around(u8(terrain), ordinary)
+    proof ordinary_around(rings, u8(terrain), ordinary, rules)
     holes =
-      report.add_gaps(u8(terrain), rings[..ordinary], rules, max_gaps_per_terrain, symmetry, holes)
-  }
-
-  prove every rule in 0..has_won.size {
-    wins_below(rules, rule, rules.palette.count()) == can_win(rules, rule)
+      report.add_gaps(u8(terrain), rings, edit covers, rules, max_gaps_per_terrain, symmetry, holes)
   }
 
   (report.unreachable, report.not_audited) = verdicts(rules, entries, is_audited, has_won)
@@ -266,12 +267,15 @@ fn entries_of<n>(rules: RuleSet, edit is_audited: [Bool]) -> List<Entry<n>> {
     if candidate.pattern.reach() > 1 {
       entries.push(Entry {
         rule: candidate.rule,
-        center: TerrainSet.empty(),
-        ring: Ring<n>.all(anything),
+        cover: Cover { center: TerrainSet.empty(), ring: Ring<n>.all(anything) },
       })
     } else {
       ring = ring_of<n>(candidate.pattern, anything, proof_only(rules))
-      entries.push(Entry { rule: candidate.rule, center: candidate.pattern.center, ring })
+      entries.push(Entry {
+        rule: candidate.rule,
+        cover: Cover { center: candidate.pattern.center, ring },
+      })
+
       is_audited[candidate.rule] = true
     }
   }
@@ -279,42 +283,57 @@ fn entries_of<n>(rules: RuleSet, edit is_audited: [Bool]) -> List<Entry<n>> {
   entries
 }
 
-// Marks the rules that can win a cell of this terrain, and leaves the rings of all that accept it.
-// Returns how many of those are ordinary rules' rings, which come first.
-fn try_entries<n>(
-  entries: [Entry<n>],
-  terrain: Terrain,
-  edit rings: List<Ring<n>>,
-  edit has_won: [Bool],
-  rules: RuleSet,
-) -> Size {
-  proved require stand_for(entries, rules)
-    and entries.size == rules.candidates.size
-    and terrain < rules.palette.count()
-  claim result <= rings.size and cover_like_ordinary(rings[..result], terrain, rules)
-  claim every rule, won in has_won {
-    won == ((old has_won)[rule] or wins_terrain(rules, rule, terrain))
-  }
+// Says of each rule whether it can win.
+fn find_winners<n>(entries: [Entry<n>], rules: RuleSet) -> List<Bool> {
+  proved require stand_for(entries, rules) and entries.size == rules.candidates.size
+  claim result.size == rules.rules.size
+    and every rule, won in result { won == can_win(rules, rule) }
 
-  rings.clear()
-  var ordinary = 0
+  var has_won = List.filled(rules.rules.size, false), covers = Covers<n>.new([])
   for done, entry in entries {
-    // The rings so far cover just what the earlier candidates match.
-    invariant cover_like(rings, terrain, rules, done)
+    // The covers have just what the earlier candidates match.
+    invariant cover_like(covers, rules, done)
+    invariant every rule, won in has_won { won == wins_before(rules, rule, done) }
 
-    // The first few cover what the ordinary ones among those match.
-    invariant 0 <= ordinary <= rings.size
-      and cover_like(rings[..ordinary], terrain, rules, min(done, first_fallback(rules)))
+    spec before = covers
+    if has_won[entry.rule] or covers.find_uncovered(entry.cover) is not none {
+      has_won[entry.rule] = true
+      covers.add(entry.cover)
+    }
 
-    proof entry_is_tried(entry, rings, terrain, rules, done)
-    if not entry.center.has(terrain) { continue }
-    has_won[entry.rule] = has_won[entry.rule] or find_uncovered(entry.ring, rings) is not none
-    rings.push(entry.ring)
-    if not rules.rules[entry.rule].is_fallback { ordinary = rings.size }
+    proof entry_is_tried(entry, before, covers, rules, done)
   }
 
-  proof ordinary_come_first(rings[..ordinary], terrain, rules)
-  ordinary
+  proof wins_in_the_end(rules)
+  has_won
+}
+
+// Leaves out the rules that can't win, since they match nothing that earlier ones don't.
+fn ordinary_covers<n>(entries: [Entry<n>], has_won: [Bool], rules: RuleSet) -> List<Cover<n>> {
+  proved require stand_for(entries, rules) and entries.size == rules.candidates.size
+  proved require has_won.size == rules.rules.size
+    and every rule, won in has_won { won == can_win(rules, rule) }
+  claim are_ordinary(result, rules)
+
+  var covers = List<Cover<n>>()
+  for done, entry in entries {
+    invariant every hood: Neighborhood {
+      is_in(covers, hood)
+        == (hood.exists(rules) and not hood.gets_past(rules, min(done, first_fallback(rules))))
+    }
+
+    if has_won[entry.rule] and not rules.rules[entry.rule].is_fallback { covers.push(entry.cover) }
+  }
+
+  covers
+}
+
+fn rings_around<n>(center: Terrain, covers: [Cover<n>]) -> List<Ring<n>> {
+  claim every neighbors: Neighbors {
+    is_covered(result, neighbors) == is_in(covers, Neighborhood { center, neighbors })
+  }
+
+  covers.filter_map(cover => if cover.center.has(center) { cover.ring } else { none })
 }
 
 fn verdicts<n>(
@@ -349,7 +368,9 @@ fn ring_of<n>(pattern: Pattern, anything: TerrainSet, rules: ProofOnly<RuleSet>)
 
   proved require count <= 64 * n and anything == rules.palette.all()
   proved require pattern.is_within(1) and pattern.is_well_formed(count)
-  claim Entry { rule: 0, center: pattern.center, ring: result }.stands_for(pattern, rules)
+  claim Entry { rule: 0, cover: Cover { center: pattern.center, ring: result } }.stands_for(
+    pattern, rules,
+  )
 
   var ring = Ring<n>.all(anything)
   for done, need in pattern.neighbors {
@@ -377,6 +398,7 @@ fn Audit.add_gaps<n>(
   edit self,
   terrain: Terrain,
   rings: [Ring<n>],
+  edit covers: Covers<n>,
   rules: RuleSet,
   limit: Size,
   symmetry: Symmetry,
@@ -386,14 +408,22 @@ fn Audit.add_gaps<n>(
 
   proved require terrain < count <= 64 * n and cover_like_ordinary(rings, terrain, rules)
   proved require @has_gaps_below(earlier, rules, symmetry, terrain)
+  proved require every neighbors: Neighbors {
+    covers.has(Neighborhood { center: terrain, neighbors }) == is_covered(rings, neighbors)
+  }
+
   claim @has_gaps_below(result, rules, symmetry, terrain + 1)
+  claim are_alike_beside(terrain, covers, old covers)
 
   anything = rules.palette.all()
   everything = Ring<n>.all(rules.borders.touching[terrain])
 
   // A gap that's listed counts as covered, so that each search finds a new one. Only what's pending
   // can have more, so no search goes over the ground that earlier ones did.
-  var covers = legal.loosened(rings, terrain, rules.borders)
+  if not rules.borders.allow_all {
+    covers.add_around(terrain, legal.loosened(rings, terrain, rules.borders))
+  }
+
   var pending: List<Ring<n>> = [everything], listed = 0
   spec var holes = earlier
   proof nothing_is_listed(earlier, terrain)
@@ -402,16 +432,18 @@ fn Audit.add_gaps<n>(
     invariant earlier.is_prefix_of(holes)
       and every i in earlier.size..holes.size { holes[i].center == terrain }
     invariant are_settled(covers, rings, holes, terrain, rules.borders)
+    invariant are_alike_beside(terrain, covers, old covers)
 
     invariant every each in pending { is_part_of(each, everything) }
     invariant every neighbors: Neighbors {
       if Neighborhood { center: terrain, neighbors }.is_legal(rules.borders) {
-        is_covered(covers, neighbors) or is_covered(pending, neighbors)
+        covers.has(Neighborhood { center: terrain, neighbors }) or is_covered(pending, neighbors)
       }
     }
 
-    example = find_uncovered(piece, covers) else continue
-    hood = Neighborhood { center: terrain, neighbors: example }
+    hood =
+      covers.find_uncovered(Cover { center: TerrainSet.only(terrain), ring: piece }) else continue
+    example = hood.neighbors
     if hood.clashing_side(rules.borders) is some(side) {
       pending.extend(legal.cut_at(piece, side, example[side], rules.borders))
       continue
@@ -430,8 +462,8 @@ fn Audit.add_gaps<n>(
     @gaps.push(hole.describe(example, rules.palette))
     listed += 1
     forms = forms_of(gap, hole.symmetry)
-    proof hole_is_settled(hole, gap, forms, covers, rings, holes, rules.borders)
-    covers.append(forms)
+    proof forms_stand_for_hole(hole, gap, forms)
+    covers.add_around(terrain, forms)
     spec holes = holes + [hole]
 
     // The widest piece is searched next, since its gaps are the quickest to find.
@@ -562,13 +594,9 @@ fn earlier_overlaps<n>(entries: [Entry<n>], rule: Size) -> List<Size> {
   var found = List<Size>()
   for entry in entries {
     if entry.rule == rule { break }
-    if own.any(mine => mine.overlaps(entry)) { found.push(entry.rule) }
+    if own.any(mine => mine.cover.overlaps(entry.cover)) { found.push(entry.rule) }
   }
 
   found.dedup()
   found
-}
-
-fn Entry.overlaps(self, other: Entry<n>) -> Bool {
-  @center.overlaps(other.center) and @ring.overlaps(other.ring)
 }

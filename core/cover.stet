@@ -2,11 +2,13 @@
 //
 // Sixteen terrains can surround a cell in four billion ways, which is too many to try. So the
 // search works on whole sets of terrains, and only splits one where a pattern tells its members
-// apart. Even so, it can't be quick for every list of patterns. tests/audit_work.tests has the
-// kinds that it has to be quick for.
+// apart. When it shows that several patterns cover something between them, it may keep that as one
+// more pattern, so that it needn't show it again. Even so, it can't be quick for every list of
+// patterns. tests/audit_work.tests has the kinds that it has to be quick for.
 
 part proofs/cover
 
+import ./neighborhood { Neighborhood }
 import ./terrain_set { Terrain, TerrainSet }
 
 // What each of the eight neighbors may be. It stands for all their combinations. Each row of words
@@ -173,101 +175,249 @@ pub fn Ring.pieces_outside(self, cover: Ring<n>) -> List<Ring<n>> {
   pieces
 }
 
-pub spec fn is_answer<n>(found: Neighbors?, ring: Ring<n>, covers: [Ring<n>]) -> Bool {
-  if found is some(neighbors) {
-    ring.allows(neighbors) and not is_covered(covers, neighbors)
+// The neighborhoods that have one of these terrains in the middle, and this ring around it.
+pub data Cover<n> { center: TerrainSet, ring: Ring<n> }
+
+pub spec fn Cover.has(self, hood: Neighborhood) -> Bool {
+  @center.has(hood.center) and @ring.allows(hood.neighbors)
+}
+
+pub spec fn is_in<n>(covers: [Cover<n>], hood: Neighborhood) -> Bool {
+  any cover in covers { cover.has(hood) }
+}
+
+pub inline fn Cover.overlaps(self, other: Cover<n>) -> Bool {
+  @center.overlaps(other.center) and @ring.overlaps(other.ring)
+}
+
+// Makes one cover of two, which has nothing that neither does.
+inline fn Cover.join(edit self, other: Cover<n>, neighbor: Int, given: ProofOnly<List<Cover<n>>>) {
+  require 0 <= neighbor < 8
+  claim if (old self).follows_from(given) and other.follows_from(given) { @follows_from(given) }
+
+  @ring.join(other.ring, neighbor)
+  @center = @center.intersection(other.center)
+}
+
+inline fn Cover.is_within(self, other: Cover<n>) -> Bool {
+  @ring.outside(other.ring) == 0 and @center.without(other.center).is_empty()
+}
+
+// The covers that were added, and those that searches have learned from them. `by_center` has the
+// positions of those that accept each terrain in the middle.
+pub type Covers<n> { list: List<Cover<n>>, by_center: List<List<u32>> }
+  claim @by_center.size == 256 and every i, cover in @list {
+    every t: Terrain {
+      if cover.center.has(t) {
+        any position in @by_center[t] { position == i }
+      }
+    }
+  }
+
+pub spec fn Covers.has(self, hood: Neighborhood) -> Bool { is_in(@list, hood) }
+
+pub fn Covers.new<n>(given: [Cover<n>]) -> Covers<n> {
+  claim every hood: Neighborhood { result.has(hood) == is_in(given, hood) }
+
+  var covers = Covers<n> { list: [], by_center: List.filled(256, List<u32>()) }
+  for done, cover in given {
+    invariant every hood: Neighborhood { covers.has(hood) == is_in(given[..done], hood) }
+
+    covers.add(cover)
+  }
+
+  covers
+}
+
+pub fn Covers.add(edit self, cover: Cover<n>) {
+  claim every hood: Neighborhood { @has(hood) == ((old self).has(hood) or cover.has(hood)) }
+
+  for terrain in cover.center.list() { @by_center[terrain].push(u32(@list.size)) }
+  @list.push(cover)
+}
+
+pub fn Covers.add_around(edit self, center: Terrain, rings: [Ring<n>]) {
+  claim every hood: Neighborhood {
+    @has(hood)
+      == ((old self).has(hood) or (hood.center == center and is_covered(rings, hood.neighbors)))
+  }
+
+  for done, ring in rings {
+    invariant every hood: Neighborhood {
+      @has(hood)
+        == ((old self).has(hood)
+          or (hood.center == center and is_covered(rings[..done], hood.neighbors)))
+    }
+
+    @add(Cover { center: TerrainSet.only(center), ring })
+  }
+}
+
+// Returns a neighborhood that's wanted and that none of the covers have, if there is one.
+pub fn Covers.find_uncovered(edit self, wanted: Cover<n>) -> Neighborhood? {
+  claim every hood: Neighborhood { @has(hood) == (old self).has(hood) }
+  claim if result is some(hood) {
+    wanted.has(hood) and not @has(hood)
   } else {
-    is_all_covered(ring, covers)
+    every hood: Neighborhood {
+      if wanted.has(hood) { @has(hood) }
+    }
   }
-}
 
-spec fn is_all_covered<n>(ring: Ring<n>, covers: [Ring<n>]) -> Bool {
-  every neighbors: Neighbors {
-    if ring.allows(neighbors) { is_covered(covers, neighbors) }
+  if not wanted.ring.overlaps(wanted.ring) { return none }
+  var left = wanted.center, covered = copy wanted
+
+  // The middle with the fewest covers is the quickest to search, and the likeliest to have room.
+  while left.list().min_by(terrain => @by_center[terrain].size) is some(center) {
+    invariant every hood: Neighborhood { @has(hood) == (old self).has(hood) }
+    invariant every t: Terrain {
+      if left.has(t) { wanted.center.has(t) }
+    }
+
+    invariant every hood: Neighborhood {
+      if wanted.has(hood) { left.has(hood.center) or @has(hood) }
+    }
+
+    (known, listed) = (@list.size, @by_center[center].size)
+    var calls = 0
+    spec given = @list
+    proof each_follows(given)
+    found = search(
+      wanted.ring,
+      edit @list,
+      edit @by_center[center],
+      0,
+      edit covered,
+      edit calls,
+      proof_only(center),
+      proof_only(given),
+    )
+    @by_center[center].truncate(listed)
+    learned = @list.split_off(known)
+    for cover in learned {
+      invariant every hood: Neighborhood { @has(hood) == is_in(given, hood) }
+
+      @add(cover)
+    }
+
+    if found is some(neighbors) { return Neighborhood { center, neighbors } }
+
+    // What covers the ring around one terrain often does around others.
+    left = left.without(covered.center)
   }
+
+  none
 }
 
-// Returns a combination that `ring` allows and none of the covers do, if there is one.
-pub fn find_uncovered<n>(ring: Ring<n>, covers: [Ring<n>]) -> Neighbors? {
-  claim is_answer(result, ring, covers)
-
-  if not ring.overlaps(ring) { return none }
-  var nearby = List.filled_by(covers.size, i => u32(i)), covered = copy ring
-  search(ring, covers, edit nearby, 0, edit covered)
-}
-
-// If it finds nothing, it sets `covered` to a ring that has all of this one and is covered too.
+// If it finds nothing, it sets `covered` to a cover that has all of this ring and is covered too.
 // That's often much wider, and spares the levels above from searching the rest of it.
 //
 // Of the covers, only those whose positions are in `nearby[from..]` can overlap the ring. Each
 // level adds its own shorter list after that, and takes it off again unless it finds something.
 simd fn search<n>(
   ring: Ring<n>,
-  covers: [Ring<n>],
+  edit covers: List<Cover<n>>,
   edit nearby: List<u32>,
   from: Size,
-  edit covered: Ring<n>,
+  edit covered: Cover<n>,
+  edit calls: Int,
+  center: ProofOnly<Terrain>,
+  given: ProofOnly<List<Cover<n>>>,
 ) -> Neighbors? {
-  proved require are_nearby(ring, covers, nearby, from, nearby.size)
-  claim is_answer(result, ring, covers)
-  claim if result is none {
-    nearby == old nearby and is_part_of(ring, covered) and is_all_covered(covered, covers)
+  proved require all_follow(covers, given) and given.is_prefix_of(covers)
+  proved require are_nearby(ring, center, given, nearby, from, nearby.size)
+  claim all_follow(covers, given) and (old covers).is_prefix_of(covers)
+  claim (old nearby).is_prefix_of(nearby)
+  claim if result is some(neighbors) {
+    ring.allows(neighbors) and not is_in(given, Neighborhood { center, neighbors })
+  } else {
+    nearby == old nearby and is_part_of(ring, covered.ring) and covered.follows_from(given)
   }
 
-  end = nearby.size
-  var best = 0, fewest = 9
+  (end, known, earlier_calls) = (nearby.size, covers.size, calls)
+  calls += 1
   for at in from..end {
     // The caller's list is left alone.
     invariant (old nearby).is_prefix_of(nearby)
 
     // This level's list has each cover so far that overlaps the ring.
     invariant every j in from..at {
-      are_listed_if_near(ring, covers, nearby, end, (old nearby)[j])
+      are_listed_if_near(ring, given, nearby, end, (old nearby)[j])
     }
 
     i = nearby[at]
-    if not ring.overlaps(covers[i]) { continue }
-    outside = ring.outside(covers[i])
-    if outside == 0 {
+    if not ring.overlaps(covers[i].ring) { continue }
+    if ring.outside(covers[i].ring) == 0 {
       covered = covers[i]
       nearby.truncate(end)
       return none
     }
 
     nearby.push(i)
-    if outside.count_ones() < fewest { (best, fewest) = (i, outside.count_ones()) }
   }
 
   if nearby.size == end { return first_in(ring) }
 
-  // A cover that lacks only one neighbor settles a half at once. Failing that, the largest one
-  // keeps the search from going through special cases a terrain at a time.
-  if fewest > 1 { best = largest_cover(ring, covers, nearby[end..]) }
+  // The largest cover keeps the search from going through special cases a terrain at a time.
+  best = largest_cover(ring, covers, nearby[end..])
 
   // The ring is cut in two at one neighbor, where the cover takes one half and not the other.
-  at = ring.outside(covers[best]).trailing_zeros()
+  at = ring.outside(covers[best].ring).trailing_zeros()
   var half = copy ring
-  half.put(at, ring.get(at).intersection(covers[best].get(at)))
+  half.put(at, ring.get(at).intersection(covers[best].ring.get(at)))
 
   // allow(may-not-terminate): each level drops one of the ring's terrains, of which there are at
   // most 8 * 256.
-  if search(half, covers, edit nearby, end, edit covered) is some(found) { return found }
-  if ring.outside(covered) != 0 {
+  if search(half, edit covers, edit nearby, end, edit covered, edit calls, center, given)
+      is some(found) {
+    return found
+  }
+
+  if ring.outside(covered.ring) != 0 {
     inside = copy covered
-    half.put(at, ring.get(at).without(covers[best].get(at)))
+    half.put(at, ring.get(at).without(covers[best].ring.get(at)))
+    for learned in known..covers.size { nearby.push(u32(learned)) }
 
     // allow(may-not-terminate): as above.
-    if search(half, covers, edit nearby, end, edit covered) is some(found) { return found }
-    if ring.outside(covered) != 0 { covered.join(inside, at) }
+    if search(half, edit covers, edit nearby, end, edit covered, edit calls, center, given)
+        is some(found) {
+      return found
+    }
+
+    if ring.outside(covered.ring) != 0 {
+      covered.join(inside, at, given)
+      if from == 0 or is_worth_learning(covered.ring, covers[best].ring, calls - earlier_calls) {
+        learn(edit covers, known, covered)
+      }
+    }
   }
 
   nearby.truncate(end)
   none
 }
 
+// Each cover that's learned slows every later search. Rules with no order to them yield a great
+// many, which are small beside the cover that they were cut by, and are seldom of use again.
+inline fn is_worth_learning<n>(ring: Ring<n>, cut_by: Ring<n>, calls: Int) -> Bool {
+  calls > 8 and 2.0 * ring.count_shared(ring) >= cut_by.count_shared(cut_by)
+}
+
+// Adds a cover, and drops those from `known` on that it has all of.
+fn learn<n>(edit covers: List<Cover<n>>, known: Size, cover: Cover<n>) {
+  require known <= covers.size
+  claim (old covers)[..known].is_prefix_of(covers)
+  claim every each in covers { each == cover or (old covers).has(each) }
+
+  var steps = covers.split_off(known)
+  steps.retain(step => not step.is_within(cover))
+  covers.append(steps)
+  covers.push(cover)
+}
+
 // Returns the first of these positions whose cover has the most of the ring.
-inline fn largest_cover<n>(ring: Ring<n>, covers: [Ring<n>], positions: [u32]) -> u32 {
-  positions.max_by(i => ring.count_shared(covers[i])) else panic("some cover overlaps the ring")
+inline fn largest_cover<n>(ring: Ring<n>, covers: [Cover<n>], positions: [u32]) -> u32 {
+  positions.max_by(i => ring.count_shared(covers[i].ring))
+    else panic("some cover overlaps the ring")
 }
 
 fn first_in<n>(ring: Ring<n>) -> Neighbors {

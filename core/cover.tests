@@ -8,37 +8,27 @@ fn packed<n>(plain: PlainRing) -> Ring<n> {
   ring
 }
 
-fn uncovered_in(ring: PlainRing, covers: [PlainRing]) -> [Terrain; 8]? {
-  find_uncovered(packed<4>(ring), covers.map(cover => packed<4>(cover)))
+fn around_first<n>(ring: PlainRing) -> Cover<n> {
+  Cover { center: TerrainSet.only(0), ring: packed<n>(ring) }
 }
 
-// Makes the same cuts as the real search, but never skips a half. Which example it finds decides
-// the order of the audit's gaps.
-fn plain_search(ring: PlainRing, covers: [PlainRing]) -> [Terrain; 8]? {
+fn uncovered_in<n>(ring: PlainRing, rings: [PlainRing]) -> [Terrain; 8]? {
+  var covers = Covers.new(rings.map(each => around_first<n>(each)))
+  covers.find_uncovered(around_first<n>(ring))?.neighbors
+}
+
+// Cuts the ring by one cover after another, and never skips a half or learns anything.
+fn has_uncovered(ring: PlainRing, covers: [PlainRing]) -> Bool {
   overlapping = covers.filter(cover => every i in 0..8 { ring[i].overlaps(cover[i]) })
-  if overlapping.any(cover => pieces_outside(ring, cover) == 0) { return none }
-
-  largest = overlapping.max_by(cover => shared_size(ring, cover)) else {
-    var neighbors = [u8(0); 8]
-    for i, set in ring { neighbors[i] = set.list()[0] }
-    return neighbors
-  }
-
-  best = overlapping.first_where(cover => pieces_outside(ring, cover) == 1) else largest
+  best = overlapping.min_by(cover => pieces_outside(ring, cover)) else return true
   for i, accepted in best {
     var inside = copy ring, outside = copy ring
     (inside[i], outside[i]) = (ring[i].intersection(accepted), ring[i].without(accepted))
     if outside[i].is_empty() { continue }
-    return plain_search(inside, overlapping) else plain_search(outside, overlapping)
+    return has_uncovered(inside, overlapping) or has_uncovered(outside, overlapping)
   }
 
-  panic("the cover leaves a piece")
-}
-
-fn shared_size(ring: PlainRing, cover: PlainRing) -> F64 {
-  var size = 1.0
-  for i in 0..8 { size *= F64(ring[i].intersection(cover[i]).size()) }
-  size
+  false
 }
 
 fn pieces_outside(ring: PlainRing, cover: PlainRing) -> Int {
@@ -47,9 +37,9 @@ fn pieces_outside(ring: PlainRing, cover: PlainRing) -> Int {
   count
 }
 
-test "the search finds the example that the plain one does" (seed: u64) {
+test "the search finds an example exactly when the plain one does" (seed: u64) {
   var rng = random.new(seed), covers = List<PlainRing>()
-  count = [2, 3, 64, 65, 256][rng.below(5)]
+  count = [2, 3, 64, 65, 128, 256][rng.below(6)]
   anything = [TerrainSet.all(count); 8]
   for _ in 0..16 {
     var cover = copy anything
@@ -59,18 +49,21 @@ test "the search finds the example that the plain one does" (seed: u64) {
     }
 
     for ring in [anything, cover] {
-      expected = plain_search(ring, covers)
-      expect uncovered_in(ring, covers) == expected
-      if count <= 64 {
-        expect find_uncovered(packed<1>(ring), covers.map(each => packed<1>(each))) == expected
+      found = uncovered_in<4>(ring, covers)
+      expect (found is not none) == has_uncovered(ring, covers)
+      if found is some(neighbors) {
+        expect is_allowed(ring, neighbors) and not covers.any(each => is_allowed(each, neighbors))
       }
+
+      if count <= 64 { expect uncovered_in<1>(ring, covers) == found }
+      if count <= 128 { expect uncovered_in<2>(ring, covers) == found }
     }
 
     covers.push(cover)
   }
 }
 
-fn is_in(ring: PlainRing, neighbors: [Terrain; 8]) -> Bool {
+fn is_allowed(ring: PlainRing, neighbors: [Terrain; 8]) -> Bool {
   every i in 0..8 { ring[i].has(neighbors[i]) }
 }
 
@@ -80,23 +73,26 @@ fn random_ring(edit rng: random.Rng) -> PlainRing {
   ring
 }
 
-test "the search agrees with a list of all 256 ways to place two terrains" (seed: u64) {
-  var rng = random.new(seed), covers = List<PlainRing>(), left = List<[Terrain; 8]>()
-  for bits in 0..256 {
+// One set of covers lasts the whole test, so each search goes by what the earlier ones learned.
+test "the search agrees with a list of all 512 ways to place two terrains" (seed: u64) {
+  var rng = random.new(seed), covers = Covers<1>.new([]), left = List<Neighborhood>()
+  for bits in 0..512 {
     var neighbors = [u8(0); 8]
     for i in 0..8 { neighbors[i] = u8((bits >> i) & 1) }
-    left.push(neighbors)
+    left.push(Neighborhood { center: u8(bits >> 8), neighbors })
   }
 
-  for _ in 0..24 {
+  for _ in 0..40 {
+    center = if rng.chance(0.5) { TerrainSet.all(2) } else { TerrainSet.only(u8(rng.below(2))) }
     ring = random_ring(edit rng)
-    uncovered = left.filter(neighbors => is_in(ring, neighbors))
-    found = uncovered_in(ring, covers)
+    uncovered = left.filter(hood => center.has(hood.center) and is_allowed(ring, hood.neighbors))
+    cover = Cover { center, ring: packed<1>(ring) }
+    found = covers.find_uncovered(cover)
     expect (found is none) == uncovered.is_empty()
-    if found is some(neighbors) { expect uncovered.has(neighbors) }
+    if found is some(hood) { expect uncovered.has(hood) }
 
-    covers.push(ring)
-    left.retain(neighbors => not is_in(ring, neighbors))
+    covers.add(cover)
+    left.retain(hood => not (center.has(hood.center) and is_allowed(ring, hood.neighbors)))
   }
 }
 
@@ -111,13 +107,13 @@ test "the one uncovered way among 2^64 is found, at the greatest depth" {
     }
   }
 
-  expect uncovered_in(anything, covers) == [u8(255); 8]
+  expect uncovered_in<4>(anything, covers) == [u8(255); 8]
   covers.push([TerrainSet.only(255); 8])
-  expect uncovered_in(anything, covers) is none
+  expect uncovered_in<4>(anything, covers) is none
 }
 
 test "a ring that can't match has nothing uncovered" {
   var ring = [TerrainSet.all(256); 8]
   ring[3] = TerrainSet.empty()
-  expect uncovered_in(ring, []) is none
+  expect uncovered_in<4>(ring, []) is none
 }

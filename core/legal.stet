@@ -18,7 +18,6 @@ pub fn loosened<n>(covers: [Ring<n>], center: Terrain, borders: Borders) -> List
     }
   }
 
-  if borders.allow_all { return copy covers }
   covers.map(cover => loosen(cover, center, borders))
 }
 

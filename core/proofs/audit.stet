@@ -4,10 +4,7 @@ part of audit
 
 spec fn Entry.stands_for(self, pattern: Pattern, rules: RuleSet) -> Bool {
   every hood: Neighborhood {
-    if hood.center < rules.palette.count() {
-      (@center.has(hood.center) and @ring.allows(hood.neighbors))
-        == (hood.exists(rules) and hood.is_matched_by(pattern))
-    }
+    @cover.has(hood) == (hood.exists(rules) and hood.is_matched_by(pattern))
   }
 }
 
@@ -22,13 +19,21 @@ proof fn small_like_its_rule(rules: RuleSet, i: Int) {
   claim rules.candidates[i].pattern.is_within(1) == is_small(rules, rules.candidates[i].rule)
 }
 
-// The rings cover what the first `count` candidates do, around one terrain.
-spec fn cover_like<n>(rings: [Ring<n>], center: Terrain, rules: RuleSet, count: Int) -> Bool {
+// The covers have what the first `count` candidates match.
+spec fn cover_like<n>(covers: Covers<n>, rules: RuleSet, count: Int) -> Bool {
   opaque
 
-  every neighbors: Neighbors {
-    hood = Neighborhood { center, neighbors }
-    is_covered(rings, neighbors) == (hood.exists(rules) and not hood.gets_past(rules, count))
+  every hood: Neighborhood {
+    covers.has(hood) == (hood.exists(rules) and not hood.gets_past(rules, count))
+  }
+}
+
+// The covers have what the ordinary candidates match.
+spec fn are_ordinary<n>(covers: [Cover<n>], rules: RuleSet) -> Bool {
+  opaque
+
+  every hood: Neighborhood {
+    is_in(covers, hood) == (hood.exists(rules) and not hood.is_uncovered(rules))
   }
 }
 
@@ -55,49 +60,52 @@ spec fn first_fallback(rules: RuleSet) -> Int {
     else rules.candidates.size
 }
 
-proof fn ordinary_come_first<n>(rings: [Ring<n>], center: Terrain, rules: RuleSet) {
-  require cover_like(rings, center, rules, first_fallback(rules))
+proof fn ordinary_around<n>(rings: [Ring<n>], center: Terrain, covers: [Cover<n>], rules: RuleSet) {
+  require are_ordinary(covers, rules),
+    every neighbors: Neighbors {
+      is_covered(rings, neighbors) == is_in(covers, Neighborhood { center, neighbors })
+    }
+
   claim cover_like_ordinary(rings, center, rules)
 }
 
-spec fn is_first_somewhere(rules: RuleSet, i: Int, center: Terrain) -> Bool {
+spec fn is_first_somewhere(rules: RuleSet, i: Int) -> Bool {
   opaque
 
-  rules.candidates.get(i) is some(candidate) and any neighbors: Neighbors {
-    hood = Neighborhood { center, neighbors }
+  rules.candidates.get(i) is some(candidate) and any hood: Neighborhood {
     hood.exists(rules) and hood.is_matched_by(candidate.pattern) and hood.gets_past(rules, i)
   }
 }
 
-spec fn wins_terrain(rules: RuleSet, rule: Int, center: Terrain) -> Bool {
+// One of the first `count` candidates is this rule's, and wins somewhere.
+spec fn wins_before(rules: RuleSet, rule: Int, count: Int) -> Bool {
   any i, candidate in rules.candidates {
-    candidate.rule == rule and is_first_somewhere(rules, i, center)
+    i < count and candidate.rule == rule and is_first_somewhere(rules, i)
   }
 }
 
-spec fn wins_below(rules: RuleSet, rule: Int, end: Int) -> Bool {
-  any center: Terrain { center < end and wins_terrain(rules, rule, center) }
+proof fn wins_in_the_end(rules: RuleSet) {
+  claim every rule in 0..rules.rules.size {
+    wins_before(rules, rule, rules.candidates.size) == can_win(rules, rule)
+  }
 }
 
 proof fn entry_is_tried<n>(
   entry: Entry<n>,
-  rings: [Ring<n>],
-  center: Terrain,
+  before: Covers<n>,
+  after: Covers<n>,
   rules: RuleSet,
   i: Int,
 ) {
-  require 0 <= i < rules.candidates.size, center < rules.palette.count()
-  require entry.stands_for(rules.candidates[i].pattern, rules), cover_like(rings, center, rules, i)
-  claim cover_like(
-    if entry.center.has(center) { rings + [entry.ring] } else { rings },
-    center,
-    rules,
-    i + 1,
-  )
-  claim is_first_somewhere(rules, i, center)
-    == (entry.center.has(center) and any neighbors: Neighbors {
-      entry.ring.allows(neighbors) and not is_covered(rings, neighbors)
-    })
+  require 0 <= i < rules.candidates.size
+  require entry.stands_for(rules.candidates[i].pattern, rules), cover_like(before, rules, i)
+  require every hood: Neighborhood {
+    after.has(hood) == (before.has(hood) or entry.cover.has(hood))
+  }
+
+  claim cover_like(after, rules, i + 1)
+  claim is_first_somewhere(rules, i)
+    == any hood: Neighborhood { entry.cover.has(hood) and not before.has(hood) }
 }
 
 // The same as `has_gaps`, for the terrains before `end`.
@@ -224,7 +232,7 @@ proof fn hole_is_uncovered<n>(
 // The covers have all that the rings do and that the holes stand for, and nothing else that's
 // legal.
 spec fn are_settled<n>(
-  covers: [Ring<n>],
+  covers: Covers<n>,
   rings: [Ring<n>],
   holes: [Hole],
   center: Terrain,
@@ -233,9 +241,14 @@ spec fn are_settled<n>(
   every neighbors: Neighbors {
     hood = Neighborhood { center, neighbors }
     if hood.is_legal(borders) {
-      is_covered(covers, neighbors) == (is_covered(rings, neighbors) or is_listed(hood, holes))
+      covers.has(hood) == (is_covered(rings, neighbors) or is_listed(hood, holes))
     }
   }
+}
+
+// They have the same around every other terrain.
+spec fn are_alike_beside<n>(center: Terrain, a: Covers<n>, b: Covers<n>) -> Bool {
+  every hood: Neighborhood { hood.center == center or a.has(hood) == b.has(hood) }
 }
 
 proof fn nothing_is_listed(holes: [Hole], center: Terrain) {
@@ -243,24 +256,14 @@ proof fn nothing_is_listed(holes: [Hole], center: Terrain) {
   claim every neighbors: Neighbors { not is_listed(Neighborhood { center, neighbors }, holes) }
 }
 
-proof fn hole_is_settled<n>(
-  hole: Hole,
-  gap: Ring<n>,
-  forms: [Ring<n>],
-  covers: [Ring<n>],
-  rings: [Ring<n>],
-  holes: [Hole],
-  borders: Borders,
-) {
+proof fn forms_stand_for_hole<n>(hole: Hole, gap: Ring<n>, forms: [Ring<n>]) {
   require hole.is_like(gap), are_forms(forms, gap, hole.symmetry)
-  require are_settled(covers, rings, holes, hole.center, borders)
-  claim are_settled(covers + forms, rings, holes + [hole], hole.center, borders)
   claim every neighbors: Neighbors {
-    if gap.allows(neighbors) { is_covered(forms, neighbors) }
+    is_covered(forms, neighbors) == hole.stands_for(Neighborhood { center: hole.center, neighbors })
   }
 
-  prove every neighbors: Neighbors {
-    is_covered(forms, neighbors) == hole.stands_for(Neighborhood { center: hole.center, neighbors })
+  claim every neighbors: Neighbors {
+    if gap.allows(neighbors) { is_covered(forms, neighbors) }
   }
 
   prove every neighbors: Neighbors {

@@ -10,10 +10,35 @@ pub spec fn is_part_of<n>(piece: Ring<n>, whole: Ring<n>) -> Bool {
   }
 }
 
-// Each cover that shares a combination with the ring is in `nearby[from..to]`.
-spec fn are_nearby<n>(ring: Ring<n>, covers: [Ring<n>], nearby: [u32], from: Int, to: Int) -> Bool {
+// The given covers have all that this one does.
+spec fn Cover.follows_from(self, given: [Cover<n>]) -> Bool {
+  opaque
+
+  every hood: Neighborhood {
+    if @has(hood) { is_in(given, hood) }
+  }
+}
+
+spec fn all_follow<n>(covers: [Cover<n>], given: [Cover<n>]) -> Bool {
+  every cover in covers { cover.follows_from(given) }
+}
+
+proof fn each_follows<n>(given: [Cover<n>]) { claim all_follow(given, given) }
+
+// Each cover that shares a combination with the ring, around this terrain, is in
+// `nearby[from..to]`.
+spec fn are_nearby<n>(
+  ring: Ring<n>,
+  center: Terrain,
+  covers: [Cover<n>],
+  nearby: [u32],
+  from: Int,
+  to: Int,
+) -> Bool {
   0 <= from and to <= nearby.size and every i, cover in covers {
-    are_disjoint(ring, cover) or any at in from..to { nearby[at] == i }
+    not cover.center.has(center)
+      or are_disjoint(ring, cover.ring)
+      or any at in from..to { nearby[at] == i }
   }
 }
 
@@ -23,14 +48,15 @@ spec fn are_disjoint<n>(a: Ring<n>, b: Ring<n>) -> Bool {
 
 spec fn are_listed_if_near<n>(
   ring: Ring<n>,
-  covers: [Ring<n>],
+  covers: [Cover<n>],
   nearby: [u32],
   from: Int,
   i: Int,
 ) -> Bool {
   0 <= from
-    and 0 <= i < covers.size
-    and (are_disjoint(ring, covers[i]) or any at in from..nearby.size { nearby[at] == i })
+    and if covers.get(i) is some(cover) {
+      are_disjoint(ring, cover.ring) or any at in from..nearby.size { nearby[at] == i }
+    }
 }
 
 proof fn words_share<n>(a: Ring<n>, b: Ring<n>, i: Int) {
