@@ -68,6 +68,7 @@ pub fn Ring.put(edit self, neighbor: Int, set: TerrainSet) {
 }
 
 pub inline fn Ring.overlaps(self, other: Ring<n>) -> Bool {
+  require n <= 4  // No terrain is in a fifth word.
   claim result == not @is_apart_from(other)
 
   var shared = [u64(0); 8]
@@ -232,7 +233,17 @@ pub fn Covers.new<n>(given: [Cover<n>]) -> Covers<n> {
 pub fn Covers.add(edit self, cover: Cover<n>) {
   claim every hood: Neighborhood { @has(hood) == ((old self).has(hood) or cover.has(hood)) }
 
-  for terrain in cover.center.list() { @by_center[terrain].push(u32(@list.size)) }
+  terrains = cover.center.list()
+  for done, terrain in terrains {
+    invariant @by_center.size == 256
+      and every t: Terrain { (old @by_center)[t].is_prefix_of(@by_center[t]) }
+    invariant every i in 0..done {
+      any position in @by_center[terrains[i]] { position == @list.size }
+    }
+
+    @by_center[terrain].push(u32(@list.size))
+  }
+
   @list.push(cover)
 }
 
@@ -363,8 +374,9 @@ simd fn search<n>(
 
   // The ring is cut in two at one neighbor, where the cover takes one half and not the other.
   at = ring.outside(covers[best].ring).trailing_zeros()
+  accepted = covers[best].ring.get(at)
   var half = copy ring
-  half.put(at, ring.get(at).intersection(covers[best].ring.get(at)))
+  half.put(at, ring.get(at).intersection(accepted))
 
   // allow(may-not-terminate): each level drops one of the ring's terrains, of which there are at
   // most 8 * 256.
@@ -375,7 +387,7 @@ simd fn search<n>(
 
   if ring.outside(covered.ring) != 0 {
     inside = copy covered
-    half.put(at, ring.get(at).without(covers[best].ring.get(at)))
+    half.put(at, ring.get(at).without(accepted))
     for learned in known..covers.size { nearby.push(u32(learned)) }
 
     // allow(may-not-terminate): as above.
@@ -386,6 +398,9 @@ simd fn search<n>(
 
     if ring.outside(covered.ring) != 0 {
       covered.join(inside, at, given)
+      prove is_part_of(ring, covered.ring)
+
+      // The whole ring's cover is always kept, so that a rule which is hidden needn't be added.
       if from == 0 or is_worth_learning(covered.ring, covers[best].ring, calls - earlier_calls) {
         learn(edit covers, known, covered)
       }

@@ -39,9 +39,10 @@ pub spec fn Pattern.matches_turned(self, orientation: Orientation, spot: Spot) -
 pub spec fn Pattern.is_well_formed(self, terrain_count: Int) -> Bool {
   opaque
 
-  (every need in @neighbors {
-    need.accepts.is_below(terrain_count) and (need.at.x != 0 or need.at.y != 0)
-  })
+  @center.is_below(terrain_count)
+    and (every need in @neighbors {
+      need.accepts.is_below(terrain_count) and (need.at.x != 0 or need.at.y != 0)
+    })
     and every i in 0..@neighbors.size {
       every j in 0..@neighbors.size { i == j or @neighbors[i].at != @neighbors[j].at }
     }
@@ -148,6 +149,12 @@ pub fn Pattern.oriented(self, orientation: Orientation) -> Pattern {
   // Half a turn reverses the order, which would be the sort's worst case.
   if orientation.quarter_turns >= 2 { neighbors.reverse() }
   neighbors.sort_with((a, b) => a.at.y < b.at.y or (a.at.y == b.at.y and a.at.x < b.at.x))
+  prove every i in 0..neighbors.size {
+    any need in @neighbors {
+      neighbors[i].accepts == need.accepts and neighbors[i].at == orientation.apply(need.at)
+    }
+  }
+
   Pattern { center: @center, neighbors }
 }
 
