@@ -156,6 +156,8 @@ pub fn audit(rules: RuleSet, max_gaps_per_terrain: Size, symmetry: Symmetry) -> 
 
   if rules.palette.count() <= 64 {
     audit_in<1>(rules, max_gaps_per_terrain, symmetry)
+  } else if rules.palette.count() <= 128 {
+    audit_in<2>(rules, max_gaps_per_terrain, symmetry)
   } else {
     audit_in<4>(rules, max_gaps_per_terrain, symmetry)
   }

@@ -107,13 +107,13 @@ inline fn Ring.outside(self, cover: Ring<n>) -> u8 {
 
 // Returns roughly how many combinations both allow.
 inline fn Ring.count_shared(self, other: Ring<n>) -> F64 {
-  var counts = [0; 8], product = 1.0
+  var counts = [0; 8]
   for w in 0..n {
     for i in 0..8 { counts[i] += (@words[w][i] & other.words[w][i]).count_ones() }
   }
 
-  for count in counts { product *= F64(count) }
-  product
+  F64(counts[0] * counts[1] * counts[2] * counts[3])
+    * F64(counts[4] * counts[5] * counts[6] * counts[7])
 }
 
 // Allows what either ring does at one neighbor, and what both do at the others.
