@@ -40,13 +40,14 @@ fn blob(inside: Str, other: Str, shapes: [Str], priority: Int = 0) -> List<Rule>
 // Gives a terrain 47 tiles, whatever it borders on.
 pub fn blob_of(name: Str) -> List<Rule> { blob(name, "!{name}", blob_shapes) }
 
-pub fn blob_rules(terrain_count: Size) -> RuleSet {
-  rules = List.filled_by(terrain_count, i => blob_of("t{i}"))
-  rule_set(terrain_count, rules.flat_map(each => each))
+pub fn blobs(terrain_count: Size) -> List<Rule> {
+  List.filled_by(terrain_count, i => blob_of("t{i}")).flat_map(each => each)
 }
 
+pub fn blob_rules(terrain_count: Size) -> RuleSet { rule_set(terrain_count, blobs(terrain_count)) }
+
 // Gives each terrain its own 46 borders with each other one. Places where three meet have no tile.
-pub fn pair_rules(terrain_count: Size) -> RuleSet {
+pub fn pairs(terrain_count: Size) -> List<Rule> {
   var rules = List<Rule>()
   for inside in 0..terrain_count {
     for other in 0..terrain_count {
@@ -55,7 +56,24 @@ pub fn pair_rules(terrain_count: Size) -> RuleSet {
     }
   }
 
-  rule_set(terrain_count, rules)
+  rules
+}
+
+pub fn pair_rules(terrain_count: Size) -> RuleSet { rule_set(terrain_count, pairs(terrain_count)) }
+
+// For each of the pairs, returns the position among the blobs of the rule with its middle and
+// shape.
+pub fn blobs_of_pairs(terrain_count: Size) -> List<Int> {
+  List
+    .filled_by(terrain_count * terrain_count, i => {
+      (inside, other) = (i / terrain_count, i % terrain_count)
+      if other == inside {
+        [15 * inside + 14]
+      } else {
+        List.filled_by(14, shape => 15 * inside + shape)
+      }
+    })
+    .flat_map(each => each)
 }
 
 // Accepts any of the first `count` terrains.

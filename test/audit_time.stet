@@ -39,4 +39,27 @@ fn check_layers() {
   _ = check("layers and plain edges over t0", 64, over_t0, has_gaps: true, hidden: 189)
 }
 
-fn main() { check_layers() }
+// Each of the last rules has to be hidden by just the one that `hiders` has for it.
+fn check_hidden(title: Str, terrain_count: Size, rules: [Rule], has_gaps: Bool, hiders: [Int]) {
+  report = check(title, terrain_count, rules, has_gaps, hidden: hiders.size)
+  for i, hidden in report.unreachable {
+    if hidden.hidden_by.map(other => other.index) != [hiders[i]] {
+      fail Fault { title, problem: "rule {hidden.rule.index} is hidden by the wrong rules" }
+    }
+  }
+}
+
+fn check_pairs() {
+  pairs = samples.pairs(64)
+  todo = [Rule { name: "todo", pattern: "*", tiles: [0], priority: 1 }]
+  check_hidden("a catch-all and pairs", 64, todo + pairs, false, List.filled(pairs.size, 0))
+  check_hidden("blobs and pairs", 64, samples.blobs(64) + pairs, false, samples.blobs_of_pairs(64))
+
+  few = samples.pairs(32)
+  check_hidden("pairs listed twice", 32, few + few, true, List.filled_by(few.size, i => i))
+}
+
+fn main() {
+  check_layers()
+  check_pairs()
+}
