@@ -177,3 +177,31 @@ test "layers don't stall the audit, in any order and however their terrains are 
     == List.filled_by(hidden, i => rules.size - hidden + i)
   expect report.gaps.is_empty() == (finish is :middles | :middles_and_plain_edges)
 }
+
+// Gives a tile to each way that four corners can be, whatever is in the middle.
+fn corner_tiles(count: Int) -> List<Rule> {
+  List.filled_by(count.pow(4), i => {
+    corners = List.filled_by(4, place => "t{i / count.pow(place) % count}")
+    base_rule("{corners[0]} * {corners[1]} / * * * / {corners[2]} * {corners[3]}")
+  })
+}
+
+// No two rules of either set match the same neighborhood. One has a terrain in each rule's middle,
+// and the other doesn't.
+test "a large set that's hidden doesn't stall the audit, in any order and whatever hides it" {
+  // The search compares the reachable rules that share a middle, so those are kept to 6,561.
+  (is_pairs, count, is_twice) =
+    each((true, 40, false), (true, 40, true), (false, 13, false), (false, 9, true))
+  large = if is_pairs { samples.pairs(count) } else { corner_tiles(count) }
+  var rng = random.new(1), order = List.filled_by(large.size, i => i)
+  rng.shuffle(edit order)
+
+  // A catch-all hides all the rules. If they're listed twice, each original hides its copy.
+  first: List<Rule> = if is_twice { large } else { [base_rule("*")] }
+  report = audit(samples.rule_set(count, first + order.map(i => large[i])), 1)
+  expect report.unreachable.size == large.size
+  for i, hidden in report.unreachable {
+    expect hidden.rule.index == first.size + i
+    expect hidden.hidden_by.map(other => other.index) == [if is_twice { order[i] } else { 0 }]
+  }
+}
