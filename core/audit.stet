@@ -8,6 +8,7 @@ part proofs/audit
 
 import ./borders { Borders }
 import ./cover { Cover, Covers, Neighbors, Ring, is_covered, is_in, is_part_of }
+import ./cover_tree { CoverTree }
 import ./legal
 import ./neighborhood {
   Neighborhood, around, corners_first, neighborhood_of, place_in_ring, turned_place,
@@ -348,13 +349,15 @@ fn verdicts<n>(
   proved require every rule, won in has_won { won == can_win(rules, rule) }
   claim are_verdicts(result.0, result.1, rules, rules.rules.size)
 
+  hidden_by =
+    hiders(entries, List.filled_by(rules.rules.size, i => is_audited[i] and not has_won[i]))
   var unreachable = List<Unreachable>(), not_audited = List<RuleRef>()
   for index in 0..rules.rules.size {
     if not is_audited[index] {
       not_audited.push(refer(rules, index))
     } else if not has_won[index] {
-      hidden_by = earlier_overlaps(entries, index).map(other => refer(rules, other))
-      unreachable.push(Unreachable { rule: refer(rules, index), hidden_by })
+      others = hidden_by[index].map(other => refer(rules, other))
+      unreachable.push(Unreachable { rule: refer(rules, index), hidden_by: others })
     }
   }
 
@@ -590,15 +593,23 @@ fn Hole.pattern(self, palette: Palette) -> Text {
   cells.chunks(3).map(row => row.map(set => palette.set_text(set)).join(" ")).join(" / ")
 }
 
-// Returns the rules that are tried before this one and match somewhere that it does, in that order.
-fn earlier_overlaps<n>(entries: [Entry<n>], rule: Size) -> List<Size> {
-  own = entries.filter(entry => entry.rule == rule)
-  var found = List<Size>()
-  for entry in entries {
-    if entry.rule == rule { break }
-    if own.any(mine => mine.cover.overlaps(entry.cover)) { found.push(entry.rule) }
+// For each unreachable rule, returns those that are tried before it and match somewhere that it
+// does, in that order.
+fn hiders<n>(entries: [Entry<n>], is_unreachable: [Bool]) -> List<List<Size>> {
+  var found = List.filled(is_unreachable.size, List<Size>())
+  if not is_unreachable.has(true) { return found }
+
+  tree = CoverTree.new(entries.map(entry => entry.cover))
+  var start = 0
+  for own in entries.chunks_by(entry => entry.rule) {
+    rule = own[0].rule
+    if is_unreachable[rule] {
+      found[rule] = tree.overlapping(own.map(entry => entry.cover), start).map(i => entries[i].rule)
+      found[rule].dedup()
+    }
+
+    start += own.size
   }
 
-  found.dedup()
   found
 }

@@ -200,6 +200,19 @@ inline fn Cover.join(edit self, other: Cover<n>, neighbor: Int, given: ProofOnly
   @center = @center.intersection(other.center)
 }
 
+// Returns the smallest cover that has all that both do.
+pub fn Cover.hull(self, other: Cover<n>) -> Cover<n> {
+  var ring = copy @ring
+  for i in 0..8 { ring.put(i, ring.get(i).union(other.ring.get(i))) }
+  Cover { center: @center.union(other.center), ring }
+}
+
+// An order that puts like covers together.
+pub fn Cover.sorts_before(self, other: Cover<n>) -> Bool {
+  if @center != other.center { return @center.words < other.center.words }
+  @ring.words < other.ring.words
+}
+
 inline fn Cover.is_within(self, other: Cover<n>) -> Bool {
   @ring.outside(other.ring) == 0 and @center.without(other.center).is_empty()
 }
