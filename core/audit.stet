@@ -112,7 +112,7 @@ spec fn is_left_out(hood: Neighborhood, holes: [Hole], rules: RuleSet) -> Bool {
   hood.is_legal(rules.borders) and hood.is_uncovered(rules) and not is_listed(hood, holes)
 }
 
-spec fn Gap.neighborhood(self) -> Neighborhood {
+fn Gap.neighborhood(self) -> Neighborhood {
   e = @example
   Neighborhood { center: e[4], neighbors: [e[1], e[2], e[5], e[8], e[7], e[6], e[3], e[0]] }
 }
@@ -430,6 +430,10 @@ fn Audit.add_gaps<n>(
   }
 
   var pending: List<Ring<n>> = [everything], listed = 0
+  if @has_more_gaps {
+    pending.append(guesses<n>(@gaps, terrain, rules.borders.touching[terrain]))
+  }
+
   spec var holes = earlier
   proof nothing_is_listed(earlier, terrain)
   while pending.pop() is some(piece) {
@@ -476,6 +480,31 @@ fn Audit.add_gaps<n>(
   }
 
   proof_only(holes)
+}
+
+// Returns a ring for each example around the terrain before this one. Terrains often share their
+// rules, and if they have a great many gaps, trying those first spares a search for each.
+fn guesses<n>(gaps: [Gap], terrain: Terrain, near: TerrainSet) -> List<Ring<n>> {
+  claim every ring in result {
+    every i in 0..8 {
+      every t: Terrain {
+        if ring.has(i, t) { near.has(t) and t < 64 * n }
+      }
+    }
+  }
+
+  var rings = List<Ring<n>>()
+  for gap in reverse gaps {
+    if gap.terrain + 1 != terrain { break }
+    var ring = Ring<n>.all(near)
+    for i, example in gap.neighborhood().neighbors {
+      ring.put(i, near.intersection(TerrainSet.only(example)))
+    }
+
+    rings.push(ring)
+  }
+
+  rings
 }
 
 // Grows one uncovered example until no neighbor can accept another terrain without meeting a rule.

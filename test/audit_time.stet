@@ -24,7 +24,7 @@ fn check(title: Str, terrain_count: Size, rules: [Rule], has_gaps: Bool, hidden:
 }
 
 fn check_layers() {
-  for count in [32, 40, 64] {
+  for count in [32, 40, 64, 100] {
     rules = samples.layers(count) + samples.plain_edges(count)
     _ = check("layers and plain edges", count, rules, has_gaps: true, hidden: 3)
   }
