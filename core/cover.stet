@@ -213,6 +213,32 @@ pub fn Cover.sorts_before(self, other: Cover<n>) -> Bool {
   @ring.words < other.ring.words
 }
 
+// Joins a cover to those at these positions that differ from it at just one neighbor. So a shape
+// that's repeated for each terrain is settled at once.
+inline fn Cover.merged(
+  self,
+  neighbor: Int,
+  covers: [Cover<n>],
+  positions: [u32],
+  given: ProofOnly<List<Cover<n>>>,
+) -> Cover<n> {
+  require 0 <= neighbor < 8
+  proved require @follows_from(given) and all_follow(covers, given)
+  claim is_part_of(@ring, result.ring) and result.follows_from(given)
+
+  var merged = copy self
+  for i in positions {
+    invariant is_part_of(@ring, merged.ring) and merged.follows_from(given)
+
+    differing = @ring.outside(covers[i].ring) | covers[i].ring.outside(@ring)
+    if differing == u8(1) << neighbor and @center == covers[i].center {
+      merged.join(covers[i], neighbor, given)
+    }
+  }
+
+  merged
+}
+
 inline fn Cover.is_within(self, other: Cover<n>) -> Bool {
   @ring.outside(other.ring) == 0 and @center.without(other.center).is_empty()
 }
@@ -387,20 +413,23 @@ simd fn search<n>(
 
   // The ring is cut in two at one neighbor, where the cover takes one half and not the other.
   at = ring.outside(covers[best].ring).trailing_zeros()
-  accepted = covers[best].ring.get(at)
   var half = copy ring
-  half.put(at, ring.get(at).intersection(accepted))
-
-  // allow(may-not-terminate): each level drops one of the ring's terrains, of which there are at
-  // most 8 * 256.
-  if search(half, edit covers, edit nearby, end, edit covered, edit calls, center, given)
-      is some(found) {
-    return found
+  half.put(at, ring.get(at).intersection(covers[best].ring.get(at)))
+  if half.outside(covers[best].ring) == 0 {
+    covered = covers[best].merged(at, covers, nearby[end..], given)
+  } else {
+    // allow(may-not-terminate): each level drops one of the ring's terrains, of which there are at
+    // most 8 * 256.
+    if search(half, edit covers, edit nearby, end, edit covered, edit calls, center, given)
+        is some(found) {
+      return found
+    }
   }
 
   if ring.outside(covered.ring) != 0 {
     inside = copy covered
-    half.put(at, ring.get(at).without(accepted))
+    spec first_half = half
+    half.put(at, ring.get(at).without(inside.ring.get(at)))
     for learned in known..covers.size { nearby.push(u32(learned)) }
 
     // allow(may-not-terminate): as above.
@@ -410,8 +439,9 @@ simd fn search<n>(
     }
 
     if ring.outside(covered.ring) != 0 {
+      spec second = covered
       covered.join(inside, at, given)
-      prove is_part_of(ring, covered.ring)
+      proof halves_make_the_ring(ring, at, first_half, inside.ring, half, second.ring, covered.ring)
 
       // The whole ring's cover is always kept, so that a rule which is hidden needn't be added.
       if from == 0 or is_worth_learning(covered.ring, covers[best].ring, calls - earlier_calls) {

@@ -205,3 +205,21 @@ test "a large set that's hidden doesn't stall the audit, in any order and whatev
     expect hidden.hidden_by.map(other => other.index) == [if is_twice { order[i] } else { 0 }]
   }
 }
+
+test "a side and two corners for each pair of 80 terrains don't stall the audit" {
+  shapes: [Str] = ["* . * / . # * / * * *", "* . * / * # * / * * *", ". * * / * # * / * * *"]
+  var rules = List<Rule>()
+  for inside in 0..80 {
+    for other in 0..80 {
+      if other == inside { continue }
+      for shape in shapes {
+        pattern = shape.replace("#", "t{inside}").replace(".", "t{other}")
+        rules.push(Rule { ..base_rule(pattern), symmetry: :rotate })
+      }
+    }
+  }
+
+  report = audit(samples.rule_set(80, rules))
+  expect report.gaps.map(gap => gap.example) == List.filled_by(80, i => [u8(i); 9])
+  expect report.unreachable.is_empty() and not report.has_more_gaps
+}

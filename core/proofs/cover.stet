@@ -59,6 +59,39 @@ spec fn are_listed_if_near<n>(
     }
 }
 
+// The first half differs from the ring at just one neighbor, and the second is what its cover left.
+proof fn halves_make_the_ring<n>(
+  ring: Ring<n>,
+  at: Int,
+  first: Ring<n>,
+  first_cover: Ring<n>,
+  second: Ring<n>,
+  second_cover: Ring<n>,
+  joined: Ring<n>,
+) {
+  require is_part_of(first, first_cover), is_part_of(second, second_cover)
+  require every i in 0..8 {
+    every t: Terrain {
+      if ring.has(i, t) {
+        if i == at {
+          first_cover.has(i, t) or second.has(i, t)
+        } else {
+          first.has(i, t) and second.has(i, t)
+        }
+      }
+    }
+  }
+
+  require every i in 0..8 {
+    every t: Terrain {
+      (a, b) = (second_cover.has(i, t), first_cover.has(i, t))
+      joined.has(i, t) == if i == at { a or b } else { a and b }
+    }
+  }
+
+  claim is_part_of(ring, joined)
+}
+
 proof fn words_share<n>(a: Ring<n>, b: Ring<n>, i: Int) {
   require 0 <= i < 8, n <= 4
   claim (any w in 0..n { a.words[w][i] & b.words[w][i] != 0 })
