@@ -233,6 +233,7 @@ fn audit_in<n>(rules: RuleSet, max_gaps_per_terrain: Size, symmetry: Symmetry) -
   var report = Audit { gaps: [], has_more_gaps: false, unreachable: [], not_audited: [] }
   var covers = Covers.new(ordinary), holes: ProofOnly<List<Hole>> = proof_only([])
   for terrain in 0..rules.palette.count() {
+    // The gaps are listed for the terrains before this one.
     invariant report.has_gaps_below(holes, rules, symmetry, terrain)
 
     // Around the terrains that are left, the covers have just what the ordinary rules do.
@@ -241,7 +242,6 @@ fn audit_in<n>(rules: RuleSet, max_gaps_per_terrain: Size, symmetry: Symmetry) -
     }
 
     rings = rings_around(u8(terrain), ordinary)
-    proof ordinary_around(rings, u8(terrain), ordinary, rules)
     holes =
       report.add_gaps(u8(terrain), rings, edit covers, rules, max_gaps_per_terrain, symmetry, holes)
   }

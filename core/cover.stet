@@ -116,17 +116,30 @@ inline fn Ring.count_shared(self, other: Ring<n>) -> F64 {
     * F64(counts[4] * counts[5] * counts[6] * counts[7])
 }
 
-// Allows what either ring does at one neighbor, and what both do at the others.
-inline fn Ring.join(edit self, other: Ring<n>, neighbor: Int) {
-  require 0 <= neighbor < 8
-  claim every i in 0..8 {
+// It allows what either ring does at one neighbor, and what both do at the others.
+spec fn Ring.is_join_of(self, a: Ring<n>, b: Ring<n>, neighbor: Int) -> Bool {
+  opaque
+
+  every i in 0..8 {
     every t: Terrain {
-      (mine, theirs) = ((old self).has(i, t), other.has(i, t))
-      @has(i, t) == if i == neighbor { mine or theirs } else { mine and theirs }
+      @has(i, t)
+        == if i == neighbor { a.has(i, t) or b.has(i, t) } else { a.has(i, t) and b.has(i, t) }
     }
   }
+}
+
+inline fn Ring.join(edit self, other: Ring<n>, neighbor: Int) {
+  require 0 <= neighbor < 8
+  claim @is_join_of(old self, other, neighbor)
 
   for i in 0..8 {
+    invariant every j in 0..8 {
+      every t: Terrain {
+        (a, b) = ((old self).has(j, t), other.has(j, t))
+        @has(j, t) == if j >= i { a } else if j == neighbor { a or b } else { a and b }
+      }
+    }
+
     (mine, theirs) = (@get(i), other.get(i))
     @put(i, if i == neighbor { mine.union(theirs) } else { mine.intersection(theirs) })
   }
@@ -195,6 +208,7 @@ pub inline fn Cover.overlaps(self, other: Cover<n>) -> Bool {
 inline fn Cover.join(edit self, other: Cover<n>, neighbor: Int, given: ProofOnly<List<Cover<n>>>) {
   require 0 <= neighbor < 8
   claim if (old self).follows_from(given) and other.follows_from(given) { @follows_from(given) }
+  claim @ring.is_join_of(old @ring, other.ring, neighbor)
 
   @ring.join(other.ring, neighbor)
   @center = @center.intersection(other.center)
@@ -260,11 +274,7 @@ pub fn Covers.new<n>(given: [Cover<n>]) -> Covers<n> {
   claim every hood: Neighborhood { result.has(hood) == is_in(given, hood) }
 
   var covers = Covers<n> { list: [], by_center: List.filled(256, List<u32>()) }
-  for done, cover in given {
-    invariant every hood: Neighborhood { covers.has(hood) == is_in(given[..done], hood) }
-
-    covers.add(cover)
-  }
+  for cover in given { covers.add(cover) }
 
   covers
 }
@@ -274,8 +284,6 @@ pub fn Covers.add(edit self, cover: Cover<n>) {
 
   terrains = cover.center.list()
   for done, terrain in terrains {
-    invariant @by_center.size == 256
-      and every t: Terrain { (old @by_center)[t].is_prefix_of(@by_center[t]) }
     invariant every i in 0..done {
       any position in @by_center[terrains[i]] { position == @list.size }
     }
@@ -292,15 +300,7 @@ pub fn Covers.add_around(edit self, center: Terrain, rings: [Ring<n>]) {
       == ((old self).has(hood) or (hood.center == center and is_covered(rings, hood.neighbors)))
   }
 
-  for done, ring in rings {
-    invariant every hood: Neighborhood {
-      @has(hood)
-        == ((old self).has(hood)
-          or (hood.center == center and is_covered(rings[..done], hood.neighbors)))
-    }
-
-    @add(Cover { center: TerrainSet.only(center), ring })
-  }
+  for ring in rings { @add(Cover { center: TerrainSet.only(center), ring }) }
 }
 
 // Returns a neighborhood that's wanted and that none of the covers have, if there is one.
@@ -319,7 +319,6 @@ pub fn Covers.find_uncovered(edit self, wanted: Cover<n>) -> Neighborhood? {
 
   // The middle with the fewest covers is the quickest to search, and the likeliest to have room.
   while left.list().min_by(terrain => @by_center[terrain].size) is some(center) {
-    invariant every hood: Neighborhood { @has(hood) == (old self).has(hood) }
     invariant every t: Terrain {
       if left.has(t) { wanted.center.has(t) }
     }
@@ -331,7 +330,6 @@ pub fn Covers.find_uncovered(edit self, wanted: Cover<n>) -> Neighborhood? {
     (known, listed) = (@list.size, @by_center[center].size)
     var calls = 0
     spec given = @list
-    proof each_follows(given)
     found = search(
       wanted.ring,
       edit @list,

@@ -149,12 +149,6 @@ pub fn Pattern.oriented(self, orientation: Orientation) -> Pattern {
   // Half a turn reverses the order, which would be the sort's worst case.
   if orientation.quarter_turns >= 2 { neighbors.reverse() }
   neighbors.sort_with((a, b) => a.at.y < b.at.y or (a.at.y == b.at.y and a.at.x < b.at.x))
-  prove every i in 0..neighbors.size {
-    any need in @neighbors {
-      neighbors[i].accepts == need.accepts and neighbors[i].at == orientation.apply(need.at)
-    }
-  }
-
   Pattern { center: @center, neighbors }
 }
 

@@ -60,15 +60,6 @@ spec fn first_fallback(rules: RuleSet) -> Int {
     else rules.candidates.size
 }
 
-proof fn ordinary_around<n>(rings: [Ring<n>], center: Terrain, covers: [Cover<n>], rules: RuleSet) {
-  require are_ordinary(covers, rules),
-    every neighbors: Neighbors {
-      is_covered(rings, neighbors) == is_in(covers, Neighborhood { center, neighbors })
-    }
-
-  claim cover_like_ordinary(rings, center, rules)
-}
-
 spec fn is_first_somewhere(rules: RuleSet, i: Int) -> Bool {
   opaque
 

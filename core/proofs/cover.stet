@@ -23,8 +23,6 @@ spec fn all_follow<n>(covers: [Cover<n>], given: [Cover<n>]) -> Bool {
   every cover in covers { cover.follows_from(given) }
 }
 
-proof fn each_follows<n>(given: [Cover<n>]) { claim all_follow(given, given) }
-
 // Each cover that shares a combination with the ring, around this terrain, is in
 // `nearby[from..to]`.
 spec fn are_nearby<n>(
@@ -82,13 +80,7 @@ proof fn halves_make_the_ring<n>(
     }
   }
 
-  require every i in 0..8 {
-    every t: Terrain {
-      (a, b) = (second_cover.has(i, t), first_cover.has(i, t))
-      joined.has(i, t) == if i == at { a or b } else { a and b }
-    }
-  }
-
+  require joined.is_join_of(second_cover, first_cover, at)
   claim is_part_of(ring, joined)
 }
 
