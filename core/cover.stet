@@ -227,7 +227,7 @@ pub fn Cover.sorts_before(self, other: Cover<n>) -> Bool {
   @ring.words < other.ring.words
 }
 
-// Joins a cover to those at these positions that differ from it at just one neighbor. So a shape
+// Joins a cover to those at these positions whose rings differ at just one neighbor. So a shape
 // that's repeated for each terrain is settled at once.
 inline fn Cover.merged(
   self,
@@ -245,9 +245,7 @@ inline fn Cover.merged(
     invariant is_part_of(@ring, merged.ring) and merged.follows_from(given)
 
     differing = @ring.outside(covers[i].ring) | covers[i].ring.outside(@ring)
-    if differing == u8(1) << neighbor and @center == covers[i].center {
-      merged.join(covers[i], neighbor, given)
-    }
+    if differing == u8(1) << neighbor { merged.join(covers[i], neighbor, given) }
   }
 
   merged
