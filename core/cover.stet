@@ -411,7 +411,8 @@ simd fn search<n>(
   at = ring.outside(covers[best].ring).trailing_zeros()
   var half = copy ring
   half.put(at, ring.get(at).intersection(covers[best].ring.get(at)))
-  if half.outside(covers[best].ring) == 0 {
+  if half.outside(covers[best].ring) == 0 and 4 * half.get(at).size() <= ring.get(at).size() {
+    // The cover has all of that half, and it's a small one, so there may be many more like it.
     covered = covers[best].merged(at, covers, nearby[end..], given)
   } else {
     // allow(may-not-terminate): each level drops one of the ring's terrains, of which there are at
