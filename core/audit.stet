@@ -299,7 +299,11 @@ fn find_winners<n>(entries: [Entry<n>], rules: RuleSet) -> List<Bool> {
     invariant every rule, won in has_won { won == wins_before(rules, rule, done) }
 
     spec before = covers
-    if has_won[entry.rule] or covers.find_uncovered(entry.cover) is not none {
+
+    // A rule that can win often does where it's plainest, and that's far quicker to search.
+    if has_won[entry.rule]
+        or covers.find_uncovered(entry.cover.plainest()) is not none
+        or covers.find_uncovered(entry.cover) is not none {
       has_won[entry.rule] = true
       covers.add(entry.cover)
     }

@@ -221,6 +221,23 @@ pub fn Cover.hull(self, other: Cover<n>) -> Cover<n> {
   Cover { center: @center.union(other.center), ring }
 }
 
+// Returns the part of a cover where each neighbor is like the middle, if it may be.
+pub fn Cover.plainest(self) -> Cover<n> {
+  claim every hood: Neighborhood {
+    if result.has(hood) { @has(hood) }
+  }
+
+  var ring = copy @ring
+  for i in 0..8 {
+    invariant is_part_of(ring, @ring)
+
+    same = ring.get(i).intersection(@center)
+    if not same.is_empty() { ring.put(i, same) }
+  }
+
+  Cover { center: @center, ring }
+}
+
 // An order that puts like covers together.
 pub fn Cover.sorts_before(self, other: Cover<n>) -> Bool {
   if @center != other.center { return @center.words < other.center.words }

@@ -5,8 +5,7 @@ import ../bench/samples
 
 data Fault { title: Text, problem: Text }
 
-// The last `hidden` rules, and no others, have to be unreachable.
-fn check(title: Str, terrain_count: Size, rules: [Rule], has_gaps: Bool, hidden: Size) -> Audit {
+fn timed(title: Str, terrain_count: Size, rules: [Rule]) -> Audit {
   set = samples.rule_set(terrain_count, rules)
   start = Clock.monotonic()
   report = terrain.audit(set)
@@ -14,6 +13,12 @@ fn check(title: Str, terrain_count: Size, rules: [Rule], has_gaps: Bool, hidden:
   Console.print("{title}, {rules.size} rules for {terrain_count} terrains: {took}")
 
   if took > 10s { fail Fault { title, problem: "it took {took}" } }
+  report
+}
+
+// The last `hidden` rules, and no others, have to be unreachable.
+fn check(title: Str, terrain_count: Size, rules: [Rule], has_gaps: Bool, hidden: Size) -> Audit {
+  report = timed(title, terrain_count, rules)
   if report.gaps.is_empty() == has_gaps { fail Fault { title, problem: "the gaps are wrong" } }
   if report.unreachable.map(each => each.rule.index)
       != List.filled_by(hidden, i => rules.size - hidden + i) {
@@ -57,6 +62,12 @@ fn check_pairs() {
 
   few = samples.pairs(32)
   check_hidden("pairs listed twice", 32, few + few, true, List.filled_by(few.size, i => i))
+
+  // Plain edges hide six of the shapes for each pair of different terrains.
+  title = "plain edges and pairs"
+  if timed(title, 64, samples.plain_edges(64) + pairs).unreachable.size != 6 * 64 * 63 {
+    fail Fault { title, problem: "the wrong rules are unreachable" }
+  }
 }
 
 fn main() {
