@@ -67,7 +67,15 @@ A three-by-three neighborhood is *legal* if every two cells that touch in it may
 | `audit(rules)` | Returns the `gaps`, the `unreachable` rules with those that hide them, and the rules that were `not_audited`. It prints as a report. |
 | `survey(map)` | Returns the map's bare cells, in groups, and its stray ones. It prints as a report. |
 
-The map chooses every tile when it's loaded or resized, and keeps them up to date as you paint. So you can read a row whenever you need it, or keep your own layer and apply each stroke's changes to it. Loading or resizing a large map and painting a large stroke use all the cores, and give the same answers on any number. Asking for a row or a cell that's off the map panics. So does a negative width, height or radius, or a slice for `write_row` that isn't the map's width.
+The map chooses every tile when it's loaded or resized, and keeps them up to date as you paint. So you can read a row whenever you need it, or keep your own layer and apply each stroke's changes to it. Loading or resizing a large map and painting a large stroke use all the cores, and give the same answers on any number.
+
+Asking for a row or a cell that's off the map panics, and so does a slice for `write_row` that isn't the map's width. A value outside these ranges panics too:
+
+| Value | From | To |
+|-|-:|-:|
+| A dab's position: `x`, `y`, `left` and `top` | -2^31 | 2^31 - 1 |
+| A dab's `width`, `height` and `radius`, and a loaded map's sides | 0 | 2^31 - 1 |
+| The audit's `max_gaps_per_terrain`, and the survey's `limit` | 0 | 2^56 |
 
 ## Resizing
 `map.resize(fill, left, top, right, bottom)` takes an amount for each side, which is 0 unless you say. A positive one adds that many columns or rows, and a negative one cuts them off for good. The cell at (x, y) moves to (x + left, y + top) if that's on the new map, and every other cell gets `fill`. The map keeps its rules, its seed and its `outside`, which applies at the new edge. No changes are listed, so read the rows again.
@@ -138,9 +146,28 @@ bench/main.stet tries other rules and maps:
 
 Patterns that are larger than five by five are several times slower to match. A stroke pays for each dab's whole area, even where dabs overlap: 4,096 discs of radius 256 take 0.4 seconds, and of radius 1,000, 5 seconds and about 1 GB.
 
-Auditing those rule sets takes from under 1 ms to 15 ms, and 14,000 rules for 32 terrains take 0.1 seconds. A thousand rules for one middle terrain can take a second or two, and there's no limit that holds for all rules. Listing 10,000 gaps for one terrain takes up to half a second, and 100,000 take 20 seconds. Borders add work where the rules rely on them. With a terrain that may touch all the others, generated rules for 64 terrains took a few tenths of a second at most. For 256, they took up to 4 seconds, and one set took 18.
+Auditing those rule sets takes from under 1 ms to 40 ms, and 14,000 rules for 32 terrains take 0.2 seconds. An audit uses one core. test/audit_time.stet times these larger ones, here on a slower server, where *layers* draw each terrain's edge over the earlier ones, and *pairs* have edges for each pair of terrains:
 
-A resize takes up to about one and a half times as long as loading a map of the new size (bench/resize.stet), and a millisecond or two more to free a large old one. While it runs, it needs up to twice the map's memory.
+| Tile set | Terrains | Rules | Audit |
+|-|-:|-:|-:|
+| Layers, then three plain edges for each terrain | 32 | 530 | 0.2 s |
+| The same | 64 | 1,074 | 0.7 s |
+| The same | 100 | 1,686 | 2 s |
+| Layers, then a middle for each terrain | 100 | 1,486 | 1 s |
+| Layers, then plain edges that they hide | 64 | 1,071 | 0.7 s |
+| Pairs, all hidden by a catch-all, or by 47 tiles for each terrain | 64 | about 57,000 | 0.3 s |
+| Pairs, listed twice | 32 | 27,840 | 0.5 s |
+| Pairs, of which plain edges hide nearly half | 64 | 56,704 | 2 s |
+
+There's no time limit that holds for all rules. These can still be slow:
+- **Layers for many more terrains.** With plain edges, 256 take about half a minute.
+- **Several kinds of rule in one set,** where many accept a lot of terrains in the middle. For 64 terrains, any two of the kinds above took about 3 seconds at most, but mixes of three for 100 can take 10 seconds or more.
+- **Many rules for one middle terrain.** A thousand with no order to them can take from milliseconds to over half a minute. Even in good order, the time grows with the square of how many are reachable, and tens of thousands take seconds.
+- **Many rules that are each hidden by many others,** since `hidden_by` lists them all.
+- **A high limit on gaps.** Listing 10,000 for one terrain takes from a few tenths of a second to several seconds, and 100,000 take from half a minute to several minutes.
+- **Rules that rely on the borders,** around a terrain that may touch all the others. For 256 terrains, they can take seconds.
+
+A resize takes up to about one and a half times as long as loading a map of the new size (bench/resize.stet), and a millisecond or two more to free a large old one. While it runs, it needs up to twice the map's memory. The limit on its size doesn't promise that there's enough: 16,384 by 16,384 takes about 0.6 GB, and the same size in a single row takes 1.5 GB.
 
 A survey reads every cell on one core, and takes about a quarter of a second (bench/survey.stet). If every cell is bare, it takes 1 to 2 seconds. It keeps a tally for every group, whatever the limit, so noise of 256 terrains with no rules takes 8 seconds and about 2 GB.
 
@@ -161,7 +188,7 @@ These are **proved** of the code that ships, for any rules, map, strokes and res
 - A resize gives the map its new size, and keeps its rules, its seed and its `outside`. Each kept cell keeps its terrain, and every other cell has the fill.
 
 **Refusals**
-- A load, a stroke or a resize is refused if it has a terrain that the rules don't. So is a load with the wrong number of cells, and a resize to a side that's negative or too long, or to a size that's over both the limit and the map's present size. They're refused for nothing else.
+- A load, a stroke or a resize is refused if it has a terrain that the rules don't. So is a load with the wrong number of cells, and a resize to a side that's negative or too long, or to a size that's over both the limit and the map's present size. They're refused for nothing else, so any map can be trimmed or shifted.
 - A stroke or a resize that's refused leaves the map as it was.
 - In a rule set that's accepted, every fallback is tried after every ordinary rule, and two terrains may touch exactly when the borders allow it.
 
@@ -181,7 +208,7 @@ These are **proved** of the code that ships, for any rules, map, strokes and res
 The claims to read are in core/tile_map.stet, core/audit.stet, core/survey.stet and core/rules.stet. `stet prove --list-claims` lists them, along with those on how a map is stored.
 
 **Where the proofs stop.** These are only tested:
-- **That a call returns.** The proofs rule out a wrong answer, but not a panic, running out of memory or a long wait. tests/limits.tests tries both sides of the limits where the code changes its way of working, and tests/audit_work.tests checks that the audit is quick for some common kinds of tile set.
+- **That a call returns.** The proofs rule out a wrong answer, but not a panic, running out of memory or a long wait. tests/limits.tests tries both sides of the limits where the code changes its way of working, and tests/audit_work.tests and test/audit_time.stet check that the audit is quick for some common kinds of tile set.
 - **Reading patterns and names.** The proofs start from a pattern that's been read. They don't say that it means what its text does, which number each terrain's name gets, or which rule sets are accepted.
 - **Writing text:** a gap's `pattern`, a group's `pattern` and the reports. What's proved of a gap or a group is about its terrains, before they're written as text to paste.
 - **How many gaps are listed.** The proofs would allow an audit that lists none and only sets `has_more_gaps`. They don't say that the list goes up to `max_gaps_per_terrain` and stops there, or that each gap is as wide as it can be.
