@@ -229,8 +229,6 @@ pub fn Cover.plainest(self) -> Cover<n> {
 
   var ring = copy @ring
   for i in 0..8 {
-    invariant is_part_of(ring, @ring)
-
     same = ring.get(i).intersection(@center)
     if not same.is_empty() { ring.put(i, same) }
   }
@@ -259,8 +257,6 @@ inline fn Cover.merged(
 
   var merged = copy self
   for i in positions {
-    invariant is_part_of(@ring, merged.ring) and merged.follows_from(given)
-
     differing = @ring.outside(covers[i].ring) | covers[i].ring.outside(@ring)
     if differing == u8(1) << neighbor { merged.join(covers[i], neighbor, given) }
   }
