@@ -146,7 +146,7 @@ bench/main.stet tries other rules and maps:
 
 Patterns that are larger than five by five are several times slower to match. A stroke pays for each dab's whole area, even where dabs overlap: 4,096 discs of radius 256 take 0.4 seconds, and of radius 1,000, 5 seconds and about 1 GB.
 
-Auditing those rule sets takes from under 1 ms to 40 ms, and 14,000 rules for 32 terrains take 0.2 seconds. An audit uses one core. test/audit_time.stet times these larger ones, here on a slower server, where *layers* draw each terrain's edge over the earlier ones, and *pairs* have edges for each pair of terrains:
+Auditing those rule sets takes from under 1 ms to 40 ms, and 14,000 rules for 32 terrains take 0.2 seconds. An audit uses one core. bench/audit.stet times these larger ones, here on a slower server, where *layers* draw each terrain's edge over the earlier ones, and *pairs* have edges for each pair of terrains:
 
 | Tile set | Terrains | Rules | Audit |
 |-|-:|-:|-:|
@@ -208,7 +208,7 @@ These are **proved** of the code that ships, for any rules, map, strokes and res
 The claims to read are in core/tile_map.stet, core/audit.stet, core/survey.stet and core/rules.stet. `stet prove --list-claims` lists them, along with those on how a map is stored.
 
 **Where the proofs stop.** These are only tested:
-- **That a call returns.** The proofs rule out a wrong answer, but not a panic, running out of memory or a long wait. tests/limits.tests tries both sides of the limits where the code changes its way of working, and tests/audit_work.tests and test/audit_time.stet check that the audit is quick for some common kinds of tile set.
+- **That a call returns.** The proofs rule out a wrong answer, but not a panic, running out of memory or a long wait. tests/limits.tests tries both sides of the limits where the code changes its way of working, and tests/audit_work.tests and test/audit_time.sh check that the audit is quick for some common kinds of tile set.
 - **Reading patterns and names.** The proofs start from a pattern that's been read. They don't say that it means what its text does, which number each terrain's name gets, or which rule sets are accepted.
 - **Writing text:** a gap's `pattern`, a group's `pattern` and the reports. What's proved of a gap or a group is about its terrains, before they're written as text to paste.
 - **How many gaps are listed.** The proofs would allow an audit that lists none and only sets `has_more_gaps`. They don't say that the list goes up to `max_gaps_per_terrain` and stops there, or that each gap is as wide as it can be.

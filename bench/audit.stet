@@ -1,7 +1,7 @@
-// Audits large tile sets in the built package. Each has to get the right verdicts in 10 seconds.
+// Times the audits of large tile sets. Each has to get the right verdicts in 10 seconds.
 
 import terrain { Audit, Rule }
-import ../bench/samples
+import ./samples
 
 data Fault { title: Text, problem: Text }
 
