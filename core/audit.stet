@@ -141,7 +141,7 @@ spec fn are_described(gaps: [Gap], holes: [Hole], rules: RuleSet, symmetry: Symm
   }
 }
 
-// Rules 5 and 10. Each gap is real, and the report says that there are more exactly when it left a
+// Rule 5. Each gap is real, and the report says that there are more exactly when it left a
 // legal neighborhood out.
 spec fn Audit.has_gaps(self, holes: [Hole], rules: RuleSet, symmetry: Symmetry) -> Bool {
   are_described(@gaps, holes, rules, symmetry)

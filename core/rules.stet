@@ -60,7 +60,7 @@ pub type RuleSet {
   claim are_ranked(@candidates, @written)
   claim every rule, each in @written { has_each_form(@candidates, rule, each) }
 
-  // Rule 11. Every fallback is tried after every ordinary rule.
+  // Rule 7. Every fallback is tried after every ordinary rule.
   claim every fallback, art in @rules {
     every ordinary, other in @rules {
       if art.is_fallback and not other.is_fallback { outranks(@written, ordinary, fallback) }

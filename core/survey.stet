@@ -102,7 +102,7 @@ pub fn survey(map: TileMap, limit: Size, symmetry: Symmetry) -> Survey {
   claim result.strays == all_strays[..min(all_strays.size, limit)]
     and result.has_more_strays == (all_strays.size > limit)
 
-  // Rule 12. Each bare cell is counted in exactly one group, and the limit keeps the largest.
+  // Rule 8. Each bare cell is counted in exactly one group, and the limit keeps the largest.
   claim any all: Tallies {
     groups.are_tallied(all.list, all_bare, map, symmetry) and result.lists(all.list, map, limit)
   }
