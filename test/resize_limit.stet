@@ -26,7 +26,7 @@ fn check(edit map: TileMap, fits: Bool, right: Int = 0, top: Int = 0, bottom: In
 }
 
 fn main() {
-  for (right, bottom) in [(16_381, 16_381), (-2, 4_194_301)] {
+  for (right, bottom) in [(16_381, 16_381), (-2, 4_194_301), (62, 4_129_773)] {
     var map = load(3, 3)
     check(edit map, fits: false, right: right, bottom: bottom + 1)
     check(edit map, fits: true, right: right, bottom: bottom)
@@ -39,4 +39,8 @@ fn main() {
   check(edit tall, fits: true)
   check(edit tall, fits: true, top: 1, bottom: -1)
   check(edit tall, fits: true, bottom: -1)
+
+  // It can also be widened to 64, which leaves its size the same.
+  tall = load(1, 4_194_306)
+  check(edit tall, fits: true, right: 63)
 }

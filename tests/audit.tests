@@ -1,5 +1,5 @@
 import random
-import terrain { Audit, Rule, RuleSet, Symmetry, audit }
+import terrain { Audit, Rule, RuleSet, Symmetry, TileMap, audit, survey }
 import ./model { Grid, PlainBorders, PlainMap }
 
 // Returns every three-by-three map of these terrains.
@@ -145,6 +145,29 @@ test "a wider rule is named, and covers nothing, unless its extra cells accept a
   expect report.not_audited.map(each => each.name) == ["view"]
   expect report.gaps.map(gap => gap.pattern) == ["* * * / * grass * / * * *"]
   expect report.unreachable.is_empty()
+}
+
+test "wider rules fill a map's cells, but close no gap and hide no rule" {
+  var rules: List<Rule> = [rule("one", "* * a * a"), rule("two", "* * a * b"), rule("sea", "b")]
+  draft = RuleSet(["a", "b"], rules)
+  report = audit(draft)
+  expect report.gaps.map(gap => gap.pattern) == ["* * * / * a * / * * *"]
+  expect report.not_audited.map(each => each.name) == ["one", "two"]
+  expect survey(TileMap(draft, 3, 1, [0, 0, 1])).bare_count == 0
+
+  rules.push(rule("rest", "a"))
+  mended = audit(RuleSet(["a", "b"], rules))
+  expect mended.gaps.is_empty() and not mended.has_more_gaps and mended.unreachable.is_empty()
+}
+
+test "a rule that wins only illegal neighborhoods isn't unreachable, since a map can have them" {
+  rules = RuleSet(["a", "b"], [rule("shore", "b / a / *"), rule("land", "a"), rule("sea", "b")], [])
+  expect "{audit(rules)}" == "no gaps"
+
+  map = TileMap(rules, 1, 2, [1, 0])
+  expect map.row(1)[0]?.rule == 0
+  found = survey(map)
+  expect found.bare_count == 0 and found.stray_count == 2
 }
 
 test "with no rules, each of 256 terrains is one gap" {

@@ -1,4 +1,4 @@
-import terrain { Rule, RuleSet, TileMap }
+import terrain { BadBorder, BadRule, Border, Rule, RuleSet, TileMap }
 
 fn refusal(names: [Str], pattern: Str, tiles: [u32], cells: [u8]) -> Text {
   rules = RuleSet(names, [Rule { name: "shore", pattern, tiles: copy tiles }]) catch e {
@@ -30,6 +30,34 @@ test "a refusal names a fallback that comes too early" {
   }
 
   expect false
+}
+
+test "a rule set is refused for its names, then a rule, then a fallback and then a border" {
+  borders: List<Border> = [("a", "lava")]
+  var rules: List<Rule> = [
+    Rule { name: "todo", pattern: "*", tiles: [1], is_fallback: true },
+    Rule { name: "edge", pattern: "a a", tiles: [] },
+  ]
+
+  expect RuleSet(["a", "a"], rules, borders) fails :repeated_name("a")
+  expect RuleSet(["a", "b"], rules, borders) fails BadRule { name: "edge", problem: :no_tiles, .. }
+
+  rules[1].tiles = [1]
+  expect RuleSet(["a", "b"], rules, borders) fails BadRule {
+    name: "edge",
+    problem: :bad_pattern(:no_middle),
+    ..,
+  }
+
+  rules[1].pattern = "a"
+  expect RuleSet(["a", "b"], rules, borders) fails BadRule {
+    name: "todo",
+    problem: :early_fallback,
+    ..,
+  }
+
+  rules[0].is_fallback = false
+  expect RuleSet(["a", "b"], rules, borders) fails BadBorder { name: "lava" }
 }
 
 fn resize_refusal(fill: u8, left: Int, top: Int) -> Text {

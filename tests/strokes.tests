@@ -195,6 +195,22 @@ test "a stroke that ends where it began changes nothing" {
   expect map.paint([Dab.disc(1, 4, 4, 2), Dab.rectangle(0, 0, 0, 9, 9)]).is_empty()
 }
 
+test "a cell is reported if its rule changes, and not if only its terrain does" {
+  rules = RuleSet(
+    ["a", "b", "c"],
+    [
+      Rule { name: "either", pattern: "a|b", tiles: [7] },
+      Rule { name: "other", pattern: "c", tiles: [7] },
+    ],
+  )
+
+  var map = TileMap(rules, 1, 1, [0])
+  expect map.paint([Dab.cell(1, 0, 0)]).is_empty()
+  expect map.terrain_at(0, 0) == 1
+  expect map.paint([Dab.cell(2, 0, 0)])
+    == [Change { x: 0, y: 0, choice: Choice { tile: 7, orientation: :upright, rule: 1 } }]
+}
+
 test "a stroke with an unknown terrain paints none of its dabs" {
   var map = field(3, 3)
   expect map.paint([Dab.cell(1, 0, 0), Dab.cell(2, 1, 1)]) fails :unknown_terrain(2)

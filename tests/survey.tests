@@ -1,5 +1,5 @@
 import random
-import terrain { BareGroup, Cell, Dab, Rule, Symmetry, TileMap, survey }
+import terrain { BareGroup, Cell, Dab, Rule, RuleSet, Symmetry, TileMap, audit, survey }
 import ./coast
 import ./model
 
@@ -37,6 +37,13 @@ test "a group's pattern can be pasted into a rule that fills its cells" {
   pasted = Rule { name: "corner", pattern: group.pattern, symmetry: :rotate, tiles: [1] }
   expect "{survey(coast.map(coast.bordered(rules + [pasted]), bay))}"
     == "0 bare cells, 0 stray cells"
+}
+
+test "a group's pattern names the only terrain, where a gap's has stars" {
+  rules = RuleSet(["a"], [])
+  expect audit(rules).gaps.map(gap => gap.pattern) == ["* * * / * * * / * * *"]
+  expect survey(TileMap(rules, 2, 1, [0, 0])).groups
+    == [BareGroup { count: 2, first: cell(0, 0), pattern: "a a a / a a a / a a a", is_legal: true }]
 }
 
 test "a stroke that breaks the borders is accepted, and leaves stray cells" {
