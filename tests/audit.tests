@@ -1,5 +1,6 @@
 import random
 import terrain { Audit, Rule, RuleSet, Symmetry, TileMap, audit, survey }
+import ./helpers { rule }
 import ./model { Grid, PlainBorders, PlainMap }
 
 // Returns every three-by-three map of these terrains.
@@ -117,8 +118,6 @@ test "the audit agrees with trying them all, when two of the three terrains may 
   ]
   expect_exact_audit(edit rng, 3, borders)
 }
-
-fn rule(name: Str, pattern: Str) -> Rule { Rule { name, pattern, tiles: [1] } }
 
 fn two_terrains(rules: [Rule]) -> RuleSet { RuleSet(["grass", "water"], rules) }
 

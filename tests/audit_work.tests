@@ -3,6 +3,7 @@
 import random
 import terrain { Rule, RuleSet, Terrain, audit }
 import ../bench/samples
+import ./helpers { rule }
 import ./model { PlainRule }
 
 // Makes a rule from each shape for each terrain but the first, which is in the middle. In a shape,
@@ -41,14 +42,12 @@ type Base = blob | sides | pairs_of_sides
 fn Base.rules(self, terrain_count: Int) -> List<Rule> {
   match self {
     :blob => samples.blob_of("t0")
-    :sides => List.filled_by(terrain_count, i => base_rule("t{i} / t0 / *"))
+    :sides => List.filled_by(terrain_count, i => rule("side", "t{i} / t0 / *"))
     :pairs_of_sides => List.filled_by(terrain_count * terrain_count, i => {
-      base_rule("* * * / t{i / terrain_count} t0 * / * t{i % terrain_count} *")
+      rule("two sides", "* * * / t{i / terrain_count} t0 * / * t{i % terrain_count} *")
     })
   }
 }
-
-fn base_rule(pattern: Str) -> Rule { Rule { name: "base", pattern, tiles: [1] } }
 
 // The seeds are fixed, since any search has some rules that it's slow for.
 test "special tiles of any shape don't stall the audit of a complete tile set" {
@@ -56,7 +55,7 @@ test "special tiles of any shape don't stall the audit of a complete tile set" {
   var rng = random.new(each(0..8))
   shapes = List.filled_by(4, _ => random_shape(edit rng))
   special = for_each_other(count, shapes.map(shape => shape[..]))
-  report = audit(samples.rule_set(count, special + base.rules(count) + [base_rule("t0")]))
+  report = audit(samples.rule_set(count, special + base.rules(count) + [rule("spare", "t0")]))
   expect report.gaps.map(gap => gap.terrain) == List.filled_by(count - 1, i => u8(i + 1))
   expect report.unreachable.last()?.rule.index == special.size + base.rules(count).size
 }
@@ -87,14 +86,14 @@ test "thousands of gaps are listed without a stall, whatever shapes a draft has"
 // before.
 fn terraces(without_corner: Int?) -> RuleSet {
   names = List.filled_by(64, i => "t{i}")
-  var rules: List<Rule> = [base_rule("t0")]
+  var rules: List<Rule> = [rule("sea", "t0")]
   for i in 1..64 {
     (low, own) = (names[i - 1], names[i])
     dry = names[i..min(i + 2, 64)].join("|")
-    rules.push(base_rule("{dry} {dry} {dry} / {dry} {own} {dry} / {dry} {dry} {dry}"))
-    rules.push(Rule { ..base_rule("{low} / {own} / *"), symmetry: :rotate })
+    rules.push(rule("beach", "{dry} {dry} {dry} / {dry} {own} {dry} / {dry} {dry} {dry}"))
+    rules.push(Rule { ..rule("shore", "{low} / {own} / *"), symmetry: :rotate })
     if without_corner != i {
-      rules.push(Rule { ..base_rule("{low} * * / * {own} * / * * *"), symmetry: :rotate })
+      rules.push(Rule { ..rule("corner", "{low} * * / * {own} * / * * *"), symmetry: :rotate })
     }
   }
 
@@ -182,7 +181,7 @@ test "layers don't stall the audit, in any order and however their terrains are 
 fn corner_tiles(count: Int) -> List<Rule> {
   List.filled_by(count.pow(4), i => {
     corners = List.filled_by(4, place => "t{i / count.pow(place) % count}")
-    base_rule("{corners[0]} * {corners[1]} / * * * / {corners[2]} * {corners[3]}")
+    rule("corners", "{corners[0]} * {corners[1]} / * * * / {corners[2]} * {corners[3]}")
   })
 }
 
@@ -197,7 +196,7 @@ test "a large set that's hidden doesn't stall the audit, in any order and whatev
   rng.shuffle(edit order)
 
   // A catch-all hides all the rules. If they're listed twice, each original hides its copy.
-  first: List<Rule> = if is_twice { large } else { [base_rule("*")] }
+  first: List<Rule> = if is_twice { large } else { [rule("todo", "*")] }
   report = audit(samples.rule_set(count, first + order.map(i => large[i])), 1)
   expect report.unreachable.size == large.size
   for i, hidden in report.unreachable {
@@ -214,7 +213,7 @@ test "a side and two corners for each pair of 80 terrains don't stall the audit"
       if other == inside { continue }
       for shape in shapes {
         pattern = shape.replace("#", "t{inside}").replace(".", "t{other}")
-        rules.push(Rule { ..base_rule(pattern), symmetry: :rotate })
+        rules.push(Rule { ..rule("pair", pattern), symmetry: :rotate })
       }
     }
   }

@@ -1,10 +1,9 @@
 // A small tile set for a coast, which several files of tests use.
 
-import terrain { Outside, Rule, RuleSet, TileMap }
+import terrain { Rule, RuleSet }
+import ./helpers { rule }
 
 pub const names: [Str] = ["water", "sand", "grass"]
-
-fn rule(name: Str, pattern: Str) -> Rule { Rule { name, pattern, tiles: [1] } }
 
 pub fn rules() -> List<Rule> {
   [
@@ -32,10 +31,3 @@ pub fn bordered(written: [Rule]) -> RuleSet {
 
 // Lets every terrain touch every other.
 pub fn unbordered(written: [Rule]) -> RuleSet { RuleSet(names, written) }
-
-// Loads a map that's written with each terrain's first letter, as in "wss / sss".
-pub fn map(set: RuleSet, picture: Str, outside: Outside = :nearest) -> TileMap {
-  rows = picture.split_text(" / ").list()
-  cells = rows.join("").bytes.map(letter => u8("wsg".find(letter) else panic("no such terrain")))
-  TileMap(set, rows[0].size, rows.size, cells, outside)
-}

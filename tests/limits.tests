@@ -2,28 +2,23 @@
 
 import random
 import terrain { Change, Dab, Rule, RuleSet, TileMap, audit }
+import ../bench/samples
+import ./helpers { rule }
 import ./model { PlainMap, PlainRule }
 import ./rows { expect_agreement }
-
-fn numbered_terrains(count: Int, rules: [Rule]) -> RuleSet {
-  names = List.filled_by(count, i => "t{i}")
-  RuleSet(names.map(name => name[..]), rules)
-}
-
-fn rule(name: Str, pattern: Str) -> Rule { Rule { name, pattern, tiles: [1] } }
 
 // A set of terrains takes another word after each 64.
 test "the audit sees the last terrain, however many there are" {
   count = each(2, 63, 64, 65, 100, 128, 129, 192, 193, 256)
   last = "t{count - 1}"
   var rules: List<Rule> = [rule("inland", "* * !{last}")]
-  report = audit(numbered_terrains(count, rules))
+  report = audit(samples.rule_set(count, rules))
   expect report.gaps.map(gap => gap.pattern)
     == List.filled_by(count, i => "* * * / * t{i} {last} / * * *")
   expect report.gaps.all(gap => gap.example[5] == count - 1)
 
   rules.append([rule("shore", "* * {last}"), rule("spare", "{last} * *")])
-  mended = audit(numbered_terrains(count, rules))
+  mended = audit(samples.rule_set(count, rules))
   expect mended.gaps.is_empty()
   expect mended.unreachable.map(each => (each.rule.name, each.hidden_by.map(other => other.name)))
     == [("spare", ["inland", "shore"])]
@@ -114,7 +109,7 @@ test "a patch can have just under or over 64 winners, when it's loaded or painte
 test "an unknown terrain is refused, whichever job reads it" {
   var cells = List.filled(130 * 60, u8(0))
   cells[60 * each(0, 63, 64, 129) + 30] = 2
-  expect TileMap(numbered_terrains(2, []), cells.size, 1, cells) fails :unknown_terrain(2)
+  expect TileMap(samples.rule_set(2, []), cells.size, 1, cells) fails :unknown_terrain(2)
 }
 
 // A resized map's patches are read 64 at a time too, which is 1,024 rows of a narrow one.
@@ -122,7 +117,7 @@ test "a resize is exact on either side of being shared out" {
   (top, height) = (each(-1, 5), each(1023, 1024, 1025, 2049))
   var rng = random.new(1)
   cells = List.filled_by(3 * 2000, _ => u8(rng.below(3)))
-  var map = TileMap(numbered_terrains(4, []), 3, 2000, cells)
+  var map = TileMap(samples.rule_set(4, []), 3, 2000, cells)
   map.resize(3, -1, top, 1, height - 2000 - top)
   expect List.filled_by(3 * height, at => map.terrain_at(at % 3, at / 3))
     == model.resized(
@@ -146,7 +141,7 @@ test "each of a patch's 960 cells can have its own winner, with one terrain in t
   })
 
   cells = List.filled_by(3 * 960, at => u8([0, 1 + at % 60, 1 + at % 960 / 60][at / 960]))
-  map = TileMap(numbered_terrains(61, rules), 60, 48, cells)
+  map = TileMap(samples.rule_set(61, rules), 60, 48, cells)
   for y in 0..16 {
     expect map.row(y).filter_map(choice => choice?.tile) == List.filled_by(60, x => u32(60 * y + x))
   }

@@ -1,4 +1,5 @@
-import terrain { Change, Choice, Dab, Cell, Orientation, Outside, Rule, RuleSet, TileMap, survey }
+import terrain { Change, Choice, Dab, Cell, Orientation, Rule, RuleSet, TileMap, survey }
+import ./helpers { map_of }
 
 const grass: u8 = 0
 const water: u8 = 1
@@ -11,12 +12,9 @@ fn rules() -> List<Rule> {
   ]
 }
 
-// Loads a map that's written with each terrain's first letter, as in "wgg / ggg".
-fn load(picture: Str, written: [Rule], outside: Outside = :nearest) -> TileMap {
-  rows = picture.split_text(" / ").list()
-  cells = rows.join("").bytes.map(letter => if letter == 'w' { water } else { grass })
-  TileMap(RuleSet(["grass", "water"], written), rows[0].size, rows.size, cells, outside)
-}
+fn rule_set(written: [Rule]) -> RuleSet { RuleSet(["grass", "water"], written) }
+
+fn lakeside() -> RuleSet { rule_set(rules()) }
 
 fn picture_of(map: TileMap) -> Text {
   letters: [Str] = ["g", "w"]
@@ -37,7 +35,7 @@ const meadow = Choice { tile: 30, orientation: :upright, rule: 2 }
 fn shore(orientation: Orientation) -> Choice { Choice { tile: 20, orientation, rule: 1 } }
 
 test "rows and strokes go by the new numbering" {
-  var map = load("gg / gg", rules())
+  var map = map_of(lakeside(), "gg / gg")
   map.resize(water, left: 1)
   expect picture_of(map) == "wgg / wgg"
   for y in 0..2 { expect map.row(y) == [lake, shore(:turned_270), meadow] }
@@ -49,7 +47,7 @@ test "rows and strokes go by the new numbering" {
 }
 
 test "a survey goes by the new size and numbering" {
-  var map = load("gg / gg", rules()[..2])
+  var map = map_of(rule_set(rules()[..2]), "gg / gg")
   expect survey(map).bare_count == 4
   map.resize(water, left: 1)
   found = survey(map)
@@ -58,13 +56,13 @@ test "a survey goes by the new size and numbering" {
 }
 
 test "patterns no longer see what was cut off" {
-  var map = load("wgg / wgg", rules())
+  var map = map_of(lakeside(), "wgg / wgg")
   map.resize(water, left: -1)
   expect picture_of(map) == "gg / gg" and tiles_of(map) == [[30, 30], [30, 30]]
 }
 
 test "what's outside the map moves to its new edge" {
-  var map = load("g", rules(), :terrain(water))
+  var map = map_of(lakeside(), "g", :terrain(water))
   expect tiles_of(map) == [[20]]
   map.resize(grass, left: 1, top: 1, right: 1, bottom: 1)
   expect picture_of(map) == "ggg / ggg / ggg"
@@ -72,13 +70,13 @@ test "what's outside the map moves to its new edge" {
 }
 
 test "one call can both add and cut" {
-  var map = load("wgg / gwg / ggw", rules())
+  var map = map_of(lakeside(), "wgg / gwg / ggw")
   map.resize(water, left: -1, top: 1, right: 1, bottom: -1)
   expect picture_of(map) == "www / ggw / wgw"
 }
 
 test "what's cut off doesn't come back" {
-  var map = load("gwg", rules())
+  var map = map_of(lakeside(), "gwg")
   map.resize(grass, right: -2)
   expect picture_of(map) == "g"
   map.resize(grass, right: 2)
@@ -86,13 +84,13 @@ test "what's cut off doesn't come back" {
 }
 
 test "a side can lose more than the map has, if the other gains enough" {
-  var map = load("ggg", rules())
+  var map = map_of(lakeside(), "ggg")
   map.resize(water, left: -5, right: 4)
   expect picture_of(map) == "ww"
 }
 
 test "a map can shrink to nothing, and grow again" {
-  var map = load("ggg", rules())
+  var map = map_of(lakeside(), "ggg")
   map.resize(water, left: -3)
   expect map.width() == 0 and map.height() == 1
   map.resize(water, right: 2, bottom: 1)
@@ -100,7 +98,7 @@ test "a map can shrink to nothing, and grow again" {
 }
 
 test "a resize that's refused, or of nothing, leaves the map as it was" {
-  var map = load("ggg", rules())
+  var map = map_of(lakeside(), "ggg")
   match each(0..5) {
     0 => {
       expect map.resize(water, left: -2, right: -2) fails :negative_width
@@ -118,7 +116,7 @@ test "a resize that's refused, or of nothing, leaves the map as it was" {
 }
 
 test "a refusal is for the terrain first, then the width, then the height and then the size" {
-  var map = load("ggg", rules())
+  var map = map_of(lakeside(), "ggg")
   expect map.resize(2, left: -4, top: -2) fails :unknown_terrain(2)
   expect map.resize(water, left: -4, top: 1 << 31) fails :negative_width
   expect map.resize(water, left: 1 << 31, top: -2) fails :too_wide
@@ -129,14 +127,14 @@ test "a refusal is for the terrain first, then the width, then the height and th
 test "a resize to a size that's over the limit is refused, and leaves the map as it was" {
   (right, bottom) =
     each((1_000_000, 1_000_000), (16_381, 16_382), (-2, 4_194_302), (-2, 2_000_000_000))
-  var map = load("wgg / gwg / ggg", rules())
+  var map = map_of(lakeside(), "wgg / gwg / ggg")
   before = tiles_of(map)
   expect map.resize(water, right: right, bottom: bottom) fails :too_large
   expect picture_of(map) == "wgg / gwg / ggg" and tiles_of(map) == before
 }
 
 test "a map with a side of 0 has no size, however long the other is" {
-  var map = load("ggg / ggg / ggg", rules())
+  var map = map_of(lakeside(), "ggg / ggg / ggg")
   map.resize(water, right: -3, bottom: 2_000_000_000)
   expect map.width() == 0 and map.height() == 2_000_000_003
   expect map.resize(water, right: 1) fails :too_large
@@ -144,7 +142,7 @@ test "a map with a side of 0 has no size, however long the other is" {
 
 test "a side can be as long as a loaded map's, and no longer" {
   longest = (1 << 31) - 1
-  var map = load("g", rules())
+  var map = map_of(lakeside(), "g")
   map.resize(water, left: longest - 1, top: -1)
   expect map.width() == longest and map.height() == 0
   expect map.resize(water, right: 1) fails :too_wide
@@ -159,7 +157,7 @@ test "a side can be as long as a loaded map's, and no longer" {
 
 test "an amount can be any Int" {
   (least, most) = (Int.min_value(), Int.max_value())
-  var map = load("ggg / ggg / ggg", rules())
+  var map = map_of(lakeside(), "ggg / ggg / ggg")
   expect map.resize(water, left: most, right: most) fails :too_wide
   expect map.resize(water, left: least, right: least) fails :negative_width
   expect map.resize(water, top: most, bottom: most) fails :too_tall
@@ -173,7 +171,7 @@ test "an amount can be any Int" {
 
 test "cells that move keep their variants, and so does a map that's saved with its origin" {
   varied: List<Rule> = [Rule { name: "meadow", pattern: "grass", tiles: [0, 1, 2, 3, 4] }]
-  var map = load("gggggggg / gggggggg / gggggggg", varied)
+  var map = map_of(rule_set(varied), "gggggggg / gggggggg / gggggggg")
   before = tiles_of(map)
 
   // Water has no tiles here.

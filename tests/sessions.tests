@@ -1,7 +1,8 @@
 // What borders, fallbacks and the survey have to keep true while a map is painted and resized.
 
 import random
-import terrain { Choice, Dab, Symmetry, TileMap, audit, survey }
+import terrain { Dab, Symmetry, TileMap, audit, survey }
+import ./helpers { all_tiles }
 import ./model { PlainMap, PlainRule }
 
 fn load(set: terrain.RuleSet, plain: PlainMap) -> TileMap {
@@ -29,10 +30,6 @@ fn random_stroke(edit rng: random.Rng, terrain_count: Int, edit plain: PlainMap)
 // An amount for one side of a map, which is often near a patch's size, and may cut off everything.
 fn random_amount(edit rng: random.Rng, patch_size: Int) -> Int {
   [0, 0, 1, 2, 3, patch_size - 1, patch_size, patch_size + 1][rng.below(8)] * [1, -1][rng.below(2)]
-}
-
-fn all_tiles(map: TileMap) -> List<Choice?> {
-  List.filled_by(map.height(), y => map.row(y)).flat_map(row => row)
 }
 
 fn random_rules(edit rng: random.Rng, terrain_count: Int) -> List<PlainRule> {

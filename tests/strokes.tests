@@ -1,10 +1,7 @@
 import random
 import terrain { Change, Choice, Dab, Rule, RuleSet, TileMap }
+import ./helpers { all_tiles }
 import ./model { PlainMap }
-
-fn all_tiles(map: TileMap) -> List<Choice?> {
-  List.filled_by(map.height(), y => map.row(y)).flat_map(row => row)
-}
 
 // Makes a dab that's on the map or near it, and paints it on the plain map a cell at a time.
 fn random_dab(edit rng: random.Rng, terrain_count: Int, edit plain: PlainMap) -> Dab {

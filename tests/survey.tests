@@ -1,6 +1,7 @@
 import random
 import terrain { BareGroup, Cell, Dab, Rule, RuleSet, Symmetry, TileMap, audit, survey }
 import ./coast
+import ./helpers { map_of }
 import ./model
 
 const bay = "wsssw / sssss / sssss / sssss"
@@ -10,7 +11,7 @@ fn cell(x: Int, y: Int) -> Cell { Cell { x, y } }
 
 test "a cell is bare if it has a fallback's tile, or none" {
   left_out: List<Str> = if each(true, false) { ["corner"] } else { ["corner", "todo"] }
-  map = coast.map(coast.bordered(coast.without(left_out)), bay)
+  map = map_of(coast.bordered(coast.without(left_out)), bay)
   found = survey(map)
   expect found.bare_count == 2 and found.stray_count == 0 and found.strays.is_empty()
 
@@ -33,10 +34,9 @@ test "a cell is bare if it has a fallback's tile, or none" {
 
 test "a group's pattern can be pasted into a rule that fills its cells" {
   rules = coast.without(["corner"])
-  group = survey(coast.map(coast.bordered(rules), bay), symmetry: :rotate).groups[0]
+  group = survey(map_of(coast.bordered(rules), bay), symmetry: :rotate).groups[0]
   pasted = Rule { name: "corner", pattern: group.pattern, symmetry: :rotate, tiles: [1] }
-  expect "{survey(coast.map(coast.bordered(rules + [pasted]), bay))}"
-    == "0 bare cells, 0 stray cells"
+  expect "{survey(map_of(coast.bordered(rules + [pasted]), bay))}" == "0 bare cells, 0 stray cells"
 }
 
 test "a group's pattern names the only terrain, where a gap's has stars" {
@@ -47,7 +47,7 @@ test "a group's pattern names the only terrain, where a gap's has stars" {
 }
 
 test "a stroke that breaks the borders is accepted, and leaves stray cells" {
-  var map = coast.map(coast.bordered(coast.without(["corner"])), bay)
+  var map = map_of(coast.bordered(coast.without(["corner"])), bay)
   _ = map.paint([Dab.cell(2, 1, 0)])
   found = survey(map)
   expect found.strays == [cell(0, 0), cell(1, 0)] and found.stray_count == 2
@@ -60,10 +60,10 @@ test "a stroke that breaks the borders is accepted, and leaves stray cells" {
 
 test "what's beyond the edge counts as a neighbor" {
   rules = coast.bordered(coast.rules())
-  inland = survey(coast.map(rules, lawn))
+  inland = survey(map_of(rules, lawn))
   expect inland.bare_count == 0 and inland.stray_count == 0
 
-  island = survey(coast.map(rules, lawn, :terrain(0)), symmetry: :rotate)
+  island = survey(map_of(rules, lawn, :terrain(0)), symmetry: :rotate)
   expect island.bare_count == 10 and island.stray_count == 10
   expect island.strays.size == 10 and island.strays.all(each => each.y != 1 or each.x is 0 | 3)
   expect island.groups.map(group => (group.count, group.first, group.is_legal))
@@ -72,7 +72,7 @@ test "what's beyond the edge counts as a neighbor" {
 }
 
 test "a limit shortens the lists, and changes no count" {
-  found = survey(coast.map(coast.bordered(coast.rules()), lawn, :terrain(0)), 1, :rotate)
+  found = survey(map_of(coast.bordered(coast.rules()), lawn, :terrain(0)), 1, :rotate)
   expect found.bare_count == 10 and found.stray_count == 10
   expect found.strays == [cell(0, 0)] and found.has_more_strays
   expect found.groups.map(group => group.count) == [6] and found.has_more_groups
