@@ -3,7 +3,7 @@
 
 import random
 import terrain {
-  BareGroup, Cell, Choice, Orientation, Origin, Outside, Rule, RuleSet, Symmetry, Terrain,
+  BareGroup, Cell, Choice, Dab, Orientation, Origin, Outside, Rule, RuleSet, Symmetry, Terrain,
 }
 
 // For each row and column of a pattern, the terrains that it accepts.
@@ -31,6 +31,33 @@ pub fn terrain_at(map: PlainMap, x: Int, y: Int) -> Terrain {
   is_on_map = 0 <= x < map.width and 0 <= y < map.height
   if not is_on_map and map.outside is :terrain(beyond) { return beyond }
   map.cells[y.clamp(0, map.height - 1) * map.width + x.clamp(0, map.width - 1)]
+}
+
+// Paints a disc, and returns the dab that should do the same to a real map.
+pub fn paint_disc(edit map: PlainMap, terrain: Terrain, x: Int, y: Int, radius: Int) -> Dab {
+  for at in 0..map.cells.size {
+    (dx, dy) = (at % map.width - x, at / map.width - y)
+    if F64(dx * dx + dy * dy).sqrt() < F64(radius) + 0.5 { map.cells[at] = terrain }
+  }
+
+  Dab.disc(terrain, x, y, radius)
+}
+
+// Does the same for a rectangle.
+pub fn paint_rectangle(
+  edit map: PlainMap,
+  terrain: Terrain,
+  x: Int,
+  y: Int,
+  width: Int,
+  height: Int,
+) -> Dab {
+  for at in 0..map.cells.size {
+    (dx, dy) = (at % map.width - x, at / map.width - y)
+    if 0 <= dx < width and 0 <= dy < height { map.cells[at] = terrain }
+  }
+
+  Dab.rectangle(terrain, x, y, width, height)
 }
 
 fn size_of(width: Int, height: Int) -> Int {

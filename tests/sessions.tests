@@ -11,20 +11,11 @@ fn load(set: terrain.RuleSet, plain: PlainMap) -> TileMap {
 
 // Makes a stroke, which may hang over the edge, and paints it on the plain map.
 fn random_stroke(edit rng: random.Rng, terrain_count: Int, edit plain: PlainMap) -> List<Dab> {
-  var stroke = List<Dab>()
-  for _ in 0..rng.between(1, 3) {
+  List.filled_by(rng.between(1, 3), _ => {
     paint = u8(rng.below(terrain_count))
     (left, top) = (rng.between(-2, plain.width), rng.between(-2, plain.height))
-    (width, height) = (rng.below(12), rng.below(12))
-    stroke.push(Dab.rectangle(paint, left, top, width, height))
-    for y in max(top, 0)..min(top + height, plain.height) {
-      for x in max(left, 0)..min(left + width, plain.width) {
-        plain.cells[y * plain.width + x] = paint
-      }
-    }
-  }
-
-  stroke
+    model.paint_rectangle(edit plain, paint, left, top, rng.below(12), rng.below(12))
+  })
 }
 
 // An amount for one side of a map, which is often near a patch's size, and may cut off everything.

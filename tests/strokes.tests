@@ -12,9 +12,9 @@ fn random_dab(edit rng: random.Rng, terrain_count: Int, edit plain: PlainMap) ->
   height = rng.between(1, 3)
   radius = rng.below(3)
   if rng.chance(0.3) {
-    disc(terrain, x, y, radius, edit plain)
+    model.paint_disc(edit plain, terrain, x, y, radius)
   } else {
-    rectangle(terrain, x, y, width, height, edit plain)
+    model.paint_rectangle(edit plain, terrain, x, y, width, height)
   }
 }
 
@@ -24,28 +24,17 @@ fn random_wide_dab(edit rng: random.Rng, terrain_count: Int, edit plain: PlainMa
   size = [1, 4, 16, 40][rng.below(4)]
   (x, y) = (rng.between(-size, plain.width + size), rng.between(-size, plain.height + size))
   if rng.chance(0.6) {
-    disc(terrain, x, y, rng.between(0, size), edit plain)
+    model.paint_disc(edit plain, terrain, x, y, rng.between(0, size))
   } else {
-    rectangle(terrain, x - size, y - size, rng.below(4 * size), rng.below(3 * size), edit plain)
+    model.paint_rectangle(
+      edit plain,
+      terrain,
+      x - size,
+      y - size,
+      rng.below(4 * size),
+      rng.below(3 * size),
+    )
   }
-}
-
-fn disc(terrain: u8, x: Int, y: Int, radius: Int, edit plain: PlainMap) -> Dab {
-  for at in 0..plain.cells.size {
-    (dx, dy) = (at % plain.width - x, at / plain.width - y)
-    if F64(dx * dx + dy * dy).sqrt() < F64(radius) + 0.5 { plain.cells[at] = terrain }
-  }
-
-  Dab.disc(terrain, x, y, radius)
-}
-
-fn rectangle(terrain: u8, x: Int, y: Int, width: Int, height: Int, edit plain: PlainMap) -> Dab {
-  for at in 0..plain.cells.size {
-    (dx, dy) = (at % plain.width - x, at / plain.width - y)
-    if 0 <= dx < width and 0 <= dy < height { plain.cells[at] = terrain }
-  }
-
-  Dab.rectangle(terrain, x, y, width, height)
 }
 
 // Says whether a cell's surroundings are the same in two maps.
