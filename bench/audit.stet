@@ -58,7 +58,13 @@ fn check_pairs() {
   pairs = samples.pairs(64)
   todo = [Rule { name: "todo", pattern: "*", tiles: [0], priority: 1 }]
   check_hidden("a catch-all and pairs", 64, todo + pairs, false, List.filled(pairs.size, 0))
-  check_hidden("blobs and pairs", 64, samples.blobs(64) + pairs, false, samples.blobs_of_pairs(64))
+  check_hidden(
+    "blobs and pairs",
+    64,
+    samples.blobs(64) + pairs,
+    false,
+    samples.blob_positions_of_pairs(64),
+  )
 
   few = samples.pairs(32)
   check_hidden("pairs listed twice", 32, few + few, true, List.filled_by(few.size, i => i))

@@ -47,14 +47,14 @@ fn time_audit(title: Str, rules: RuleSet) {
 }
 
 fn main() {
-  time_map("3 terrains, solid", samples.blob_rules(3), List.filled(side * side, u8(0)))
-  time_map("3 terrains, landscape", samples.blob_rules(3), samples.landscape(side, 3))
-  time_map("3 terrains, noise", samples.blob_rules(3), samples.noise(side, 3))
-  time_map("12 terrains in pairs, landscape", samples.pair_rules(12), samples.landscape(side, 12))
-  time_map("256 terrains, landscape", samples.blob_rules(256), samples.landscape(side, 256))
+  time_map("3 terrains, solid", samples.blob_set(3), List.filled(side * side, u8(0)))
+  time_map("3 terrains, landscape", samples.blob_set(3), samples.landscape(side, 3))
+  time_map("3 terrains, noise", samples.blob_set(3), samples.noise(side, 3))
+  time_map("12 terrains in pairs, landscape", samples.pair_set(12), samples.landscape(side, 12))
+  time_map("256 terrains, landscape", samples.blob_set(256), samples.landscape(side, 256))
 
-  time_audit("3 terrains", samples.blob_rules(3))
-  time_audit("256 terrains", samples.blob_rules(256))
-  time_audit("12 terrains in pairs", samples.pair_rules(12))
-  time_audit("32 terrains in pairs", samples.pair_rules(32))
+  time_audit("3 terrains", samples.blob_set(3))
+  time_audit("256 terrains", samples.blob_set(256))
+  time_audit("12 terrains in pairs", samples.pair_set(12))
+  time_audit("32 terrains in pairs", samples.pair_set(32))
 }

@@ -25,7 +25,7 @@ fn time_resize(title: Str, rules: RuleSet, width: Size, cells: [Terrain], amount
 }
 
 fn main() {
-  (few, many) = (samples.blob_rules(3), samples.blob_rules(256))
+  (few, many) = (samples.blob_set(3), samples.blob_set(256))
   time_resize("3 terrains, solid", few, side, List.filled(side * side, u8(0)), 1)
   for amount in [1, -1000, -2000] {
     time_resize("3 terrains, landscape", few, side, samples.landscape(side, 3), amount)
@@ -38,7 +38,7 @@ fn main() {
   time_resize("3 terrains, one column", few, 1, samples.noise(1024, 3), 1)
   time_resize(
     "12 terrains in pairs, landscape",
-    samples.pair_rules(12),
+    samples.pair_set(12),
     side,
     samples.landscape(side, 12),
     1,

@@ -1,4 +1,6 @@
-// Rules and maps of a realistic size, for timing and for the large test.
+// Rules and maps of a realistic size, for the benchmarks and the tests. Terrains are named t0, t1
+// and so on. The functions whose names end in `_set` return a RuleSet, and the others that make
+// rules return a list, so that they can be combined.
 
 import random
 import terrain { Rule, RuleSet, Terrain }
@@ -27,7 +29,8 @@ pub fn rule_set(terrain_count: Size, rules: [Rule]) -> RuleSet {
   RuleSet(names.map(name => name[..]), rules)
 }
 
-fn blob(inside: Str, other: Str, shapes: [Str], priority: Int = 0) -> List<Rule> {
+// Makes a rotating rule from each shape, where `#` accepts `inside` and `.` accepts `other`.
+pub fn shaped_rules(inside: Str, other: Str, shapes: [Str], priority: Int = 0) -> List<Rule> {
   shapes.map(shape => Rule {
     name: "{inside} by {other}",
     pattern: shape.replace("#", inside).replace(".", other),
@@ -38,13 +41,13 @@ fn blob(inside: Str, other: Str, shapes: [Str], priority: Int = 0) -> List<Rule>
 }
 
 // Gives a terrain 47 tiles, whatever it borders on.
-pub fn blob_of(name: Str) -> List<Rule> { blob(name, "!{name}", blob_shapes) }
+pub fn blob_of(name: Str) -> List<Rule> { shaped_rules(name, "!{name}", blob_shapes) }
 
 pub fn blobs(terrain_count: Size) -> List<Rule> {
   List.filled_by(terrain_count, i => blob_of("t{i}")).flat_map(each => each)
 }
 
-pub fn blob_rules(terrain_count: Size) -> RuleSet { rule_set(terrain_count, blobs(terrain_count)) }
+pub fn blob_set(terrain_count: Size) -> RuleSet { rule_set(terrain_count, blobs(terrain_count)) }
 
 // Gives each terrain its own 46 borders with each other one. Places where three meet have no tile.
 pub fn pairs(terrain_count: Size) -> List<Rule> {
@@ -52,18 +55,18 @@ pub fn pairs(terrain_count: Size) -> List<Rule> {
   for inside in 0..terrain_count {
     for other in 0..terrain_count {
       shapes = if other == inside { blob_shapes[14..] } else { blob_shapes[..14] }
-      rules.append(blob("t{inside}", "t{other}", shapes))
+      rules.append(shaped_rules("t{inside}", "t{other}", shapes))
     }
   }
 
   rules
 }
 
-pub fn pair_rules(terrain_count: Size) -> RuleSet { rule_set(terrain_count, pairs(terrain_count)) }
+pub fn pair_set(terrain_count: Size) -> RuleSet { rule_set(terrain_count, pairs(terrain_count)) }
 
 // For each of the pairs, returns the position among the blobs of the rule with its middle and
 // shape.
-pub fn blobs_of_pairs(terrain_count: Size) -> List<Int> {
+pub fn blob_positions_of_pairs(terrain_count: Size) -> List<Int> {
   List
     .filled_by(terrain_count * terrain_count, i => {
       (inside, other) = (i / terrain_count, i % terrain_count)
@@ -82,14 +85,19 @@ fn first_terrains(count: Size) -> Text { List.filled_by(count, i => "t{i}").join
 // Each terrain draws its 46 edges over all the earlier ones.
 pub fn layers(terrain_count: Size) -> List<Rule> {
   List
-    .filled_by(terrain_count - 1, i => blob(first_terrains(i + 1), "t{i + 1}", blob_shapes[..14]))
+    .filled_by(
+      terrain_count - 1,
+      i => shaped_rules(first_terrains(i + 1), "t{i + 1}", blob_shapes[..14]),
+    )
     .flat_map(each => each)
 }
 
 // Gives each terrain a tile for where nothing later is near it, which is all that layers leave.
 pub fn layer_middles(terrain_count: Size) -> List<Rule> {
   List
-    .filled_by(terrain_count, i => blob(first_terrains(i + 1), "", ["# # # / # t{i} # / # # #"]))
+    .filled_by(terrain_count, i => shaped_rules(first_terrains(i + 1), "", [
+      "# # # / # t{i} # / # # #",
+    ]))
     .flat_map(each => each)
 }
 
@@ -103,7 +111,7 @@ pub fn plain_edges(terrain_count: Size, middle: Str = "#") -> List<Rule> {
   ]
 
   List
-    .filled_by(terrain_count, i => blob("!t{i}", "t{i}", shapes.map(shape => shape[..])))
+    .filled_by(terrain_count, i => shaped_rules("!t{i}", "t{i}", shapes.map(shape => shape[..])))
     .flat_map(each => each)
 }
 
@@ -118,10 +126,10 @@ pub fn editor_rules(terrain_count: Size) -> List<Rule> {
     rules.append(blob_of("t{i}"))
     for step in [1, 2, -1, -2] {
       other = (i + step).floor_mod(terrain_count)
-      rules.append(blob("t{i}", "t{other}", blob_shapes[..14], priority: 1))
+      rules.append(shaped_rules("t{i}", "t{other}", blob_shapes[..14], priority: 1))
     }
 
-    rules.append(blob("t{i}", "!t{i}", [inland_shape], priority: 2))
+    rules.append(shaped_rules("t{i}", "!t{i}", [inland_shape], priority: 2))
   }
 
   rules

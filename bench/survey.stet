@@ -18,12 +18,8 @@ fn time_survey(title: Str, rules: RuleSet, cells: [Terrain]) {
 }
 
 fn main() {
-  time_survey("3 terrains, landscape", samples.blob_rules(3), samples.landscape(side, 3))
-  time_survey(
-    "12 terrains in pairs, landscape",
-    samples.pair_rules(12),
-    samples.landscape(side, 12),
-  )
+  time_survey("3 terrains, landscape", samples.blob_set(3), samples.landscape(side, 3))
+  time_survey("12 terrains in pairs, landscape", samples.pair_set(12), samples.landscape(side, 12))
   time_survey("3 terrains with no rules, noise", samples.rule_set(3, []), samples.noise(side, 3))
   time_survey(
     "256 terrains with no rules, noise",

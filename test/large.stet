@@ -8,7 +8,7 @@ import ../bench/samples
 const side = 2048
 
 fn main() -> u8 {
-  rules = samples.blob_rules(5)
+  rules = samples.blob_set(5)
   var cells = samples.landscape(side, 5), rng = random.new(1)
   var map = TileMap(rules, side, side, cells, seed: 3)
   var layer = List.filled_by(side, y => map.row(y))

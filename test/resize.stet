@@ -8,7 +8,7 @@ const side = 2048
 const fill: Terrain = 4
 
 fn main() -> u8 {
-  rules = samples.blob_rules(5)
+  rules = samples.blob_set(5)
   var cells = samples.landscape(side, 5), width = side, height = side
   var map = TileMap(rules, side, side, cells, seed: 3)
   for (left, top, right, bottom) in [(1, 1, 1, 1), (-77, 300, 500, -33), (130, -1000, -900, 7)] {

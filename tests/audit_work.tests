@@ -9,12 +9,8 @@ import ./model { PlainRule }
 // Makes a rule from each shape for each terrain but the first, which is in the middle. In a shape,
 // `#` is that first terrain and `.` is the other.
 fn for_each_other(terrain_count: Int, shapes: [Str]) -> List<Rule> {
-  shapes.flat_map(shape => List.filled_by(terrain_count - 1, i => Rule {
-    name: "by t{i + 1}",
-    pattern: shape.replace("#", "t0").replace(".", "t{i + 1}"),
-    tiles: [1],
-    symmetry: :rotate,
-  }))
+  others = List.filled_by(terrain_count - 1, i => "t{i + 1}")
+  shapes.flat_map(shape => others.flat_map(other => samples.shaped_rules("t0", other, [shape])))
 }
 
 test "a few special tiles for each of 64 terrains don't stall the audit of the usual 47" {
@@ -187,21 +183,38 @@ fn corner_tiles(count: Int) -> List<Rule> {
 
 // No two rules of either set match the same neighborhood. One has a terrain in each rule's middle,
 // and the other doesn't.
+type LargeSet = pairs | corners
+
+fn LargeSet.rules(self, count: Size) -> List<Rule> {
+  match self {
+    :pairs => samples.pairs(count)
+    :corners => corner_tiles(count)
+  }
+}
+
+// A catch-all hides all the rules. If they're listed twice, each original hides its copy.
+type Hider = catch_all | originals
+
 test "a large set that's hidden doesn't stall the audit, in any order and whatever hides it" {
   // The search compares the reachable rules that share a middle, so those are kept to 6,561.
-  (is_pairs, count, is_twice) =
-    each((true, 40, false), (true, 40, true), (false, 13, false), (false, 9, true))
-  large = if is_pairs { samples.pairs(count) } else { corner_tiles(count) }
+  (kind, count, hider) = each(
+    (LargeSet.pairs, 40, Hider.catch_all),
+    (LargeSet.pairs, 40, Hider.originals),
+    (LargeSet.corners, 13, Hider.catch_all),
+    (LargeSet.corners, 9, Hider.originals),
+  )
+
+  large = kind.rules(count)
   var rng = random.new(1), order = List.filled_by(large.size, i => i)
   rng.shuffle(edit order)
 
-  // A catch-all hides all the rules. If they're listed twice, each original hides its copy.
-  first: List<Rule> = if is_twice { large } else { [rule("todo", "*")] }
+  first: List<Rule> = if hider is :originals { large } else { [rule("todo", "*")] }
   report = audit(samples.rule_set(count, first + order.map(i => large[i])), 1)
   expect report.unreachable.size == large.size
   for i, hidden in report.unreachable {
     expect hidden.rule.index == first.size + i
-    expect hidden.hidden_by.map(other => other.index) == [if is_twice { order[i] } else { 0 }]
+    expect hidden.hidden_by.map(other => other.index)
+      == [if hider is :originals { order[i] } else { 0 }]
   }
 }
 
@@ -210,10 +223,8 @@ test "a side and two corners for each pair of 80 terrains don't stall the audit"
   var rules = List<Rule>()
   for inside in 0..80 {
     for other in 0..80 {
-      if other == inside { continue }
-      for shape in shapes {
-        pattern = shape.replace("#", "t{inside}").replace(".", "t{other}")
-        rules.push(Rule { ..rule("pair", pattern), symmetry: :rotate })
+      if other != inside {
+        rules.append(samples.shaped_rules("t{inside}", "t{other}", shapes))
       }
     }
   }
