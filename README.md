@@ -146,7 +146,7 @@ bench/main.stet tries other rules and maps:
 
 Patterns that are larger than five by five are several times slower to match. A stroke pays for each dab's whole area, even where dabs overlap: 4,096 discs of radius 256 take 0.4 seconds, and of radius 1,000, 5 seconds and about 1 GB.
 
-Auditing those rule sets takes from under 1 ms to 40 ms, and 14,000 rules for 32 terrains take 0.2 seconds. An audit uses one core, and takes about seven times as long in a development build. bench/audit.stet times these larger ones, here on a slower server, where *layers* draw each terrain's edge over the earlier ones, and *pairs* have edges for each pair of terrains:
+Auditing those rule sets takes from under 1 ms to 40 ms, and 14,000 rules for 32 terrains take 0.2 seconds. An audit uses one core, and takes about seven times as long in a development build. test/audit_time.sh times these larger ones, here on a slower server, where *layers* draw each terrain's edge over the earlier ones, and *pairs* have edges for each pair of terrains:
 
 | Tile set | Terrains | Rules | Audit |
 |-|-:|-:|-:|

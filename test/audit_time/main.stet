@@ -1,7 +1,7 @@
 // Times the audits of large tile sets. Each has to get the right verdicts in 10 seconds.
 
 import terrain { Audit, Rule }
-import ./samples
+import ../../bench/samples
 
 data Fault { title: Text, problem: Text }
 
