@@ -7,17 +7,16 @@
 part proofs/audit
 
 import ./borders { Borders }
-import ./cover { Cover, Covers, Neighbors, Ring, is_covered, is_in, is_part_of }
+import ./cover { Cover, Covers, Ring, is_covered, is_in, is_part_of }
 import ./cover_tree { CoverTree }
 import ./legal
-import ./neighborhood {
-  Neighborhood, around, corners_first, neighborhood_of, place_in_ring, turned_place,
-}
-import ./orientation { Orientation, Symmetry }
+import ./neighborhood { Neighborhood, Neighbors, neighborhood_of }
+import ./orientation { Offset, Orientation, Symmetry }
 import ./palette { Palette }
 import ./pattern { Pattern }
 import ./planes { Spot }
 import ./rules { RuleSet }
+import ./square { around, corners_first, turned_place }
 import ./terrain_set { Terrain, TerrainSet }
 import ./tile_map { TileMap }
 
@@ -112,10 +111,7 @@ spec fn is_left_out(hood: Neighborhood, holes: [Hole], rules: RuleSet) -> Bool {
   hood.is_legal(rules.borders) and hood.is_uncovered(rules) and not is_listed(hood, holes)
 }
 
-fn Gap.neighborhood(self) -> Neighborhood {
-  e = @example
-  Neighborhood { center: e[4], neighbors: [e[1], e[2], e[5], e[8], e[7], e[6], e[3], e[0]] }
-}
+fn Gap.neighborhood(self) -> Neighborhood { Neighborhood.from_rows(@example) }
 
 // The gap is the hole's text, with a legal example from it, and no ordinary rule covers anything
 // that it stands for. It carries the audit's symmetry if it can.
@@ -392,11 +388,7 @@ fn ring_of<n>(pattern: Pattern, anything: TerrainSet, rules: ProofOnly<RuleSet>)
       }
     }
 
-    prove every i in 0..8 {
-      (around[i] == need.at) == (i == place_in_ring[4 + 3 * need.at.y + need.at.x])
-    }
-
-    ring.put(place_in_ring[4 + 3 * need.at.y + need.at.x], need.accepts)
+    ring.put(square.place_of(need.at), need.accepts)
   }
 
   ring
@@ -621,9 +613,8 @@ fn Hole.describe(self, neighbors: Neighbors, palette: Palette) -> Gap {
 }
 
 fn Hole.pattern(self, palette: Palette) -> Text {
-  var cells = [TerrainSet.only(@center); 9]
-  for i, offset in around { cells[4 + 3 * offset.y + offset.x] = @sets[i] }
-  cells.chunks(3).map(row => row.map(set => palette.set_text(set)).join(" ")).join(" / ")
+  cells = square.row_by_row(TerrainSet.only(@center), @sets)
+  square.pattern_text(cells, set => palette.set_text(set))
 }
 
 // For each unreachable rule, returns those that are tried before it and match somewhere that it

@@ -8,15 +8,12 @@
 
 part proofs/cover
 
-import ./neighborhood { Neighborhood }
+import ./neighborhood { Neighborhood, Neighbors }
 import ./terrain_set { Terrain, TerrainSet }
 
 // What each of the eight neighbors may be. It stands for all their combinations. Each row of words
 // is for 64 of the terrains, so one vector instruction compares all eight neighbors.
 pub type Ring<n> { words: [[u64; 8]; n] }
-
-// The terrains of a cell's eight neighbors.
-pub type Neighbors = [Terrain; 8]
 
 pub spec fn Ring.has(self, neighbor: Int, terrain: Terrain) -> Bool {
   0 <= neighbor < 8 and terrain / 64 < n and has_bit(@words[terrain / 64][neighbor], terrain % 64)

@@ -3,9 +3,10 @@
 
 part proofs/groups
 
-import ./neighborhood { Neighborhood, neighborhood_of, turned_place }
+import ./neighborhood { Neighborhood, neighborhood_of }
 import ./orientation { Orientation, Symmetry }
 import ./planes { Side }
+import ./square { turned_place }
 import ./terrain_set { Terrain }
 import ./tile_map { TileMap }
 

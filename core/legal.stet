@@ -6,8 +6,9 @@
 // neighborhoods next to it, which usually leaves few to come back with.
 
 import ./borders { Borders }
-import ./cover { Neighbors, Ring, is_covered, is_part_of }
-import ./neighborhood { Neighborhood, are_touching, corners_first }
+import ./cover { Ring, is_covered, is_part_of }
+import ./neighborhood { Neighborhood, Neighbors }
+import ./square { are_touching, corners_first }
 import ./terrain_set { Terrain, TerrainSet }
 
 // Returns rings that have all that the covers do, and no other legal neighborhood.

@@ -1,51 +1,16 @@
 // A cell and the eight around it, and what the three-by-three rules make of them.
 
+import arrays
 import ./borders { Borders }
-import ./cover { Neighbors }
-import ./orientation { Offset, Orientation }
 import ./palette { Palette }
 import ./pattern { Pattern }
 import ./planes { Spot }
 import ./rules { RuleSet }
+import ./square { are_near, are_touching, around }
 import ./terrain_set { Terrain }
 
-// The order of a Ring, which is clockwise from the top.
-pub const around = [
-  Offset { x: 0, y: -1 },
-  Offset { x: 1, y: -1 },
-  Offset { x: 1, y: 0 },
-  Offset { x: 1, y: 1 },
-  Offset { x: 0, y: 1 },
-  Offset { x: -1, y: 1 },
-  Offset { x: -1, y: 0 },
-  Offset { x: -1, y: -1 },
-]
-
-// The other way around, for the cells of a square in reading order. The middle isn't in the ring.
-pub const place_in_ring = [7, 0, 1, 6, -1, 2, 5, 4, 3]
-
-pub const corners_first = [1, 3, 5, 7, 0, 2, 4, 6]
-
-// Returns where in the ring an orientation takes a neighbor.
-pub fn turned_place(place: Int, orientation: Orientation) -> Size {
-  require 0 <= place < 8
-  claim result < 8 and around[result] == orientation.apply(around[place])
-
-  ((if orientation.is_mirrored { 8 - place } else { place }) + 2 * orientation.quarter_turns) % 8
-}
-
-// A neighbor touches the next one each way, and a side touches the next sides too.
-pub fn are_touching(place: Int, other: Int) -> Bool {
-  require 0 <= place < 8, 0 <= other < 8
-  claim result == (place != other and are_near(around[place], around[other]))
-
-  steps = (other + 8 - place) % 8
-  steps is 1 | 7 or (place % 2 == 0 and steps is 2 | 6)
-}
-
-pub spec fn are_near(a: Offset, b: Offset) -> Bool {
-  (a.x - b.x).abs() <= 1 and (a.y - b.y).abs() <= 1
-}
+// The terrains of a cell's eight neighbors.
+pub type Neighbors = [Terrain; 8]
 
 // A cell's terrain, and those of the eight around it.
 pub data Neighborhood { center: Terrain, neighbors: Neighbors }
@@ -67,15 +32,21 @@ pub spec fn neighborhood_of(spot: Spot) -> Neighborhood {
 }
 
 pub fn Neighborhood.row_by_row(self) -> [Terrain; 9] {
-  var cells = [@center; 9]
-  for i, offset in around { cells[4 + 3 * offset.y + offset.x] = @neighbors[i] }
-  cells
+  claim Neighborhood.from_rows(result) == self
+
+  square.row_by_row(@center, @neighbors)
+}
+
+pub fn Neighborhood.from_rows(cells: [Terrain; 9]) -> Neighborhood {
+  Neighborhood {
+    center: cells[square.middle_index],
+    neighbors: arrays.map(around, at => cells[square.index_of(at)]),
+  }
 }
 
 // Writes the pattern that matches just this neighborhood.
 pub fn Neighborhood.pattern(self, palette: Palette) -> Text {
-  cells = @row_by_row()
-  cells.chunks(3).map(row => row.map(terrain => palette.name(terrain)).join(" ")).join(" / ")
+  square.pattern_text(@row_by_row(), terrain => palette.name(terrain))
 }
 
 pub spec fn Neighborhood.exists(self, rules: RuleSet) -> Bool {
@@ -92,6 +63,12 @@ pub spec fn Neighborhood.is_legal(self, borders: Borders) -> Bool {
       if are_near(around[i], around[j]) { borders.may_touch(@neighbors[i], @neighbors[j]) }
     }
   }
+}
+
+pub fn Neighborhood.keeps_to(self, borders: Borders) -> Bool {
+  claim result == @is_legal(borders)
+
+  not @is_stray(borders) and @clashing_side(borders) is none
 }
 
 // The middle may not touch one of its neighbors.

@@ -14,6 +14,7 @@ import ./patch { margin }
 import ./pattern { Need, Pattern }
 import ./planes { Spot }
 import ./rules { RuleSet }
+import ./square { index_of }
 import ./terrain_set { Terrain, TerrainSet }
 
 // A position in the rule set's candidates. The position after the last one means that none matched.
@@ -247,7 +248,7 @@ inline fn bit_of(need: Need) -> Square {
     square_at(spot) & result == if spot.sees(need.at) == spot.terrain() { result } else { 0 }
   }
 
-  if need.reach() == 1 { u16(1) << (4 + 3 * need.at.y + need.at.x) } else { 0 }
+  if need.reach() == 1 { u16(1) << index_of(need.at) } else { 0 }
 }
 
 // Divides up the cells that fit `known`. The entries are the candidates that could match there.

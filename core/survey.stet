@@ -3,9 +3,10 @@
 part proofs/survey
 
 import ./groups { Cell, Groups, Tally }
-import ./neighborhood { Neighborhood, around }
+import ./neighborhood { Neighborhood }
 import ./orientation { Symmetry }
 import ./planes { Side }
+import ./square { around }
 import ./terrain_set { Terrain }
 import ./tile_map { TileMap }
 
@@ -195,7 +196,6 @@ fn describe(map: TileMap, tally: Tally) -> BareGroup {
     count: tally.count,
     first: tally.first,
     pattern: hood.pattern(map.legend.palette),
-    is_legal: not hood.is_stray(map.legend.borders)
-      and hood.clashing_side(map.legend.borders) is none,
+    is_legal: hood.keeps_to(map.legend.borders),
   }
 }

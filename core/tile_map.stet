@@ -10,10 +10,10 @@ import ./choices { Choice, Choices, Origin, variant_at }
 import ./layer { Change, Layer, are_in_reading_order, has_change }
 import ./legend { Legend }
 import ./matcher { Matcher, Workspace }
-import ./neighborhood
 import ./planes { Frame, Outside, Planes, Side, Spot }
 import ./resize as resizing { Amounts, ResizeError }
 import ./rules { RuleSet }
+import ./square
 import ./stroke as strokes { looks_the_same, painted }
 import ./terrain_set { Terrain }
 import ./tiler { Layout, Tiler }
@@ -54,7 +54,7 @@ internal spec fn TileMap.is_bare(self, x: Int, y: Int) -> Bool {
 
 // It may not touch one of its eight neighbors, as patterns see them.
 internal spec fn TileMap.is_stray(self, x: Int, y: Int) -> Bool {
-  any at in neighborhood.around {
+  any at in square.around {
     not @rules().borders.may_touch(@spot(x, y).terrain(), @spot(x, y).sees(at))
   }
 }

@@ -273,7 +273,7 @@ proof fn illegal_means_stray(map: TileMap, x: Int, y: Int) {
   if not has_stray_cell(map) {
     prove every i in 0..8 {
       every j in 0..8 {
-        if neighborhood.are_near(around[i], around[j]) {
+        if square.are_near(around[i], around[j]) {
           borders.may_touch(hood.neighbors[i], hood.neighbors[j])
         }
       }
@@ -320,7 +320,7 @@ proof fn cell_may_touch(map: TileMap, x: Int, y: Int, u: Int, v: Int) {
   claim map.rules().borders.may_touch(map.spot(x, y).terrain(), map.spot(u, v).terrain())
 
   if u != x or v != y {
-    at = around[place_in_ring[4 + 3 * (v - y) + u - x]]
+    at = around[square.place_of(Offset { x: u - x, y: v - y })]
     prove at.x == u - x and at.y == v - y
   }
 }
