@@ -7,10 +7,10 @@ part proofs/layer
 
 import masks
 import parallel
-import ./choices { Choice }
-import ./matcher { Workspace }
+import ./choices { Choice, Choices }
+import ./matcher { Matcher, Workspace }
 import ./patch { Cells, has_cell }
-import ./planes { Frame, Place, Side, patches_per_job }
+import ./planes { Frame, Place, Planes, Side, patches_per_job }
 import ./stroke { Region, are_in_order, is_in_regions }
 import ./tiler { Layout, Tiler }
 
@@ -50,11 +50,13 @@ pub spec fn Layer.is_up_to_date(self, tiler: Tiler) -> Bool {
 const numbers_per_job = 1 << 20
 
 // Chooses every tile.
-pub fn Layer.new(tiler: Tiler) -> Layer {
-  proved require tiler.is_ready()
-  claim result.layout == tiler.layout and result.is_up_to_date(tiler)
+pub fn Layer.new(planes: Planes, matcher: Matcher, choices: Choices) -> Layer {
+  proved require matcher.suits(planes)
+  claim result.layout.suits(planes.frame)
+  claim result.is_up_to_date(Tiler { planes, matcher, choices, layout: result.layout })
 
-  (frame, layout) = (tiler.planes.frame, tiler.layout)
+  (frame, layout) = (planes.frame, Layout(planes.frame, choices))
+  tiler = Tiler { planes, matcher, choices, layout }
   var halves = List.filled(layout.row_size() * frame.height, u16(0))
   if halves.is_empty() { return Layer { layout, halves } }
 

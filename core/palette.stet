@@ -25,6 +25,11 @@ pub PaletteError is Shown {
 
 pub data UnknownName { name: Text }
 
+// What a refusal says of a number that no terrain has.
+pub fn unknown_terrain_text(terrain: Terrain) -> Text {
+  "the rules have no terrain number {terrain}"
+}
+
 pub fn Palette.new(names: [Str]) -> Palette fails PaletteError {
   if not 1 <= names.size <= 256 { fail :wrong_count(names.size) }
   var numbers = Map<Text, Terrain>()

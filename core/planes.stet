@@ -140,10 +140,21 @@ pub spec fn Planes.is_shown_by(self, found: Patch, column: Int, band: Int) -> Bo
 // One cell of some map, with all that a pattern could see from there.
 pub spec data Spot { planes: Planes, x: Int, y: Int }
 
+pub spec fn Planes.spot(self, x: Int, y: Int) -> Spot { Spot { planes: self, x, y } }
+
 pub spec fn Spot.terrain(self) -> Terrain { @planes.seen(@x, @y) }
 
 pub spec fn Spot.sees(self, offset: Offset) -> Terrain {
   @planes.seen(@x + offset.x, @y + offset.y)
+}
+
+// Says whether patterns see the same from two spots, as far as `reach`.
+pub spec fn Spot.looks_like(self, other: Spot, reach: Int) -> Bool {
+  every y in @y - reach..=@y + reach {
+    every x in @x - reach..=@x + reach {
+      @planes.seen(x, y) == other.planes.seen(x - @x + other.x, y - @y + other.y)
+    }
+  }
 }
 
 // Says whether a spot has this terrain, on a map that has no more than `terrain_count`.

@@ -1,5 +1,6 @@
 // Works out a resized map's frame and cells.
 
+import ./palette { unknown_terrain_text }
 import ./planes { Frame, Planes, Side }
 import ./terrain_set { Terrain }
 
@@ -20,7 +21,7 @@ pub type ResizeError =
 pub ResizeError is Shown {
   fn text(self) -> Text {
     match self {
-      :unknown_terrain(terrain) => "the rules have no terrain number {terrain}"
+      :unknown_terrain(terrain) => unknown_terrain_text(terrain)
       :negative_width => "the new width would be negative"
       :too_wide => "the new width would be 2^31 cells or more"
       :negative_height => "the new height would be negative"

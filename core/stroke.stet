@@ -74,13 +74,6 @@ pub spec fn is_painted(now: Planes, before: Planes, stroke: [Dab]) -> Bool {
 
 pub spec data Position { x: Int, y: Int }
 
-// Says whether everything within `reach` of a cell is the same in two maps.
-pub spec fn looks_the_same(a: Planes, b: Planes, reach: Int, x: Int, y: Int) -> Bool {
-  every v in y - reach..=y + reach {
-    every u in x - reach..=x + reach { a.seen(u, v) == b.seen(u, v) }
-  }
-}
-
 // A dab that comes near a patch. Patches are numbered in reading order.
 data Touch { patch: Size, dab: Size }
 
@@ -99,7 +92,7 @@ pub simd fn paint(edit planes: Planes, stroke: [Dab], reach: Size) -> List<Regio
   claim if is_fair {
     every y in 0..planes.frame.height {
       every x in 0..planes.frame.width {
-        is_in_regions(result, x, y) or looks_the_same(before, planes, reach, x, y)
+        is_in_regions(result, x, y) or before.spot(x, y).looks_like(planes.spot(x, y), reach)
       }
     }
   }

@@ -10,13 +10,14 @@ import ./choices { Choice, Choices, Origin, variant_at }
 import ./layer { Change, Layer, are_in_reading_order, has_change }
 import ./legend { Legend }
 import ./matcher { Matcher, Workspace }
+import ./palette { unknown_terrain_text }
 import ./planes { Frame, Outside, Planes, Side, Spot }
 import ./resize as resizing { Amounts, ResizeError }
 import ./rules { RuleSet }
 import ./square
-import ./stroke as strokes { looks_the_same, painted }
+import ./stroke as strokes { painted }
 import ./terrain_set { Terrain }
-import ./tiler { Layout, Tiler }
+import ./tiler { Tiler }
 
 pub type TileMap {
   planes: Planes,
@@ -41,7 +42,7 @@ internal spec fn TileMap.seed(self) -> u64 { @choices.seed }
 
 internal spec fn TileMap.frame(self) -> Frame { @planes.frame }
 
-internal spec fn TileMap.spot(self, x: Int, y: Int) -> Spot { Spot { planes: @planes, x, y } }
+internal spec fn TileMap.spot(self, x: Int, y: Int) -> Spot { @planes.spot(x, y) }
 
 // What `row` returns for a cell.
 internal spec fn TileMap.tile(self, x: Int, y: Int) -> Choice? { @layer.choice(@choices.all, x, y) }
@@ -59,22 +60,13 @@ internal spec fn TileMap.is_stray(self, x: Int, y: Int) -> Bool {
   }
 }
 
-// Says whether patterns see the same from two spots, as far as `reach`.
-spec fn look_alike(a: Spot, b: Spot, reach: Int) -> Bool {
-  every down in -reach..=reach {
-    every across in -reach..=reach {
-      a.planes.seen(a.x + across, a.y + down) == b.planes.seen(b.x + across, b.y + down)
-    }
-  }
-}
-
 pub type MapError = wrong_cell_count(Int) | unknown_terrain(Terrain)
 
 pub MapError is Shown {
   fn text(self) -> Text {
     match self {
       :wrong_cell_count(count) => "{count} cells isn't the map's width times its height"
-      :unknown_terrain(terrain) => "the rules have no terrain number {terrain}"
+      :unknown_terrain(terrain) => unknown_terrain_text(terrain)
     }
   }
 }
@@ -119,7 +111,7 @@ pub fn TileMap.new(
 
   prove every terrain in cells { terrain < count } by { cells_exist(planes, cells) }
   (matcher, choices) = (Matcher(rules), Choices(rules, seed, origin))
-  layer = Layer(Tiler { planes, matcher, choices, layout: Layout(planes.frame, choices) })
+  layer = Layer(planes, matcher, choices)
   TileMap {
     space: matcher.workspace(),
     planes,
@@ -225,7 +217,7 @@ pub fn TileMap.paint(edit self, stroke: [Dab]) -> List<Change> fails MapError {
   // A cell keeps its tile, and so its variant, unless something changes as far as the rules look.
   claim every y in 0..frame.height {
     every x in 0..frame.width {
-      if looks_the_same(before.planes, @planes, @rules().reach, x, y) {
+      if before.spot(x, y).looks_like(@spot(x, y), @rules().reach) {
         @tile(x, y) == before.tile(x, y)
       }
     }
@@ -239,12 +231,12 @@ pub fn TileMap.paint(edit self, stroke: [Dab]) -> List<Change> fails MapError {
   tiler = Tiler { planes: @planes, matcher: @matcher, choices: @choices, layout: @layer.layout }
   prove every y in 0..frame.height {
     every x in 0..frame.width {
-      if looks_the_same(before.planes, @planes, @reach, x, y) {
+      if before.spot(x, y).looks_like(@spot(x, y), @reach) {
         tiler.due(x, y) == before.tiler().due(x, y)
       }
     }
   } by {
-    same_view_same_winner(@choices.rules, before.planes, @planes, x, y)
+    same_view_same_winner(@choices.rules, before.spot(x, y), @spot(x, y))
   }
 
   changes = @layer.repaint(tiler, regions, edit @space)
@@ -319,7 +311,7 @@ pub fn TileMap.resize(
     every y in 0..before.height() {
       every x in 0..before.width() {
         if @frame().has(x + left, y + top)
-            and look_alike(before.spot(x, y), @spot(x + left, y + top), @rules().reach) {
+            and before.spot(x, y).looks_like(@spot(x + left, y + top), @rules().reach) {
           @tile(x + left, y + top) == before.tile(x, y)
         }
       }
@@ -338,8 +330,7 @@ pub fn TileMap.resize(
   }
 
   @choices.move_origin(left, top)
-  layout = Layout(frame, @choices)
-  @layer = Layer(Tiler { planes: @planes, matcher: @matcher, choices: @choices, layout })
+  @layer = Layer(@planes, @matcher, @choices)
 }
 
 // Rule 1. Each cell gets the highest-priority rule that matches it, turned the way that it matched,
@@ -363,7 +354,8 @@ internal proof fn each_cell_gets_its_best_rule(map: TileMap, x: Int, y: Int) {
   rules.winner_is_best(set, map.spot(x, y))
 }
 
-// Rule 2. However a map has been painted, loading its cells afresh gives the same rows.
+// Rule 2. However a map has been painted or resized, loading its cells afresh with its seed and
+// origin gives the same rows.
 internal proof fn rebuilding_gives_the_same_tiles(map: TileMap, cells: [Terrain], y: Int) {
   spec frame = map.frame()
 

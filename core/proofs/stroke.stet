@@ -265,7 +265,7 @@ proof fn stroke_is_done(now: Planes, before: Planes, stroke: [Dab], reach: Int, 
   claim now.is_sound() and is_painted(now, before, stroke)
   claim every y in 0..frame.height {
     every x in 0..frame.width {
-      is_in_regions(regions, x, y) or looks_the_same(before, now, reach, x, y)
+      is_in_regions(regions, x, y) or before.spot(x, y).looks_like(now.spot(x, y), reach)
     }
   }
 
@@ -287,7 +287,7 @@ proof fn stroke_is_done(now: Planes, before: Planes, stroke: [Dab], reach: Int, 
 
   prove every y in 0..frame.height {
     every x in 0..frame.width {
-      is_in_regions(regions, x, y) or looks_the_same(before, now, reach, x, y)
+      is_in_regions(regions, x, y) or before.spot(x, y).looks_like(now.spot(x, y), reach)
     }
   } by {
     cell_is_accounted_for(now, before, stroke, reach, regions, x, y)
@@ -357,7 +357,7 @@ proof fn cell_is_accounted_for(
     every region in regions { region.is_on(frame) }
   require is_accounted_for(regions, before, stroke, reach, number)
 
-  claim is_in_regions(regions, x, y) or looks_the_same(before, now, reach, x, y)
+  claim is_in_regions(regions, x, y) or before.spot(x, y).looks_like(now.spot(x, y), reach)
 
   if not is_in_regions(regions, x, y) { prove is_quiet(before, stroke, reach, x, y) }
 }

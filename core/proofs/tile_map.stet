@@ -1,4 +1,4 @@
-// Why a stroke leaves every tile up to date.
+// Why a stroke or a resize leaves every tile up to date.
 
 part of tile_map
 
@@ -20,11 +20,8 @@ proof fn cells_exist(loaded: Planes, cells: [Terrain]) {
   }
 }
 
-proof fn same_view_same_winner(set: RuleSet, a: Planes, b: Planes, x: Int, y: Int) {
-  spec one = Spot { planes: a, x, y }
-  spec other = Spot { planes: b, x, y }
-
-  claim if looks_the_same(a, b, set.reach, x, y) { set.winner(one) == set.winner(other) }
+proof fn same_view_same_winner(set: RuleSet, one: Spot, other: Spot) {
+  claim if one.looks_like(other, set.reach) { set.winner(one) == set.winner(other) }
 }
 
 // Two winners never give a cell the same choice, since each has its own rule and orientation.
@@ -67,7 +64,7 @@ proof fn same_cells_same_tile(a: TileMap, b: TileMap, x: Int, y: Int) {
     planes.seen_beyond_the_edge(b.planes, u, v)
   }
 
-  same_view_same_winner(a.rules(), a.planes, b.planes, x, y)
+  same_view_same_winner(a.rules(), a.spot(x, y), b.spot(x, y))
   number_is_winners(a, x, y)
   choices.number_is_listed(b.choices, a.rules().winner(a.spot(x, y)), x, y)
 }
@@ -107,14 +104,14 @@ proof fn moved_cell_keeps_its_tile(a: TileMap, b: TileMap, x: Int, y: Int, u: In
   spec set = a.rules()
 
   require identical(set, b.rules()), a.frame().has(x, y), b.frame().has(u, v)
-  require look_alike(a.spot(x, y), b.spot(u, v), set.reach)
+  require a.spot(x, y).looks_like(b.spot(u, v), set.reach)
   require every count: Int {
     variant_at(b.seed(), b.origin(), u, v, count) == variant_at(a.seed(), a.origin(), x, y, count)
   }
 
   claim b.tile(u, v) == a.tile(x, y)
 
-  prove set.winner(a.spot(x, y)) == set.winner(b.spot(u, v))
+  same_view_same_winner(set, a.spot(x, y), b.spot(u, v))
 
   // Each map keeps the number of that winner's variant,
   number_is_winners(a, x, y)
