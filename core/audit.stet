@@ -7,7 +7,7 @@
 part proofs/audit
 
 import ./borders { Borders }
-import ./cover { Cover, Covers, Ring, is_covered, is_in, is_part_of }
+import ./cover { Cover, Covers, is_in }
 import ./cover_tree { CoverTree }
 import ./legal
 import ./neighborhood { Neighborhood, Neighbors, neighborhood_of }
@@ -15,6 +15,7 @@ import ./orientation { Offset, Orientation, Symmetry }
 import ./palette { Palette }
 import ./pattern { Pattern }
 import ./planes { Spot }
+import ./ring { Ring, apart_from_all, is_covered, is_part_of }
 import ./rules { RuleSet }
 import ./square { around, corners_first, turned_place }
 import ./terrain_set { Terrain, TerrainSet }
@@ -556,7 +557,7 @@ simd fn carried_symmetry<n>(gap: Ring<n>, rings: [Ring<n>], symmetry: Symmetry) 
     invariant every i in 0..done { is_clear_turned(gap, rings, orientations[i]) }
 
     form = turned(gap, orientations[done])
-    proof cover.apart_from_all(form, rings)
+    proof apart_from_all(form, rings)
     prove is_clear_turned(gap, rings, orientations[done])
       == every ring in rings { form.is_apart_from(ring) }
     if rings.any(ring => form.overlaps(ring)) { return :fixed }

@@ -9,182 +9,8 @@
 part proofs/cover
 
 import ./neighborhood { Neighborhood, Neighbors }
+import ./ring { Ring, halves_make_the_ring, is_covered, is_part_of }
 import ./terrain_set { Terrain, TerrainSet }
-
-// What each of the eight neighbors may be. It stands for all their combinations. Each row of words
-// is for 64 of the terrains, so one vector instruction compares all eight neighbors.
-pub type Ring<n> { words: [[u64; 8]; n] }
-
-pub spec fn Ring.has(self, neighbor: Int, terrain: Terrain) -> Bool {
-  0 <= neighbor < 8 and terrain / 64 < n and has_bit(@words[terrain / 64][neighbor], terrain % 64)
-}
-
-pub spec fn Ring.allows(self, neighbors: Neighbors) -> Bool {
-  every i in 0..8 { @has(i, neighbors[i]) }
-}
-
-pub spec fn is_covered<n>(covers: [Ring<n>], neighbors: Neighbors) -> Bool {
-  any cover in covers { cover.allows(neighbors) }
-}
-
-// Some neighbor can't suit both.
-pub spec fn Ring.is_apart_from(self, other: Ring<n>) -> Bool {
-  any i in 0..8 {
-    every t: Terrain { not (@has(i, t) and other.has(i, t)) }
-  }
-}
-
-pub fn Ring.all<n>(set: TerrainSet) -> Ring<n> {
-  claim every i in 0..8 {
-    every t: Terrain { result.has(i, t) == (set.has(t) and t < 64 * n) }
-  }
-
-  var words = [[u64(0); 8]; n]
-  for w in 0..n { words[w] = [set.words[w]; 8] }
-  Ring { words }
-}
-
-pub fn Ring.get(self, neighbor: Int) -> TerrainSet {
-  require 0 <= neighbor < 8
-  claim every t: Terrain { result.has(t) == @has(neighbor, t) }
-
-  var words = [u64(0); 4]
-  for w in 0..n { words[w] = @words[w][neighbor] }
-  TerrainSet.of_words(words)
-}
-
-pub fn Ring.put(edit self, neighbor: Int, set: TerrainSet) {
-  require 0 <= neighbor < 8
-  claim every i in 0..8 {
-    every t: Terrain {
-      @has(i, t) == if i == neighbor { set.has(t) and t < 64 * n } else { (old self).has(i, t) }
-    }
-  }
-
-  for w in 0..n { @words[w][neighbor] = set.words[w] }
-}
-
-pub inline fn Ring.overlaps(self, other: Ring<n>) -> Bool {
-  require n <= 4  // No terrain is in a fifth word.
-  claim result == not @is_apart_from(other)
-
-  var shared = [u64(0); 8]
-  for w in 0..n {
-    for i in 0..8 { shared[i] |= @words[w][i] & other.words[w][i] }
-  }
-
-  prove every i in 0..8 {
-    (shared[i] != 0) == any w in 0..n { @words[w][i] & other.words[w][i] != 0 }
-  }
-
-  prove every i in 0..8 {
-    (shared[i] != 0) == any t: Terrain { @has(i, t) and other.has(i, t) }
-  } by {
-    words_share(self, other, i)
-  }
-
-  occupied(shared) == 0xff
-}
-
-// Returns a bit for each neighbor that can be something which the cover doesn't accept.
-inline fn Ring.outside(self, cover: Ring<n>) -> u8 {
-  claim every i in 0..8 {
-    every t: Terrain {
-      if @has(i, t) and not cover.has(i, t) { has_bit(result, i) }
-    }
-  }
-
-  var beyond = [u64(0); 8]
-  for w in 0..n {
-    for i in 0..8 { beyond[i] |= @words[w][i] & ~cover.words[w][i] }
-  }
-
-  occupied(beyond)
-}
-
-// Returns roughly how many combinations both allow.
-inline fn Ring.count_shared(self, other: Ring<n>) -> F64 {
-  var counts = [0; 8]
-  for w in 0..n {
-    for i in 0..8 { counts[i] += (@words[w][i] & other.words[w][i]).count_ones() }
-  }
-
-  F64(counts[0] * counts[1] * counts[2] * counts[3])
-    * F64(counts[4] * counts[5] * counts[6] * counts[7])
-}
-
-// It allows what either ring does at one neighbor, and what both do at the others.
-spec fn Ring.is_join_of(self, a: Ring<n>, b: Ring<n>, neighbor: Int) -> Bool {
-  opaque
-
-  every i in 0..8 {
-    every t: Terrain {
-      @has(i, t)
-        == if i == neighbor { a.has(i, t) or b.has(i, t) } else { a.has(i, t) and b.has(i, t) }
-    }
-  }
-}
-
-inline fn Ring.join(edit self, other: Ring<n>, neighbor: Int) {
-  require 0 <= neighbor < 8
-  claim @is_join_of(old self, other, neighbor)
-
-  for i in 0..8 {
-    invariant every j in 0..8 {
-      every t: Terrain {
-        (a, b) = ((old self).has(j, t), other.has(j, t))
-        @has(j, t) == if j >= i { a } else if j == neighbor { a or b } else { a and b }
-      }
-    }
-
-    (mine, theirs) = (@get(i), other.get(i))
-    @put(i, if i == neighbor { mine.union(theirs) } else { mine.intersection(theirs) })
-  }
-}
-
-inline fn occupied(words: [u64; 8]) -> u8 {
-  claim every i in 0..8 { has_bit(result, i) == (words[i] != 0) }
-  claim (result == 0xff) == every i in 0..8 { words[i] != 0 }
-
-  var found: u8 = 0
-  for i in 0..8 {
-    found |= if words[i] != 0 { u8(1) << i } else { 0 }
-  }
-
-  found
-}
-
-// Cuts away what a cover allows. That leaves a piece for each neighbor that could be the first not
-// to match, and the earlier pieces keep more of the ring.
-pub fn Ring.pieces_outside(self, cover: Ring<n>) -> List<Ring<n>> {
-  claim every piece in result { is_part_of(piece, self) }
-  claim every neighbors: Neighbors {
-    if @allows(neighbors) { cover.allows(neighbors) or is_covered(result, neighbors) }
-  }
-
-  outside = @outside(cover)
-  var rest = copy self, pieces = List<Ring<n>>()
-  for i in 0..8 {
-    invariant is_part_of(rest, self) and every piece in pieces { is_part_of(piece, self) }
-    invariant every j in 0..i {
-      every t: Terrain {
-        if rest.has(j, t) { cover.has(j, t) }
-      }
-    }
-
-    invariant every neighbors: Neighbors {
-      if @allows(neighbors) { rest.allows(neighbors) or is_covered(pieces, neighbors) }
-    }
-
-    if (outside >> i) & 1 == 0 { continue }
-    var piece = copy rest
-    piece.put(i, rest.get(i).without(cover.get(i)))
-    pieces.push(piece)
-    rest.put(i, rest.get(i).intersection(cover.get(i)))
-  }
-
-  pieces
-}
 
 // The neighborhoods that have one of these terrains in the middle, and this ring around it.
 pub data Cover<n> { center: TerrainSet, ring: Ring<n> }
@@ -197,10 +23,6 @@ pub spec fn is_in<n>(covers: [Cover<n>], hood: Neighborhood) -> Bool {
   any cover in covers { cover.has(hood) }
 }
 
-pub inline fn Cover.overlaps(self, other: Cover<n>) -> Bool {
-  @center.overlaps(other.center) and @ring.overlaps(other.ring)
-}
-
 // Makes one cover of two, which has nothing that neither does.
 inline fn Cover.join(edit self, other: Cover<n>, neighbor: Int, given: ProofOnly<List<Cover<n>>>) {
   require 0 <= neighbor < 8
@@ -209,13 +31,6 @@ inline fn Cover.join(edit self, other: Cover<n>, neighbor: Int, given: ProofOnly
 
   @ring.join(other.ring, neighbor)
   @center = @center.intersection(other.center)
-}
-
-// Returns the smallest cover that has all that both do.
-pub fn Cover.hull(self, other: Cover<n>) -> Cover<n> {
-  var ring = copy @ring
-  for i in 0..8 { ring.put(i, ring.get(i).union(other.ring.get(i))) }
-  Cover { center: @center.union(other.center), ring }
 }
 
 // Returns the part of a cover where each neighbor is like the middle, if it may be.
@@ -231,12 +46,6 @@ pub fn Cover.plainest(self) -> Cover<n> {
   }
 
   Cover { center: @center, ring }
-}
-
-// An order that puts like covers together.
-pub fn Cover.sorts_before(self, other: Cover<n>) -> Bool {
-  if @center != other.center { return @center.words < other.center.words }
-  @ring.words < other.ring.words
 }
 
 // Joins a cover to those at these positions whose rings differ at just one neighbor. So a shape
@@ -262,7 +71,7 @@ inline fn Cover.merged(
 }
 
 inline fn Cover.is_within(self, other: Cover<n>) -> Bool {
-  @ring.outside(other.ring) == 0 and @center.without(other.center).is_empty()
+  @ring.is_within(other.ring) and @center.without(other.center).is_empty()
 }
 
 // The covers that were added, and those that searches have learned from them. `by_center` has the
@@ -322,7 +131,7 @@ pub fn Covers.find_uncovered(edit self, wanted: Cover<n>) -> Neighborhood? {
     }
   }
 
-  if not wanted.ring.overlaps(wanted.ring) { return none }
+  if wanted.ring.is_empty() { return none }
   var left = wanted.center, covered = copy wanted
 
   // The middle with the fewest covers is the quickest to search, and the likeliest to have room.
@@ -403,7 +212,7 @@ simd fn search<n>(
 
     i = nearby[at]
     if not ring.overlaps(covers[i].ring) { continue }
-    if ring.outside(covers[i].ring) == 0 {
+    if ring.is_within(covers[i].ring) {
       covered = covers[i]
       nearby.truncate(end)
       return none
@@ -421,7 +230,7 @@ simd fn search<n>(
   at = ring.outside(covers[best].ring).trailing_zeros()
   var half = copy ring
   half.put(at, ring.get(at).intersection(covers[best].ring.get(at)))
-  if half.outside(covers[best].ring) == 0 and 4 * half.get(at).size() <= ring.get(at).size() {
+  if half.is_within(covers[best].ring) and 4 * half.get(at).size() <= ring.get(at).size() {
     // The cover has all of that half, and it's a small one, so there may be many more like it.
     covered = covers[best].merged(at, covers, nearby[end..], given)
   } else {
@@ -433,7 +242,7 @@ simd fn search<n>(
     }
   }
 
-  if ring.outside(covered.ring) != 0 {
+  if not ring.is_within(covered.ring) {
     inside = copy covered
     spec first_half = half
     half.put(at, ring.get(at).without(inside.ring.get(at)))
@@ -445,7 +254,7 @@ simd fn search<n>(
       return found
     }
 
-    if ring.outside(covered.ring) != 0 {
+    if not ring.is_within(covered.ring) {
       spec second = covered
       covered.join(inside, at, given)
       proof halves_make_the_ring(ring, at, first_half, inside.ring, half, second.ring, covered.ring)
@@ -464,7 +273,7 @@ simd fn search<n>(
 // Each cover that's learned slows every later search. Rules with no order to them yield a great
 // many, which are small beside the cover that they were cut by, and are seldom of use again.
 inline fn is_worth_learning<n>(ring: Ring<n>, cut_by: Ring<n>, calls: Int) -> Bool {
-  calls > 8 and 2.0 * ring.count_shared(ring) >= cut_by.count_shared(cut_by)
+  calls > 8 and 2.0 * ring.size() >= cut_by.size()
 }
 
 // Adds a cover, and drops those from `known` on that it has all of.
@@ -481,7 +290,7 @@ fn learn<n>(edit covers: List<Cover<n>>, known: Size, cover: Cover<n>) {
 
 // Returns the first of these positions whose cover has the most of the ring.
 inline fn largest_cover<n>(ring: Ring<n>, covers: [Cover<n>], positions: [u32]) -> u32 {
-  positions.max_by(i => ring.count_shared(covers[i].ring))
+  positions.max_by(i => ring.intersection(covers[i].ring).size())
     else panic("some cover overlaps the ring")
 }
 

@@ -1,5 +1,5 @@
 import random
-import ./cover { Ring }
+import ./ring { Ring }
 import ./terrain_set { TerrainSet }
 
 // It's nearly always one terrain or all but one, and now and then empty.
@@ -24,6 +24,6 @@ test "the tree finds the covers that trying each one does" (seed: u64) {
     others = List.filled_by(rng.below(4), _ => random_cover(edit rng, terrains))
     end = rng.between(0, covers.size)
     expect tree.overlapping(others, end)
-      == List.filled_by(end, i => i).filter(i => others.any(other => other.overlaps(covers[i])))
+      == List.filled_by(end, i => i).filter(i => others.any(other => overlap(other, covers[i])))
   }
 }

@@ -6,8 +6,8 @@
 // neighborhoods next to it, which usually leaves few to come back with.
 
 import ./borders { Borders }
-import ./cover { Ring, is_covered, is_part_of }
 import ./neighborhood { Neighborhood, Neighbors }
+import ./ring { Ring, is_covered, is_part_of }
 import ./square { are_touching, corners_first }
 import ./terrain_set { Terrain, TerrainSet }
 
