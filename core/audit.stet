@@ -7,8 +7,9 @@
 part proofs/audit
 
 import ./borders { Borders }
-import ./cover { Cover, Covers, is_in }
+import ./cover { Cover, is_in }
 import ./cover_tree { CoverTree }
+import ./covers { Covers }
 import ./legal
 import ./neighborhood { Neighborhood, Neighbors, neighborhood_of }
 import ./orientation { Offset, Orientation, Symmetry }

@@ -1,19 +1,6 @@
 // What the search keeps true of its list of nearby covers.
 
-part of cover
-
-// The given covers have all that this one does.
-spec fn Cover.follows_from(self, given: [Cover<n>]) -> Bool {
-  opaque
-
-  every hood: Neighborhood {
-    if @has(hood) { is_in(given, hood) }
-  }
-}
-
-spec fn all_follow<n>(covers: [Cover<n>], given: [Cover<n>]) -> Bool {
-  every cover in covers { cover.follows_from(given) }
-}
+part of search
 
 // Each cover that shares a combination with the ring, around this terrain, is in
 // `nearby[from..to]`.
