@@ -6,23 +6,16 @@ import ./ring { Ring, is_covered }
 import ./search as searching { search }
 import ./terrain_set { Terrain, TerrainSet }
 
-// The covers that were added, and those that searches have learned from them. `by_center` has the
-// positions of those that accept each terrain in the middle.
-pub type Covers<n> { list: List<Cover<n>>, by_center: List<List<u32>> }
-  claim @by_center.size == 256 and every i, cover in @list {
-    every t: Terrain {
-      if cover.center.has(t) {
-        any position in @by_center[t] { position == i }
-      }
-    }
-  }
+// The covers that were added, and those that searches have learned from them.
+pub type Covers<n> { list: List<Cover<n>>, index: Index }
+  claim @index.by_center.size == 256 and every i, cover in @list { @index.lists(i, cover.center) }
 
 pub spec fn Covers.has(self, hood: Neighborhood) -> Bool { is_in(@list, hood) }
 
 pub fn Covers.new<n>(given: [Cover<n>]) -> Covers<n> {
   claim every hood: Neighborhood { result.has(hood) == is_in(given, hood) }
 
-  var covers = Covers<n> { list: [], by_center: List.filled(256, List<u32>()) }
+  var covers = Covers<n> { list: [], index: Index { by_center: List.filled(256, List<u32>()) } }
   for cover in given { covers.add(cover) }
 
   covers
@@ -31,15 +24,7 @@ pub fn Covers.new<n>(given: [Cover<n>]) -> Covers<n> {
 pub fn Covers.add(edit self, cover: Cover<n>) {
   claim every hood: Neighborhood { @has(hood) == ((old self).has(hood) or cover.has(hood)) }
 
-  terrains = cover.center.list()
-  for done, terrain in terrains {
-    invariant every i in 0..done {
-      any position in @by_center[terrains[i]] { position == @list.size }
-    }
-
-    @by_center[terrain].push(u32(@list.size))
-  }
-
+  @index.add(@list.size, cover.center)
   @list.push(cover)
 }
 
@@ -64,10 +49,11 @@ pub fn Covers.find_uncovered(edit self, wanted: Cover<n>) -> Neighborhood? {
   }
 
   if wanted.ring.is_empty() { return none }
-  var left = wanted.center, covered = copy wanted
+  var left = wanted.center
 
   // The middle with the fewest covers is the quickest to search, and the likeliest to have room.
-  while left.list().min_by(terrain => @by_center[terrain].size) is some(center) {
+  while left.list().min_by(terrain => @index.by_center[terrain].size) is some(center) {
+    invariant every hood: Neighborhood { @has(hood) == (old self).has(hood) }
     invariant every t: Terrain {
       if left.has(t) { wanted.center.has(t) }
     }
@@ -76,32 +62,49 @@ pub fn Covers.find_uncovered(edit self, wanted: Cover<n>) -> Neighborhood? {
       if wanted.has(hood) { left.has(hood.center) or @has(hood) }
     }
 
-    (known, listed) = (@list.size, @by_center[center].size)
-    var calls = 0
-    spec given = @list
-    found = search(
-      wanted.ring,
-      edit @list,
-      edit @by_center[center],
-      0,
-      edit covered,
-      edit calls,
-      proof_only(center),
-      proof_only(given),
-    )
-    @by_center[center].truncate(listed)
-    learned = @list.split_off(known)
-    for cover in learned {
-      invariant every hood: Neighborhood { @has(hood) == is_in(given, hood) }
+    first_learned = @list.size
+    outcome = search(wanted.ring, @index.by_center[center], edit @list, proof_only(center))
 
-      @add(cover)
+    // A search may replace what it has learned, so those covers are only indexed once it's over.
+    for learned in first_learned..@list.size {
+      invariant @index.by_center.size == 256
+        and every i in 0..learned { @index.lists(i, @list[i].center) }
+
+      @index.add(learned, @list[learned].center)
     }
 
-    if found is some(neighbors) { return Neighborhood { center, neighbors } }
+    match outcome {
+      :uncovered(neighbors) => return Neighborhood { center, neighbors }
 
-    // What covers the ring around one terrain often does around others.
-    left = left.without(covered.center)
+      // What covers the ring around one terrain often does around others.
+      :covered(cover) => left = left.without(cover.center)
+    }
   }
 
   none
+}
+
+// For each terrain, the positions of the covers that accept it in the middle.
+data Index { by_center: List<List<u32>> }
+
+spec fn Index.lists(self, position: Int, centers: TerrainSet) -> Bool {
+  every t: Terrain {
+    if centers.has(t) {
+      t < @by_center.size and any listed in @by_center[t] { listed == position }
+    }
+  }
+}
+
+fn Index.add(edit self, position: Size, centers: TerrainSet) {
+  claim @by_center.size == old @by_center.size and @lists(position, centers)
+  claim every t in 0..@by_center.size { (old @by_center)[t].is_prefix_of(@by_center[t]) }
+
+  terrains = centers.list()
+  for done, terrain in terrains {
+    invariant every i in 0..done {
+      terrains[i] < @by_center.size and any listed in @by_center[terrains[i]] { listed == position }
+    }
+
+    @by_center[terrain].push(u32(position))
+  }
 }
