@@ -26,6 +26,7 @@ import ./core/rules
 import ./core/survey as surveying
 import ./core/terrain_set
 import ./core/tile_map
+import ./core/verdicts
 
 // Rules.
 pub type Terrain = terrain_set.Terrain
@@ -50,8 +51,8 @@ pub type Change = layer.Change
 // Audits.
 pub type Audit = auditing.Audit
 pub type Gap = auditing.Gap
-pub type Unreachable = auditing.Unreachable
-pub type RuleRef = auditing.RuleRef
+pub type Unreachable = verdicts.Unreachable
+pub type RuleRef = verdicts.RuleRef
 
 // Finds the legal neighborhoods that no ordinary three-by-three rule covers, and the rules that can
 // never win. There can be millions of gaps, so their list has a limit. The rest of the audit is

@@ -8,26 +8,23 @@ part proofs/audit
 
 import ./borders { Borders }
 import ./cover { Cover, is_in }
-import ./cover_tree { CoverTree }
 import ./covers { Covers }
+import ./entries {
+  Entry, are_entries_of, earlier_entries_match, entries_of, is_small, small_like_its_rule,
+}
 import ./legal
 import ./neighborhood { Neighborhood, Neighbors, neighborhood_of }
 import ./orientation { Offset, Orientation, Symmetry }
 import ./palette { Palette }
-import ./pattern { Pattern }
 import ./planes { Spot }
 import ./ring { Ring, apart_from_all, is_covered, is_part_of }
 import ./rules { RuleSet }
 import ./square { around, corners_first, turned_place }
 import ./terrain_set { Terrain, TerrainSet }
 import ./tile_map { TileMap }
-
-// `index` is the rule's position in the list that was given.
-pub data RuleRef { index: Size, name: Text }
-
-// `hidden_by` has each audited rule that comes first and matches some of the same neighborhoods.
-// It's empty if the pattern can't match at all.
-pub data Unreachable { rule: RuleRef, hidden_by: List<RuleRef> }
+import ./verdicts {
+  RuleRef, Unreachable, Verdict, are_right, are_verdicts, can_win, judge, list_verdicts,
+}
 
 // Neighborhoods that no audited rule matches, apart from fallbacks. `pattern` can be pasted into a
 // new rule, and `example` is a legal one that it matches, row by row. The gap stands for the
@@ -62,16 +59,6 @@ pub Audit is Shown {
 
     lines.join("\n")
   }
-}
-
-spec fn can_win(rules: RuleSet, rule: Int) -> Bool {
-  opaque
-
-  any hood: Neighborhood { hood.is_won_by(rules, rule) }
-}
-
-spec fn is_small(rules: RuleSet, rule: Int) -> Bool {
-  rules.written.get(rule) is some(each) and each.pattern.is_within(1)
 }
 
 // A gap before it's written as text: a terrain, and the terrains that each neighbor can have.
@@ -146,9 +133,6 @@ spec fn Audit.has_gaps(self, holes: [Hole], rules: RuleSet, symmetry: Symmetry) 
     and @has_more_gaps == any hood: Neighborhood { is_left_out(hood, holes, rules) }
 }
 
-// A candidate. One that's larger than three by three has no terrain in its middle.
-data Entry<n> { rule: Size, cover: Cover<n> }
-
 pub fn audit(rules: RuleSet, max_gaps_per_terrain: Size, symmetry: Symmetry) -> Audit {
   claim result.has_right_verdicts(rules)
   claim any holes: Holes { result.has_gaps(holes.list, rules, symmetry) }
@@ -165,21 +149,6 @@ pub fn audit(rules: RuleSet, max_gaps_per_terrain: Size, symmetry: Symmetry) -> 
 // Rule 6. A rule is called unreachable exactly when it's three by three and wins no neighborhood.
 spec fn Audit.has_right_verdicts(self, rules: RuleSet) -> Bool {
   are_verdicts(@unreachable, @not_audited, rules, rules.rules.size)
-}
-
-spec fn are_verdicts(
-  unreachable: [Unreachable],
-  not_audited: [RuleRef],
-  rules: RuleSet,
-  count: Int,
-) -> Bool {
-  (every each in unreachable { each.rule.index < count })
-    and (every each in not_audited { each.index < count })
-    and every rule in 0..count {
-      (any each in unreachable { each.rule.index == rule })
-          == (is_small(rules, rule) and not can_win(rules, rule))
-        and (any each in not_audited { each.index == rule }) == not is_small(rules, rule)
-    }
 }
 
 // What an artist is spared, on any map. No cell ever gets a rule that the audit calls unreachable.
@@ -224,10 +193,9 @@ fn audit_in<n>(rules: RuleSet, max_gaps_per_terrain: Size, symmetry: Symmetry) -
   claim result.has_right_verdicts(rules)
   claim any holes: Holes { result.has_gaps(holes.list, rules, symmetry) }
 
-  var is_audited = List.filled(rules.rules.size, false)
-  entries = entries_of<n>(rules, edit is_audited)
-  has_won = find_winners(entries, rules)
-  ordinary = ordinary_covers(entries, has_won, rules)
+  entries = entries_of<n>(rules)
+  verdicts = judge(entries, rules)
+  ordinary = ordinary_covers(entries, verdicts, rules)
   var report = Audit { gaps: [], has_more_gaps: false, unreachable: [], not_audited: [] }
   var covers = Covers.new(ordinary), holes: ProofOnly<List<Hole>> = proof_only([])
   for terrain in 0..rules.palette.count() {
@@ -244,92 +212,28 @@ fn audit_in<n>(rules: RuleSet, max_gaps_per_terrain: Size, symmetry: Symmetry) -
       report.add_gaps(u8(terrain), rings, edit covers, rules, max_gaps_per_terrain, symmetry, holes)
   }
 
-  (report.unreachable, report.not_audited) = verdicts(rules, entries, is_audited, has_won)
+  (report.unreachable, report.not_audited) = list_verdicts(verdicts, entries, rules)
   report
 }
 
-// Also marks the rules that fit in three by three.
-fn entries_of<n>(rules: RuleSet, edit is_audited: [Bool]) -> List<Entry<n>> {
-  proved require rules.palette.count() <= 64 * n
-  proved require is_audited.size == rules.rules.size and every audited in is_audited { not audited }
-  claim stand_for(result, rules) and result.size == rules.candidates.size
-  claim every rule, audited in is_audited { audited == is_small(rules, rule) }
-
-  anything = rules.palette.all()
-  var entries = List<Entry<n>>()
-  entries.reserve_exact(rules.candidates.size)
-  for done, candidate in rules.candidates {
-    invariant entries.size == done and stand_for(entries, rules)
-    invariant every rule, audited in is_audited {
-      audited == (is_small(rules, rule) and any i in 0..done { rules.candidates[i].rule == rule })
-    }
-
-    proof small_like_its_rule(rules, done)
-    if candidate.pattern.reach() > 1 {
-      entries.push(Entry {
-        rule: candidate.rule,
-        cover: Cover { center: TerrainSet.empty(), ring: Ring<n>.all(anything) },
-      })
-    } else {
-      ring = ring_of<n>(candidate.pattern, anything, proof_only(rules))
-      entries.push(Entry {
-        rule: candidate.rule,
-        cover: Cover { center: candidate.pattern.center, ring },
-      })
-
-      is_audited[candidate.rule] = true
-    }
-  }
-
-  entries
-}
-
-// Says of each rule whether it can win.
-fn find_winners<n>(entries: [Entry<n>], rules: RuleSet) -> List<Bool> {
-  proved require stand_for(entries, rules) and entries.size == rules.candidates.size
-  claim result.size == rules.rules.size
-    and every rule, won in result { won == can_win(rules, rule) }
-
-  var has_won = List.filled(rules.rules.size, false), covers = Covers<n>.new([])
-  for done, entry in entries {
-    // The covers have just what the earlier candidates match.
-    invariant cover_like(covers, rules, done)
-    invariant every rule, won in has_won { won == wins_before(rules, rule, done) }
-
-    spec before = covers
-
-    // A rule that can win often does where it's plainest, and that's far quicker to search.
-    if has_won[entry.rule]
-        or covers.find_uncovered(entry.cover.plainest()) is not none
-        or covers.find_uncovered(entry.cover) is not none {
-      has_won[entry.rule] = true
-      covers.add(entry.cover)
-    }
-
-    proof entry_is_tried(entry, before, covers, rules, done)
-  }
-
-  proof wins_in_the_end(rules)
-  has_won
-}
-
 // Leaves out the rules that can't win, since they match nothing that earlier ones don't.
-fn ordinary_covers<n>(entries: [Entry<n>], has_won: [Bool], rules: RuleSet) -> List<Cover<n>> {
-  proved require stand_for(entries, rules) and entries.size == rules.candidates.size
-  proved require has_won.size == rules.rules.size
-    and every rule, won in has_won { won == can_win(rules, rule) }
+fn ordinary_covers<n>(entries: [Entry<n>], verdicts: [Verdict], rules: RuleSet) -> List<Cover<n>> {
+  proved require are_entries_of(entries, rules) and are_right(verdicts, rules)
   claim are_ordinary(result, rules)
 
   var covers = List<Cover<n>>()
   for done, entry in entries {
     invariant every hood: Neighborhood {
-      is_in(covers, hood)
-        == (hood.exists(rules) and not hood.gets_past(rules, min(done, first_fallback(rules))))
+      is_in(covers, hood) == is_filled(hood, entries, done, rules)
     }
 
-    if has_won[entry.rule] and not rules.rules[entry.rule].is_fallback { covers.push(entry.cover) }
+    proof loser_fills_nothing(entries, done, rules)
+    if verdicts[entry.rule] is :reachable and not rules.rules[entry.rule].is_fallback {
+      covers.push(entry.cover)
+    }
   }
 
+  proof entries_fill_what_rules_do(entries, rules)
   covers
 }
 
@@ -339,61 +243,6 @@ fn rings_around<n>(center: Terrain, covers: [Cover<n>]) -> List<Ring<n>> {
   }
 
   covers.filter_map(cover => if cover.center.has(center) { cover.ring } else { none })
-}
-
-fn verdicts<n>(
-  rules: RuleSet,
-  entries: [Entry<n>],
-  is_audited: [Bool],
-  has_won: [Bool],
-) -> (List<Unreachable>, List<RuleRef>) {
-  proved require every rule, audited in is_audited { audited == is_small(rules, rule) }
-  proved require every rule, won in has_won { won == can_win(rules, rule) }
-  claim are_verdicts(result.0, result.1, rules, rules.rules.size)
-
-  hidden_by =
-    hiders(entries, List.filled_by(rules.rules.size, i => is_audited[i] and not has_won[i]))
-  var unreachable = List<Unreachable>(), not_audited = List<RuleRef>()
-  for index in 0..rules.rules.size {
-    if not is_audited[index] {
-      not_audited.push(refer(rules, index))
-    } else if not has_won[index] {
-      others = hidden_by[index].map(other => refer(rules, other))
-      unreachable.push(Unreachable { rule: refer(rules, index), hidden_by: others })
-    }
-  }
-
-  (unreachable, not_audited)
-}
-
-fn refer(rules: RuleSet, index: Size) -> RuleRef {
-  RuleRef { index, name: rules.rules[index].name }
-}
-
-fn ring_of<n>(pattern: Pattern, anything: TerrainSet, rules: ProofOnly<RuleSet>) -> Ring<n> {
-  spec count = rules.palette.count()
-
-  proved require count <= 64 * n and anything == rules.palette.all()
-  proved require pattern.is_within(1) and pattern.is_well_formed(count)
-  claim Entry { rule: 0, cover: Cover { center: pattern.center, ring: result } }.stands_for(
-    pattern, rules,
-  )
-
-  var ring = Ring<n>.all(anything)
-  for done, need in pattern.neighbors {
-    invariant every i in 0..8 {
-      every t: Terrain {
-        ring.has(i, t)
-          == (t < count and every j in 0..done {
-            if around[i] == pattern.neighbors[j].at { pattern.neighbors[j].accepts.has(t) }
-          })
-      }
-    }
-
-    ring.put(square.place_of(need.at), need.accepts)
-  }
-
-  ring
 }
 
 // Lists what the rings leave uncovered around one terrain. Proofs get the gaps' holes back.
@@ -617,25 +466,4 @@ fn Hole.describe(self, neighbors: Neighbors, palette: Palette) -> Gap {
 fn Hole.pattern(self, palette: Palette) -> Text {
   cells = square.row_by_row(TerrainSet.only(@center), @sets)
   square.pattern_text(cells, set => palette.set_text(set))
-}
-
-// For each unreachable rule, returns those that are tried before it and match somewhere that it
-// does, in that order.
-fn hiders<n>(entries: [Entry<n>], is_unreachable: [Bool]) -> List<List<Size>> {
-  var found = List.filled(is_unreachable.size, List<Size>())
-  if not is_unreachable.has(true) { return found }
-
-  tree = CoverTree.new(entries.map(entry => entry.cover))
-  var start = 0
-  for own in entries.chunks_by(entry => entry.rule) {
-    rule = own[0].rule
-    if is_unreachable[rule] {
-      found[rule] = tree.overlapping(own.map(entry => entry.cover), start).map(i => entries[i].rule)
-      found[rule].dedup()
-    }
-
-    start += own.size
-  }
-
-  found
 }

@@ -2,38 +2,46 @@
 
 part of audit
 
-spec fn Entry.stands_for(self, pattern: Pattern, rules: RuleSet) -> Bool {
-  every hood: Neighborhood {
-    @cover.has(hood) == (hood.exists(rules) and hood.is_matched_by(pattern))
-  }
-}
-
-spec fn stand_for<n>(entries: [Entry<n>], rules: RuleSet) -> Bool {
-  entries.size <= rules.candidates.size and every i, entry in entries {
-    entry.rule == rules.candidates[i].rule and entry.stands_for(rules.candidates[i].pattern, rules)
-  }
-}
-
-proof fn small_like_its_rule(rules: RuleSet, i: Int) {
-  require 0 <= i < rules.candidates.size
-  claim rules.candidates[i].pattern.is_within(1) == is_small(rules, rules.candidates[i].rule)
-}
-
-// The covers have what the first `count` candidates match.
-spec fn cover_like<n>(covers: Covers<n>, rules: RuleSet, count: Int) -> Bool {
-  opaque
-
-  every hood: Neighborhood {
-    covers.has(hood) == (hood.exists(rules) and not hood.gets_past(rules, count))
-  }
-}
-
 // The covers have what the ordinary candidates match.
 spec fn are_ordinary<n>(covers: [Cover<n>], rules: RuleSet) -> Bool {
   opaque
 
   every hood: Neighborhood {
     is_in(covers, hood) == (hood.exists(rules) and not hood.is_uncovered(rules))
+  }
+}
+
+// One of the first `count` entries is an ordinary rule's, and has it.
+spec fn is_filled<n>(hood: Neighborhood, entries: [Entry<n>], count: Int, rules: RuleSet) -> Bool {
+  any i, entry in entries {
+    i < count
+      and entry.cover.has(hood)
+      and rules.rules.get(entry.rule) is some(art)
+      and not art.is_fallback
+  }
+}
+
+// What a rule that can't win matches, an earlier one does, and no fallback is before an ordinary
+// one.
+proof fn loser_fills_nothing<n>(entries: [Entry<n>], i: Int, rules: RuleSet) {
+  require are_entries_of(entries, rules), 0 <= i < entries.size
+  claim if not can_win(rules, entries[i].rule) {
+    every hood: Neighborhood {
+      is_filled(hood, entries, i + 1, rules) == is_filled(hood, entries, i, rules)
+    }
+  }
+
+  earlier_entries_match(entries, rules)
+  prove every entry in entries {
+    rules.rules[entry.rule].is_fallback == (entry.position >= first_fallback(rules))
+  }
+}
+
+proof fn entries_fill_what_rules_do<n>(entries: [Entry<n>], rules: RuleSet) {
+  require are_entries_of(entries, rules)
+  claim every hood: Neighborhood {
+    is_filled(hood, entries, entries.size, rules)
+      == (hood.exists(rules) and not hood.is_uncovered(rules))
   }
 }
 
@@ -58,45 +66,6 @@ spec fn first_fallback(rules: RuleSet) -> Int {
 
   rules.candidates.find_where(candidate => rules.rules[candidate.rule].is_fallback)
     else rules.candidates.size
-}
-
-spec fn is_first_somewhere(rules: RuleSet, i: Int) -> Bool {
-  opaque
-
-  rules.candidates.get(i) is some(candidate) and any hood: Neighborhood {
-    hood.exists(rules) and hood.is_matched_by(candidate.pattern) and hood.gets_past(rules, i)
-  }
-}
-
-// One of the first `count` candidates is this rule's, and wins somewhere.
-spec fn wins_before(rules: RuleSet, rule: Int, count: Int) -> Bool {
-  any i, candidate in rules.candidates {
-    i < count and candidate.rule == rule and is_first_somewhere(rules, i)
-  }
-}
-
-proof fn wins_in_the_end(rules: RuleSet) {
-  claim every rule in 0..rules.rules.size {
-    wins_before(rules, rule, rules.candidates.size) == can_win(rules, rule)
-  }
-}
-
-proof fn entry_is_tried<n>(
-  entry: Entry<n>,
-  before: Covers<n>,
-  after: Covers<n>,
-  rules: RuleSet,
-  i: Int,
-) {
-  require 0 <= i < rules.candidates.size
-  require entry.stands_for(rules.candidates[i].pattern, rules), cover_like(before, rules, i)
-  require every hood: Neighborhood {
-    after.has(hood) == (before.has(hood) or entry.cover.has(hood))
-  }
-
-  claim cover_like(after, rules, i + 1)
-  claim is_first_somewhere(rules, i)
-    == any hood: Neighborhood { entry.cover.has(hood) and not before.has(hood) }
 }
 
 // The same as `has_gaps`, for the terrains before `end`.
