@@ -12,6 +12,10 @@ import ./covers { Covers }
 import ./entries {
   Entry, are_entries_of, earlier_entries_match, entries_of, is_small, small_like_its_rule,
 }
+import ./hole {
+  Hole, carried_symmetry, cover_like_ordinary, forms_of, forms_stand_for_hole, hole_is_uncovered,
+  widest_gap,
+}
 import ./legal
 import ./neighborhood { Neighborhood, Neighbors, neighborhood_of }
 import ./orientation { Offset, Orientation, Symmetry }
@@ -61,36 +65,7 @@ pub Audit is Shown {
   }
 }
 
-// A gap before it's written as text: a terrain, and the terrains that each neighbor can have.
-data Hole { center: Terrain, sets: [TerrainSet; 8], symmetry: Symmetry }
-
 spec data Holes { list: List<Hole> }
-
-spec fn Hole.has(self, hood: Neighborhood) -> Bool {
-  hood.center == @center and every i in 0..8 { @sets[i].has(hood.neighbors[i]) }
-}
-
-spec fn Hole.has_turned(self, orientation: Orientation, hood: Neighborhood) -> Bool {
-  hood.center == @center
-    and every i in 0..8 { @sets[i].has(hood.neighbors[turned_place(i, orientation)]) }
-}
-
-spec fn Hole.stands_for(self, hood: Neighborhood) -> Bool {
-  opaque
-
-  any turn: Orientation { @symmetry.allows(turn) and @has_turned(turn, hood) }
-}
-
-// No ordinary rule matches anything in any of the symmetry's orientations of it.
-spec fn Hole.can_carry(self, symmetry: Symmetry, rules: RuleSet) -> Bool {
-  opaque
-
-  every turn: Orientation {
-    every hood: Neighborhood {
-      if symmetry.allows(turn) and @has_turned(turn, hood) { hood.is_uncovered(rules) }
-    }
-  }
-}
 
 spec fn is_listed(hood: Neighborhood, holes: [Hole]) -> Bool {
   any hole in holes { hole.stands_for(hood) }
@@ -315,7 +290,7 @@ fn Audit.add_gaps<n>(
     gap = widest_gap(example, rings, anything)
     hole = Hole(terrain, gap, carried_symmetry(gap, rings, symmetry))
     proof hole_is_uncovered(hole, gap, rings, rules, symmetry)
-    @gaps.push(hole.describe(example, rules.palette))
+    @gaps.push(describe(hole, example, rules.palette))
     listed += 1
     forms = forms_of(gap, hole.symmetry)
     proof forms_stand_for_hole(hole, gap, forms)
@@ -354,116 +329,12 @@ fn guesses<n>(gaps: [Gap], terrain: Terrain, near: TerrainSet) -> List<Ring<n>> 
   rings
 }
 
-// Grows one uncovered example until no neighbor can accept another terrain without meeting a rule.
-// Corners go first, since they're what an artist most often doesn't care about.
-simd fn widest_gap<n>(example: Neighbors, covers: [Ring<n>], anything: TerrainSet) -> Ring<n> {
-  proved require not is_covered(covers, example)
-    and every terrain in example { anything.has(terrain) and terrain < 64 * n }
-  claim is_gap(result, example, covers, anything)
+fn describe(hole: Hole, neighbors: Neighbors, palette: Palette) -> Gap {
+  claim result.terrain == hole.center
+    and result.symmetry == hole.symmetry
+    and result.neighborhood() == Neighborhood { center: hole.center, neighbors }
+  claim hole.pattern(palette) returns _ and hole.pattern(palette) == result.pattern
 
-  var ring = Ring<n>.all(anything)
-  for i, terrain in example {
-    invariant every j in 0..i {
-      every t: Terrain { ring.has(j, t) == (t == example[j]) }
-    }
-
-    ring.put(i, TerrainSet.only(terrain))
-  }
-
-  for i in corners_first {
-    invariant is_gap(ring, example, covers, anything)
-
-    spec before = ring
-    ring.put(i, anything)
-    for done, covered in covers {
-      invariant every j in 0..8 {
-        every t: Terrain {
-          if j != i { ring.has(j, t) == before.has(j, t) }
-        }
-      }
-
-      invariant every t: Terrain {
-        (if before.has(i, t) { ring.has(i, t) }) and (if ring.has(i, t) { anything.has(t) })
-      }
-
-      invariant every j in 0..done { ring.is_apart_from(covers[j]) }
-
-      prove before.is_apart_from(covered)
-      if ring.overlaps(covered) { ring.put(i, ring.get(i).without(covered.get(i))) }
-    }
-  }
-
-  ring
-}
-
-// A gap carries a symmetry if none of its orientations meets a rule. The first is the gap itself.
-simd fn carried_symmetry<n>(gap: Ring<n>, rings: [Ring<n>], symmetry: Symmetry) -> Symmetry {
-  proved require every ring in rings { gap.is_apart_from(ring) }
-  claim result == if is_clear(gap, rings, symmetry) { symmetry } else { :fixed }
-
-  orientations = symmetry.orientations()
-  proof upright_is_clear(gap, rings)
-  for done in 1..orientations.size {
-    invariant every i in 0..done { is_clear_turned(gap, rings, orientations[i]) }
-
-    form = turned(gap, orientations[done])
-    proof apart_from_all(form, rings)
-    prove is_clear_turned(gap, rings, orientations[done])
-      == every ring in rings { form.is_apart_from(ring) }
-    if rings.any(ring => form.overlaps(ring)) { return :fixed }
-  }
-
-  symmetry
-}
-
-fn forms_of<n>(gap: Ring<n>, symmetry: Symmetry) -> List<Ring<n>> {
-  claim are_forms(result, gap, symmetry)
-
-  symmetry.orientations().map(orientation => turned(gap, orientation))
-}
-
-fn turned<n>(upright: Ring<n>, orientation: Orientation) -> Ring<n> {
-  claim every neighbors: Neighbors {
-    result.allows(neighbors) == allows_turned(upright, orientation, neighbors)
-  }
-
-  var ring = copy upright
-  for i in 0..8 {
-    invariant every j in 0..i {
-      every t: Terrain {
-        ring.has(turned_place(j, orientation), t) == upright.has(j, t)
-      }
-    }
-
-    ring.put(turned_place(i, orientation), upright.get(i))
-  }
-
-  proof turning_reaches_every_place(orientation)
-  ring
-}
-
-fn Hole.new<n>(center: Terrain, ring: Ring<n>, symmetry: Symmetry) -> Hole {
-  claim result.center == center and result.symmetry == symmetry and every i in 0..8 {
-    every t: Terrain { result.sets[i].has(t) == ring.has(i, t) }
-  }
-
-  var sets = [TerrainSet.empty(); 8]
-  for i in 0..8 { sets[i] = ring.get(i) }
-
-  Hole { center, sets, symmetry }
-}
-
-fn Hole.describe(self, neighbors: Neighbors, palette: Palette) -> Gap {
-  claim result.terrain == @center
-    and result.symmetry == @symmetry
-    and result.neighborhood() == Neighborhood { center: @center, neighbors }
-  claim @pattern(palette) returns _ and @pattern(palette) == result.pattern
-
-  example = Neighborhood { center: @center, neighbors }.row_by_row()
-  Gap { terrain: @center, pattern: @pattern(palette), example, symmetry: @symmetry }
-}
-
-fn Hole.pattern(self, palette: Palette) -> Text {
-  cells = square.row_by_row(TerrainSet.only(@center), @sets)
-  square.pattern_text(cells, set => palette.set_text(set))
+  example = Neighborhood { center: hole.center, neighbors }.row_by_row()
+  Gap { terrain: hole.center, pattern: hole.pattern(palette), example, symmetry: hole.symmetry }
 }

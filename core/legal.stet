@@ -11,26 +11,26 @@ import ./ring { Ring, is_covered, is_part_of }
 import ./square { are_touching, corners_first }
 import ./terrain_set { Terrain, TerrainSet }
 
-// Returns rings that have all that the covers do, and no other legal neighborhood.
-pub fn loosened<n>(covers: [Ring<n>], center: Terrain, borders: Borders) -> List<Ring<n>> {
+// Returns rings that have all that these do, and no other legal neighborhood.
+pub fn loosened<n>(rings: [Ring<n>], center: Terrain, borders: Borders) -> List<Ring<n>> {
   claim every neighbors: Neighbors {
-    if is_covered(covers, neighbors) or Neighborhood { center, neighbors }.is_legal(borders) {
-      is_covered(result, neighbors) == is_covered(covers, neighbors)
+    if is_covered(rings, neighbors) or Neighborhood { center, neighbors }.is_legal(borders) {
+      is_covered(result, neighbors) == is_covered(rings, neighbors)
     }
   }
 
-  covers.map(cover => loosen(cover, center, borders))
+  rings.map(ring => loosen(ring, center, borders))
 }
 
-// Lets each neighbor be whatever clashes with all that the cover accepts at one which it touches.
+// Lets each neighbor be whatever clashes with all that the ring accepts at one which it touches.
 // Corners go first, since a side that's been loosened rules out less.
-fn loosen<n>(cover: Ring<n>, center: Terrain, borders: Borders) -> Ring<n> {
-  claim is_loosened(result, cover, center, borders)
+fn loosen<n>(strict: Ring<n>, center: Terrain, borders: Borders) -> Ring<n> {
+  claim is_loosened(result, strict, center, borders)
 
   near = borders.touching[center]
-  var ring = copy cover
+  var ring = copy strict
   for place in corners_first {
-    invariant is_loosened(ring, cover, center, borders)
+    invariant is_loosened(ring, strict, center, borders)
 
     for other in 0..8 {
       // Nothing that may be near the middle clashes with the middle's own terrain.
@@ -52,10 +52,10 @@ fn loosen<n>(cover: Ring<n>, center: Terrain, borders: Borders) -> Ring<n> {
   ring
 }
 
-spec fn is_loosened<n>(ring: Ring<n>, cover: Ring<n>, center: Terrain, borders: Borders) -> Bool {
-  is_part_of(cover, ring) and every neighbors: Neighbors {
+spec fn is_loosened<n>(ring: Ring<n>, strict: Ring<n>, center: Terrain, borders: Borders) -> Bool {
+  is_part_of(strict, ring) and every neighbors: Neighbors {
     if ring.allows(neighbors) and Neighborhood { center, neighbors }.is_legal(borders) {
-      cover.allows(neighbors)
+      strict.allows(neighbors)
     }
   }
 }
