@@ -15,6 +15,7 @@ import ./core/audit as auditing
 import ./core/borders
 import ./core/brush
 import ./core/choices
+import ./core/gaps
 import ./core/groups
 import ./core/layer
 import ./core/orientation
@@ -50,7 +51,7 @@ pub type Change = layer.Change
 
 // Audits.
 pub type Audit = auditing.Audit
-pub type Gap = auditing.Gap
+pub type Gap = gaps.Gap
 pub type Unreachable = verdicts.Unreachable
 pub type RuleRef = verdicts.RuleRef
 

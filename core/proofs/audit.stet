@@ -1,103 +1,6 @@
-// Why searching rings answers questions about the rules' own patterns.
+// Why what the audit says of neighborhoods holds of a map's cells.
 
 part of audit
-
-// The covers have what the ordinary candidates match.
-spec fn are_ordinary<n>(covers: [Cover<n>], rules: RuleSet) -> Bool {
-  opaque
-
-  every hood: Neighborhood {
-    is_in(covers, hood) == (hood.exists(rules) and not hood.is_uncovered(rules))
-  }
-}
-
-// One of the first `count` entries is an ordinary rule's, and has it.
-spec fn is_filled<n>(hood: Neighborhood, entries: [Entry<n>], count: Int, rules: RuleSet) -> Bool {
-  any i, entry in entries {
-    i < count
-      and entry.cover.has(hood)
-      and rules.rules.get(entry.rule) is some(art)
-      and not art.is_fallback
-  }
-}
-
-// What a rule that can't win matches, an earlier one does, and no fallback is before an ordinary
-// one.
-proof fn loser_fills_nothing<n>(entries: [Entry<n>], i: Int, rules: RuleSet) {
-  require are_entries_of(entries, rules), 0 <= i < entries.size
-  claim if not can_win(rules, entries[i].rule) {
-    every hood: Neighborhood {
-      is_filled(hood, entries, i + 1, rules) == is_filled(hood, entries, i, rules)
-    }
-  }
-
-  earlier_entries_match(entries, rules)
-  prove every entry in entries {
-    rules.rules[entry.rule].is_fallback == (entry.position >= first_fallback(rules))
-  }
-}
-
-proof fn entries_fill_what_rules_do<n>(entries: [Entry<n>], rules: RuleSet) {
-  require are_entries_of(entries, rules)
-  claim every hood: Neighborhood {
-    is_filled(hood, entries, entries.size, rules)
-      == (hood.exists(rules) and not hood.is_uncovered(rules))
-  }
-}
-
-// The position of the first fallback's candidate, or the one after the last.
-spec fn first_fallback(rules: RuleSet) -> Int {
-  opaque
-
-  claim 0 <= result <= rules.candidates.size
-  claim every i, candidate in rules.candidates {
-    rules.rules[candidate.rule].is_fallback == (i >= result)
-  }
-
-  rules.candidates.find_where(candidate => rules.rules[candidate.rule].is_fallback)
-    else rules.candidates.size
-}
-
-// The same as `has_gaps`, for the terrains before `end`.
-spec fn Audit.has_gaps_below(
-  self,
-  holes: [Hole],
-  rules: RuleSet,
-  symmetry: Symmetry,
-  end: Int,
-) -> Bool {
-  are_described(@gaps, holes, rules, symmetry)
-    and (every hole in holes { hole.center < end })
-    and @has_more_gaps
-      == any hood: Neighborhood { hood.center < end and is_left_out(hood, holes, rules) }
-}
-
-// The covers have all that the rings do and that the holes stand for, and nothing else that's
-// legal.
-spec fn are_settled<n>(
-  covers: Covers<n>,
-  rings: [Ring<n>],
-  holes: [Hole],
-  center: Terrain,
-  borders: Borders,
-) -> Bool {
-  every neighbors: Neighbors {
-    hood = Neighborhood { center, neighbors }
-    if hood.is_legal(borders) {
-      covers.has(hood) == (is_covered(rings, neighbors) or is_listed(hood, holes))
-    }
-  }
-}
-
-// They have the same around every other terrain.
-spec fn are_alike_beside<n>(center: Terrain, a: Covers<n>, b: Covers<n>) -> Bool {
-  every hood: Neighborhood { hood.center == center or a.has(hood) == b.has(hood) }
-}
-
-proof fn nothing_is_listed(holes: [Hole], center: Terrain) {
-  require every hole in holes { hole.center < center }
-  claim every neighbors: Neighbors { not is_listed(Neighborhood { center, neighbors }, holes) }
-}
 
 proof fn illegal_means_stray(map: TileMap, x: Int, y: Int) {
   spec hood = neighborhood_of(map.spot(x, y))

@@ -63,3 +63,16 @@ proof fn turned_match(pattern: Pattern, upright: Pattern, turn: Orientation, spo
   require pattern.is_turned(upright, turn)
   claim pattern.matches(spot) == upright.matches_turned(turn, spot)
 }
+
+// The position of the first fallback's candidate, or the one after the last.
+pub spec fn first_fallback(rules: RuleSet) -> Int {
+  opaque
+
+  claim 0 <= result <= rules.candidates.size
+  claim every i, candidate in rules.candidates {
+    rules.rules[candidate.rule].is_fallback == (i >= result)
+  }
+
+  rules.candidates.find_where(candidate => rules.rules[candidate.rule].is_fallback)
+    else rules.candidates.size
+}
