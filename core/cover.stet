@@ -1,6 +1,6 @@
 // Sets of neighborhoods, in the form that a three-by-three pattern can match.
 
-import ./neighborhood { Neighborhood, Neighbors }
+import ./neighborhood { Neighborhood }
 import ./ring { Ring, is_part_of }
 import ./terrain_set { TerrainSet }
 

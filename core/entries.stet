@@ -6,7 +6,7 @@ import ./pattern { Pattern }
 import ./ring { Ring }
 import ./rules { RuleSet }
 import ./square { around }
-import ./terrain_set { Terrain, TerrainSet }
+import ./terrain_set { Terrain }
 
 // `position` is where it is among all the candidates.
 pub data Entry<n> { rule: Size, cover: Cover<n>, position: ProofOnly<Size> }

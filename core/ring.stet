@@ -111,6 +111,13 @@ pub inline fn Ring.outside(self, other: Ring<n>) -> u8 {
     for i in 0..8 { beyond[i] |= @words[w][i] & ~other.words[w][i] }
   }
 
+  // Without this step, the proof takes a long search.
+  prove every i in 0..8 {
+    every w in 0..n {
+      if beyond[i] == 0 { @words[w][i] & ~other.words[w][i] == 0 }
+    }
+  }
+
   occupied(beyond)
 }
 

@@ -231,12 +231,12 @@ pub fn TileMap.paint(edit self, stroke: [Dab]) -> List<Change> fails MapError {
   tiler = Tiler { planes: @planes, matcher: @matcher, choices: @choices, layout: @layer.layout }
   prove every y in 0..frame.height {
     every x in 0..frame.width {
-      if before.spot(x, y).looks_like(@spot(x, y), @reach) {
+      if before.spot(x, y).looks_like(@planes.spot(x, y), @reach) {
         tiler.due(x, y) == before.tiler().due(x, y)
       }
     }
   } by {
-    same_view_same_winner(@choices.rules, before.spot(x, y), @spot(x, y))
+    same_view_same_winner(@choices.rules, before.spot(x, y), @planes.spot(x, y))
   }
 
   changes = @layer.repaint(tiler, regions, edit @space)
