@@ -2,7 +2,7 @@
 // and the times to the log, so that `stet profile` can compare two builds.
 
 import random
-import terrain { Choice, Dab, Rule, RuleSet, Terrain, TileMap }
+import terrain { Choice, Dab, Rule, Terrain, TileMap }
 import ./samples
 
 const side = 4096

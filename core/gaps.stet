@@ -110,6 +110,8 @@ pub fn list_gaps<n>(
   var finder = Finder { rules, symmetry, ordinary, settled: Covers.new(ordinary) }
   for terrain in 0..rules.palette.count() {
     invariant finder.is_ready(rules, symmetry)
+
+    // The gaps are listed for the terrains before this one.
     invariant finder.listing.is_right_below(terrain, rules, symmetry)
 
     finder.list_around(u8(terrain), limit)
@@ -230,8 +232,6 @@ fn first_pieces<n>(listing: Listing, terrain: Terrain, near: TerrainSet) -> List
     if gap.terrain + 1 != terrain { break }
     var guess = copy everything
     for i, example in gap.neighborhood().neighbors {
-      invariant legal.has_only(guess, near)
-
       guess.put(i, near.intersection(TerrainSet.only(example)))
     }
 

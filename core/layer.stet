@@ -449,8 +449,6 @@ inline fn Layer.write_row_of_changes(
   spec y = regions[start].place.top() + r
   var done = count
   for i in start..end {
-    invariant done <= changes.size
-
     region = regions[i]
     proof cells_are_skipped(
       changes[..done],

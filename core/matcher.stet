@@ -5,7 +5,7 @@ part proofs/matcher
 import masks
 import parallel
 import ./orientation
-import ./patch { Cells, Padded, Piece, both, has_any, has_cell, margin, padded_height }
+import ./patch { Cells, Padded, Piece, has_any, has_cell, margin, padded_height }
 import ./planes { Place, Planes, Spot }
 import ./program { Class, Derived, Goal, Program, Square, Step, Test, Winner }
 import ./rules { RuleSet }
@@ -160,10 +160,6 @@ inline fn load_pieces(edit words: [u64], pieces: [Piece], scene: ProofOnly<Scene
     present |= program.presence_bit(piece.terrain)
   }
 
-  prove every i in 0..end {
-    scene.holds_row(words[i], i / padded_height, i % padded_height)
-  }
-
   present
 }
 
@@ -272,9 +268,6 @@ simd fn run(
   var left = wanted, upcoming = [u64(0); patch.height], made = count
   var next = take_class(chosen, own, neighbors, edit left, edit upcoming, proof_only(site), goal)
   while next is some(class) {
-    invariant site.is_loaded(words, is_ready)
-      and are_right(awards, made, site.planes, site.place, goal.rules)
-
     invariant every r in 0..patch.height {
       every k in 0..64 {
         (is_awarded(awards, made, r, k)

@@ -6,7 +6,7 @@
 part proofs/planes
 
 import ./orientation { Offset }
-import ./patch { Cells, Padded, Patch, Picture, Piece, has_cell, margin, padded_height }
+import ./patch { Cells, Patch, Picture, Piece, has_cell, margin, padded_height }
 import ./terrain_set { Terrain, TerrainCount, TerrainSet }
 
 // Variants are chosen with 32-bit arithmetic on a cell's position.

@@ -204,8 +204,6 @@ inline fn paint_patch(
   spec (left, top) = (place.left() - margin, place.top() - margin)
   var altered: Padded = [0; padded_height], next = 0
   while next < touched.size {
-    invariant has_differences(altered, target, before)
-
     // A drag's dabs have one terrain and mostly overlap, so they're filled together.
     terrain = stroke[touched[next].dab].terrain
     var covered: Padded = [0; padded_height]

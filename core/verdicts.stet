@@ -85,8 +85,6 @@ pub fn list_verdicts<n>(
   hidden_by = hiders(entries, verdicts)
   var unreachable = List<Unreachable>(), not_audited = List<RuleRef>()
   for index, verdict in verdicts {
-    invariant are_verdicts(unreachable, not_audited, rules, index)
-
     match verdict {
       :not_audited => not_audited.push(refer(rules, index))
       :unreachable => {

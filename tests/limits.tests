@@ -1,7 +1,7 @@
 // Tries both sides of each limit at which the package changes its way of working.
 
 import random
-import terrain { Change, Dab, Rule, RuleSet, TileMap, audit }
+import terrain { Change, Dab, Rule, TileMap, audit }
 import ../bench/samples
 import ./helpers { rule }
 import ./model { PlainMap, PlainRule }

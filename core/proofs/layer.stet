@@ -303,10 +303,6 @@ proof fn job_is_done(
     }
   }
 
-  prove every region in own {
-    region.is_on(tiler.planes.frame) and from.band <= region.place.band < to.band
-  }
-
   prove every y in top..to.band * patch.height {
     every x in 0..tiler.planes.frame.width {
       is_in_regions(regions, x, y) == is_in_regions(own, x, y)
@@ -463,16 +459,6 @@ proof fn parts_join(
 
   if count > 0 {
     parts_join(changes, layer, regions, all, seams, bounds, count - 1)
-    lists_join(
-      changes[..bounds[count]],
-      bounds[count - 1],
-      layer,
-      regions,
-      all,
-      cursor(regions, seams[0].region),
-      cursor(regions, seams[count - 1].region),
-      cursor(regions, seams[count].region),
-    )
   }
 }
 

@@ -294,11 +294,6 @@ proof fn stroke_is_done(now: Planes, before: Planes, stroke: [Dab], reach: Int, 
   }
 }
 
-pub proof fn painted_at(now: Planes, before: Planes, stroke: [Dab], x: Int, y: Int) {
-  require is_painted(now, before, stroke), before.frame.has(0, 0)
-  claim now.seen(x, y) == painted(stroke, before.frame, before.seen(x, y), x, y)
-}
-
 proof fn cell_is_painted(now: Planes, before: Planes, stroke: [Dab], x: Int, y: Int) {
   spec frame = before.frame
 

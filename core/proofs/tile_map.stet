@@ -66,7 +66,6 @@ proof fn same_cells_same_tile(a: TileMap, b: TileMap, x: Int, y: Int) {
 
   same_view_same_winner(a.rules(), a.spot(x, y), b.spot(x, y))
   number_is_winners(a, x, y)
-  choices.number_is_listed(b.choices, a.rules().winner(a.spot(x, y)), x, y)
 }
 
 internal proof fn tile_is_winners(map: TileMap, x: Int, y: Int) {
@@ -117,7 +116,9 @@ proof fn moved_cell_keeps_its_tile(a: TileMap, b: TileMap, x: Int, y: Int, u: In
   number_is_winners(a, x, y)
   number_is_winners(b, u, v)
 
-  // and lists the same choice under it.
+  // and the choice that's listed under it before the resize
   choices.number_is_listed(a.choices, set.winner(a.spot(x, y)), x, y)
+
+  // is the one that's listed after.
   choices.number_is_listed(b.choices, set.winner(a.spot(x, y)), u, v)
 }
