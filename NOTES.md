@@ -20,7 +20,8 @@ Comments in the code cite these by number.
 **Rule sets**
 - A terrain's name can't be empty, blank or repeated, or have a space or any of `* ! | /`. A rule needs at least one tile.
 - A pattern's line ends at LF, CR, CR LF or a form feed, and blank rows are skipped. Unicode's other line breaks don't end a row.
-- A rule set with several faults is refused for its terrains' names first, then for its first rule with no tiles or a bad pattern (for the tiles, if it has both faults), then for a misplaced fallback, and then for the first unknown name in its borders.
+- The order of the borders, and of the two names in each, doesn't matter, and nor do repeats. With an empty list, no two different terrains may touch.
+- A rule set with several faults is refused for its terrains' names first, then for its first rule with no tiles or a bad pattern (for the tiles, if it has both faults), then for the first listed fallback that's misplaced, and then for the first unknown name in its borders.
 
 **Tiles, strokes and resizes**
 - If a rule matches a cell in several orientations, the first wins, in the order upright, turned by 90, 180 and 270 degrees, and then the same four mirrored.
@@ -33,6 +34,8 @@ Comments in the code cite these by number.
 **The audit and the survey**
 - A larger pattern whose outer cells all accept anything counts as three by three, and is audited.
 - Each gap has one terrain in its middle, and gaps may overlap. They're listed by terrain. Their order within a terrain, and so which come before the limit, may change between versions.
-- A gap is made as wide as the ordinary rules allow, whatever the borders and the audit's symmetry. Only then is it tried in the other orientations. A rule that matches only illegal neighborhoods there still makes it fixed.
+- A gap's pattern may take in illegal neighborhoods. It's made as wide as the ordinary rules allow, whatever the borders and the audit's symmetry. Only then is it tried in the other orientations. If a rule matches any of those, even just illegal neighborhoods, the gap is fixed. Otherwise it carries the whole symmetry, and counts once toward the limit.
+- Beyond the map's edge, the survey takes a cell's neighbors to be what patterns see.
+- The survey's symmetry is fixed unless the caller says. A group's pattern is the neighborhood of its first cell in reading order, and groups of one size are listed in the order of those cells.
 - A cell that a larger ordinary rule fills isn't bare, though the audit may list its neighborhood as a gap.
 - A gap's pattern has `*` wherever it takes every terrain, so with only one terrain it's all `*`. A group's pattern names a terrain in each of its nine cells, even then.
