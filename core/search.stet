@@ -68,6 +68,8 @@ simd fn search_part<n>(
 
     if not ring.overlaps(covers[i].ring) { continue }
     if ring.is_within(covers[i].ring) { return :covered(covers[i]) }
+
+    // The list is allocated once, and not at all by the many calls that return before this.
     if nearby.is_empty() { nearby.reserve(positions.size) }
     nearby.push(i)
   }
@@ -120,8 +122,8 @@ simd fn search_part<n>(
   :covered(whole)
 }
 
-// If a cover takes so few of a neighbor's terrains that there's room for this many like it, they're
-// looked for all at once.
+// A cover may take so few of a neighbor's terrains that there's room for this many like it. The
+// search then merges those at once, instead of cutting the ring for each.
 const min_shares_to_merge = 4
 
 inline fn is_small_share(share: TerrainSet, all: TerrainSet) -> Bool {
