@@ -1,6 +1,5 @@
 // A cell and the eight around it, and what the three-by-three rules make of them.
 
-import arrays
 import ./borders { Borders }
 import ./palette { Palette }
 import ./pattern { Pattern }
@@ -38,10 +37,9 @@ pub fn Neighborhood.row_by_row(self) -> [Terrain; 9] {
 }
 
 pub fn Neighborhood.from_rows(cells: [Terrain; 9]) -> Neighborhood {
-  Neighborhood {
-    center: cells[square.middle_index],
-    neighbors: arrays.map(around, at => cells[square.index_of(at)]),
-  }
+  var neighbors = [u8(0); 8]
+  for place, at in around { neighbors[place] = cells[square.index_of(at)] }
+  Neighborhood { center: cells[square.middle_index], neighbors }
 }
 
 // Writes the pattern that matches just this neighborhood.
