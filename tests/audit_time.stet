@@ -1,7 +1,8 @@
 // Times the audits of large tile sets. Each has to get the right verdicts in 10 seconds.
+// test/audit_time.sh builds and runs this.
 
 import terrain { Audit, Rule }
-import ../../bench/samples
+import ../bench/samples
 
 data Fault { title: Text, problem: Text }
 
